@@ -1,0 +1,8 @@
+// Positions and lengths. All are in micrometers.
+import vectors
+
+pub type Vector = vectors.Vec3<F64>
+
+// No coordinate in a file may be further than this from 0. Up to here, the squared distance between
+// two points with whole coordinates is under 2^53, so an F64 holds it exactly.
+pub const max_coordinate = 25_000_000
