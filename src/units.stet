@@ -6,3 +6,7 @@ pub type Vector = vectors.Vec3<F64>
 // No coordinate in a file may be further than this from 0. Up to here, the squared distance between
 // two points with whole coordinates is under 2^53, so an F64 holds it exactly.
 pub const max_coordinate = 25_000_000
+
+// A deviation is judged just as it's printed, to a tenth of a micrometer.
+pub type Length = Decimal(1)
+pub type Tolerance = Length where it > 0
