@@ -1,0 +1,60 @@
+const scan_header = "x_um,y_um,z_um\n"
+const drawing_header = "x_um,y_um,z_um,nx,ny,nz,region,tolerance_um\n"
+
+fn scan_problem(text: Str) -> Text {
+  _ = read_scan(text) catch e { return "{e.line}: {e.problem}" }
+  "none"
+}
+
+fn drawing_problem(row: Str) -> Text {
+  _ = read_drawing(drawing_header + row) catch e { return "{e.line}: {e.problem}" }
+  "none"
+}
+
+test "a scan is read as a spreadsheet saves it" {
+  text = "\u{feff}id, Z_um,y_um,x_um\r\n\"a,b\",3, -2.5 ,1e3\r\n\r\nc,25000000,0,-25000000"
+  expect read_scan(text) == [vec3(1000.0, -2.5, 3.0), vec3(-25e6, 0.0, 25e6)]
+  expect read_scan(scan_header).is_empty()
+}
+
+test "a drawing's directions are scaled to a length of 1" {
+  expect read_drawing(drawing_header + "1,2,3,0,-4,0,取付面,12.5\n") == [
+    ReferenceRow {
+      at: vec3(1.0, 2.0, 3.0),
+      normal: vec3(0.0, -1.0, 0.0),
+      region: "取付面",
+      tolerance: 12.5,
+    },
+  ]
+}
+
+test scan_problem {
+  ""                            => "1: the header needs one column named x_um (of x_um,y_um,z_um)"
+  "x,y,z\n1,2,3"                => "1: the header needs one column named x_um (of x_um,y_um,z_um)"
+  "x_um,y_um,z_um,y_um"         => "1: the header needs one column named y_um (of x_um,y_um,z_um)"
+  scan_header + "1,2,3\n1,2"    => "3: it has 2 cells, and the header has 3"
+  scan_header + "1,5,2,3"       => "2: it has 4 cells, and the header has 3"
+  scan_header + "1,nan,3"       => "2: y_um isn't a number"
+  scan_header + "1,2,"          => "2: z_um isn't a number"
+  scan_header + "-25000001,2,3" => "2: x_um is over 25000000 µm from 0"
+  scan_header + "1,\"2,3"       => "2: a quote isn't closed"
+}
+
+test drawing_problem {
+  "0,0,0,0,0,0,base,50" => "2: nx, ny and nz give no direction"
+  "0,0,0,0,0,1, ,50"    => "2: the region has no name"
+}
+
+test "a tolerance is positive, and is never rounded" {
+  expect drawing_problem("0,0,0,0,0,1,base,{each("0", "-5", "0.25", "", "wide")}")
+    == "2: tolerance_um must be a number above 0, with at most one decimal place"
+}
+
+test "a file of several pieces keeps its order and its line numbers" {
+  var text = "\n" + scan_header
+  padding = " ".repeat(200)
+  for i in 0..4000 { text.add("{i},0,{padding}0\n") }
+  expect text.size > 3 * piece_size
+  expect read_scan(text) == List.filled_by(4000, i => vec3(F64(i), 0.0, 0.0))
+  expect scan_problem(text + "1,2,x\n") == "4003: z_um isn't a number"
+}
