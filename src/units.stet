@@ -10,3 +10,6 @@ pub const max_coordinate = 25_000_000
 // A deviation is judged just as it's printed, to a tenth of a micrometer.
 pub type Length = Decimal(1)
 pub type Tolerance = Length where it > 0
+
+// A distance this small is far below what's printed, and far above the rounding of a float.
+pub const negligible = 0.01
