@@ -4,6 +4,7 @@
 // two sites of a flat face deviates only by its height, but one where the drawing has no surface at
 // all, as in a hole that wasn't punched, deviates by its whole distance.
 import ./input { ReferenceRow }
+import ./motion { Motion }
 import ./nearest
 import ./sampling
 import ./units { Tolerance, Vector, negligible }
@@ -12,7 +13,7 @@ pub data Region {
   name: Text,
   tolerance: Tolerance,
   is_mounting: Bool,
-  site_count: Size = 0,
+  site_ids: List<Size> = [],
   spacing: F64 = 0.0,  // the distance between neighboring sites
 }
 
@@ -54,7 +55,7 @@ pub fn Drawing.new(rows: [ReferenceRow], mounts: [Text], spacing: F64? = none) -
 
     edit region = regions[number]
     if region.tolerance != row.tolerance { fail BadDrawing.two_tolerances(row.region) }
-    region.site_count += 1
+    region.site_ids.push(sites.size)
     sites.push(Site { at: row.at, normal: row.normal, region: number })
   }
 
@@ -63,10 +64,8 @@ pub fn Drawing.new(rows: [ReferenceRow], mounts: [Text], spacing: F64? = none) -
   }
 
   tree = nearest.Tree.new(sites.map(site => site.at))
-  var members = List.filled(regions.size, List<Size>())
-  for id, site in sites { members[site.region].push(id) }
-  regions.parallel_each((number, edit region) => {
-    region.spacing = spacing else measure_spacing(members[number], sites, tree)
+  regions.parallel_each((_, edit region) => {
+    region.spacing = spacing else measure_spacing(region.site_ids, sites, tree)
   })
 
   Drawing { regions, sites, tree }
@@ -89,43 +88,38 @@ fn measure_spacing(ids: [Size], sites: [Site], tree: nearest.Tree) -> F64 {
   if gaps.is_empty() { 0.0 } else { gaps.sorted_by(gap => gap)[(gaps.size - 1) * 99 / 100] }
 }
 
-// The point lies `deviation` along `direction` from the plane through `anchor`.
-pub data Contact {
-  region: Size,
-  anchor: Vector,
-  direction: Vector,
-  deviation: F64,
-  is_on_surface: Bool,
+// Where a point lies against a site's disk: `height` above its plane, and `overhang` beyond its
+// rim.
+pub data Contact { site: Site, point: Vector, height: F64, overhang: F64 }
+
+pub fn Contact.is_on_surface(self) -> Bool { @overhang <= negligible }
+
+// The signed distance from the disk. A point beside the surface is extra metal, so it's high unless
+// it's mostly below the disk.
+pub fn Contact.deviation(self) -> F64 {
+  if @is_on_surface() { return @height }
+  distance = @height.hypot(@overhang)
+  if @height < -@overhang { -distance } else { distance }
 }
 
-// Calls `visit` with each point's contact, in order. It's quickest if each is near the one before.
-pub inline fn Drawing.each_contact(self, points: [Vector], visit: fn(Vector, Contact)) {
+// The direction from the site to the point, along the surface.
+pub fn Contact.outward(self) -> Vector {
+  (@point - @site.at - @site.normal * @height).normalize_or_zero()
+}
+
+// Calls `visit` with the contact of each point once it's moved, in order. It's quickest if each
+// point is near the one before.
+pub inline fn Drawing.each_contact(self, points: [Vector], motion: Motion, visit: fn(Contact)) {
   var last: Size = 0
-  for point in points {
+  for scanned in points {
+    point = motion.apply(scanned)
     last = @tree.nearest(point, @sites[last].at)
-    visit(point, @contact_with(@sites[last], point))
+    visit(@contact_with(@sites[last], point))
   }
 }
 
 fn Drawing.contact_with(self, site: Site, point: Vector) -> Contact {
-  Site { at, normal, region } = site
-  height = (point - at).dot(normal)
-  sideways = point - at - normal * height
-  reach = @regions[region].reach()
-  overhang = sideways.length() - reach
-  if overhang <= negligible {
-    return Contact { region, anchor: at, direction: normal, deviation: height, is_on_surface: true }
-  }
-
-  // A point beside the surface is extra metal, so it's high unless it's mostly below the disk.
-  rim = at + sideways * (reach / (reach + overhang))
-  distance = (point - rim).length()
-  deviation = if height < -overhang { -distance } else { distance }
-  Contact {
-    region,
-    anchor: rim,
-    direction: (point - rim) / deviation,
-    deviation,
-    is_on_surface: false,
-  }
+  height = (point - site.at).dot(site.normal)
+  sideways = (point - site.at - site.normal * height).length()
+  Contact { site, point, height, overhang: max(sideways - @regions[site.region].reach(), 0.0) }
 }

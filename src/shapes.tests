@@ -1,6 +1,8 @@
 // Shapes for the other tests.
 import vectors { vec3 }
+import extra/space { Quat }
 import ./input { ReferenceRow }
+import ./motion { Motion }
 import ./units { Tolerance, Vector }
 
 // A rectangle that faces along `across.cross(up)`.
@@ -42,4 +44,34 @@ pub fn base() -> Face {
     up: mm(0, 30, 0),
     tolerance: 50,
   }
+}
+
+// A base with two walls and a flange. There are gaps between the faces, where the bends would be.
+pub fn bracket() -> List<Face> {
+  [
+    base(),
+    Face { region: "wall", corner: mm(-3, 0, 3), across: mm(0, 30, 0), up: mm(0, 0, 20) },
+    Face { region: "side", corner: mm(0, -3, 3), across: mm(0, 0, 10), up: mm(25, 0, 0) },
+    Face {
+      region: "flange",
+      corner: mm(-22, 0, 26),
+      across: mm(16, 0, 0),
+      up: mm(0, 30, 0),
+      tolerance: 200,
+    },
+  ]
+}
+
+// Turns about the origin by a vector of degrees, and then shifts.
+pub fn placement(degrees: Vector, shift: Vector) -> Motion {
+  Motion.carrying(
+    Quat.from_rotation_vector(degrees.map(part => part.to_radians())),
+    mm(0, 0, 0),
+    shift,
+  )
+}
+
+// The points don't line up with those of a drawing whose step is 1000.
+pub fn scan_of(faces: [Face], placed: Motion) -> List<Vector> {
+  faces.flat_map(face => face.points(1370).map(point => placed.apply(point)))
 }

@@ -13,3 +13,5 @@ pub type Tolerance = Length where it > 0
 
 // A distance this small is far below what's printed, and far above the rounding of a float.
 pub const negligible = 0.01
+
+pub fn to_float(length: Length) -> F64 { F64(length.units) / 10.0 }

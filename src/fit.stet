@@ -1,0 +1,164 @@
+// Fits a scan to the drawing from a nearby start. Each round matches every point to its nearest
+// site, and then makes the small turn and shift that bring the points closest to those sites'
+// planes.
+import arrays
+import parallel
+import vectors { vec3 }
+import extra/space { Quat }
+import ./drawing { Contact, Drawing }
+import ./motion { Motion }
+import ./sampling
+import ./solver { Equations, Six }
+import ./spread { Spread }
+import ./units { Vector, negligible }
+
+const max_rounds = 100
+
+// Each core takes this many points at a time. It's fixed, so the sums are the same on any machine.
+const batch_size = 2048
+
+// The mounting surfaces hold a motion if it takes them at least about 2 degrees away from sliding
+// along themselves. Less than that may only be noise in the drawing's directions.
+const firmness = 1e-3
+
+// A turn is worked out as if it were small, so a round makes at most this many radians of one.
+const max_turn = 0.3
+
+// `held` is how many of the six rigid motions the scanned mounting surfaces decided.
+pub data Fit { motion: Motion, rounds: Size, is_settled: Bool, held: Size }
+
+// The six unknowns of a round: three turns about `pivot`, and then shifts along x, y and z. Each is
+// scaled so that 1 moves the mounting surfaces by about 1 µm, whatever their size and shape.
+pub type Fitter {
+  drawing: read Drawing,
+  mounts: List<Size>,
+  pivot: Vector,
+  turns: [Vector; 3],
+  radius: F64,  // from the pivot to the furthest site
+}
+
+pub fn Fitter.new(drawing: Drawing) -> Fitter {
+  var mounts = List<Size>(), samples = List<List<Vector>>()
+  for number, region in drawing.regions {
+    if not region.is_mounting { continue }
+    mounts.push(number)
+    samples.push(sampling.sample(region.site_ids, 2000).map(id => drawing.sites[id].at))
+  }
+
+  Spread { center: pivot, axes, variances } = Spread.of(samples)
+  var radius = 1.0
+  for site in drawing.sites { radius = max(radius, (site.at - pivot).length()) }
+
+  // The last term keeps the scale finite if the mounting sites are all in a line.
+  turns = arrays.map([0, 1, 2], k => {
+    axes[k] / (variances[(k + 1) % 3] + variances[(k + 2) % 3] + (radius / 1000.0).powi(2)).sqrt()
+  })
+
+  Fitter { drawing, mounts, pivot, turns, radius }
+}
+
+// How far each unknown moves the point `at` along `direction`.
+inline fn Fitter.row(self, at: Vector, direction: Vector) -> Six {
+  moment = (at - @pivot).cross(direction)
+  [
+    moment.dot(@turns[0]),
+    moment.dot(@turns[1]),
+    moment.dot(@turns[2]),
+    direction.x,
+    direction.y,
+    direction.z,
+  ]
+}
+
+// How many motions the mounting surfaces would clearly hold if all of them were scanned.
+pub fn Fitter.motions_to_hold(self) -> Size {
+  each_mount = @mounts.map(number => {
+    var equations = Equations.new()
+    for id in @drawing.regions[number].site_ids {
+      equations.add(@row(@drawing.sites[id].at, @drawing.sites[id].normal), 0.0, 1.0)
+    }
+
+    equations
+  })
+
+  balanced(each_mount).rank(4.0 * firmness)
+}
+
+// Each surface counts the same, so that a small locating face isn't lost beside a large one.
+fn balanced(surfaces: [Equations]) -> Equations {
+  var all = Equations.new()
+  for surface in surfaces {
+    if surface.weight > 0.0 { all.merge(surface, 1.0 / surface.weight) }
+  }
+
+  all
+}
+
+// What a round's matches ask for: of each mounting surface, and of everything else.
+type Pulls { mounts: List<Equations>, rest: Equations }
+
+fn Fitter.match_points(self, points: [Vector], motion: Motion) -> Pulls {
+  nothing = Pulls { mounts: List.filled(@mounts.size, Equations.new()), rest: Equations.new() }
+  batches = parallel.map(points.chunks(batch_size).list(), batch => {
+    var pulls = copy nothing
+    @drawing.each_contact(batch, motion, contact => @add_contact(edit pulls, contact))
+    pulls
+  })
+
+  var total = nothing
+  for batch in batches {
+    for k, mount in batch.mounts { total.mounts[k].merge(mount) }
+    total.rest.merge(batch.rest)
+  }
+
+  total
+}
+
+fn Fitter.add_contact(self, edit pulls: Pulls, contact: Contact) {
+  // A point that's out of tolerance pulls no harder than one at the limit, so that a dent or a
+  // speck can't drag the good surface out of place.
+  tolerance = units.to_float(@drawing.regions[contact.site.region].tolerance)
+  weight = tolerance / max(contact.deviation().abs(), tolerance)
+
+  row = @row(contact.site.at, contact.site.normal)
+  if not contact.is_on_surface() {
+    pulls.rest.add(row, -contact.height, weight)
+    pulls.rest.add(@row(contact.point, contact.outward()), -contact.overhang, weight)
+  } else if @mounts.find(contact.site.region) is some(k) {
+    pulls.mounts[k].add(row, -contact.height, weight)
+  } else {
+    pulls.rest.add(row, -contact.height, weight)
+  }
+}
+
+pub fn Fitter.fit(self, points: [Vector], start: Motion) -> Fit {
+  var motion = start, held: Size = 0, last_step = [0.0; 6], gain = 1.0
+  for round in 1..=max_rounds {
+    pulls = @match_points(points, motion)
+    mounts = balanced(pulls.mounts)
+    held = mounts.rank(firmness)
+    step = solver.solve(mounts, firmness, pulls.rest)
+
+    // A point that's midway between two sites can send the fit back and forth forever.
+    gain = if turns_back(step, last_step) { gain / 2.0 } else { min(gain * 1.2, 1.0) }
+    last_step = step
+
+    turn = (@turns[0] * step[0] + @turns[1] * step[1] + @turns[2] * step[2]) * gain
+    shift = vec3(step[3], step[4], step[5]) * gain
+    scale = min(1.0, min(max_turn / turn.length(), @radius / shift.length()))
+    motion = motion.then(
+      Motion.carrying(Quat.from_rotation_vector(turn * scale), @pivot, @pivot + shift * scale)
+    )
+
+    if turn.length() * @radius + shift.length() < negligible {
+      return Fit { motion, rounds: round, is_settled: true, held }
+    }
+  }
+
+  Fit { motion, rounds: max_rounds, is_settled: false, held }
+}
+
+// Whether a step goes against the last one, and isn't much shorter.
+fn turns_back(step: Six, last: Six) -> Bool {
+  solver.dot(step, last) < 0.0 and solver.dot(step, step) > 0.5 * solver.dot(last, last)
+}

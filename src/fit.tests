@@ -1,0 +1,59 @@
+import ./shapes { Face, base, bracket, mm, placement, rows_of, scan_of }
+
+const all_mounts: List<Text> = ["base", "wall", "side"]
+
+fn askew() -> Motion { placement(vec3(1.0, -1.5, 2.0), mm(0.7, -0.4, 0.9)) }
+
+fn fit_of(scanned: [Face], mounts: [Text]) -> Fit {
+  drawing = Drawing.new(rows_of(bracket(), 1000), mounts)
+  Fitter.new(drawing).fit(scan_of(scanned, askew()), Motion.identity())
+}
+
+// How far from its true place the fit leaves a far corner of the part.
+fn Fit.miss(self) -> Vector {
+  corner = mm(40, 30, 26)
+  @motion.apply(askew().apply(corner)) - corner
+}
+
+fn with_bent_flange() -> List<Face> {
+  var faces = bracket()
+  faces[3].corner.z += 900.0
+  faces[3].across.z -= 900.0
+  faces
+}
+
+test "a perfect part is put back where it belongs, whatever its mounting surfaces hold" {
+  (count, held) = each((1, 3), (2, 5), (3, 6))
+  fit = fit_of(bracket(), all_mounts[..count])
+  expect fit.is_settled and fit.held == held and fit.miss().length() < 0.01
+
+  drawing = Drawing.new(rows_of(bracket(), 1000), all_mounts[..count])
+  expect Fitter.new(drawing).motions_to_hold() == held
+}
+
+test "a bent flange doesn't tilt the fit" {
+  fit = fit_of(with_bent_flange(), all_mounts[..each(1, 3)])
+  expect fit.is_settled and fit.miss().length() < 0.01
+}
+
+test "if the bent flange is the mounting surface, the rest of the part tilts" {
+  expect fit_of(with_bent_flange(), ["flange"]).miss().z.abs() > 2000.0
+}
+
+test "a speck on a mounting surface hardly moves the fit" {
+  speck = Face { ..base(), corner: mm(30, 20, 2), across: mm(1, 0, 0), up: mm(0, 1, 0) }
+  expect fit_of(bracket() + [speck], all_mounts).miss().length() < 1.0
+}
+
+test "a flat plate is slid onto its outline" {
+  drawing = Drawing.new(rows_of([base()], 1000), ["base"])
+  points = scan_of([base()], placement(vec3(0.0, 1.0, 8.0), mm(6, -5, 1)))
+  fit = Fitter.new(drawing).fit(points, Motion.identity())
+  expect fit.is_settled and fit.held == 3
+  drawing.each_contact(points, fit.motion, contact => { expect contact.deviation().abs() < 0.1 })
+}
+
+test "one line of points across a mounting surface doesn't hold its tilt" {
+  line = Face { ..base(), corner: mm(0, 15, 0), up: mm(0, 0.1, 0) }
+  expect fit_of([line] + bracket()[1..], ["base"]).held == 2
+}
