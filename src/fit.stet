@@ -12,8 +12,6 @@ import ./solver { Equations, Six }
 import ./spread { Spread }
 import ./units { Vector, negligible }
 
-const max_rounds = 100
-
 // Each core takes this many points at a time. It's fixed, so the sums are the same on any machine.
 const batch_size = 2048
 
@@ -25,7 +23,7 @@ const firmness = 1e-3
 const max_turn = 0.3
 
 // `held` is how many of the six rigid motions the scanned mounting surfaces decided.
-pub data Fit { motion: Motion, rounds: Size, is_settled: Bool, held: Size }
+pub data Fit { motion: Motion, is_settled: Bool, held: Size }
 
 // The six unknowns of a round: three turns about `pivot`, and then shifts along x, y and z. Each is
 // scaled so that 1 moves the mounting surfaces by about 1 µm, whatever their size and shape.
@@ -56,6 +54,9 @@ pub fn Fitter.new(drawing: Drawing) -> Fitter {
 
   Fitter { drawing, mounts, pivot, turns, radius }
 }
+
+// A fitter that treats all surfaces alike. It's steadier while most matches are still wrong.
+pub fn Fitter.without_mounts(self) -> Fitter { Fitter { ..self, mounts: [] } }
 
 // How far each unknown moves the point `at` along `direction`.
 inline fn Fitter.row(self, at: Vector, direction: Vector) -> Six {
@@ -131,9 +132,9 @@ fn Fitter.add_contact(self, edit pulls: Pulls, contact: Contact) {
   }
 }
 
-pub fn Fitter.fit(self, points: [Vector], start: Motion) -> Fit {
+pub fn Fitter.fit(self, points: [Vector], start: Motion, max_rounds: Size = 100) -> Fit {
   var motion = start, held: Size = 0, last_step = [0.0; 6], gain = 1.0
-  for round in 1..=max_rounds {
+  for _ in 0..max_rounds {
     pulls = @match_points(points, motion)
     mounts = balanced(pulls.mounts)
     held = mounts.rank(firmness)
@@ -151,11 +152,11 @@ pub fn Fitter.fit(self, points: [Vector], start: Motion) -> Fit {
     )
 
     if turn.length() * @radius + shift.length() < negligible {
-      return Fit { motion, rounds: round, is_settled: true, held }
+      return Fit { motion, is_settled: true, held }
     }
   }
 
-  Fit { motion, rounds: max_rounds, is_settled: false, held }
+  Fit { motion, is_settled: false, held }
 }
 
 // Whether a step goes against the last one, and isn't much shorter.

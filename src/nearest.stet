@@ -32,9 +32,7 @@ type Entry { at: Vector, id: Size }
 pub fn Tree.new(points: [Vector]) -> Tree {
   require points.size > 0
 
-  var entries = List.filled_by(points.size, id => Entry { at: points[id], id })
-  arrange(edit entries)
-
+  entries = arranged(points)
   var leaves = List<Leaf>(), boxes = List<Bounds<F64>>()
   for group in entries.chunks(leaf_size) {
     leaves.push(Leaf.of(group))
@@ -57,6 +55,18 @@ pub fn Tree.new(points: [Vector]) -> Tree {
   }
 
   Tree { leaves, nodes }
+}
+
+// Puts points that are close in space close in the list. Searching for them in that order is
+// several times quicker than in a random one, as each search finds what it needs in the cache.
+pub fn in_spatial_order(points: [Vector]) -> List<Vector> {
+  arranged(points).map(entry => entry.at)
+}
+
+fn arranged(points: [Vector]) -> List<Entry> {
+  var entries = List.filled_by(points.size, id => Entry { at: points[id], id })
+  arrange(edit entries)
+  entries
 }
 
 // Orders the entries so that those of each leaf, and of each node, lie close together. Every split

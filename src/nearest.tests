@@ -72,3 +72,10 @@ test "across the whole range, one square micrometer decides" {
   tree = Tree.new(points.map(point => point.vector()))
   expect tree.nearest(query.vector(), points[0].vector()) == 1
 }
+
+test "putting points in spatial order loses none" {
+  var rng = random.new(1)
+  points = scattered(edit rng, each(0, 33, 20_000), 40).map(point => point.vector())
+  expect in_spatial_order(points).sorted_by(at => (at.x, at.y, at.z))
+    == points.sorted_by(at => (at.x, at.y, at.z))
+}
