@@ -1,8 +1,9 @@
 // Judges each region's readings against its tolerance, and the part by its regions.
-import ./units { Length, Tolerance }
+import ./units { Length, Tolerance, Vector }
 
 // How far one scanned point is from the drawing. It's positive on the side that the surface faces.
 pub data Reading {
+  at: Vector,  // where the point is once it's aligned
   deviation: Length,
   is_on_surface: Bool,  // This is false for a point beyond the surface's edge.
 }

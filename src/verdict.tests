@@ -1,5 +1,10 @@
-fn on(deviation: Length) -> Reading { Reading { deviation, is_on_surface: true } }
-fn beyond(deviation: Length) -> Reading { Reading { deviation, is_on_surface: false } }
+fn on(deviation: Length) -> Reading {
+  Reading { at: Vector.zero(), deviation, is_on_surface: true }
+}
+
+fn beyond(deviation: Length) -> Reading {
+  Reading { at: Vector.zero(), deviation, is_on_surface: false }
+}
 
 test "a tolerance includes its limits, and nothing past them" {
   expect judge_region([on(50), on(-50)], 50, 2, true) == :passed

@@ -1,0 +1,82 @@
+import random
+import vectors { vec3 }
+import ./input
+import ./shapes { Face, base, bracket, mm, placement, rows_of, scan_of }
+
+fn on_table(faces: [Face]) -> List<Vector> {
+  scan_of(faces, placement(vec3(1.0, 2.0, -7.0), mm(4, -3, 2)))
+}
+
+fn inspect_bracket(scan: [Vector]) -> Inspection {
+  inspect(Drawing.new(rows_of(bracket(), 1000), ["base", "wall", "side"]), scan, 10)
+}
+
+// The verdicts on the base, the wall, the side and the flange, and then on the part.
+fn verdicts(scan: [Vector]) -> List<Verdict> {
+  inspection = inspect_bracket(scan)
+  expect inspection.readings.sum(readings => readings.size) == scan.size
+  inspection.verdicts.regions + [inspection.verdicts.whole_part]
+}
+
+test "a good part passes, despite a scanner's noise" {
+  var rng = random.new(1)
+  scan =
+    on_table(bracket()).map(point => point + vec3(rng.normal(), rng.normal(), rng.normal()) * 8.0)
+  expect verdicts(scan) == [:passed, :passed, :passed, :passed, :passed]
+}
+
+test "a flange is measured from the mounting surfaces, against its own tolerance" {
+  (height, expected) =
+    each((200.0, Verdict.passed), (200.1, Verdict.failed), (-200.1, Verdict.failed))
+  var faces = bracket()
+  faces[3].corner.z += height
+  inspection = inspect_bracket(on_table(faces))
+  expect inspection.verdicts.regions[3] == expected
+  expect inspection.readings[3].all(reading => units.to_float(reading.deviation) == height)
+}
+
+test "a part that's 1% too large isn't shrunk to fit" {
+  expect verdicts(on_table(bracket()).map(point => point * 1.01))[3] == :failed
+}
+
+test "the left-hand part isn't mirrored to fit" {
+  scan = on_table(bracket()).map(point => vec3(point.x, -point.y, point.z))
+  expect inspect_bracket(scan).verdicts.whole_part != :passed
+}
+
+test "a region that wasn't scanned keeps the part from passing" {
+  expect verdicts(on_table(bracket()[..3])) == [:passed, :passed, :passed, :unmeasured, :unmeasured]
+}
+
+test "nothing passes if a mounting surface wasn't scanned" {
+  faces = bracket().filter(face => face.region != "side")
+  expect verdicts(on_table(faces)) == [:unaligned, :unaligned, :unmeasured, :unaligned, :unaligned]
+}
+
+test "a hole that wasn't punched fails its region" {
+  rows = rows_of(bracket(), 1000).filter(row => (row.at - mm(20, 15, 0)).length() > 4000.0)
+  inspection = inspect(Drawing.new(rows, ["base", "wall", "side"]), on_table(bracket()), 10)
+  expect inspection.verdicts.regions == [:failed, :passed, :passed, :passed]
+}
+
+test "a scan of no points, or of one, is unmeasured" {
+  expect verdicts(on_table([base()])[..each(0, 1)]).all(each => each == :unmeasured)
+}
+
+type Coordinate = Int where -units.max_coordinate <= it <= units.max_coordinate
+type Spot = (Coordinate, Coordinate, Coordinate)
+type Spots = List<Spot> where 1 <= it.size <= 5
+
+fn position(spot: Spot) -> Vector { vec3(F64(spot.0), F64(spot.1), F64(spot.2)) }
+
+test "any points at all are each measured once" (drawn: Spots, scanned: Spots) {
+  rows = drawn.map(spot => input.ReferenceRow {
+    at: position(spot),
+    normal: position(spot).normalize() else mm(0, 0, 0.001),
+    region: "only",
+    tolerance: 1,
+  })
+
+  inspection = inspect(Drawing.new(rows, ["only"]), scanned.map(position), 1)
+  expect inspection.readings[0].size == scanned.size
+}
