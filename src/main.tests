@@ -1,0 +1,111 @@
+// These tests run the real main on a simulated machine.
+import server/scenarios { CommandResult, run_command, write_file }
+import ./shapes { Face, mm, placement, rows_of, scan_of }
+
+// A step of two small plates. The upper one is named in Japanese.
+fn step() -> List<Face> {
+  [
+    Face {
+      region: "base",
+      corner: mm(0, 0, 0),
+      across: mm(8, 0, 0),
+      up: mm(0, 4, 0),
+      tolerance: 50,
+    },
+    Face { region: "上面", corner: mm(10, 0, 5), across: mm(4, 0, 0), up: mm(0, 4, 0) },
+  ]
+}
+
+fn drawing_csv() -> Text {
+  "x_um,y_um,z_um,nx,ny,nz,region,tolerance_um\n"
+    + rows_of(step(), 1000)
+      .map(row => {
+        "{row.at.x},{row.at.y},{row.at.z},0,0,1,{row.region},{row.tolerance}\n"
+      })
+      .join("")
+}
+
+// The step's own points, lifted by 300 µm. Those that `heights` numbers are raised by more.
+fn scan_csv(heights: [(Size, F64)]) -> Text {
+  var points = rows_of(step(), 1000).map(row => row.at + mm(0, 0, 0.3))
+  for (number, height) in heights { points[number].z += height }
+  "x_um,y_um,z_um\n" + points.map(at => "{at.x},{at.y},{at.z}\n").join("")
+}
+
+// One on each side of the base. Their pulls cancel, and nothing else keeps the step from sliding.
+const strays = "3500,10000,300\n3500,-6000,300\n"
+
+fn with_scan(scan: Str, scene: fn()) {
+  scenarios.run(
+    main,
+    autostart: false,
+    files: [("drawing.csv", drawing_csv()), ("scan.csv", scan)],
+    scene,
+  )
+}
+
+test "a good part's report" with scenarios {
+  // The base's three bumps balance, so they don't tilt the fit.
+  with_scan(scan_csv([(0, -20.0), (1, 30.0), (3, -10.0), (33, 80.0), (47, -99.5)]), () => {
+    expect run_command("drawing.csv scan.csv --mount base") == CommandResult {
+      stdout: """
+        Part: pass
+        The scan was turned by 0.00° and shifted to fit the mounting surfaces.
+        They hold 3 of its 6 motions. The best fit of the whole part set the rest.
+
+        Lengths are in µm. High is outside the drawing's surface, and low is inside it.
+        Region        Verdict  Points  Tolerance  Lowest  At                   Highest  At
+        base (mount)  pass         32      ±50.0   -20.0  (500, 500, -20)        +30.0  (1500, 500, 30)
+        上面          pass         16     ±100.0   -99.5  (13500, 3500, 4901)    +80.0  (11500, 500, 5080)
+
+        """,
+    }
+  })
+}
+
+test "a part that doesn't pass exits with 1, and the report says why" with scenarios {
+  (scan, options, lines) = each(
+    (scan_csv([(33, 101.0)]), "", ["Part: FAIL\n", "+101.0"]),
+    (scan_csv([]) + strays, "", ["Part: FAIL\n", "no surface under 2 scanned points."]),
+    (scan_csv([]), "--min-points 17", ["Part: UNMEASURED\n", "A region needs 17 points"]),
+    (
+      scan_csv([]),
+      "--min-points 17 -m 上面",
+      ["Part: UNALIGNED\n", "a mounting surface has too few points"],
+    ),
+    ("x_um,y_um,z_um\n", "", ["Part: UNMEASURED\n", "base (mount)  UNMEASURED       0"]),
+  )
+
+  with_scan(scan, () => {
+    ran = run_command("drawing.csv scan.csv -m base {options}")
+    expect ran.exit_code == 1 and ran.stderr == ""
+    for line in lines { expect ran.stdout.contains(line) }
+  })
+}
+
+test "a wider spacing lets the surface reach further" with scenarios {
+  with_scan(scan_csv([]) + strays, () => {
+    expect run_command("drawing.csv scan.csv -m base --spacing 4000").exit_code == 0
+  })
+}
+
+test "input that can't be used exits with 2, and prints no report" with scenarios {
+  (arguments, message) = each(
+    ("drawing.csv lost.csv -m base", "lost.csv: no such file or folder"),
+    ("drawing.csv scan.csv -m base", "scan.csv: line 2: z_um isn't a number"),
+    ("drawing.csv scan.csv -m bass", "drawing.csv: it has no region named bass"),
+    ("shift_jis.csv scan.csv -m base", "shift_jis.csv: it isn't UTF-8, so save it as CSV UTF-8"),
+  )
+
+  with_scan("x_um,y_um,z_um\n1,2,?\n", () => {
+    write_file("shift_jis.csv", [0x8f, 0xe3, 0x96, 0xca])
+    expect run_command(arguments) == CommandResult { exit_code: 2, stderr: "scanfit: {message}\n" }
+  })
+}
+
+test "a command needs a mounting surface, and a minimum above 0" with scenarios {
+  with_scan(scan_csv([]), () => {
+    ran = run_command("drawing.csv scan.csv {each("", "-m base --min-points 0")}")
+    expect ran.exit_code == 2 and ran.stdout == ""
+  })
+}

@@ -1,0 +1,83 @@
+// Words an inspection for the inspector.
+import unicode
+import ./drawing { Drawing, Region }
+import ./inspection { Inspection }
+import ./units { Length, Vector }
+import ./verdict { MinPoints, Reading, Verdict }
+
+pub fn report(drawing: Drawing, inspection: Inspection, min_points: MinPoints) -> Text {
+  [
+    "Part: {inspection.verdicts.whole_part.label}\n" + remarks(inspection, min_points),
+    "Lengths are in µm. High is outside the drawing's surface, and low is inside it.\n"
+      + region_table(drawing, inspection),
+  ].join("\n")
+}
+
+fn remarks(inspection: Inspection, min_points: MinPoints) -> Text {
+  var text = ""
+  if inspection.verdicts.doubt is some(doubt) {
+    text.add("The scan isn't aligned, so don't rely on the figures below: {doubt.reason}.\n")
+  } else {
+    degrees = inspection.alignment.motion.angle().to_degrees()
+    text.add(
+      "The scan was turned by {degrees.to_fixed(2)}° and shifted to fit the mounting surfaces.\n"
+    )
+    held = inspection.alignment.held
+    if held < 6 {
+      text.add("They hold {held} of its 6 motions. The best fit of the whole part set the rest.\n")
+    }
+  }
+
+  if inspection.verdicts.regions.has(:unmeasured) {
+    text.add("A region needs {min_points.with_noun("point", "points")} to be measured.\n")
+  }
+
+  beyond = inspection.readings.sum(readings => readings.size - verdict.count_measured(readings))
+  if beyond > 0 {
+    text.add(
+      "The drawing has no surface under {beyond.with_noun("scanned point", "scanned points")}.\n"
+    )
+  }
+
+  text
+}
+
+fn region_table(drawing: Drawing, inspection: Inspection) -> Text {
+  var rows: List<List<Text>> = [
+    ["Region", "Verdict", "Points", "Tolerance", "Lowest", "At", "Highest", "At"],
+  ]
+  for r, region in drawing.regions {
+    rows.push(region_row(region, inspection.verdicts.regions[r], inspection.readings[r]))
+  }
+
+  unicode.format_table(rows, [:left, :left, :right, :right, :right, :left, :right, :left])
+}
+
+fn region_row(region: Region, judged: Verdict, readings: [Reading]) -> List<Text> {
+  var row: List<Text> = [
+    if region.is_mounting { "{region.name} (mount)" } else { region.name },
+    judged.label,
+    "{verdict.count_measured(readings)}",
+    "±{region.tolerance}",
+  ]
+
+  if readings.min_by(each => each.deviation) is some(lowest) {
+    row.extend([signed(lowest.deviation), position(lowest.at)])
+  }
+
+  if readings.max_by(each => each.deviation) is some(highest) {
+    row.extend([signed(highest.deviation), position(highest.at)])
+  }
+
+  row
+}
+
+fn signed(length: Length) -> Text {
+  if length > 0 { "+{length}" } else { "{length}" }
+}
+
+fn position(at: Vector) -> Text { "({whole(at.x)}, {whole(at.y)}, {whole(at.z)})" }
+
+fn whole(length: F64) -> Int {
+  length.round().to_int() else panic("coordinates are limited")
+}
