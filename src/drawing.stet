@@ -3,6 +3,7 @@
 // Each reference point, or site, stands for a small flat disk of the surface. So a point between
 // two sites of a flat face deviates only by its height, but one where the drawing has no surface at
 // all, as in a hole that wasn't punched, deviates by its whole distance.
+import parallel
 import ./input { ReferenceRow }
 import ./motion { Motion }
 import ./nearest
@@ -22,11 +23,19 @@ pub fn Region.reach(self) -> F64 { 2.0 * @spacing }
 
 pub data Site { at: Vector, normal: Vector, region: Size }
 
+fn Site.height_of(self, point: Vector) -> F64 { (point - @at).dot(@normal) }
+
+// The distance to the point if its height is ignored.
+fn Site.distance_along(self, point: Vector) -> F64 {
+  (point - @at - @normal * @height_of(point)).length()
+}
+
 // Regions and sites are in the file's order.
 pub type Drawing {
   pub readonly regions: List<Region>,
   pub readonly sites: List<Site>,
   tree: nearest.Tree,
+  edge_reaches: List<F64>,
 }
 
 pub type BadDrawing = empty | two_tolerances(region: Text) | unknown_mount(name: Text)
@@ -68,7 +77,27 @@ pub fn Drawing.new(rows: [ReferenceRow], mounts: [Text], spacing: F64? = none) -
     region.spacing = spacing else measure_spacing(region.site_ids, sites, tree)
   })
 
-  Drawing { regions, sites, tree }
+  Drawing { edge_reaches: find_edges(regions, sites, tree), regions, sites, tree }
+}
+
+// For each site by a sharp edge, how far to look for the face across it. That's the longer of the
+// two faces' reaches. For any other site it's 0.
+fn find_edges(regions: [Region], sites: [Site], tree: nearest.Tree) -> List<F64> {
+  own_reaches = parallel.map(sites, site => {
+    reach = regions[site.region].reach()
+    across = tree.nearest_where(site.at, reach * reach, other => is_sharp(site, sites[other]))
+    if across is none { 0.0 } else { reach }
+  })
+
+  var reaches = copy own_reaches
+  for id, reach in own_reaches {
+    if reach == 0.0 { continue }
+    tree.each_within(sites[id].at, reach * reach, other => {
+      if is_sharp(sites[id], sites[other]) { reaches[other] = max(reaches[other], reach) }
+    })
+  }
+
+  reaches
 }
 
 // Nearly the widest distance from one of these sites to its neighbor, so that it suits their sparse
@@ -114,12 +143,48 @@ pub inline fn Drawing.each_contact(self, points: [Vector], motion: Motion, visit
   for scanned in points {
     point = motion.apply(scanned)
     last = @tree.nearest(point, @sites[last].at)
-    visit(@contact_with(@sites[last], point))
+    visit(@contact_with(@sites[@site_across_edges(last, point)], point))
   }
 }
 
 fn Drawing.contact_with(self, site: Site, point: Vector) -> Contact {
-  height = (point - site.at).dot(site.normal)
-  sideways = (point - site.at - site.normal * height).length()
-  Contact { site, point, height, overhang: max(sideways - @regions[site.region].reach(), 0.0) }
+  overhang = max(site.distance_along(point) - @regions[site.region].reach(), 0.0)
+  Contact { site, point, height: site.height_of(point), overhang }
+}
+
+// By a sharp edge, the nearest site may be on the other face, and a perfect point would then seem
+// to be off by its distance from the edge. This returns the nearest site of the face that it's
+// really on.
+fn Drawing.site_across_edges(self, nearest_id: Size, point: Vector) -> Size {
+  var id = nearest_id
+  for _ in 0..2 {  // Three faces meet at a corner.
+    site = @sites[id]
+    reach = @edge_reaches[id]
+    if reach == 0.0 { break }
+    id = @tree.nearest_where(point, reach * reach, other => @is_truer(@sites[other], site, point))
+      else break
+  }
+
+  id
+}
+
+// Whether two sites' faces meet at between 30 and 150 degrees.
+fn is_sharp(a: Site, b: Site) -> Bool { a.normal.dot(b.normal).abs() < 0.866 }
+
+// Whether `other` is on a face that meets `site`'s, and that face is the better measure of the
+// point. At an outside edge that's the one it's higher above, and at an inside edge the one it's
+// lower on.
+fn Drawing.is_truer(self, other: Site, site: Site, point: Vector) -> Bool {
+  rise = site.height_of(other.at)
+  if not is_sharp(site, other) or rise.abs() <= negligible { return false }
+
+  inward = rise.sign()  // 1 at an inside edge, and -1 at an outside one
+  (height, other_height) = (site.height_of(point), other.height_of(point))
+  if (height - other_height) * inward <= 0.0 { return false }
+  if other_height.abs() < height.abs() { return true }
+
+  // This makes the deviation larger, as for a burr that stands in line with one face. So make sure
+  // that the faces do meet here, and that `other` isn't around a bend on the far side of the sheet.
+  other.height_of(site.at) * inward >= -negligible
+    and other.distance_along(point) <= @regions[other.region].spacing
 }

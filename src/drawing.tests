@@ -1,6 +1,6 @@
 import random
 import vectors { vec3 }
-import ./shapes { Face, base, mm, rows_of }
+import ./shapes { Face, base, block, mm, rows_of }
 
 fn Drawing.contact(self, point: Vector) -> Contact {
   var found: Contact? = none
@@ -60,4 +60,39 @@ test "a drawing that contradicts itself or the command is refused" {
     rows_of([base(), Face { ..base(), tolerance: 51 }], 9000),
     [],
   ) fails :two_tolerances("base")
+}
+
+// Each face has its own step, so their sites don't line up along the edges.
+fn block_drawing(steps: [F64; 4]) -> Drawing {
+  Drawing.new(List.filled_by(4, k => rows_of([block()[k]], steps[k])).flatten(), [])
+}
+
+test "a perfect part has no deviation at its sharp edges and corners" {
+  drawing = block_drawing(each([1000.0, 900.0, 700.0, 800.0], [200.0, 1000.0, 300.0, 1500.0]))
+  for number, face in block() {
+    drawing.each_contact(face.points(230), Motion.identity(), contact => {
+      expect contact.site.region == number and contact.deviation().abs() < 1e-6
+    })
+  }
+}
+
+test "a burr or a dent beside a sharp edge isn't excused" {
+  drawing = block_drawing([1000.0, 900.0, 700.0, 800.0])
+  (x, height) = each((10.0, 300.0), (10.0, 1500.0), (400.0, -300.0))
+  contact = drawing.contact(vec3(x, 4000.0, 5000.0 + height))
+  expect contact.site.region == 0 and contact.deviation().is_near(height, 1e-6)
+}
+
+test "the inside of a bend doesn't disturb the outside of the sheet" {
+  faces = [
+    Face { region: "outer", corner: mm(0, 0, 0), across: mm(0, 8, 0), up: mm(9, 0, 0) },
+    Face { region: "outer", corner: mm(0, 0, 0), across: mm(0, 0, 9), up: mm(0, 8, 0) },
+    Face { region: "inner", corner: mm(1.2, 0, 1.2), across: mm(7.8, 0, 0), up: mm(0, 8, 0) },
+    Face { region: "inner", corner: mm(1.2, 0, 1.2), across: mm(0, 8, 0), up: mm(0, 0, 7.8) },
+  ]
+
+  drawing = Drawing.new(rows_of(faces, each(400.0, 1000.0)), [])
+  drawing.each_contact(faces.flat_map(face => face.points(230)), Motion.identity(), contact => {
+    expect contact.deviation().abs() < 1e-6
+  })
 }

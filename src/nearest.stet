@@ -131,6 +131,14 @@ pub fn Tree.nearest(self, query: Vector, guess: Vector) -> Size {
     else panic("a query is a finite distance away")
 }
 
+// Calls `visit` with each point whose squared distance is at most `squared_limit`.
+pub fn Tree.each_within(self, query: Vector, squared_limit: F64, visit: fn(Size)) {
+  _ = @nearest_where(query, squared_limit, id => {
+    visit(id)
+    false
+  })
+}
+
 // Searches only the accepted points whose squared distance is at most `squared_limit`.
 pub simd fn Tree.nearest_where(
   self,

@@ -62,6 +62,12 @@ test "a search with a limit and a filter gives a plain search's choices" (
   for query in scattered(edit rng, 10, 10) {
     expect tree.nearest_where(query.vector(), F64(limit), id => id % period == 0)
       == plain_nearest(points, query, limit, id => id % period == 0)
+
+    var visited = List<Size>()
+    tree.each_within(query.vector(), F64(limit), id => visited.push(id))
+    expect visited.sorted() == List.filled_by(points.size, id => Size(id)).filter(id => {
+      plain_nearest([points[id]], query, limit, _ => true) is not none
+    })
   }
 }
 

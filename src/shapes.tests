@@ -75,3 +75,13 @@ pub fn placement(degrees: Vector, shift: Vector) -> Motion {
 pub fn scan_of(faces: [Face], placed: Motion) -> List<Vector> {
   faces.flat_map(face => face.points(1370).map(point => placed.apply(point)))
 }
+
+// A block on a ledge, with sharp edges both inside and outside.
+pub fn block() -> List<Face> {
+  [
+    Face { region: "top", corner: mm(0, 0, 5), across: mm(7.1, 0, 0), up: mm(0, 8, 0) },
+    Face { region: "left", corner: mm(0, 0, 0), across: mm(0, 0, 5), up: mm(0, 8, 0) },
+    Face { region: "front", corner: mm(0, 0, 0), across: mm(7.1, 0, 0), up: mm(0, 0, 5) },
+    Face { region: "ledge", corner: mm(-4.2, 0, 0), across: mm(4.2, 0, 0), up: mm(0, 8, 0) },
+  ]
+}
