@@ -55,7 +55,7 @@ fn rough_fit(drawing: Drawing, fitter: Fitter, sample: [Vector]) -> Motion {
   // A symmetric part fits more than one way, so the one that's turned least wins a close contest.
   best = tries.min_by(((_, score)) => score) else panic("there are always starts")
   (motion, _) = tries
-      .filter(((_, score)) => score <= best.1 * 1.1 + 1.0)
+      .filter(((_, score)) => score <= best.1 * 1.5 + 0.1)
       .min_by(((each, _)) => each.angle())
     else panic("the best one is left")
   motion
@@ -84,9 +84,15 @@ fn starts(drawing: Drawing, sample: [Vector]) -> List<Motion> {
   motions
 }
 
-// The mean distance from the drawing, in micrometers.
+// The mean distance from the drawing, leaving out as much as every region allows. So a good part's
+// noise counts for nothing, and one small feature can tell which way around it goes.
 fn misfit(drawing: Drawing, sample: [Vector], motion: Motion) -> F64 {
+  tightest =
+    drawing.regions.map(region => region.tolerance).min() else panic("a drawing has regions")
   var total = 0.0
-  drawing.each_contact(sample, motion, contact => { total += contact.deviation().abs() })
+  drawing.each_contact(sample, motion, contact => {
+    total += max(contact.deviation().abs() - units.to_float(tightest), 0.0)
+  })
+
   total / F64(sample.size)
 }

@@ -48,6 +48,15 @@ test "a symmetric part isn't turned around" {
   expect align(drawing, scan).motion.angle().to_degrees() < 5.0
 }
 
+test "a small boss tells which way around a noisy plate goes" {
+  boss = Face { region: "boss", corner: mm(5, 5, 0.4), across: mm(3, 0, 0), up: mm(0, 3, 0) }
+  drawing = Drawing.new(rows_of([base(), boss], 1000), ["base"])
+  var rng = random.new(1)
+  scan = scan_of([base(), boss], placement(vec3(0.0, 0.0, 180.0), mm(0, 0, 0)))
+    .map(point => point + vec3(0.0, 0.0, 80.0 * rng.float()))
+  expect align(drawing, scan).motion.angle().to_degrees() > 170.0
+}
+
 test "a mounting surface that was scanned along just one line isn't trusted" {
   line = Face { ..base(), corner: mm(0, 15, 0), up: mm(0, 0.1, 0) }
   drawing = Drawing.new(rows_of(bracket(), 1000), ["base"])

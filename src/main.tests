@@ -83,6 +83,25 @@ test "a part that doesn't pass exits with 1, and the report says why" with scena
   })
 }
 
+test "a failed region's high and low areas are listed, the worst first" with scenarios {
+  with_scan(scan_csv([(32, 150.0), (33, 170.0), (47, -240.0)]), () => {
+    expect run_command("drawing.csv scan.csv -m base").stdout.ends_with("""
+      Areas out of tolerance:
+      Region  Area  Points  Across    Peak  At
+      上面    low        1       0  -240.0  (13500, 3500, 4760)
+      上面    high       2    1000  +170.0  (11500, 500, 5170)
+
+      """)
+  })
+}
+
+test "areas past the first ten are counted" with scenarios {
+  with_scan(scan_csv(List.filled_by(16, i => (Size(32 + i), 200.0))), () => {
+    ran = run_command("drawing.csv scan.csv -m base --spacing 100")
+    expect ran.stdout.count("high") == 10 and ran.stdout.ends_with("上面    6 more       6\n")
+  })
+}
+
 test "a wider spacing lets the surface reach further" with scenarios {
   with_scan(scan_csv([]) + strays, () => {
     expect run_command("drawing.csv scan.csv -m base --spacing 4000").exit_code == 0

@@ -1,16 +1,23 @@
 // Words an inspection for the inspector.
 import unicode
+import ./areas
 import ./drawing { Drawing, Region }
 import ./inspection { Inspection }
 import ./units { Length, Vector }
 import ./verdict { MinPoints, Reading, Verdict }
 
+// A noisy scan can have thousands of areas, so a region's milder ones are only counted.
+const max_listed_areas = 10
+
 pub fn report(drawing: Drawing, inspection: Inspection, min_points: MinPoints) -> Text {
-  [
-    "Part: {inspection.verdicts.whole_part.label}\n" + remarks(inspection, min_points),
-    "Lengths are in µm. High is outside the drawing's surface, and low is inside it.\n"
-      + region_table(drawing, inspection),
-  ].join("\n")
+  var text = "Part: {inspection.verdicts.whole_part.label}\n{remarks(inspection, min_points)}\n"
+  text.add("Lengths are in µm. High is outside the drawing's surface, and low is inside it.\n")
+  text.add(region_table(drawing, inspection))
+  if inspection.verdicts.regions.has(:failed) {
+    text.add("\nAreas out of tolerance:\n{area_table(drawing, inspection)}")
+  }
+
+  text
 }
 
 fn remarks(inspection: Inspection, min_points: MinPoints) -> Text {
@@ -70,6 +77,32 @@ fn region_row(region: Region, judged: Verdict, readings: [Reading]) -> List<Text
   }
 
   row
+}
+
+fn area_table(drawing: Drawing, inspection: Inspection) -> Text {
+  var rows: List<List<Text>> = [["Region", "Area", "Points", "Across", "Peak", "At"]]
+  for r, region in drawing.regions {
+    if inspection.verdicts.regions[r] is not :failed { continue }
+    found = areas.find_areas(region, inspection.readings[r])
+    listed = found.first_items(max_listed_areas)
+    for area in listed {
+      rows.push([
+        region.name,
+        if area.peak.deviation > 0 { "high" } else { "low" },
+        "{area.point_count}",
+        "{whole(area.bounds.size().length())}",
+        signed(area.peak.deviation),
+        position(area.peak.at),
+      ])
+    }
+
+    rest = found[listed.size..]
+    if not rest.is_empty() {
+      rows.push([region.name, "{rest.size} more", "{rest.sum(area => area.point_count)}"])
+    }
+  }
+
+  unicode.format_table(rows, [:left, :left, :right, :right, :right, :left])
 }
 
 fn signed(length: Length) -> Text {

@@ -1,0 +1,29 @@
+import ./shapes { mm }
+import ./units { Length }
+
+// Readings at every 1 mm along a line, in a region with a tolerance of 50.
+fn areas_along(deviations: [Length]) -> List<Area> {
+  region = Region { name: "strip", tolerance: 50, is_mounting: false, spacing: 1000.0 }
+  find_areas(region, List.filled_by(deviations.size, i => {
+    Reading { at: mm(F64(i), 0, 0), deviation: deviations[i], is_on_surface: true }
+  }))
+}
+
+fn summary(deviations: [Length]) -> Text {
+  areas_along(deviations).map(area => "{area.point_count} to {area.peak.deviation}").join(", ")
+}
+
+test summary {
+  [0, 50, -50]                => ""
+  [60, 90, 70, 60, 60, 60]    => "6 to 90.0"
+  [60, 0, 0, 0, 0, 0, 70, 80] => "2 to 80.0, 1 to 60.0"
+  [60, -90, 70]               => "1 to -90.0, 2 to 70.0"
+}
+
+test "each point that's out of tolerance is in one area" (micrometers: [i8]) {
+  areas = areas_along(micrometers.map(each => Length.units(Int(each) * 10)))
+  expect areas.sum(area => if area.peak.deviation > 0 { area.point_count } else { 0 })
+    == micrometers.count(each => each > 50)
+  expect areas.sum(area => if area.peak.deviation < 0 { area.point_count } else { 0 })
+    == micrometers.count(each => each < -50)
+}
