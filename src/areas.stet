@@ -50,7 +50,7 @@ pub fn find_areas(region: Region, readings: [Reading]) -> List<Area> {
 // Twice the step between scanned points, or between sites if that's wider.
 fn cell_side(region: Region, point_count: Size) -> F64 {
   sites_per_point = F64(region.site_ids.size) / F64(max(point_count, 1))
-  max(2.0 * region.spacing * max(sites_per_point.sqrt(), 1.0), 1.0)
+  max(region.reach * max(sites_per_point.sqrt(), 1.0), 1.0)
 }
 
 fn cell_number(coordinate: F64, side: F64) -> Int {

@@ -15,11 +15,13 @@ pub data Region {
   tolerance: Tolerance,
   is_mounting: Bool,
   site_ids: List<Size> = [],
-  spacing: F64 = 0.0,  // the distance between neighboring sites
+  spacing: F64 = 0.0,  // the measured distance between neighboring sites
+  reach: F64 = 0.0,    // the radius of each site's disk, which leaves no gaps between uneven sites
 }
 
-// The radius of each site's disk. It's wide enough to leave no gaps between uneven sites.
-pub fn Region.reach(self) -> F64 { 2.0 * @spacing }
+// Looking further than this for an edge would pass over hundreds of the region's own sites each
+// time.
+fn Region.max_edge_reach(self) -> F64 { 8.0 * @spacing }
 
 pub data Site { at: Vector, normal: Vector, region: Size }
 
@@ -50,7 +52,7 @@ BadDrawing is Shown {
   }
 }
 
-// `mounts` names the mounting regions. If there's no `spacing`, each region's is measured.
+// `mounts` names the mounting regions. A `spacing` sets the size of the disks in every region.
 pub fn Drawing.new(rows: [ReferenceRow], mounts: [Text], spacing: F64? = none) -> Drawing {
   if rows.is_empty() { fail BadDrawing.empty }
 
@@ -74,7 +76,8 @@ pub fn Drawing.new(rows: [ReferenceRow], mounts: [Text], spacing: F64? = none) -
 
   tree = nearest.Tree.new(sites.map(site => site.at))
   regions.parallel_each((_, edit region) => {
-    region.spacing = spacing else measure_spacing(region.site_ids, sites, tree)
+    region.spacing = measure_spacing(region.site_ids, sites, tree)
+    region.reach = 2.0 * (spacing else region.spacing)
   })
 
   Drawing { edge_reaches: find_edges(regions, sites, tree), regions, sites, tree }
@@ -84,7 +87,7 @@ pub fn Drawing.new(rows: [ReferenceRow], mounts: [Text], spacing: F64? = none) -
 // two faces' reaches. For any other site it's 0.
 fn find_edges(regions: [Region], sites: [Site], tree: nearest.Tree) -> List<F64> {
   own_reaches = parallel.map(sites, site => {
-    reach = regions[site.region].reach()
+    reach = min(regions[site.region].reach, regions[site.region].max_edge_reach())
     across = tree.nearest_where(site.at, reach * reach, other => is_sharp(site, sites[other]))
     if across is none { 0.0 } else { reach }
   })
@@ -93,7 +96,10 @@ fn find_edges(regions: [Region], sites: [Site], tree: nearest.Tree) -> List<F64>
   for id, reach in own_reaches {
     if reach == 0.0 { continue }
     tree.each_within(sites[id].at, reach * reach, other => {
-      if is_sharp(sites[id], sites[other]) { reaches[other] = max(reaches[other], reach) }
+      if is_sharp(sites[id], sites[other]) {
+        reaches[other] =
+          max(reaches[other], min(reach, regions[sites[other].region].max_edge_reach()))
+      }
     })
   }
 
@@ -148,7 +154,7 @@ pub inline fn Drawing.each_contact(self, points: [Vector], motion: Motion, visit
 }
 
 fn Drawing.contact_with(self, site: Site, point: Vector) -> Contact {
-  overhang = max(site.distance_along(point) - @regions[site.region].reach(), 0.0)
+  overhang = max(site.distance_along(point) - @regions[site.region].reach, 0.0)
   Contact { site, point, height: site.height_of(point), overhang }
 }
 

@@ -33,7 +33,7 @@ test "each region has its own spacing, whatever lies behind it or is repeated" {
   rows = rows_of([base(), base()], 1000) + rows_of([underside], 2000)
   spacings = Drawing.new(rows, []).regions.map(region => region.spacing.round())
   expect spacings == [1000.0, 2000.0]
-  expect Drawing.new(rows, [], 300.0).regions.all(region => region.spacing == 300.0)
+  expect Drawing.new(rows, [], 300.0).regions.all(region => region.reach == 600.0)
 }
 
 test "sites that are scattered at random leave no gaps" {

@@ -173,25 +173,24 @@ pub simd fn Tree.nearest_where(
       }
     } else {
       leaf = @leaves[place]
-      var distances = leaf.squared_distances(query)
-      loop {
-        closest = least(distances)
-        if not (closest <= best) { break }
+      distances = leaf.squared_distances(query)
+      closest = least(distances)
 
-        var tied = lanes_up_to(distances, closest)
-        while tied != 0 {
-          k = masks.first_set_bit(tied)
-          id = leaf.ids[k]
-          is_better = if best_id is some(other) { closest < best or id < other } else { true }
-          if is_better and accepts(id) { (best, best_id) = (closest, id) }
-          tied = masks.clear_first_set_bit(tied)
+      // Try the closest points first, and the rest only if those are all turned down.
+      var untried = if closest <= best { lanes_up_to(distances, closest) } else { 0 }
+      var is_first_try = true
+      while untried != 0 {
+        k = masks.first_set_bit(untried)
+        (distance, id) = (distances[k], leaf.ids[k])
+        wins_tie = if best_id is some(other) { id < other } else { true }
+        if (distance < best or (distance == best and wins_tie)) and accepts(id) {
+          (best, best_id) = (distance, id)
         }
 
-        if best == closest { break }
-
-        // They were all turned down, so try the next closest.
-        for k in 0..leaf_size {
-          distances[k] = if distances[k] == closest { F64.infinity() } else { distances[k] }
+        untried = masks.clear_first_set_bit(untried)
+        if untried == 0 and is_first_try and closest < best {
+          untried = lanes_up_to(distances, best) & ~lanes_up_to(distances, closest)
+          is_first_try = false
         }
       }
     }
