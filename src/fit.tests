@@ -57,3 +57,8 @@ test "one line of points across a mounting surface doesn't hold its tilt" {
   line = Face { ..base(), corner: mm(0, 15, 0), up: mm(0, 0.1, 0) }
   expect fit_of([line] + bracket()[1..], ["base"]).held == 2
 }
+
+test "a fit that runs out of rounds isn't settled" {
+  drawing = Drawing.new(rows_of(bracket(), 1000), all_mounts)
+  expect not Fitter.new(drawing).fit(scan_of(bracket(), askew()), Motion.identity(), 2).is_settled
+}

@@ -1,0 +1,51 @@
+#!/bin/sh
+# Runs the built program, $PROGRAM, on the sample bracket, whose flaws are known.
+set -eu
+
+make_bracket() { sh "$(dirname "$0")/../samples/bracket.sh" "$@"; }
+
+fail() { echo "$1"; cat report; exit 1; }
+
+# Writes the report, and checks the exit code.
+inspect() {
+  code=0
+  "$PROGRAM" drawing.csv scan.csv --mount base --mount tab > report || code=$?
+  [ "$code" = "$1" ] || fail "expected exit code $1, but got $code"
+}
+
+expect_line() { grep -Eq -- "$1" report || fail "no line matches $1"; }
+
+# Checks that the worst high or low area of a region peaks within the scan's noise of its flaw.
+expect_peak() {
+  awk -v region="$1" -v kind="$2" -v flaw="$3" '
+    $1 == region && $2 == kind { found = ($5 - flaw) ^ 2 <= 20 ^ 2; exit }
+    END { exit !found }' report || fail "$1 has no $2 area of about $3"
+}
+
+expect_flaws() {
+  inspect 1
+  for line in '^Part: FAIL' '^base \(mount\) +pass' '^tab \(mount\) +pass' '^bends +pass' \
+    '^wall +FAIL' '^flange +FAIL'; do
+    expect_line "$line"
+  done
+  expect_peak wall low -180
+  expect_peak flange high 320
+}
+
+make_bracket 1000 700 good
+inspect 0
+expect_line '^Part: pass'
+
+make_bracket
+expect_flaws
+
+# A million points against a million.
+make_bracket 83 81
+expect_flaws
+[ "$(awk '$2 ~ /^(pass|FAIL)$/ && NR > 1 { n += $3 } $2 == "(mount)" { n += $4 } END { print n + 1 }' report)" \
+  -eq "$(wc -l < scan.csv)" ] || fail "some points weren't counted"
+
+mv report on_all_cores
+export STET_CORES=1
+inspect 1
+cmp report on_all_cores
