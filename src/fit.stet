@@ -1,7 +1,6 @@
 // Fits a scan to the drawing from a nearby start. Each round matches every point to its nearest
 // site, and then makes the small turn and shift that bring the points closest to those sites'
 // planes.
-import arrays
 import parallel
 import vectors { vec3 }
 import extra/space { Quat }
@@ -48,9 +47,10 @@ pub fn Fitter.new(drawing: Drawing) -> Fitter {
   for site in drawing.sites { radius = max(radius, (site.at - pivot).length()) }
 
   // The last term keeps the scale finite if the mounting sites are all in a line.
-  turns = arrays.map([0, 1, 2], k => {
-    axes[k] / (variances[(k + 1) % 3] + variances[(k + 2) % 3] + (radius / 1000.0).powi(2)).sqrt()
-  })
+  var turns = axes
+  for k in 0..3 {
+    turns[k] /= (variances[(k + 1) % 3] + variances[(k + 2) % 3] + (radius / 1000.0).powi(2)).sqrt()
+  }
 
   Fitter { drawing, mounts, pivot, turns, radius }
 }

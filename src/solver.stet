@@ -1,5 +1,4 @@
 // Least squares in six unknowns, where some combinations of them may be left undecided.
-import arrays
 
 pub type Six = [F64; 6]
 
@@ -42,6 +41,8 @@ pub fn modes_of<n>(symmetric: [[F64; n]; n]) -> List<Mode<n>> {
 fn turn(a: F64, b: F64, cosine: F64, sine: F64) -> (F64, F64) {
   (cosine * a - sine * b, sine * a + cosine * b)
 }
+
+fn six_by(item: fn(Size) -> F64) -> Six { [item(0), item(1), item(2), item(3), item(4), item(5)] }
 
 pub fn dot(a: Six, b: Six) -> F64 {
   var total = 0.0
@@ -97,7 +98,7 @@ pub fn solve(first: Equations, firmness: F64, second: Equations) -> Six {
   // given.
   var matrix = [[0.0; 6]; 6], targets = [0.0; 6]
   for i, direction in free {
-    response = arrays.map(second.matrix, row => dot(row, direction))
+    response = six_by(k => dot(second.matrix[k], direction))
     targets[i] = dot(second.targets, direction) - dot(response, answer)
     for j, other in free { matrix[i][j] = dot(response, other) }
   }

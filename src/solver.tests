@@ -11,11 +11,11 @@ fn is_close(a: Six, b: Six) -> Bool {
 }
 
 test "the modes of a matrix are at right angles, and it only scales them" (rows: [[i8; 6]]) {
-  matrix = equations(rows.map(row => (arrays.map(row, n => F64(n) / 128.0), 0.0))).matrix
+  matrix = equations(rows.map(row => (six_by(k => F64(row[k]) / 128.0), 0.0))).matrix
   modes = modes_of(matrix)
   for i, mode in modes {
-    scaled = arrays.map(mode.vector, part => part * mode.value)
-    expect is_close(arrays.map(matrix, row => dot(row, mode.vector)), scaled)
+    scaled = six_by(k => mode.vector[k] * mode.value)
+    expect is_close(six_by(k => dot(matrix[k], mode.vector)), scaled)
     for j, other in modes {
       expect (dot(mode.vector, other.vector) - F64(Int(i == j))).abs() < 1e-12
     }
@@ -24,9 +24,9 @@ test "the modes of a matrix are at right angles, and it only scales them" (rows:
 
 test "equations that agree are solved, however they're shared out" (seed: u32, in_first: u8) {
   var rng = random.new(seed)
-  answer = arrays.map([0; 6], _ => rng.normal())
+  answer = six_by(_ => rng.normal())
   rows = List.filled_by(30, _ => {
-    row = arrays.map([0; 6], _ => rng.normal())
+    row = six_by(_ => rng.normal())
     (row, dot(row, answer))
   })
 
