@@ -9,6 +9,8 @@ SPEC.md is a short brief. These are the choices that the owner may want to make 
   burr or an unpunched hole looks just like a stray. So crop the table and clamps out of the scan.
 - **What if the mounting surfaces leave the part free to slide or turn,** as one flat face does?
   The best fit of the whole part settles those motions alone, and the report says so.
+- **Are the mounting surfaces ranked,** as primary, secondary and tertiary datums are? No: they're
+  fitted together.
 
 ## Rules that must always hold
 1. A region never passes if any point measured on it is out of that region's own tolerance.
@@ -19,3 +21,23 @@ SPEC.md is a short brief. These are the choices that the owner may want to make 
 5. The mounting surfaces decide how the part sits, so a bent flange can't hide by tilting the fit.
 6. Nothing passes on an alignment that didn't settle, or whose mounting surfaces weren't measured.
 7. A good part passes, though it lay turned and shifted on the table.
+
+## Other rules
+- A point's deviation is its height along its nearest reference point's direction. It's rounded to
+  0.1 µm, and judged as it's printed. A deviation equal to the tolerance passes.
+- Where two faces meet at 30 to 150 degrees, a point is measured against the face that it lies on,
+  even if a reference point of the other face is nearer.
+- The surface reaches sideways from each reference point by twice its region's spacing. A point
+  beyond that deviates by its distance from there, and doesn't count toward `--min-points`. So extra
+  metal at an outline, or in a hole, shows only when it's wider than that reach.
+- The fit is least squares. Each mounting surface counts the same, whatever its size. A point that's
+  out of tolerance pulls no harder than one at the limit.
+- A fit has settled when a round moves the part by less than 0.01 µm. It gets 100 rounds.
+- The alignment isn't trusted if the scanned parts of the mounting surfaces hold fewer motions than
+  the whole surfaces would, as when a face is scanned along one line.
+- If a symmetric part fits more than one way, the way that turns the scan least is used.
+- A region with too few points is unmeasured even if some are out of tolerance.
+- The part's verdict is FAIL if any region fails, and otherwise UNALIGNED, UNMEASURED or pass, in
+  that order.
+- Points out of tolerance on the same side make one area if they're within a few steps of the scan,
+  or of the drawing if that's coarser. A region's ten worst are listed, and the rest are counted.
