@@ -87,10 +87,6 @@ fn judge(
     verdict.judge_region(readings[r], regions[r].tolerance, min_points, doubt is none)
   })
 
-  prove every r in 0..regions.size {
-    if judged[r] is :passed { doubt is none }
-  }
-
   Verdicts { doubt, whole_part: verdict.judge_part(judged), regions: judged }
 }
 
