@@ -70,6 +70,11 @@ fn judge(
     every each in result.regions { each is :passed }
   }
 
+  claim every r in 0..regions.size {
+    (result.regions[r] is :unmeasured)
+      == (readings[r].count(each => each.is_on_surface) < min_points)
+  }
+
   // Nothing passes on a doubtful fit, or while a mounting surface is unmeasured.
   claim if result.regions.has(:passed) {
     fit_doubt is none and every r in 0..regions.size {
