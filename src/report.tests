@@ -1,0 +1,119 @@
+// Whole reports on small brackets, whose drawings have both sides of the sheet.
+import vectors { vec3 }
+import ./input { ReferenceRow }
+import ./motion { Motion }
+import ./shapes { mm, placement }
+import ./sheets { Grid, Side, Strip, both_sides, named_under }
+
+fn l_bracket() -> Strip {
+  Strip { legs: [10_000.0, 6000.0], bends: [90.0], width: 4000.0 }
+}
+
+fn z_bracket() -> Strip {
+  Strip { legs: [10_000.0, 6000.0, 4000.0], bends: [90.0, -90.0], width: 4000.0 }
+}
+
+// One side of the bracket, with a tab that keeps it from sliding along its width.
+fn with_tab(strip: Strip, side: Side, bend_steps: Int) -> List<ReferenceRow> {
+  strip.rows(side, Grid { bend_steps }) + List.filled_by(15, k => ReferenceRow {
+    at: mm(F64(3 + k / 3), -2.5 - side.sign / 2.0, F64(-3 - k % 3)),
+    normal: vec3(0.0, -side.sign, 0.0),
+    region: "tab",
+    tolerance: 50,
+  })
+}
+
+fn solid(strip: Strip, bend_steps: Int) -> List<ReferenceRow> {
+  both_sides(with_tab(strip, :top, bend_steps), with_tab(strip, :under, bend_steps))
+}
+
+// The scanned point that belongs near `at`, in mm, is moved by `by`, in µm.
+data Nudge { at: (F64, F64, F64), by: (F64, F64, F64) }
+
+// These balance, so they don't move the fit. The bend's first row is `bend_x` along the base.
+fn noise(bend_x: F64) -> List<Nudge> {
+  [
+    Nudge { at: (4, 2, 0), by: (0, 0, -20) },
+    Nudge { at: (5, 2, 0), by: (0, 0, 30) },
+    Nudge { at: (7, 2, 0), by: (0, 0, -10) },
+    Nudge { at: (bend_x, 1, 0), by: (0, 0, 20) },
+    Nudge { at: (bend_x, 3, 0), by: (0, 0, -20) },
+    Nudge { at: (12, 0, -5), by: (-20, 0, 0) },
+    Nudge { at: (12, 1, -5), by: (30, 0, 0) },
+    Nudge { at: (12, 3, -5), by: (-10, 0, 0) },
+    Nudge { at: (4, -3, -4), by: (0, 20, 0) },
+    Nudge { at: (5, -3, -4), by: (0, -30, 0) },
+    Nudge { at: (7, -3, -4), by: (0, 10, 0) },
+  ]
+}
+
+fn quarter_turn() -> Motion { placement(vec3(0.0, 0.0, 90.0), mm(20, 10, 3)) }
+
+fn report_on(
+  drawn: [ReferenceRow],
+  scanned: [ReferenceRow],
+  nudges: [Nudge],
+  placed: Motion,
+) -> Text {
+  var points = scanned.map(row => row.at)
+  for Nudge { at, by } in nudges {
+    k = points.find_min_by(point => (point - mm(at.0, at.1, at.2)).length()) else panic("no points")
+    points[k] += vec3(by.0, by.1, by.2)
+  }
+
+  drawing = Drawing.new(drawn, ["base", "wall", "tab"])
+  scan = points.map(point => placed.apply(point).map(part => part.round()))
+  report(drawing, inspection.inspect(drawing, scan, 10), 10)
+}
+
+test "a good point beside a bend isn't measured against the far side" {
+  set_time_limit(120s)
+  drawn = solid(l_bracket(), 3)
+  nudges = noise(11) + [
+    Nudge { at: (8, 2, 0), by: (0, 0, -6) },
+    Nudge { at: (9, 2, 0), by: (0, 0, 12) },
+    Nudge { at: (10, 2, 0), by: (0, 0, -6) },
+  ]
+
+  expect report_on(drawn, drawn, nudges, quarter_turn()) == """
+    Part: pass
+    The scan was turned by 90.00° and shifted to fit the mounting surfaces.
+
+    Lengths are in µm. High is outside the drawing's surface, and low is inside it.
+    Region        Verdict  Points  Tolerance  Lowest  At                    Highest  At
+    base (mount)  pass        110      ±50.0   -20.0  (4000, 2000, -20)       +30.0  (5000, 2000, 30)
+    bends         pass         20     ±300.0   -17.3  (11000, 3000, -288)     +17.3  (11000, 1000, -248)
+    wall (mount)  pass         70     ±100.0   -20.0  (11980, 0, -5000)       +30.0  (12030, 1000, -5000)
+    tab (mount)   pass         30      ±50.0   -20.0  (4000, -2980, -4000)    +30.0  (5000, -3030, -4000)
+
+    """
+}
+
+test "a dent beside a bend has its own depth" {
+  set_time_limit(120s)
+  drawn = solid(z_bracket(), 3)
+  nudges = noise(11) + [
+    Nudge { at: (13, 1, -10), by: (0, 0, 10) },
+    Nudge { at: (13, 2, -9), by: (0, 0, -250) },
+    Nudge { at: (15, 3, -9), by: (0, 0, -40) },
+    Nudge { at: (16, 1, -9), by: (0, 0, 60) },
+  ]
+
+  expect report_on(drawn, drawn, nudges, quarter_turn()) == """
+    Part: FAIL
+    The scan was turned by 90.00° and shifted to fit the mounting surfaces.
+
+    Lengths are in µm. High is outside the drawing's surface, and low is inside it.
+    Region        Verdict  Points  Tolerance  Lowest  At                    Highest  At
+    base (mount)  pass        110      ±50.0   -20.0  (4000, 2000, -20)       +30.0  (5000, 2000, 30)
+    bends         pass         40     ±300.0   -17.3  (11000, 3000, -288)     +17.3  (11000, 1000, -248)
+    wall (mount)  pass         70     ±100.0   -20.0  (11980, 0, -5000)       +30.0  (12030, 1000, -5000)
+    flange        FAIL         50     ±200.0  -250.0  (13000, 2000, -9250)    +60.0  (16000, 1000, -8940)
+    tab (mount)   pass         30      ±50.0   -20.0  (4000, -2980, -4000)    +30.0  (5000, -3030, -4000)
+
+    Areas out of tolerance:
+    Region  Area  Points  Across    Peak  At
+    flange  low        1       0  -250.0  (13000, 2000, -9250)
+
+    """
+}
