@@ -1,6 +1,7 @@
 import random
 import vectors { vec3 }
 import ./shapes { Face, base, block, mm, rows_of }
+import ./sheets { Grid, Side, Strip, named_under }
 
 fn Drawing.contact(self, point: Vector) -> Contact {
   var found: Contact? = none
@@ -83,16 +84,75 @@ test "a burr or a dent beside a sharp edge isn't excused" {
   expect contact.site.region == 0 and contact.deviation().is_near(height, 1e-6)
 }
 
-test "the inside of a bend doesn't disturb the outside of the sheet" {
-  faces = [
+fn sharp_fold() -> List<Face> {
+  [
     Face { region: "outer", corner: mm(0, 0, 0), across: mm(0, 8, 0), up: mm(9, 0, 0) },
     Face { region: "outer", corner: mm(0, 0, 0), across: mm(0, 0, 9), up: mm(0, 8, 0) },
     Face { region: "inner", corner: mm(1.2, 0, 1.2), across: mm(7.8, 0, 0), up: mm(0, 8, 0) },
     Face { region: "inner", corner: mm(1.2, 0, 1.2), across: mm(0, 8, 0), up: mm(0, 0, 7.8) },
   ]
+}
 
+test "the inside of a bend doesn't disturb the outside of the sheet" {
+  faces = sharp_fold()
   drawing = Drawing.new(rows_of(faces, each(400.0, 1000.0)), [])
   drawing.each_contact(faces.flat_map(face => face.points(230)), Motion.identity(), contact => {
     expect contact.deviation().abs() < 1e-6
   })
+}
+
+type BendDegrees = Int where 30 <= it <= 120
+type BendRadius = Int where 1000 <= it <= 3000
+type Step = Int where 500 <= it <= 2000
+type Tenths = Int where 0 <= it <= 9
+type Height = Int where -490 <= it <= 500
+
+// The bends have the same step as the flats, but never turn by more than 30 degrees in one.
+fn grid_for(strip: Strip, step: Step, phase: Tenths) -> Grid {
+  degrees = strip.bends[0]
+  arc = degrees.to_radians() * (strip.radius + sheets.thickness)
+  bend_steps = max(arc / F64(step), degrees / 30.0).ceil().to_int_clamped()
+  Grid { step: F64(step), phase: F64(phase) / 10.0, bend_steps }
+}
+
+test "a point less than half the sheet deep is measured against its own side" (
+  degrees: BendDegrees,
+  radius: BendRadius,
+  top: (Step, Tenths),
+  under: (Step, Tenths),
+  height: Height,
+) {
+  strip = Strip {
+    legs: [4000.0, 4000.0, 4000.0],
+    bends: [F64(degrees), F64(-degrees)],
+    radius: F64(radius),
+    width: 4000.0,
+  }
+
+  rows = strip.rows(:top, grid_for(strip, top.0, top.1))
+    + named_under(strip.rows(:under, grid_for(strip, under.0, under.1)))
+  drawing = Drawing.new(rows, [])
+  for side in Side.all {
+    for row in strip.rows(side, Grid { step: 700.0, bend_steps: 13 }) {
+      contact = drawing.contact(row.at + row.normal * F64(height))
+      expect drawing.regions[contact.site.region].name.ends_with("_under") == (side is :under)
+      if row.region != "bends" and contact.site.normal == row.normal {
+        expect contact.height.is_near(F64(height), 2.0)
+      }
+    }
+  }
+}
+
+test "a dent that's in line with the inside of a sharp fold isn't excused" {
+  drawing = Drawing.new(rows_of(sharp_fold(), each(400.0, 1000.0)), [])
+  contact = drawing.contact(vec3(each(1190.0, 1210.0), 4000.0, 250.0))
+  expect contact.site.region == 0 and contact.deviation() == -250.0
+}
+
+test "a point deeper than half the sheet is taken for the far side" {
+  plate = Strip { legs: [6000.0], bends: [], width: 6000.0 }
+  drawing = Drawing.new(plate.rows(:top) + plate.rows(:under, Grid { phase: 0.5 }), [])
+  (depth, deviation, facing) = each((499.0, -499.0, 1.0), (501.0, -499.0, -1.0))
+  contact = drawing.contact(vec3(each(3000.0, 3500.0), 3200.0, -depth))
+  expect contact.deviation() == deviation and contact.site.normal.z == facing
 }
