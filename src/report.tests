@@ -117,3 +117,67 @@ test "a dent beside a bend has its own depth" {
 
     """
 }
+
+test "the outside of a bracket isn't laid on its inside" {
+  set_time_limit(120s)
+  scanned = with_tab(l_bracket(), :top, 4)
+  expect report_on(solid(l_bracket(), 4), scanned, noise(10.8), quarter_turn()) == """
+    Part: pass
+    The scan was turned by 90.00° and shifted to fit the mounting surfaces.
+
+    Lengths are in µm. High is outside the drawing's surface, and low is inside it.
+    Region        Verdict  Points  Tolerance  Lowest  At                    Highest  At
+    base (mount)  pass         55      ±50.0   -20.0  (4000, 2000, -20)       +30.0  (5000, 2000, 30)
+    bends         pass         15     ±300.0   -18.5  (10765, 3000, -172)     +18.5  (10765, 1000, -132)
+    wall (mount)  pass         35     ±100.0   -20.0  (11980, 0, -5000)       +30.0  (12030, 1000, -5000)
+    tab (mount)   pass         15      ±50.0   -20.0  (4000, -2980, -4000)    +30.0  (5000, -3030, -4000)
+
+    """
+}
+
+test "undersides that weren't scanned are unmeasured" {
+  set_time_limit(120s)
+  top = with_tab(l_bracket(), :top, 4)
+  drawn = both_sides(top, named_under(with_tab(l_bracket(), :under, 4)))
+  expect report_on(drawn, top, noise(10.8), placement(mm(0, 0, 0), mm(-0.7, 0.3, -0.7))) == """
+    Part: UNMEASURED
+    The scan was turned by 0.00° and shifted to fit the mounting surfaces.
+    A region needs 10 points to be measured.
+
+    Lengths are in µm. High is outside the drawing's surface, and low is inside it.
+    Region        Verdict     Points  Tolerance  Lowest  At                    Highest  At
+    base (mount)  pass            55      ±50.0   -20.0  (4000, 2000, -20)       +30.0  (5000, 2000, 30)
+    base_under    UNMEASURED       0      ±50.0
+    bends         pass            15     ±300.0   -18.5  (10765, 3000, -172)     +18.5  (10765, 1000, -132)
+    bends_under   UNMEASURED       0     ±300.0
+    wall (mount)  pass            35     ±100.0   -20.0  (11980, 0, -5000)       +30.0  (12030, 1000, -5000)
+    wall_under    UNMEASURED       0     ±100.0
+    tab (mount)   pass            15      ±50.0   -20.0  (4000, -2980, -4000)    +30.0  (5000, -3030, -4000)
+    tab_under     UNMEASURED       0      ±50.0
+
+    """
+}
+
+test "a dent in a scan of one side isn't reported as a bump" {
+  set_time_limit(120s)
+  scanned = with_tab(z_bracket(), :top, 5)
+  nudges = noise(10.6)
+    + [Nudge { at: (15, 3, -9), by: (0, 0, -250) }, Nudge { at: (16, 1, -9), by: (0, 0, 60) }]
+  expect report_on(solid(z_bracket(), 5), scanned, nudges, quarter_turn()) == """
+    Part: FAIL
+    The scan was turned by 90.00° and shifted to fit the mounting surfaces.
+
+    Lengths are in µm. High is outside the drawing's surface, and low is inside it.
+    Region        Verdict  Points  Tolerance  Lowest  At                    Highest  At
+    base (mount)  pass         55      ±50.0   -20.0  (4000, 2000, -20)       +30.0  (5000, 2000, 30)
+    bends         pass         40     ±300.0   -19.0  (10618, 3000, -118)     +19.0  (10618, 1000, -78)
+    wall (mount)  pass         35     ±100.0   -20.0  (11980, 0, -5000)       +30.0  (12030, 1000, -5000)
+    flange        FAIL         25     ±200.0  -250.0  (15000, 3000, -9250)    +60.0  (16000, 1000, -8940)
+    tab (mount)   pass         15      ±50.0   -20.0  (4000, -2980, -4000)    +30.0  (5000, -3030, -4000)
+
+    Areas out of tolerance:
+    Region  Area  Points  Across    Peak  At
+    flange  low        1       0  -250.0  (15000, 3000, -9250)
+
+    """
+}
