@@ -2,6 +2,7 @@ import random
 import vectors { vec3 }
 import ./input
 import ./shapes { Face, base, bracket, mm, placement, rows_of, scan_of }
+import ./sheets { Grid, Strip }
 
 fn on_table(faces: [Face]) -> List<Vector> {
   scan_of(faces, placement(vec3(1.0, 2.0, -7.0), mm(4, -3, 2)))
@@ -79,4 +80,24 @@ test "any points at all are each measured once" (drawn: Spots, scanned: Spots) {
 
   inspection = inspect(Drawing.new(rows, ["only"]), scanned.map(position), 1)
   expect inspection.readings[0].size == scanned.size
+}
+
+// The mounting surfaces leave it free to slide along its width, of which a clamp hides a quarter.
+fn inspect_clamped(is_punched: Bool) -> Inspection {
+  rows =
+    Strip { legs: [16_000.0, 6000.0], bends: [-90.0], radius: 3000.0, width: 20_000.0 }.rows(:top)
+  drawn = rows.filter(row => (row.at - mm(8, 8, 0)).max_abs_component() > 2000.0)
+  placed = placement(vec3(0.0, 0.0, 180.0), mm(5, -3, 2))
+  scan = (if is_punched { drawn } else { rows })
+    .filter(row => row.at.y <= 15_000.0)
+    .map(row => placed.apply(row.at).map(part => part.round()))
+  inspect(Drawing.new(drawn, ["base", "wall"]), scan, 10)
+}
+
+test "a part that's free to slide isn't placed with metal over its hole" {
+  expect inspect_clamped(true).verdicts.whole_part == :passed
+}
+
+test "a part isn't slid to hide a hole that wasn't punched" {
+  expect inspect_clamped(false).verdicts.regions == [:failed, :passed, :passed]
 }
