@@ -1,16 +1,7 @@
 # Notes
 
 ## Open questions
-SPEC.md is a short brief. These are the choices that the owner may want to make differently.
-- **How few is "too few points"?** Fewer than 10, unless `--min-points` says otherwise. Only the
-  number counts, and not how the points are spread over the region.
-- **Is a tolerance the same both ways?** Yes: a tolerance of 100 allows -100 to +100 µm.
-- **May a few stray points be ignored?** No. One point out of tolerance fails its region, since a
-  burr or an unpunched hole looks just like a stray. So crop the table and clamps out of the scan.
-- **What if the mounting surfaces leave the part free to slide or turn,** as one flat face does?
-  The best fit of the whole part settles those motions alone, and the report says so.
-- **Are the mounting surfaces ranked,** as primary, secondary and tertiary datums are? No: they're
-  fitted together.
+None.
 
 ## Rules that must always hold
 1. A region never passes if any point measured on it is out of that region's own tolerance.
@@ -21,12 +12,20 @@ SPEC.md is a short brief. These are the choices that the owner may want to make 
 5. The mounting surfaces decide how the part sits, so a bent flange can't hide by tilting the fit.
 6. Nothing passes on an alignment that didn't settle, or whose mounting surfaces weren't measured.
 7. A good part passes, though it lay turned and shifted on the table.
+8. A point less than half the sheet deep is never measured against the far side.
 
 ## Other rules
+- Only the number of a region's points counts toward `--min-points`, and not how they're spread.
+- No stray point is ignored. One point out of tolerance fails its region, since a burr or an
+  unpunched hole looks just like a stray.
+- The mounting surfaces are fitted together, and aren't ranked as primary and secondary datums are.
+- If they leave the part free to slide or turn, the best fit of the whole part settles those motions
+  alone, and the report says so.
 - A point's deviation is its height along its nearest reference point's direction. It's rounded to
   0.1 µm, and judged as it's printed. A deviation equal to the tolerance passes.
 - Where two faces meet at 30 to 150 degrees, a point is measured against the face that it lies on,
   even if a reference point of the other face is nearer.
+- The sheet's thickness is measured from the drawing, and is taken to be about the same all over.
 - The surface reaches sideways from each reference point by twice its region's spacing. A point
   beyond that deviates by its distance from there, and doesn't count toward `--min-points`. So extra
   metal at an outline, or in a hole, shows only when it's wider than that reach.

@@ -52,8 +52,15 @@ Coordinates are in micrometers, may have fractions, and must be within 25 m of 0
 | UNMEASURED | It has too few points. |
 | UNALIGNED | It has enough points, but the alignment can't be trusted. The report says why. |
 
-Only scanned points are judged, so metal that's missing looks the same as metal that wasn't scanned.
 NOTES.md has the finer rules.
+
+## Limits
+- Only scanned points are judged, so metal that's missing looks the same as metal that wasn't
+  scanned.
+- If the drawing has both sides of the sheet, a point is measured against the side that it's closer
+  to. So **a point deeper than half the sheet may be taken for the far side:** a dent of 700 in a
+  sheet of 1000 reads as -300 there. On a bend, half way is judged from an arc through the reference
+  points. That can be off by about 5% of the sheet if they're over 30° apart around the bend.
 
 ## How it works
 src/nearest.stet keeps the reference points in a tree, and measures 8 boxes or 32 points at a time
@@ -75,5 +82,6 @@ On four cores, a million scanned points against a million reference points take 
 ## What's only tested
 - Nearest-point choices, ties included, match a plain search in integers.
 - The fit finds the part, follows the mounting surfaces, and knows when to doubt itself.
-- Each point gives one reading, of the right size and in the right region.
+- Each point gives one reading, of the right size, in the right region and on the right side of the
+  sheet.
 - Reading the files, the high and low areas, the report and the exit codes.

@@ -10,6 +10,9 @@ import ./nearest
 import ./sampling
 import ./units { Tolerance, Vector, negligible }
 
+// Coordinates are often whole micrometers, so the sites of one flat face can differ by this much.
+const rounding = 1.0
+
 pub data Region {
   name: Text,
   tolerance: Tolerance,
@@ -32,10 +35,19 @@ fn Site.distance_along(self, point: Vector) -> F64 {
   (point - @at - @normal * @height_of(point)).length()
 }
 
+// What's known of a sheet that's drawn on both sides. `reach` is the widest on either side.
+pub data Sheet { thickness: F64, reach: F64 }
+
+// How far from a point to look for a site that may suit it better than this one.
+fn Sheet.squared_limit(self, site: Site, point: Vector) -> F64 {
+  (point - site.at).length_squared() + @reach * @reach
+}
+
 // Regions and sites are in the file's order.
 pub type Drawing {
   pub readonly regions: List<Region>,
   pub readonly sites: List<Site>,
+  pub readonly sheet: Sheet?,  // This is none unless both sides are drawn.
   tree: nearest.Tree,
   edge_reaches: List<F64>,
 }
@@ -80,7 +92,39 @@ pub fn Drawing.new(rows: [ReferenceRow], mounts: [Text], spacing: F64? = none) -
     region.reach = 2.0 * (spacing else region.spacing)
   })
 
-  Drawing { edge_reaches: find_edges(regions, sites, tree), regions, sites, tree }
+  Drawing {
+    sheet: measure_sheet(regions, sites, tree),
+    edge_reaches: find_edges(regions, sites, tree),
+    regions,
+    sites,
+    tree,
+  }
+}
+
+// Nearly the least depth of metal behind a site. Most have the sheet's, but a cut edge has more.
+fn measure_sheet(regions: [Region], sites: [Site], tree: nearest.Tree) -> Sheet? {
+  var depths = List<F64>(), reach = 0.0
+  for site in sampling.sample(sites, 500) {
+    depths.push(depth_behind(site, regions, sites, tree) else continue)
+    reach = max(reach, regions[site.region].reach)
+  }
+
+  Sheet { thickness: try depths.sorted_by(depth => depth).get(depths.size / 10), reach }
+}
+
+// Looks ever deeper behind the site, until it finds a surface that faces the other way.
+fn depth_behind(site: Site, regions: [Region], sites: [Site], tree: nearest.Tree) -> F64? {
+  for doublings in 0..12 {
+    probe = site.at - site.normal * (regions[site.region].spacing / 2.0 * F64(1 << doublings))
+    back = sites[tree.nearest(probe, site.at)]
+    if is_back_of(back, site)
+        and not is_sharp(back, site)
+        and back.distance_along(site.at) <= regions[back.region].reach {
+      return -site.height_of(back.at)
+    }
+  }
+
+  none
 }
 
 // For each site by a sharp edge, how far to look for the face across it. That's the longer of the
@@ -149,7 +193,7 @@ pub inline fn Drawing.each_contact(self, points: [Vector], motion: Motion, visit
   for scanned in points {
     point = motion.apply(scanned)
     last = @tree.nearest(point, @sites[last].at)
-    visit(@contact_with(@sites[@site_across_edges(last, point)], point))
+    visit(@contact_with(@site_under(last, point), point))
   }
 }
 
@@ -158,24 +202,84 @@ fn Drawing.contact_with(self, site: Site, point: Vector) -> Contact {
   Contact { site, point, height: site.height_of(point), overhang }
 }
 
-// By a sharp edge, the nearest site may be on the other face, and a perfect point would then seem
-// to be off by its distance from the edge. This returns the nearest site of the face that it's
-// really on.
-fn Drawing.site_across_edges(self, nearest_id: Size, point: Vector) -> Size {
-  var id = nearest_id
+// The nearest site may be across a sharp edge or on the far side of the sheet, and a perfect point
+// would then seem to be off. This returns the nearest site of the face that it's really on.
+fn Drawing.site_under(self, nearest_id: Size, point: Vector) -> Site {
+  site = @site_across_edges(nearest_id, point, _ => true)
+  sheet = @sheet else return site
+
+  // Only a low point can be closer to the back, though on a bend it may not seem half as deep.
+  if site.height_of(point) > -sheet.thickness / 10.0 { return site }
+
+  limit = sheet.squared_limit(site, point)
+  id = @tree.nearest_where(point, limit, other => is_back_of(@sites[other], site)) else return site
+  back = @site_across_edges(id, point, other => other.normal.dot(site.normal) < 0.0)
+  if @curved_height(back, point, limit) > @curved_height(site, point, limit) { back } else { site }
+}
+
+// Whether `other` is behind `site`, and faces away from it.
+fn is_back_of(other: Site, site: Site) -> Bool {
+  other.normal.dot(site.normal) < -0.5 and could_meet(site, other, -1.0)
+}
+
+// A bend falls away from a site's plane. This is the height above an arc that joins that plane to
+// the next one around the bend, which is sought within a squared distance of `limit`.
+fn Drawing.curved_height(self, site: Site, point: Vector, limit: F64) -> F64 {
+  height = site.height_of(point)
+  id = @tree.nearest_where(point, limit, other => curves_toward(site, @sites[other], point))
+    else return height
+  next = @sites[id]
+  cosine = next.normal.dot(site.normal)
+
+  // The arc touches the site that's closer to where the planes meet, as the other may be on a flat.
+  // Its radius is negative inside a bend.
+  (rise, next_rise) = (site.height_of(next.at), next.height_of(site.at))
+  radius =
+    max(min(rise.abs(), next_rise.abs()), rounding).copysign(rise + next_rise) / (cosine - 1.0)
+
+  // From the arc's center to the point, along each site's direction and then across the first.
+  (out, next_out) = (height + radius, next.height_of(point) + radius)
+  across = (next_out - out * cosine) / (1.0 - cosine * cosine).sqrt()
+  if across * radius <= 0.0 { return height }
+  if (out - next_out * cosine) * radius <= 0.0 { return next.height_of(point) }
+  out.hypot(across).copysign(radius) - radius
+}
+
+// Whether `next` is up to 60 degrees around a bend from `site`, on the same hand as the point.
+fn curves_toward(site: Site, next: Site, point: Vector) -> Bool {
+  cosine = next.normal.dot(site.normal)
+  way = next.normal - site.normal * cosine
+  (rise, next_rise) = (site.height_of(next.at), next.height_of(site.at))
+  0.49 < cosine < 0.9999
+    and (rise * next_rise > 0.0 or min(rise.abs(), next_rise.abs()) <= rounding)
+    and (point - site.at).dot(way) * (next.at - site.at).dot(way) > 0.0
+}
+
+// Goes from a site to the face that the point is on, by way of the sites that `accepts` allows.
+fn Drawing.site_across_edges(self, start: Size, point: Vector, accepts: fn(Site) -> Bool) -> Site {
+  var id = start
   for _ in 0..2 {  // Three faces meet at a corner.
     site = @sites[id]
     reach = @edge_reaches[id]
     if reach == 0.0 { break }
-    id = @tree.nearest_where(point, reach * reach, other => @is_truer(@sites[other], site, point))
-      else break
+    id = @tree.nearest_where(point, reach * reach, other => {
+      accepts(@sites[other])
+        and @is_truer(@sites[other], site, point)
+        and not @bends_away(@sites[other], site, point)
+    }) else break
   }
 
-  id
+  @sites[id]
 }
 
 // Whether two sites' faces meet at between 30 and 150 degrees.
 fn is_sharp(a: Site, b: Site) -> Bool { a.normal.dot(b.normal).abs() < 0.866 }
+
+// Whether each site is in front of the other, as at an inside edge, if `inward` is 1. If it's -1,
+// whether each is behind the other.
+fn could_meet(a: Site, b: Site, inward: F64) -> Bool {
+  a.height_of(b.at) * inward > negligible and b.height_of(a.at) * inward >= -negligible
+}
 
 // Whether `other` is on a face that meets `site`'s, and that face is the better measure of the
 // point. At an outside edge that's the one it's higher above, and at an inside edge the one it's
@@ -193,4 +297,27 @@ fn Drawing.is_truer(self, other: Site, site: Site, point: Vector) -> Bool {
   // that the faces do meet here, and that `other` isn't around a bend on the far side of the sheet.
   other.height_of(site.at) * inward >= -negligible
     and other.distance_along(point) <= @regions[other.region].spacing
+}
+
+// The plane of a site inside a bend runs on through the metal and out of the other side, as if the
+// two sides met at an edge there. This tells whether `other`'s face turns off before that.
+fn Drawing.bends_away(self, other: Site, site: Site, point: Vector) -> Bool {
+  sheet = @sheet else return false
+  inward = site.height_of(other.at).sign()
+
+  // If `other` faces away from `site`, the face that it turns into only has to be truer than it is.
+  // Otherwise that has to be truer than `site` too, since a ledge may be reached by way of a wall.
+  faces_away = other.normal.dot(site.normal) < -0.1
+  to_beat = if faces_away {
+    other.height_of(point) + inward * rounding
+  } else {
+    site.height_of(point)
+  }
+
+  turned = @tree.nearest_where(point, sheet.squared_limit(other, point), id => {
+    could_meet(other, @sites[id], -inward)
+      and (@sites[id].height_of(point) - to_beat) * inward >= 0.0
+  })
+
+  turned is not none
 }

@@ -143,6 +143,18 @@ test "a point less than half the sheet deep is measured against its own side" (
   }
 }
 
+test "a site that's barely around a bend, by less than the rounding, still leads on to the flat" {
+  strip = Strip {
+    legs: [4000.0, 4000.0, 4000.0],
+    bends: [43.0, -43.0],
+    radius: 1001.0,
+    width: 4000.0,
+  }
+
+  rows = strip.rows(:top, grid_for(strip, 2000, 9)) + strip.rows(:under, grid_for(strip, 500, 0))
+  expect Drawing.new(rows, []).contact(vec3(9639.0, 2000.0, -4047.0)).site.normal.z == -1.0
+}
+
 test "a dent that's in line with the inside of a sharp fold isn't excused" {
   drawing = Drawing.new(rows_of(sharp_fold(), each(400.0, 1000.0)), [])
   contact = drawing.contact(vec3(each(1190.0, 1210.0), 4000.0, 250.0))
