@@ -1,12 +1,14 @@
 #!/bin/sh
 # Writes drawing.csv and scan.csv in the current folder, for a bracket with two rounded bends, a
 # side tab and a hole. The scan is turned, shifted and noisy. Its wall has a dent 180 µm deep and
-# its flange is bent up by as much as 320 µm, unless the third argument is "good".
+# its flange is bent up by as much as 320 µm, unless the third argument is "good". If the fourth is
+# "solid", the drawing also has the other side of the sheet, which isn't scanned.
 #
-#   sh bracket.sh [DRAWING_STEP_UM [SCAN_STEP_UM [good]]]
+#   sh bracket.sh [DRAWING_STEP_UM [SCAN_STEP_UM [good|bad [solid]]]]
 set -eu
 
-awk -v drawing_step="${1:-1000}" -v scan_step="${2:-700}" -v quality="${3:-bad}" '
+awk -v drawing_step="${1:-1000}" -v scan_step="${2:-700}" -v quality="${3:-bad}" \
+  -v sides="${4:-}" '
 # These are the same in every awk, which rand() is not.
 function uniform() { seed = seed * 16807 % 2147483647; return seed / 2147483647 }
 function noise() { return (uniform() + uniform() + uniform() - 1.5) * 12 }
@@ -33,6 +35,8 @@ function scanned(x, y, z, nx, ny, nz, region,  height, turned) {
 function point(x, y, z, nx, ny, nz, region, tolerance) {
   if (is_scan) scanned(x, y, z, nx, ny, nz, region)
   else site(x, y, z, nx, ny, nz, region, tolerance)
+  if (!is_scan && sides == "solid")
+    site(x - 1000 * nx, y - 1000 * ny, z - 1000 * nz, -nx, -ny, -nz, region, tolerance)
 }
 
 function bracket(step,  u, y, z, c, s) {

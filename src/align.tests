@@ -1,7 +1,9 @@
 import random
 import vectors { vec3 }
+import ./input { ReferenceRow }
 import ./nearest
 import ./shapes { Face, base, bracket, mm, placement, rows_of, scan_of }
+import ./sheets { Grid, Side, Strip, named_under }
 
 const all_mounts: List<Text> = ["base", "wall", "side"]
 
@@ -28,6 +30,7 @@ test "a part is found however it lies" {
 }
 
 test "thin sheet that's scanned on both sides isn't matched to the wrong side" {
+  set_time_limit(120s)
   backs = bracket().map(face => Face {
     region: "back",
     corner: face.corner - face.normal() * 1200.0,
@@ -61,4 +64,78 @@ test "a mounting surface that was scanned along just one line isn't trusted" {
   line = Face { ..base(), corner: mm(0, 15, 0), up: mm(0, 0.1, 0) }
   drawing = Drawing.new(rows_of(bracket(), 1000), ["base"])
   expect align(drawing, scan_of([line] + bracket()[1..], Motion.identity())).doubt == :loose_mounts
+}
+
+// A small L, Z or U bracket. Its legs differ, so it can only go one way around.
+fn any_bracket(edit rng: random.Rng, width: F64) -> Strip {
+  degrees = [60.0, 90.0, -60.0, -90.0][rng.below(4)]
+  bends: List<F64> = match rng.below(3) {
+    0 => [degrees]
+    1 => [degrees, -degrees]
+    else => [degrees, degrees]
+  }
+
+  legs = [14_000.0, 8000.0, 4000.0][..bends.size + 1]
+  Strip { legs: copy legs, bends, radius: 1000.0 + 1000.0 * rng.float(), width }
+}
+
+// The points have a little noise.
+fn scan_rows(rows: [ReferenceRow], placed: Motion, edit rng: random.Rng) -> List<Vector> {
+  nearest.in_spatial_order(
+    rows.map(row => placed.apply(row.at + row.normal * (20.0 * rng.float() - 10.0)))
+  )
+}
+
+test "a bracket is aligned to the side that was scanned, whichever side has the mounts" {
+  set_time_limit(10m)
+  seed = each(0..40)
+  var rng = random.new(seed)
+  strip = any_bracket(edit rng, 5000.0)
+  drawn =
+    strip.rows(:top) + named_under(strip.rows(:under, Grid { phase: 0.5 * F64(rng.below(2)) }))
+  mounts: List<Text> = if rng.chance(0.5) { ["base", "wall"] } else { ["base_under", "wall_under"] }
+  scanned: List<Side> = match rng.below(5) {
+    0 => [:top, :under]
+    1 | 2 => [:top]
+    else => [:under]
+  }
+
+  grid = Grid { step: 1370.0, phase: rng.float() }
+  placed = any_placement(seed)
+  scan = scan_rows(scanned.flat_map(side => strip.rows(side, grid)), placed, edit rng)
+
+  // Nothing fixes where it goes along its width.
+  found = placed.then(align(Drawing.new(drawn, mounts), scan).motion)
+  for row in drawn { expect (found.apply(row.at) - row.at).xz().length() < 200.0 }
+}
+
+test "a flange that's far out of place doesn't draw the base to the other side" {
+  set_time_limit(120s)
+  strip = Strip { legs: [10_000.0, 6000.0, 12_000.0], bends: [90.0, -90.0], width: 5000.0 }
+  height = each(-450.0, 700.0, 1000.0)
+  placed = any_placement(2)
+  scan = strip.rows(:top).map(
+    row => placed.apply(row.at + row.normal * if row.region == "flange" { height } else { 0.0 })
+  )
+  drawing = Drawing.new(strip.rows(:top) + strip.rows(:under), ["base", "wall"])
+  expect placed.then(align(drawing, scan).motion).apply(mm(0, 0, 0)).xz().length() < 1.0
+}
+
+fn plate() -> Strip { Strip { legs: [10_000.0], bends: [], width: 6000.0 } }
+
+test "a flat plate goes on the named side, turned as little as it can be" {
+  (mount, z) = each(("base", 0.0), ("base_under", -1000.0))
+  (degrees, least) =
+    each((vec3(0.0, 0.0, 80.0), 80.0), (vec3(0.0, 0.0, 150.0), 30.0), (vec3(170.0, 0.0, 0.0), 10.0))
+  drawing = Drawing.new(plate().rows(:top) + named_under(plate().rows(:under)), [mount])
+  scan = plate().rows(:top).map(row => placement(degrees, mm(0, 0, -0.6)).apply(row.at))
+  found = align(drawing, scan).motion
+  expect found.angle().to_degrees().is_near(least, 5.0) and found.apply(scan[0]).z.is_near(z, 0.1)
+}
+
+test "a flat plate isn't moved or turned over to put a speck on its far side" {
+  drawing = Drawing.new(plate().rows(:top) + plate().rows(:under), ["base"])
+  var scan = plate().rows(:top).map(row => row.at)
+  scan[38].z = each(700.0, 1000.0)
+  expect (align(drawing, scan).motion.apply(scan[38]) - scan[38]).z.abs() < 5.0
 }

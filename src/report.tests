@@ -181,3 +181,13 @@ test "a dent in a scan of one side isn't reported as a bump" {
 
     """
 }
+
+test "a dent doesn't outweigh the outline that tells which side of the tab was scanned" {
+  set_time_limit(120s)
+  channel = Strip { ..z_bracket(), bends: [90.0, 90.0], radius: 2000.0 }
+  top = with_tab(channel, :top, 5)
+  drawn = top + named_under(with_tab(channel, :under, 5))
+  dent =
+    each(Nudge { at: (13, 1, -3), by: (-400, 0, 0) }, Nudge { at: (4, -3, -4), by: (0, 250, 0) })
+  expect report_on(drawn, top, [dent], quarter_turn()).contains("tab_under     UNMEASURED       0")
+}

@@ -39,6 +39,12 @@ expect_line '^Part: pass'
 make_bracket
 expect_flaws
 
+# A scan of one side, against a drawing of both that's coarse or has a million points.
+for step in 1000 117; do
+  make_bracket "$step" 300 bad solid
+  expect_flaws
+done
+
 # A million points against a million.
 make_bracket 83 81
 expect_flaws
