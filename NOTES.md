@@ -11,7 +11,7 @@ None.
    search picks. Of equally near points, that's the first in the file.
 5. The mounting surfaces decide how the part sits, so a bent flange can't hide by tilting the fit.
 6. Nothing passes on an alignment that didn't settle, or whose mounting surfaces weren't measured.
-7. A good part passes, though it lay turned and shifted on the table.
+7. A good part passes, however it lay, and whether one side of the sheet was scanned or both.
 8. A point less than half the sheet deep is never measured against the far side.
 
 ## Other rules
@@ -34,7 +34,11 @@ None.
 - A fit has settled when a round moves the part by less than 0.01 µm. It gets 100 rounds.
 - The alignment isn't trusted if the scanned parts of the mounting surfaces hold fewer motions than
   the whole surfaces would, as when a face is scanned along one line.
-- If a symmetric part fits more than one way, the way that turns the scan least is used.
+- The side that was scanned is told by the shape of the bends, and then by the outline. If places
+  tie on those, on the mounting surfaces and on the turn, the one that moves the scan least is used.
+- Places fit equally well if neither's misfit is over half as much again as the other's. Misfit is
+  counted beyond the drawing's tightest tolerance, so a part isn't turned around to put a flaw on a
+  looser region.
 - A region with too few points is unmeasured even if some are out of tolerance.
 - The part's verdict is FAIL if any region fails, and otherwise UNALIGNED, UNMEASURED or pass, in
   that order.

@@ -57,6 +57,10 @@ NOTES.md has the finer rules.
 ## Limits
 - Only scanned points are judged, so metal that's missing looks the same as metal that wasn't
   scanned.
+- **Some scans fit two places equally well,** as a flat plate fits both its sides, and a symmetric
+  part fits either way around. Then the scan goes in a place that puts it on the named mounting
+  surfaces, and of those in the one that turns it least. So name the side of a flat plate that you
+  scanned, or its dents will be reported as bumps.
 - If the drawing has both sides of the sheet, a point is measured against the side that it's closer
   to. So **a point deeper than half the sheet may be taken for the far side:** a dent of 700 in a
   sheet of 1000 reads as -300 there. On a bend, half way is judged from an arc through the reference
@@ -65,8 +69,10 @@ NOTES.md has the finer rules.
 ## How it works
 src/nearest.stet keeps the reference points in a tree, and measures 8 boxes or 32 points at a time
 with SIMD. src/align.stet tries 26 starting positions on a sample, so the part can lie any way
-around. src/fit.stet then repeats two steps until the scan stops moving: match each point to its
-nearest reference, and turn and shift the scan toward those references' planes.
+around. src/sides.stet moves each result through the sheet to find the side that was scanned, and
+src/place.stet has the rules for choosing among them. Each fit, in src/fit.stet, repeats two steps
+until the scan stops moving: match each point to its nearest reference, and turn and shift the scan
+toward those references' planes.
 
 On four cores, a million scanned points against a million reference points take about 1 s and
 300 MB. Five million against 7,000 take about 2 s.
@@ -81,7 +87,8 @@ On four cores, a million scanned points against a million reference points take 
 
 ## What's only tested
 - Nearest-point choices, ties included, match a plain search in integers.
-- The fit finds the part, follows the mounting surfaces, and knows when to doubt itself.
+- The fit finds the part and the side that was scanned, follows the mounting surfaces, and knows
+  when to doubt itself.
 - Each point gives one reading, of the right size, in the right region and on the right side of the
   sheet.
 - Reading the files, the high and low areas, the report and the exit codes.

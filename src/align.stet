@@ -1,11 +1,14 @@
 // Aligns a scan however the part lay on the table. A fit only finds the best position near its
-// start, so this tries several starts on a sample, and then fits the whole scan from the best.
+// start, so this tries several starts on a sample, and puts each on the right side of the sheet.
+// Then it fits the whole scan from the best.
 import parallel
 import extra/space { Mat3, Quat }
 import ./drawing { Drawing }
 import ./fit { Fitter }
 import ./motion { Motion }
+import ./place { Place }
 import ./sampling
+import ./sides
 import ./spread { Spread }
 import ./units { Vector }
 
@@ -30,10 +33,9 @@ pub fn align(drawing: Drawing, scan: [Vector]) -> Alignment {
   }
 
   fitter = Fitter.new(drawing)
-  rough = rough_fit(drawing, fitter, sampling.sample(scan, rough_sample_size))
-  close = fitter.fit(sampling.sample(scan, fine_sample_size), rough)
-  fit = if scan.size > fine_sample_size { fitter.fit(scan, close.motion) } else { close }
-
+  ways = ways_around(drawing, fitter, sampling.sample(scan, rough_sample_size))
+  places = best_places(drawing, fitter, sampling.sample(scan, fine_sample_size), ways)
+  fit = fitter.fit(scan, choose(drawing, places).motion)
   doubt: Doubt? = if not fit.is_settled {
     :unsettled
   } else if fit.held < fitter.motions_to_hold() {
@@ -45,20 +47,51 @@ pub fn align(drawing: Drawing, scan: [Vector]) -> Alignment {
   Alignment { motion: fit.motion, held: fit.held, doubt }
 }
 
-fn rough_fit(drawing: Drawing, fitter: Fitter, sample: [Vector]) -> Motion {
+// A fit for each way around that the part could lie, on the side of the sheet that suits it best.
+fn ways_around(drawing: Drawing, fitter: Fitter, sample: [Vector]) -> List<Motion> {
   whole_part = fitter.without_mounts()
   tries = parallel.map(starts(drawing, sample), start => {
-    motion = whole_part.fit(sample, start, rough_rounds).motion
-    (motion, misfit(drawing, sample, motion))
+    Place.of(drawing, sample, whole_part.fit(sample, start, rough_rounds).motion)
   })
 
-  // A symmetric part fits more than one way, so the one that's turned least wins a close contest.
-  best = tries.min_by(((_, score)) => score) else panic("there are always starts")
-  (motion, _) = tries
-      .filter(((_, score)) => score <= best.1 * 1.5 + 0.1)
-      .min_by(((each, _)) => each.angle())
-    else panic("the best one is left")
-  motion
+  var ways = place.by_way_around(place.promising(tries), each => each).map(alike => {
+    place.least_turned(place.closest_outlines(place.closest_fits(alike))).motion
+  })
+
+  // A face that starts out slanting through the sheet may only be straightened by the first pass.
+  for _ in 0..2 { ways = sides.on_scanned_side(drawing, fitter, sample, ways) }
+  ways
+}
+
+// The places that fit the points about as well as any, starting from these ways around.
+fn best_places(drawing: Drawing, fitter: Fitter, points: [Vector], ways: [Motion]) -> List<Place> {
+  // A fit that has only now turned the same way as an earlier one never had its side chosen.
+  var places = List<Place>()
+  for each in parallel.map(ways, way => fitted_place(drawing, fitter, points, way)) {
+    if not places.any(other => other.motion.is_same_way(each.motion)) { places.push(each) }
+  }
+
+  if places.size == 1 { return places }
+
+  // A place that misses the mounting surfaces is free to even out a flaw. So the others also stay
+  // in if they're as good once they've done the same.
+  sample = sampling.sample(points, rough_sample_size)
+  evened = parallel.map(places, each => {
+    motion = fitter.without_mounts().fit(sample, each.motion, rough_rounds).motion
+    if not motion.is_same_way(each.motion) { return each }
+    Place { ..each, misfit: Place.of(drawing, points, motion).misfit }
+  })
+
+  place.closest_fits(places) + place.closest_fits(evened)
+}
+
+fn fitted_place(drawing: Drawing, fitter: Fitter, points: [Vector], start: Motion) -> Place {
+  fit = fitter.fit(sampling.sample(points, fine_sample_size), start, rough_rounds)
+  Place.of(drawing, points, fit.motion)
+}
+
+fn choose(drawing: Drawing, places: [Place]) -> Place {
+  place.least_turned(place.on_most_mounts(drawing, place.closest_outlines(places)))
 }
 
 // The scan as it lies, the scan centered on the drawing, and the 24 ways to line up their axes. Any
@@ -82,17 +115,4 @@ fn starts(drawing: Drawing, sample: [Vector]) -> List<Motion> {
   }
 
   motions
-}
-
-// The mean distance from the drawing, leaving out as much as every region allows. So a good part's
-// noise counts for nothing, and one small feature can tell which way around it goes.
-fn misfit(drawing: Drawing, sample: [Vector], motion: Motion) -> F64 {
-  tightest =
-    drawing.regions.map(region => region.tolerance).min() else panic("a drawing has regions")
-  var total = 0.0
-  drawing.each_contact(sample, motion, contact => {
-    total += max(contact.deviation().abs() - units.to_float(tightest), 0.0)
-  })
-
-  total / F64(sample.size)
 }

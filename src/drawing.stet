@@ -181,6 +181,8 @@ pub fn Contact.deviation(self) -> F64 {
   if @height < -@overhang { -distance } else { distance }
 }
 
+pub fn Contact.distance_along(self) -> F64 { @site.distance_along(@point) }
+
 // The direction from the site to the point, along the surface.
 pub fn Contact.outward(self) -> Vector {
   (@point - @site.at - @site.normal * @height).normalize_or_zero()

@@ -48,6 +48,8 @@ pub fn Motion.carrying(turn: Quat<F64>, from: Vector, to: Vector) -> Motion {
   Motion.new(turn, to - Motion.new(turn, vec3(0.0, 0.0, 0.0)).apply(from))
 }
 
+pub fn Motion.shifting(shift: Vector) -> Motion { Motion.new(Quat.identity(), shift) }
+
 pub fn Motion.apply(self, point: Vector) -> Vector {
   claim identical(result, @matrix.x * point.x + @matrix.y * point.y + @matrix.z * point.z + @shift)
 
@@ -60,3 +62,15 @@ pub fn Motion.then(self, next: Motion) -> Motion {
 
 // In radians, from 0 to pi.
 pub fn Motion.angle(self) -> F64 { @turn.to_rotation_vector().length() }
+
+// Two motions leave a part the same way around if their turns differ by less than this.
+pub const same_way_angle = 0.25
+
+pub fn Motion.is_same_way(self, other: Motion) -> Bool {
+  @turn.times(other.turn.inverse()).to_rotation_vector().length() < same_way_angle
+}
+
+// How far it moves these points, in all.
+pub fn Motion.travel(self, points: [Vector]) -> F64 {
+  points.sum(point => (@apply(point) - point).length())
+}
