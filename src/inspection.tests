@@ -101,3 +101,51 @@ test "a part that's free to slide isn't placed with metal over its hole" {
 test "a part isn't slid to hide a hole that wasn't punched" {
   expect inspect_clamped(false).verdicts.regions == [:failed, :passed, :passed]
 }
+
+// A plate, an L or a channel, with a hole anywhere in the part of its base that's in view. The
+// plate and the channel would fit end for end but for the hole.
+test "a good part with a hole passes, whatever is free to move and whatever is hidden" {
+  set_time_limit(10m)
+  var rng = random.new(each(0..24))
+  (legs, bends): (List<F64>, List<F64>) = match rng.below(3) {
+    0 => ([14_000.0], [])
+    1 => ([9000.0, 4000.0], [90.0])
+    else => ([9000.0, 4000.0, 9000.0], [90.0, 90.0])
+  }
+
+  strip = Strip { legs, bends, radius: 2000.0, width: 32_000.0 }
+  in_view = 18_000.0 + 10_000.0 * rng.float()
+  hole = vec3(4500.0, 4000.0 + (in_view - 8000.0) * rng.float(), 0.0)
+  drawn = strip.rows(:top).filter(row => (row.at - hole).length() > 3000.0)
+
+  // A scanner sees a wall at a slant, and gets fewer points from it.
+  wall_share = 0.3 + 0.7 * rng.float()
+  placed = placement(vec3(rng.normal(), rng.normal(), rng.normal()) * 180.0, mm(30, -20, 10))
+  scan = strip.rows(:top, Grid { step: 1200.0, phase: rng.float() })
+    .filter(row => (row.at - hole).length() > 3000.0 and row.at.y < in_view)
+    .filter(row => row.region != "wall" or rng.chance(wall_share))
+    .map(row => placed.apply(row.at + row.normal * (20.0 * rng.float() - 10.0)))
+
+  mounts: List<Text> = if strip.bends.is_empty() or rng.chance(0.3) {
+    ["base"]
+  } else {
+    ["base", "wall"]
+  }
+
+  expect inspect(Drawing.new(drawn, mounts), scan, 5).verdicts.whole_part == :passed
+}
+
+test "a disc is turned onto its holes by the least angle that fits" {
+  set_time_limit(120s)
+  holes = [0.0, 120.0, 240.0].map(
+    degrees => placement(vec3(0.0, 0.0, degrees), mm(0, 0, 0)).apply(mm(9, 0, 0))
+  )
+  square = Face { ..base(), corner: mm(-15, -15, 0), across: mm(30, 0, 0) }
+  drawn = rows_of([square], 1000).filter(
+    row => row.at.length() < 15_000.0 and holes.all(hole => (row.at - hole).length() > 3500.0)
+  )
+  scan = drawn.map(row => placement(vec3(0.0, 0.0, 165.0), mm(40, 0, 0)).apply(row.at))
+  inspection = inspect(Drawing.new(drawn, ["base"]), scan, 10)
+  expect inspection.verdicts.whole_part == :passed
+  expect inspection.alignment.motion.angle().to_degrees().is_near(45.0, 5.0)
+}
