@@ -1,4 +1,6 @@
+import random
 import ./shapes { Face, base, bracket, mm, placement, rows_of, scan_of }
+import ./sheets { Grid, Strip }
 
 const all_mounts: List<Text> = ["base", "wall", "side"]
 
@@ -61,4 +63,14 @@ test "one line of points across a mounting surface doesn't hold its tilt" {
 test "a fit that runs out of rounds isn't settled" {
   drawing = Drawing.new(rows_of(bracket(), 1000), all_mounts)
   expect not Fitter.new(drawing).fit(scan_of(bracket(), askew()), Motion.identity(), 2).is_settled
+}
+
+// With these seeds, a point changes sites just before the fit arrives, and throws it back.
+test "a fit that's thrown back every few rounds still settles" {
+  strip = Strip { legs: [8000.0, 5000.0], bends: [60.0], width: 8000.0 }
+  var rng = random.new(each(761, 823, 2106))
+  scan = strip.rows(:under, Grid { phase: rng.float() })
+    .map(row => row.at + row.normal * (40.0 * rng.float() - 20.0))
+  drawing = Drawing.new(strip.rows(:under), ["base", "wall"])
+  expect Fitter.new(drawing).fit(scan, Motion.identity()).is_settled
 }
