@@ -141,7 +141,12 @@ pub fn Fitter.fit(self, points: [Vector], start: Motion, max_rounds: Size = 100)
     step = solver.solve(mounts, firmness, pulls.rest)
 
     // A point that's midway between two sites can send the fit back and forth forever.
-    gain = if turns_back(step, last_step) { gain / 2.0 } else { min(gain * 1.2, 1.0) }
+    gain = if turns_back(step, last_step) {
+      gain / braking(step, last_step)
+    } else {
+      min(gain * 1.2, 1.0)
+    }
+
     last_step = step
 
     turn = (@turns[0] * step[0] + @turns[1] * step[1] + @turns[2] * step[2]) * gain
@@ -162,4 +167,10 @@ pub fn Fitter.fit(self, points: [Vector], start: Motion, max_rounds: Size = 100)
 // Whether a step goes against the last one, and isn't much shorter.
 fn turns_back(step: Six, last: Six) -> Bool {
   solver.dot(step, last) < 0.0 and solver.dot(step, step) > 0.5 * solver.dot(last, last)
+}
+
+// A long step back after many short ones forward is cut down to half of the last of them, or the
+// gain would recover before the next one.
+fn braking(step: Six, last: Six) -> F64 {
+  2.0 * (solver.dot(step, step) / solver.dot(last, last)).sqrt().clamp(1.0, 32.0)
 }
