@@ -10,6 +10,7 @@ None.
 4. On whole-micrometer coordinates, the nearest reference point is exactly the one that a plain
    search picks. Of equally near points, that's the first in the file.
 5. The mounting surfaces decide how the part sits, so a bent flange can't hide by tilting the fit.
+   No real flaw is hidden by moving the scan, beyond the limits that README.md gives.
 6. Nothing passes on an alignment that didn't settle, or whose mounting surfaces weren't measured.
 7. A good part passes, however it lay, and whether one side of the sheet was scanned or both.
 8. A point less than half the sheet deep is never measured against the far side.
@@ -20,7 +21,9 @@ None.
   unpunched hole looks just like a stray.
 - The mounting surfaces are fitted together, and aren't ranked as primary and secondary datums are.
 - If they leave the part free to slide or turn, the best fit of the whole part settles those motions
-  alone, and the report says so.
+  alone, and the report says so. It puts the part where its holes and outline agree with the
+  drawing's, if there's such a place. If not, the part stays where the fit left it.
+- The search for that place gives up after 10 million matches, or 3,000 for each scanned point.
 - A point's deviation is its height along its nearest reference point's direction. It's rounded to
   0.1 µm, and judged as it's printed. A deviation equal to the tolerance passes.
 - Where two faces meet at 30 to 150 degrees, a point is measured against the face that it lies on,

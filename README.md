@@ -61,6 +61,11 @@ NOTES.md has the finer rules.
   part fits either way around. Then the scan goes in a place that puts it on the named mounting
   surfaces, and of those in the one that turns it least. So name the side of a flat plate that you
   scanned, or its dents will be reported as bumps.
+- A hole in the scan looks like unscanned metal too. So if the mounting surfaces leave the part free
+  to slide, and enough of it is hidden that the drawing's hole could be in the hidden part, a hole
+  that wasn't punched can pass. Scan both ends, or name a mounting surface that stops the slide.
+- The surface reaches two reference steps beyond its outline and into its holes. In a direction
+  that's free, extra metal can use that at both ends, so up to four steps of it can pass.
 - If the drawing has both sides of the sheet, a point is measured against the side that it's closer
   to. So **a point deeper than half the sheet may be taken for the far side:** a dent of 700 in a
   sheet of 1000 reads as -300 there. On a bend, half way is judged from an arc through the reference
@@ -70,9 +75,10 @@ NOTES.md has the finer rules.
 src/nearest.stet keeps the reference points in a tree, and measures 8 boxes or 32 points at a time
 with SIMD. src/align.stet tries 26 starting positions on a sample, so the part can lie any way
 around. src/sides.stet moves each result through the sheet to find the side that was scanned, and
-src/place.stet has the rules for choosing among them. Each fit, in src/fit.stet, repeats two steps
-until the scan stops moving: match each point to its nearest reference, and turn and shift the scan
-toward those references' planes.
+src/slide.stet searches the free motions for a place where the holes and outline agree.
+src/place.stet has the rules for choosing among the results. Each fit, in src/fit.stet, repeats two
+steps until the scan stops moving: match each point to its nearest reference, and turn and shift the
+scan toward those references' planes.
 
 On four cores, a million scanned points against a million reference points take about 1 s and
 300 MB. Five million against 7,000 take about 2 s.
@@ -89,6 +95,7 @@ On four cores, a million scanned points against a million reference points take 
 - Nearest-point choices, ties included, match a plain search in integers.
 - The fit finds the part and the side that was scanned, follows the mounting surfaces, and knows
   when to doubt itself.
+- A part that's free to slide or turn is placed on its holes and outline.
 - Each point gives one reading, of the right size, in the right region and on the right side of the
   sheet.
 - Reading the files, the high and low areas, the report and the exit codes.

@@ -1,6 +1,6 @@
 // Aligns a scan however the part lay on the table. A fit only finds the best position near its
-// start, so this tries several starts on a sample, and puts each on the right side of the sheet.
-// Then it fits the whole scan from the best.
+// start, so this tries several starts on a sample, puts each on the right side of the sheet, and
+// slides it clear of the holes. Then it fits the whole scan from the best.
 import parallel
 import extra/space { Mat3, Quat }
 import ./drawing { Drawing }
@@ -9,6 +9,7 @@ import ./motion { Motion }
 import ./place { Place }
 import ./sampling
 import ./sides
+import ./slide
 import ./spread { Spread }
 import ./units { Vector }
 
@@ -35,7 +36,16 @@ pub fn align(drawing: Drawing, scan: [Vector]) -> Alignment {
   fitter = Fitter.new(drawing)
   ways = ways_around(drawing, fitter, sampling.sample(scan, rough_sample_size))
   places = best_places(drawing, fitter, sampling.sample(scan, fine_sample_size), ways)
-  fit = fitter.fit(scan, choose(drawing, places).motion)
+  var best = choose(drawing, places)
+
+  // A small hole can fall between the sample's points.
+  if scan.size > fine_sample_size
+      and not best.has_strays
+      and fitter.fit(scan, best.motion, 1).has_strays {
+    best = choose(drawing, best_places(drawing, fitter, scan, places.map(each => each.motion)))
+  }
+
+  fit = fitter.fit(scan, best.motion)
   doubt: Doubt? = if not fit.is_settled {
     :unsettled
   } else if fit.held < fitter.motions_to_hold() {
@@ -66,17 +76,22 @@ fn ways_around(drawing: Drawing, fitter: Fitter, sample: [Vector]) -> List<Motio
 // The places that fit the points about as well as any, starting from these ways around.
 fn best_places(drawing: Drawing, fitter: Fitter, points: [Vector], ways: [Motion]) -> List<Place> {
   // A fit that has only now turned the same way as an earlier one never had its side chosen.
-  var places = List<Place>()
+  var fitted = List<Place>()
   for each in parallel.map(ways, way => fitted_place(drawing, fitter, points, way)) {
-    if not places.any(other => other.motion.is_same_way(each.motion)) { places.push(each) }
+    if not fitted.any(other => other.motion.is_same_way(each.motion)) { fitted.push(each) }
   }
 
+  faultless_angles =
+    fitted.filter(each => each.is_faultless(drawing)).map(each => each.motion.angle())
+  max_angle = (faultless_angles.min() else F64.infinity()) - motion.same_way_angle
+  places = parallel.map(fitted, each => slid_clear(drawing, fitter, points, each, max_angle))
   if places.size == 1 { return places }
 
   // A place that misses the mounting surfaces is free to even out a flaw. So the others also stay
   // in if they're as good once they've done the same.
   sample = sampling.sample(points, rough_sample_size)
   evened = parallel.map(places, each => {
+    if each.is_faultless(drawing) { return each }
     motion = fitter.without_mounts().fit(sample, each.motion, rough_rounds).motion
     if not motion.is_same_way(each.motion) { return each }
     Place { ..each, misfit: Place.of(drawing, points, motion).misfit }
@@ -90,8 +105,23 @@ fn fitted_place(drawing: Drawing, fitter: Fitter, points: [Vector], start: Motio
   Place.of(drawing, points, fit.motion)
 }
 
+// Keeps `start` unless sliding finds a place that's plainly better.
+fn slid_clear(
+  drawing: Drawing,
+  fitter: Fitter,
+  points: [Vector],
+  start: Place,
+  max_angle: F64,
+) -> Place {
+  if start.is_faultless(drawing) { return start }
+  freedom = fitter.freedom(sampling.sample(points, fine_sample_size), start.motion)
+  clear = slide.clear_place(drawing, freedom, points, start.motion, max_angle) else return start
+  both = [start, fitted_place(drawing, fitter, points, clear)]
+  place.clearest(drawing, place.closest_fits(both))[0]
+}
+
 fn choose(drawing: Drawing, places: [Place]) -> Place {
-  place.least_turned(place.on_most_mounts(drawing, place.closest_outlines(places)))
+  place.least_turned(place.on_most_mounts(drawing, place.clearest(drawing, places)))
 }
 
 // The scan as it lies, the scan centered on the drawing, and the 24 ways to line up their axes. Any

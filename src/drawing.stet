@@ -188,6 +188,20 @@ pub fn Contact.outward(self) -> Vector {
   (@point - @site.at - @site.normal * @height).normalize_or_zero()
 }
 
+pub fn Drawing.tolerance_at(self, contact: Contact) -> F64 {
+  units.to_float(@regions[contact.site.region].tolerance)
+}
+
+// Whether the point's site is within reach of a sharp edge, as all those on a cut edge are.
+pub fn Drawing.is_by_edge(self, contact: Contact) -> Bool {
+  @edge_reaches[@tree.nearest(contact.site.at, contact.site.at)] > 0.0
+}
+
+// Whether the point is metal where the drawing has none, and fails its region for that.
+pub fn Drawing.is_stray(self, contact: Contact) -> Bool {
+  contact.overhang > @tolerance_at(contact)
+}
+
 // Calls `visit` with the contact of each point once it's moved, in order. It's quickest if each
 // point is near the one before.
 pub inline fn Drawing.each_contact(self, points: [Vector], motion: Motion, visit: fn(Contact)) {

@@ -22,7 +22,7 @@ const firmness = 1e-3
 const max_turn = 0.3
 
 // `held` is how many of the six rigid motions the scanned mounting surfaces decided.
-pub data Fit { motion: Motion, is_settled: Bool, held: Size }
+pub data Fit { motion: Motion, is_settled: Bool, held: Size, has_strays: Bool }
 
 // The six unknowns of a round: three turns about `pivot`, and then shifts along x, y and z. Each is
 // scaled so that 1 moves the mounting surfaces by about 1 µm, whatever their size and shape.
@@ -96,7 +96,7 @@ fn balanced(surfaces: [Equations]) -> Equations {
 }
 
 // What a round's matches ask for: of each mounting surface, and of everything else.
-type Pulls { mounts: List<Equations>, rest: Equations }
+type Pulls { mounts: List<Equations>, rest: Equations, has_strays: Bool = false }
 
 fn Fitter.match_points(self, points: [Vector], motion: Motion) -> Pulls {
   nothing = Pulls { mounts: List.filled(@mounts.size, Equations.new()), rest: Equations.new() }
@@ -110,6 +110,7 @@ fn Fitter.match_points(self, points: [Vector], motion: Motion) -> Pulls {
   for batch in batches {
     for k, mount in batch.mounts { total.mounts[k].merge(mount) }
     total.rest.merge(batch.rest)
+    if batch.has_strays { total.has_strays = true }
   }
 
   total
@@ -118,11 +119,12 @@ fn Fitter.match_points(self, points: [Vector], motion: Motion) -> Pulls {
 fn Fitter.add_contact(self, edit pulls: Pulls, contact: Contact) {
   // A point that's out of tolerance pulls no harder than one at the limit, so that a dent or a
   // speck can't drag the good surface out of place.
-  tolerance = units.to_float(@drawing.regions[contact.site.region].tolerance)
+  tolerance = @drawing.tolerance_at(contact)
   weight = tolerance / max(contact.deviation().abs(), tolerance)
 
   row = @row(contact.site.at, contact.site.normal)
   if not contact.is_on_surface() {
+    if @drawing.is_stray(contact) { pulls.has_strays = true }
     pulls.rest.add(row, -contact.height, weight)
     pulls.rest.add(@row(contact.point, contact.outward()), -contact.overhang, weight)
   } else if @mounts.find(contact.site.region) is some(k) {
@@ -133,11 +135,11 @@ fn Fitter.add_contact(self, edit pulls: Pulls, contact: Contact) {
 }
 
 pub fn Fitter.fit(self, points: [Vector], start: Motion, max_rounds: Size = 100) -> Fit {
-  var motion = start, held: Size = 0, last_step = [0.0; 6], gain = 1.0
+  var motion = start, held: Size = 0, has_strays = false, last_step = [0.0; 6], gain = 1.0
   for _ in 0..max_rounds {
     pulls = @match_points(points, motion)
     mounts = balanced(pulls.mounts)
-    held = mounts.rank(firmness)
+    (held, has_strays) = (mounts.rank(firmness), pulls.has_strays)
     step = solver.solve(mounts, firmness, pulls.rest)
 
     // A point that's midway between two sites can send the fit back and forth forever.
@@ -157,11 +159,11 @@ pub fn Fitter.fit(self, points: [Vector], start: Motion, max_rounds: Size = 100)
     )
 
     if turn.length() * @radius + shift.length() < negligible {
-      return Fit { motion, is_settled: true, held }
+      return Fit { motion, is_settled: true, held, has_strays }
     }
   }
 
-  Fit { motion, is_settled: false, held }
+  Fit { motion, is_settled: false, held, has_strays }
 }
 
 // Whether a step goes against the last one, and isn't much shorter.
@@ -173,4 +175,65 @@ fn turns_back(step: Six, last: Six) -> Bool {
 // gain would recover before the next one.
 fn braking(step: Six, last: Six) -> F64 {
   2.0 * (solver.dot(step, step) / solver.dot(last, last)).sqrt().clamp(1.0, 32.0)
+}
+
+// The motions that slide the scanned surfaces along themselves. An amount of 1 of any of them moves
+// no site by more than 1 µm, and no place on the drawing needs an amount beyond `range`.
+pub type Freedom {
+  pivot: Vector,
+  turns: List<Vector>,
+  shifts: List<Vector>,
+  pub readonly range: F64,
+}
+
+// Besides the mounting surfaces, any other that already fits holds the part. An edge doesn't, since
+// a part that's in the wrong place is often resting against one.
+pub fn Fitter.freedom(self, points: [Vector], motion: Motion) -> Freedom {
+  var holding = List.filled(@mounts.size + 1, Equations.new())
+  @drawing.each_contact(points, motion, contact => {
+    if not contact.is_on_surface() { return }
+    row = @row(contact.site.at, contact.site.normal)
+    if @mounts.find(contact.site.region) is some(k) {
+      holding[k].add(row, 0.0, 1.0)
+    } else if contact.height.abs() <= @drawing.tolerance_at(contact)
+        and not @drawing.is_by_edge(contact) {
+      holding[@mounts.size].add(row, 0.0, 1.0)
+    }
+  })
+
+  var freedom = Freedom { pivot: @pivot, turns: [], shifts: [], range: 4.0 * @radius }
+  for step in balanced(holding).undecided(firmness) {
+    turn = @turns[0] * step[0] + @turns[1] * step[1] + @turns[2] * step[2]
+    shift = vec3(step[3], step[4], step[5])
+    speed = turn.length() * @radius + shift.length()
+    freedom.turns.push(turn / speed)
+    freedom.shifts.push(shift / speed)
+  }
+
+  freedom
+}
+
+pub fn Freedom.count(self) -> Size { @turns.size }
+
+pub fn Freedom.motion(self, amounts: [F64]) -> Motion {
+  var turn = vec3(0.0, 0.0, 0.0), shift = vec3(0.0, 0.0, 0.0)
+  for k in 0..@count() {
+    turn += @turns[k] * amounts[k]
+    shift += @shifts[k] * amounts[k]
+  }
+
+  Motion.screw(@pivot, turn, shift)
+}
+
+pub fn Freedom.widest_turn(self, amounts: [F64]) -> F64 {
+  List.filled_by(@count(), k => @turns[k].length() * amounts[k]).sum()
+}
+
+// Whether a face with this direction only slides along itself.
+pub fn Freedom.keeps_height(self, at: Vector, direction: Vector) -> Bool {
+  for k, turn in @turns {
+    if (turn.cross(at - @pivot) + @shifts[k]).dot(direction).abs() > 0.05 { return false }
+  }
+
+  true
 }

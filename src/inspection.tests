@@ -82,6 +82,27 @@ test "any points at all are each measured once" (drawn: Spots, scanned: Spots) {
   expect inspection.readings[0].size == scanned.size
 }
 
+test "a few points that fit nowhere don't keep the search going" {
+  rows = [(100, -24999999, 12848050), (-16569553, 17989042, 18), (11, -24999998, 22533299)].map(
+    spot => {
+      input.ReferenceRow {
+        at: position(spot),
+        normal: position(spot).normalize_or_zero(),
+        region: "only",
+        tolerance: 1,
+      }
+    }
+  )
+
+  scanned: Spots = [
+    (-11008689, -24088948, -24594964),
+    (-24999999, -9095033, 11),
+    (-24998024, -18451617, -24999999),
+    (1000, 18413155, -1974654),
+  ]
+  expect inspect(Drawing.new(rows, ["only"]), scanned.map(position), 1).readings[0].size == 4
+}
+
 // The mounting surfaces leave it free to slide along its width, of which a clamp hides a quarter.
 fn inspect_clamped(is_punched: Bool) -> Inspection {
   rows =

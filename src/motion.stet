@@ -50,6 +50,17 @@ pub fn Motion.carrying(turn: Quat<F64>, from: Vector, to: Vector) -> Motion {
 
 pub fn Motion.shifting(shift: Vector) -> Motion { Motion.new(Quat.identity(), shift) }
 
+// Turns and shifts at a steady rate, as a screw does. `shift` is how fast `pivot` moves at first.
+pub fn Motion.screw(pivot: Vector, turn: Vector, shift: Vector) -> Motion {
+  angle = turn.length()
+  if angle == 0.0 { return Motion.shifting(shift) }
+  aside = (turn / angle).cross(shift)
+  path = shift
+    + aside * ((1.0 - angle.cos()) / angle)
+    + (turn / angle).cross(aside) * (1.0 - angle.sin() / angle)
+  Motion.carrying(Quat.from_rotation_vector(turn), pivot, pivot + path)
+}
+
 pub fn Motion.apply(self, point: Vector) -> Vector {
   claim identical(result, @matrix.x * point.x + @matrix.y * point.y + @matrix.z * point.z + @shift)
 
@@ -58,6 +69,10 @@ pub fn Motion.apply(self, point: Vector) -> Vector {
 
 pub fn Motion.then(self, next: Motion) -> Motion {
   Motion.new(next.turn.times(@turn), next.apply(@shift))
+}
+
+pub fn Motion.inverse(self) -> Motion {
+  Motion.carrying(@turn.inverse(), @shift, vec3(0.0, 0.0, 0.0))
 }
 
 // In radians, from 0 to pi.

@@ -39,3 +39,20 @@ test "many motions keep a shape's lengths and its handedness" (turn: Triple, to:
   expect (a.length() - 3e5).abs() < 1e-6 and ((a - b).length() - 5e5).abs() < 1e-6
   expect (a.cross(b).dot(c) / 12e15 - 1.0).abs() < 1e-9
 }
+
+test "a motion's inverse undoes it" {
+  motion = Motion.carrying(
+    Quat.from_rotation_vector(vec3(0.3, -2.0, 1.0)),
+    vec3(1.0, 2.0, 3.0),
+    vec3(-40.0, 5.0, 6.0),
+  )
+  point = vec3(7.0, -8.0, 9.0)
+  expect (motion.inverse().apply(motion.apply(point)) - point).length() < 1e-9
+}
+
+test "a screw motion keeps to its axis, though the pivot is off it" {
+  // The axis is the z axis, and the pivot circles it while it rises.
+  angle = each(0.0, 1e-9, 0.5, 3.0)
+  screw = Motion.screw(vec3(10.0, 0.0, 0.0), vec3(0.0, 0.0, angle), vec3(0.0, 10.0 * angle, 2.0))
+  expect (screw.apply(vec3(0.0, 0.0, 0.0)) - vec3(0.0, 0.0, 2.0)).length() < 1e-6
+}

@@ -21,8 +21,10 @@ pub data Place {
   // The mean distance sideways from a site beyond `grid_gap`, in reaches. It shows an outline
   // that's one step out, which `misfit` doesn't.
   outline_misfit: F64 = 0.0,
+  worst_distance: F64 = 0.0,
   lost_share: F64 = 0.0,  // of the points, those that are on neither side of the sheet
-  counts: List<Size>,     // of the points on each region
+  has_strays: Bool = false,
+  counts: List<Size>,  // of the points on each region
 }
 
 pub fn Place.of(drawing: Drawing, points: [Vector], motion: Motion) -> Place {
@@ -41,7 +43,9 @@ pub fn Place.of(drawing: Drawing, points: [Vector], motion: Motion) -> Place {
       contact.distance_along() / max(drawing.regions[contact.site.region].reach, usual_reach)
     place.misfit += max(distance - tightest, 0.0) * share
     place.outline_misfit += (reaches - grid_gap).clamp(0.0, 1.0) * share
+    place.worst_distance = max(place.worst_distance, distance)
     if distance > lost_distance { place.lost_share += share }
+    if drawing.is_stray(contact) { place.has_strays = true }
     if contact.is_on_surface() { place.counts[contact.site.region] += 1 }
   })
 
@@ -62,6 +66,18 @@ fn distance_either_way(drawing: Drawing, contact: Contact) -> F64 {
   }
 
   deviation.abs()
+}
+
+// Whether only a place that's turned less could beat this one.
+pub fn Place.is_faultless(self, drawing: Drawing) -> Bool {
+  for r, region in drawing.regions {
+    if region.is_mounting and @counts[r] == 0 { return false }
+  }
+
+  @misfit <= misfit_margin
+    and @outline_misfit <= outline_margin
+    and @worst_distance <= tolerance_range(drawing).1
+    and not @has_strays
 }
 
 // The items whose score is at most `ratio` times the least, plus `margin`.
@@ -86,6 +102,17 @@ pub fn closest_fits(places: [Place]) -> List<Place> {
 
 pub fn closest_outlines(places: [Place]) -> List<Place> {
   keep_close(places, 1.5, outline_margin, place => place.outline_misfit)
+}
+
+// The places whose holes and outline agree best with the drawing's. A few points over a hole hardly
+// change a mean, so this looks at single points first.
+pub fn clearest(drawing: Drawing, places: [Place]) -> List<Place> {
+  clear = keep_close(places, 1.0, 0.0, place => if place.has_strays { 1.0 } else { 0.0 })
+
+  // Where the wall of a hole is drawn, a point in the hole is high on that wall, and isn't a stray.
+  closest_outlines(
+    keep_close(clear, 1.5, tolerance_range(drawing).1, place => place.worst_distance)
+  )
 }
 
 // The places that leave the fewest mounting surfaces bare. One is bare if it gets less than a tenth

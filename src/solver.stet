@@ -82,6 +82,11 @@ pub fn Equations.rank(self, firmness: F64) -> Size {
   modes_of(@matrix).count(mode => mode.value > firmness * @weight)
 }
 
+// The directions that they don't decide.
+pub fn Equations.undecided(self, firmness: F64) -> List<Six> {
+  modes_of(@matrix).filter(mode => mode.value <= firmness * @weight).map(mode => mode.vector)
+}
+
 // Solves `first` in the directions that it decides, with no regard to `second`. Then it solves
 // `second` in the directions that are left. The answer is 0 in any that neither decides.
 pub fn solve(first: Equations, firmness: F64, second: Equations) -> Six {
