@@ -62,8 +62,9 @@ NOTES.md has the finer rules.
   surfaces, and of those in the one that turns it least. So name the side of a flat plate that you
   scanned, or its dents will be reported as bumps.
 - A hole in the scan looks like unscanned metal too. So if the mounting surfaces leave the part free
-  to slide, and enough of it is hidden that the drawing's hole could be in the hidden part, a hole
-  that wasn't punched can pass. Scan both ends, or name a mounting surface that stops the slide.
+  to slide, and so much is hidden that the drawing's hole could be in the hidden part, an unpunched
+  hole or a burr at the scanned end can pass. Scan both ends, or name a mounting surface that stops
+  the slide.
 - The surface reaches two reference steps beyond its outline and into its holes. In a direction
   that's free, extra metal can use that at both ends, so up to four steps of it can pass.
 - If the drawing has both sides of the sheet, a point is measured against the side that it's closer
@@ -80,8 +81,9 @@ src/place.stet has the rules for choosing among the results. Each fit, in src/fi
 steps until the scan stops moving: match each point to its nearest reference, and turn and shift the
 scan toward those references' planes.
 
-On four cores, a million scanned points against a million reference points take about 1 s and
-300 MB. Five million against 7,000 take about 2 s.
+On four cores, a million scanned points against a million reference points take about 1 s and 300
+MB. Five million against 7,000 take about 2 s. Finding the side adds a few tenths of a second, and
+searching a flat plate or a tube for its holes can add several seconds.
 
 ## What's proved
 - A region passes only if it has enough points and every reading is within its own tolerance. It's
