@@ -1,7 +1,7 @@
 import random
 import vectors { vec3 }
 import ./input { ReferenceRow }
-import ./nearest
+import ./order
 import ./shapes { Face, base, bracket, mm, placement, rows_of, scan_of }
 import ./sheets { Grid, Side, Strip, named_under }
 
@@ -20,7 +20,7 @@ fn any_placement(seed: Size) -> Motion {
 // How far from its true place the alignment leaves a corner of the part.
 fn miss(drawn: [Face], scanned: [Face], placed: Motion) -> F64 {
   drawing = Drawing.new(rows_of(drawn, 1000), all_mounts)
-  alignment = align(drawing, nearest.in_spatial_order(scan_of(scanned, placed)))
+  alignment = align(drawing, order.in_spatial_order(scan_of(scanned, placed)))
   expect alignment.doubt is none and alignment.held == 6
   (alignment.motion.apply(placed.apply(mm(40, 30, 26))) - mm(40, 30, 26)).length()
 }
@@ -81,7 +81,7 @@ fn any_bracket(edit rng: random.Rng, width: F64) -> Strip {
 
 // The points have a little noise.
 fn scan_rows(rows: [ReferenceRow], placed: Motion, edit rng: random.Rng) -> List<Vector> {
-  nearest.in_spatial_order(
+  order.in_spatial_order(
     rows.map(row => placed.apply(row.at + row.normal * (20.0 * rng.float() - 10.0)))
   )
 }

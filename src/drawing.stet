@@ -6,7 +6,7 @@
 import parallel
 import ./input { ReferenceRow }
 import ./motion { Motion }
-import ./nearest
+import ./nearest { Facing, Id }
 import ./sampling
 import ./units { Tolerance, Vector, negligible }
 
@@ -86,7 +86,7 @@ pub fn Drawing.new(rows: [ReferenceRow], mounts: [Text], spacing: F64? = none) -
     if not numbers.has(name) { fail BadDrawing.unknown_mount(name) }
   }
 
-  tree = nearest.Tree.new(sites.map(site => site.at))
+  tree = nearest.Tree.new(sites.map(site => site.at), id => sites[id].normal)
   regions.parallel_each((_, edit region) => {
     region.spacing = measure_spacing(region.site_ids, sites, tree)
     region.reach = 2.0 * (spacing else region.spacing)
@@ -116,7 +116,7 @@ fn measure_sheet(regions: [Region], sites: [Site], tree: nearest.Tree) -> Sheet?
 fn depth_behind(site: Site, regions: [Region], sites: [Site], tree: nearest.Tree) -> F64? {
   for doublings in 0..12 {
     probe = site.at - site.normal * (regions[site.region].spacing / 2.0 * F64(1 << doublings))
-    back = sites[tree.nearest(probe, site.at)]
+    back = sites[tree.nearest(probe, 0)]
     if is_back_of(back, site)
         and not is_sharp(back, site)
         and back.distance_along(site.at) <= regions[back.region].reach {
@@ -132,14 +132,19 @@ fn depth_behind(site: Site, regions: [Region], sites: [Site], tree: nearest.Tree
 fn find_edges(regions: [Region], sites: [Site], tree: nearest.Tree) -> List<F64> {
   own_reaches = parallel.map(sites, site => {
     reach = min(regions[site.region].reach, regions[site.region].max_edge_reach())
-    across = tree.nearest_where(site.at, reach * reach, other => is_sharp(site, sites[other]))
+    across = tree.nearest_where(
+      site.at,
+      reach * reach,
+      site.sharp_ways(),
+      other => is_sharp(site, sites[other]),
+    )
     if across is none { 0.0 } else { reach }
   })
 
   var reaches = copy own_reaches
   for id, reach in own_reaches {
     if reach == 0.0 { continue }
-    tree.each_within(sites[id].at, reach * reach, other => {
+    tree.each_within(sites[id].at, reach * reach, sites[id].sharp_ways(), other => {
       if is_sharp(sites[id], sites[other]) {
         reaches[other] =
           max(reaches[other], min(reach, regions[sites[other].region].max_edge_reach()))
@@ -157,9 +162,14 @@ fn measure_spacing(ids: [Size], sites: [Site], tree: nearest.Tree) -> F64 {
     site = sites[id]
 
     // A repeat of the site isn't its neighbor, and nor is the far side of the sheet.
-    neighbor = try tree.nearest_where(site.at, F64.max_value(), other => {
-      sites[other].at != site.at and sites[other].normal.dot(site.normal) > 0.5
-    })
+    neighbor = try tree.nearest_where(
+      site.at,
+      F64.max_value(),
+      Facing { direction: site.normal, low: 0.5 },
+      other => {
+        sites[other].at != site.at and sites[other].normal.dot(site.normal) > 0.5
+      },
+    )
 
     (sites[neighbor].at - site.at).length()
   })
@@ -194,7 +204,7 @@ pub fn Drawing.tolerance_at(self, contact: Contact) -> F64 {
 
 // Whether the point's site is within reach of a sharp edge, as all those on a cut edge are.
 pub fn Drawing.is_by_edge(self, contact: Contact) -> Bool {
-  @edge_reaches[@tree.nearest(contact.site.at, contact.site.at)] > 0.0
+  @edge_reaches[@tree.nearest(contact.site.at, 0)] > 0.0
 }
 
 // Whether the point is metal where the drawing has none, and fails its region for that.
@@ -205,10 +215,10 @@ pub fn Drawing.is_stray(self, contact: Contact) -> Bool {
 // Calls `visit` with the contact of each point once it's moved, in order. It's quickest if each
 // point is near the one before.
 pub inline fn Drawing.each_contact(self, points: [Vector], motion: Motion, visit: fn(Contact)) {
-  var last: Size = 0
+  var last: Id = 0
   for scanned in points {
     point = motion.apply(scanned)
-    last = @tree.nearest(point, @sites[last].at)
+    last = @tree.nearest(point, last)
     visit(@contact_with(@site_under(last, point), point))
   }
 }
@@ -228,7 +238,8 @@ fn Drawing.site_under(self, nearest_id: Size, point: Vector) -> Site {
   if site.height_of(point) > -sheet.thickness / 10.0 { return site }
 
   limit = sheet.squared_limit(site, point)
-  id = @tree.nearest_where(point, limit, other => is_back_of(@sites[other], site)) else return site
+  id = @tree.nearest_where(point, limit, site.back_ways(), other => is_back_of(@sites[other], site))
+    else return site
   back = @site_across_edges(id, point, other => other.normal.dot(site.normal) < 0.0)
   if @curved_height(back, point, limit) > @curved_height(site, point, limit) { back } else { site }
 }
@@ -238,11 +249,14 @@ fn is_back_of(other: Site, site: Site) -> Bool {
   other.normal.dot(site.normal) < -0.5 and could_meet(site, other, -1.0)
 }
 
+fn Site.back_ways(self) -> Facing { Facing { direction: @normal, high: -0.5 } }
+
 // A bend falls away from a site's plane. This is the height above an arc that joins that plane to
 // the next one around the bend, which is sought within a squared distance of `limit`.
 fn Drawing.curved_height(self, site: Site, point: Vector, limit: F64) -> F64 {
   height = site.height_of(point)
-  id = @tree.nearest_where(point, limit, other => curves_toward(site, @sites[other], point))
+  facing = Facing { direction: site.normal, low: 0.49, high: 0.9999 }
+  id = @tree.nearest_where(point, limit, facing, other => curves_toward(site, @sites[other], point))
     else return height
   next = @sites[id]
   cosine = next.normal.dot(site.normal)
@@ -278,7 +292,7 @@ fn Drawing.site_across_edges(self, start: Size, point: Vector, accepts: fn(Site)
     site = @sites[id]
     reach = @edge_reaches[id]
     if reach == 0.0 { break }
-    id = @tree.nearest_where(point, reach * reach, other => {
+    id = @tree.nearest_where(point, reach * reach, site.sharp_ways(), other => {
       accepts(@sites[other])
         and @is_truer(@sites[other], site, point)
         and not @bends_away(@sites[other], site, point)
@@ -290,6 +304,8 @@ fn Drawing.site_across_edges(self, start: Size, point: Vector, accepts: fn(Site)
 
 // Whether two sites' faces meet at between 30 and 150 degrees.
 fn is_sharp(a: Site, b: Site) -> Bool { a.normal.dot(b.normal).abs() < 0.866 }
+
+fn Site.sharp_ways(self) -> Facing { Facing { direction: @normal, low: -0.866, high: 0.866 } }
 
 // Whether each site is in front of the other, as at an inside edge, if `inward` is 1. If it's -1,
 // whether each is behind the other.
@@ -330,10 +346,15 @@ fn Drawing.bends_away(self, other: Site, site: Site, point: Vector) -> Bool {
     site.height_of(point)
   }
 
-  turned = @tree.nearest_where(point, sheet.squared_limit(other, point), id => {
-    could_meet(other, @sites[id], -inward)
-      and (@sites[id].height_of(point) - to_beat) * inward >= 0.0
-  })
+  turned = @tree.nearest_where(
+    point,
+    sheet.squared_limit(other, point),
+    Facing { direction: other.normal },
+    id => {
+      could_meet(other, @sites[id], -inward)
+        and (@sites[id].height_of(point) - to_beat) * inward >= 0.0
+    },
+  )
 
   turned is not none
 }

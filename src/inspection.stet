@@ -3,7 +3,7 @@ import parallel
 import ./align { Alignment, Doubt }
 import ./drawing { Contact, Drawing }
 import ./motion { Motion }
-import ./nearest
+import ./order
 import ./units { Length, Vector }
 import ./verdict { MinPoints, Reading, Verdict }
 
@@ -12,7 +12,7 @@ pub data Inspection { alignment: Alignment, readings: List<List<Reading>>, verdi
 pub data Verdicts { doubt: Doubt?, regions: List<Verdict>, whole_part: Verdict }
 
 pub fn inspect(drawing: Drawing, scan: [Vector], min_points: MinPoints) -> Inspection {
-  points = nearest.in_spatial_order(scan)
+  points = order.in_spatial_order(copy scan)
   alignment = align.align(drawing, points)
   readings = measure(drawing, points, alignment.motion)
   verdicts = judge(drawing.regions, readings, alignment.doubt, min_points)

@@ -1,221 +1,264 @@
 // Finds the nearest of many points, by a tree of boxes.
 //
-// A leaf holds 32 points and a node holds the boxes around 8 children. Both keep each coordinate in
-// a row of its own, so one pass of vector instructions measures all of their points or boxes.
-//
-// A box's distance is worked out by the same float operations as a point's, and rounding never
-// reverses an order. So a box is never further than a point inside it, and skipping a box that's
-// further than the best point so far can't change the answer.
-import masks
+// A leaf holds 16 points and a node holds the boxes around 16 children. Both keep each coordinate
+// in a row of F32s, so one pass of vector instructions measures all of their points or boxes. Those
+// rough distances only rule out what's further than rounding could explain. Whatever is left is
+// measured again in F64s, and that alone decides.
 import parallel
-import sorted
-import extra/space { Bounds }
+import vectors { Vec3, vec3 }
+import ./lanes { Mask, Row, greater, lesser, width }
+import ./order
 import ./units { Vector }
 
-const leaf_size = 32
-const node_size = 8
+// A point's position in the list that the tree was made from.
+pub type Id = u32
 
-// A search leaves at most 7 children waiting on each level, and no list could fill 18 levels.
-const max_waiting = 128
+// This many levels of nodes hold as many points as there are ids.
+const max_depth = 8
 
 // Unused lanes are infinitely far away.
-type Leaf { x: [F64; leaf_size], y: [F64; leaf_size], z: [F64; leaf_size], ids: [Size; leaf_size] }
+type Leaf { at: [Row; 3], ids: [Id; width] }
+type Boxes { low: [Row; 3], high: [Row; 3] }
+type Box { low: Vec3<F32>, high: Vec3<F32> }
 
-type Node { low: [[F64; node_size]; 3], high: [[F64; node_size]; 3], first_child: Size }
+// Level 0 has the parents of the leaves, and the last level has only the root. The children of
+// item n of a level are items 16n to 16n + 15 of the one below.
+pub type Tree {
+  pub readonly points: List<Vector>,
+  leaves: List<Leaf>,
+  level_starts: List<Size>,
+  places: List<Boxes>,      // of each node's children
+  directions: List<Boxes>,  // that their points face
+  blur: F64,                // the most that rounding two points to F32s can change their distance
+}
 
-// Leaves are numbered from 0, and nodes go on from there. The root comes last.
-pub type Tree { leaves: List<Leaf>, nodes: List<Node> }
+type Entry { at: Vec3<F32>, id: Id }
 
-type Entry { at: Vector, id: Size }
-
-// A point's id is its position in `points`.
-pub fn Tree.new(points: [Vector]) -> Tree {
+// `direction` gives the way that each point faces, with a length of at most 1.
+pub fn Tree.new(take points: List<Vector>, direction: pure fn(Id) -> Vector) -> Tree {
   require points.size > 0
 
-  entries = arranged(points)
-  var leaves = List<Leaf>(), boxes = List<Bounds<F64>>()
-  for group in entries.chunks(leaf_size) {
-    leaves.push(Leaf.of(group))
-    boxes.push(bounds_of(group))
+  var entries =
+    parallel.filled_by(points.size, id => Entry { at: points[id].to_f32(), id: u32(id) })
+  order.arrange(edit entries, width, entry => entry.at)
+
+  leaf_count = entries.size.ceil_div(width)
+  var boxes = parallel.filled_by(leaf_count, n => {
+    group = entries.chunk_up_to(n, width)
+    (Box.around(group, each => each.at), Box.around(group, each => direction(each.id).to_f32()))
+  })
+
+  var level_starts = List<Size>(), places = List<Boxes>(), directions = List<Boxes>()
+  while places.is_empty() or boxes.size > 1 {
+    level_starts.push(places.size)
+    boxes = boxes.chunks(width).map(children => {
+      places.push(Boxes.of(children, child => child.0))
+      directions.push(Boxes.of(children, child => child.1))
+      (
+        places[places.size - 1].whole(children.size),
+        directions[places.size - 1].whole(children.size),
+      )
+    })
   }
 
-  var nodes = List<Node>(), first_child: Size = 0
-  while nodes.is_empty() or boxes.size > 1 {
-    var parents = List<Bounds<F64>>()
-    for children in boxes.chunks(node_size) {
-      nodes.push(Node.of(children, first_child))
-      first_child += children.size
-
-      var parent = Bounds<F64>.empty()
-      for child in children { parent = parent.union(child) }
-      parents.push(parent)
-    }
-
-    boxes = parents
-  }
-
-  Tree { leaves, nodes }
-}
-
-// Puts points that are close in space close in the list. Searching for them in that order is
-// several times quicker than in a random one, as each search finds what it needs in the cache.
-pub fn in_spatial_order(points: [Vector]) -> List<Vector> {
-  arranged(points).map(entry => entry.at)
-}
-
-fn arranged(points: [Vector]) -> List<Entry> {
-  var entries = List.filled_by(points.size, id => Entry { at: points[id], id })
-  arrange(edit entries)
-  entries
-}
-
-// Orders the entries so that those of each leaf, and of each node, lie close together. Every split
-// is at a power of two, so that it never cuts through a leaf or a smaller node.
-fn arrange(edit entries: [Entry]) {
-  if entries.size <= leaf_size { return }
-
-  split = 1 << ((entries.size - 1).bit_width() - 1)
-  match bounds_of(entries).size().dominant_axis() {
-    0 => sorted.select_nth(edit entries, split, (a, b) => a.at.x < b.at.x)
-    1 => sorted.select_nth(edit entries, split, (a, b) => a.at.y < b.at.y)
-    else => sorted.select_nth(edit entries, split, (a, b) => a.at.z < b.at.z)
-  }
-
-  if entries.size > 1 << 14 {
-    parallel.parts(edit entries, [0, split, entries.size], (_, edit side) => arrange(edit side))
-  } else {
-    arrange(edit entries[..split])
-    arrange(edit entries[split..])
+  furthest = boxes[0].0.low.abs().max(boxes[0].0.high.abs()).to_f64().length()
+  Tree {
+    leaves: parallel.filled_by(leaf_count, n => Leaf.of(entries.chunk_up_to(n, width))),
+    blur: furthest * 1.3e-7 + 1e-15,
+    points,
+    level_starts,
+    places,
+    directions,
   }
 }
 
-fn bounds_of(entries: [Entry]) -> Bounds<F64> {
-  var bounds = Bounds<F64>.empty()
-  for entry in entries { bounds = bounds.expand_to_point(entry.at) }
-  bounds
+fn Box.around(entries: [Entry], at: fn(Entry) -> Vec3<F32>) -> Box {
+  var box = Box { low: at(entries[0]), high: at(entries[0]) }
+  for entry in entries { box = box.joined(Box { low: at(entry), high: at(entry) }) }
+  box
 }
+
+inline fn Box.joined(self, other: Box) -> Box {
+  (low, high) = (other.low, other.high)
+  Box {
+    low: vec3(lesser(@low.x, low.x), lesser(@low.y, low.y), lesser(@low.z, low.z)),
+    high: vec3(greater(@high.x, high.x), greater(@high.y, high.y), greater(@high.z, high.z)),
+  }
+}
+
+const unused = [[F32.infinity(); width]; 3]
 
 fn Leaf.of(entries: [Entry]) -> Leaf {
-  require entries.size <= leaf_size
+  require entries.size <= width
 
-  unused = [F64.infinity(); leaf_size]
-  var leaf = Leaf { x: unused, y: unused, z: unused, ids: [0; leaf_size] }
+  var leaf = Leaf { at: unused, ids: [0; width] }
   for k, entry in entries {
-    (leaf.x[k], leaf.y[k], leaf.z[k], leaf.ids[k]) = (entry.at.x, entry.at.y, entry.at.z, entry.id)
+    (leaf.at[0][k], leaf.at[1][k], leaf.at[2][k]) = (entry.at.x, entry.at.y, entry.at.z)
+    leaf.ids[k] = entry.id
   }
 
   leaf
 }
 
-fn Node.of(children: [Bounds<F64>], first_child: Size) -> Node {
-  require children.size <= node_size
+fn Boxes.of(children: [(Box, Box)], pick: fn((Box, Box)) -> Box) -> Boxes {
+  require children.size <= width
 
-  unused = [[F64.infinity(); node_size]; 3]
-  var node = Node { low: unused, high: unused, first_child }
+  var boxes = Boxes { low: unused, high: unused }
   for k, child in children {
     for axis in 0..3 {
-      node.low[axis][k] = child.low.component(axis)
-      node.high[axis][k] = child.high.component(axis)
+      boxes.low[axis][k] = pick(child).low.component(axis)
+      boxes.high[axis][k] = pick(child).high.component(axis)
     }
   }
 
-  node
+  boxes
+}
+
+inline fn Boxes.box(self, k: lanes.Lane) -> Box {
+  Box {
+    low: vec3(@low[0][k], @low[1][k], @low[2][k]),
+    high: vec3(@high[0][k], @high[1][k], @high[2][k]),
+  }
+}
+
+// The box around the first `count` of them.
+fn Boxes.whole(self, count: Size) -> Box {
+  var whole = @box(0)
+  for k in 1..count { whole = whole.joined(@box(k)) }
+  whole
 }
 
 // Returns the id of the point that's nearest to `query`, or the lowest id if several are. `guess`
-// never changes the answer, but the search is quicker if it's one of the points and is close by.
-pub fn Tree.nearest(self, query: Vector, guess: Vector) -> Size {
-  offset = guess - query
-  @nearest_where(query, squared_length(offset.x, offset.y, offset.z), _ => true)
-    else @nearest_where(query, F64.max_value(), _ => true)
-    else panic("a query is a finite distance away")
+// never changes the answer, but the search is quicker if that point is close by.
+pub simd fn Tree.nearest(self, query: Vector, guess: Id) -> Id {
+  @search(query, @squared_distance(guess, query), guess, _ => lanes.all, _ => true)
+    else panic("the guess is within the limit")
 }
 
-// Calls `visit` with each point whose squared distance is at most `squared_limit`.
-pub fn Tree.each_within(self, query: Vector, squared_limit: F64, visit: fn(Size)) {
-  _ = @nearest_where(query, squared_limit, id => {
+// The points whose direction has a dot product of `low` to `high` with this one.
+pub data Facing { direction: Vector, low: F64 = -2.0, high: F64 = 2.0 }
+
+// Searches only the accepted points whose squared distance is at most `squared_limit`. `accepts`
+// has to turn down any that aren't in `facing`, as those may or may not be passed over.
+pub simd fn Tree.nearest_where(
+  self,
+  query: Vector,
+  squared_limit: F64,
+  facing: Facing,
+  accepts: fn(Id) -> Bool,
+) -> Id? {
+  @search(query, squared_limit, none, node => @directions[node].may_be(facing), accepts)
+}
+
+// Calls `visit` with each point in `facing` whose squared distance is at most `squared_limit`, and
+// with some that face other ways.
+pub fn Tree.each_within(self, query: Vector, squared_limit: F64, facing: Facing, visit: fn(Id)) {
+  _ = @nearest_where(query, squared_limit, facing, id => {
     visit(id)
     false
   })
 }
 
-// Searches only the accepted points whose squared distance is at most `squared_limit`.
-pub simd fn Tree.nearest_where(
+inline fn Tree.squared_distance(self, id: Id, query: Vector) -> F64 {
+  offset = @points[id] - query
+  offset.x * offset.x + offset.y * offset.y + offset.z * offset.z
+}
+
+// No point that's within `squared_distance` has a rough squared distance above this. It's finite,
+// which keeps a search out of unused lanes.
+inline fn Tree.rough_limit(self, squared_distance: F64) -> F32 {
+  widened = squared_distance.sqrt() + @blur
+  F32(lesser(widened * widened * 1.000002, 1e38))
+}
+
+// `guess` must be accepted, and be just `squared_limit` away. `children` picks the children of a
+// node that are worth a visit.
+inline fn Tree.search(
   self,
   query: Vector,
   squared_limit: F64,
-  accepts: fn(Size) -> Bool,
-) -> Size? {
-  require squared_limit.is_finite()  // This keeps the search out of unused lanes.
+  guess: Id?,
+  children: fn(Size) -> Mask,
+  accepts: fn(Id) -> Bool,
+) -> Id? {
+  rough = query.to_f32()
+  var best = squared_limit, best_id = guess, limit = @rough_limit(best)
 
-  var best = squared_limit, best_id: Size? = none
-  var waiting = [Size(0); max_waiting], waiting_distances = [0.0; max_waiting], waiting_count = 0
-  var place = @leaves.size + @nodes.size - 1
+  // For each level, the children that are still to be visited.
+  var waiting = [Mask(0); max_depth], waiting_distances = [[F32(0); width]; max_depth]
+  top = @level_starts.size - 1
+  var level = top, place: Size = 0
   loop {
-    if place >= @leaves.size {
-      node = @nodes[place - @leaves.size]
-      distances = node.squared_distances(query)
-      closest = least(distances)
-      if closest <= best {
+    if level >= 0 {
+      node = @level_starts[level] + place
+      distances = @places[node].squared_distances(rough)
+      near = lanes.up_to(distances, limit) & children(node)
+      if near != 0 {
         // Go straight on to the closest child, which makes the most of the others needless.
-        first = masks.first_set_bit(lanes_up_to(distances, closest))
-        var others = lanes_up_to(distances, best) & ~(u64(1) << first)
-        while others != 0 {
-          k = masks.first_set_bit(others)
-          waiting[waiting_count] = node.first_child + k
-          waiting_distances[waiting_count] = distances[k]
-          waiting_count += 1
-          others = masks.clear_first_set_bit(others)
-        }
-
-        place = node.first_child + first
+        k = closest(distances, near)
+        (waiting[level], waiting_distances[level]) = (near & ~lanes.only(k), distances)
+        (level, place) = (level - 1, place * width + k)
         continue
       }
     } else {
       leaf = @leaves[place]
-      distances = leaf.squared_distances(query)
-      closest = least(distances)
-
-      // Try the closest points first, and the rest only if those are all turned down.
-      var untried = if closest <= best { lanes_up_to(distances, closest) } else { 0 }
-      var is_first_try = true
+      distances = leaf.squared_distances(rough)
+      var untried = lanes.up_to(distances, limit)
+      var k = if untried == 0 { 0 } else { closest(distances, untried) }
       while untried != 0 {
-        k = masks.first_set_bit(untried)
-        (distance, id) = (distances[k], leaf.ids[k])
+        id = leaf.ids[k]
+        untried &= ~lanes.only(k)
+        distance = @squared_distance(id, query)
         wins_tie = if best_id is some(other) { id < other } else { true }
         if (distance < best or (distance == best and wins_tie)) and accepts(id) {
-          (best, best_id) = (distance, id)
+          (best, best_id, limit) = (distance, id, @rough_limit(distance))
+          untried &= lanes.up_to(distances, limit)
         }
 
-        untried = masks.clear_first_set_bit(untried)
-        if untried == 0 and is_first_try and closest < best {
-          untried = lanes_up_to(distances, best) & ~lanes_up_to(distances, closest)
-          is_first_try = false
-        }
+        if untried != 0 { k = lanes.lowest(untried) }
       }
     }
 
-    // A box that's exactly as far as the best point may still hold a lower id.
-    while waiting_count > 0 and waiting_distances[waiting_count - 1] > best { waiting_count -= 1 }
-    if waiting_count == 0 { return best_id }
-    waiting_count -= 1
-    place = waiting[waiting_count]
+    // Climb to the first level that has a child left within the limit.
+    loop {
+      if level == top { return best_id }
+      (level, place) = (level + 1, place / width)
+      near = waiting[level] & lanes.up_to(waiting_distances[level], limit)
+      if near == 0 { continue }
+      k = closest(waiting_distances[level], near)
+      waiting[level] = near & ~lanes.only(k)
+      (level, place) = (level - 1, place * width + k)
+      break
+    }
   }
 }
 
-inline fn Leaf.squared_distances(self, query: Vector) -> [F64; leaf_size] {
-  var distances = [0.0; leaf_size]
-  for k in 0..leaf_size {
-    distances[k] = squared_length(@x[k] - query.x, @y[k] - query.y, @z[k] - query.z)
+// The lane of `among` that has the least distance.
+inline fn closest(distances: Row, among: Mask) -> lanes.Lane {
+  require among != 0
+
+  if among & (among - 1) == 0 { return lanes.lowest(among) }
+  var row = distances
+  for k in 0..width {
+    row[k] = if lanes.has(among, k) { row[k] } else { F32.infinity() }
+  }
+
+  lanes.lowest(lanes.up_to(row, lanes.least(row)))
+}
+
+inline fn Leaf.squared_distances(self, query: Vec3<F32>) -> Row {
+  var distances = [F32(0); width]
+  for k in 0..width {
+    distances[k] = rough_square(@at[0][k] - query.x, @at[1][k] - query.y, @at[2][k] - query.z)
   }
 
   distances
 }
 
-inline fn Node.squared_distances(self, query: Vector) -> [F64; node_size] {
-  var distances = [0.0; node_size]
-  for k in 0..node_size {
-    distances[k] = squared_length(
+inline fn Boxes.squared_distances(self, query: Vec3<F32>) -> Row {
+  var distances = [F32(0); width]
+  for k in 0..width {
+    distances[k] = rough_square(
       gap(@low[0][k], @high[0][k], query.x),
       gap(@low[1][k], @high[1][k], query.y),
       gap(@low[2][k], @high[2][k], query.z),
@@ -225,34 +268,24 @@ inline fn Node.squared_distances(self, query: Vector) -> [F64; node_size] {
   distances
 }
 
-inline fn squared_length(x: F64, y: F64, z: F64) -> F64 { x * x + y * y + z * z }
+// The boxes of directions that may have one in `facing`.
+inline fn Boxes.may_be(self, facing: Facing) -> Mask {
+  direction = facing.direction.to_f32()
+  var least = [F32(0); width], most = [F32(0); width]
+  for axis in 0..3 {
+    part = direction.component(axis)
+    for k in 0..width {
+      least[k] += lesser(@low[axis][k] * part, @high[axis][k] * part)
+      most[k] += greater(@low[axis][k] * part, @high[axis][k] * part)
+    }
+  }
+
+  // The margin is for rounding.
+  (low, high) = (F32(facing.low - 1e-5), F32(facing.high + 1e-5))
+  lanes.up_to(least, high) & lanes.mask_of(k => most[k] >= low)
+}
+
+inline fn rough_square(x: F32, y: F32, z: F32) -> F32 { x.mul_add(x, y.mul_add(y, z * z)) }
 
 // The signed distance from `value` to the range from `low` to `high`.
-inline fn gap(low: F64, high: F64, value: F64) -> F64 {
-  raised = if value < low { low } else { value }
-  (if raised > high { high } else { raised }) - value
-}
-
-inline fn least<n>(row: [F64; n]) -> F64 {
-  var four = [row[0], row[1], row[2], row[3]]
-  for start in 4..n by 4 {
-    for k in 0..4 { four[k] = lesser(row[start + k], four[k]) }
-  }
-
-  lesser(lesser(four[0], four[2]), lesser(four[1], four[3]))
-}
-
-// This is one instruction, where `min` also has to deal with NaN.
-inline fn lesser(a: F64, b: F64) -> F64 {
-  if a < b { a } else { b }
-}
-
-// Has a bit for each lane that's at most `limit`.
-inline fn lanes_up_to<n>(row: [F64; n], limit: F64) -> u64 {
-  var lanes: u64 = 0
-  for k in 0..n {
-    lanes |= if row[k] <= limit { u64(1) << k } else { 0 }
-  }
-
-  lanes
-}
+inline fn gap(low: F32, high: F32, value: F32) -> F32 { lesser(greater(low, value), high) - value }

@@ -8,22 +8,29 @@ type Whole { x: Coordinate, y: Coordinate, z: Coordinate }
 fn Whole.vector(self) -> Vector { vec3(F64(@x), F64(@y), F64(@z)) }
 
 // The plain search. It looks at every point, and uses integers, so nothing is rounded.
-fn plain_nearest(points: [Whole], query: Whole, limit: Int, accepts: fn(Size) -> Bool) -> Size? {
-  var best: Size? = none, best_distance = limit + 1
+fn plain_nearest(points: [Whole], query: Whole, limit: Int, accepts: fn(Id) -> Bool) -> Id? {
+  var best: Id? = none, best_distance = limit + 1
   for id, point in points {
     distance = (point.x - query.x).pow(2) + (point.y - query.y).pow(2) + (point.z - query.z).pow(2)
-    if distance < best_distance and accepts(id) { (best, best_distance) = (id, distance) }
+    if distance < best_distance and accepts(u32(id)) { (best, best_distance) = (u32(id), distance) }
   }
 
   best
 }
 
+fn tree_of(points: [Whole]) -> Tree { Tree.new(points.map(point => point.vector()), direction_of) }
+
+// The points face every which way.
+fn direction_of(id: Id) -> Vector {
+  vec3(F64(id % 3) - 1.0, F64(id % 5) - 2.0, F64(id % 7) - 3.0).normalize_or_zero()
+}
+
 fn expect_plain_choices(points: [Whole], queries: [Whole]) {
-  tree = Tree.new(points.map(point => point.vector()))
+  tree = tree_of(points)
   for query in queries {
     expected = plain_nearest(points, query, 1 << 60, _ => true) else panic("there are points")
-    for guess in [points[expected], points[points.size - 1], query] {
-      expect tree.nearest(query.vector(), guess.vector()) == expected
+    for guess in [expected, 0, u32(points.size - 1)] {
+      expect tree.nearest(query.vector(), guess) == expected
     }
   }
 }
@@ -42,7 +49,7 @@ test "any points give a plain search's choices" (first: Whole, rest: [Whole], qu
 
 // In a small space, most choices are ties and many points are repeated.
 test "trees of every shape give a plain search's choices" {
-  count = each(1, 31, 32, 33, 255, 256, 257, 2048, 2049, 20_000)
+  count = each(1, 15, 16, 17, 31, 32, 33, 255, 256, 257, 2048, 2049, 4096, 4097, 20_000)
   extent = each(0, 3, 40, max_coordinate)
   var rng = random.new(count + extent)
   points = scattered(edit rng, count, extent)
@@ -57,14 +64,15 @@ test "a search with a limit and a filter gives a plain search's choices" (
 ) {
   var rng = random.new(seed)
   points = scattered(edit rng, 2 * Int(count) + 1, 8)
-  tree = Tree.new(points.map(point => point.vector()))
+  tree = tree_of(points)
   period = Int(one_in) + 1
+  any_way = Facing { direction: vec3(0.0, 0.0, 1.0) }
   for query in scattered(edit rng, 10, 10) {
-    expect tree.nearest_where(query.vector(), F64(limit), id => id % period == 0)
+    expect tree.nearest_where(query.vector(), F64(limit), any_way, id => id % period == 0)
       == plain_nearest(points, query, limit, id => id % period == 0)
 
     var visited = List<Size>()
-    tree.each_within(query.vector(), F64(limit), id => visited.push(id))
+    tree.each_within(query.vector(), F64(limit), any_way, id => visited.push(id))
     expect visited.sorted() == List.filled_by(points.size, id => Size(id)).filter(id => {
       plain_nearest([points[id]], query, limit, _ => true) is not none
     })
@@ -75,13 +83,41 @@ test "across the whole range, one square micrometer decides" {
   far = max_coordinate
   query = Whole { x: -far, y: -far, z: 0 }
   points = [Whole { x: far, y: far, z: 1 }, Whole { x: far, y: far, z: 0 }]
-  tree = Tree.new(points.map(point => point.vector()))
-  expect tree.nearest(query.vector(), points[0].vector()) == 1
+  tree = tree_of(points)
+  expect tree.nearest(query.vector(), 0) == 1
 }
 
-test "putting points in spatial order loses none" {
-  var rng = random.new(1)
-  points = scattered(edit rng, each(0, 33, 20_000), 40).map(point => point.vector())
-  expect in_spatial_order(points).sorted_by(at => (at.x, at.y, at.z))
-    == points.sorted_by(at => (at.x, at.y, at.z))
+// An F32 can't tell these points apart.
+test "far from the origin, close points give a plain search's choices" (seed: u32, count: u8) {
+  var rng = random.new(seed)
+  far = max_coordinate - 10
+  shifted = scattered(edit rng, 2 * Int(count) + 21, 10)
+    .map(point => Whole { x: point.x + far, y: point.y - far, z: point.z + far })
+  expect_plain_choices(shifted[20..], shifted[..20] + scattered(edit rng, 5, max_coordinate))
 }
+
+test "a search that passes over some directions gives a plain search's choices" (
+  seed: u32,
+  way: u8,
+  low: i8,
+) {
+  var rng = random.new(seed)
+  points = scattered(edit rng, 600, 30).sorted_by(point => point.x)
+  tree = Tree.new(points.map(point => point.vector()), id => direction_of(id / 100))
+  facing = Facing {
+    direction: direction_of(way),
+    low: F64(low) / 128.0,
+    high: F64(low) / 128.0 + 0.4,
+  }
+
+  for query in scattered(edit rng, 10, 30) {
+    expect tree.nearest_where(
+      query.vector(),
+      900.0,
+      facing,
+      id => facing.has(direction_of(id / 100)),
+    ) == plain_nearest(points, query, 900, id => facing.has(direction_of(id / 100)))
+  }
+}
+
+fn Facing.has(self, other: Vector) -> Bool { @low <= @direction.dot(other) <= @high }

@@ -74,7 +74,7 @@ pub fn clear_place(
     drawing,
     freedom,
     start,
-    tree: nearest.Tree.new(points),
+    tree: nearest.Tree.new(copy points, _ => Vector.zero()),
     few: sampling.sample(points, 30),
     many: sampling.sample(points, 1000),
     points,
@@ -140,7 +140,7 @@ fn Box.corners(self) -> List<List<F64>> {
 fn Search.gap_in(edit self, box: Box, best: F64) -> F64? {
   slide = @freedom.motion(box.center)
   back = slide.inverse()
-  suspects = @voids.map(spot => @points[@tree.nearest(back.apply(spot), @points[0])]) + @few
+  suspects = @voids.map(spot => @points[@tree.nearest(back.apply(spot), 0)]) + @few
   var worst = @worst_of(suspects, slide)
   @matches += suspects.size
   for is_all in [false, true] {

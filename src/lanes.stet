@@ -1,0 +1,59 @@
+// Rows of 16 numbers, which vector instructions work on all at once. A *mask* has a bit for each
+// lane of a row.
+import masks
+
+pub const width = 16
+
+pub type Lane = masks.Lane16
+pub type Mask = u16
+pub type Row = [F32; width]
+
+pub const all: Mask = 0xffff
+
+// The mask of the first `count` lanes.
+pub inline fn first(count: Size) -> Mask {
+  if count >= width { all } else { u16((1 << count) - 1) }
+}
+
+pub inline fn only(lane: Lane) -> Mask { u16(1) << lane }
+
+pub inline fn has(mask: Mask, lane: Lane) -> Bool { (mask >> lane) & 1 != 0 }
+
+pub inline fn mask_of(is_set: fn(Lane) -> Bool) -> Mask { masks.bitmask_x16(is_set) }
+
+pub inline fn lowest(mask: Mask) -> Lane {
+  require mask != 0
+
+  mask.trailing_zeros()
+}
+
+// Calls `visit` with each lane of the mask, in order.
+pub inline fn visit(mask: Mask, each: fn(Lane)) {
+  var rest = mask
+  while rest != 0 {
+    each(lowest(rest))
+    rest &= rest - 1
+  }
+}
+
+pub inline fn up_to(row: Row, limit: F32) -> Mask { mask_of(k => row[k] <= limit) }
+
+// These two are one instruction each, where `min` and `max` also have to deal with NaN.
+pub inline fn lesser<T: Float + Ordered>(a: T, b: T) -> T {
+  if a < b { a } else { b }
+}
+
+pub inline fn greater<T: Float + Ordered>(a: T, b: T) -> T {
+  if a > b { a } else { b }
+}
+
+pub inline fn least(row: Row) -> F32 { fold(row, (a, b) => lesser(a, b)) }
+
+pub inline fn greatest(row: Row) -> F32 { fold(row, (a, b) => greater(a, b)) }
+
+inline fn fold(row: Row, join: fn(F32, F32) -> F32) -> F32 {
+  var eight = [F32(0); 8], four = [F32(0); 4]
+  for k in 0..8 { eight[k] = join(row[k], row[k + 8]) }
+  for k in 0..4 { four[k] = join(eight[k], eight[k + 4]) }
+  join(join(four[0], four[2]), join(four[1], four[3]))
+}
