@@ -128,7 +128,7 @@ fn choose(drawing: Drawing, places: [Place]) -> Place {
 // axis may go to any other, since a part can be about as wide as it's long.
 fn starts(drawing: Drawing, sample: [Vector]) -> List<Motion> {
   from = Spread.of([copy sample])
-  to = Spread.of([sampling.sample(drawing.sites, fine_sample_size).map(site => site.at)])
+  to = Spread.of([sampling.sample(drawing.positions(), fine_sample_size)])
   var motions: List<Motion> = [
     Motion.identity(),
     Motion.carrying(Quat.identity(), from.center, to.center),

@@ -4,9 +4,10 @@
 // two sites of a flat face deviates only by its height, but one where the drawing has no surface at
 // all, as in a hole that wasn't punched, deviates by its whole distance.
 import parallel
-import ./input { ReferenceRow }
+import ./lanes { greater, lesser }
 import ./motion { Motion }
 import ./nearest { Facing, Id }
+import ./reference { Reference }
 import ./sampling
 import ./units { Tolerance, Vector, negligible }
 
@@ -17,7 +18,7 @@ pub data Region {
   name: Text,
   tolerance: Tolerance,
   is_mounting: Bool,
-  site_ids: List<Size> = [],
+  site_ids: List<Id> = [],
   spacing: F64 = 0.0,  // the measured distance between neighboring sites
   reach: F64 = 0.0,    // the radius of each site's disk, which leaves no gaps between uneven sites
 }
@@ -43,13 +44,26 @@ fn Sheet.squared_limit(self, site: Site, point: Vector) -> F64 {
   (point - site.at).length_squared() + @reach * @reach
 }
 
-// Regions and sites are in the file's order.
+// What many sites have in common. Beside a sharp edge, `edge_reach` is how far to look for the face
+// across it. That's the longer of the two faces' reaches. Anywhere else it's 0.
+type Face { normal: Vector, region: u32, edge_reach: F64 = 0.0 }
+
+// Regions and sites are in the file's order. The tree has the sites' positions.
 pub type Drawing {
   pub readonly regions: List<Region>,
-  pub readonly sites: List<Site>,
-  pub readonly sheet: Sheet?,  // This is none unless both sides are drawn.
+  pub readonly sheet: Sheet? = none,  // This is none unless both sides are drawn.
   tree: nearest.Tree,
-  edge_reaches: List<F64>,
+  faces: List<Face>,
+  face_ids: List<u32>,
+}
+
+pub fn Drawing.positions(self) -> [Vector] { @tree.points }
+
+inline fn Drawing.face(self, id: Id) -> read Face { @faces[@face_ids[id]] }
+
+pub inline fn Drawing.site(self, id: Id) -> Site {
+  face = @face(id)
+  Site { at: @tree.points[id], normal: face.normal, region: face.region }
 }
 
 pub type BadDrawing = empty | two_tolerances(region: Text) | unknown_mount(name: Text)
@@ -65,61 +79,78 @@ BadDrawing is Shown {
 }
 
 // `mounts` names the mounting regions. A `spacing` sets the size of the disks in every region.
-pub fn Drawing.new(rows: [ReferenceRow], mounts: [Text], spacing: F64? = none) -> Drawing {
-  if rows.is_empty() { fail BadDrawing.empty }
+pub fn Drawing.new(take reference: Reference, mounts: [Text], spacing: F64? = none) -> Drawing {
+  Reference { points, face_ids, faces: listed } = take reference
+  if points.is_empty() { fail BadDrawing.empty }
 
-  var regions = List<Region>(), numbers = Map<Text, Size>(), sites = List<Site>()
-  for row in rows {
-    number = numbers.get_or_insert(row.region, regions.size)
-    if number == regions.size {
-      is_mounting = mounts.has(row.region)
-      regions.push(Region { name: row.region, tolerance: row.tolerance, is_mounting })
-    }
+  var regions = regions_of(listed.labels, mounts)
+  faces = listed.all.map(face => Face { normal: face.normal, region: face.label })
+  (site_ids, tree) = parallel.both_complete(
+    () => ids_by_region(regions.size, faces, face_ids),
+    () => nearest.Tree.new(points, id => faces[face_ids[id]].normal),
+  )
 
-    edit region = regions[number]
-    if region.tolerance != row.tolerance { fail BadDrawing.two_tolerances(row.region) }
-    region.site_ids.push(sites.size)
-    sites.push(Site { at: row.at, normal: row.normal, region: number })
+  for r, ids in take site_ids { regions[r].site_ids = ids }
+  var drawing = Drawing { regions, tree, faces, face_ids }
+  for r, measured in parallel.map(drawing.regions, region => drawing.measure_spacing(region)) {
+    drawing.regions[r].spacing = measured
+    drawing.regions[r].reach = 2.0 * (spacing else measured)
+  }
+
+  drawing.sheet = drawing.measure_sheet()
+  for id, edge_reach in drawing.find_edges() {
+    drawing.faces.push(Face { ..drawing.face(id), edge_reach })
+    drawing.face_ids[id] = u32(drawing.faces.size - 1)
+  }
+
+  drawing
+}
+
+// A region has one tolerance, and so one label.
+fn regions_of(labels: [reference.Label], mounts: [Text]) -> List<Region> {
+  var names = Set<Text>()
+  for label in labels {
+    if not names.add(label.region) { fail BadDrawing.two_tolerances(label.region) }
   }
 
   for name in mounts {
-    if not numbers.has(name) { fail BadDrawing.unknown_mount(name) }
+    if not names.has(name) { fail BadDrawing.unknown_mount(name) }
   }
 
-  tree = nearest.Tree.new(sites.map(site => site.at), id => sites[id].normal)
-  regions.parallel_each((_, edit region) => {
-    region.spacing = measure_spacing(region.site_ids, sites, tree)
-    region.reach = 2.0 * (spacing else region.spacing)
+  labels.map(label => Region {
+    name: label.region,
+    tolerance: label.tolerance,
+    is_mounting: mounts.has(label.region),
   })
+}
 
-  Drawing {
-    sheet: measure_sheet(regions, sites, tree),
-    edge_reaches: find_edges(regions, sites, tree),
-    regions,
-    sites,
-    tree,
-  }
+fn ids_by_region(count: Size, faces: [Face], face_ids: [u32]) -> List<List<Id>> {
+  var by_region = List.filled(count, List<Id>())
+  for id, face_id in face_ids { by_region[faces[face_id].region].push(u32(id)) }
+  by_region
 }
 
 // Nearly the least depth of metal behind a site. Most have the sheet's, but a cut edge has more.
-fn measure_sheet(regions: [Region], sites: [Site], tree: nearest.Tree) -> Sheet? {
+fn Drawing.measure_sheet(self) -> Sheet? {
+  ids = sampling.picks(@face_ids.size, 500).map(id => u32(id))
   var depths = List<F64>(), reach = 0.0
-  for site in sampling.sample(sites, 500) {
-    depths.push(depth_behind(site, regions, sites, tree) else continue)
-    reach = max(reach, regions[site.region].reach)
+  for k, depth in parallel.map(ids, id => @depth_behind(id)) {
+    depths.push(depth else continue)
+    reach = max(reach, @regions[@face(ids[k]).region].reach)
   }
 
   Sheet { thickness: try depths.sorted_by(depth => depth).get(depths.size / 10), reach }
 }
 
 // Looks ever deeper behind the site, until it finds a surface that faces the other way.
-fn depth_behind(site: Site, regions: [Region], sites: [Site], tree: nearest.Tree) -> F64? {
+fn Drawing.depth_behind(self, id: Id) -> F64? {
+  site = @site(id)
   for doublings in 0..12 {
-    probe = site.at - site.normal * (regions[site.region].spacing / 2.0 * F64(1 << doublings))
-    back = sites[tree.nearest(probe, 0)]
+    probe = site.at - site.normal * (@regions[site.region].spacing / 2.0 * F64(1 << doublings))
+    back = @site(@tree.nearest(probe, id))
     if is_back_of(back, site)
         and not is_sharp(back, site)
-        and back.distance_along(site.at) <= regions[back.region].reach {
+        and back.distance_along(site.at) <= @regions[back.region].reach {
       return -site.height_of(back.at)
     }
   }
@@ -127,51 +158,86 @@ fn depth_behind(site: Site, regions: [Region], sites: [Site], tree: nearest.Tree
   none
 }
 
-// For each site by a sharp edge, how far to look for the face across it. That's the longer of the
-// two faces' reaches. For any other site it's 0.
-fn find_edges(regions: [Region], sites: [Site], tree: nearest.Tree) -> List<F64> {
-  own_reaches = parallel.map(sites, site => {
-    reach = min(regions[site.region].reach, regions[site.region].max_edge_reach())
-    across = tree.nearest_where(
-      site.at,
-      reach * reach,
-      site.sharp_ways(),
-      other => is_sharp(site, sites[other]),
-    )
-    if across is none { 0.0 } else { reach }
+// The `edge_reach` of each site that's by a sharp edge.
+fn Drawing.find_edges(self) -> Map<Id, F64> {
+  // A direction such as (1e-161, 0, 0) is too small to be scaled to a length of just 1.
+  has_odd_normals = @faces.any(face => not face.normal.length_squared().is_near(1.0, 1e-7))
+  pairs = parallel.filled_by(@tree.cluster_count(), n => {
+    cluster = @tree.cluster(n)
+    var found = List<(Id, F64)>()
+    if not (has_odd_normals or @may_be_by_edge(cluster)) { return found }
+    for leaf in cluster.chunks(lanes.width) {
+      if not (has_odd_normals or @may_be_by_edge(leaf)) { continue }
+      for id in leaf { @add_edges(id, edit found) }
+    }
+
+    found
   })
 
-  var reaches = copy own_reaches
-  for id, reach in own_reaches {
-    if reach == 0.0 { continue }
-    tree.each_within(sites[id].at, reach * reach, sites[id].sharp_ways(), other => {
-      if is_sharp(sites[id], sites[other]) {
-        reaches[other] =
-          max(reaches[other], min(reach, regions[sites[other].region].max_edge_reach()))
-      }
-    })
+  var reaches = Map<Id, F64>()
+  for found in pairs {
+    for (id, reach) in found {
+      edit longest = reaches.get_or_insert(id, reach)
+      longest = max(longest, reach)
+    }
   }
 
   reaches
 }
 
+// How far a site looks for sites across an edge.
+fn Region.own_edge_reach(self) -> F64 { min(@reach, @max_edge_reach()) }
+
+// If the site is by a sharp edge, adds its reach, and that of any site across the edge that needs
+// more than its own.
+fn Drawing.add_edges(self, id: Id, edit found: List<(Id, F64)>) {
+  site = @site(id)
+  reach = @regions[site.region].own_edge_reach()
+  var is_by_edge = false
+  @tree.each_within(site.at, reach * reach, site.sharp_ways(), other => {
+    if not is_sharp(site, @site(other)) { return }
+    is_by_edge = true
+    across = @regions[@face(other).region]
+    if reach > across.own_edge_reach() { found.push((other, min(reach, across.max_edge_reach()))) }
+  })
+
+  if is_by_edge { found.push((id, reach)) }
+}
+
+// One search that clears a whole group of sites, if they're close together and nearly parallel.
+fn Drawing.may_be_by_edge(self, ids: [Id]) -> Bool {
+  first = @site(ids[0])
+  var squared_radius = 0.0, cosine = 1.0, reach = 0.0
+  for id in ids {
+    site = @site(id)
+    squared_radius = greater(squared_radius, (site.at - first.at).length_squared())
+    cosine = lesser(cosine, site.normal.dot(first.normal).abs())
+    reach = greater(reach, @regions[site.region].reach)
+  }
+
+  // What's 30 degrees from any of them is 30 degrees from the first, less the angle between the
+  // two.
+  sharp = if cosine < 0.866 { 2.0 } else { 0.867 * cosine + 0.501 * (1.0 - cosine * cosine).sqrt() }
+  limit = (squared_radius.sqrt() + reach + negligible).powi(2)
+  facing = Facing { direction: first.normal, low: -sharp, high: sharp }
+  @tree.nearest_where(first.at, limit, facing, other => {
+    @face(other).normal.dot(first.normal).abs() < sharp
+  }) is not none
+}
+
 // Nearly the widest distance from one of these sites to its neighbor, so that it suits their sparse
 // parts, but a few lone sites don't count. It's 0 if no site has a neighbor.
-fn measure_spacing(ids: [Size], sites: [Site], tree: nearest.Tree) -> F64 {
-  gaps = sampling.sample(ids, 2000).filter_map(id => {
-    site = sites[id]
+fn Drawing.measure_spacing(self, region: Region) -> F64 {
+  gaps = sampling.sample(region.site_ids, 2000).filter_map(id => {
+    site = @site(id)
 
     // A repeat of the site isn't its neighbor, and nor is the far side of the sheet.
-    neighbor = try tree.nearest_where(
-      site.at,
-      F64.max_value(),
-      Facing { direction: site.normal, low: 0.5 },
-      other => {
-        sites[other].at != site.at and sites[other].normal.dot(site.normal) > 0.5
-      },
-    )
+    facing = Facing { direction: site.normal, low: 0.5 }
+    neighbor = try @tree.nearest_where(site.at, F64.max_value(), facing, other => {
+      @site(other).at != site.at and @site(other).normal.dot(site.normal) > 0.5
+    })
 
-    (sites[neighbor].at - site.at).length()
+    (@site(neighbor).at - site.at).length()
   })
 
   if gaps.is_empty() { 0.0 } else { gaps.sorted_by(gap => gap)[(gaps.size - 1) * 99 / 100] }
@@ -204,7 +270,7 @@ pub fn Drawing.tolerance_at(self, contact: Contact) -> F64 {
 
 // Whether the point's site is within reach of a sharp edge, as all those on a cut edge are.
 pub fn Drawing.is_by_edge(self, contact: Contact) -> Bool {
-  @edge_reaches[@tree.nearest(contact.site.at, 0)] > 0.0
+  @face(@tree.nearest(contact.site.at, 0)).edge_reach > 0.0
 }
 
 // Whether the point is metal where the drawing has none, and fails its region for that.
@@ -230,7 +296,7 @@ fn Drawing.contact_with(self, site: Site, point: Vector) -> Contact {
 
 // The nearest site may be across a sharp edge or on the far side of the sheet, and a perfect point
 // would then seem to be off. This returns the nearest site of the face that it's really on.
-fn Drawing.site_under(self, nearest_id: Size, point: Vector) -> Site {
+fn Drawing.site_under(self, nearest_id: Id, point: Vector) -> Site {
   site = @site_across_edges(nearest_id, point, _ => true)
   sheet = @sheet else return site
 
@@ -238,7 +304,7 @@ fn Drawing.site_under(self, nearest_id: Size, point: Vector) -> Site {
   if site.height_of(point) > -sheet.thickness / 10.0 { return site }
 
   limit = sheet.squared_limit(site, point)
-  id = @tree.nearest_where(point, limit, site.back_ways(), other => is_back_of(@sites[other], site))
+  id = @tree.nearest_where(point, limit, site.back_ways(), other => is_back_of(@site(other), site))
     else return site
   back = @site_across_edges(id, point, other => other.normal.dot(site.normal) < 0.0)
   if @curved_height(back, point, limit) > @curved_height(site, point, limit) { back } else { site }
@@ -256,9 +322,9 @@ fn Site.back_ways(self) -> Facing { Facing { direction: @normal, high: -0.5 } }
 fn Drawing.curved_height(self, site: Site, point: Vector, limit: F64) -> F64 {
   height = site.height_of(point)
   facing = Facing { direction: site.normal, low: 0.49, high: 0.9999 }
-  id = @tree.nearest_where(point, limit, facing, other => curves_toward(site, @sites[other], point))
+  id = @tree.nearest_where(point, limit, facing, other => curves_toward(site, @site(other), point))
     else return height
-  next = @sites[id]
+  next = @site(id)
   cosine = next.normal.dot(site.normal)
 
   // The arc touches the site that's closer to where the planes meet, as the other may be on a flat.
@@ -286,20 +352,20 @@ fn curves_toward(site: Site, next: Site, point: Vector) -> Bool {
 }
 
 // Goes from a site to the face that the point is on, by way of the sites that `accepts` allows.
-fn Drawing.site_across_edges(self, start: Size, point: Vector, accepts: fn(Site) -> Bool) -> Site {
+fn Drawing.site_across_edges(self, start: Id, point: Vector, accepts: fn(Site) -> Bool) -> Site {
   var id = start
   for _ in 0..2 {  // Three faces meet at a corner.
-    site = @sites[id]
-    reach = @edge_reaches[id]
+    site = @site(id)
+    reach = @face(id).edge_reach
     if reach == 0.0 { break }
     id = @tree.nearest_where(point, reach * reach, site.sharp_ways(), other => {
-      accepts(@sites[other])
-        and @is_truer(@sites[other], site, point)
-        and not @bends_away(@sites[other], site, point)
+      accepts(@site(other))
+        and @is_truer(@site(other), site, point)
+        and not @bends_away(@site(other), site, point)
     }) else break
   }
 
-  @sites[id]
+  @site(id)
 }
 
 // Whether two sites' faces meet at between 30 and 150 degrees.
@@ -351,8 +417,8 @@ fn Drawing.bends_away(self, other: Site, site: Site, point: Vector) -> Bool {
     sheet.squared_limit(other, point),
     Facing { direction: other.normal },
     id => {
-      could_meet(other, @sites[id], -inward)
-        and (@sites[id].height_of(point) - to_beat) * inward >= 0.0
+      could_meet(other, @site(id), -inward)
+        and (@site(id).height_of(point) - to_beat) * inward >= 0.0
     },
   )
 

@@ -1,6 +1,7 @@
 import random
 import vectors { vec3 }
-import ./shapes { Face, base, block, mm, rows_of }
+import ./reference { ReferenceRow }
+import ./shapes { Face, base, block, drawing_of, mm, rows_of }
 import ./sheets { Grid, Side, Strip, named_under }
 
 fn Drawing.contact(self, point: Vector) -> Contact {
@@ -10,14 +11,14 @@ fn Drawing.contact(self, point: Vector) -> Contact {
 }
 
 test "a point between sites deviates only by its height" {
-  drawing = Drawing.new(rows_of([base()], 1000), [])
+  drawing = drawing_of(rows_of([base()], 1000), [])
   height = each(-70.0, 0.0, 12.5)
   contact = drawing.contact(vec3(7000.0, 9100.0, height))
   expect contact.is_on_surface() and contact.deviation() == height
 }
 
 test "a point beyond the edge deviates by its distance from the last disk" {
-  drawing = Drawing.new(rows_of([base()], 1000), [])
+  drawing = drawing_of(rows_of([base()], 1000), [])
   (height, expected) = each((0.0, 3000.0), (4000.0, 5000.0), (-4000.0, -5000.0))
   contact = drawing.contact(vec3(44_500.0, 500.0, height))
   expect not contact.is_on_surface() and contact.deviation().is_near(expected, 1e-6)
@@ -32,9 +33,9 @@ test "each region has its own spacing, whatever lies behind it or is repeated" {
   }
 
   rows = rows_of([base(), base()], 1000) + rows_of([underside], 2000)
-  spacings = Drawing.new(rows, []).regions.map(region => region.spacing.round())
+  spacings = drawing_of(rows, []).regions.map(region => region.spacing.round())
   expect spacings == [1000.0, 2000.0]
-  expect Drawing.new(rows, [], 300.0).regions.all(region => region.reach == 600.0)
+  expect drawing_of(rows, [], 300.0).regions.all(region => region.reach == 600.0)
 }
 
 test "sites that are scattered at random leave no gaps" {
@@ -43,21 +44,21 @@ test "sites that are scattered at random leave no gaps" {
     ReferenceRow { ..row, at: mm(40.0 * rng.float(), 30.0 * rng.float(), 0) }
   })
 
-  Drawing.new(rows, []).each_contact(base().points(700), Motion.identity(), contact => {
+  drawing_of(rows, []).each_contact(base().points(700), Motion.identity(), contact => {
     expect contact.is_on_surface()
   })
 }
 
 test "a drawing of one point measures the distance to it" {
-  drawing = Drawing.new(rows_of([base()], 1e6), [])
+  drawing = drawing_of(rows_of([base()], 1e6), [])
   expect drawing.contact(mm(20, 15, 1)).deviation() == 1000.0
   expect drawing.contact(mm(21, 15, 0)).deviation() == 1000.0
 }
 
 test "a drawing that contradicts itself or the command is refused" {
-  expect Drawing.new([], []) fails :empty
-  expect Drawing.new(rows_of([base()], 9000), ["bass"]) fails :unknown_mount("bass")
-  expect Drawing.new(
+  expect drawing_of([], []) fails :empty
+  expect drawing_of(rows_of([base()], 9000), ["bass"]) fails :unknown_mount("bass")
+  expect drawing_of(
     rows_of([base(), Face { ..base(), tolerance: 51 }], 9000),
     [],
   ) fails :two_tolerances("base")
@@ -65,7 +66,7 @@ test "a drawing that contradicts itself or the command is refused" {
 
 // Each face has its own step, so their sites don't line up along the edges.
 fn block_drawing(steps: [F64; 4]) -> Drawing {
-  Drawing.new(List.filled_by(4, k => rows_of([block()[k]], steps[k])).flatten(), [])
+  drawing_of(List.filled_by(4, k => rows_of([block()[k]], steps[k])).flatten(), [])
 }
 
 test "a perfect part has no deviation at its sharp edges and corners" {
@@ -95,7 +96,7 @@ fn sharp_fold() -> List<Face> {
 
 test "the inside of a bend doesn't disturb the outside of the sheet" {
   faces = sharp_fold()
-  drawing = Drawing.new(rows_of(faces, each(400.0, 1000.0)), [])
+  drawing = drawing_of(rows_of(faces, each(400.0, 1000.0)), [])
   drawing.each_contact(faces.flat_map(face => face.points(230)), Motion.identity(), contact => {
     expect contact.deviation().abs() < 1e-6
   })
@@ -131,7 +132,7 @@ test "a point less than half the sheet deep is measured against its own side" (
 
   rows = strip.rows(:top, grid_for(strip, top.0, top.1))
     + named_under(strip.rows(:under, grid_for(strip, under.0, under.1)))
-  drawing = Drawing.new(rows, [])
+  drawing = drawing_of(rows, [])
   for side in Side.all {
     for row in strip.rows(side, Grid { step: 700.0, bend_steps: 13 }) {
       contact = drawing.contact(row.at + row.normal * F64(height))
@@ -152,19 +153,53 @@ test "a site that's barely around a bend, by less than the rounding, still leads
   }
 
   rows = strip.rows(:top, grid_for(strip, 2000, 9)) + strip.rows(:under, grid_for(strip, 500, 0))
-  expect Drawing.new(rows, []).contact(vec3(9639.0, 2000.0, -4047.0)).site.normal.z == -1.0
+  expect drawing_of(rows, []).contact(vec3(9639.0, 2000.0, -4047.0)).site.normal.z == -1.0
 }
 
 test "a dent that's in line with the inside of a sharp fold isn't excused" {
-  drawing = Drawing.new(rows_of(sharp_fold(), each(400.0, 1000.0)), [])
+  drawing = drawing_of(rows_of(sharp_fold(), each(400.0, 1000.0)), [])
   contact = drawing.contact(vec3(each(1190.0, 1210.0), 4000.0, 250.0))
   expect contact.site.region == 0 and contact.deviation() == -250.0
 }
 
 test "a point deeper than half the sheet is taken for the far side" {
   plate = Strip { legs: [6000.0], bends: [], width: 6000.0 }
-  drawing = Drawing.new(plate.rows(:top) + plate.rows(:under, Grid { phase: 0.5 }), [])
+  drawing = drawing_of(plate.rows(:top) + plate.rows(:under, Grid { phase: 0.5 }), [])
   (depth, deviation, facing) = each((499.0, -499.0, 1.0), (501.0, -499.0, -1.0))
   contact = drawing.contact(vec3(each(3000.0, 3500.0), 3200.0, -depth))
   expect contact.deviation() == deviation and contact.site.normal.z == facing
+}
+
+// Compares every site with every other.
+fn Drawing.plain_edge_reaches(self) -> List<F64> {
+  sites = List.filled_by(@face_ids.size, id => @site(u32(id)))
+  var reaches = List.filled(sites.size, 0.0)
+  for id, site in sites {
+    reach = min(@regions[site.region].reach, @regions[site.region].max_edge_reach())
+    for other, across in sites {
+      if (across.at - site.at).length_squared() > reach * reach or not is_sharp(site, across) {
+        continue
+      }
+
+      reaches[id] = max(reaches[id], reach)
+      reaches[other] = max(reaches[other], min(reach, @regions[across.region].max_edge_reach()))
+    }
+  }
+
+  reaches
+}
+
+test "the sites by sharp edges are those that a plain search finds" {
+  set_time_limit(120s)
+  strip = Strip { legs: [9000.0, 4000.0], bends: [90.0], width: 9000.0 }
+  rows = match each(0..4) {
+    0 => rows_of(sharp_fold(), 700)
+    1 => rows_of(block()[..1], 250) + rows_of(block()[1..], 1500)
+    2 => strip.rows(:top, Grid { bend_steps: 2 }) + strip.rows(:under)
+    else => strip.rows(:top, Grid { step: 500.0, bend_steps: 7 })
+  }
+
+  drawing = drawing_of(rows, [], each<F64?>(none, 0.0, 3000.0))
+  expect List.filled_by(rows.size, id => drawing.face(u32(id)).edge_reach)
+    == drawing.plain_edge_reaches()
 }

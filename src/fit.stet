@@ -5,6 +5,7 @@ import parallel
 import vectors { vec3 }
 import extra/space { Quat }
 import ./drawing { Contact, Drawing }
+import ./lanes
 import ./motion { Motion }
 import ./sampling
 import ./solver { Equations, Six }
@@ -39,12 +40,16 @@ pub fn Fitter.new(drawing: Drawing) -> Fitter {
   for number, region in drawing.regions {
     if not region.is_mounting { continue }
     mounts.push(number)
-    samples.push(sampling.sample(region.site_ids, 2000).map(id => drawing.sites[id].at))
+    samples.push(sampling.sample(region.site_ids, 2000).map(id => drawing.positions()[id]))
   }
 
   Spread { center: pivot, axes, variances } = Spread.of(samples)
-  var radius = 1.0
-  for site in drawing.sites { radius = max(radius, (site.at - pivot).length()) }
+  var squared_radius = 1.0
+  for at in drawing.positions() {
+    squared_radius = lanes.greater(squared_radius, (at - pivot).length_squared())
+  }
+
+  radius = squared_radius.sqrt()
 
   // The last term keeps the scale finite if the mounting sites are all in a line.
   var turns = axes
@@ -76,7 +81,7 @@ pub fn Fitter.motions_to_hold(self) -> Size {
   each_mount = @mounts.map(number => {
     var equations = Equations.new()
     for id in @drawing.regions[number].site_ids {
-      equations.add(@row(@drawing.sites[id].at, @drawing.sites[id].normal), 0.0, 1.0)
+      equations.add(@row(@drawing.site(id).at, @drawing.site(id).normal), 0.0, 1.0)
     }
 
     equations

@@ -1,5 +1,5 @@
 import random
-import ./shapes { Face, base, bracket, mm, placement, rows_of, scan_of }
+import ./shapes { Face, base, bracket, drawing_of, mm, placement, rows_of, scan_of }
 import ./sheets { Grid, Strip }
 
 const all_mounts: List<Text> = ["base", "wall", "side"]
@@ -7,7 +7,7 @@ const all_mounts: List<Text> = ["base", "wall", "side"]
 fn askew() -> Motion { placement(vec3(1.0, -1.5, 2.0), mm(0.7, -0.4, 0.9)) }
 
 fn fit_of(scanned: [Face], mounts: [Text]) -> Fit {
-  drawing = Drawing.new(rows_of(bracket(), 1000), mounts)
+  drawing = drawing_of(rows_of(bracket(), 1000), mounts)
   Fitter.new(drawing).fit(scan_of(scanned, askew()), Motion.identity())
 }
 
@@ -29,7 +29,7 @@ test "a perfect part is put back where it belongs, whatever its mounting surface
   fit = fit_of(bracket(), all_mounts[..count])
   expect fit.is_settled and fit.held == held and fit.miss().length() < 0.01
 
-  drawing = Drawing.new(rows_of(bracket(), 1000), all_mounts[..count])
+  drawing = drawing_of(rows_of(bracket(), 1000), all_mounts[..count])
   expect Fitter.new(drawing).motions_to_hold() == held
 }
 
@@ -48,7 +48,7 @@ test "a speck on a mounting surface hardly moves the fit" {
 }
 
 test "a flat plate is slid onto its outline" {
-  drawing = Drawing.new(rows_of([base()], 1000), ["base"])
+  drawing = drawing_of(rows_of([base()], 1000), ["base"])
   points = scan_of([base()], placement(vec3(0.0, 1.0, 8.0), mm(6, -5, 1)))
   fit = Fitter.new(drawing).fit(points, Motion.identity())
   expect fit.is_settled and fit.held == 3
@@ -61,7 +61,7 @@ test "one line of points across a mounting surface doesn't hold its tilt" {
 }
 
 test "a fit that runs out of rounds isn't settled" {
-  drawing = Drawing.new(rows_of(bracket(), 1000), all_mounts)
+  drawing = drawing_of(rows_of(bracket(), 1000), all_mounts)
   expect not Fitter.new(drawing).fit(scan_of(bracket(), askew()), Motion.identity(), 2).is_settled
 }
 
@@ -71,6 +71,6 @@ test "a fit that's thrown back every few rounds still settles" {
   var rng = random.new(each(761, 823, 2106))
   scan = strip.rows(:under, Grid { phase: rng.float() })
     .map(row => row.at + row.normal * (40.0 * rng.float() - 20.0))
-  drawing = Drawing.new(strip.rows(:under), ["base", "wall"])
+  drawing = drawing_of(strip.rows(:under), ["base", "wall"])
   expect Fitter.new(drawing).fit(scan, Motion.identity()).is_settled
 }

@@ -6,10 +6,8 @@ import csv
 import parallel
 import vectors { vec3 }
 import csv/split
+import ./reference { Reference, ReferenceRow }
 import ./units { Length, Tolerance, Vector, max_coordinate }
-
-// One row of the drawing. `normal` has a length of 1, and points out of the metal.
-pub data ReferenceRow { at: Vector, normal: Vector, region: Text, tolerance: Tolerance }
 
 pub data BadLine { line: Int, problem: Text }
 type BadRow { problem: Text }
@@ -20,15 +18,27 @@ const drawing_columns: List<Text> = scan_columns + ["nx", "ny", "nz", "region", 
 // Each core reads about this many bytes at a time.
 const piece_size = 1 << 18
 
-pub fn read_scan(text: Str) -> List<Vector> { read_rows(text, scan_columns, row => row.position()) }
+pub fn read_scan(text: Str) -> List<Vector> {
+  read_rows(text, scan_columns, List<Vector>(), (edit points, row) => points.push(row.position()))
+    .flatten()
+}
 
-pub fn read_drawing(text: Str) -> List<ReferenceRow> {
-  read_rows(text, drawing_columns, row => ReferenceRow {
-    at: row.position(),
-    normal: row.normal(),
-    region: row.region(),
-    tolerance: row.tolerance(),
-  })
+pub fn read_drawing(text: Str) -> Reference {
+  pieces = read_rows(
+    text,
+    drawing_columns,
+    Reference {},
+    (edit piece, row) => piece.add(ReferenceRow {
+      at: row.position(),
+      normal: row.normal(),
+      region: row.region(),
+      tolerance: row.tolerance(),
+    }),
+  )
+
+  var whole = Reference {}
+  for piece in take pieces { whole.append(piece) }
+  whole
 }
 
 // A row's cells. Its methods number the columns as `names` does, and `places` finds them in the
@@ -110,10 +120,16 @@ fn split_into_pieces(text: Str) -> List<Piece> {
   pieces
 }
 
-fn read_rows<T: Owned>(text: Str, names: [Text], parse: pure fn(Row) -> T fails BadRow) -> List<T> {
+// Returns what each piece of the file added to `empty`.
+fn read_rows<T: Owned + Copy>(
+  text: Str,
+  names: [Text],
+  empty: T,
+  add: pure fn(edit T, Row) fails BadRow,
+) -> List<T> {
   header = read_header(text, names)
-  parsed = parallel.map(split_into_pieces(text), piece => {
-    var reader = csv.reader(piece.text, ','), rows = List<T>()
+  parallel.map(split_into_pieces(text), piece => {
+    var reader = csv.reader(piece.text, ','), rows = copy empty
     while next_row(edit reader, piece.lines_before) {
       line = piece.lines_before + reader.line
       if line == header.line { continue }
@@ -124,14 +140,9 @@ fn read_rows<T: Owned>(text: Str, names: [Text], parse: pure fn(Row) -> T fails 
       }
 
       row = Row { cells: reader.row, names, places: header.places }
-      rows.push(parse(row) catch e { fail BadLine { line, problem: e.problem } })
+      add(edit rows, row) catch e { fail BadLine { line, problem: e.problem } }
     }
 
     rows
   })
-
-  var all = List<T>()
-  all.reserve(parsed.sum(rows => rows.size))
-  for rows in take parsed { all.append(rows) }
-  all
 }

@@ -1,3 +1,5 @@
+import ./shapes { rows_in }
+
 const scan_header = "x_um,y_um,z_um\n"
 const drawing_header = "x_um,y_um,z_um,nx,ny,nz,region,tolerance_um\n"
 
@@ -18,7 +20,7 @@ test "a scan is read as a spreadsheet saves it" {
 }
 
 test "a drawing's directions are scaled to a length of 1" {
-  expect read_drawing(drawing_header + "1,2,3,0,-4,0,取付面,12.5\n") == [
+  expect rows_in(read_drawing(drawing_header + "1,2,3,0,-4,0,取付面,12.5\n")) == [
     ReferenceRow {
       at: vec3(1.0, 2.0, 3.0),
       normal: vec3(0.0, -1.0, 0.0),

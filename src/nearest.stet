@@ -128,6 +128,17 @@ fn Boxes.whole(self, count: Size) -> Box {
   whole
 }
 
+// A cluster is the points of one node's leaves, in their order.
+pub fn Tree.cluster_count(self) -> Size { @leaves.size.ceil_div(width) }
+
+pub fn Tree.cluster(self, number: Size) -> List<Id> {
+  var ids = List<Id>()
+  ids.reserve(width * width)
+  for leaf in @leaves.chunk_up_to(number, width) { ids.extend(leaf.ids) }
+  ids.truncate(@points.size - number * width * width)
+  ids
+}
+
 // Returns the id of the point that's nearest to `query`, or the lowest id if several are. `guess`
 // never changes the answer, but the search is quicker if that point is close by.
 pub simd fn Tree.nearest(self, query: Vector, guess: Id) -> Id {

@@ -1,8 +1,8 @@
 // Whole reports on small brackets, whose drawings have both sides of the sheet.
 import vectors { vec3 }
-import ./input { ReferenceRow }
+import ./reference { ReferenceRow }
 import ./motion { Motion }
-import ./shapes { mm, placement }
+import ./shapes { drawing_of, mm, placement }
 import ./sheets { Grid, Side, Strip, both_sides, named_under }
 
 fn l_bracket() -> Strip {
@@ -61,7 +61,7 @@ fn report_on(
     points[k] += vec3(by.0, by.1, by.2)
   }
 
-  drawing = Drawing.new(drawn, ["base", "wall", "tab"])
+  drawing = drawing_of(drawn, ["base", "wall", "tab"])
   scan = points.map(point => placed.apply(point).map(part => part.round()))
   report(drawing, inspection.inspect(drawing, scan, 10), 10)
 }

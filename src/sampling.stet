@@ -5,9 +5,24 @@ import random
 pub fn sample<T: Copy + Owned>(items: [T], limit: Size) -> List<T> {
   require limit > 0
 
+  picks(items.size, limit).map(at => items[at])
+}
+
+// The positions of the sample, in a list of this size.
+pub fn picks(size: Size, limit: Size) -> List<Size> {
+  require limit > 0
+
+  if size <= limit { return List.filled_by(size, at => at) }
   var rng = random.new(0)
-  items.chunks(max(items.size.ceil_div(limit), 1)).map(run => run[rng.below(run.size)])
+  run = size.ceil_div(limit)
+  List.filled_by(size.ceil_div(run), k => k * run + rng.below(min(run, size - k * run)))
 }
 
 expect sample([1, 2, 3], 3) == [1, 2, 3]
 expect sample(List.filled_by(100, i => i), 4).map(i => i / 25) == [0, 1, 2, 3]
+
+test "one item is drawn from each run" (items: [u8], limit: u8) {
+  var rng = random.new(0)
+  runs = items.chunks(max(items.size.ceil_div(Int(limit) + 1), 1))
+  expect sample(items, Int(limit) + 1) == runs.map(run => run[rng.below(run.size)])
+}

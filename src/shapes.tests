@@ -1,8 +1,9 @@
 // Shapes for the other tests.
 import vectors { vec3 }
 import extra/space { Quat }
-import ./input { ReferenceRow }
+import ./drawing { Drawing }
 import ./motion { Motion }
+import ./reference { Reference, ReferenceRow }
 import ./units { Tolerance, Vector }
 
 // A rectangle that faces along `across.cross(up)`.
@@ -31,6 +32,29 @@ pub fn rows_of(faces: [Face], step: F64) -> List<ReferenceRow> {
   faces.flat_map(face => face.points(step).map(at => {
     ReferenceRow { at, normal: face.normal(), region: face.region, tolerance: face.tolerance }
   }))
+}
+
+pub fn reference_of(rows: [ReferenceRow]) -> Reference {
+  var reference = Reference {}
+  for row in rows { reference.add(row) }
+  reference
+}
+
+pub fn rows_in(reference: Reference) -> List<ReferenceRow> {
+  List.filled_by(reference.points.size, id => {
+    face = reference.faces.all[reference.face_ids[id]]
+    label = reference.faces.labels[face.label]
+    ReferenceRow {
+      at: reference.points[id],
+      normal: face.normal,
+      region: label.region,
+      tolerance: label.tolerance,
+    }
+  })
+}
+
+pub fn drawing_of(rows: [ReferenceRow], mounts: [Text], spacing: F64? = none) -> Drawing {
+  Drawing.new(reference_of(rows), mounts, spacing)
 }
 
 pub fn mm(x: F64, y: F64, z: F64) -> Vector { vec3(x, y, z) * 1000.0 }

@@ -1,6 +1,6 @@
 // Bent sheet metal for the other tests, with a point on either side wherever they ask for one.
 import vectors { vec3 }
-import ./input { ReferenceRow }
+import ./reference { ReferenceRow }
 import ./units { Tolerance, Vector }
 
 pub const thickness = 1000.0

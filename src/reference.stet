@@ -1,0 +1,60 @@
+// A drawing's rows, kept small. Most rows differ from many others only in where they are, so the
+// rest is stored once, as their *face*.
+import ./units { Tolerance, Vector }
+
+// One row of the drawing. `normal` has a length of 1, and points out of the metal.
+pub data ReferenceRow { at: Vector, normal: Vector, region: Text, tolerance: Tolerance }
+
+pub data Label { region: Text, tolerance: Tolerance }
+pub data Face { normal: Vector, label: u32 }
+
+// Points are in the file's order, and so are labels, which are all different.
+pub data Reference { points: List<Vector> = [], face_ids: List<u32> = [], faces: Faces = Faces {} }
+
+const recent_bits = 12
+
+// A face may be listed more than once. On a curved part nearly all are different, and a Map of
+// them would cost more than it saves, so this only remembers one face for each short hash.
+pub type Faces {
+  pub readonly all: List<Face> = [],
+  pub readonly labels: List<Label> = [],
+  label_ids: Map<Label, u32> = Map(),
+  recent: List<u32> = List.filled(1 << recent_bits, 0),
+}
+
+pub fn Faces.label_id(edit self, label: Label) -> u32 {
+  id = @label_ids.get_or_insert(label, u32(@labels.size))
+  if id == @labels.size { @labels.push(label) }
+  id
+}
+
+pub fn Faces.face_id(edit self, face: Face) -> u32 {
+  var hash = u64(face.label)
+  for part in face.key() {
+    hash = (hash ^ part).rotate_left(23) *% 0x9e37_79b9_7f4a_7c15
+  }
+
+  edit id = @recent[Int(hash >> (64 - recent_bits))]
+  if not (@all.get(id) is some(known) and known.label == face.label and known.key() == face.key()) {
+    id = u32(@all.size)
+    @all.push(face)
+  }
+
+  id
+}
+
+// Unlike the floats, these tell 0 from -0.
+fn Face.key(self) -> [u64; 3] { [@normal.x.bits(), @normal.y.bits(), @normal.z.bits()] }
+
+pub fn Reference.add(edit self, row: ReferenceRow) {
+  label = @faces.label_id(Label { region: row.region, tolerance: row.tolerance })
+  @points.push(row.at)
+  @face_ids.push(@faces.face_id(Face { normal: row.normal, label }))
+}
+
+pub fn Reference.append(edit self, more: Reference) {
+  labels = more.faces.labels.map(label => @faces.label_id(label))
+  ids = more.faces.all.map(face => @faces.face_id(Face { ..face, label: labels[face.label] }))
+  @points.extend(more.points)
+  for id in more.face_ids { @face_ids.push(ids[id]) }
+}
