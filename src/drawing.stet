@@ -3,8 +3,11 @@
 // Each reference point, or site, stands for a small flat disk of the surface. So a point between
 // two sites of a flat face deviates only by its height, but one where the drawing has no surface at
 // all, as in a hole that wasn't punched, deviates by its whole distance.
+part contacts
+
 import parallel
-import ./lanes { greater, lesser }
+import vectors { Vec3 }
+import ./lanes { Floats, Lane, Mask, Packet, greater, lesser, width }
 import ./motion { Motion }
 import ./nearest { Facing, Id }
 import ./reference { Reference }
@@ -29,18 +32,20 @@ fn Region.max_edge_reach(self) -> F64 { 8.0 * @spacing }
 
 pub data Site { at: Vector, normal: Vector, region: Size }
 
-fn Site.height_of(self, point: Vector) -> F64 { (point - @at).dot(@normal) }
+inline fn Site.height_of(self, point: Vector) -> F64 { (point - @at).dot(@normal) }
 
-// The distance to the point if its height is ignored.
-fn Site.distance_along(self, point: Vector) -> F64 {
-  (point - @at - @normal * @height_of(point)).length()
+// The way to the point if its height is ignored.
+inline fn Site.offset_along(self, point: Vector) -> Vector {
+  point - @at - @normal * @height_of(point)
 }
+
+inline fn Site.distance_along(self, point: Vector) -> F64 { @offset_along(point).length() }
 
 // What's known of a sheet that's drawn on both sides. `reach` is the widest on either side.
 pub data Sheet { thickness: F64, reach: F64 }
 
 // How far from a point to look for a site that may suit it better than this one.
-fn Sheet.squared_limit(self, site: Site, point: Vector) -> F64 {
+inline fn Sheet.squared_limit(self, site: Site, point: Vector) -> F64 {
   (point - site.at).length_squared() + @reach * @reach
 }
 
@@ -53,6 +58,7 @@ pub type Drawing {
   pub readonly regions: List<Region>,
   pub readonly sheet: Sheet? = none,  // This is none unless both sides are drawn.
   tree: nearest.Tree,
+  tolerances: List<F64>,  // of the regions
   faces: List<Face>,
   face_ids: List<u32>,
 }
@@ -91,7 +97,14 @@ pub fn Drawing.new(take reference: Reference, mounts: [Text], spacing: F64? = no
   )
 
   for r, ids in take site_ids { regions[r].site_ids = ids }
-  var drawing = Drawing { regions, tree, faces, face_ids }
+  var drawing = Drawing {
+    tolerances: regions.map(region => units.to_float(region.tolerance)),
+    regions,
+    tree,
+    faces,
+    face_ids,
+  }
+
   for r, measured in parallel.map(drawing.regions, region => drawing.measure_spacing(region)) {
     drawing.regions[r].spacing = measured
     drawing.regions[r].reach = 2.0 * (spacing else measured)
@@ -166,7 +179,7 @@ fn Drawing.find_edges(self) -> Map<Id, F64> {
     cluster = @tree.cluster(n)
     var found = List<(Id, F64)>()
     if not (has_odd_normals or @may_be_by_edge(cluster)) { return found }
-    for leaf in cluster.chunks(lanes.width) {
+    for leaf in cluster.chunks(width) {
       if not (has_odd_normals or @may_be_by_edge(leaf)) { continue }
       for id in leaf { @add_edges(id, edit found) }
     }
@@ -259,14 +272,13 @@ pub fn Contact.deviation(self) -> F64 {
 
 pub fn Contact.distance_along(self) -> F64 { @site.distance_along(@point) }
 
-// The direction from the site to the point, along the surface.
-pub fn Contact.outward(self) -> Vector {
-  (@point - @site.at - @site.normal * @height).normalize_or_zero()
+// The direction from the site to the point, along the surface, for a point that's off the surface.
+pub inline fn Contact.outward(self) -> Vector {
+  along = @point - @site.at - @site.normal * @height
+  along * (1.0 / greater(along.length(), negligible))
 }
 
-pub fn Drawing.tolerance_at(self, contact: Contact) -> F64 {
-  units.to_float(@regions[contact.site.region].tolerance)
-}
+pub fn Drawing.tolerance_at(self, contact: Contact) -> F64 { @tolerances[contact.site.region] }
 
 // Whether the point's site is within reach of a sharp edge, as all those on a cut edge are.
 pub fn Drawing.is_by_edge(self, contact: Contact) -> Bool {
@@ -278,36 +290,22 @@ pub fn Drawing.is_stray(self, contact: Contact) -> Bool {
   contact.overhang > @tolerance_at(contact)
 }
 
-// Calls `visit` with the contact of each point once it's moved, in order. It's quickest if each
-// point is near the one before.
-pub inline fn Drawing.each_contact(self, points: [Vector], motion: Motion, visit: fn(Contact)) {
-  var last: Id = 0
-  for scanned in points {
-    point = motion.apply(scanned)
-    last = @tree.nearest(point, last)
-    visit(@contact_with(@site_under(last, point), point))
-  }
-}
-
-fn Drawing.contact_with(self, site: Site, point: Vector) -> Contact {
-  overhang = max(site.distance_along(point) - @regions[site.region].reach, 0.0)
-  Contact { site, point, height: site.height_of(point), overhang }
-}
-
 // The nearest site may be across a sharp edge or on the far side of the sheet, and a perfect point
 // would then seem to be off. This returns the nearest site of the face that it's really on.
-fn Drawing.site_under(self, nearest_id: Id, point: Vector) -> Site {
-  site = @site_across_edges(nearest_id, point, _ => true)
-  sheet = @sheet else return site
+fn Drawing.site_under(self, nearest_id: Id, point: Vector) -> Id {
+  front_id = @site_across_edges(nearest_id, point, _ => true)
+  site = @site(front_id)
+  sheet = @sheet else return front_id
 
   // Only a low point can be closer to the back, though on a bend it may not seem half as deep.
-  if site.height_of(point) > -sheet.thickness / 10.0 { return site }
+  if site.height_of(point) > -sheet.thickness / 10.0 { return front_id }
 
   limit = sheet.squared_limit(site, point)
   id = @tree.nearest_where(point, limit, site.back_ways(), other => is_back_of(@site(other), site))
-    else return site
-  back = @site_across_edges(id, point, other => other.normal.dot(site.normal) < 0.0)
-  if @curved_height(back, point, limit) > @curved_height(site, point, limit) { back } else { site }
+    else return front_id
+  back_id = @site_across_edges(id, point, other => other.normal.dot(site.normal) < 0.0)
+  is_closer = @curved_height(@site(back_id), point, limit) > @curved_height(site, point, limit)
+  if is_closer { back_id } else { front_id }
 }
 
 // Whether `other` is behind `site`, and faces away from it.
@@ -352,7 +350,7 @@ fn curves_toward(site: Site, next: Site, point: Vector) -> Bool {
 }
 
 // Goes from a site to the face that the point is on, by way of the sites that `accepts` allows.
-fn Drawing.site_across_edges(self, start: Id, point: Vector, accepts: fn(Site) -> Bool) -> Site {
+fn Drawing.site_across_edges(self, start: Id, point: Vector, accepts: fn(Site) -> Bool) -> Id {
   var id = start
   for _ in 0..2 {  // Three faces meet at a corner.
     site = @site(id)
@@ -365,7 +363,7 @@ fn Drawing.site_across_edges(self, start: Id, point: Vector, accepts: fn(Site) -
     }) else break
   }
 
-  @site(id)
+  id
 }
 
 // Whether two sites' faces meet at between 30 and 150 degrees.

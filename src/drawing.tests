@@ -1,13 +1,31 @@
 import random
 import vectors { vec3 }
 import ./reference { ReferenceRow }
-import ./shapes { Face, base, block, drawing_of, mm, rows_of }
+import ./shapes { Face, any_rows, points_around, base, block, drawing_of, mm, rows_of }
 import ./sheets { Grid, Side, Strip, named_under }
 
 fn Drawing.contact(self, point: Vector) -> Contact {
   var found: Contact? = none
   @each_contact([point], Motion.identity(), contact => { found = contact })
   found else panic("each point has a contact")
+}
+
+// Looks at every site for the nearest, and takes each point through all the rules by itself.
+fn Drawing.plain_contact(self, point: Vector) -> Contact {
+  nearest_id = @positions().find_min_by(at => (at - point).length_squared()) else panic("no sites")
+  site = @site(@site_under(u32(nearest_id), point))
+  overhang = max(site.distance_along(point) - @regions[site.region].reach, 0.0)
+  Contact { site, point, height: site.height_of(point), overhang }
+}
+
+test "contacts that are worked out together are the plain ones" (seed: u32) {
+  set_time_limit(120s)
+  var rng = random.new(seed)
+  drawing = drawing_of(any_rows(edit rng), [])
+  points = points_around(drawing.positions(), edit rng)
+  var found = List<Contact>()
+  drawing.each_contact(points, Motion.identity(), contact => found.push(contact))
+  expect found == points.map(point => drawing.plain_contact(point))
 }
 
 test "a point between sites deviates only by its height" {

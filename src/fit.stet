@@ -2,13 +2,13 @@
 // site, and then makes the small turn and shift that bring the points closest to those sites'
 // planes.
 import parallel
-import vectors { vec3 }
+import vectors { Vec3, vec3 }
 import extra/space { Quat }
-import ./drawing { Contact, Drawing }
-import ./lanes
+import ./drawing { Contacts, Drawing }
+import ./lanes { Floats, width }
 import ./motion { Motion }
 import ./sampling
-import ./solver { Equations, Six }
+import ./solver { Equations, Rows, Six, Sums }
 import ./spread { Spread }
 import ./units { Vector, negligible }
 
@@ -63,17 +63,16 @@ pub fn Fitter.new(drawing: Drawing) -> Fitter {
 // A fitter that treats all surfaces alike. It's steadier while most matches are still wrong.
 pub fn Fitter.without_mounts(self) -> Fitter { Fitter { ..self, mounts: [] } }
 
-// How far each unknown moves the point `at` along `direction`.
-inline fn Fitter.row(self, at: Vector, direction: Vector) -> Six {
+// How far each turn moves the point `at` along `direction`.
+inline fn Fitter.leverage(self, at: Vector, direction: Vector) -> Vector {
   moment = (at - @pivot).cross(direction)
-  [
-    moment.dot(@turns[0]),
-    moment.dot(@turns[1]),
-    moment.dot(@turns[2]),
-    direction.x,
-    direction.y,
-    direction.z,
-  ]
+  vec3(moment.dot(@turns[0]), moment.dot(@turns[1]), moment.dot(@turns[2]))
+}
+
+// How far each unknown does.
+inline fn Fitter.row(self, at: Vector, direction: Vector) -> Six {
+  turned = @leverage(at, direction)
+  [turned.x, turned.y, turned.z, direction.x, direction.y, direction.z]
 }
 
 // How many motions the mounting surfaces would clearly hold if all of them were scanned.
@@ -103,40 +102,85 @@ fn balanced(surfaces: [Equations]) -> Equations {
 // What a round's matches ask for: of each mounting surface, and of everything else.
 type Pulls { mounts: List<Equations>, rest: Equations, has_strays: Bool = false }
 
-fn Fitter.match_points(self, points: [Vector], motion: Motion) -> Pulls {
-  nothing = Pulls { mounts: List.filled(@mounts.size, Equations.new()), rest: Equations.new() }
-  batches = parallel.map(points.chunks(batch_size).list(), batch => {
-    var pulls = copy nothing
-    @drawing.each_contact(batch, motion, contact => @add_contact(edit pulls, contact))
-    pulls
+// The pulls of one batch. `sums` has those on each mounting surface, and then the rest.
+type Batch { sums: List<Sums>, has_strays: Bool = false }
+
+fn Fitter.match_points<F: Float>(self, points: [Vec3<F>], motion: Motion) -> Pulls {
+  batches = parallel.filled_by(points.size.ceil_div(batch_size), n => {
+    var batch = Batch { sums: List.filled(@mounts.size + 1, Sums.new()) }
+    var upright = Rows.new(), sideways = Rows.new()
+    @drawing.each_packet(points.chunk_up_to(n, batch_size), motion, contacts => {
+      @add_contacts(edit batch, contacts, edit upright, edit sideways)
+    })
+
+    batch
   })
 
-  var total = nothing
+  var total = Pulls { mounts: List.filled(@mounts.size, Equations.new()), rest: Equations.new() }
   for batch in batches {
-    for k, mount in batch.mounts { total.mounts[k].merge(mount) }
-    total.rest.merge(batch.rest)
+    for k, edit mount in total.mounts { mount.merge(batch.sums[k].equations()) }
+    total.rest.merge(batch.sums[@mounts.size].equations())
     if batch.has_strays { total.has_strays = true }
   }
 
   total
 }
 
-fn Fitter.add_contact(self, edit pulls: Pulls, contact: Contact) {
-  // A point that's out of tolerance pulls no harder than one at the limit, so that a dent or a
-  // speck can't drag the good surface out of place.
-  tolerance = @drawing.tolerance_at(contact)
-  weight = tolerance / max(contact.deviation().abs(), tolerance)
-
-  row = @row(contact.site.at, contact.site.normal)
-  if not contact.is_on_surface() {
-    if @drawing.is_stray(contact) { pulls.has_strays = true }
-    pulls.rest.add(row, -contact.height, weight)
-    pulls.rest.add(@row(contact.point, contact.outward()), -contact.overhang, weight)
-  } else if @mounts.find(contact.site.region) is some(k) {
-    pulls.mounts[k].add(row, -contact.height, weight)
-  } else {
-    pulls.rest.add(row, -contact.height, weight)
+// Every point is pulled toward its site's plane, and one that's off the surface is also pulled
+// sideways. The two sets of rows are only scratch space.
+simd fn Fitter.add_contacts(
+  self,
+  edit batch: Batch,
+  contacts: Contacts,
+  edit upright: Rows,
+  edit sideways: Rows,
+) {
+  for k in 0..width {
+    normal = contacts.normals.get(k)
+    upright.set(k, @leverage(contacts.sites.get(k), normal), normal, -contacts.heights[k])
   }
+
+  off = contacts.off_surface()
+  if off != 0 {
+    if contacts.has_strays() { batch.has_strays = true }
+    for k in 0..width {
+      outward = contacts.get(k).outward()
+      sideways.set(k, @leverage(contacts.points.get(k), outward), outward, -contacts.overhangs[k])
+    }
+  }
+
+  weights = weights_of(contacts)
+  var rest = contacts.used()
+  contacts.by_region(rest & ~off, (region, alike) => {
+    k = @mounts.find(region) else return
+    batch.sums[k].add(edit upright, lanes.kept(weights, alike))
+    rest &= ~alike
+  })
+
+  edit others = batch.sums[@mounts.size]
+  if off != 0 {
+    others.add_pairs(
+      edit upright,
+      lanes.kept(weights, rest),
+      edit sideways,
+      lanes.kept(weights, off),
+    )
+  } else if rest != 0 {
+    others.add(edit upright, lanes.kept(weights, rest))
+  }
+}
+
+// A point that's out of tolerance pulls no harder than one at the limit, so that a dent or a speck
+// can't drag the good surface out of place.
+inline fn weights_of(contacts: Contacts) -> Floats {
+  distances = contacts.distances()
+  var weights = [1.0; width]
+  if lanes.mask_of(k => distances[k] > contacts.tolerances[k]) == 0 { return weights }
+  for k in 0..width {
+    weights[k] = contacts.tolerances[k] / lanes.greater(distances[k], contacts.tolerances[k])
+  }
+
+  weights
 }
 
 pub fn Fitter.fit(self, points: [Vector], start: Motion, max_rounds: Size = 100) -> Fit {

@@ -1,5 +1,7 @@
 import random
-import ./shapes { Face, base, bracket, drawing_of, mm, placement, rows_of, scan_of }
+import ./shapes {
+  Face, any_rows, points_around, base, bracket, drawing_of, mm, placement, rows_of, scan_of,
+}
 import ./sheets { Grid, Strip }
 
 const all_mounts: List<Text> = ["base", "wall", "side"]
@@ -73,4 +75,36 @@ test "a fit that's thrown back every few rounds still settles" {
     .map(row => row.at + row.normal * (40.0 * rng.float() - 20.0))
   drawing = drawing_of(strip.rows(:under), ["base", "wall"])
   expect Fitter.new(drawing).fit(scan, Motion.identity()).is_settled
+}
+
+// Adds one equation at a time. There's only one batch.
+fn Fitter.plain_pulls(self, points: [Vector], motion: Motion) -> Pulls {
+  var pulls = Pulls { mounts: List.filled(@mounts.size, Equations.new()), rest: Equations.new() }
+  @drawing.each_contact(points, motion, contact => {
+    tolerance = @drawing.tolerance_at(contact)
+    weight = tolerance / max(contact.deviation().abs(), tolerance)
+    row = @row(contact.site.at, contact.site.normal)
+    if not contact.is_on_surface() {
+      if contact.overhang > tolerance { pulls.has_strays = true }
+      along = contact.point - contact.site.at - contact.site.normal * contact.height
+      pulls.rest.add(row, -contact.height, weight)
+      pulls.rest.add(@row(contact.point, along.normalize_or_zero()), -contact.overhang, weight)
+    } else if @mounts.find(contact.site.region) is some(k) {
+      pulls.mounts[k].add(row, -contact.height, weight)
+    } else {
+      pulls.rest.add(row, -contact.height, weight)
+    }
+  })
+
+  pulls
+}
+
+test "a round's pulls are the plain ones, to the last bit" (seed: u32) {
+  set_time_limit(120s)
+  var rng = random.new(seed)
+  rows = any_rows(edit rng)
+  drawing = drawing_of(rows, [rows[0].region, rows[rng.below(rows.size)].region])
+  points = points_around(drawing.positions(), edit rng)
+  fitter = Fitter.new(drawing)
+  expect fitter.match_points(points, askew()) == fitter.plain_pulls(points, askew())
 }

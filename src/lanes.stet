@@ -1,6 +1,8 @@
 // Rows of 16 numbers, which vector instructions work on all at once. A *mask* has a bit for each
 // lane of a row.
 import masks
+import vectors { vec3 }
+import ./units { Vector }
 
 pub const width = 16
 
@@ -56,4 +58,25 @@ inline fn fold(row: Row, join: fn(F32, F32) -> F32) -> F32 {
   for k in 0..8 { eight[k] = join(row[k], row[k + 8]) }
   for k in 0..4 { four[k] = join(eight[k], eight[k + 4]) }
   join(join(four[0], four[2]), join(four[1], four[3]))
+}
+
+pub type Floats = [F64; width]
+
+// Has 0 in the lanes that aren't in the mask.
+pub inline fn kept(row: Floats, mask: Mask) -> Floats {
+  var masked = row
+  for k in 0..width {
+    masked[k] = if has(mask, k) { row[k] } else { 0.0 }
+  }
+
+  masked
+}
+
+// 16 vectors.
+pub data Packet { x: Floats = [0.0; width], y: Floats = [0.0; width], z: Floats = [0.0; width] }
+
+pub inline fn Packet.get(self, k: Lane) -> Vector { vec3(@x[k], @y[k], @z[k]) }
+
+pub inline fn Packet.set(edit self, k: Lane, to: Vector) {
+  (@x[k], @y[k], @z[k]) = (to.x, to.y, to.z)
 }

@@ -61,7 +61,7 @@ pub fn Motion.screw(pivot: Vector, turn: Vector, shift: Vector) -> Motion {
   Motion.carrying(Quat.from_rotation_vector(turn), pivot, pivot + path)
 }
 
-pub fn Motion.apply(self, point: Vector) -> Vector {
+pub inline fn Motion.apply(self, point: Vector) -> Vector {
   claim identical(result, @matrix.x * point.x + @matrix.y * point.y + @matrix.z * point.z + @shift)
 
   @matrix.apply(point) + @shift

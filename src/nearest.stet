@@ -146,6 +146,17 @@ pub simd fn Tree.nearest(self, query: Vector, guess: Id) -> Id {
     else panic("the guess is within the limit")
 }
 
+// Finds the nearest point to each query.
+pub fn Tree.nearest_each(self, queries: [lanes.Packet], edit ids: [[Id; width]]) {
+  var last = ids[0][0]
+  for n, packet in queries {
+    for k in 0..width {
+      last = @nearest(packet.get(k), last)
+      ids[n][k] = last
+    }
+  }
+}
+
 // The points whose direction has a dot product of `low` to `high` with this one.
 pub data Facing { direction: Vector, low: F64 = -2.0, high: F64 = 2.0 }
 
@@ -159,6 +170,11 @@ pub simd fn Tree.nearest_where(
   accepts: fn(Id) -> Bool,
 ) -> Id? {
   @search(query, squared_limit, none, node => @directions[node].may_be(facing), accepts)
+}
+
+// False only if no point in `facing` has a squared distance of at most `squared_limit`.
+pub inline fn Tree.may_have(self, query: Vector, squared_limit: F64, facing: Facing) -> Bool {
+  @nearest_where(query, squared_limit, facing, _ => true) is not none
 }
 
 // Calls `visit` with each point in `facing` whose squared distance is at most `squared_limit`, and

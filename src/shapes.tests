@@ -1,9 +1,11 @@
 // Shapes for the other tests.
+import random
 import vectors { vec3 }
 import extra/space { Quat }
 import ./drawing { Drawing }
 import ./motion { Motion }
 import ./reference { Reference, ReferenceRow }
+import ./sheets { Grid, Strip }
 import ./units { Tolerance, Vector }
 
 // A rectangle that faces along `across.cross(up)`.
@@ -108,4 +110,39 @@ pub fn block() -> List<Face> {
     Face { region: "front", corner: mm(0, 0, 0), across: mm(7.1, 0, 0), up: mm(0, 0, 5) },
     Face { region: "ledge", corner: mm(-4.2, 0, 0), across: mm(4.2, 0, 0), up: mm(0, 8, 0) },
   ]
+}
+
+// A small drawing, with sharp edges, one or both sides of a sheet, or just scattered sites.
+pub fn any_rows(edit rng: random.Rng) -> List<ReferenceRow> {
+  strip = Strip {
+    legs: [5000.0, 3000.0, 2000.0],
+    bends: [90.0, rng.normal() * 60.0],
+    width: 4000.0,
+  }
+
+  grid = Grid { step: 700.0 + 1000.0 * rng.float(), phase: rng.float() }
+  match rng.below(4) {
+    0 => rows_of(block(), grid.step)
+    1 => strip.rows(:top, grid)
+    2 => strip.rows(:top, grid) + strip.rows(:under)
+    else => strip.rows(:top, grid).map(row => ReferenceRow {
+      ..row,
+      at: row.at + any_vector(edit rng) * 300.0,
+      normal: (row.normal + any_vector(edit rng) * 0.3).normalize() else row.normal,
+    })
+  }
+}
+
+pub fn any_vector(edit rng: random.Rng) -> Vector { vec3(rng.normal(), rng.normal(), rng.normal()) }
+
+// Runs of points that are close together, each on, near or far from some site.
+pub fn points_around(sites: [Vector], edit rng: random.Rng) -> List<Vector> {
+  List
+    .filled_by(5, _ => {
+      center = sites[rng.below(sites.size)]
+        + any_vector(edit rng) * [0.0, 300.0, 3000.0, 30_000.0][rng.below(4)]
+      spread = [0.0, 20.0, 400.0, 3000.0][rng.below(4)]
+      List.filled_by(1 + rng.below(40), _ => center + any_vector(edit rng) * spread)
+    })
+    .flatten()
 }

@@ -1,4 +1,8 @@
 // Least squares in six unknowns, where some combinations of them may be left undecided.
+part sums
+
+import ./lanes { Floats, Lane, Packet, width }
+import ./units { Vector }
 
 pub type Six = [F64; 6]
 
@@ -60,6 +64,8 @@ pub type Equations {
   targets: Six = [0.0; 6],
   pub readonly weight: F64 = 0.0,
 }
+
+pub Equations is Equal
 
 pub fn Equations.new() -> Equations { Equations {} }
 
