@@ -3,9 +3,6 @@
 // `site_under`.
 part of drawing
 
-// This many packets are matched to their sites at once.
-const group_size = 16
-
 // The contacts of `count` points. Any lanes after those repeat the last.
 pub data Contacts {
   count: Size = 0,
@@ -81,11 +78,28 @@ pub inline fn Drawing.each_packet<F: Float>(
   motion: Motion,
   visit: fn(Contacts),
 ) {
+  var no_guesses = List<Ids>()
+  @each_packet_from(points, motion, edit no_guesses, visit)
+}
+
+// `guesses` is empty, or has the sites that each packet matched last time, and gets the new ones.
+// They never change the answers.
+pub inline fn Drawing.each_packet_from<F: Float>(
+  self,
+  points: [Vec3<F>],
+  motion: Motion,
+  edit guesses: [Ids],
+  visit: fn(Contacts),
+) {
   var packets = [Packet {}; group_size], ids = [[Id(0); width]; group_size], contacts = Contacts {}
-  for group in points.chunks(group_size * width) {
+  var wave = nearest.Wave.new()
+  for first in 0..points.size.ceil_div(width) by group_size {
+    group = points.chunk_up_to(first / group_size, group_size * width)
     count = group.size.ceil_div(width)
     move_points(group, motion, edit packets[..count])
-    @tree.nearest_each(packets[..count], edit ids[..count])
+    if not guesses.is_empty() { ids[..count].copy_from(guesses[first..first + count]) }
+    @tree.nearest_each(packets[..count], edit ids[..count], edit wave)
+    if not guesses.is_empty() { guesses[first..first + count].copy_from(ids[..count]) }
     for n in 0..count {
       contacts.count = min(group.size - n * width, width)
       @measure(packets[n], ids[n], edit contacts)
@@ -107,7 +121,7 @@ simd fn move_points<F: Float>(points: [Vec3<F>], motion: Motion, edit packets: [
   }
 }
 
-simd fn Drawing.measure(self, points: Packet, nearest_ids: [Id; width], edit contacts: Contacts) {
+simd fn Drawing.measure(self, points: Packet, nearest_ids: Ids, edit contacts: Contacts) {
   contacts.points = points
   var unsure = @look_up(nearest_ids, edit contacts)
   if @sheet is some(sheet) {
@@ -137,7 +151,7 @@ simd fn Drawing.measure(self, points: Packet, nearest_ids: [Id; width], edit con
 }
 
 // Fills in the sites and the heights, and returns the lanes whose sites are by a sharp edge.
-inline fn Drawing.look_up(self, ids: [Id; width], edit contacts: Contacts) -> Mask {
+inline fn Drawing.look_up(self, ids: Ids, edit contacts: Contacts) -> Mask {
   var face_ids = [u32(0); width], by_edge: Mask = 0
   for k in 0..width {
     contacts.sites.set(k, @tree.points[ids[k]])

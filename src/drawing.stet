@@ -9,7 +9,7 @@ import parallel
 import vectors { Vec3 }
 import ./lanes { Floats, Lane, Mask, Packet, greater, lesser, width }
 import ./motion { Motion }
-import ./nearest { Facing, Id }
+import ./nearest { Facing, Id, Ids, group_size }
 import ./reference { Reference }
 import ./sampling
 import ./units { Tolerance, Vector, negligible }

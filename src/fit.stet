@@ -7,6 +7,7 @@ import extra/space { Quat }
 import ./drawing { Contacts, Drawing }
 import ./lanes { Floats, width }
 import ./motion { Motion }
+import ./nearest { Ids }
 import ./sampling
 import ./solver { Equations, Rows, Six, Sums }
 import ./spread { Spread }
@@ -105,15 +106,25 @@ type Pulls { mounts: List<Equations>, rest: Equations, has_strays: Bool = false 
 // The pulls of one batch. `sums` has those on each mounting surface, and then the rest.
 type Batch { sums: List<Sums>, has_strays: Bool = false }
 
-fn Fitter.match_points<F: Float>(self, points: [Vec3<F>], motion: Motion) -> Pulls {
-  batches = parallel.filled_by(points.size.ceil_div(batch_size), n => {
-    var batch = Batch { sums: List.filled(@mounts.size + 1, Sums.new()) }
+// `guesses` has a list for each batch, as `each_packet_from` takes them.
+fn Fitter.match_points<F: Float>(
+  self,
+  points: [Vec3<F>],
+  motion: Motion,
+  edit guesses: [List<Ids>],
+) -> Pulls {
+  var batches = List.filled(guesses.size, Batch { sums: List.filled(@mounts.size + 1, Sums.new()) })
+  parallel.each_index(batches.size, n => {
+    edit batch = batches[n]
     var upright = Rows.new(), sideways = Rows.new()
-    @drawing.each_packet(points.chunk_up_to(n, batch_size), motion, contacts => {
-      @add_contacts(edit batch, contacts, edit upright, edit sideways)
-    })
-
-    batch
+    @drawing.each_packet_from(
+      points.chunk_up_to(n, batch_size),
+      motion,
+      edit guesses[n],
+      contacts => {
+        @add_contacts(edit batch, contacts, edit upright, edit sideways)
+      },
+    )
   })
 
   var total = Pulls { mounts: List.filled(@mounts.size, Equations.new()), rest: Equations.new() }
@@ -183,10 +194,22 @@ inline fn weights_of(contacts: Contacts) -> Floats {
   weights
 }
 
+// A large scan is dense enough to do without them.
+fn first_guesses(point_count: Size) -> List<List<Ids>> {
+  packet_count = if point_count > 100_000 {
+    0
+  } else {
+    min(point_count, batch_size).ceil_div(width)
+  }
+
+  List.filled(point_count.ceil_div(batch_size), List.filled(packet_count, [u32(0); width]))
+}
+
 pub fn Fitter.fit(self, points: [Vector], start: Motion, max_rounds: Size = 100) -> Fit {
   var motion = start, held: Size = 0, has_strays = false, last_step = [0.0; 6], gain = 1.0
+  var guesses = first_guesses(points.size)
   for _ in 0..max_rounds {
-    pulls = @match_points(points, motion)
+    pulls = @match_points(points, motion, edit guesses)
     mounts = balanced(pulls.mounts)
     (held, has_strays) = (mounts.rank(firmness), pulls.has_strays)
     step = solver.solve(mounts, firmness, pulls.rest)

@@ -106,5 +106,6 @@ test "a round's pulls are the plain ones, to the last bit" (seed: u32) {
   drawing = drawing_of(rows, [rows[0].region, rows[rng.below(rows.size)].region])
   points = points_around(drawing.positions(), edit rng)
   fitter = Fitter.new(drawing)
-  expect fitter.match_points(points, askew()) == fitter.plain_pulls(points, askew())
+  var guesses = first_guesses(points.size)
+  expect fitter.match_points(points, askew(), edit guesses) == fitter.plain_pulls(points, askew())
 }

@@ -1,7 +1,7 @@
 // Rows of 16 numbers, which vector instructions work on all at once. A *mask* has a bit for each
 // lane of a row.
 import masks
-import vectors { vec3 }
+import vectors { Vec3, vec3 }
 import ./units { Vector }
 
 pub const width = 16
@@ -49,15 +49,32 @@ pub inline fn greater<T: Float + Ordered>(a: T, b: T) -> T {
   if a > b { a } else { b }
 }
 
-pub inline fn least(row: Row) -> F32 { fold(row, (a, b) => lesser(a, b)) }
+pub inline fn least(row: Row) -> F32 { fold(row, (a, b) => lesser(a, b))[0] }
 
-pub inline fn greatest(row: Row) -> F32 { fold(row, (a, b) => greater(a, b)) }
+pub inline fn greatest(row: Row) -> F32 { fold(row, (a, b) => greater(a, b))[0] }
 
-inline fn fold(row: Row, join: fn(F32, F32) -> F32) -> F32 {
-  var eight = [F32(0); 8], four = [F32(0); 4]
-  for k in 0..8 { eight[k] = join(row[k], row[k + 8]) }
-  for k in 0..4 { four[k] = join(eight[k], eight[k + 4]) }
-  join(join(four[0], four[2]), join(four[1], four[3]))
+// The first lane that has the least.
+pub inline fn find_least(row: Row) -> Lane {
+  everywhere = fold(row, (a, b) => lesser(a, b))
+  lowest(mask_of(k => row[k] <= everywhere[k]))
+}
+
+pub inline fn joined(a: Row, b: Row, join: fn(F32, F32) -> F32) -> Row {
+  var row = [F32(0); width]
+  for k in 0..width { row[k] = join(a[k], b[k]) }
+  row
+}
+
+// Joins all the lanes, and has the answer in each. Every step works on the whole row, since with
+// narrower ones a caller may get no version for AVX-512.
+inline fn fold(row: Row, join: fn(F32, F32) -> F32) -> Row {
+  fold_by(fold_by(fold_by(fold_by(row, 8, join), 4, join), 2, join), 1, join)
+}
+
+inline fn fold_by(row: Row, step: Lane, join: fn(F32, F32) -> F32) -> Row {
+  var folded = [F32(0); width]
+  for k in 0..width { folded[k] = join(row[k], row[k ^ step]) }
+  folded
 }
 
 pub type Floats = [F64; width]
@@ -79,4 +96,22 @@ pub inline fn Packet.get(self, k: Lane) -> Vector { vec3(@x[k], @y[k], @z[k]) }
 
 pub inline fn Packet.set(edit self, k: Lane, to: Vector) {
   (@x[k], @y[k], @z[k]) = (to.x, to.y, to.z)
+}
+
+// 16 vectors, rounded to F32s.
+pub data Rough { x: Row = [0.0; width], y: Row = [0.0; width], z: Row = [0.0; width] }
+
+pub inline fn Packet.rough(self) -> Rough {
+  var rough = Rough {}
+  for k in 0..width {
+    (rough.x[k], rough.y[k], rough.z[k]) = (F32(@x[k]), F32(@y[k]), F32(@z[k]))
+  }
+
+  rough
+}
+
+pub inline fn Rough.get(self, k: Lane) -> Vec3<F32> { vec3(@x[k], @y[k], @z[k]) }
+
+pub inline fn Rough.joined(self, other: Rough, join: fn(F32, F32) -> F32) -> Rough {
+  Rough { x: joined(@x, other.x, join), y: joined(@y, other.y, join), z: joined(@z, other.z, join) }
 }

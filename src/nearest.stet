@@ -4,20 +4,25 @@
 // in a row of F32s, so one pass of vector instructions measures all of their points or boxes. Those
 // rough distances only rule out what's further than rounding could explain. Whatever is left is
 // measured again in F64s, and that alone decides.
+part packets, waves
+
 import parallel
 import vectors { Vec3, vec3 }
-import ./lanes { Mask, Row, greater, lesser, width }
+import ./lanes { Mask, Packet, Rough, Row, greater, lesser, width }
 import ./order
+import ./sampling
 import ./units { Vector }
 
 // A point's position in the list that the tree was made from.
 pub type Id = u32
 
+pub type Ids = [Id; width]
+
 // This many levels of nodes hold as many points as there are ids.
 const max_depth = 8
 
 // Unused lanes are infinitely far away.
-type Leaf { at: [Row; 3], ids: [Id; width] }
+type Leaf { at: [Row; 3], ids: Ids }
 type Boxes { low: [Row; 3], high: [Row; 3] }
 type Box { low: Vec3<F32>, high: Vec3<F32> }
 
@@ -29,6 +34,7 @@ pub type Tree {
   level_starts: List<Size>,
   places: List<Boxes>,      // of each node's children
   directions: List<Boxes>,  // that their points face
+  step: F64,                // the usual distance from a point to the next
   blur: F64,                // the most that rounding two points to F32s can change their distance
 }
 
@@ -64,12 +70,24 @@ pub fn Tree.new(take points: List<Vector>, direction: pure fn(Id) -> Vector) -> 
   furthest = boxes[0].0.low.abs().max(boxes[0].0.high.abs()).to_f64().length()
   Tree {
     leaves: parallel.filled_by(leaf_count, n => Leaf.of(entries.chunk_up_to(n, width))),
+    step: usual_step(entries),
     blur: furthest * 1.3e-7 + 1e-15,
     points,
     level_starts,
     places,
     directions,
   }
+}
+
+fn usual_step(entries: [Entry]) -> F64 {
+  steps = sampling.picks(entries.size, 100).filter_map(at => {
+    entries.chunk_up_to(at / width, width)
+      .map(other => F64((other.at - entries[at].at).length()))
+      .filter(step => step > 0.0)
+      .min()
+  })
+
+  steps.sorted_by(step => step).get(steps.size / 2) else 0.0
 }
 
 fn Box.around(entries: [Entry], at: fn(Entry) -> Vec3<F32>) -> Box {
@@ -146,14 +164,31 @@ pub simd fn Tree.nearest(self, query: Vector, guess: Id) -> Id {
     else panic("the guess is within the limit")
 }
 
-// Finds the nearest point to each query.
-pub fn Tree.nearest_each(self, queries: [lanes.Packet], edit ids: [[Id; width]]) {
-  var last = ids[0][0]
+// `nearest_each` takes at most this many packets.
+pub const group_size = 16
+
+// Finds the nearest point to each query. `ids` starts with a guess for each.
+pub simd fn Tree.nearest_each(self, queries: [Packet], edit ids: [Ids], edit wave: Wave) {
+  require queries.size == ids.size, 1 <= queries.size <= group_size
+
+  var rough = [Rough {}; group_size], unsure = [lanes.all; group_size]
+  for n, packet in queries { rough[n] = packet.rough() }
+  @search_together(rough[..queries.size], edit ids, edit unsure)
+
+  var first = 0
   for n, packet in queries {
-    for k in 0..width {
-      last = @nearest(packet.get(k), last)
-      ids[n][k] = last
+    lanes.visit(unsure[n], k => wave.add(packet.get(k), ids[n][k]))
+    if wave.count == 0 or (wave.count + width <= wave_size and n + 1 < queries.size) { continue }
+    @search_by_turns(edit wave)
+    var q = 0
+    for m in first..=n {
+      lanes.visit(unsure[m], k => {
+        ids[m][k] = wave.ids[q]
+        q += 1
+      })
     }
+
+    (wave.count, first) = (0, n + 1)
   }
 }
 
@@ -270,7 +305,7 @@ inline fn closest(distances: Row, among: Mask) -> lanes.Lane {
     row[k] = if lanes.has(among, k) { row[k] } else { F32.infinity() }
   }
 
-  lanes.lowest(lanes.up_to(row, lanes.least(row)))
+  lanes.find_least(row)
 }
 
 inline fn Leaf.squared_distances(self, query: Vec3<F32>) -> Row {

@@ -27,12 +27,35 @@ fn direction_of(id: Id) -> Vector {
 
 fn expect_plain_choices(points: [Whole], queries: [Whole]) {
   tree = tree_of(points)
-  for query in queries {
-    expected = plain_nearest(points, query, 1 << 60, _ => true) else panic("there are points")
+  choices = queries.map(query => {
+    plain_nearest(points, query, 1 << 60, _ => true) else panic("there are points")
+  })
+
+  for k, query in queries {
+    expected = choices[k]
     for guess in [expected, 0, u32(points.size - 1)] {
       expect tree.nearest(query.vector(), guess) == expected
     }
   }
+
+  for guess in [0, u32(points.size - 1)] {
+    expect tree.nearest_in_packets(queries.map(query => query.vector()), guess) == choices
+  }
+}
+
+fn Tree.nearest_in_packets(self, queries: [Vector], guess: Id) -> List<Id> {
+  var wave = Wave.new()
+  queries.chunks(group_size * width).list().flat_map(group => {
+    packets = group.chunks(width).map(run => {
+      var packet = Packet {}
+      for k in 0..width { packet.set(k, run[min(k, run.size - 1)]) }
+      packet
+    })
+
+    var ids = List.filled(packets.size, [guess; width])
+    @nearest_each(packets, edit ids, edit wave)
+    List.filled_by(group.size, k => ids[k / width][k % width])
+  })
 }
 
 fn scattered(edit rng: random.Rng, count: Size, extent: Int) -> List<Whole> {
@@ -121,3 +144,37 @@ test "a search that passes over some directions gives a plain search's choices" 
 }
 
 fn Facing.has(self, other: Vector) -> Bool { @low <= @direction.dot(other) <= @high }
+
+// Many queries are just midway between points of the grid, or a micrometer from that.
+test "dense queries on, over and beside a grid give a plain search's choices" (seed: u32) {
+  set_time_limit(120s)
+  var rng = random.new(seed)
+  step = [2, 10, 1000][rng.below(3)]
+  corner = [0, 100_000, max_coordinate - 100_000][rng.below(3)]
+  slope = rng.below(3)
+  points = List.filled_by(400, k => Whole {
+    x: corner + k % 20 * step,
+    y: corner + k / 20 * step,
+    z: -corner + k % 20 * slope,
+  })
+
+  center = Whole { ..points[rng.below(400)], z: -corner + [0, 1, 3, 50][rng.below(4)] * step }
+  queries = scattered(edit rng, 1 + rng.below(300), 1 + rng.below(8)).map(offset => Whole {
+    x: center.x + offset.x * step / 2 + rng.below(3) - 1,
+    y: center.y + offset.y * step / 2,
+    z: center.z + offset.z * step / 8,
+  })
+
+  expect_plain_choices(points, queries)
+}
+
+// The center of a ball is about as near to every leaf as to any other.
+test "queries inside a ball give a plain search's choices" {
+  var rng = random.new(1)
+  points = List.filled_by(3000, _ => {
+    at = vec3(rng.normal(), rng.normal(), rng.normal()).normalize_or_zero() * 50_000.0
+    Whole { x: at.x.to_int_clamped(), y: at.y.to_int_clamped(), z: at.z.to_int_clamped() }
+  })
+
+  expect_plain_choices(points, scattered(edit rng, 70, each(0, 5000, 30_000)))
+}
