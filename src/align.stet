@@ -6,6 +6,7 @@ import extra/space { Mat3, Quat }
 import ./drawing { Drawing }
 import ./fit { Fitter }
 import ./motion { Motion }
+import ./nearest
 import ./place { Place }
 import ./sampling
 import ./sides
@@ -33,8 +34,28 @@ pub fn align(drawing: Drawing, scan: [Vector]) -> Alignment {
     return Alignment { motion: Motion.identity(), held: 0, doubt: :unmeasured_mount }
   }
 
+  // Only one way around is right, and the others keep missing the drawing for all their rounds.
+  sample = sampling.sample(scan, rough_sample_size)
+  ways = ways_around(drawing, sample)
+  misses = (ways.size - 1) * rough_rounds * min(scan.size, fine_sample_size)
+  if misses > nearest.searches_per_cell * drawing.positions().size {
+    align_from(drawing.with_cells(), scan, sample, ways)
+  } else {
+    align_from(drawing, scan, sample, ways)
+  }
+}
+
+fn align_from(
+  drawing: Drawing,
+  scan: [Vector],
+  sample: [Vector],
+  take rough_ways: List<Motion>,
+) -> Alignment {
+  // A face that starts out slanting through the sheet may only be straightened by the first pass.
   fitter = Fitter.new(drawing)
-  ways = ways_around(drawing, fitter, sampling.sample(scan, rough_sample_size))
+  var ways = rough_ways
+  for _ in 0..2 { ways = sides.on_scanned_side(drawing, fitter, sample, ways) }
+
   places = best_places(drawing, fitter, sampling.sample(scan, fine_sample_size), ways)
   var best = choose(drawing, places)
 
@@ -57,20 +78,16 @@ pub fn align(drawing: Drawing, scan: [Vector]) -> Alignment {
   Alignment { motion: fit.motion, held: fit.held, doubt }
 }
 
-// A fit for each way around that the part could lie, on the side of the sheet that suits it best.
-fn ways_around(drawing: Drawing, fitter: Fitter, sample: [Vector]) -> List<Motion> {
-  whole_part = fitter.without_mounts()
+// A fit for each way around that the part could lie.
+fn ways_around(drawing: Drawing, sample: [Vector]) -> List<Motion> {
+  whole_part = Fitter.new(drawing).without_mounts()
   tries = parallel.map(starts(drawing, sample), start => {
     Place.of(drawing, sample, whole_part.fit(sample, start, rough_rounds).motion)
   })
 
-  var ways = place.by_way_around(place.promising(tries), each => each).map(alike => {
+  place.by_way_around(place.promising(tries), each => each).map(alike => {
     place.least_turned(place.closest_outlines(place.closest_fits(alike))).motion
   })
-
-  // A face that starts out slanting through the sheet may only be straightened by the first pass.
-  for _ in 0..2 { ways = sides.on_scanned_side(drawing, fitter, sample, ways) }
-  ways
 }
 
 // The places that fit the points about as well as any, starting from these ways around.

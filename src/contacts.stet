@@ -98,7 +98,7 @@ pub inline fn Drawing.each_packet_from<F: Float>(
     count = group.size.ceil_div(width)
     move_points(group, motion, edit packets[..count])
     if not guesses.is_empty() { ids[..count].copy_from(guesses[first..first + count]) }
-    @tree.nearest_each(packets[..count], edit ids[..count], edit wave)
+    @tree.nearest_each(packets, count, edit ids, edit wave)
     if not guesses.is_empty() { guesses[first..first + count].copy_from(ids[..count]) }
     for n in 0..count {
       contacts.count = min(group.size - n * width, width)

@@ -119,6 +119,13 @@ pub fn Drawing.new(take reference: Reference, mounts: [Text], spacing: F64? = no
   drawing
 }
 
+// The same drawing, made quicker to match with points that are far from it.
+pub fn Drawing.with_cells(self) -> Drawing {
+  var mapped = copy self
+  mapped.tree.map_cells()
+  mapped
+}
+
 // A region has one tolerance, and so one label.
 fn regions_of(labels: [reference.Label], mounts: [Text]) -> List<Region> {
   var names = Set<Text>()

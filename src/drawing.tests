@@ -21,7 +21,8 @@ fn Drawing.plain_contact(self, point: Vector) -> Contact {
 test "contacts that are worked out together are the plain ones" (seed: u32) {
   set_time_limit(120s)
   var rng = random.new(seed)
-  drawing = drawing_of(any_rows(edit rng), [])
+  plain = drawing_of(any_rows(edit rng), [])
+  drawing = if rng.chance(0.5) { plain.with_cells() } else { plain }
   points = points_around(drawing.positions(), edit rng)
   var found = List<Contact>()
   drawing.each_contact(points, Motion.identity(), contact => found.push(contact))

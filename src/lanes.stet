@@ -101,13 +101,8 @@ pub inline fn Packet.set(edit self, k: Lane, to: Vector) {
 // 16 vectors, rounded to F32s.
 pub data Rough { x: Row = [0.0; width], y: Row = [0.0; width], z: Row = [0.0; width] }
 
-pub inline fn Packet.rough(self) -> Rough {
-  var rough = Rough {}
-  for k in 0..width {
-    (rough.x[k], rough.y[k], rough.z[k]) = (F32(@x[k]), F32(@y[k]), F32(@z[k]))
-  }
-
-  rough
+pub inline fn Rough.set(edit self, k: Lane, to: Vec3<F32>) {
+  (@x[k], @y[k], @z[k]) = (to.x, to.y, to.z)
 }
 
 pub inline fn Rough.get(self, k: Lane) -> Vec3<F32> { vec3(@x[k], @y[k], @z[k]) }

@@ -4,12 +4,14 @@
 // in a row of F32s, so one pass of vector instructions measures all of their points or boxes. Those
 // rough distances only rule out what's further than rounding could explain. Whatever is left is
 // measured again in F64s, and that alone decides.
-part packets, waves
+part cells, packets, waves
 
 import parallel
 import vectors { Vec3, vec3 }
-import ./lanes { Mask, Packet, Rough, Row, greater, lesser, width }
+import extra/space { Bounds }
+import ./lanes { Lane, Mask, Packet, Rough, Row, greater, lesser, width }
 import ./order
+import ./polytope { Plane, Polytope }
 import ./sampling
 import ./units { Vector }
 
@@ -34,8 +36,9 @@ pub type Tree {
   level_starts: List<Size>,
   places: List<Boxes>,      // of each node's children
   directions: List<Boxes>,  // that their points face
-  step: F64,                // the usual distance from a point to the next
-  blur: F64,                // the most that rounding two points to F32s can change their distance
+  cells: Cells? = none,
+  step: F64,  // the usual distance from a point to the next
+  blur: F64,  // the most that rounding two points to F32s can change their distance
 }
 
 type Entry { at: Vec3<F32>, id: Id }
@@ -167,18 +170,26 @@ pub simd fn Tree.nearest(self, query: Vector, guess: Id) -> Id {
 // `nearest_each` takes at most this many packets.
 pub const group_size = 16
 
-// Finds the nearest point to each query. `ids` starts with a guess for each.
-pub simd fn Tree.nearest_each(self, queries: [Packet], edit ids: [Ids], edit wave: Wave) {
-  require queries.size == ids.size, 1 <= queries.size <= group_size
-
-  var rough = [Rough {}; group_size], unsure = [lanes.all; group_size]
-  for n, packet in queries { rough[n] = packet.rough() }
-  @search_together(rough[..queries.size], edit ids, edit unsure)
+// Finds the nearest point to each query in the first `count` packets. `ids` starts with a guess
+// for each.
+pub fn Tree.nearest_each(
+  self,
+  queries: [Packet; group_size],
+  count: Size,
+  edit ids: [Ids; group_size],
+  edit wave: Wave,
+) {
+  var unsure = [lanes.all; group_size]
+  if @cells is some(cells) {
+    @walk(cells, queries, count, edit wave.walkers, edit ids, edit unsure)
+  } else {
+    @search_together(roughly(queries, count)[..count], edit ids, edit unsure)
+  }
 
   var first = 0
-  for n, packet in queries {
-    lanes.visit(unsure[n], k => wave.add(packet.get(k), ids[n][k]))
-    if wave.count == 0 or (wave.count + width <= wave_size and n + 1 < queries.size) { continue }
+  for n in 0..count {
+    lanes.visit(unsure[n], k => wave.add(queries[n].get(k), ids[n][k]))
+    if wave.count == 0 or (wave.count + width <= wave_size and n + 1 < count) { continue }
     @search_by_turns(edit wave)
     var q = 0
     for m in first..=n {
@@ -190,6 +201,15 @@ pub simd fn Tree.nearest_each(self, queries: [Packet], edit ids: [Ids], edit wav
 
     (wave.count, first) = (0, n + 1)
   }
+}
+
+simd fn roughly(queries: [Packet; group_size], count: Size) -> [Rough; group_size] {
+  var rough = [Rough {}; group_size]
+  for n in 0..count {
+    for k in 0..width { rough[n].set(k, queries[n].get(k).to_f32()) }
+  }
+
+  rough
 }
 
 // The points whose direction has a dot product of `low` to `high` with this one.

@@ -1,11 +1,17 @@
 import random
 import vectors { vec3 }
+import ./shapes { any_rows, any_vector }
+import ./sheets { Strip }
 import ./units { max_coordinate }
 
 type Coordinate = Int where -max_coordinate <= it <= max_coordinate
 type Whole { x: Coordinate, y: Coordinate, z: Coordinate }
 
 fn Whole.vector(self) -> Vector { vec3(F64(@x), F64(@y), F64(@z)) }
+
+fn Whole.near(at: Vector) -> Whole {
+  Whole { x: at.x.to_int_clamped(), y: at.y.to_int_clamped(), z: at.z.to_int_clamped() }
+}
 
 // The plain search. It looks at every point, and uses integers, so nothing is rounded.
 fn plain_nearest(points: [Whole], query: Whole, limit: Int, accepts: fn(Id) -> Bool) -> Id? {
@@ -25,8 +31,11 @@ fn direction_of(id: Id) -> Vector {
   vec3(F64(id % 3) - 1.0, F64(id % 5) - 2.0, F64(id % 7) - 3.0).normalize_or_zero()
 }
 
+// Mapping the cells of more points than this makes a test slow.
+const max_mapped = 600
+
 fn expect_plain_choices(points: [Whole], queries: [Whole]) {
-  tree = tree_of(points)
+  var tree = tree_of(points)
   choices = queries.map(query => {
     plain_nearest(points, query, 1 << 60, _ => true) else panic("there are points")
   })
@@ -38,22 +47,24 @@ fn expect_plain_choices(points: [Whole], queries: [Whole]) {
     }
   }
 
-  for guess in [0, u32(points.size - 1)] {
-    expect tree.nearest_in_packets(queries.map(query => query.vector()), guess) == choices
+  for has_cells in [false, points.size <= max_mapped] {
+    if has_cells { tree.map_cells() }
+    for guess in [0, u32(points.size - 1)] {
+      expect tree.nearest_in_packets(queries.map(query => query.vector()), guess) == choices
+    }
   }
 }
 
 fn Tree.nearest_in_packets(self, queries: [Vector], guess: Id) -> List<Id> {
   var wave = Wave.new()
   queries.chunks(group_size * width).list().flat_map(group => {
-    packets = group.chunks(width).map(run => {
-      var packet = Packet {}
-      for k in 0..width { packet.set(k, run[min(k, run.size - 1)]) }
-      packet
-    })
+    count = group.size.ceil_div(width)
+    var packets = [Packet {}; group_size], ids = [[guess; width]; group_size]
+    for k in 0..count * width {
+      packets[k / width].set(k % width, group[min(k, group.size - 1)])
+    }
 
-    var ids = List.filled(packets.size, [guess; width])
-    @nearest_each(packets, edit ids, edit wave)
+    @nearest_each(packets, count, edit ids, edit wave)
     List.filled_by(group.size, k => ids[k / width][k % width])
   })
 }
@@ -172,9 +183,42 @@ test "dense queries on, over and beside a grid give a plain search's choices" (s
 test "queries inside a ball give a plain search's choices" {
   var rng = random.new(1)
   points = List.filled_by(3000, _ => {
-    at = vec3(rng.normal(), rng.normal(), rng.normal()).normalize_or_zero() * 50_000.0
-    Whole { x: at.x.to_int_clamped(), y: at.y.to_int_clamped(), z: at.z.to_int_clamped() }
+    Whole.near(any_vector(edit rng).normalize_or_zero() * 50_000.0)
   })
 
   expect_plain_choices(points, scattered(edit rng, 70, each(0, 5000, 30_000)))
+}
+
+// Cells that are long and thin, and many points that are as far from one line, are the hard cases.
+test "a walk to near either side of a wall gives a plain search's choice" (seed: u32) {
+  set_time_limit(120s)
+  var rng = random.new(seed)
+  points = any_rows(edit rng).map(row => Whole.near(row.at))
+  var tree = tree_of(points)
+  tree.map_cells()
+
+  // Halve the way between two queries until they're a micrometer apart, and have different points.
+  var queries = List<Whole>()
+  for _ in 0..20 {
+    var a = any_vector(edit rng) * 5000.0, b = any_vector(edit rng) * 5000.0
+    while (a - b).length() > 1.0 {
+      middle = (a + b) / 2.0
+      if tree.nearest(middle, 0) == tree.nearest(a, 0) { a = middle } else { b = middle }
+    }
+
+    queries.extend([Whole.near(a), Whole.near(b)])
+  }
+
+  expect tree.nearest_in_packets(queries.map(query => query.vector()), 0).map(id => some(id))
+    == queries.map(query => plain_nearest(points, query, 1 << 60, _ => true))
+}
+
+test "every point of a bent sheet gets a cell" {
+  var tree = tree_of(
+    Strip { legs: [5000.0, 3000.0], bends: [90.0], width: 4000.0 }.rows(:top)
+      .map(row => Whole.near(row.at))
+  )
+  tree.map_cells()
+  cells = tree.cells else panic("they were just mapped")
+  for id in 0..tree.points.size { expect cells.walls[id].to[0] != id }
 }

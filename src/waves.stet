@@ -22,7 +22,9 @@ pub type Wave {
   ids: [Id; wave_size] = [0; wave_size],  // the best points so far
   limits: [F32; wave_size] = [0.0; wave_size],
   visits: [Visits; 2] = [Visits {}; 2],  // those of one level, and of the next
-  given_up: u64 = 0,                     // a bit for each query
+  near: [Mask; max_visits + width] = [0; max_visits + width],  // the children that each visit needs
+  walkers: Walkers = Walkers {},
+  given_up: u64 = 0,  // a bit for each query
 }
 
 pub fn Wave.new() -> Wave { Wave {} }
@@ -83,26 +85,37 @@ inline fn Tree.as_rough_as(self, squared_distance: F32) -> F32 {
 // Lists the leaves that are within each query's limit, and returns which of `visits` has them.
 simd fn Tree.find_leaves(self, edit wave: Wave) -> Size {
   for q in 0..wave.count { wave.visits[0].items[q] = Visit { query: u8(q) } }
-  var count = wave.count, side = 0
+  wave.visits[0].count = wave.count
+  var side = 0
   for start in reverse @level_starts {
-    var next_count = 0
-    for n in 0..count {
+    for n in 0..wave.visits[side].count {
       visit = wave.visits[side].items[n]
       q = visit.query % wave_size
       distances = @places[start + visit.place].squared_distances(wave.rough[q])
-      near = lanes.up_to(distances, wave.limits[q])
-      if near.count_ones() > max_children or next_count > max_visits {
-        wave.given_up |= u64(1) << q
-      } else {
-        next_count = add_children(edit wave.visits[1 - side], next_count, visit, near)
-      }
+      wave.near[n] = lanes.up_to(distances, wave.limits[q])
     }
 
-    (count, side) = (next_count, 1 - side)
+    wave.go_down(side)
+    side = 1 - side
   }
 
-  wave.visits[side].count = count
   side
+}
+
+// Lists the `near` children of one side's visits on the other. That's a loop of its own, since a
+// load may have to wait until the address of every store before it is known.
+inline fn Wave.go_down(edit self, side: Size) {
+  var count = 0
+  for n in 0..@visits[side].count {
+    (visit, near) = (@visits[side].items[n], @near[n])
+    if near.count_ones() > max_children or count > max_visits {
+      @given_up |= u64(1) << (visit.query % wave_size)
+    } else {
+      count = add_children(edit @visits[1 - side], count, visit, near)
+    }
+  }
+
+  @visits[1 - side].count = count
 }
 
 // Returns the new count. It writes three at a time, as that's quicker than asking how many there
@@ -129,21 +142,17 @@ simd fn Tree.try_leaves(self, edit wave: Wave, side: Size) {
   for visit in wave.visits[side].items[..count] { @leaves.prefetch(visit.place) }
 
   // List the points that may beat the guess, and aren't plainly beaten in their own leaf.
-  var rivals = 0
   for n in 0..count {
     visit = wave.visits[side].items[n]
     q = visit.query % wave_size
     leaf = @leaves[visit.place]
     distances = leaf.squared_distances(wave.rough[q])
     limit = lesser(wave.limits[q], @as_rough_as(lanes.least(distances)))
-    near = lanes.up_to(distances, limit) & lanes.mask_of(k => leaf.ids[k] != wave.ids[q])
-    if near.count_ones() > max_children or rivals > max_visits {
-      wave.given_up |= u64(1) << q
-    } else {
-      rivals = add_children(edit wave.visits[1 - side], rivals, visit, near)
-    }
+    wave.near[n] = lanes.up_to(distances, limit) & lanes.mask_of(k => leaf.ids[k] != wave.ids[q])
   }
 
+  wave.go_down(side)
+  rivals = wave.visits[1 - side].count
   for edit rival in wave.visits[1 - side].items[..rivals] {
     rival.place = @leaves[rival.place / width].ids[rival.place % width]
     @points.prefetch(rival.place)
