@@ -2,6 +2,7 @@
 // start, so this tries several starts on a sample, puts each on the right side of the sheet, and
 // slides it clear of the holes. Then it fits the whole scan from the best.
 import parallel
+import vectors { Vec3 }
 import extra/space { Mat3, Quat }
 import ./drawing { Drawing }
 import ./fit { Fitter }
@@ -29,13 +30,13 @@ pub table Doubt    | reason: Str {
 pub data Alignment { motion: Motion, held: Size, doubt: Doubt? }
 
 // `scan` should be in spatial order, which makes it quicker and its samples even.
-pub fn align(drawing: Drawing, scan: [Vector]) -> Alignment {
+pub fn align<F: Float>(drawing: Drawing, scan: [Vec3<F>]) -> Alignment {
   if scan.is_empty() {
     return Alignment { motion: Motion.identity(), held: 0, doubt: :unmeasured_mount }
   }
 
   // Only one way around is right, and the others keep missing the drawing for all their rounds.
-  sample = sampling.sample(scan, rough_sample_size)
+  sample = sampling.sample(scan, rough_sample_size).map(point => point.to_f64())
   ways = ways_around(drawing, sample)
   misses = (ways.size - 1) * rough_rounds * min(scan.size, fine_sample_size)
   if misses > nearest.searches_per_cell * drawing.positions().size {
@@ -45,9 +46,9 @@ pub fn align(drawing: Drawing, scan: [Vector]) -> Alignment {
   }
 }
 
-fn align_from(
+fn align_from<F: Float>(
   drawing: Drawing,
-  scan: [Vector],
+  scan: [Vec3<F>],
   sample: [Vector],
   take rough_ways: List<Motion>,
 ) -> Alignment {
@@ -91,7 +92,12 @@ fn ways_around(drawing: Drawing, sample: [Vector]) -> List<Motion> {
 }
 
 // The places that fit the points about as well as any, starting from these ways around.
-fn best_places(drawing: Drawing, fitter: Fitter, points: [Vector], ways: [Motion]) -> List<Place> {
+fn best_places<F: Float>(
+  drawing: Drawing,
+  fitter: Fitter,
+  points: [Vec3<F>],
+  ways: [Motion],
+) -> List<Place> {
   // A fit that has only now turned the same way as an earlier one never had its side chosen.
   var fitted = List<Place>()
   for each in parallel.map(ways, way => fitted_place(drawing, fitter, points, way)) {
@@ -117,16 +123,21 @@ fn best_places(drawing: Drawing, fitter: Fitter, points: [Vector], ways: [Motion
   place.closest_fits(places) + place.closest_fits(evened)
 }
 
-fn fitted_place(drawing: Drawing, fitter: Fitter, points: [Vector], start: Motion) -> Place {
+fn fitted_place<F: Float>(
+  drawing: Drawing,
+  fitter: Fitter,
+  points: [Vec3<F>],
+  start: Motion,
+) -> Place {
   fit = fitter.fit(sampling.sample(points, fine_sample_size), start, rough_rounds)
   Place.of(drawing, points, fit.motion)
 }
 
 // Keeps `start` unless sliding finds a place that's plainly better.
-fn slid_clear(
+fn slid_clear<F: Float>(
   drawing: Drawing,
   fitter: Fitter,
-  points: [Vector],
+  points: [Vec3<F>],
   start: Place,
   max_angle: F64,
 ) -> Place {

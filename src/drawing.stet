@@ -86,10 +86,8 @@ BadDrawing is Shown {
 
 // `mounts` names the mounting regions. A `spacing` sets the size of the disks in every region.
 pub fn Drawing.new(take reference: Reference, mounts: [Text], spacing: F64? = none) -> Drawing {
+  var regions = regions_of(reference, mounts)
   Reference { points, face_ids, faces: listed } = take reference
-  if points.is_empty() { fail BadDrawing.empty }
-
-  var regions = regions_of(listed.labels, mounts)
   faces = listed.all.map(face => Face { normal: face.normal, region: face.label })
   (site_ids, tree) = parallel.both_complete(
     () => ids_by_region(regions.size, faces, face_ids),
@@ -126,8 +124,14 @@ pub fn Drawing.with_cells(self) -> Drawing {
   mapped
 }
 
+// Fails just as `Drawing.new` would, and takes no time.
+pub fn check(reference: Reference, mounts: [Text]) { _ = regions_of(reference, mounts) }
+
 // A region has one tolerance, and so one label.
-fn regions_of(labels: [reference.Label], mounts: [Text]) -> List<Region> {
+fn regions_of(reference: Reference, mounts: [Text]) -> List<Region> {
+  if reference.points.is_empty() { fail BadDrawing.empty }
+
+  labels = reference.faces.labels
   var names = Set<Text>()
   for label in labels {
     if not names.add(label.region) { fail BadDrawing.two_tolerances(label.region) }

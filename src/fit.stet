@@ -205,7 +205,7 @@ fn first_guesses(point_count: Size) -> List<List<Ids>> {
   List.filled(point_count.ceil_div(batch_size), List.filled(packet_count, [u32(0); width]))
 }
 
-pub fn Fitter.fit(self, points: [Vector], start: Motion, max_rounds: Size = 100) -> Fit {
+pub fn Fitter.fit<F: Float>(self, points: [Vec3<F>], start: Motion, max_rounds: Size = 100) -> Fit {
   var motion = start, held: Size = 0, has_strays = false, last_step = [0.0; 6], gain = 1.0
   var guesses = first_guesses(points.size)
   for _ in 0..max_rounds {
@@ -260,7 +260,7 @@ pub type Freedom {
 
 // Besides the mounting surfaces, any other that already fits holds the part. An edge doesn't, since
 // a part that's in the wrong place is often resting against one.
-pub fn Fitter.freedom(self, points: [Vector], motion: Motion) -> Freedom {
+pub fn Fitter.freedom<F: Float>(self, points: [Vec3<F>], motion: Motion) -> Freedom {
   var holding = List.filled(@mounts.size + 1, Equations.new())
   @drawing.each_contact(points, motion, contact => {
     if not contact.is_on_surface() { return }

@@ -2,11 +2,17 @@
 //
 // Columns are found by name. The names include the unit, because two files in millimeters would
 // otherwise fit any tolerance.
+part quick_input
+
+import cores
 import csv
+import io
+import masks
 import parallel
 import vectors { vec3 }
 import csv/split
 import ./reference { Reference, ReferenceRow }
+import ./scan { Scan }
 import ./units { Length, Tolerance, Vector, max_coordinate }
 
 pub data BadLine { line: Int, problem: Text }
@@ -19,63 +25,58 @@ const drawing_columns: List<Text> = scan_columns + ["nx", "ny", "nz", "region", 
 const piece_size = 1 << 18
 
 pub fn read_scan(text: Str) -> List<Vector> {
-  read_rows(text, scan_columns, List<Vector>(), (edit points, row) => points.push(row.position()))
-    .flatten()
+  read_rows(text, scan_columns, List<Vector>(), (edit points, row) => {
+    points.push(position(column => row.cell(column)))
+  }).flatten()
 }
 
 pub fn read_drawing(text: Str) -> Reference {
-  pieces = read_rows(
-    text,
-    drawing_columns,
-    Reference {},
-    (edit piece, row) => piece.add(ReferenceRow {
-      at: row.position(),
-      normal: row.normal(),
-      region: row.region(),
-      tolerance: row.tolerance(),
-    }),
-  )
+  pieces = read_rows(text, drawing_columns, Reference {}, (edit piece, row) => {
+    piece.add(reference_row(column => row.cell(column)))
+  })
 
   var whole = Reference {}
-  for piece in take pieces { whole.append(piece) }
+  for piece in pieces { whole.append(piece, pieces.size) }
   whole
 }
 
-// A row's cells. Its methods number the columns as `names` does, and `places` finds them in the
-// file.
-type Row { cells: [Text], names: [Text], places: [Size] }
+// A row's cells. Columns are numbered as in `drawing_columns`, and `places` finds them in the file.
+type Row { cells: [Text], places: [Size] }
 
-fn Row.cell(self, column: Size) -> Str { @cells[@places[column]].trim() }
+fn Row.cell(self, column: Size) -> Str { @cells[@places[column]] }
 
-fn Row.number(self, column: Size) -> F64 {
-  @cell(column).to_float() else fail BadRow { problem: "{@names[column]} isn't a number" }
+fn number(cell: Str, column: Size) -> F64 {
+  cell.trim().to_float() else fail BadRow { problem: "{drawing_columns[column]} isn't a number" }
 }
 
-fn Row.coordinate(self, column: Size) -> F64 {
-  value = @number(column)
+fn coordinate(cell: Str, column: Size) -> F64 {
+  value = number(cell, column)
   if value.abs() > F64(max_coordinate) {
-    fail BadRow { problem: "{@names[column]} is over {max_coordinate} µm from 0" }
+    fail BadRow { problem: "{drawing_columns[column]} is over {max_coordinate} µm from 0" }
   }
 
   value
 }
 
-fn Row.position(self) -> Vector { vec3(@coordinate(0), @coordinate(1), @coordinate(2)) }
+fn position(cell: fn(Size) -> Str) -> Vector {
+  vec3(coordinate(cell(0), 0), coordinate(cell(1), 1), coordinate(cell(2), 2))
+}
 
-fn Row.normal(self) -> Vector {
-  vec3(@number(3), @number(4), @number(5)).normalize()
+fn reference_row(cell: fn(Size) -> Str) -> ReferenceRow {
+  at = position(cell)
+  normal = vec3(number(cell(3), 3), number(cell(4), 4), number(cell(5), 5)).normalize()
     else fail BadRow { problem: "nx, ny and nz give no direction" }
+  ReferenceRow { at, normal, region: region(cell(6)), tolerance: tolerance(cell(7)) }
 }
 
-fn Row.region(self) -> Text {
-  name = @cell(6)
-  if name.is_empty() { fail BadRow { problem: "the region has no name" } }
-  name
+fn region(cell: Str) -> Text {
+  if cell.trim().is_empty() { fail BadRow { problem: "the region has no name" } }
+  cell.trim()
 }
 
-fn Row.tolerance(self) -> Tolerance {
-  if Length.read(@cell(7)) is some(length) and Tolerance.of(length) is some(tolerance) {
-    return tolerance
+fn tolerance(cell: Str) -> Tolerance {
+  if Length.read(cell.trim()) is some(length) and Tolerance.of(length) is some(positive) {
+    return positive
   }
 
   fail BadRow { problem: "tolerance_um must be a number above 0, with at most one decimal place" }
@@ -139,7 +140,7 @@ fn read_rows<T: Owned + Copy>(
         fail BadLine { line, problem }
       }
 
-      row = Row { cells: reader.row, names, places: header.places }
+      row = Row { cells: reader.row, places: header.places }
       add(edit rows, row) catch e { fail BadLine { line, problem: e.problem } }
     }
 

@@ -1,4 +1,8 @@
+import random
+import system { FakeDisk }
 import ./shapes { rows_in }
+
+with Fs, Disk, FileInfo, FileControl = FakeDisk.new()
 
 const scan_header = "x_um,y_um,z_um\n"
 const drawing_header = "x_um,y_um,z_um,nx,ny,nz,region,tolerance_um\n"
@@ -59,4 +63,100 @@ test "a file of several pieces keeps its order and its line numbers" {
   expect text.size > 3 * piece_size
   expect read_scan(text) == List.filled_by(4000, i => vec3(F64(i), 0.0, 0.0))
   expect scan_problem(text + "1,2,x\n") == "4003: z_um isn't a number"
+}
+
+const ordinary_numbers: List<Text> = [
+  "0", "-0", "7", "-12", "0040", "9999999", "-1234567", "12345678", "-25000000", "16777217", "0.1",
+  "-2.5", "1e3", "+4", " 5 ",
+]
+
+const mistakes: List<Text> = [
+  "",
+  "-",
+  "--1",
+  "1-",
+  "1:",
+  "/1",
+  "25000001",
+  "1,2",
+  "\"3\"",
+  "\"a\nb\"",
+  "1\r",
+  "\r1",
+  "\n",
+  "\u{feff}1",
+  "\u{0}",
+  "é",
+]
+
+// The columns are in any order, and there may be a spare one.
+fn any_file(names: [Text], has_mistakes: Bool, edit rng: random.Rng) -> Text {
+  var columns = names + if rng.chance(0.5) { ["note"].map(name => copy name) } else { [] }
+  if rng.chance(0.5) { rng.shuffle(edit columns) }
+  (ending, variety) =
+    (if rng.chance(0.5) { "\n" } else { "\r\n" }, 1 + rng.below(ordinary_numbers.size))
+  var text = "{if rng.chance(0.2) { "\u{feff}" } else { "" }}{columns.join(",")}{ending}"
+  for _ in 0..rng.below(30) {
+    cells: List<Text> = columns.map(name => {
+      if has_mistakes and rng.chance(0.02) { return mistakes[rng.below(mistakes.size)] }
+      match name {
+        "region" | "note" => ["base", "取付面", " base"][rng.below(3)]
+        "tolerance_um" => ["50", "12.5"][rng.below(2)]
+        "nx" | "ny" => ["0", "-0.5"][rng.below(2)]
+        "nz" => "1"
+        else => ordinary_numbers[rng.below(variety)]
+      }
+    })
+
+    text.add(cells.join(",") + ending.repeat(1 + Int(rng.chance(0.1))))
+  }
+
+  if text.count("\n") > 1 and rng.chance(0.3) { text.trim_suffix(ending) } else { text }
+}
+
+fn bits(points: [Vector]) -> List<(u64, u64, u64)> {
+  points.map(at => (at.x.bits(), at.y.bits(), at.z.bits()))
+}
+
+test "the quick reader reads an ordinary scan, and any that it reads is the plain one's" (
+  seed: u32,
+  size: u8,
+  has_mistakes: Bool,
+) {
+  var rng = random.new(seed)
+  text = any_file(scan_columns, has_mistakes, edit rng)
+  io.save("scan.csv", text)
+  if read_scan_quickly("scan.csv", Int(size) + 1) is some(quick) {
+    expect bits(quick.widened()) == bits(read_scan(text))
+  } else {
+    expect has_mistakes
+  }
+}
+
+test "the quick reader reads an ordinary drawing, and any that it reads is the plain one's" (
+  seed: u32,
+  size: u8,
+  has_mistakes: Bool,
+) {
+  var rng = random.new(seed)
+  text = any_file(drawing_columns, has_mistakes, edit rng)
+  io.save("drawing.csv", text)
+  if read_drawing_quickly("drawing.csv", Int(size) + 1) is some(quick) {
+    expect rows_in(quick) == rows_in(read_drawing(text))
+  } else {
+    expect has_mistakes
+  }
+}
+
+test "a very long row, or a spare cell that isn't UTF-8, is left to the plain reader" {
+  cell = each(copy " ".repeat(2 * overlap).bytes, [0xff])
+  io.save("scan.csv", concat(["x_um,y_um,z_um,note\n1,2,3,", cell, "\n4,5,6,\n"]))
+  expect read_scan_quickly("scan.csv", 100) is none
+}
+
+test "whole micrometers are kept as F32s, unless one is too large for that" {
+  io.save("scan.csv", scan_header + "1,2,3\n16777216,-0.5,0\n")
+  expect read_scan_quickly("scan.csv", 4) is some(:narrow(_))
+  io.save("scan.csv", scan_header + "1,2,3\n16777217,0,0\n")
+  expect read_scan_quickly("scan.csv", 4) is some(:wide(_))
 }

@@ -1,18 +1,18 @@
 // Aligns a scan, measures every point of it, and judges what was measured.
 import parallel
+import vectors { Vec3 }
 import ./align { Alignment, Doubt }
 import ./drawing { Contact, Drawing }
 import ./motion { Motion }
-import ./order
-import ./units { Length, Vector }
+import ./units { Length }
 import ./verdict { MinPoints, Reading, Verdict }
 
 // `readings` and `verdicts.regions` have an item for each of the drawing's regions, in its order.
 pub data Inspection { alignment: Alignment, readings: List<List<Reading>>, verdicts: Verdicts }
 pub data Verdicts { doubt: Doubt?, regions: List<Verdict>, whole_part: Verdict }
 
-pub fn inspect(drawing: Drawing, scan: [Vector], min_points: MinPoints) -> Inspection {
-  points = order.in_spatial_order(copy scan)
+// The points should be in spatial order.
+pub fn inspect<F: Float>(drawing: Drawing, points: [Vec3<F>], min_points: MinPoints) -> Inspection {
   alignment = align.align(drawing, points)
   readings = measure(drawing, points, alignment.motion)
   verdicts = judge(drawing.regions, readings, alignment.doubt, min_points)
@@ -20,7 +20,7 @@ pub fn inspect(drawing: Drawing, scan: [Vector], min_points: MinPoints) -> Inspe
 }
 
 // Returns each region's readings. Every point gives one, however far off it is.
-fn measure(drawing: Drawing, points: [Vector], motion: Motion) -> List<List<Reading>> {
+fn measure<F: Float>(drawing: Drawing, points: [Vec3<F>], motion: Motion) -> List<List<Reading>> {
   batches = parallel.map(points.chunks(2048).list(), batch => {
     var readings = List<(Size, Reading)>()
     drawing.each_contact(

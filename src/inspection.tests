@@ -1,15 +1,18 @@
 import random
 import vectors { vec3 }
 import ./reference { ReferenceRow }
-import ./shapes { Face, base, bracket, drawing_of, mm, placement, rows_of, scan_of }
+import ./shapes {
+  Face, base, bracket, drawing_of, inspect_any_order, mm, placement, rows_of, scan_of,
+}
 import ./sheets { Grid, Strip }
+import ./units { Vector }
 
 fn on_table(faces: [Face]) -> List<Vector> {
   scan_of(faces, placement(vec3(1.0, 2.0, -7.0), mm(4, -3, 2)))
 }
 
 fn inspect_bracket(scan: [Vector]) -> Inspection {
-  inspect(drawing_of(rows_of(bracket(), 1000), ["base", "wall", "side"]), scan, 10)
+  inspect_any_order(drawing_of(rows_of(bracket(), 1000), ["base", "wall", "side"]), scan, 10)
 }
 
 // The verdicts on the base, the wall, the side and the flange, and then on the part.
@@ -56,7 +59,8 @@ test "nothing passes if a mounting surface wasn't scanned" {
 
 test "a hole that wasn't punched fails its region" {
   rows = rows_of(bracket(), 1000).filter(row => (row.at - mm(20, 15, 0)).length() > 4000.0)
-  inspection = inspect(drawing_of(rows, ["base", "wall", "side"]), on_table(bracket()), 10)
+  inspection =
+    inspect_any_order(drawing_of(rows, ["base", "wall", "side"]), on_table(bracket()), 10)
   expect inspection.verdicts.regions == [:failed, :passed, :passed, :passed]
 }
 
@@ -78,7 +82,7 @@ test "any points at all are each measured once" (drawn: Spots, scanned: Spots) {
     tolerance: 1,
   })
 
-  inspection = inspect(drawing_of(rows, ["only"]), scanned.map(position), 1)
+  inspection = inspect_any_order(drawing_of(rows, ["only"]), scanned.map(position), 1)
   expect inspection.readings[0].size == scanned.size
 }
 
@@ -100,7 +104,8 @@ test "a few points that fit nowhere don't keep the search going" {
     (-24998024, -18451617, -24999999),
     (1000, 18413155, -1974654),
   ]
-  expect inspect(drawing_of(rows, ["only"]), scanned.map(position), 1).readings[0].size == 4
+  expect inspect_any_order(drawing_of(rows, ["only"]), scanned.map(position), 1).readings[0].size
+    == 4
 }
 
 // The mounting surfaces leave it free to slide along its width, of which a clamp hides a quarter.
@@ -112,7 +117,7 @@ fn inspect_clamped(is_punched: Bool) -> Inspection {
   scan = (if is_punched { drawn } else { rows })
     .filter(row => row.at.y <= 15_000.0)
     .map(row => placed.apply(row.at).map(part => part.round()))
-  inspect(drawing_of(drawn, ["base", "wall"]), scan, 10)
+  inspect_any_order(drawing_of(drawn, ["base", "wall"]), scan, 10)
 }
 
 test "a part that's free to slide isn't placed with metal over its hole" {
@@ -153,7 +158,7 @@ test "a good part with a hole passes, whatever is free to move and whatever is h
     ["base", "wall"]
   }
 
-  expect inspect(drawing_of(drawn, mounts), scan, 5).verdicts.whole_part == :passed
+  expect inspect_any_order(drawing_of(drawn, mounts), scan, 5).verdicts.whole_part == :passed
 }
 
 test "a disc is turned onto its holes by the least angle that fits" {
@@ -166,7 +171,7 @@ test "a disc is turned onto its holes by the least angle that fits" {
     row => row.at.length() < 15_000.0 and holes.all(hole => (row.at - hole).length() > 3500.0)
   )
   scan = drawn.map(row => placement(vec3(0.0, 0.0, 165.0), mm(40, 0, 0)).apply(row.at))
-  inspection = inspect(drawing_of(drawn, ["base"]), scan, 10)
+  inspection = inspect_any_order(drawing_of(drawn, ["base"]), scan, 10)
   expect inspection.verdicts.whole_part == :passed
   expect inspection.alignment.motion.angle().to_degrees().is_near(45.0, 5.0)
 }

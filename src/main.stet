@@ -3,11 +3,14 @@
 // Reads the two files, inspects the scan, prints the report, and exits with 0 if the part passes.
 import cli
 import io
+import parallel
 import system
 import ./drawing { Drawing }
 import ./input
 import ./inspection
+import ./reference { Reference }
 import ./report
+import ./scan { Scan }
 import ./units
 import ./verdict { MinPoints }
 
@@ -50,11 +53,31 @@ fn read_file<T: Owned>(file: cli.File, parse: fn(Str) -> T fails input.BadLine) 
   }
 }
 
-fn read_drawing(options: Options) -> Drawing {
-  rows = read_file(options.drawing_file, text => input.read_drawing(text))
-  Drawing.new(rows, options.mounts, options.spacing.map(spacing => F64(spacing))) catch e {
-    fail BadFile { name: options.drawing_file.text(), problem: "{e}" }
+fn read_reference(options: Options) -> Reference {
+  file = options.drawing_file
+  reference =
+    input.read_drawing_quickly(file.path()) else read_file(file, text => input.read_drawing(text))
+  drawing.check(reference, options.mounts) catch e {
+    fail BadFile { name: file.text(), problem: "{e}" }
   }
+
+  reference
+}
+
+fn read_scan(file: cli.File) -> Scan {
+  input.read_scan_quickly(file.path()) else Scan.of(read_file(file, text => input.read_scan(text)))
+}
+
+// Each job starts with work for only one core, so they run side by side.
+fn prepare(take reference: Reference, take scan: Scan, options: Options) -> (Drawing, Scan) {
+  var rows = reference, points = scan
+  spacing = options.spacing.map(given => F64(given))
+  parallel.both_complete(
+    () => Drawing.new(replace(edit rows, Reference {}), options.mounts, spacing) catch _ {
+      panic("it was checked")
+    },
+    () => replace(edit points, :wide([])).in_spatial_order(),
+  )
 }
 
 fn refuse(file: BadFile) -> u8 {
@@ -63,11 +86,16 @@ fn refuse(file: BadFile) -> u8 {
 
 fn main() -> u8 {
   options = cli.read<Options>("scanfit") catch e { return cli.report(e) }
-  reference = read_drawing(options) catch e { return refuse(e) }
-  scan = read_file(options.scan_file, text => input.read_scan(text)) catch e { return refuse(e) }
+  reference = read_reference(options) catch e { return refuse(e) }
+  scan = read_scan(options.scan_file) catch e { return refuse(e) }
 
-  inspected = inspection.inspect(reference, scan, options.min_points)
-  io.write_stdout(report.report(reference, inspected, options.min_points)) catch e {
+  (drawn, ordered) = prepare(reference, scan, options)
+  inspected = match ordered {
+    :narrow(points) => inspection.inspect(drawn, points, options.min_points)
+    :wide(points) => inspection.inspect(drawn, points, options.min_points)
+  }
+
+  io.write_stdout(report.report(drawn, inspected, options.min_points)) catch e {
     return io.report(3, "scanfit: the report is incomplete: {e}")
   }
 

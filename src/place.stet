@@ -1,8 +1,9 @@
 // How well a scan fits the drawing in one place, and the rules that narrow several places down.
 // Each rule keeps at least one place, and leaves a close contest to the next rule.
+import vectors { Vec3 }
 import ./drawing { Contact, Drawing }
 import ./motion { Motion }
-import ./units { Vector, negligible }
+import ./units { negligible }
 
 // Misfits that are this close are as good as equal.
 const misfit_margin = 0.1
@@ -27,7 +28,7 @@ pub data Place {
   counts: List<Size>,  // of the points on each region
 }
 
-pub fn Place.of(drawing: Drawing, points: [Vector], motion: Motion) -> Place {
+pub fn Place.of<F: Float>(drawing: Drawing, points: [Vec3<F>], motion: Motion) -> Place {
   (tightest, loosest) = tolerance_range(drawing)
   lost_distance = loosest + (drawing.sheet?.thickness else 0.0) / 2.0
 

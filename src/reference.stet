@@ -52,7 +52,13 @@ pub fn Reference.add(edit self, row: ReferenceRow) {
   @face_ids.push(@faces.face_id(Face { normal: row.normal, label }))
 }
 
-pub fn Reference.append(edit self, more: Reference) {
+// `parts` is about how many as large as this will be added in all.
+pub fn Reference.append(edit self, more: Reference, parts: Size = 1) {
+  if @points.is_empty() {
+    @points.reserve(more.points.size * parts)
+    @face_ids.reserve(more.points.size * parts)
+  }
+
   labels = more.faces.labels.map(label => @faces.label_id(label))
   ids = more.faces.all.map(face => @faces.face_id(Face { ..face, label: labels[face.label] }))
   @points.extend(more.points)

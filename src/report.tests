@@ -2,7 +2,7 @@
 import vectors { vec3 }
 import ./reference { ReferenceRow }
 import ./motion { Motion }
-import ./shapes { drawing_of, mm, placement }
+import ./shapes { drawing_of, inspect_any_order, mm, placement }
 import ./sheets { Grid, Side, Strip, both_sides, named_under }
 
 fn l_bracket() -> Strip {
@@ -63,7 +63,7 @@ fn report_on(
 
   drawing = drawing_of(drawn, ["base", "wall", "tab"])
   scan = points.map(point => placed.apply(point).map(part => part.round()))
-  report(drawing, inspection.inspect(drawing, scan, 10), 10)
+  report(drawing, inspect_any_order(drawing, scan, 10), 10)
 }
 
 test "a good point beside a bend isn't measured against the far side" {

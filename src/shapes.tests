@@ -3,7 +3,9 @@ import random
 import vectors { vec3 }
 import extra/space { Quat }
 import ./drawing { Drawing }
+import ./inspection { Inspection }
 import ./motion { Motion }
+import ./order
 import ./reference { Reference, ReferenceRow }
 import ./sheets { Grid, Strip }
 import ./units { Tolerance, Vector }
@@ -57,6 +59,10 @@ pub fn rows_in(reference: Reference) -> List<ReferenceRow> {
 
 pub fn drawing_of(rows: [ReferenceRow], mounts: [Text], spacing: F64? = none) -> Drawing {
   Drawing.new(reference_of(rows), mounts, spacing)
+}
+
+pub fn inspect_any_order(drawing: Drawing, scan: [Vector], min_points: Int) -> Inspection {
+  inspection.inspect(drawing, order.in_spatial_order(copy scan), min_points)
 }
 
 pub fn mm(x: F64, y: F64, z: F64) -> Vector { vec3(x, y, z) * 1000.0 }

@@ -4,6 +4,7 @@
 //
 // The motions are split into ever smaller boxes. A box is dropped once some point is further from
 // the drawing than any motion in the box could bring it back.
+import vectors { Vec3 }
 import ./drawing { Contact, Drawing }
 import ./fit { Freedom }
 import ./motion { Motion }
@@ -52,10 +53,10 @@ type Search {
 
 // Of the places that are about equally snug, returns the one that turns the scan least. It's none
 // if no place is found that turns it by at most `max_angle`.
-pub fn clear_place(
+pub fn clear_place<F: Float>(
   drawing: Drawing,
   freedom: Freedom,
-  scan: [Vector],
+  scan: [Vec3<F>],
   start: Motion,
   max_angle: F64,
 ) -> Motion? {

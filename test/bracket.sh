@@ -39,6 +39,9 @@ expect_line '^Part: pass'
 make_bracket
 expect_flaws
 
+# A pipe, which only the plain reader takes.
+cat scan.csv | "$PROGRAM" drawing.csv /dev/stdin --mount base --mount tab | cmp report -
+
 # A scan of one side, against a drawing of both that's coarse or has a million points.
 for step in 1000 117; do
   make_bracket "$step" 300 bad solid
