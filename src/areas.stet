@@ -1,7 +1,8 @@
 // Gathers a region's points that are out of tolerance into high and low areas.
+import parallel
 import extra/space { Bounds }
 import ./drawing { Region }
-import ./verdict { Reading }
+import ./tally { Reading, Tally }
 
 // `peak` is the area's furthest point from the drawing.
 pub data Area { peak: Reading, point_count: Size, bounds: Bounds<F64> }
@@ -20,23 +21,11 @@ fn Area.absorb(edit self, other: Area) {
 type Cell { x: Int, y: Int, z: Int, is_high: Bool }
 
 // The worst area comes first.
-pub fn find_areas(region: Region, readings: [Reading]) -> List<Area> {
+pub fn find_areas(region: Region, readings: Tally) -> List<Area> {
   var cells = Map<Cell, Area>()
-  side = cell_side(region, readings.size)
-  for reading in readings {
-    if verdict.is_within(reading.deviation, region.tolerance) { continue }
-    cell = Cell {
-      x: cell_number(reading.at.x, side),
-      y: cell_number(reading.at.y, side),
-      z: cell_number(reading.at.z, side),
-      is_high: reading.deviation > 0,
-    }
-
-    if edit cells.get(cell) is some(area) {
-      area.absorb(Area.of(reading))
-    } else {
-      cells[cell] = Area.of(reading)
-    }
+  side = cell_side(region, readings.size())
+  for found in parallel.map(readings.flaws, run => by_cell(run, side)) {
+    for cell, area in found { add_area(edit cells, cell, area) }
   }
 
   var areas = List<Area>()
@@ -45,6 +34,32 @@ pub fn find_areas(region: Region, readings: [Reading]) -> List<Area> {
   }
 
   areas.sorted_by(area => -area.peak.deviation.abs())
+}
+
+// A reading is usually in the same cell as the one before, and then needs no lookup.
+fn by_cell(flaws: [Reading], side: F64) -> Map<Cell, Area> {
+  var cells = Map<Cell, Area>(), last: (Cell, Area)? = none
+  for reading in flaws {
+    cell = Cell {
+      x: cell_number(reading.at.x, side),
+      y: cell_number(reading.at.y, side),
+      z: cell_number(reading.at.z, side),
+      is_high: reading.deviation > 0,
+    }
+
+    if edit last is some(known) and known.0 == cell {
+      known.1.absorb(Area.of(reading))
+    } else if replace(edit last, (cell, Area.of(reading))) is some(done) {
+      add_area(edit cells, done.0, done.1)
+    }
+  }
+
+  if last is some(done) { add_area(edit cells, done.0, done.1) }
+  cells
+}
+
+fn add_area(edit cells: Map<Cell, Area>, cell: Cell, more: Area) {
+  if edit cells.get(cell) is some(area) { area.absorb(more) } else { cells[cell] = more }
 }
 
 // Twice the step between scanned points, or between sites if that's wider.

@@ -1,12 +1,14 @@
-import ./shapes { mm }
+import ./shapes { mm, tally_of }
 import ./units { Length }
 
 // Readings at every 1 mm along a line, in a region with a tolerance of 50.
 fn areas_along(deviations: [Length]) -> List<Area> {
   region = Region { name: "strip", tolerance: 50, is_mounting: false, reach: 2000.0 }
-  find_areas(region, List.filled_by(deviations.size, i => {
+  readings = List.filled_by(deviations.size, i => {
     Reading { at: mm(F64(i), 0, 0), deviation: deviations[i], is_on_surface: true }
-  }))
+  })
+
+  find_areas(region, tally_of(readings, region.tolerance))
 }
 
 fn summary(deviations: [Length]) -> Text {

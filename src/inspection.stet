@@ -2,13 +2,15 @@
 import parallel
 import vectors { Vec3 }
 import ./align { Alignment, Doubt }
-import ./drawing { Contact, Drawing }
+import ./drawing { Contact, Contacts, Drawing }
+import ./lanes
 import ./motion { Motion }
+import ./tally { Reading, Tally }
 import ./units { Length }
-import ./verdict { MinPoints, Reading, Verdict }
+import ./verdict { MinPoints, Verdict }
 
 // `readings` and `verdicts.regions` have an item for each of the drawing's regions, in its order.
-pub data Inspection { alignment: Alignment, readings: List<List<Reading>>, verdicts: Verdicts }
+pub data Inspection { alignment: Alignment, readings: List<Tally>, verdicts: Verdicts }
 pub data Verdicts { doubt: Doubt?, regions: List<Verdict>, whole_part: Verdict }
 
 // The points should be in spatial order.
@@ -19,24 +21,44 @@ pub fn inspect<F: Float>(drawing: Drawing, points: [Vec3<F>], min_points: MinPoi
   Inspection { alignment, readings, verdicts }
 }
 
+// Each core takes this many points at a time.
+const batch_size = 1 << 14
+
 // Returns each region's readings. Every point gives one, however far off it is.
-fn measure<F: Float>(drawing: Drawing, points: [Vec3<F>], motion: Motion) -> List<List<Reading>> {
-  batches = parallel.map(points.chunks(2048).list(), batch => {
-    var readings = List<(Size, Reading)>()
-    drawing.each_contact(
-      batch,
-      motion,
-      contact => readings.push((contact.site.region, reading_of(contact))),
-    )
-    readings
+fn measure<F: Float>(drawing: Drawing, points: [Vec3<F>], motion: Motion) -> List<Tally> {
+  batches = parallel.map(points.chunks(batch_size).list(), batch => {
+    var tallies = List.filled(drawing.regions.size, Tally {})
+    drawing.each_packet(batch, motion, contacts => add_readings(drawing, contacts, edit tallies))
+    tallies
   })
 
-  var by_region = List.filled(drawing.regions.size, List<Reading>())
-  for batch in take batches {
-    for (region, reading) in batch { by_region[region].push(reading) }
+  var by_region = List.filled(drawing.regions.size, Tally {})
+  for tallies in take batches {
+    for r, later in take tallies { by_region[r].append(later) }
   }
 
   by_region
+}
+
+// Most readings are within both the tolerance and the extremes so far, and only have to be counted.
+simd fn add_readings(drawing: Drawing, contacts: Contacts, edit tallies: [Tally]) {
+  off = contacts.off_surface()
+  contacts.by_region(contacts.used(), (region, alike) => {
+    tolerance = drawing.regions[region].tolerance
+    edit readings = tallies[region]
+    var plain: lanes.Mask = 0
+    if readings.extremes is some(ends) {
+      // A height that's 0.04 beyond one of these is still rounded to it.
+      low = units.to_float(max(ends.lowest.deviation, -tolerance)) - 0.04
+      high = units.to_float(min(ends.highest.deviation, tolerance)) + 0.04
+      plain = alike
+        & ~off
+        & lanes.mask_of(k => (contacts.heights[k] >= low) & (contacts.heights[k] <= high))
+    }
+
+    readings.measured += plain.count_ones()
+    lanes.visit(alike & ~plain, k => readings.add(reading_of(contacts.get(k)), tolerance))
+  })
 }
 
 fn reading_of(contact: Contact) -> Reading {
@@ -50,7 +72,7 @@ fn reading_of(contact: Contact) -> Reading {
 
 fn judge(
   regions: [drawing.Region],
-  readings: [List<Reading>],
+  readings: [Tally],
   fit_doubt: Doubt?,
   min_points: MinPoints,
 ) -> Verdicts {
@@ -60,8 +82,8 @@ fn judge(
   claim result.regions.size == regions.size
   claim every r in 0..regions.size {
     if result.regions[r] is :passed {
-      readings[r].count(each => each.is_on_surface) >= min_points and every each in readings[r] {
-        -regions[r].tolerance <= each.deviation <= regions[r].tolerance
+      readings[r].measured >= min_points and every each: Length {
+        if readings[r].spans(each) { -regions[r].tolerance <= each <= regions[r].tolerance }
       }
     }
   }
@@ -71,14 +93,13 @@ fn judge(
   }
 
   claim every r in 0..regions.size {
-    (result.regions[r] is :unmeasured)
-      == (readings[r].count(each => each.is_on_surface) < min_points)
+    (result.regions[r] is :unmeasured) == (readings[r].measured < min_points)
   }
 
   // Nothing passes on a doubtful fit, or while a mounting surface is unmeasured.
   claim if result.regions.has(:passed) {
     fit_doubt is none and every r in 0..regions.size {
-      if regions[r].is_mounting { readings[r].count(each => each.is_on_surface) >= min_points }
+      if regions[r].is_mounting { readings[r].measured >= min_points }
     }
   }
 
@@ -97,16 +118,16 @@ fn judge(
 
 fn are_mounts_measured(
   regions: [drawing.Region],
-  readings: [List<Reading>],
+  readings: [Tally],
   min_points: MinPoints,
 ) -> Bool {
   require readings.size == regions.size
   claim result == every r in 0..regions.size {
-    if regions[r].is_mounting { readings[r].count(each => each.is_on_surface) >= min_points }
+    if regions[r].is_mounting { readings[r].measured >= min_points }
   }
 
   for r, region in regions {
-    if region.is_mounting and verdict.count_measured(readings[r]) < min_points { return false }
+    if region.is_mounting and readings[r].measured < min_points { return false }
   }
 
   true

@@ -2,7 +2,8 @@ import random
 import vectors { vec3 }
 import ./reference { ReferenceRow }
 import ./shapes {
-  Face, base, bracket, drawing_of, inspect_any_order, mm, placement, rows_of, scan_of,
+  Face, any_rows, base, bracket, drawing_of, inspect_any_order, mm, placement, points_around,
+  rows_of, scan_of,
 }
 import ./sheets { Grid, Strip }
 import ./units { Vector }
@@ -18,7 +19,7 @@ fn inspect_bracket(scan: [Vector]) -> Inspection {
 // The verdicts on the base, the wall, the side and the flange, and then on the part.
 fn verdicts(scan: [Vector]) -> List<Verdict> {
   inspection = inspect_bracket(scan)
-  expect inspection.readings.sum(readings => readings.size) == scan.size
+  expect inspection.readings.sum(readings => readings.size()) == scan.size
   inspection.verdicts.regions + [inspection.verdicts.whole_part]
 }
 
@@ -36,7 +37,8 @@ test "a flange is measured from the mounting surfaces, against its own tolerance
   faces[3].corner.z += height
   inspection = inspect_bracket(on_table(faces))
   expect inspection.verdicts.regions[3] == expected
-  expect inspection.readings[3].all(reading => units.to_float(reading.deviation) == height)
+  ends = inspection.readings[3].extremes else panic("the flange was scanned")
+  expect [ends.lowest, ends.highest].all(reading => units.to_float(reading.deviation) == height)
 }
 
 test "a part that's 1% too large isn't shrunk to fit" {
@@ -83,7 +85,7 @@ test "any points at all are each measured once" (drawn: Spots, scanned: Spots) {
   })
 
   inspection = inspect_any_order(drawing_of(rows, ["only"]), scanned.map(position), 1)
-  expect inspection.readings[0].size == scanned.size
+  expect inspection.readings[0].size() == scanned.size
 }
 
 test "a few points that fit nowhere don't keep the search going" {
@@ -104,7 +106,7 @@ test "a few points that fit nowhere don't keep the search going" {
     (-24998024, -18451617, -24999999),
     (1000, 18413155, -1974654),
   ]
-  expect inspect_any_order(drawing_of(rows, ["only"]), scanned.map(position), 1).readings[0].size
+  expect inspect_any_order(drawing_of(rows, ["only"]), scanned.map(position), 1).readings[0].size()
     == 4
 }
 
@@ -174,4 +176,32 @@ test "a disc is turned onto its holes by the least angle that fits" {
   inspection = inspect_any_order(drawing_of(drawn, ["base"]), scan, 10)
   expect inspection.verdicts.whole_part == :passed
   expect inspection.alignment.motion.angle().to_degrees().is_near(45.0, 5.0)
+}
+
+test "the tallies sum up a plain list of every reading" (seed: u32) {
+  set_time_limit(120s)
+  var rng = random.new(seed)
+  rows = any_rows(edit rng)
+  drawing = drawing_of(rows, [])
+
+  // Many of these tie, or are within rounding of a tolerance.
+  heights = [0.0, 20.0, 20.04, 20.05, 49.96, 50.0, 50.04, 50.05, 100.05, 300.0][..1 + rng.below(10)]
+  points = List.filled_by(300, _ => {
+    row = rows[rng.below(rows.size)]
+    row.at + row.normal * heights[rng.below(heights.size)] * [1.0, -1.0][rng.below(2)]
+  }) + points_around(drawing.positions(), edit rng)
+
+  var plain = List.filled(drawing.regions.size, List<Reading>())
+  drawing.each_contact(points, Motion.identity(), contact => {
+    plain[contact.site.region].push(reading_of(contact))
+  })
+
+  for r, found in measure(drawing, points, Motion.identity()) {
+    expect found.size() == plain[r].size
+    expect found.measured == plain[r].count(each => each.is_on_surface)
+    expect found.extremes?.lowest == plain[r].min_by(each => each.deviation)
+    expect found.extremes?.highest == plain[r].max_by(each => each.deviation)
+    expect found.flaws.flatten()
+      == plain[r].filter(each => each.deviation.abs() > drawing.regions[r].tolerance)
+  }
 }

@@ -3,8 +3,9 @@ import unicode
 import ./areas
 import ./drawing { Drawing, Region }
 import ./inspection { Inspection }
+import ./tally { Tally }
 import ./units { Length, Vector }
-import ./verdict { MinPoints, Reading, Verdict }
+import ./verdict { MinPoints, Verdict }
 
 // A noisy scan can have thousands of areas, so a region's milder ones are only counted.
 const max_listed_areas = 10
@@ -39,7 +40,7 @@ fn remarks(inspection: Inspection, min_points: MinPoints) -> Text {
     text.add("A region needs {min_points.with_noun("point", "points")} to be measured.\n")
   }
 
-  beyond = inspection.readings.sum(readings => readings.size - verdict.count_measured(readings))
+  beyond = inspection.readings.sum(readings => readings.beyond)
   if beyond > 0 {
     text.add(
       "The drawing has no surface under {beyond.with_noun("scanned point", "scanned points")}.\n"
@@ -60,20 +61,16 @@ fn region_table(drawing: Drawing, inspection: Inspection) -> Text {
   unicode.format_table(rows, [:left, :left, :right, :right, :right, :left, :right, :left])
 }
 
-fn region_row(region: Region, judged: Verdict, readings: [Reading]) -> List<Text> {
+fn region_row(region: Region, judged: Verdict, readings: Tally) -> List<Text> {
   var row: List<Text> = [
     if region.is_mounting { "{region.name} (mount)" } else { region.name },
     judged.label,
-    "{verdict.count_measured(readings)}",
+    "{readings.measured}",
     "±{region.tolerance}",
   ]
 
-  if readings.min_by(each => each.deviation) is some(lowest) {
-    row.extend([signed(lowest.deviation), position(lowest.at)])
-  }
-
-  if readings.max_by(each => each.deviation) is some(highest) {
-    row.extend([signed(highest.deviation), position(highest.at)])
+  if readings.extremes is some(ends) {
+    for end in [ends.lowest, ends.highest] { row.extend([signed(end.deviation), position(end.at)]) }
   }
 
   row

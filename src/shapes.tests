@@ -8,6 +8,7 @@ import ./motion { Motion }
 import ./order
 import ./reference { Reference, ReferenceRow }
 import ./sheets { Grid, Strip }
+import ./tally { Reading, Tally }
 import ./units { Tolerance, Vector }
 
 // A rectangle that faces along `across.cross(up)`.
@@ -151,4 +152,16 @@ pub fn points_around(sites: [Vector], edit rng: random.Rng) -> List<Vector> {
       List.filled_by(1 + rng.below(40), _ => center + any_vector(edit rng) * spread)
     })
     .flatten()
+}
+
+// Adds them in runs, as several cores would.
+pub fn tally_of(readings: [Reading], tolerance: Tolerance) -> Tally {
+  var whole = Tally {}
+  for run in readings.chunks(4) {
+    var part = Tally {}
+    for reading in run { part.add(reading, tolerance) }
+    whole.append(part)
+  }
+
+  whole
 }

@@ -1,12 +1,6 @@
 // Judges each region's readings against its tolerance, and the part by its regions.
-import ./units { Length, Tolerance, Vector }
-
-// How far one scanned point is from the drawing. It's positive on the side that the surface faces.
-pub data Reading {
-  at: Vector,  // where the point is once it's aligned
-  deviation: Length,
-  is_on_surface: Bool,  // This is false for a point beyond the surface's edge.
-}
+import ./tally { Tally, is_within }
+import ./units { Length, Tolerance }
 
 // With a minimum of 0, a region that was never scanned would pass.
 pub type MinPoints = Int where it >= 1
@@ -18,35 +12,32 @@ pub table Verdict | label: Str {
   unaligned       | "UNALIGNED"
 }
 
-// A point beyond the edge can fail a region, but it doesn't help to measure it.
-pub fn count_measured(readings: [Reading]) -> Size {
-  readings.count(reading => reading.is_on_surface)
-}
-
-pub fn is_within(deviation: Length, tolerance: Tolerance) -> Bool { deviation.abs() <= tolerance }
-
 pub fn judge_region(
-  readings: [Reading],
+  readings: Tally,
   tolerance: Tolerance,
   min_points: MinPoints,
   is_aligned: Bool,
 ) -> Verdict {
-  claim (result is :unmeasured) == (readings.count(each => each.is_on_surface) < min_points)
+  claim (result is :unmeasured) == (readings.measured < min_points)
   claim (result is :unaligned) == (result is not :unmeasured and not is_aligned)
-  claim if result is :failed {
-    any each in readings { not (-tolerance <= each.deviation <= tolerance) }
+  claim if result is :failed and readings.extremes is some(each) {
+    not (-tolerance <= each.lowest.deviation <= tolerance)
+      or not (-tolerance <= each.highest.deviation <= tolerance)
   }
 
   // A bad or unchecked surface is never let through.
   claim if result is :passed {
-    is_aligned
-      and readings.size > 0
-      and every each in readings { -tolerance <= each.deviation <= tolerance }
+    is_aligned and readings.extremes is not none and every each: Length {
+      if readings.spans(each) { -tolerance <= each <= tolerance }
+    }
   }
 
-  if count_measured(readings) < min_points { return :unmeasured }
+  if readings.measured < min_points { return :unmeasured }
   if not is_aligned { return :unaligned }
-  if readings.all(reading => is_within(reading.deviation, tolerance)) { :passed } else { :failed }
+  ends = readings.extremes else panic("a region that's measured has readings")
+  is_good =
+    is_within(ends.lowest.deviation, tolerance) and is_within(ends.highest.deviation, tolerance)
+  if is_good { :passed } else { :failed }
 }
 
 // One failed region condemns the part, even if others couldn't be judged.
