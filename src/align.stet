@@ -37,37 +37,39 @@ pub fn align<F: Float>(drawing: Drawing, scan: [Vec3<F>]) -> Alignment {
 
   // Only one way around is right, and the others keep missing the drawing for all their rounds.
   sample = sampling.sample(scan, rough_sample_size).map(point => point.to_f64())
-  ways = ways_around(drawing, sample)
+  fitter = Fitter.new(drawing)
+  ways = ways_around(drawing, fitter, sample)
   misses = (ways.size - 1) * rough_rounds * min(scan.size, fine_sample_size)
   if misses > nearest.searches_per_cell * drawing.positions().size {
-    align_from(drawing.with_cells(), scan, sample, ways)
+    mapped = drawing.with_cells()
+    align_from(mapped, fitter.with_drawing(mapped), scan, sample, ways)
   } else {
-    align_from(drawing, scan, sample, ways)
+    align_from(drawing, fitter, scan, sample, ways)
   }
 }
 
 fn align_from<F: Float>(
   drawing: Drawing,
+  fitter: Fitter,
   scan: [Vec3<F>],
   sample: [Vector],
   take rough_ways: List<Motion>,
 ) -> Alignment {
   // A face that starts out slanting through the sheet may only be straightened by the first pass.
-  fitter = Fitter.new(drawing)
   var ways = rough_ways
   for _ in 0..2 { ways = sides.on_scanned_side(drawing, fitter, sample, ways) }
 
   places = best_places(drawing, fitter, sampling.sample(scan, fine_sample_size), ways)
-  var best = choose(drawing, places)
+  best = choose(drawing, places)
+  var opening = fitter.open(scan, best.motion)
 
   // A small hole can fall between the sample's points.
-  if scan.size > fine_sample_size
-      and not best.has_strays
-      and fitter.fit(scan, best.motion, 1).has_strays {
-    best = choose(drawing, best_places(drawing, fitter, scan, places.map(each => each.motion)))
+  if scan.size > fine_sample_size and not best.has_strays and opening.has_strays() {
+    again = best_places(drawing, fitter, scan, places.map(each => each.motion))
+    opening = fitter.open(scan, choose(drawing, again).motion)
   }
 
-  fit = fitter.fit(scan, best.motion)
+  fit = fitter.finish(scan, opening)
   doubt: Doubt? = if not fit.is_settled {
     :unsettled
   } else if fit.held < fitter.motions_to_hold() {
@@ -80,8 +82,8 @@ fn align_from<F: Float>(
 }
 
 // A fit for each way around that the part could lie.
-fn ways_around(drawing: Drawing, sample: [Vector]) -> List<Motion> {
-  whole_part = Fitter.new(drawing).without_mounts()
+fn ways_around(drawing: Drawing, fitter: Fitter, sample: [Vector]) -> List<Motion> {
+  whole_part = fitter.without_mounts()
   tries = parallel.map(starts(drawing, sample), start => {
     Place.of(drawing, sample, whole_part.fit(sample, start, rough_rounds).motion)
   })
@@ -141,7 +143,7 @@ fn slid_clear<F: Float>(
   start: Place,
   max_angle: F64,
 ) -> Place {
-  if start.is_faultless(drawing) { return start }
+  if start.is_faultless(drawing) or max_angle < 0.0 { return start }
   freedom = fitter.freedom(sampling.sample(points, fine_sample_size), start.motion)
   clear = slide.clear_place(drawing, freedom, points, start.motion, max_angle) else return start
   both = [start, fitted_place(drawing, fitter, points, clear)]

@@ -148,14 +148,14 @@ inline fn Walkers.stride(edit self, q: Size, all_walls: [Walls]) {
 simd fn Tree.walk(
   self,
   cells: Cells,
-  queries: [Packet; group_size],
-  count: Size,
+  queries: [Packet],
   edit walkers: Walkers,
   edit ids: [Ids; group_size],
   edit unsure: [Mask; group_size],
 ) {
-  require count <= group_size
+  require queries.size <= group_size
 
+  count = queries.size
   var walking = [u64(0); group_size / 4]  // a bit for each query that's on its way
   limit = F32(0.999 * cells.half_side)
   for n in 0..count {

@@ -30,6 +30,7 @@ pub inline fn Contacts.off_surface(self) -> Mask {
   lanes.mask_of(k => @overhangs[k] > negligible) & @used()
 }
 
+// Whether a point is metal where the drawing has none, and fails its region for that.
 pub inline fn Contacts.has_strays(self) -> Bool {
   lanes.mask_of(k => @overhangs[k] > @tolerances[k]) != 0
 }
@@ -97,6 +98,7 @@ pub inline fn Drawing.each_packet_from<F: Float>(
     group = points.chunk_up_to(first / group_size, group_size * width)
     count = group.size.ceil_div(width)
     move_points(group, motion, edit packets[..count])
+    ids[0][0] = nearest.no_guess
     if not guesses.is_empty() { ids[..count].copy_from(guesses[first..first + count]) }
     @tree.nearest_each(packets, count, edit ids, edit wave)
     if not guesses.is_empty() { guesses[first..first + count].copy_from(ids[..count]) }

@@ -61,6 +61,7 @@ pub type Drawing {
   tolerances: List<F64>,  // of the regions
   faces: List<Face>,
   face_ids: List<u32>,
+  edge_spots: Set<[u32; 3]> = Set(),  // of the sites that have an edge reach
 }
 
 pub fn Drawing.positions(self) -> [Vector] { @tree.points }
@@ -110,6 +111,7 @@ pub fn Drawing.new(take reference: Reference, mounts: [Text], spacing: F64? = no
 
   drawing.sheet = drawing.measure_sheet()
   for id, edge_reach in drawing.find_edges() {
+    drawing.edge_spots.add(spot_of(drawing.site(id).at))
     drawing.faces.push(Face { ..drawing.face(id), edge_reach })
     drawing.face_ids[id] = u32(drawing.faces.size - 1)
   }
@@ -281,7 +283,7 @@ pub fn Contact.deviation(self) -> F64 {
   if @height < -@overhang { -distance } else { distance }
 }
 
-pub fn Contact.distance_along(self) -> F64 { @site.distance_along(@point) }
+pub inline fn Contact.distance_along(self) -> F64 { @site.distance_along(@point) }
 
 // The direction from the site to the point, along the surface, for a point that's off the surface.
 pub inline fn Contact.outward(self) -> Vector {
@@ -291,14 +293,15 @@ pub inline fn Contact.outward(self) -> Vector {
 
 pub fn Drawing.tolerance_at(self, contact: Contact) -> F64 { @tolerances[contact.site.region] }
 
-// Whether the point's site is within reach of a sharp edge, as all those on a cut edge are.
-pub fn Drawing.is_by_edge(self, contact: Contact) -> Bool {
-  @face(@tree.nearest(contact.site.at, 0)).edge_reach > 0.0
+// Whether the first site at this spot is within reach of a sharp edge, as all those on a cut edge
+// are.
+pub fn Drawing.is_by_edge(self, at: Vector) -> Bool {
+  @edge_spots.has(spot_of(at)) and @face(@tree.nearest(at, 0)).edge_reach > 0.0
 }
 
-// Whether the point is metal where the drawing has none, and fails its region for that.
-pub fn Drawing.is_stray(self, contact: Contact) -> Bool {
-  contact.overhang > @tolerance_at(contact)
+// Sites that are in the same place have the same spot. Adding 0 turns -0 into 0.
+fn spot_of(at: Vector) -> [u32; 3] {
+  [(F32(at.x) + 0.0).bits(), (F32(at.y) + 0.0).bits(), (F32(at.z) + 0.0).bits()]
 }
 
 // The nearest site may be across a sharp edge or on the far side of the sheet, and a perfect point

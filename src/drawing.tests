@@ -219,6 +219,10 @@ test "the sites by sharp edges are those that a plain search finds" {
   }
 
   drawing = drawing_of(rows, [], each<F64?>(none, 0.0, 3000.0))
-  expect List.filled_by(rows.size, id => drawing.face(u32(id)).edge_reach)
-    == drawing.plain_edge_reaches()
+  reaches = drawing.plain_edge_reaches()
+  expect List.filled_by(rows.size, id => drawing.face(u32(id)).edge_reach) == reaches
+  for id, row in rows {
+    first = rows.find_where(other => other.at == row.at) else id
+    expect drawing.is_by_edge(row.at) == (reaches[first] > 0.0)
+  }
 }

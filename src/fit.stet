@@ -5,7 +5,7 @@ import parallel
 import vectors { Vec3, vec3 }
 import extra/space { Quat }
 import ./drawing { Contacts, Drawing }
-import ./lanes { Floats, width }
+import ./lanes { Floats, Lane, Packet, width }
 import ./motion { Motion }
 import ./nearest { Ids }
 import ./sampling
@@ -20,11 +20,13 @@ const batch_size = 2048
 // along themselves. Less than that may only be noise in the drawing's directions.
 const firmness = 1e-3
 
+const usual_rounds = 100
+
 // A turn is worked out as if it were small, so a round makes at most this many radians of one.
 const max_turn = 0.3
 
 // `held` is how many of the six rigid motions the scanned mounting surfaces decided.
-pub data Fit { motion: Motion, is_settled: Bool, held: Size, has_strays: Bool }
+pub data Fit { motion: Motion, is_settled: Bool, held: Size }
 
 // The six unknowns of a round: three turns about `pivot`, and then shifts along x, y and z. Each is
 // scaled so that 1 moves the mounting surfaces by about 1 µm, whatever their size and shape.
@@ -64,30 +66,49 @@ pub fn Fitter.new(drawing: Drawing) -> Fitter {
 // A fitter that treats all surfaces alike. It's steadier while most matches are still wrong.
 pub fn Fitter.without_mounts(self) -> Fitter { Fitter { ..self, mounts: [] } }
 
+// The same fitter, for another copy of its drawing.
+pub fn Fitter.with_drawing(self, drawing: Drawing) -> Fitter {
+  Fitter { drawing, mounts: @mounts, pivot: @pivot, turns: @turns, radius: @radius }
+}
+
 // How far each turn moves the point `at` along `direction`.
 inline fn Fitter.leverage(self, at: Vector, direction: Vector) -> Vector {
   moment = (at - @pivot).cross(direction)
   vec3(moment.dot(@turns[0]), moment.dot(@turns[1]), moment.dot(@turns[2]))
 }
 
-// How far each unknown does.
-inline fn Fitter.row(self, at: Vector, direction: Vector) -> Six {
-  turned = @leverage(at, direction)
-  [turned.x, turned.y, turned.z, direction.x, direction.y, direction.z]
+// The equations that move each site along its direction by its target.
+inline fn Fitter.set_rows(
+  self,
+  edit rows: Rows,
+  sites: Packet,
+  normals: Packet,
+  target: fn(Lane) -> F64,
+) {
+  for k in 0..width {
+    rows.set(k, @leverage(sites.get(k), normals.get(k)), normals.get(k), target(k))
+  }
 }
 
 // How many motions the mounting surfaces would clearly hold if all of them were scanned.
 pub fn Fitter.motions_to_hold(self) -> Size {
-  each_mount = @mounts.map(number => {
-    var equations = Equations.new()
-    for id in @drawing.regions[number].site_ids {
-      equations.add(@row(@drawing.site(id).at, @drawing.site(id).normal), 0.0, 1.0)
+  balanced(parallel.map(@mounts, number => @hold_of(@drawing.regions[number].site_ids)))
+    .rank(4.0 * firmness)
+}
+
+simd fn Fitter.hold_of(self, ids: [nearest.Id]) -> Equations {
+  var sums = Sums.new(), rows = Rows.new(), sites = Packet {}, normals = Packet {}
+  for run in ids.chunks(width) {
+    for k, id in run {
+      sites.set(k, @drawing.site(id).at)
+      normals.set(k, @drawing.site(id).normal)
     }
 
-    equations
-  })
+    @set_rows(edit rows, sites, normals, _ => 0.0)
+    sums.add(edit rows, lanes.kept([1.0; width], lanes.first(run.size)))
+  }
 
-  balanced(each_mount).rank(4.0 * firmness)
+  sums.equations()
 }
 
 // Each surface counts the same, so that a small locating face isn't lost beside a large one.
@@ -146,10 +167,7 @@ simd fn Fitter.add_contacts(
   edit upright: Rows,
   edit sideways: Rows,
 ) {
-  for k in 0..width {
-    normal = contacts.normals.get(k)
-    upright.set(k, @leverage(contacts.sites.get(k), normal), normal, -contacts.heights[k])
-  }
+  @set_rows(edit upright, contacts.sites, contacts.normals, k => -contacts.heights[k])
 
   off = contacts.off_surface()
   if off != 0 {
@@ -202,16 +220,43 @@ fn first_guesses(point_count: Size) -> List<List<Ids>> {
     min(point_count, batch_size).ceil_div(width)
   }
 
-  List.filled(point_count.ceil_div(batch_size), List.filled(packet_count, [u32(0); width]))
+  List.filled(
+    point_count.ceil_div(batch_size),
+    List.filled(packet_count, [nearest.no_guess; width]),
+  )
 }
 
-pub fn Fitter.fit<F: Float>(self, points: [Vec3<F>], start: Motion, max_rounds: Size = 100) -> Fit {
-  var motion = start, held: Size = 0, has_strays = false, last_step = [0.0; 6], gain = 1.0
+// A fit's first matches, which are enough to tell whether any point is astray at its start.
+pub type Opening { start: Motion, pulls: Pulls, guesses: List<List<Ids>> }
+
+pub fn Opening.has_strays(self) -> Bool { @pulls.has_strays }
+
+pub fn Fitter.open<F: Float>(self, points: [Vec3<F>], start: Motion) -> Opening {
   var guesses = first_guesses(points.size)
-  for _ in 0..max_rounds {
-    pulls = @match_points(points, motion, edit guesses)
+  pulls = @match_points(points, start, edit guesses)
+  Opening { start, pulls, guesses }
+}
+
+pub fn Fitter.fit<F: Float>(
+  self,
+  points: [Vec3<F>],
+  start: Motion,
+  max_rounds: Size = usual_rounds,
+) -> Fit {
+  @finish(points, @open(points, start), max_rounds)
+}
+
+pub fn Fitter.finish<F: Float>(
+  self,
+  points: [Vec3<F>],
+  take opening: Opening,
+  max_rounds: Size = usual_rounds,
+) -> Fit {
+  var motion = opening.start, pulls = take opening.pulls, guesses = take opening.guesses
+  var last_step = [0.0; 6], gain = 1.0
+  for round in 0..max_rounds {
+    if round > 0 { pulls = @match_points(points, motion, edit guesses) }
     mounts = balanced(pulls.mounts)
-    (held, has_strays) = (mounts.rank(firmness), pulls.has_strays)
     step = solver.solve(mounts, firmness, pulls.rest)
 
     // A point that's midway between two sites can send the fit back and forth forever.
@@ -231,11 +276,11 @@ pub fn Fitter.fit<F: Float>(self, points: [Vec3<F>], start: Motion, max_rounds: 
     )
 
     if turn.length() * @radius + shift.length() < negligible {
-      return Fit { motion, is_settled: true, held, has_strays }
+      return Fit { motion, is_settled: true, held: mounts.rank(firmness) }
     }
   }
 
-  Fit { motion, is_settled: false, held, has_strays }
+  Fit { motion, is_settled: false, held: balanced(pulls.mounts).rank(firmness) }
 }
 
 // Whether a step goes against the last one, and isn't much shorter.
@@ -261,20 +306,8 @@ pub type Freedom {
 // Besides the mounting surfaces, any other that already fits holds the part. An edge doesn't, since
 // a part that's in the wrong place is often resting against one.
 pub fn Fitter.freedom<F: Float>(self, points: [Vec3<F>], motion: Motion) -> Freedom {
-  var holding = List.filled(@mounts.size + 1, Equations.new())
-  @drawing.each_contact(points, motion, contact => {
-    if not contact.is_on_surface() { return }
-    row = @row(contact.site.at, contact.site.normal)
-    if @mounts.find(contact.site.region) is some(k) {
-      holding[k].add(row, 0.0, 1.0)
-    } else if contact.height.abs() <= @drawing.tolerance_at(contact)
-        and not @drawing.is_by_edge(contact) {
-      holding[@mounts.size].add(row, 0.0, 1.0)
-    }
-  })
-
   var freedom = Freedom { pivot: @pivot, turns: [], shifts: [], range: 4.0 * @radius }
-  for step in balanced(holding).undecided(firmness) {
+  for step in balanced(@holds(points, motion)).undecided(firmness) {
     turn = @turns[0] * step[0] + @turns[1] * step[1] + @turns[2] * step[2]
     shift = vec3(step[3], step[4], step[5])
     speed = turn.length() * @radius + shift.length()
@@ -283,6 +316,32 @@ pub fn Fitter.freedom<F: Float>(self, points: [Vec3<F>], motion: Motion) -> Free
   }
 
   freedom
+}
+
+// What each mounting surface holds, and then what the others do.
+fn Fitter.holds<F: Float>(self, points: [Vec3<F>], motion: Motion) -> List<Equations> {
+  var holding = List.filled(@mounts.size + 1, Sums.new()), rows = Rows.new()
+  @drawing.each_packet(points, motion, contacts => @add_holds(edit holding, contacts, edit rows))
+  holding.map(sums => sums.equations())
+}
+
+simd fn Fitter.add_holds(self, edit holding: [Sums], contacts: Contacts, edit rows: Rows) {
+  @set_rows(edit rows, contacts.sites, contacts.normals, _ => 0.0)
+  var others = contacts.used() & ~contacts.off_surface()
+  contacts.by_region(others, (region, alike) => {
+    k = @mounts.find(region) else return
+    holding[k].add(edit rows, lanes.kept([1.0; width], alike))
+    others &= ~alike
+  })
+
+  others &= lanes.mask_of(k => contacts.heights[k].abs() <= contacts.tolerances[k])
+  lanes.visit(others, k => {
+    if @drawing.is_by_edge(contacts.sites.get(k)) { others &= ~lanes.only(k) }
+  })
+
+  if others != 0 {
+    holding[@mounts.size].add(edit rows, lanes.kept([1.0; width], others))
+  }
 }
 
 pub fn Freedom.count(self) -> Size { @turns.size }

@@ -1,6 +1,7 @@
 import random
 import ./shapes {
-  Face, any_rows, points_around, base, bracket, drawing_of, mm, placement, rows_of, scan_of,
+  Face, any_rows, any_vector, points_around, base, bracket, drawing_of, mm, placement, rows_of,
+  scan_of,
 }
 import ./sheets { Grid, Strip }
 
@@ -77,6 +78,11 @@ test "a fit that's thrown back every few rounds still settles" {
   expect Fitter.new(drawing).fit(scan, Motion.identity()).is_settled
 }
 
+fn Fitter.row(self, at: Vector, direction: Vector) -> Six {
+  turned = @leverage(at, direction)
+  [turned.x, turned.y, turned.z, direction.x, direction.y, direction.z]
+}
+
 // Adds one equation at a time. There's only one batch.
 fn Fitter.plain_pulls(self, points: [Vector], motion: Motion) -> Pulls {
   var pulls = Pulls { mounts: List.filled(@mounts.size, Equations.new()), rest: Equations.new() }
@@ -108,4 +114,34 @@ test "a round's pulls are the plain ones, to the last bit" (seed: u32) {
   fitter = Fitter.new(drawing)
   var guesses = first_guesses(points.size)
   expect fitter.match_points(points, askew(), edit guesses) == fitter.plain_pulls(points, askew())
+}
+
+test "what the mounting surfaces and the others hold is the plain sum, to the last bit" (
+  seed: u32,
+) {
+  set_time_limit(120s)
+  var rng = random.new(seed)
+  rows = any_rows(edit rng)
+  drawing = drawing_of(rows, [rows[0].region])
+  fitter = Fitter.new(drawing)
+  var whole = Equations.new()
+  for row in rows.filter(row => row.region == rows[0].region) {
+    whole.add(fitter.row(row.at, row.normal), 0.0, 1.0)
+  }
+
+  expect fitter.hold_of(drawing.regions[0].site_ids) == whole
+
+  points = rows.map(row => row.at + any_vector(edit rng) * 80.0)
+    + points_around(drawing.positions(), edit rng)
+  var plain = [Equations.new(); 2]
+  drawing.each_contact(points, Motion.identity(), contact => {
+    is_mount = contact.site.region == 0
+    fits = contact.height.abs() <= drawing.tolerance_at(contact)
+      and not drawing.is_by_edge(contact.site.at)
+    if contact.is_on_surface() and (is_mount or fits) {
+      plain[Int(not is_mount)].add(fitter.row(contact.site.at, contact.site.normal), 0.0, 1.0)
+    }
+  })
+
+  expect fitter.holds(points, Motion.identity()) == plain
 }

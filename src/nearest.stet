@@ -18,6 +18,8 @@ import ./units { Vector }
 // A point's position in the list that the tree was made from.
 pub type Id = u32
 
+pub const no_guess: Id = 0xffff_ffff
+
 pub type Ids = [Id; width]
 
 // This many levels of nodes hold as many points as there are ids.
@@ -179,9 +181,11 @@ pub fn Tree.nearest_each(
   edit ids: [Ids; group_size],
   edit wave: Wave,
 ) {
+  if ids[0][0] == no_guess { @make_guesses(queries, count, edit ids, edit wave) }
+
   var unsure = [lanes.all; group_size]
   if @cells is some(cells) {
-    @walk(cells, queries, count, edit wave.walkers, edit ids, edit unsure)
+    @walk(cells, queries[..count], edit wave.walkers, edit ids, edit unsure)
   } else {
     @search_together(roughly(queries, count)[..count], edit ids, edit unsure)
   }
@@ -201,6 +205,26 @@ pub fn Tree.nearest_each(
 
     (wave.count, first) = (0, n + 1)
   }
+
+  wave.last = ids[count - 1][width - 1]
+}
+
+// A walk is short only if it starts close by, so the first query of each packet goes ahead.
+fn Tree.make_guesses(
+  self,
+  queries: [Packet; group_size],
+  count: Size,
+  edit ids: [Ids; group_size],
+  edit wave: Wave,
+) {
+  var firsts = [[wave.last; width]; group_size]
+  if @cells is some(cells) {
+    var scouts = [Packet {}], unsure = [lanes.all; group_size]
+    for k in 0..width { scouts[0].set(k, queries[min(k, count - 1)].get(0)) }
+    @walk(cells, scouts, edit wave.walkers, edit firsts, edit unsure)
+  }
+
+  for n in 0..count { ids[n] = [firsts[0][n]; width] }
 }
 
 simd fn roughly(queries: [Packet; group_size], count: Size) -> [Rough; group_size] {

@@ -49,7 +49,7 @@ fn expect_plain_choices(points: [Whole], queries: [Whole]) {
 
   for has_cells in [false, points.size <= max_mapped] {
     if has_cells { tree.map_cells() }
-    for guess in [0, u32(points.size - 1)] {
+    for guess in [no_guess, u32(points.size - 1)] {
       expect tree.nearest_in_packets(queries.map(query => query.vector()), guess) == choices
     }
   }

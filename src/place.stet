@@ -1,7 +1,8 @@
 // How well a scan fits the drawing in one place, and the rules that narrow several places down.
 // Each rule keeps at least one place, and leaves a close contest to the next rule.
 import vectors { Vec3 }
-import ./drawing { Contact, Drawing }
+import ./drawing { Contacts, Drawing }
+import ./lanes { greater, lesser, width }
 import ./motion { Motion }
 import ./units { negligible }
 
@@ -30,43 +31,61 @@ pub data Place {
 
 pub fn Place.of<F: Float>(drawing: Drawing, points: [Vec3<F>], motion: Motion) -> Place {
   (tightest, loosest) = tolerance_range(drawing)
-  lost_distance = loosest + (drawing.sheet?.thickness else 0.0) / 2.0
+  largest = drawing.regions.max_by(region => region.site_ids.size) else panic("there are regions")
+  scale = Scale {
+    tightest,
+    thickness: drawing.sheet?.thickness else 0.0,
+    lost_distance: loosest + (drawing.sheet?.thickness else 0.0) / 2.0,
+    usual_reach: max(largest.reach, negligible),
+    share: 1.0 / F64(points.size),
+  }
+
+  var place = Place { motion, counts: List.filled(drawing.regions.size, 0) }
+  drawing.each_packet(points, motion, contacts => place.add(contacts, scale))
+  place
+}
+
+// What each contact is judged by. `share` is one point's part of a mean.
+type Scale {
+  tightest: F64,
+  thickness: F64,  // It's 0 if only one side of the sheet is drawn.
+  lost_distance: F64,
 
   // A tight bend has its sites in close lines, so its own reach understates the gaps along them.
-  largest = drawing.regions.max_by(region => region.site_ids.size) else panic("there are regions")
-  usual_reach = max(largest.reach, negligible)
+  usual_reach: F64,
+  share: F64,
+}
 
-  share = 1.0 / F64(points.size)
-  var place = Place { motion, counts: List.filled(drawing.regions.size, 0) }
-  drawing.each_contact(points, motion, contact => {
-    distance = distance_either_way(drawing, contact)
-    reaches =
-      contact.distance_along() / max(drawing.regions[contact.site.region].reach, usual_reach)
-    place.misfit += max(distance - tightest, 0.0) * share
-    place.outline_misfit += (reaches - grid_gap).clamp(0.0, 1.0) * share
-    place.worst_distance = max(place.worst_distance, distance)
-    if distance > lost_distance { place.lost_share += share }
-    if drawing.is_stray(contact) { place.has_strays = true }
-    if contact.is_on_surface() { place.counts[contact.site.region] += 1 }
+simd fn Place.add(edit self, contacts: Contacts, scale: Scale) {
+  var distances = contacts.distances(), misfits = [0.0; width], outlines = [0.0; width]
+  for k in 0..width {
+    // A dent that's deeper than half the sheet is measured from the far side, and so seems smaller.
+    // A bump is made as much smaller, or a plate would be turned over to make its bump such a dent.
+    either_way = lesser(distances[k], (contacts.heights[k] - scale.thickness).abs())
+    distances[k] = if contacts.overhangs[k] > negligible { distances[k] } else { either_way }
+    misfits[k] = greater(distances[k] - scale.tightest, 0.0) * scale.share
+    reaches = contacts.get(k).distance_along() / greater(contacts.reaches[k], scale.usual_reach)
+    outlines[k] = lesser(greater(reaches - grid_gap, 0.0), 1.0) * scale.share
+  }
+
+  var misfit = @misfit, outline = @outline_misfit, worst = @worst_distance, lost = @lost_share
+  for k in 0..contacts.count {
+    misfit += misfits[k]
+    outline += outlines[k]
+    worst = greater(worst, distances[k])
+    lost += if distances[k] > scale.lost_distance { scale.share } else { 0.0 }
+  }
+
+  (@misfit, @outline_misfit, @worst_distance, @lost_share) = (misfit, outline, worst, lost)
+  if contacts.has_strays() { @has_strays = true }
+  contacts.by_region(contacts.used() & ~contacts.off_surface(), (region, alike) => {
+    @counts[region] += alike.count_ones()
   })
-
-  place
 }
 
 fn tolerance_range(drawing: Drawing) -> (F64, F64) {
   sorted = drawing.regions.map(region => region.tolerance).sorted()
   (units.to_float(sorted[0]), units.to_float(sorted[sorted.size - 1]))
-}
-
-// A dent that's deeper than half the sheet is measured from the far side, and so seems smaller. A
-// bump is made as much smaller here, or a plate would be turned over to make its bump such a dent.
-fn distance_either_way(drawing: Drawing, contact: Contact) -> F64 {
-  deviation = contact.deviation()
-  if drawing.sheet is some(sheet) and contact.is_on_surface() {
-    return min(deviation.abs(), (deviation - sheet.thickness).abs())
-  }
-
-  deviation.abs()
 }
 
 // Whether only a place that's turned less could beat this one.

@@ -5,6 +5,7 @@ import random
 pub fn sample<T: Copy + Owned>(items: [T], limit: Size) -> List<T> {
   require limit > 0
 
+  if items.size <= limit { return copy items }
   picks(items.size, limit).map(at => items[at])
 }
 
@@ -12,9 +13,8 @@ pub fn sample<T: Copy + Owned>(items: [T], limit: Size) -> List<T> {
 pub fn picks(size: Size, limit: Size) -> List<Size> {
   require limit > 0
 
-  if size <= limit { return List.filled_by(size, at => at) }
   var rng = random.new(0)
-  run = size.ceil_div(limit)
+  run = max(size.ceil_div(limit), 1)
   List.filled_by(size.ceil_div(run), k => k * run + rng.below(min(run, size - k * run)))
 }
 

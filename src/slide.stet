@@ -36,14 +36,15 @@ type Box { center: [F64; 3], half: [F64; 3], gap: F64 }
 
 type Found { motion: Motion, gap: F64 }
 
-type Search {
+// The points as they lie at the start. Most searches are over before they need more than samples.
+type Search<F: Float> {
   drawing: read Drawing,
   freedom: read Freedom,
   start: Motion,
-  points: List<Vector>,  // as they lie at the start
-  tree: nearest.Tree,    // of `points`
-  few: List<Vector>,     // samples of `points`
-  many: List<Vector>,
+  scan: [Vec3<F>],
+  few: List<Vector> = [],
+  many: List<Vector> = [],
+  all: nearest.Tree? = none,
 
   // Spots in holes or beyond the outline, where an earlier box put metal. The next box probably
   // does too, and that's much quicker to see from the spot than by trying every point.
@@ -63,29 +64,27 @@ pub fn clear_place<F: Float>(
   // Any surface holds three motions, so more are free only if the scan hardly fits at all.
   if not (1 <= freedom.count() <= 3) { return none }
 
-  // A dent goes with the part wherever it slides, so it's pressed out first.
-  var points = List<Vector>()
-  drawing.each_contact(scan, start, contact => {
-    normal = contact.site.normal
-    dent = if freedom.keeps_height(contact.point, normal) { contact.height } else { 0.0 }
-    points.push(contact.point - normal * dent)
-  })
-
-  var search = Search {
-    drawing,
-    freedom,
-    start,
-    tree: nearest.Tree.new(copy points, _ => Vector.zero()),
-    few: sampling.sample(points, 30),
-    many: sampling.sample(points, 1000),
-    points,
-  }
+  var search = Search { drawing, freedom, start, scan }
+  search.few = search.pressed(sampling.sample(scan, 30))
+  search.many = search.pressed(sampling.sample(scan, 1000))
 
   var best = try search.run(max_angle, 1.0)
   loop {
     max_gap = max(best.gap, snug_gap) + least_gain
     best = search.run(best.motion.angle() - motion.same_way_angle, max_gap) else return best.motion
   }
+}
+
+// A dent goes with the part wherever it slides, so it's pressed out first.
+fn Search.pressed(self, points: [Vec3<F>]) -> List<Vector> {
+  var pressed = List<Vector>()
+  @drawing.each_contact(points, @start, contact => {
+    normal = contact.site.normal
+    dent = if @freedom.keeps_height(contact.point, normal) { contact.height } else { 0.0 }
+    pressed.push(contact.point - normal * dent)
+  })
+
+  pressed
 }
 
 // Finds the place with the narrowest gaps, of those that are within both limits.
@@ -96,7 +95,7 @@ fn Search.run(edit self, max_angle: F64, max_gap: F64) -> Found? {
   var waiting = Heap.of([Box { center: [0.0; 3], half, gap: 0.0 }], is_snugger)
   var best: Found? = none, best_gap = max_gap, boxes_since = 0
   while waiting.pop(is_snugger) is some(parent) {
-    if @matches > min(max_matches, max_matches_per_point * @points.size) { break }
+    if @matches > min(max_matches, max_matches_per_point * @scan.size) { break }
     if best_gap <= snug_gap or boxes_since > centering_boxes { break }
     for box in parent.thirds() {
       if best is not none { boxes_since += 1 }
@@ -141,13 +140,20 @@ fn Box.corners(self) -> List<List<F64>> {
 fn Search.gap_in(edit self, box: Box, best: F64) -> F64? {
   slide = @freedom.motion(box.center)
   back = slide.inverse()
-  suspects = @voids.map(spot => @points[@tree.nearest(back.apply(spot), 0)]) + @few
+  var suspects = List<Vector>()
+  if @all is some(all) {
+    suspects = @voids.map(spot => all.points[all.nearest(back.apply(spot), 0)])
+  }
+
+  suspects.extend(@few)
   var worst = @worst_of(suspects, slide)
   @matches += suspects.size
   for is_all in [false, true] {
     if @gap(worst.1, 0.0) >= best { break }
-    worst = @worst_of(if is_all { @points } else { @many }, slide)
-    @matches += if is_all { @points.size } else { @many.size }
+    if @all is none { @all = nearest.Tree.new(@pressed(@scan), _ => Vector.zero()) }
+    all = @all else panic("it was just made")
+    worst = @worst_of(if is_all { all.points } else { @many }, slide)
+    @matches += if is_all { all.points.size } else { @many.size }
     if @gap(worst.1, 0.0) >= best { @voids.push(worst.1.point) }
   }
 

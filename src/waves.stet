@@ -23,6 +23,7 @@ pub type Wave {
   limits: [F32; wave_size] = [0.0; wave_size],
   visits: [Visits; 2] = [Visits {}; 2],  // those of one level, and of the next
   near: [Mask; max_visits + width] = [0; max_visits + width],  // the children that each visit needs
+  last: Id = 0,  // the last answer
   walkers: Walkers = Walkers {},
   given_up: u64 = 0,  // a bit for each query
 }
