@@ -125,67 +125,84 @@ simd fn move_points<F: Float>(points: [Vec3<F>], motion: Motion, edit packets: [
 
 simd fn Drawing.measure(self, points: Packet, nearest_ids: Ids, edit contacts: Contacts) {
   contacts.points = points
-  var unsure = @look_up(nearest_ids, edit contacts)
+  Unsure { by_edge, far } = @look_up(nearest_ids, edit contacts)
+  var unsure = by_edge
   if @sheet is some(sheet) {
-    low = lanes.mask_of(k => contacts.heights[k] <= -sheet.thickness / 10.0)
-    if low & ~unsure != 0 { unsure |= @near_backs(contacts, low & ~unsure, sheet) }
+    low = lanes.mask_of(k => contacts.heights[k] <= sheet.thickness / -10.0) & far & ~by_edge
+    if low != 0 { unsure |= @near_backs(contacts, low, sheet) }
   }
 
-  if unsure != 0 {
-    var ids = nearest_ids
-    lanes.visit(unsure, k => { ids[k] = @site_under(ids[k], points.get(k)) })
-    _ = @look_up(ids, edit contacts)
-  }
-
-  var squares = [0.0; width]
-  for k in 0..width {
-    squares[k] = contacts.site(k).offset_along(points.get(k)).length_squared()
-  }
-
-  // Most points are well inside their disks, and need no square root.
-  if lanes.mask_of(k => squares[k] >= 0.999 * contacts.reaches[k] * contacts.reaches[k]) == 0 {
-    contacts.overhangs = [0.0; width]
-  } else {
-    for k in 0..width {
-      contacts.overhangs[k] = greater(squares[k].sqrt() - contacts.reaches[k], 0.0)
-    }
-  }
+  if unsure != 0 { @look_further(nearest_ids, unsure, edit contacts) }
 }
 
-// Fills in the sites and the heights, and returns the lanes whose sites are by a sharp edge.
-inline fn Drawing.look_up(self, ids: Ids, edit contacts: Contacts) -> Mask {
-  var face_ids = [u32(0); width], by_edge: Mask = 0
+fn Drawing.look_further(self, nearest_ids: Ids, unsure: Mask, edit contacts: Contacts) {
+  var ids = nearest_ids
+  lanes.visit(unsure, k => { ids[k] = @site_under(ids[k], contacts.points.get(k)) })
+  if ids != nearest_ids { _ = @look_up(ids, edit contacts) }
+}
+
+// The lanes whose sites are by a sharp edge, and those that are beyond their sites' clearance.
+type Unsure { by_edge: Mask, far: Mask }
+
+// Fills in the contacts of the points with these sites.
+simd fn Drawing.look_up(self, ids: Ids, edit contacts: Contacts) -> Unsure {
+  var face_ids = [u32(0); width], squares = [0.0; width], alongs = [0.0; width]
   for k in 0..width {
     contacts.sites.set(k, @tree.points[ids[k]])
     face_ids[k] = @face_ids[ids[k]]
   }
 
-  var rest = lanes.all
+  for k in 0..width {
+    squares[k] = (contacts.points.get(k) - contacts.sites.get(k)).length_squared()
+  }
+
+  // The first face goes in every lane. There's seldom another.
+  first = @faces[face_ids[0]]
+  for k in 0..width {
+    contacts.normals.set(k, first.normal)
+    (contacts.reaches[k], contacts.tolerances[k]) = (first.reach, first.tolerance)
+  }
+
+  contacts.regions = [first.region; width]
+  var rest = lanes.mask_of(k => face_ids[k] != face_ids[0])
+  var unsure = first.unsure(~rest, squares)
   while rest != 0 {
     face_id = face_ids[lanes.lowest(rest)]
-    face = @faces[face_id]
-    (normal, region) = (face.normal, face.region)
-    (reach, tolerance) = (@regions[region].reach, @tolerances[region])
-    for k in 0..width {
-      is_alike = face_ids[k] == face_id
-      contacts.normals.x[k] = if is_alike { normal.x } else { contacts.normals.x[k] }
-      contacts.normals.y[k] = if is_alike { normal.y } else { contacts.normals.y[k] }
-      contacts.normals.z[k] = if is_alike { normal.z } else { contacts.normals.z[k] }
-      contacts.reaches[k] = if is_alike { reach } else { contacts.reaches[k] }
-      contacts.tolerances[k] = if is_alike { tolerance } else { contacts.tolerances[k] }
-      contacts.regions[k] = if is_alike { region } else { contacts.regions[k] }
-    }
-
     alike = lanes.mask_of(k => face_ids[k] == face_id)
-    if face.edge_reach != 0.0 { by_edge |= alike }
+    face = @faces[face_id]
+    lanes.put(edit contacts.normals.x, alike, face.normal.x)
+    lanes.put(edit contacts.normals.y, alike, face.normal.y)
+    lanes.put(edit contacts.normals.z, alike, face.normal.z)
+    lanes.put(edit contacts.reaches, alike, face.reach)
+    lanes.put(edit contacts.tolerances, alike, face.tolerance)
+    lanes.put(edit contacts.regions, alike, face.region)
+    more = face.unsure(alike, squares)
+    unsure = Unsure { by_edge: unsure.by_edge | more.by_edge, far: unsure.far | more.far }
     rest &= ~alike
   }
 
   for k in 0..width {
     contacts.heights[k] = contacts.site(k).height_of(contacts.points.get(k))
+    alongs[k] = contacts.site(k).offset_along(contacts.points.get(k)).length_squared()
   }
 
-  by_edge
+  // Most points are well inside their disks, and need no square root.
+  if lanes.mask_of(k => alongs[k] >= 0.999 * contacts.reaches[k] * contacts.reaches[k]) == 0 {
+    contacts.overhangs = [0.0; width]
+  } else {
+    for k in 0..width {
+      contacts.overhangs[k] = greater(alongs[k].sqrt() - contacts.reaches[k], 0.0)
+    }
+  }
+
+  unsure
+}
+
+inline fn Face.unsure(self, alike: Mask, squared_distances: Floats) -> Unsure {
+  Unsure {
+    by_edge: if @edge_reach == 0.0 { 0 } else { alike },
+    far: alike & lanes.mask_of(k => squared_distances[k] >= @clearance * @clearance),
+  }
 }
 
 // Those of the `low` lanes that may have the back of the sheet within their limit. One search

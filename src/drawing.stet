@@ -49,16 +49,26 @@ inline fn Sheet.squared_limit(self, site: Site, point: Vector) -> F64 {
   (point - site.at).length_squared() + @reach * @reach
 }
 
-// What many sites have in common. Beside a sharp edge, `edge_reach` is how far to look for the face
-// across it. That's the longer of the two faces' reaches. Anywhere else it's 0.
-type Face { normal: Vector, region: u32, edge_reach: F64 = 0.0 }
+// What many sites have in common.
+type Face {
+  normal: Vector,
+  region: u32,
+  tolerance: F64,    // the region's
+  reach: F64 = 0.0,  // the region's
+
+  // Beside a sharp edge, how far to look for the face across it. That's the longer of the two
+  // faces' reaches. Anywhere else it's 0.
+  edge_reach: F64 = 0.0,
+
+  // A point that's closer than this to its site has no back of the sheet to look for.
+  clearance: F64 = 0.0,
+}
 
 // Regions and sites are in the file's order. The tree has the sites' positions.
 pub type Drawing {
   pub readonly regions: List<Region>,
   pub readonly sheet: Sheet? = none,  // This is none unless both sides are drawn.
   tree: nearest.Tree,
-  tolerances: List<F64>,  // of the regions
   faces: List<Face>,
   face_ids: List<u32>,
   edge_spots: Set<[u32; 3]> = Set(),  // of the sites that have an edge reach
@@ -89,26 +99,26 @@ BadDrawing is Shown {
 pub fn Drawing.new(take reference: Reference, mounts: [Text], spacing: F64? = none) -> Drawing {
   var regions = regions_of(reference, mounts)
   Reference { points, face_ids, faces: listed } = take reference
-  faces = listed.all.map(face => Face { normal: face.normal, region: face.label })
+  faces = listed.all.map(face => Face {
+    normal: face.normal,
+    region: face.label,
+    tolerance: units.to_float(regions[face.label].tolerance),
+  })
+
   (site_ids, tree) = parallel.both_complete(
     () => ids_by_region(regions.size, faces, face_ids),
     () => nearest.Tree.new(points, id => faces[face_ids[id]].normal),
   )
 
   for r, ids in take site_ids { regions[r].site_ids = ids }
-  var drawing = Drawing {
-    tolerances: regions.map(region => units.to_float(region.tolerance)),
-    regions,
-    tree,
-    faces,
-    face_ids,
-  }
+  var drawing = Drawing { regions, tree, faces, face_ids }
 
   for r, measured in parallel.map(drawing.regions, region => drawing.measure_spacing(region)) {
     drawing.regions[r].spacing = measured
     drawing.regions[r].reach = 2.0 * (spacing else measured)
   }
 
+  for edit face in drawing.faces { face.reach = drawing.regions[face.region].reach }
   drawing.sheet = drawing.measure_sheet()
   for id, edge_reach in drawing.find_edges() {
     drawing.edge_spots.add(spot_of(drawing.site(id).at))
@@ -123,7 +133,27 @@ pub fn Drawing.new(take reference: Reference, mounts: [Text], spacing: F64? = no
 pub fn Drawing.with_cells(self) -> Drawing {
   var mapped = copy self
   mapped.tree.map_cells()
+  sheet = @sheet else return mapped
+  for edit face in mapped.faces { face.clearance = F64.infinity() }
+  for id, clearance in parallel.filled_by(@face_ids.size, id => @clearance_of(u32(id), sheet)) {
+    edit face = mapped.faces[@face_ids[id]]
+    face.clearance = min(face.clearance, clearance)
+  }
+
   mapped
+}
+
+// A back that's within a point's limit is at most twice as far from the site, and the sheet's
+// reach.
+fn Drawing.clearance_of(self, id: Id, sheet: Sheet) -> F64 {
+  site = @site(id)
+  back = @tree.nearest_where(
+    site.at,
+    F64.max_value(),
+    site.back_ways(),
+    other => is_back_of(@site(other), site),
+  ) else return F64.infinity()
+  max(0.499 * (@site(back).at - site.at).length() - 0.501 * sheet.reach, 0.0)
 }
 
 // Fails just as `Drawing.new` would, and takes no time.
@@ -291,7 +321,9 @@ pub inline fn Contact.outward(self) -> Vector {
   along * (1.0 / greater(along.length(), negligible))
 }
 
-pub fn Drawing.tolerance_at(self, contact: Contact) -> F64 { @tolerances[contact.site.region] }
+pub fn Drawing.tolerance_at(self, contact: Contact) -> F64 {
+  units.to_float(@regions[contact.site.region].tolerance)
+}
 
 // Whether the first site at this spot is within reach of a sharp edge, as all those on a cut edge
 // are.

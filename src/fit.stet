@@ -105,7 +105,7 @@ simd fn Fitter.hold_of(self, ids: [nearest.Id]) -> Equations {
     }
 
     @set_rows(edit rows, sites, normals, _ => 0.0)
-    sums.add(edit rows, lanes.kept([1.0; width], lanes.first(run.size)))
+    sums.add(rows, lanes.kept([1.0; width], lanes.first(run.size)))
   }
 
   sums.equations()
@@ -182,20 +182,15 @@ simd fn Fitter.add_contacts(
   var rest = contacts.used()
   contacts.by_region(rest & ~off, (region, alike) => {
     k = @mounts.find(region) else return
-    batch.sums[k].add(edit upright, lanes.kept(weights, alike))
+    batch.sums[k].add(upright, lanes.kept(weights, alike))
     rest &= ~alike
   })
 
   edit others = batch.sums[@mounts.size]
   if off != 0 {
-    others.add_pairs(
-      edit upright,
-      lanes.kept(weights, rest),
-      edit sideways,
-      lanes.kept(weights, off),
-    )
+    others.add_pairs(upright, lanes.kept(weights, rest), sideways, lanes.kept(weights, off))
   } else if rest != 0 {
-    others.add(edit upright, lanes.kept(weights, rest))
+    others.add(upright, lanes.kept(weights, rest))
   }
 }
 
@@ -330,7 +325,7 @@ simd fn Fitter.add_holds(self, edit holding: [Sums], contacts: Contacts, edit ro
   var others = contacts.used() & ~contacts.off_surface()
   contacts.by_region(others, (region, alike) => {
     k = @mounts.find(region) else return
-    holding[k].add(edit rows, lanes.kept([1.0; width], alike))
+    holding[k].add(rows, lanes.kept([1.0; width], alike))
     others &= ~alike
   })
 
@@ -340,7 +335,7 @@ simd fn Fitter.add_holds(self, edit holding: [Sums], contacts: Contacts, edit ro
   })
 
   if others != 0 {
-    holding[@mounts.size].add(edit rows, lanes.kept([1.0; width], others))
+    holding[@mounts.size].add(rows, lanes.kept([1.0; width], others))
   }
 }
 

@@ -89,6 +89,12 @@ pub inline fn kept(row: Floats, mask: Mask) -> Floats {
   masked
 }
 
+pub inline fn put<T: Plain>(edit row: [T; width], mask: Mask, value: T) {
+  for k in 0..width {
+    row[k] = if has(mask, k) { value } else { row[k] }
+  }
+}
+
 // 16 vectors.
 pub data Packet { x: Floats = [0.0; width], y: Floats = [0.0; width], z: Floats = [0.0; width] }
 
