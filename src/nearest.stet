@@ -51,7 +51,7 @@ pub fn Tree.new(take points: List<Vector>, direction: pure fn(Id) -> Vector) -> 
 
   var entries =
     parallel.filled_by(points.size, id => Entry { at: points[id].to_f32(), id: u32(id) })
-  order.arrange(edit entries, width, entry => entry.at)
+  order.arrange_in_leaves(edit entries, entry => entry.at)
 
   leaf_count = entries.size.ceil_div(width)
   var boxes = parallel.filled_by(leaf_count, n => {

@@ -4,60 +4,95 @@
 // A scan's order also decides its samples, and which of two equal readings is reported.
 import parallel
 import sorted
-import vectors { Vec3 }
-import ./lanes { greater, lesser }
+import vectors { Vec3, vec3 }
+import ./lanes { greater, lesser, width }
+import ./units { Vector }
 
 // A part that's longer than this is shared between cores.
 const shared_size = 1 << 13
 
+// The order that a scan is inspected in.
+pub fn in_spatial_order<F: Float + Ordered>(take points: List<Vec3<F>>) -> List<Vec3<F>> {
+  arrange(
+    edit points,
+    32,
+    point => point,
+    (edit part, split, sides) => match sides.dominant_axis() {
+      0 => sorted.select_nth(edit part, split, (a, b) => a.x < b.x)
+      1 => sorted.select_nth(edit part, split, (a, b) => a.y < b.y)
+      else => sorted.select_nth(edit part, split, (a, b) => a.z < b.z)
+    },
+  )
+
+  points
+}
+
+// The order for the leaves of a tree. Its cuts are a little askew, so a line of a grid is cut in
+// one place and isn't dealt out at random. That keeps the leaves' boxes from overlapping.
+pub fn arrange_in_leaves<T: Plain>(edit items: [T], at: pure fn(T) -> Vec3<F32>) {
+  arrange(edit items, width, at, (edit part, split, sides) => {
+    longest = unit(sides.dominant_axis())
+    way = (longest + unit((sides - sides.times(longest)).dominant_axis()) / 1024.0).to_f32()
+    sorted.select_nth(edit part, split, (a, b) => at(a).dot(way) < at(b).dot(way))
+  })
+}
+
+fn unit(axis: vectors.Axis) -> Vector {
+  vec3(F64(Int(axis == 0)), F64(Int(axis == 1)), F64(Int(axis == 2)))
+}
+
 // Orders the items so that each run of `run_size` lies close together, and so does each run of
-// twice or four times that, and so on. For that, every split is at a power of two.
-pub fn arrange<T: Plain, F: Float + Ordered>(
+// twice or four times that, and so on. For that, every split is at a power of two. `divide` makes
+// one split, and is given the sides of the box around the part.
+fn arrange<T: Plain, F: Float + Ordered>(
   edit items: [T],
   run_size: Size,
   at: pure fn(T) -> Vec3<F>,
+  divide: pure fn(edit [T], Size, Vector),
 ) {
   if items.size <= run_size { return }
 
   split = 1 << ((items.size - 1).bit_width() - 1)
-  match longest_axis(items, at) {
-    0 => sorted.select_nth(edit items, split, (a, b) => at(a).x < at(b).x)
-    1 => sorted.select_nth(edit items, split, (a, b) => at(a).y < at(b).y)
-    else => sorted.select_nth(edit items, split, (a, b) => at(a).z < at(b).z)
-  }
-
+  divide(edit items, split, box_sides(items, at))
   if items.size > shared_size {
     parallel.parts(
       edit items,
       [0, split, items.size],
-      (_, edit side) => arrange(edit side, run_size, at),
+      (_, edit side) => arrange(edit side, run_size, at, divide),
     )
   } else {
-    arrange(edit items[..split], run_size, at)
-    arrange(edit items[split..], run_size, at)
+    arrange(edit items[..split], run_size, at, divide)
+    arrange(edit items[split..], run_size, at, divide)
   }
 }
 
-fn longest_axis<T: Plain, F: Float + Ordered>(
-  items: [T],
-  at: pure fn(T) -> Vec3<F>,
-) -> vectors.Axis {
-  var low = at(items[0]), high = low
-  for item in items {
-    point = at(item)
-    low = Vec3 { x: lesser(low.x, point.x), y: lesser(low.y, point.y), z: lesser(low.z, point.z) }
-    high = Vec3 {
-      x: greater(high.x, point.x),
-      y: greater(high.y, point.y),
-      z: greater(high.z, point.z),
+const row_size = 8
+
+simd fn box_sides<T: Plain, F: Float + Ordered>(items: [T], at: pure fn(T) -> Vec3<F>) -> Vector {
+  require items.size >= row_size
+
+  first = at(items[0])
+  var low = [[first.x; row_size], [first.y; row_size], [first.z; row_size]], high = copy low
+  for start in 0..items.size by row_size {
+    from = min(start, items.size - row_size)
+    row = items[from..from + row_size]
+    for k in 0..row_size {
+      point = at(row[k])
+      (low[0][k], high[0][k]) = (lesser(low[0][k], point.x), greater(high[0][k], point.x))
+      (low[1][k], high[1][k]) = (lesser(low[1][k], point.y), greater(high[1][k], point.y))
+      (low[2][k], high[2][k]) = (lesser(low[2][k], point.z), greater(high[2][k], point.z))
     }
   }
 
-  (high.to_f64() - low.to_f64()).dominant_axis()
+  vec3(ends(high[0]).1, ends(high[1]).1, ends(high[2]).1).to_f64()
+    - vec3(ends(low[0]).0, ends(low[1]).0, ends(low[2]).0).to_f64()
 }
 
-// The order that a scan is inspected in.
-pub fn in_spatial_order<F: Float + Ordered>(take points: List<Vec3<F>>) -> List<Vec3<F>> {
-  arrange(edit points, 32, point => point)
-  points
+inline fn ends<F: Float + Ordered>(row: [F; row_size]) -> (F, F) {
+  var least = row[0], most = row[0]
+  for k in 1..row_size {
+    (least, most) = (lesser(least, row[k]), greater(most, row[k]))
+  }
+
+  (least, most)
 }

@@ -1,7 +1,6 @@
 import random
-import vectors { vec3 }
+
 import extra/space { Bounds }
-import ./units { Vector }
 
 fn plain_arrange(edit points: [Vector]) {
   if points.size <= 32 { return }
