@@ -2,13 +2,13 @@
 // start, so this tries several starts on a sample, puts each on the right side of the sheet, and
 // slides it clear of the holes. Then it fits the whole scan from the best.
 import parallel
-import vectors { Vec3 }
 import extra/space { Mat3, Quat }
 import ./drawing { Drawing }
 import ./fit { Fitter }
 import ./motion { Motion }
 import ./nearest
 import ./place { Place }
+import ./points { Point }
 import ./sampling
 import ./sides
 import ./slide
@@ -30,17 +30,17 @@ pub table Doubt    | reason: Str {
 pub data Alignment { motion: Motion, held: Size, doubt: Doubt? }
 
 // `scan` should be in spatial order, which makes it quicker and its samples even.
-pub fn align<F: Float>(drawing: Drawing, scan: [Vec3<F>]) -> Alignment {
+pub fn align<P: Point>(drawing: Drawing, scan: [P]) -> Alignment {
   if scan.is_empty() {
     return Alignment { motion: Motion.identity(), held: 0, doubt: :unmeasured_mount }
   }
 
   // Only one way around is right, and the others keep missing the drawing for all their rounds.
-  sample = sampling.sample(scan, rough_sample_size).map(point => point.to_f64())
+  sample = sampling.sample(scan, rough_sample_size).map(point => point.position())
   fitter = Fitter.new(drawing)
   ways = ways_around(drawing, fitter, sample)
   misses = (ways.size - 1) * rough_rounds * min(scan.size, fine_sample_size)
-  if misses > nearest.searches_per_cell * drawing.positions().size {
+  if misses > nearest.searches_per_cell * drawing.positions().size() {
     mapped = drawing.with_cells()
     align_from(mapped, fitter.with_drawing(mapped), scan, sample, ways)
   } else {
@@ -48,10 +48,10 @@ pub fn align<F: Float>(drawing: Drawing, scan: [Vec3<F>]) -> Alignment {
   }
 }
 
-fn align_from<F: Float>(
+fn align_from<P: Point>(
   drawing: Drawing,
   fitter: Fitter,
-  scan: [Vec3<F>],
+  scan: [P],
   sample: [Vector],
   take rough_ways: List<Motion>,
 ) -> Alignment {
@@ -94,10 +94,10 @@ fn ways_around(drawing: Drawing, fitter: Fitter, sample: [Vector]) -> List<Motio
 }
 
 // The places that fit the points about as well as any, starting from these ways around.
-fn best_places<F: Float>(
+fn best_places<P: Point>(
   drawing: Drawing,
   fitter: Fitter,
-  points: [Vec3<F>],
+  points: [P],
   ways: [Motion],
 ) -> List<Place> {
   // A fit that has only now turned the same way as an earlier one never had its side chosen.
@@ -125,21 +125,16 @@ fn best_places<F: Float>(
   place.closest_fits(places) + place.closest_fits(evened)
 }
 
-fn fitted_place<F: Float>(
-  drawing: Drawing,
-  fitter: Fitter,
-  points: [Vec3<F>],
-  start: Motion,
-) -> Place {
+fn fitted_place<P: Point>(drawing: Drawing, fitter: Fitter, points: [P], start: Motion) -> Place {
   fit = fitter.fit(sampling.sample(points, fine_sample_size), start, rough_rounds)
   Place.of(drawing, points, fit.motion)
 }
 
 // Keeps `start` unless sliding finds a place that's plainly better.
-fn slid_clear<F: Float>(
+fn slid_clear<P: Point>(
   drawing: Drawing,
   fitter: Fitter,
-  points: [Vec3<F>],
+  points: [P],
   start: Place,
   max_angle: F64,
 ) -> Place {
@@ -158,7 +153,8 @@ fn choose(drawing: Drawing, places: [Place]) -> Place {
 // axis may go to any other, since a part can be about as wide as it's long.
 fn starts(drawing: Drawing, sample: [Vector]) -> List<Motion> {
   from = Spread.of([copy sample])
-  to = Spread.of([sampling.sample(drawing.positions(), fine_sample_size)])
+  sites = drawing.positions()
+  to = Spread.of([sampling.picks(sites.size(), fine_sample_size).map(id => sites.get(id))])
   var motions: List<Motion> = [
     Motion.identity(),
     Motion.carrying(Quat.identity(), from.center, to.center),

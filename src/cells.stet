@@ -36,18 +36,18 @@ pub const searches_per_cell = 300
 // Makes later searches by `nearest_each` quicker.
 pub fn Tree.map_cells(edit self) {
   var bounds = Bounds<F64>.empty()
-  for point in @points { bounds = bounds.expand_to_point(point) }
+  for point in @points.list() { bounds = bounds.expand_to_point(point) }
   var cells = Cells { center: (bounds.low + bounds.high) / 2.0, half_side: bounds.size().length() }
   if cells.half_side < 1.0 { return }
 
-  neighbors = parallel.filled_by(@points.size, id => @neighbors_of(u32(id), cells))
-  cells.walls.grow_to(@points.size, Walls {})
+  neighbors = parallel.filled_by(@points.size(), id => @neighbors_of(u32(id), cells))
+  cells.walls.grow_to(@points.size(), Walls {})
   for id, found in neighbors { cells.add(@points, u32(id), found) }
   @cells = cells
 }
 
 // With no neighbors, the point gets a wall that leads back to itself.
-fn Cells.add(edit self, points: [Vector], id: Id, neighbors: [Id]) {
+fn Cells.add(edit self, points: Points, id: Id, neighbors: [Id]) {
   var at = Int(id)
   if neighbors.is_empty() { (@walls[at].offsets[0], @walls[at].to[0]) = (-1.0, id) }
   for n, group in neighbors.chunks(width - 1).list() {
@@ -58,9 +58,11 @@ fn Cells.add(edit self, points: [Vector], id: Id, neighbors: [Id]) {
     }
 
     edit walls = @walls[at]
-    for k, other in group.sorted_by(other => -(points[other] - points[id]).length_squared()) {
-      outward = points[other] - points[id]
-      middle = points[id] - @center + outward / 2.0
+    for k, other in group.sorted_by(
+      other => -(points.get(other) - points.get(id)).length_squared()
+    ) {
+      outward = points.get(other) - points.get(id)
+      middle = points.get(id) - @center + outward / 2.0
       (walls.inward.x[k], walls.inward.y[k], walls.inward.z[k]) =
         (F32(-outward.x), F32(-outward.y), F32(-outward.z))
       walls.offsets[k] = F32(outward.dot(middle) - clearance * @half_side * outward.length())
@@ -72,10 +74,10 @@ fn Cells.add(edit self, points: [Vector], id: Id, neighbors: [Id]) {
 // The points whose walls bound this one's cell, the nearest first, and then some others to stride
 // to. It's empty if the cell can't be trusted, as when the point is repeated.
 fn Tree.neighbors_of(self, id: Id, cells: Cells) -> List<Id> {
-  at = @points[id]
+  at = @points.get(id)
   any_way = Facing { direction: Vector.zero() }
   closest_id = @nearest_where(at, F64.max_value(), any_way, other => other != id) else return []
-  gap = (@points[closest_id] - at).length()
+  gap = (@points.get(closest_id) - at).length()
   if gap < 1e-5 * cells.half_side { return [] }
 
   var solid = Polytope.cube(cells.center - at, cells.half_side), cuts = List<Id>()
@@ -112,15 +114,15 @@ fn Tree.neighbors_of(self, id: Id, cells: Cells) -> List<Id> {
 
 // As seen from the point `id`.
 fn Tree.wall(self, id: Id, other: Id) -> Plane {
-  outward = @points[other] - @points[id]
+  outward = @points.get(other) - @points.get(id)
   Plane { normal: outward / outward.length(), offset: outward.length() / 2.0, tag: other }
 }
 
 // Fills the spare lanes with points that are further off. Their walls are outside the cell, and
 // only shorten the walk.
 fn Tree.add_strides(self, id: Id, edit neighbors: List<Id>) {
-  at = @points[id]
-  ways = neighbors.first_items(4).map(other => @points[other] - at)
+  at = @points.get(id)
+  ways = neighbors.first_items(4).map(other => @points.get(other) - at)
   for stride in ways.map(way => way * 3.0) + ways.map(way => way * 8.0) {
     if neighbors.size >= width - 1 { break }
     other = @nearest(at + stride, id)
@@ -172,7 +174,7 @@ simd fn Tree.walk(
     walking[n / 4] |= u64(inside) << (n % 4 * width)
   }
 
-  (all_walls, point_count) = (cells.walls[..], u32(@points.size))
+  (all_walls, point_count) = (cells.walls[..], u32(@points.size()))
   for q in 0..count * width { walkers.stride(q, all_walls) }
   for _ in 0..max_strides {
     var still: u64 = 0

@@ -61,9 +61,9 @@ pub inline fn Contacts.by_region(self, among: Mask, visit: fn(Size, Mask)) {
 
 // Calls `visit` with the contact of each point once it's moved, in order. It's quickest if each
 // point is near the one before.
-pub inline fn Drawing.each_contact<F: Float>(
+pub inline fn Drawing.each_contact<P: Point>(
   self,
-  points: [Vec3<F>],
+  points: [P],
   motion: Motion,
   visit: fn(Contact),
 ) {
@@ -73,9 +73,9 @@ pub inline fn Drawing.each_contact<F: Float>(
 }
 
 // The same, for 16 points at a time.
-pub inline fn Drawing.each_packet<F: Float>(
+pub inline fn Drawing.each_packet<P: Point>(
   self,
-  points: [Vec3<F>],
+  points: [P],
   motion: Motion,
   visit: fn(Contacts),
 ) {
@@ -85,9 +85,9 @@ pub inline fn Drawing.each_packet<F: Float>(
 
 // `guesses` is empty, or has the sites that each packet matched last time, and gets the new ones.
 // They never change the answers.
-pub inline fn Drawing.each_packet_from<F: Float>(
+pub inline fn Drawing.each_packet_from<P: Point>(
   self,
-  points: [Vec3<F>],
+  points: [P],
   motion: Motion,
   edit guesses: [Ids],
   visit: fn(Contacts),
@@ -110,16 +110,19 @@ pub inline fn Drawing.each_packet_from<F: Float>(
   }
 }
 
-simd fn move_points<F: Float>(points: [Vec3<F>], motion: Motion, edit packets: [Packet]) {
+fn move_points<P: Point>(points: [P], motion: Motion, edit packets: [Packet]) {
+  full = points.size / width
+  move_runs(points, motion, edit packets[..full])
+  if full == packets.size { return }
+  for k in 0..width {
+    packets[full].set(k, motion.apply(points[min(full * width + k, points.size - 1)].position()))
+  }
+}
+
+simd fn move_runs<P: Point>(points: [P], motion: Motion, edit packets: [Packet]) {
   for n, edit packet in packets {
-    run = points.chunk_up_to(n, width)
-    if run.size == width {
-      for k in 0..width { packet.set(k, motion.apply(run[k].to_f64())) }
-    } else {
-      for k in 0..width {
-        packet.set(k, motion.apply(run[min(k, run.size - 1)].to_f64()))
-      }
-    }
+    run = points[n * width..(n + 1) * width]
+    for k in 0..width { packet.set(k, motion.apply(run[k].position())) }
   }
 }
 
@@ -147,13 +150,9 @@ type Unsure { by_edge: Mask, far: Mask }
 // Fills in the contacts of the points with these sites.
 simd fn Drawing.look_up(self, ids: Ids, edit contacts: Contacts) -> Unsure {
   var face_ids = [u32(0); width], squares = [0.0; width], alongs = [0.0; width]
-  for k in 0..width {
-    contacts.sites.set(k, @tree.points[ids[k]])
-    face_ids[k] = @face_ids[ids[k]]
-  }
-
-  for k in 0..width {
-    squares[k] = (contacts.points.get(k) - contacts.sites.get(k)).length_squared()
+  match @tree.points {
+    :packed(points) => @gather(points, ids, edit contacts.sites, edit face_ids)
+    :wide(points) => @gather(points, ids, edit contacts.sites, edit face_ids)
   }
 
   // The first face goes in every lane. There's seldom another.
@@ -196,6 +195,20 @@ simd fn Drawing.look_up(self, ids: Ids, edit contacts: Contacts) -> Unsure {
   }
 
   unsure
+}
+
+inline fn Drawing.gather<P: Point>(
+  self,
+  points: [P],
+  ids: Ids,
+  edit sites: Packet,
+  edit face_ids: [u32; width],
+) {
+  all_face_ids = @face_ids[..points.size]
+  for k in 0..width {
+    sites.set(k, points[ids[k]].position())
+    face_ids[k] = all_face_ids[ids[k]]
+  }
 }
 
 inline fn Face.unsure(self, alike: Mask, squared_distances: Floats) -> Unsure {

@@ -6,10 +6,10 @@
 part contacts
 
 import parallel
-import vectors { Vec3 }
 import ./lanes { Floats, Lane, Mask, Packet, greater, lesser, width }
 import ./motion { Motion }
 import ./nearest { Facing, Id, Ids, group_size }
+import ./points { Point, Points }
 import ./reference { Reference }
 import ./sampling
 import ./units { Tolerance, Vector, negligible }
@@ -74,13 +74,13 @@ pub type Drawing {
   edge_spots: Set<[u32; 3]> = Set(),  // of the sites that have an edge reach
 }
 
-pub fn Drawing.positions(self) -> [Vector] { @tree.points }
+pub fn Drawing.positions(self) -> read Points { @tree.points }
 
 inline fn Drawing.face(self, id: Id) -> read Face { @faces[@face_ids[id]] }
 
 pub inline fn Drawing.site(self, id: Id) -> Site {
   face = @face(id)
-  Site { at: @tree.points[id], normal: face.normal, region: face.region }
+  Site { at: @tree.points.get(id), normal: face.normal, region: face.region }
 }
 
 pub type BadDrawing = empty | two_tolerances(region: Text) | unknown_mount(name: Text)
@@ -161,7 +161,7 @@ pub fn check(reference: Reference, mounts: [Text]) { _ = regions_of(reference, m
 
 // A region has one tolerance, and so one label.
 fn regions_of(reference: Reference, mounts: [Text]) -> List<Region> {
-  if reference.points.is_empty() { fail BadDrawing.empty }
+  if reference.face_ids.is_empty() { fail BadDrawing.empty }
 
   labels = reference.faces.labels
   var names = Set<Text>()

@@ -12,7 +12,8 @@ fn Drawing.contact(self, point: Vector) -> Contact {
 
 // Looks at every site for the nearest, and takes each point through all the rules by itself.
 fn Drawing.plain_contact(self, point: Vector) -> Contact {
-  nearest_id = @positions().find_min_by(at => (at - point).length_squared()) else panic("no sites")
+  nearest_id =
+    @positions().list().find_min_by(at => (at - point).length_squared()) else panic("no sites")
   site = @site(@site_under(u32(nearest_id), point))
   overhang = max(site.distance_along(point) - @regions[site.region].reach, 0.0)
   Contact { site, point, height: site.height_of(point), overhang }
@@ -23,7 +24,7 @@ test "contacts that are worked out together are the plain ones" (seed: u32) {
   var rng = random.new(seed)
   plain = drawing_of(any_rows(edit rng), [])
   drawing = if rng.chance(0.5) { plain.with_cells() } else { plain }
-  points = points_around(drawing.positions(), edit rng)
+  points = points_around(drawing.positions().list(), edit rng)
   var found = List<Contact>()
   drawing.each_contact(points, Motion.identity(), contact => found.push(contact))
   expect found == points.map(point => drawing.plain_contact(point))

@@ -2,12 +2,13 @@
 // site, and then makes the small turn and shift that bring the points closest to those sites'
 // planes.
 import parallel
-import vectors { Vec3, vec3 }
+import vectors { vec3 }
 import extra/space { Quat }
 import ./drawing { Contacts, Drawing }
 import ./lanes { Floats, Lane, Packet, width }
 import ./motion { Motion }
 import ./nearest { Ids }
+import ./points { Point }
 import ./sampling
 import ./solver { Equations, Rows, Six, Sums }
 import ./spread { Spread }
@@ -43,12 +44,13 @@ pub fn Fitter.new(drawing: Drawing) -> Fitter {
   for number, region in drawing.regions {
     if not region.is_mounting { continue }
     mounts.push(number)
-    samples.push(sampling.sample(region.site_ids, 2000).map(id => drawing.positions()[id]))
+    samples.push(sampling.sample(region.site_ids, 2000).map(id => drawing.positions().get(id)))
   }
 
   Spread { center: pivot, axes, variances } = Spread.of(samples)
   var squared_radius = 1.0
-  for at in drawing.positions() {
+  for id in 0..drawing.positions().size() {
+    at = drawing.positions().get(id)
     squared_radius = lanes.greater(squared_radius, (at - pivot).length_squared())
   }
 
@@ -128,9 +130,9 @@ type Pulls { mounts: List<Equations>, rest: Equations, has_strays: Bool = false 
 type Batch { sums: List<Sums>, has_strays: Bool = false }
 
 // `guesses` has a list for each batch, as `each_packet_from` takes them.
-fn Fitter.match_points<F: Float>(
+fn Fitter.match_points<P: Point>(
   self,
-  points: [Vec3<F>],
+  points: [P],
   motion: Motion,
   edit guesses: [List<Ids>],
 ) -> Pulls {
@@ -226,24 +228,24 @@ pub type Opening { start: Motion, pulls: Pulls, guesses: List<List<Ids>> }
 
 pub fn Opening.has_strays(self) -> Bool { @pulls.has_strays }
 
-pub fn Fitter.open<F: Float>(self, points: [Vec3<F>], start: Motion) -> Opening {
+pub fn Fitter.open<P: Point>(self, points: [P], start: Motion) -> Opening {
   var guesses = first_guesses(points.size)
   pulls = @match_points(points, start, edit guesses)
   Opening { start, pulls, guesses }
 }
 
-pub fn Fitter.fit<F: Float>(
+pub fn Fitter.fit<P: Point>(
   self,
-  points: [Vec3<F>],
+  points: [P],
   start: Motion,
   max_rounds: Size = usual_rounds,
 ) -> Fit {
   @finish(points, @open(points, start), max_rounds)
 }
 
-pub fn Fitter.finish<F: Float>(
+pub fn Fitter.finish<P: Point>(
   self,
-  points: [Vec3<F>],
+  points: [P],
   take opening: Opening,
   max_rounds: Size = usual_rounds,
 ) -> Fit {
@@ -300,7 +302,7 @@ pub type Freedom {
 
 // Besides the mounting surfaces, any other that already fits holds the part. An edge doesn't, since
 // a part that's in the wrong place is often resting against one.
-pub fn Fitter.freedom<F: Float>(self, points: [Vec3<F>], motion: Motion) -> Freedom {
+pub fn Fitter.freedom<P: Point>(self, points: [P], motion: Motion) -> Freedom {
   var freedom = Freedom { pivot: @pivot, turns: [], shifts: [], range: 4.0 * @radius }
   for step in balanced(@holds(points, motion)).undecided(firmness) {
     turn = @turns[0] * step[0] + @turns[1] * step[1] + @turns[2] * step[2]
@@ -314,7 +316,7 @@ pub fn Fitter.freedom<F: Float>(self, points: [Vec3<F>], motion: Motion) -> Free
 }
 
 // What each mounting surface holds, and then what the others do.
-fn Fitter.holds<F: Float>(self, points: [Vec3<F>], motion: Motion) -> List<Equations> {
+fn Fitter.holds<P: Point>(self, points: [P], motion: Motion) -> List<Equations> {
   var holding = List.filled(@mounts.size + 1, Sums.new()), rows = Rows.new()
   @drawing.each_packet(points, motion, contacts => @add_holds(edit holding, contacts, edit rows))
   holding.map(sums => sums.equations())

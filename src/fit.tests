@@ -110,7 +110,7 @@ test "a round's pulls are the plain ones, to the last bit" (seed: u32) {
   var rng = random.new(seed)
   rows = any_rows(edit rng)
   drawing = drawing_of(rows, [rows[0].region, rows[rng.below(rows.size)].region])
-  points = points_around(drawing.positions(), edit rng)
+  points = points_around(drawing.positions().list(), edit rng)
   fitter = Fitter.new(drawing)
   var guesses = first_guesses(points.size)
   expect fitter.match_points(points, askew(), edit guesses) == fitter.plain_pulls(points, askew())
@@ -132,7 +132,7 @@ test "what the mounting surfaces and the others hold is the plain sum, to the la
   expect fitter.hold_of(drawing.regions[0].site_ids) == whole
 
   points = rows.map(row => row.at + any_vector(edit rng) * 80.0)
-    + points_around(drawing.positions(), edit rng)
+    + points_around(drawing.positions().list(), edit rng)
   var plain = [Equations.new(); 2]
   drawing.each_contact(points, Motion.identity(), contact => {
     is_mount = contact.site.region == 0

@@ -12,7 +12,7 @@ import parallel
 import vectors { vec3 }
 import csv/split
 import ./reference { Reference, ReferenceRow }
-import ./scan { Scan }
+import ./points { Points }
 import ./units { Length, Tolerance, Vector, max_coordinate }
 
 pub data BadLine { line: Int, problem: Text }

@@ -114,10 +114,6 @@ fn any_file(names: [Text], has_mistakes: Bool, edit rng: random.Rng) -> Text {
   if text.count("\n") > 1 and rng.chance(0.3) { text.trim_suffix(ending) } else { text }
 }
 
-fn bits(points: [Vector]) -> List<(u64, u64, u64)> {
-  points.map(at => (at.x.bits(), at.y.bits(), at.z.bits()))
-}
-
 test "the quick reader reads an ordinary scan, and any that it reads is the plain one's" (
   seed: u32,
   size: u8,
@@ -127,7 +123,7 @@ test "the quick reader reads an ordinary scan, and any that it reads is the plai
   text = any_file(scan_columns, has_mistakes, edit rng)
   io.save("scan.csv", text)
   if read_scan_quickly("scan.csv", Int(size) + 1) is some(quick) {
-    expect bits(quick.widened()) == bits(read_scan(text))
+    expect quick.list() == read_scan(text)
   } else {
     expect has_mistakes
   }
@@ -152,11 +148,4 @@ test "a very long row, or a spare cell that isn't UTF-8, is left to the plain re
   cell = each(copy " ".repeat(2 * overlap).bytes, [0xff])
   io.save("scan.csv", concat(["x_um,y_um,z_um,note\n1,2,3,", cell, "\n4,5,6,\n"]))
   expect read_scan_quickly("scan.csv", 100) is none
-}
-
-test "whole micrometers are kept as F32s, unless one is too large for that" {
-  io.save("scan.csv", scan_header + "1,2,3\n16777216,-0.5,0\n")
-  expect read_scan_quickly("scan.csv", 4) is some(:narrow(_))
-  io.save("scan.csv", scan_header + "1,2,3\n16777217,0,0\n")
-  expect read_scan_quickly("scan.csv", 4) is some(:wide(_))
 }

@@ -1,10 +1,10 @@
 // Aligns a scan, measures every point of it, and judges what was measured.
 import parallel
-import vectors { Vec3 }
 import ./align { Alignment, Doubt }
 import ./drawing { Contact, Contacts, Drawing }
 import ./lanes
 import ./motion { Motion }
+import ./points { Point }
 import ./tally { Reading, Tally }
 import ./units { Length }
 import ./verdict { MinPoints, Verdict }
@@ -14,7 +14,7 @@ pub data Inspection { alignment: Alignment, readings: List<Tally>, verdicts: Ver
 pub data Verdicts { doubt: Doubt?, regions: List<Verdict>, whole_part: Verdict }
 
 // The points should be in spatial order.
-pub fn inspect<F: Float>(drawing: Drawing, points: [Vec3<F>], min_points: MinPoints) -> Inspection {
+pub fn inspect<P: Point>(drawing: Drawing, points: [P], min_points: MinPoints) -> Inspection {
   alignment = align.align(drawing, points)
   readings = measure(drawing, points, alignment.motion)
   verdicts = judge(drawing.regions, readings, alignment.doubt, min_points)
@@ -25,7 +25,7 @@ pub fn inspect<F: Float>(drawing: Drawing, points: [Vec3<F>], min_points: MinPoi
 const batch_size = 1 << 14
 
 // Returns each region's readings. Every point gives one, however far off it is.
-fn measure<F: Float>(drawing: Drawing, points: [Vec3<F>], motion: Motion) -> List<Tally> {
+fn measure<P: Point>(drawing: Drawing, points: [P], motion: Motion) -> List<Tally> {
   batches = parallel.map(points.chunks(batch_size).list(), batch => {
     var tallies = List.filled(drawing.regions.size, Tally {})
     drawing.each_packet(batch, motion, contacts => add_readings(drawing, contacts, edit tallies))

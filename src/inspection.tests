@@ -189,7 +189,7 @@ test "the tallies sum up a plain list of every reading" (seed: u32) {
   points = List.filled_by(300, _ => {
     row = rows[rng.below(rows.size)]
     row.at + row.normal * heights[rng.below(heights.size)] * [1.0, -1.0][rng.below(2)]
-  }) + points_around(drawing.positions(), edit rng)
+  }) + points_around(drawing.positions().list(), edit rng)
 
   var plain = List.filled(drawing.regions.size, List<Reading>())
   drawing.each_contact(points, Motion.identity(), contact => {

@@ -8,9 +8,10 @@ import system
 import ./drawing { Drawing }
 import ./input
 import ./inspection
+import ./order
+import ./points { Points }
 import ./reference { Reference }
 import ./report
-import ./scan { Scan }
 import ./units
 import ./verdict { MinPoints }
 
@@ -64,19 +65,20 @@ fn read_reference(options: Options) -> Reference {
   reference
 }
 
-fn read_scan(file: cli.File) -> Scan {
-  input.read_scan_quickly(file.path()) else Scan.of(read_file(file, text => input.read_scan(text)))
+fn read_scan(file: cli.File) -> Points {
+  input.read_scan_quickly(file.path())
+    else Points.of(read_file(file, text => input.read_scan(text)))
 }
 
 // Each job starts with work for only one core, so they run side by side.
-fn prepare(take reference: Reference, take scan: Scan, options: Options) -> (Drawing, Scan) {
+fn prepare(take reference: Reference, take scan: Points, options: Options) -> (Drawing, Points) {
   var rows = reference, points = scan
   spacing = options.spacing.map(given => F64(given))
   parallel.both_complete(
     () => Drawing.new(replace(edit rows, Reference {}), options.mounts, spacing) catch _ {
       panic("it was checked")
     },
-    () => replace(edit points, :wide([])).in_spatial_order(),
+    () => order.arrange_scan(replace(edit points, Points.new())),
   )
 }
 
@@ -91,7 +93,7 @@ fn main() -> u8 {
 
   (drawn, ordered) = prepare(reference, scan, options)
   inspected = match ordered {
-    :narrow(points) => inspection.inspect(drawn, points, options.min_points)
+    :packed(points) => inspection.inspect(drawn, points, options.min_points)
     :wide(points) => inspection.inspect(drawn, points, options.min_points)
   }
 

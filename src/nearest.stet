@@ -11,6 +11,7 @@ import vectors { Vec3, vec3 }
 import extra/space { Bounds }
 import ./lanes { Lane, Mask, Packet, Rough, Row, greater, lesser, width }
 import ./order
+import ./points { Points }
 import ./polytope { Plane, Polytope }
 import ./sampling
 import ./units { Vector }
@@ -33,7 +34,7 @@ type Box { low: Vec3<F32>, high: Vec3<F32> }
 // Level 0 has the parents of the leaves, and the last level has only the root. The children of
 // item n of a level are items 16n to 16n + 15 of the one below.
 pub type Tree {
-  pub readonly points: List<Vector>,
+  pub readonly points: Points,
   leaves: List<Leaf>,
   level_starts: List<Size>,
   places: List<Boxes>,      // of each node's children
@@ -46,11 +47,11 @@ pub type Tree {
 type Entry { at: Vec3<F32>, id: Id }
 
 // `direction` gives the way that each point faces, with a length of at most 1.
-pub fn Tree.new(take points: List<Vector>, direction: pure fn(Id) -> Vector) -> Tree {
-  require points.size > 0
+pub fn Tree.new(take points: Points, direction: pure fn(Id) -> Vector) -> Tree {
+  require points.size() > 0
 
   var entries =
-    parallel.filled_by(points.size, id => Entry { at: points[id].to_f32(), id: u32(id) })
+    parallel.filled_by(points.size(), id => Entry { at: points.get(id).to_f32(), id: u32(id) })
   order.arrange_in_leaves(edit entries, entry => entry.at)
 
   leaf_count = entries.size.ceil_div(width)
@@ -158,7 +159,7 @@ pub fn Tree.cluster(self, number: Size) -> List<Id> {
   var ids = List<Id>()
   ids.reserve(width * width)
   for leaf in @leaves.chunk_up_to(number, width) { ids.extend(leaf.ids) }
-  ids.truncate(@points.size - number * width * width)
+  ids.truncate(@points.size() - number * width * width)
   ids
 }
 
@@ -266,7 +267,7 @@ pub fn Tree.each_within(self, query: Vector, squared_limit: F64, facing: Facing,
 }
 
 inline fn Tree.squared_distance(self, id: Id, query: Vector) -> F64 {
-  offset = @points[id] - query
+  offset = @points.get(id) - query
   offset.x * offset.x + offset.y * offset.y + offset.z * offset.z
 }
 

@@ -24,7 +24,9 @@ fn plain_nearest(points: [Whole], query: Whole, limit: Int, accepts: fn(Id) -> B
   best
 }
 
-fn tree_of(points: [Whole]) -> Tree { Tree.new(points.map(point => point.vector()), direction_of) }
+fn tree_of(points: [Whole]) -> Tree {
+  Tree.new(Points.of(points.map(point => point.vector())), direction_of)
+}
 
 // The points face every which way.
 fn direction_of(id: Id) -> Vector {
@@ -137,7 +139,7 @@ test "a search that passes over some directions gives a plain search's choices" 
 ) {
   var rng = random.new(seed)
   points = scattered(edit rng, 600, 30).sorted_by(point => point.x)
-  tree = Tree.new(points.map(point => point.vector()), id => direction_of(id / 100))
+  tree = Tree.new(Points.of(points.map(point => point.vector())), id => direction_of(id / 100))
   facing = Facing {
     direction: direction_of(way),
     low: F64(low) / 128.0,
@@ -220,5 +222,5 @@ test "every point of a bent sheet gets a cell" {
   )
   tree.map_cells()
   cells = tree.cells else panic("they were just mapped")
-  for id in 0..tree.points.size { expect cells.walls[id].to[0] != id }
+  for id in 0..tree.points.size() { expect cells.walls[id].to[0] != id }
 }

@@ -6,16 +6,40 @@ import parallel
 import sorted
 import vectors { Vec3, vec3 }
 import ./lanes { greater, lesser, width }
+import ./points { Points }
 import ./units { Vector }
 
 // A part that's longer than this is shared between cores.
 const shared_size = 1 << 13
 
+const scan_run = 32
+
 // The order that a scan is inspected in.
-pub fn in_spatial_order<F: Float + Ordered>(take points: List<Vec3<F>>) -> List<Vec3<F>> {
+pub fn arrange_scan(take scan: Points) -> Points {
+  match take scan {
+    :packed(points) => :packed(packed_in_spatial_order(points))
+    :wide(points) => :wide(in_spatial_order(points))
+  }
+}
+
+fn packed_in_spatial_order(take list: List<points.Packed>) -> List<points.Packed> {
+  arrange(
+    edit list,
+    scan_run,
+    point => point.position(),
+    (edit part, split, sides) => {
+      axis = sides.dominant_axis()
+      sorted.select_nth(edit part, split, (a, b) => a.key(axis) < b.key(axis))
+    },
+  )
+
+  list
+}
+
+pub fn in_spatial_order(take points: List<Vector>) -> List<Vector> {
   arrange(
     edit points,
-    32,
+    scan_run,
     point => point,
     (edit part, split, sides) => match sides.dominant_axis() {
       0 => sorted.select_nth(edit part, split, (a, b) => a.x < b.x)

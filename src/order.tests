@@ -27,10 +27,10 @@ test "putting points in spatial order loses none" {
     == points.sorted_by(at => (at.x, at.y, at.z))
 }
 
-test "points go in the plain order, whichever floats hold them" {
+test "points go in the plain order, whether or not they're packed" {
   points = scattered(each(32, 33, 64, 65, 1000, 20_000), each(1, 3, 1_000_000))
   var plain = copy points
   plain_arrange(edit plain)
   expect in_spatial_order(points) == plain
-  expect in_spatial_order(points.map(at => at.to_f32())).map(at => at.to_f64()) == plain
+  expect arrange_scan(Points.of(points)).list() == plain
 }

@@ -1,9 +1,9 @@
 // How well a scan fits the drawing in one place, and the rules that narrow several places down.
 // Each rule keeps at least one place, and leaves a close contest to the next rule.
-import vectors { Vec3 }
 import ./drawing { Contacts, Drawing }
 import ./lanes { greater, lesser, width }
 import ./motion { Motion }
+import ./points { Point }
 import ./units { negligible }
 
 // Misfits that are this close are as good as equal.
@@ -29,7 +29,7 @@ pub data Place {
   counts: List<Size>,  // of the points on each region
 }
 
-pub fn Place.of<F: Float>(drawing: Drawing, points: [Vec3<F>], motion: Motion) -> Place {
+pub fn Place.of<P: Point>(drawing: Drawing, points: [P], motion: Motion) -> Place {
   (tightest, loosest) = tolerance_range(drawing)
   largest = drawing.regions.max_by(region => region.site_ids.size) else panic("there are regions")
   scale = Scale {

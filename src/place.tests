@@ -37,7 +37,7 @@ test "a place's figures are the plain ones, to the last bit" (seed: u32) {
   set_time_limit(120s)
   var rng = random.new(seed)
   drawing = drawing_of(any_rows(edit rng), [])
-  points = points_around(drawing.positions(), edit rng)
+  points = points_around(drawing.positions().list(), edit rng)
   expect Place.of(drawing, points, Motion.identity()).figures()
     == plain_place(drawing, points, Motion.identity()).figures()
 }

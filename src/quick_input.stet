@@ -13,12 +13,12 @@ const lead = 8
 
 type NotOrdinary {}
 
-pub fn read_scan_quickly(path: Path, size: Size = quick_piece_size) -> Scan? {
+pub fn read_scan_quickly(path: Path, size: Size = quick_piece_size) -> Points? {
   read_pieces(
     path,
     size,
     scan_columns,
-    Scan.narrow([]),
+    Points.new(),
     scan_piece,
     (edit whole, take piece, parts) => whole.append(piece, parts),
   ) catch _ {
@@ -146,18 +146,23 @@ fn Lines.cell(self, bounds: [Size], column: Size) -> Str {
   @bytes[bounds[place] + 1..bounds[place + 1]].utf8() else panic("the piece was checked")
 }
 
-inline fn Lines.position(self, bounds: [Size]) -> Vector {
-  vec3(@coordinate(bounds, 0), @coordinate(bounds, 1), @coordinate(bounds, 2))
+inline fn Lines.add_position(self, bounds: [Size], edit points: Points) {
+  places = @header.places
+  if @whole(bounds, places[0]) is some(x)
+      and @whole(bounds, places[1]) is some(y)
+      and @whole(bounds, places[2]) is some(z) {
+    points.push_whole(x, y, z)
+  } else {
+    points.push(position(column => @cell(bounds, column)))
+  }
 }
 
-inline fn Lines.coordinate(self, bounds: [Size], column: Size) -> F64 {
-  place = @header.places[column]
+inline fn Lines.whole(self, bounds: [Size], place: Size) -> Int? {
   short_whole_number(@bytes, bounds[place] + 1, bounds[place + 1])
-    else coordinate(@cell(bounds, column), column)
 }
 
 // Reads up to 7 digits, which can't be out of range, and a minus sign.
-inline fn short_whole_number(bytes: [u8], start: Size, end: Size) -> F64? {
+inline fn short_whole_number(bytes: [u8], start: Size, end: Size) -> Int? {
   is_negative = bytes[start] == '-'
   count = end - start - Int(is_negative)
   if not (1 <= count <= 7) { return none }
@@ -168,15 +173,14 @@ inline fn short_whole_number(bytes: [u8], start: Size, end: Size) -> F64? {
   // Each step joins neighbors: into twos, fours and then all eight.
   twos = ((digits *% (10 * 0x100 + 1)) >> 8) & 0x00ff_00ff_00ff_00ff
   fours = ((twos *% (100 * 0x1_0000 + 1)) >> 16) & 0x0000_ffff_0000_ffff
-  size = F64(Int((fours *% (10_000 * 0x1_0000_0000 + 1)) >> 32))
-  size * F64(1 - 2 * Int(is_negative))
+  size = Int((fours *% (10_000 * 0x1_0000_0000 + 1)) >> 32)
+  if is_negative { -size } else { size }
 }
 
-simd fn scan_piece(lines: Lines) -> Scan {
-  var points = List<Vector>()
-  points.reserve((lines.end - lines.first) / 12)
-  lines.each_row(bounds => points.push(lines.position(bounds)))
-  Scan.of(points)
+simd fn scan_piece(lines: Lines) -> Points {
+  var points = Points.new()
+  lines.each_row(bounds => lines.add_position(bounds, edit points))
+  points
 }
 
 // The text of an earlier row from the first of its face's cells to the last, and that face.
@@ -198,7 +202,7 @@ simd fn drawing_piece(lines: Lines) -> Reference {
 
     edit known = seen[Int(hash >> (64 - seen_bits))]
     if lines.bytes[known.start..known.end] == lines.bytes[start..end] {
-      piece.points.push(lines.position(bounds))
+      lines.add_position(bounds, edit piece.points)
       piece.face_ids.push(known.face_id)
     } else {
       piece.add(reference_row(column => lines.cell(bounds, column)))

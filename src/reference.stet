@@ -1,5 +1,6 @@
 // A drawing's rows, kept small. Most rows differ from many others only in where they are, so the
 // rest is stored once, as their *face*.
+import ./points { Points }
 import ./units { Tolerance, Vector }
 
 // One row of the drawing. `normal` has a length of 1, and points out of the metal.
@@ -9,7 +10,11 @@ pub data Label { region: Text, tolerance: Tolerance }
 pub data Face { normal: Vector, label: u32 }
 
 // Points are in the file's order, and so are labels, which are all different.
-pub data Reference { points: List<Vector> = [], face_ids: List<u32> = [], faces: Faces = Faces {} }
+pub data Reference {
+  points: Points = Points.new(),
+  face_ids: List<u32> = [],
+  faces: Faces = Faces {},
+}
 
 const recent_bits = 12
 
@@ -54,13 +59,9 @@ pub fn Reference.add(edit self, row: ReferenceRow) {
 
 // `parts` is about how many as large as this will be added in all.
 pub fn Reference.append(edit self, more: Reference, parts: Size = 1) {
-  if @points.is_empty() {
-    @points.reserve(more.points.size * parts)
-    @face_ids.reserve(more.points.size * parts)
-  }
-
+  if @face_ids.is_empty() { @face_ids.reserve(more.face_ids.size * parts) }
   labels = more.faces.labels.map(label => @faces.label_id(label))
   ids = more.faces.all.map(face => @faces.face_id(Face { ..face, label: labels[face.label] }))
-  @points.extend(more.points)
+  @points.append(more.points, parts)
   for id in more.face_ids { @face_ids.push(ids[id]) }
 }

@@ -46,11 +46,11 @@ pub fn reference_of(rows: [ReferenceRow]) -> Reference {
 }
 
 pub fn rows_in(reference: Reference) -> List<ReferenceRow> {
-  List.filled_by(reference.points.size, id => {
+  List.filled_by(reference.points.size(), id => {
     face = reference.faces.all[reference.face_ids[id]]
     label = reference.faces.labels[face.label]
     ReferenceRow {
-      at: reference.points[id],
+      at: reference.points.get(id),
       normal: face.normal,
       region: label.region,
       tolerance: label.tolerance,

@@ -4,11 +4,11 @@
 //
 // The motions are split into ever smaller boxes. A box is dropped once some point is further from
 // the drawing than any motion in the box could bring it back.
-import vectors { Vec3 }
 import ./drawing { Contact, Drawing }
 import ./fit { Freedom }
 import ./motion { Motion }
 import ./nearest
+import ./points { Point, Points }
 import ./sampling
 import ./units { Vector }
 
@@ -37,14 +37,15 @@ type Box { center: [F64; 3], half: [F64; 3], gap: F64 }
 type Found { motion: Motion, gap: F64 }
 
 // The points as they lie at the start. Most searches are over before they need more than samples.
-type Search<F: Float> {
+type Search<P: Point> {
   drawing: read Drawing,
   freedom: read Freedom,
   start: Motion,
-  scan: [Vec3<F>],
+  scan: [P],
   few: List<Vector> = [],
   many: List<Vector> = [],
-  all: nearest.Tree? = none,
+  all: List<Vector> = [],
+  tree: nearest.Tree? = none,  // of `all`
 
   // Spots in holes or beyond the outline, where an earlier box put metal. The next box probably
   // does too, and that's much quicker to see from the spot than by trying every point.
@@ -54,10 +55,10 @@ type Search<F: Float> {
 
 // Of the places that are about equally snug, returns the one that turns the scan least. It's none
 // if no place is found that turns it by at most `max_angle`.
-pub fn clear_place<F: Float>(
+pub fn clear_place<P: Point>(
   drawing: Drawing,
   freedom: Freedom,
-  scan: [Vec3<F>],
+  scan: [P],
   start: Motion,
   max_angle: F64,
 ) -> Motion? {
@@ -76,7 +77,7 @@ pub fn clear_place<F: Float>(
 }
 
 // A dent goes with the part wherever it slides, so it's pressed out first.
-fn Search.pressed(self, points: [Vec3<F>]) -> List<Vector> {
+fn Search.pressed(self, points: [P]) -> List<Vector> {
   var pressed = List<Vector>()
   @drawing.each_contact(points, @start, contact => {
     normal = contact.site.normal
@@ -141,8 +142,8 @@ fn Search.gap_in(edit self, box: Box, best: F64) -> F64? {
   slide = @freedom.motion(box.center)
   back = slide.inverse()
   var suspects = List<Vector>()
-  if @all is some(all) {
-    suspects = @voids.map(spot => all.points[all.nearest(back.apply(spot), 0)])
+  if @tree is some(tree) {
+    suspects = @voids.map(spot => @all[tree.nearest(back.apply(spot), 0)])
   }
 
   suspects.extend(@few)
@@ -150,10 +151,13 @@ fn Search.gap_in(edit self, box: Box, best: F64) -> F64? {
   @matches += suspects.size
   for is_all in [false, true] {
     if @gap(worst.1, 0.0) >= best { break }
-    if @all is none { @all = nearest.Tree.new(@pressed(@scan), _ => Vector.zero()) }
-    all = @all else panic("it was just made")
-    worst = @worst_of(if is_all { all.points } else { @many }, slide)
-    @matches += if is_all { all.points.size } else { @many.size }
+    if @tree is none {
+      @all = @pressed(@scan)
+      @tree = nearest.Tree.new(Points.wide(@all), _ => Vector.zero())
+    }
+
+    worst = @worst_of(if is_all { @all } else { @many }, slide)
+    @matches += if is_all { @all.size } else { @many.size }
     if @gap(worst.1, 0.0) >= best { @voids.push(worst.1.point) }
   }
 

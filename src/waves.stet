@@ -40,6 +40,7 @@ fn Tree.search_by_turns(self, edit wave: Wave) {
   @improve_guesses(edit wave)
   side = @find_leaves(edit wave)
   @try_leaves(edit wave, side)
+  @try_rivals(edit wave, 1 - side)
   while wave.given_up != 0 {
     q = wave.given_up.trailing_zeros()
     wave.ids[q] = @nearest(wave.queries[q], wave.ids[q])
@@ -68,7 +69,7 @@ simd fn Tree.improve_guesses(self, edit wave: Wave) {
     leaf = @leaves[places[q]]
     distances = leaf.squared_distances(wave.rough[q])
     k = lanes.find_least(distances)
-    offset = @points[wave.ids[q]].to_f32() - wave.rough[q]
+    offset = @points.get(wave.ids[q]).to_f32() - wave.rough[q]
     guessed = rough_square(offset.x, offset.y, offset.z)
     wave.ids[q] = if distances[k] < guessed { leaf.ids[k] } else { wave.ids[q] }
     wave.limits[q] = lesser(distances[k], guessed)
@@ -153,14 +154,17 @@ simd fn Tree.try_leaves(self, edit wave: Wave, side: Size) {
   }
 
   wave.go_down(side)
-  rivals = wave.visits[1 - side].count
-  for edit rival in wave.visits[1 - side].items[..rivals] {
+}
+
+fn Tree.try_rivals(self, edit wave: Wave, side: Size) {
+  rivals = wave.visits[side].count
+  for edit rival in wave.visits[side].items[..rivals] {
     rival.place = @leaves[rival.place / width].ids[rival.place % width]
     @points.prefetch(rival.place)
   }
 
   for q in 0..wave.count { @points.prefetch(wave.ids[q]) }
-  for Visit { query: q, place: id } in wave.visits[1 - side].items[..rivals] {
+  for Visit { query: q, place: id } in wave.visits[side].items[..rivals] {
     (query, best) = (wave.queries[q], wave.ids[q])
     (distance, to_beat) = (@squared_distance(id, query), @squared_distance(best, query))
     wave.ids[q] = if (distance < to_beat) | ((distance == to_beat) & (id < best)) {
