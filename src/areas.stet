@@ -1,8 +1,7 @@
 // Gathers a region's points that are out of tolerance into high and low areas.
-import parallel
 import extra/space { Bounds }
 import ./drawing { Region }
-import ./tally { Reading, Tally }
+import ./tally { Reading }
 
 // `peak` is the area's furthest point from the drawing.
 pub data Area { peak: Reading, point_count: Size, bounds: Bounds<F64> }
@@ -20,46 +19,52 @@ fn Area.absorb(edit self, other: Area) {
 // The high or the low points in one cube of a grid. An area is made of cubes that touch.
 type Cell { x: Int, y: Int, z: Int, is_high: Bool }
 
-// The worst area comes first.
-pub fn find_areas(region: Region, readings: Tally) -> List<Area> {
-  var cells = Map<Cell, Area>()
-  side = cell_side(region, readings.size())
-  for found in parallel.map(readings.flaws, run => by_cell(run, side)) {
-    for cell, area in found { add_area(edit cells, cell, area) }
+// Some of a region's flaws, by their cells. A flaw is usually in the same cell as the one before,
+// so that cell is kept out of the Map until one isn't.
+pub type Flaws { side: F64, cells: Map<Cell, Area> = Map(), last: (Cell, Area)? = none }
+
+// `point_count` is how many readings the region has in all.
+pub fn Flaws.new(region: Region, point_count: Size) -> Flaws {
+  Flaws { side: cell_side(region, point_count) }
+}
+
+pub fn Flaws.add(edit self, reading: Reading) {
+  cell = Cell {
+    x: cell_number(reading.at.x, @side),
+    y: cell_number(reading.at.y, @side),
+    z: cell_number(reading.at.z, @side),
+    is_high: reading.deviation > 0,
   }
 
-  var areas = List<Area>()
-  for first in cells.keys() {
-    if take_area(edit cells, first) is some(area) { areas.push(area) }
+  @add_to(cell, Area.of(reading))
+}
+
+// Adds the flaws that came after these.
+pub fn Flaws.append(edit self, later: Flaws) {
+  for cell, area in later.cells { @add_to(cell, area) }
+  if later.last is some((cell, area)) { @add_to(cell, area) }
+}
+
+inline fn Flaws.add_to(edit self, cell: Cell, more: Area) {
+  if edit @last is some(known) and known.0 == cell { return known.1.absorb(more) }
+  @put_away_last()
+  @last = (cell, more)
+}
+
+fn Flaws.put_away_last(edit self) {
+  (cell, more) = @last.take() else return
+  if edit @cells.get(cell) is some(area) { area.absorb(more) } else { @cells[cell] = more }
+}
+
+// The worst area comes first.
+pub fn Flaws.areas(take self) -> List<Area> {
+  var flaws = take self, areas = List<Area>()
+  flaws.put_away_last()
+  for first in flaws.cells.keys() {
+    if take_area(edit flaws.cells, first) is some(area) { areas.push(area) }
   }
 
   areas.sorted_by(area => -area.peak.deviation.abs())
-}
-
-// A reading is usually in the same cell as the one before, and then needs no lookup.
-fn by_cell(flaws: [Reading], side: F64) -> Map<Cell, Area> {
-  var cells = Map<Cell, Area>(), last: (Cell, Area)? = none
-  for reading in flaws {
-    cell = Cell {
-      x: cell_number(reading.at.x, side),
-      y: cell_number(reading.at.y, side),
-      z: cell_number(reading.at.z, side),
-      is_high: reading.deviation > 0,
-    }
-
-    if edit last is some(known) and known.0 == cell {
-      known.1.absorb(Area.of(reading))
-    } else if replace(edit last, (cell, Area.of(reading))) is some(done) {
-      add_area(edit cells, done.0, done.1)
-    }
-  }
-
-  if last is some(done) { add_area(edit cells, done.0, done.1) }
-  cells
-}
-
-fn add_area(edit cells: Map<Cell, Area>, cell: Cell, more: Area) {
-  if edit cells.get(cell) is some(area) { area.absorb(more) } else { cells[cell] = more }
 }
 
 // Twice the step between scanned points, or between sites if that's wider.

@@ -1,4 +1,4 @@
-import ./shapes { mm, tally_of }
+import ./shapes { mm }
 import ./units { Length }
 
 // Readings at every 1 mm along a line, in a region with a tolerance of 50.
@@ -8,7 +8,15 @@ fn areas_along(deviations: [Length]) -> List<Area> {
     Reading { at: mm(F64(i), 0, 0), deviation: deviations[i], is_on_surface: true }
   })
 
-  find_areas(region, tally_of(readings, region.tolerance))
+  // They're added in runs, as several cores would.
+  var flaws = Flaws.new(region, readings.size)
+  for run in readings.filter(reading => reading.deviation.abs() > 50).chunks(4) {
+    var later = Flaws.new(region, readings.size)
+    for reading in run { later.add(reading) }
+    flaws.append(later)
+  }
+
+  flaws.areas()
 }
 
 fn summary(deviations: [Length]) -> Text {

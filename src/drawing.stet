@@ -181,7 +181,9 @@ fn regions_of(reference: Reference, mounts: [Text]) -> List<Region> {
 }
 
 fn ids_by_region(count: Size, faces: [Face], face_ids: [u32]) -> List<List<Id>> {
-  var by_region = List.filled(count, List<Id>())
+  var sizes = List.filled(count, 0), by_region = List.filled(count, List<Id>())
+  for face_id in face_ids { sizes[faces[face_id].region] += 1 }
+  for r, size in sizes { by_region[r].reserve_exact(size) }
   for id, face_id in face_ids { by_region[faces[face_id].region].push(u32(id)) }
   by_region
 }

@@ -1,6 +1,7 @@
 // Aligns a scan, measures every point of it, and judges what was measured.
 import parallel
 import ./align { Alignment, Doubt }
+import ./areas { Area, Flaws }
 import ./drawing { Contact, Contacts, Drawing }
 import ./lanes
 import ./motion { Motion }
@@ -9,55 +10,125 @@ import ./tally { Reading, Tally }
 import ./units { Length }
 import ./verdict { MinPoints, Verdict }
 
-// `readings` and `verdicts.regions` have an item for each of the drawing's regions, in its order.
-pub data Inspection { alignment: Alignment, readings: List<Tally>, verdicts: Verdicts }
+// `readings`, `areas` and `verdicts.regions` have an item for each of the drawing's regions, in its
+// order. Only a region that failed has areas.
+pub data Inspection {
+  alignment: Alignment,
+  readings: List<Tally>,
+  areas: List<List<Area>>,
+  verdicts: Verdicts,
+}
+
 pub data Verdicts { doubt: Doubt?, regions: List<Verdict>, whole_part: Verdict }
 
 // The points should be in spatial order.
 pub fn inspect<P: Point>(drawing: Drawing, points: [P], min_points: MinPoints) -> Inspection {
   alignment = align.align(drawing, points)
-  readings = measure(drawing, points, alignment.motion)
+  batches = measure(drawing, points, alignment.motion)
+  readings = joined(batches, drawing.regions.size)
   verdicts = judge(drawing.regions, readings, alignment.doubt, min_points)
-  Inspection { alignment, readings, verdicts }
+  failed = List.filled_by(readings.size, r => {
+    if verdicts.regions[r] is :failed {
+      Flaws.new(drawing.regions[r], readings[r].size())
+    } else {
+      none
+    }
+  })
+
+  Inspection {
+    areas: find_areas(drawing, points, alignment.motion, batches, failed),
+    alignment,
+    readings,
+    verdicts,
+  }
 }
 
 // Each core takes this many points at a time.
 const batch_size = 1 << 14
 
-// Returns each region's readings. Every point gives one, however far off it is.
-fn measure<P: Point>(drawing: Drawing, points: [P], motion: Motion) -> List<Tally> {
-  batches = parallel.map(points.chunks(batch_size).list(), batch => {
+// Returns each batch's readings, by region. Every point gives one, however far off it is.
+fn measure<P: Point>(drawing: Drawing, points: [P], motion: Motion) -> List<List<Tally>> {
+  parallel.map(points.chunks(batch_size).list(), batch => {
     var tallies = List.filled(drawing.regions.size, Tally {})
-    drawing.each_packet(batch, motion, contacts => add_readings(drawing, contacts, edit tallies))
+    drawing.each_packet(batch, motion, contacts => add_readings(contacts, edit tallies))
     tallies
   })
+}
 
-  var by_region = List.filled(drawing.regions.size, Tally {})
-  for tallies in take batches {
-    for r, later in take tallies { by_region[r].append(later) }
+fn joined(batches: [List<Tally>], region_count: Size) -> List<Tally> {
+  var by_region = List.filled(region_count, Tally {})
+  for tallies in batches {
+    for r, later in tallies { by_region[r].append(later) }
   }
 
   by_region
 }
 
-// Most readings are within both the tolerance and the extremes so far, and only have to be counted.
-simd fn add_readings(drawing: Drawing, contacts: Contacts, edit tallies: [Tally]) {
-  off = contacts.off_surface()
+// Most readings are within the extremes so far, and only have to be counted.
+simd fn add_readings(contacts: Contacts, edit tallies: [Tally]) {
   contacts.by_region(contacts.used(), (region, alike) => {
-    tolerance = drawing.regions[region].tolerance
     edit readings = tallies[region]
     var plain: lanes.Mask = 0
     if readings.extremes is some(ends) {
-      // A height that's 0.04 beyond one of these is still rounded to it.
-      low = units.to_float(max(ends.lowest.deviation, -tolerance)) - 0.04
-      high = units.to_float(min(ends.highest.deviation, tolerance)) + 0.04
-      plain = alike
-        & ~off
-        & lanes.mask_of(k => (contacts.heights[k] >= low) & (contacts.heights[k] <= high))
+      plain = alike & plainly_between(contacts, ends.lowest.deviation, ends.highest.deviation)
     }
 
     readings.measured += plain.count_ones()
-    lanes.visit(alike & ~plain, k => readings.add(reading_of(contacts.get(k)), tolerance))
+    lanes.visit(alike & ~plain, k => readings.add(reading_of(contacts.get(k))))
+  })
+}
+
+// Lanes that are on the surface, and whose readings are sure to be from `low` to `high`.
+inline fn plainly_between(contacts: Contacts, low: Length, high: Length) -> lanes.Mask {
+  // A height that's 0.04 beyond one of them is still rounded to it.
+  (least, most) = (units.to_float(low) - 0.04, units.to_float(high) + 0.04)
+  lanes.mask_of(k => (contacts.heights[k] >= least) & (contacts.heights[k] <= most))
+    & ~contacts.off_surface()
+}
+
+// Measures the batches that have flaws again, which is quicker than keeping every flaw until its
+// region's points have been counted. `failed` has an empty Flaws for each region to look at.
+fn find_areas<P: Point>(
+  drawing: Drawing,
+  points: [P],
+  motion: Motion,
+  batches: [List<Tally>],
+  failed: [Flaws?],
+) -> List<List<Area>> {
+  flawed = List.filled_by(batches.size, n => n).filter(n => {
+    List
+      .filled_by(failed.size, r => r)
+      .any(r => failed[r] is not none and batches[n][r].has_flaws(drawing.regions[r].tolerance))
+  })
+
+  found = parallel.map(flawed, n => {
+    var by_region = copy failed
+    drawing.each_packet(
+      points.chunk_up_to(n, batch_size),
+      motion,
+      contacts => add_flaws(drawing, contacts, edit by_region),
+    )
+    by_region
+  })
+
+  parallel.filled_by(failed.size, r => {
+    var flaws = copy (failed[r] else return [])
+    for by_region in found {
+      if by_region[r] is some(later) { flaws.append(later) }
+    }
+
+    flaws.areas()
+  })
+}
+
+simd fn add_flaws(drawing: Drawing, contacts: Contacts, edit by_region: [Flaws?]) {
+  contacts.by_region(contacts.used(), (region, alike) => {
+    edit flaws = by_region[region] else return
+    tolerance = drawing.regions[region].tolerance
+    lanes.visit(alike & ~plainly_between(contacts, -tolerance, tolerance), k => {
+      reading = reading_of(contacts.get(k))
+      if not tally.is_within(reading.deviation, tolerance) { flaws.add(reading) }
+    })
   })
 }
 

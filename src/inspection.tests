@@ -178,7 +178,7 @@ test "a disc is turned onto its holes by the least angle that fits" {
   expect inspection.alignment.motion.angle().to_degrees().is_near(45.0, 5.0)
 }
 
-test "the tallies sum up a plain list of every reading" (seed: u32) {
+test "the tallies and the areas sum up a plain list of every reading" (seed: u32) {
   set_time_limit(120s)
   var rng = random.new(seed)
   rows = any_rows(edit rng)
@@ -196,12 +196,19 @@ test "the tallies sum up a plain list of every reading" (seed: u32) {
     plain[contact.site.region].push(reading_of(contact))
   })
 
-  for r, found in measure(drawing, points, Motion.identity()) {
+  batches = measure(drawing, points, Motion.identity())
+  failed = List.filled_by(plain.size, r => some(Flaws.new(drawing.regions[r], plain[r].size)))
+  found_areas = find_areas(drawing, points, Motion.identity(), batches, failed)
+  for r, found in joined(batches, plain.size) {
     expect found.size() == plain[r].size
     expect found.measured == plain[r].count(each => each.is_on_surface)
     expect found.extremes?.lowest == plain[r].min_by(each => each.deviation)
     expect found.extremes?.highest == plain[r].max_by(each => each.deviation)
-    expect found.flaws.flatten()
-      == plain[r].filter(each => each.deviation.abs() > drawing.regions[r].tolerance)
+    var flaws = Flaws.new(drawing.regions[r], plain[r].size)
+    for each in plain[r] {
+      if each.deviation.abs() > drawing.regions[r].tolerance { flaws.add(each) }
+    }
+
+    expect found_areas[r] == flaws.areas()
   }
 }

@@ -50,14 +50,15 @@ type Entry { at: Vec3<F32>, id: Id }
 pub fn Tree.new(take points: Points, direction: pure fn(Id) -> Vector) -> Tree {
   require points.size() > 0
 
-  var entries =
-    parallel.filled_by(points.size(), id => Entry { at: points.get(id).to_f32(), id: u32(id) })
-  order.arrange_in_leaves(edit entries, entry => entry.at)
-
-  leaf_count = entries.size.ceil_div(width)
-  var boxes = parallel.filled_by(leaf_count, n => {
-    group = entries.chunk_up_to(n, width)
-    (Box.around(group, each => each.at), Box.around(group, each => direction(each.id).to_f32()))
+  ids = ids_in_order(points)
+  leaves =
+    parallel.filled_by(ids.size.ceil_div(width), n => Leaf.of(ids.chunk_up_to(n, width), points))
+  var boxes = parallel.filled_by(leaves.size, n => {
+    group = ids.chunk_up_to(n, width)
+    (
+      Box.around(group.size, k => leaves[n].get(k)),
+      Box.around(group.size, k => direction(group[k]).to_f32()),
+    )
   })
 
   var level_starts = List<Size>(), places = List<Boxes>(), directions = List<Boxes>()
@@ -75,20 +76,27 @@ pub fn Tree.new(take points: Points, direction: pure fn(Id) -> Vector) -> Tree {
 
   furthest = boxes[0].0.low.abs().max(boxes[0].0.high.abs()).to_f64().length()
   Tree {
-    leaves: parallel.filled_by(leaf_count, n => Leaf.of(entries.chunk_up_to(n, width))),
-    step: usual_step(entries),
+    step: usual_step(ids, points),
     blur: furthest * 1.3e-7 + 1e-15,
     points,
+    leaves,
     level_starts,
     places,
     directions,
   }
 }
 
-fn usual_step(entries: [Entry]) -> F64 {
-  steps = sampling.picks(entries.size, 100).filter_map(at => {
-    entries.chunk_up_to(at / width, width)
-      .map(other => F64((other.at - entries[at].at).length()))
+fn ids_in_order(points: Points) -> List<Id> {
+  var entries =
+    parallel.filled_by(points.size(), id => Entry { at: points.get(id).to_f32(), id: u32(id) })
+  order.arrange_in_leaves(edit entries, entry => entry.at)
+  entries.map(entry => entry.id)
+}
+
+fn usual_step(ids: [Id], points: Points) -> F64 {
+  steps = sampling.picks(ids.size, 100).filter_map(at => {
+    ids.chunk_up_to(at / width, width)
+      .map(other => (points.get(other) - points.get(ids[at])).length())
       .filter(step => step > 0.0)
       .min()
   })
@@ -96,9 +104,9 @@ fn usual_step(entries: [Entry]) -> F64 {
   steps.sorted_by(step => step).get(steps.size / 2) else 0.0
 }
 
-fn Box.around(entries: [Entry], at: fn(Entry) -> Vec3<F32>) -> Box {
-  var box = Box { low: at(entries[0]), high: at(entries[0]) }
-  for entry in entries { box = box.joined(Box { low: at(entry), high: at(entry) }) }
+inline fn Box.around(count: Size, at: fn(Size) -> Vec3<F32>) -> Box {
+  var box = Box { low: at(0), high: at(0) }
+  for k in 1..count { box = box.joined(Box { low: at(k), high: at(k) }) }
   box
 }
 
@@ -112,17 +120,19 @@ inline fn Box.joined(self, other: Box) -> Box {
 
 const unused = [[F32.infinity(); width]; 3]
 
-fn Leaf.of(entries: [Entry]) -> Leaf {
-  require entries.size <= width
+fn Leaf.of(ids: [Id], points: Points) -> Leaf {
+  require ids.size <= width
 
   var leaf = Leaf { at: unused, ids: [0; width] }
-  for k, entry in entries {
-    (leaf.at[0][k], leaf.at[1][k], leaf.at[2][k]) = (entry.at.x, entry.at.y, entry.at.z)
-    leaf.ids[k] = entry.id
+  for k, id in ids {
+    at = points.get(id).to_f32()
+    (leaf.at[0][k], leaf.at[1][k], leaf.at[2][k], leaf.ids[k]) = (at.x, at.y, at.z, id)
   }
 
   leaf
 }
+
+inline fn Leaf.get(self, k: Lane) -> Vec3<F32> { vec3(@at[0][k], @at[1][k], @at[2][k]) }
 
 fn Boxes.of(children: [(Box, Box)], pick: fn((Box, Box)) -> Box) -> Boxes {
   require children.size <= width

@@ -105,8 +105,8 @@ simd fn Tree.hold_contests(
       while near != 0 {
         k = lanes.lowest(near)
         near &= near - 1
-        a.enter(first, vec3(leaf.at[0][k], leaf.at[1][k], leaf.at[2][k]), leaf.ids[k])
-        b.enter(second, vec3(leaf.at[0][k], leaf.at[1][k], leaf.at[2][k]), leaf.ids[k])
+        a.enter(first, leaf.get(k), leaf.ids[k])
+        b.enter(second, leaf.get(k), leaf.ids[k])
       }
     }
   }

@@ -1,6 +1,5 @@
 // Words an inspection for the inspector.
 import unicode
-import ./areas
 import ./drawing { Drawing, Region }
 import ./inspection { Inspection }
 import ./tally { Tally }
@@ -79,8 +78,7 @@ fn region_row(region: Region, judged: Verdict, readings: Tally) -> List<Text> {
 fn area_table(drawing: Drawing, inspection: Inspection) -> Text {
   var rows: List<List<Text>> = [["Region", "Area", "Points", "Across", "Peak", "At"]]
   for r, region in drawing.regions {
-    if inspection.verdicts.regions[r] is not :failed { continue }
-    found = areas.find_areas(region, inspection.readings[r])
+    found = inspection.areas[r]
     listed = found.first_items(max_listed_areas)
     for area in listed {
       rows.push([

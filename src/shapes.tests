@@ -155,11 +155,11 @@ pub fn points_around(sites: [Vector], edit rng: random.Rng) -> List<Vector> {
 }
 
 // Adds them in runs, as several cores would.
-pub fn tally_of(readings: [Reading], tolerance: Tolerance) -> Tally {
+pub fn tally_of(readings: [Reading]) -> Tally {
   var whole = Tally {}
   for run in readings.chunks(4) {
     var part = Tally {}
-    for reading in run { part.add(reading, tolerance) }
+    for reading in run { part.add(reading) }
     whole.append(part)
   }
 

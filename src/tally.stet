@@ -1,4 +1,4 @@
-// What's kept of a region's readings, which is all that its verdict and its report need.
+// What's kept of a region's readings, which is all that its verdict needs.
 import ./units { Length, Tolerance, Vector }
 
 // How far one scanned point is from the drawing. It's positive on the side that the surface faces.
@@ -15,7 +15,6 @@ pub data Tally {
   measured: Size = 0,  // A point beyond the edge can fail a region, but doesn't help to measure it.
   beyond: Size = 0,
   extremes: Extremes? = none,
-  flaws: List<List<Reading>> = [],  // those that are out of tolerance, in order and in runs
 }
 
 pub fn Tally.size(self) -> Size { @measured + @beyond }
@@ -27,7 +26,13 @@ pub fn Tally.spans(self, deviation: Length) -> Bool {
 
 pub fn is_within(deviation: Length, tolerance: Tolerance) -> Bool { deviation.abs() <= tolerance }
 
-pub fn Tally.add(edit self, reading: Reading, tolerance: Tolerance) {
+pub fn Tally.has_flaws(self, tolerance: Tolerance) -> Bool {
+  @extremes is some(ends)
+    and not (is_within(ends.lowest.deviation, tolerance)
+      and is_within(ends.highest.deviation, tolerance))
+}
+
+pub fn Tally.add(edit self, reading: Reading) {
   // No reading, new or old, is left outside the extremes.
   claim @spans(reading.deviation)
   claim every each: Length {
@@ -38,23 +43,19 @@ pub fn Tally.add(edit self, reading: Reading, tolerance: Tolerance) {
 
   if reading.is_on_surface { @measured += 1 } else { @beyond += 1 }
   @extremes = widened(@extremes, Extremes { lowest: reading, highest: reading })
-  if is_within(reading.deviation, tolerance) { return }
-  if @flaws.is_empty() { @flaws.push([]) }
-  @flaws[@flaws.size - 1].push(reading)
 }
 
 // Adds the readings that came after these.
-pub fn Tally.append(edit self, take later: Tally) {
+pub fn Tally.append(edit self, later: Tally) {
   claim every each: Length {
-    if (old self).spans(each) or (old later).spans(each) { @spans(each) }
+    if (old self).spans(each) or later.spans(each) { @spans(each) }
   }
 
-  claim @measured == old @measured + (old later).measured
+  claim @measured == old @measured + later.measured
 
   @measured += later.measured
   @beyond += later.beyond
   if later.extremes is some(more) { @extremes = widened(@extremes, more) }
-  @flaws.append(take later.flaws)
 }
 
 fn widened(extremes: Extremes?, later: Extremes) -> Extremes {

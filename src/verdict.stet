@@ -1,5 +1,5 @@
 // Judges each region's readings against its tolerance, and the part by its regions.
-import ./tally { Tally, is_within }
+import ./tally { Tally }
 import ./units { Length, Tolerance }
 
 // With a minimum of 0, a region that was never scanned would pass.
@@ -34,10 +34,8 @@ pub fn judge_region(
 
   if readings.measured < min_points { return :unmeasured }
   if not is_aligned { return :unaligned }
-  ends = readings.extremes else panic("a region that's measured has readings")
-  is_good =
-    is_within(ends.lowest.deviation, tolerance) and is_within(ends.highest.deviation, tolerance)
-  if is_good { :passed } else { :failed }
+  if readings.extremes is none { panic("a region that's measured has readings") }
+  if readings.has_flaws(tolerance) { :failed } else { :passed }
 }
 
 // One failed region condemns the part, even if others couldn't be judged.
