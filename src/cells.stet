@@ -18,7 +18,8 @@ const max_cuts = 80
 
 // A query's room from a wall is `offset` plus the dot product with `inward`, and a wall leads `to`
 // the point beyond it. The first wall that it's past is taken, so the furthest come first. The last
-// lane is taken if no other is, and leads to more walls of the same cell, or to `arrived`.
+// lane is always past, so it's taken if no other is, and leads to more walls of the same cell, or
+// to `arrived`.
 type Walls {
   inward: Rough = Rough {},
   offsets: Row = [F32.infinity(); width],
@@ -26,6 +27,7 @@ type Walls {
 }
 
 const arrived: Id = 0xffff_ffff
+const lost: Id = 0xffff_fffe  // the query is left for another search
 
 // `walls` has the first of each point's, and then all the rest. They're measured from `center`.
 type Cells { center: Vector, half_side: F64, walls: List<Walls> = [] }
@@ -46,10 +48,10 @@ pub fn Tree.map_cells(edit self) {
   @cells = cells
 }
 
-// With no neighbors, the point gets a wall that leads back to itself.
+// With no neighbors, the point gets a wall that loses every query.
 fn Cells.add(edit self, points: Points, id: Id, neighbors: [Id]) {
   var at = Int(id)
-  if neighbors.is_empty() { (@walls[at].offsets[0], @walls[at].to[0]) = (-1.0, id) }
+  if neighbors.is_empty() { (@walls[at].offsets[0], @walls[at].to[0]) = (-1.0, lost) }
   for n, group in neighbors.chunks(width - 1).list() {
     if n > 0 {
       @walls[at].to[width - 1] = u32(@walls.size)
@@ -58,6 +60,7 @@ fn Cells.add(edit self, points: Points, id: Id, neighbors: [Id]) {
     }
 
     edit walls = @walls[at]
+    walls.offsets[width - 1] = -1.0
     for k, other in group.sorted_by(
       other => -(points.get(other) - points.get(id)).length_squared()
     ) {
@@ -142,8 +145,8 @@ type Walkers {
 
 inline fn Walkers.stride(edit self, q: Size, all_walls: [Walls]) {
   walls = all_walls[@next[q]]
-  crossed = ~lanes.mask_of(k => walls.room(k, vec3(@x[q], @y[q], @z[q])) > 0.0)
-  @next[q] = walls.to[lanes.lowest(crossed | lanes.only(width - 1))]
+  crossed = u64(lanes.mask_of(k => walls.room(k, vec3(@x[q], @y[q], @z[q])) <= 0.0))
+  @next[q] = walls.to[masks.first_set_bit(crossed) % width]
 }
 
 // Finds the nearest point to each query that it can, and leaves the other lanes set in `unsure`.
@@ -189,7 +192,8 @@ simd fn Tree.walk(
           ids[n][k] = if next[k] < point_count { next[k] } else { ids[n][k] }
         }
 
-        moving |= u64(lanes.mask_of(k => next[k] != arrived)) << (part * width)
+        unsure[n] |= lanes.mask_of(k => next[k] == lost)
+        moving |= u64(lanes.mask_of(k => next[k] < lost)) << (part * width)
       }
 
       bits &= moving

@@ -6,6 +6,7 @@
 // measured again in F64s, and that alone decides.
 part cells, packets, waves
 
+import masks
 import parallel
 import vectors { Vec3, vec3 }
 import extra/space { Bounds }
@@ -43,8 +44,6 @@ pub type Tree {
   step: F64,  // the usual distance from a point to the next
   blur: F64,  // the most that rounding two points to F32s can change their distance
 }
-
-type Entry { at: Vec3<F32>, id: Id }
 
 // `direction` gives the way that each point faces, with a length of at most 1.
 pub fn Tree.new(take points: Points, direction: pure fn(Id) -> Vector) -> Tree {
@@ -87,9 +86,12 @@ pub fn Tree.new(take points: Points, direction: pure fn(Id) -> Vector) -> Tree {
 }
 
 fn ids_in_order(points: Points) -> List<Id> {
-  var entries =
-    parallel.filled_by(points.size(), id => Entry { at: points.get(id).to_f32(), id: u32(id) })
-  order.arrange_in_leaves(edit entries, entry => entry.at)
+  var entries = parallel.filled_by(points.size(), id => {
+    at = points.get(id).to_f32()
+    order.Entry { at: [at.x, at.y, at.z], id: u32(id) }
+  })
+
+  order.arrange_in_leaves(edit entries)
   entries.map(entry => entry.id)
 }
 

@@ -222,5 +222,5 @@ test "every point of a bent sheet gets a cell" {
   )
   tree.map_cells()
   cells = tree.cells else panic("they were just mapped")
-  for id in 0..tree.points.size() { expect cells.walls[id].to[0] != id }
+  for id in 0..tree.points.size() { expect cells.walls[id].to[0] != lost }
 }

@@ -53,16 +53,26 @@ pub fn in_spatial_order(take points: List<Vector>) -> List<Vector> {
 
 // The order for the leaves of a tree. Its cuts are a little askew, so a line of a grid is cut in
 // one place and isn't dealt out at random. That keeps the leaves' boxes from overlapping.
-pub fn arrange_in_leaves<T: Plain>(edit items: [T], at: pure fn(T) -> Vec3<F32>) {
-  arrange(edit items, width, at, (edit part, split, sides) => {
-    longest = unit(sides.dominant_axis())
-    way = (longest + unit((sides - sides.times(longest)).dominant_axis()) / 1024.0).to_f32()
-    sorted.select_nth(edit part, split, (a, b) => at(a).dot(way) < at(b).dot(way))
-  })
+pub fn arrange_in_leaves(edit entries: [Entry]) {
+  arrange(
+    edit entries,
+    width,
+    entry => entry.position(),
+    (edit part, split, sides) => {
+      longest = sides.dominant_axis()
+      (one, other) = ((longest + 1) % 3, (longest + 2) % 3)
+      next = if sides.component(one) >= sides.component(other) { one } else { other }
+      sorted.select_nth(edit part, split, (a, b) => a.key(longest, next) < b.key(longest, next))
+    },
+  )
 }
 
-fn unit(axis: vectors.Axis) -> Vector {
-  vec3(F64(Int(axis == 0)), F64(Int(axis == 1)), F64(Int(axis == 2)))
+pub data Entry { at: [F32; 3], id: u32 }
+
+inline fn Entry.position(self) -> Vec3<F32> { vec3(@at[0], @at[1], @at[2]) }
+
+inline fn Entry.key(self, longest: vectors.Axis, next: vectors.Axis) -> F32 {
+  @at[next].mul_add(1.0 / 1024.0, @at[longest])
 }
 
 // Orders the items so that each run of `run_size` lies close together, and so does each run of

@@ -20,8 +20,8 @@ pub fn modes_of<n>(symmetric: [[F64; n]; n]) -> List<Mode<n>> {
       for q in p + 1..n {
         if matrix[p][q] == 0.0 { continue }
         ratio = (matrix[q][q] - matrix[p][p]) / (2.0 * matrix[p][q])
-        tangent = F64(1.0).copysign(ratio) / (ratio.abs() + ratio.hypot(1.0))
-        cosine = 1.0 / tangent.hypot(1.0)
+        tangent = F64(1.0).copysign(ratio) / (ratio.abs() + hypot_with_one(ratio))
+        cosine = 1.0 / hypot_with_one(tangent)
         sine = tangent * cosine
         for k in 0..n {
           (matrix[k][p], matrix[k][q]) = turn(matrix[k][p], matrix[k][q], cosine, sine)
@@ -40,6 +40,11 @@ pub fn modes_of<n>(symmetric: [[F64; n]; n]) -> List<Mode<n>> {
   List
     .filled_by(n, i => Mode { vector: basis[i], value: matrix[i][i] })
     .sorted_by(mode => mode.value)
+}
+
+// After the first few sweeps, one side is nearly always too short to count.
+fn hypot_with_one(side: F64) -> F64 {
+  if side.abs() > 1e9 { side.abs() } else if side.abs() < 1e-9 { 1.0 } else { side.hypot(1.0) }
 }
 
 fn turn(a: F64, b: F64, cosine: F64, sine: F64) -> (F64, F64) {

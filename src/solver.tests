@@ -42,3 +42,11 @@ test "the second equations can't move what the first decide, and what's undecide
   expect is_close(solve(first, 1e-3, second), [5.0, 2.0, 0.0, 0.0, 0.0, 0.0])
   expect solve(Equations.new(), 1e-3, Equations.new()) == [0.0; 6]
 }
+
+test "a side that's too short to count changes no hypotenuse" (seed: u32) {
+  var rng = random.new(seed)
+  for power in -310..310 {
+    side = rng.normal() * F64(10.0).powi(power)
+    expect hypot_with_one(side) == side.hypot(1.0)
+  }
+}
