@@ -155,6 +155,10 @@ simd fn Drawing.look_up(self, ids: Ids, edit contacts: Contacts) -> Unsure {
     :wide(points) => @gather(points, ids, edit contacts.sites, edit face_ids)
   }
 
+  for k in 0..width {
+    squares[k] = (contacts.points.get(k) - contacts.sites.get(k)).length_squared()
+  }
+
   // The first face goes in every lane. There's seldom another.
   first = @faces[face_ids[0]]
   for k in 0..width {

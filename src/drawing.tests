@@ -1,7 +1,7 @@
 import random
 import vectors { vec3 }
 import ./reference { ReferenceRow }
-import ./shapes { Face, any_rows, points_around, base, block, drawing_of, mm, rows_of }
+import ./shapes { Face, any_rows, any_vector, points_around, base, block, drawing_of, mm, rows_of }
 import ./sheets { Grid, Side, Strip, named_under }
 
 fn Drawing.contact(self, point: Vector) -> Contact {
@@ -25,6 +25,19 @@ test "contacts that are worked out together are the plain ones" (seed: u32) {
   plain = drawing_of(any_rows(edit rng), [])
   drawing = if rng.chance(0.5) { plain.with_cells() } else { plain }
   points = points_around(drawing.positions().list(), edit rng)
+  var found = List<Contact>()
+  drawing.each_contact(points, Motion.identity(), contact => found.push(contact))
+  expect found == points.map(point => drawing.plain_contact(point))
+}
+
+// The sides are drawn finely enough to have a clearance, and their sites are out of line.
+test "contacts near the middle of the sheet are the plain ones" {
+  var rng = random.new(each(0..4))
+  strip = Strip { legs: [2000.0, 1000.0], bends: [90.0], width: 1000.0 }
+  top = strip.rows(:top, Grid { step: 250.0 })
+  drawing = drawing_of(top + strip.rows(:under, Grid { step: 250.0, phase: 0.5 }), []).with_cells()
+  expect drawing.faces.any(face => face.clearance > 0.0)
+  points = top.map(row => row.at - row.normal * 500.0 + any_vector(edit rng) * 30.0)
   var found = List<Contact>()
   drawing.each_contact(points, Motion.identity(), contact => found.push(contact))
   expect found == points.map(point => drawing.plain_contact(point))
