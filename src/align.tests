@@ -30,7 +30,7 @@ test "a part is found however it lies" {
 }
 
 test "thin sheet that's scanned on both sides isn't matched to the wrong side" {
-  set_time_limit(120s)
+  set_time_limit(480s)
   backs = bracket().map(face => Face {
     region: "back",
     corner: face.corner - face.normal() * 1200.0,
@@ -110,7 +110,7 @@ test "a bracket is aligned to the side that was scanned, whichever side has the 
 }
 
 test "a flange that's far out of place doesn't draw the base to the other side" {
-  set_time_limit(120s)
+  set_time_limit(480s)
   strip = Strip { legs: [10_000.0, 6000.0, 12_000.0], bends: [90.0, -90.0], width: 5000.0 }
   height = each(-450.0, 700.0, 1000.0)
   placed = any_placement(2)

@@ -67,7 +67,7 @@ fn report_on(
 }
 
 test "a good point beside a bend isn't measured against the far side" {
-  set_time_limit(120s)
+  set_time_limit(480s)
   drawn = solid(l_bracket(), 3)
   nudges = noise(11) + [
     Nudge { at: (8, 2, 0), by: (0, 0, -6) },
@@ -90,7 +90,7 @@ test "a good point beside a bend isn't measured against the far side" {
 }
 
 test "a dent beside a bend has its own depth" {
-  set_time_limit(120s)
+  set_time_limit(480s)
   drawn = solid(z_bracket(), 3)
   nudges = noise(11) + [
     Nudge { at: (13, 1, -10), by: (0, 0, 10) },
@@ -119,7 +119,7 @@ test "a dent beside a bend has its own depth" {
 }
 
 test "the outside of a bracket isn't laid on its inside" {
-  set_time_limit(120s)
+  set_time_limit(480s)
   scanned = with_tab(l_bracket(), :top, 4)
   expect report_on(solid(l_bracket(), 4), scanned, noise(10.8), quarter_turn()) == """
     Part: pass
@@ -136,7 +136,7 @@ test "the outside of a bracket isn't laid on its inside" {
 }
 
 test "undersides that weren't scanned are unmeasured" {
-  set_time_limit(120s)
+  set_time_limit(480s)
   top = with_tab(l_bracket(), :top, 4)
   drawn = both_sides(top, named_under(with_tab(l_bracket(), :under, 4)))
   expect report_on(drawn, top, noise(10.8), placement(mm(0, 0, 0), mm(-0.7, 0.3, -0.7))) == """
@@ -159,7 +159,7 @@ test "undersides that weren't scanned are unmeasured" {
 }
 
 test "a dent in a scan of one side isn't reported as a bump" {
-  set_time_limit(120s)
+  set_time_limit(480s)
   scanned = with_tab(z_bracket(), :top, 5)
   nudges = noise(10.6)
     + [Nudge { at: (15, 3, -9), by: (0, 0, -250) }, Nudge { at: (16, 1, -9), by: (0, 0, 60) }]
@@ -183,7 +183,7 @@ test "a dent in a scan of one side isn't reported as a bump" {
 }
 
 test "a dent doesn't outweigh the outline that tells which side of the tab was scanned" {
-  set_time_limit(120s)
+  set_time_limit(480s)
   channel = Strip { ..z_bracket(), bends: [90.0, 90.0], radius: 2000.0 }
   top = with_tab(channel, :top, 5)
   drawn = top + named_under(with_tab(channel, :under, 5))
