@@ -209,9 +209,11 @@ inline fn weights_of(contacts: Contacts) -> Floats {
   weights
 }
 
-// A large scan is dense enough to do without them.
+// A larger scan is dense enough to do without guesses from the round before.
+const max_guessed = 100_000
+
 fn first_guesses(point_count: Size) -> List<List<Ids>> {
-  packet_count = if point_count > 100_000 {
+  packet_count = if point_count > max_guessed {
     0
   } else {
     min(point_count, batch_size).ceil_div(width)

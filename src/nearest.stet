@@ -20,6 +20,7 @@ import ./units { Vector }
 // A point's position in the list that the tree was made from.
 pub type Id = u32
 
+// As the first guess of a group, this says that there are none.
 pub const no_guess: Id = 0xffff_ffff
 
 pub type Ids = [Id; width]

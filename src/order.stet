@@ -12,6 +12,7 @@ import ./units { Vector }
 // A part that's longer than this is shared between cores.
 const shared_size = 1 << 13
 
+// A scan's points are left in any order within runs of this many.
 const scan_run = 32
 
 // The order that a scan is inspected in.
@@ -67,6 +68,7 @@ pub fn arrange_in_leaves(edit entries: [Entry]) {
   )
 }
 
+// A point of a tree. Its coordinates are an array so that a key can pick them without a branch.
 pub data Entry { at: [F32; 3], id: u32 }
 
 inline fn Entry.position(self) -> Vec3<F32> { vec3(@at[0], @at[1], @at[2]) }

@@ -15,6 +15,7 @@ const max_visits = 512
 type Visit { query: u8 = 0, place: u32 = 0 }
 type Visits { count: Size = 0, items: [Visit; max_visits + width] = [Visit {}; max_visits + width] }
 
+// The queries that are waiting, and the scratch space that `nearest_each` keeps between calls.
 pub type Wave {
   count: Size = 0,
   queries: [Vector; wave_size] = [Vector.zero(); wave_size],
