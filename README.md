@@ -71,30 +71,57 @@ NOTES.md has the finer rules.
   to. So **a point deeper than half the sheet may be taken for the far side:** a dent of 700 in a
   sheet of 1000 reads as -300 there. On a bend, half way is judged from an arc through the reference
   points. That can be off by about 5% of the sheet if they're over 30° apart around the bend.
+- Reference points are numbered in 32 bits, so a drawing can have about four billion.
 
 ## How it works
-src/nearest.stet keeps the reference points in a tree, and measures 8 boxes or 32 points at a time
-with SIMD. src/align.stet tries 26 starting positions on a sample, so the part can lie any way
-around. src/sides.stet moves each result through the sheet to find the side that was scanned, and
+src/align.stet tries 26 starting positions on a sample, so the part can lie any way around.
+src/sides.stet moves each result through the sheet to find the side that was scanned, and
 src/slide.stet searches the free motions for a place where the holes and outline agree.
 src/place.stet has the rules for choosing among the results. Each fit, in src/fit.stet, repeats two
 steps until the scan stops moving: match each point to its nearest reference, and turn and shift the
 scan toward those references' planes.
 
-On four cores, a million scanned points against a million reference points take about 1 s and 300
-MB. Five million against 7,000 take about 2 s. Finding the side adds a few tenths of a second, and
-searching a flat plate or a tube for its holes can add several seconds.
+Most of the time goes on those two steps, so they take 16 points at a time with SIMD. F32s only rule
+out points that are plainly further. Close calls are settled in F64s, and sums keep their order, so
+the answers are those of the plain methods to the last bit.
+
+| File in src/ | Its job |
+|-|-|
+| nearest.stet | Keeps the reference points in a tree, and searches for one query. |
+| packets.stet | Searches for a dense run of queries together. |
+| waves.stet | Searches for scattered queries by turns. |
+| cells.stet | Walks from a guess, when a small drawing has to be tried many ways around. |
+| contacts.stet, sums.stet | Measure the points, and add up the fit's equations. |
+| quick_input.stet | Reads an ordinary file on every core. A pipe or a quoted cell goes to the slower input.stet. |
+| points.stet | Keeps a point in 8 bytes if all are whole micrometers within a meter of 0, and otherwise in 24. |
+| tally.stet | Keeps only the count and the extremes of a region's readings. |
+
+These are for four cores with AVX-512. test/reports.sh has the commands.
+
+| Sample | Scanned points | Reference points | Time | Memory |
+|-|-|-|-|-|
+| Bracket, drawn on both sides | 4,400,000 | 1,000,000 | 0.6 s | 95 MB |
+| Flat plate with two holes, drawn on both sides | 1,000,000 | 200,000 | 0.3 s | 25 MB |
+| Hat channel, mounted on one flat | 42,000 | 4,600 | 1.1 s | 14 MB |
+
+A point by a sharp edge is measured on its own, so a drawing that's mostly sharp edges is slower.
 
 ## What's proved
-- A region passes only if it has enough points and every reading is within its own tolerance. It's
-  unmeasured exactly when it has too few. The part passes only if every region does.
+- A region passes only if its tally counts enough points, and its lowest and highest readings are
+  within its own tolerance. It's unmeasured exactly when the tally counts too few. The part passes
+  only if every region does.
+- A reading that's added to a tally is counted if it's on the surface, and stays between the lowest
+  and the highest, also when tallies are joined. Most readings are only counted, as they're plainly
+  between those two already. That shortcut is only tested.
 - No region passes while a mounting surface is unmeasured, or if the fit reported a doubt.
 - The matrix that turns the scan keeps lengths, right angles and handedness to 1 part in 10^12, so
   it never stretches or mirrors. That the quaternion it's made from has a length of 1 is checked on
   every call.
 
 ## What's only tested
-- Nearest-point choices, ties included, match a plain search in integers.
+- Nearest-point choices, ties included, match a plain search in integers, by each of the searches.
+- The quick reader, the contacts, the sums, the sharp edges, the tallies and the areas match plain
+  versions that are kept in the tests. The three samples' reports match those from before tuning.
 - The fit finds the part and the side that was scanned, follows the mounting surfaces, and knows
   when to doubt itself.
 - A part that's free to slide or turn is placed on its holes and outline.
