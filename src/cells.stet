@@ -16,10 +16,10 @@ const max_strides = 24
 // A point that needs more cuts than this gets no cell, and its queries go to the tree.
 const max_cuts = 80
 
-// A query's room from a wall is its offset plus the dot product with `inward`, and a wall leads `to`
-// the point beyond it. The first wall that it's past is taken, so the furthest come first. The last
-// lane is always past, so it's taken if no other is, and leads to more walls of the same cell, or
-// to `arrived`.
+// A query's room from a wall is its offset plus the dot product with `inward`, and a wall leads
+// `to` the point beyond it. The first wall that it's past is taken, so the furthest come first. The
+// last lane is always past, so it's taken if no other is, and leads to more walls of the same cell,
+// or to `arrived`.
 type Walls {
   inward: Rough = Rough {},
   offsets: Row = [F32.infinity(); width],
