@@ -3,9 +3,11 @@
 // `site_under`.
 part of drawing
 
+pub type Count = Int where 0 <= it <= width
+
 // The contacts of `count` points. Any lanes after those repeat the last.
 pub data Contacts {
-  count: Size = 0,
+  count: Count = 0,
   points: Packet = Packet {},
   sites: Packet = Packet {},
   normals: Packet = Packet {},
@@ -24,10 +26,19 @@ pub inline fn Contacts.get(self, k: Lane) -> Contact {
   Contact { site: @site(k), point: @points.get(k), height: @heights[k], overhang: @overhangs[k] }
 }
 
+pub spec fn Contacts.list(self) -> [Contact] {
+  opaque
+
+  claim result.size == @count
+  claim every k in 0..@count { identical(result[k], @get(k)) }
+
+  range_list(0, @count).map(k => @get(k))
+}
+
 pub inline fn Contacts.used(self) -> Mask { lanes.first(@count) }
 
 pub inline fn Contacts.off_surface(self) -> Mask {
-  lanes.mask_of(k => @overhangs[k] > negligible) & @used()
+  ~lanes.mask_of(k => @overhangs[k] <= negligible) & @used()
 }
 
 // Whether a point is metal where the drawing has none, and fails its region for that.

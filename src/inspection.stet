@@ -1,4 +1,6 @@
 // Aligns a scan, measures every point of it, and judges what was measured.
+part proofs/readings
+
 import parallel
 import ./align { Alignment, Doubt }
 import ./areas { Area, Flaws }
@@ -49,14 +51,14 @@ const batch_size = 1 << 14
 // Returns each batch's readings, by region. Every point gives one, however far off it is.
 fn measure<P: Point>(drawing: Drawing, points: [P], motion: Motion) -> List<List<Tally>> {
   parallel.map(points.chunks(batch_size).list(), batch => {
-    var tallies = List.filled(drawing.regions.size, Tally {})
+    var tallies = List.filled(drawing.regions.size, Tally.new())
     drawing.each_packet(batch, motion, contacts => add_readings(contacts, edit tallies))
     tallies
   })
 }
 
 fn joined(batches: [List<Tally>], region_count: Size) -> List<Tally> {
-  var by_region = List.filled(region_count, Tally {})
+  var by_region = List.filled(region_count, Tally.new())
   for tallies in batches {
     for r, later in tallies { by_region[r].append(later) }
   }
@@ -64,26 +66,107 @@ fn joined(batches: [List<Tally>], region_count: Size) -> List<Tally> {
   by_region
 }
 
-// Most readings are within the extremes so far, and only have to be counted.
-simd fn add_readings(contacts: Contacts, edit tallies: [Tally]) {
-  contacts.by_region(contacts.used(), (region, alike) => {
-    edit readings = tallies[region]
-    var plain: lanes.Mask = 0
-    if readings.extremes is some(ends) {
-      plain = alike & plainly_between(contacts, ends.lowest.deviation, ends.highest.deviation)
+fn add_readings(contacts: Contacts, edit tallies: [Tally]) {
+  claim tallies.size == old tallies.size
+  claim every r in 0..tallies.size {
+    identical(tallies[r].all, (old tallies)[r].all + readings_on(r, contacts.list()))
+  }
+
+  region = contacts.regions[0]
+  if are_ordinary(contacts, region, tallies[region]) {
+    prove every r in 0..tallies.size {
+      r == region or readings_on(r, contacts.list()).size == 0
+    } by {
+      readings_of_one_region(region, contacts.list(), r)
     }
 
-    readings.measured += plain.count_ones()
-    lanes.visit(alike & ~plain, k => readings.add(reading_of(contacts.get(k))))
-  })
+    proof readings_of_one_region(region, contacts.list(), region)
+    tallies[region].add_ordinary(contacts.count, proof_only(readings_on(region, contacts.list())))
+    return
+  }
+
+  for k in 0..contacts.count {
+    invariant tallies.size == old tallies.size
+    invariant every r in 0..tallies.size {
+      identical(tallies[r].all, (old tallies)[r].all + readings_on(r, contacts.list()[..k]))
+    }
+
+    tallies[contacts.regions[k]].add(reading_of(contacts.get(k)))
+    prove every r in 0..tallies.size {
+      identical(tallies[r].all, (old tallies)[r].all + readings_on(r, contacts.list()[..k + 1]))
+    } by {
+      readings_of_one_more(r, contacts.list(), k)
+    }
+  }
+}
+
+// Most packets lie on one region, within its extremes so far, and only have to be counted.
+simd fn are_ordinary(contacts: Contacts, region: u32, so_far: Tally) -> Bool {
+  claim if result {
+    every each in contacts.list() {
+      each.site.region == region
+        and each.is_on_surface()
+        and so_far.extremes is some(ends)
+        and ends.spans(rounded(each.deviation()))
+    }
+  }
+
+  ends = so_far.extremes else return false
+  between = plainly_between(contacts, ends.lowest.deviation, ends.highest.deviation)
+  between & lanes.mask_of(k => contacts.regions[k] == region) == lanes.all
+}
+
+// The readings of those contacts that are on this region, in order.
+spec fn readings_on(region: Int, contacts: [Contact]) -> [Reading] {
+  last = contacts.last() else return []
+  earlier = readings_on(region, contacts[..contacts.size - 1])
+  if last.site.region == region { earlier + [plain_reading(last)] } else { earlier }
+}
+
+spec fn plain_reading(contact: Contact) -> Reading {
+  Reading {
+    at: contact.point,
+    deviation: rounded(contact.deviation()),
+    is_on_surface: contact.is_on_surface(),
+  }
+}
+
+// To the nearest tenth of a micrometer.
+spec fn rounded(length: F64) -> Length {
+  opaque
+
+  Length.units((length * 10.0).round().to_int() else 0)
 }
 
 // Lanes that are on the surface, and whose readings are sure to be from `low` to `high`.
 inline fn plainly_between(contacts: Contacts, low: Length, high: Length) -> lanes.Mask {
-  // A height that's 0.04 beyond one of them is still rounded to it.
-  (least, most) = (units.to_float(low) - 0.04, units.to_float(high) + 0.04)
+  claim every k in 0..lanes.width {
+    if lanes.has(result, k) and k < contacts.count {
+      contacts.get(k).is_on_surface() and low <= plain_reading(contacts.get(k)).deviation <= high
+    }
+  }
+
+  (least, most) = (least_rounded_to(low), most_rounded_to(high))
   lanes.mask_of(k => (contacts.heights[k] >= least) & (contacts.heights[k] <= most))
     & ~contacts.off_surface()
+}
+
+// A height that's 0.04 beyond a length is still rounded to it, if it's within a kilometer of 0.
+inline fn least_rounded_to(low: Length) -> F64 {
+  claim every height: F64 {
+    if result <= height <= 1e9 { -1e9 <= height and rounded(height) >= low }
+  }
+
+  lanes.greater(units.to_float(low) - 0.04, -1e9)
+}
+
+inline fn most_rounded_to(high: Length) -> F64 {
+  claim result <= 1e9
+  claim every height: F64 {
+    if -1e9 <= height <= result { rounded(height) <= high }
+  }
+
+  lanes.lesser(units.to_float(high) + 0.04, 1e9)
 }
 
 // Measures the batches that have flaws again, which is quicker than keeping every flaw until its
@@ -133,6 +216,8 @@ simd fn add_flaws(drawing: Drawing, contacts: Contacts, edit by_region: [Flaws?]
 }
 
 fn reading_of(contact: Contact) -> Reading {
+  claim identical(result, plain_reading(contact))
+
   tenths = (contact.deviation() * 10.0).round().to_int() else panic("coordinates are limited")
   Reading {
     at: contact.point,
@@ -153,8 +238,8 @@ fn judge(
   claim result.regions.size == regions.size
   claim every r in 0..regions.size {
     if result.regions[r] is :passed {
-      readings[r].measured >= min_points and every each: Length {
-        if readings[r].spans(each) { -regions[r].tolerance <= each <= regions[r].tolerance }
+      readings[r].measured >= min_points and every each in readings[r].all {
+        -regions[r].tolerance <= each.deviation <= regions[r].tolerance
       }
     }
   }

@@ -156,9 +156,9 @@ pub fn points_around(sites: [Vector], edit rng: random.Rng) -> List<Vector> {
 
 // Adds them in runs, as several cores would.
 pub fn tally_of(readings: [Reading]) -> Tally {
-  var whole = Tally {}
+  var whole = Tally.new()
   for run in readings.chunks(4) {
-    var part = Tally {}
+    var part = Tally.new()
     for reading in run { part.add(reading) }
     whole.append(part)
   }

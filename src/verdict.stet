@@ -1,6 +1,6 @@
 // Judges each region's readings against its tolerance, and the part by its regions.
 import ./tally { Tally }
-import ./units { Length, Tolerance }
+import ./units { Tolerance }
 
 // With a minimum of 0, a region that was never scanned would pass.
 pub type MinPoints = Int where it >= 1
@@ -18,23 +18,21 @@ pub fn judge_region(
   min_points: MinPoints,
   is_aligned: Bool,
 ) -> Verdict {
-  claim (result is :unmeasured) == (readings.measured < min_points)
+  claim (result is :unmeasured) == (readings.all.count(each => each.is_on_surface) < min_points)
   claim (result is :unaligned) == (result is not :unmeasured and not is_aligned)
-  claim if result is :failed and readings.extremes is some(each) {
-    not (-tolerance <= each.lowest.deviation <= tolerance)
-      or not (-tolerance <= each.highest.deviation <= tolerance)
+  claim if result is :failed {
+    any each in readings.all { not (-tolerance <= each.deviation <= tolerance) }
   }
 
   // A bad or unchecked surface is never let through.
   claim if result is :passed {
-    is_aligned and readings.extremes is not none and every each: Length {
-      if readings.spans(each) { -tolerance <= each <= tolerance }
-    }
+    is_aligned
+      and not readings.all.is_empty()
+      and every each in readings.all { -tolerance <= each.deviation <= tolerance }
   }
 
   if readings.measured < min_points { return :unmeasured }
   if not is_aligned { return :unaligned }
-  if readings.extremes is none { panic("a region that's measured has readings") }
   if readings.has_flaws(tolerance) { :failed } else { :passed }
 }
 

@@ -1,6 +1,6 @@
 import ./shapes { tally_of }
 import ./tally { Reading }
-import ./units { Vector }
+import ./units { Length, Vector }
 
 fn on(deviation: Length) -> Reading {
   Reading { at: Vector.zero(), deviation, is_on_surface: true }
