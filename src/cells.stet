@@ -133,8 +133,6 @@ fn Tree.add_strides(self, id: Id, edit neighbors: List<Id>) {
   }
 }
 
-const group_points = group_size * width
-
 // The queries of a group, and the walls that each is to be tried against next.
 type Walkers {
   x: [F32; group_points] = [0.0; group_points],

@@ -103,41 +103,101 @@ pub inline fn Drawing.each_packet_from<P: Point>(
   edit guesses: [Ids],
   visit: fn(Contacts),
 ) {
-  var packets = [Packet {}; group_size], ids = [[Id(0); width]; group_size], contacts = Contacts {}
-  var wave = nearest.Wave.new()
-  for first in 0..points.size.ceil_div(width) by group_size {
-    group = points.chunk_up_to(first / group_size, group_size * width)
-    count = group.size.ceil_div(width)
-    move_points(group, motion, edit packets[..count])
-    ids[0][0] = nearest.no_guess
-    if not guesses.is_empty() { ids[..count].copy_from(guesses[first..first + count]) }
-    @tree.nearest_each(packets, count, edit ids, edit wave)
-    if not guesses.is_empty() { guesses[first..first + count].copy_from(ids[..count]) }
-    for n in 0..count {
-      contacts.count = min(group.size - n * width, width)
-      @measure(packets[n], ids[n], edit contacts)
-      visit(contacts)
+  var matcher = Matcher.new(self, points, motion)
+  while matcher.next(edit guesses) { visit(matcher.contacts) }
+}
+
+// Goes through some points a packet at a time. It moves them and finds their nearest sites a group
+// of packets at a time, and keeps those in `packets` and `ids`.
+pub type Matcher<P: Point> {
+  pub readonly drawing: read Drawing,
+  pub readonly points: [P],
+  pub readonly motion: Motion,
+  pub readonly done: Size = 0,  // how many points have had their contacts
+  pub readonly contacts: Contacts = Contacts {},
+  packets: [Packet; group_size] = [Packet {}; group_size],
+  ids: [Ids; group_size] = [[0; width]; group_size],
+  wave: nearest.Wave,
+}
+  claim @done == @points.size or (@done < @points.size and @done % width == 0)
+  claim if @done < @points.size and @done % group_points != 0 {
+    has_moved(@packets, @points[@done - @done % group_points..], @motion)
+  }
+
+pub inline fn Matcher.new<P: Point>(drawing: Drawing, points: [P], motion: Motion) -> Matcher<P> {
+  Matcher { drawing, points, motion, wave: nearest.Wave.new() }
+}
+
+// Puts the next points' contacts in `contacts`, or returns false if there are no more.
+pub fn Matcher.next(edit self, edit guesses: [Ids]) -> Bool {
+  claim identical(@drawing, old @drawing)
+    and identical(@points, old @points)
+    and identical(@motion, old @motion)
+  claim result == (old @done < @points.size)
+  claim @done == old @done + if result { @contacts.count } else { 0 }
+  claim if result {
+    every k, contact in @contacts.list() {
+      @drawing.is_contact_of(contact, @motion.apply(@points[old @done + k].position()))
+    }
+  }
+
+  if @done == @points.size { return false }
+  if @done % group_points == 0 {
+    group = @points.chunk_up_to(@done / group_points, group_points)
+    (first, count) = (@done / width, group.size.ceil_div(width))
+    move_points(group, @motion, edit @packets)
+    @ids[0][0] = nearest.no_guess
+    if not guesses.is_empty() { @ids[..count].copy_from(guesses[first..first + count]) }
+    @drawing.tree.nearest_each(@packets, count, edit @ids, edit @wave)
+    if not guesses.is_empty() { guesses[first..first + count].copy_from(@ids[..count]) }
+  }
+
+  n = @done % group_points / width
+  @contacts.count = min(@points.size - @done, width)
+  @drawing.measure(@packets[n], @ids[n], edit @contacts)
+  @done += @contacts.count
+  true
+}
+
+// Whether the packets start with these points, or with as many as they have room for.
+spec fn has_moved<P: Point>(packets: [Packet], points: [P], motion: Motion) -> Bool {
+  every n in 0..packets.size {
+    every k in 0..width {
+      if n * width + k < points.size {
+        identical(packets[n].get(k), motion.apply(points[n * width + k].position()))
+      }
     }
   }
 }
 
-fn move_points<P: Point>(points: [P], motion: Motion, edit packets: [Packet]) {
+fn move_points<P: Point>(points: [P], motion: Motion, edit packets: [Packet; group_size]) {
+  claim has_moved(packets, points, motion)
+
   full = points.size / width
   move_runs(points, motion, edit packets[..full])
-  if full == packets.size { return }
+  if points.size % width == 0 { return }
   for k in 0..width {
     packets[full].set(k, motion.apply(points[min(full * width + k, points.size - 1)].position()))
   }
 }
 
 simd fn move_runs<P: Point>(points: [P], motion: Motion, edit packets: [Packet]) {
+  claim has_moved(packets, points, motion)
+
   for n, edit packet in packets {
     run = points[n * width..(n + 1) * width]
     for k in 0..width { packet.set(k, motion.apply(run[k].position())) }
   }
 }
 
+pub spec fn Drawing.is_contact_of(self, contact: Contact, point: Vector) -> Bool {
+  identical(contact.point, point)
+}
+
 simd fn Drawing.measure(self, points: Packet, nearest_ids: Ids, edit contacts: Contacts) {
+  claim contacts.count == old contacts.count
+  claim every k in 0..width { @is_contact_of(contacts.get(k), points.get(k)) }
+
   contacts.points = points
   Unsure { by_edge, far } = @look_up(nearest_ids, edit contacts)
   var unsure = by_edge

@@ -8,7 +8,7 @@ part contacts
 import parallel
 import ./lanes { Floats, Lane, Mask, Packet, greater, lesser, width }
 import ./motion { Motion }
-import ./nearest { Facing, Id, Ids, group_size }
+import ./nearest { Facing, Id, Ids, group_points, group_size }
 import ./points { Point, Points }
 import ./reference { Reference }
 import ./sampling

@@ -1,22 +1,23 @@
 // Aligns a scan, measures every point of it, and judges what was measured.
-part proofs/readings
+part readings, proofs/readings
 
 import parallel
 import ./align { Alignment, Doubt }
 import ./areas { Area, Flaws }
-import ./drawing { Contact, Contacts, Drawing }
+import ./drawing { Contact, Contacts, Drawing, Matcher }
 import ./lanes
 import ./motion { Motion }
+import ./nearest
 import ./points { Point }
 import ./tally { Reading, Tally }
 import ./units { Length }
 import ./verdict { MinPoints, Verdict }
 
-// `readings`, `areas` and `verdicts.regions` have an item for each of the drawing's regions, in its
-// order. Only a region that failed has areas.
+// `measured.tallies`, `areas` and `verdicts.regions` have an item for each of the drawing's
+// regions, in its order. Only a region that failed has areas.
 pub data Inspection {
   alignment: Alignment,
-  readings: List<Tally>,
+  measured: Measured,
   areas: List<List<Area>>,
   verdicts: Verdicts,
 }
@@ -25,12 +26,85 @@ pub data Verdicts { doubt: Doubt?, regions: List<Verdict>, whole_part: Verdict }
 
 // The points should be in spatial order.
 pub fn inspect<P: Point>(drawing: Drawing, points: [P], min_points: MinPoints) -> Inspection {
+  spec contacts = result.measured.contacts
+  spec verdicts = result.verdicts.regions
+
+  // Each point is measured once, and is counted in the region that it lies on.
+  claim are_contacts_of(contacts, drawing, points, result.alignment.motion)
+  claim verdicts.size == drawing.regions.size
+    and result.measured.tallies.size == drawing.regions.size
+  claim every r, tally in result.measured.tallies {
+    tally.measured + tally.beyond == contacts.count(each => each.site.region == r)
+  }
+
+  // A region passes only if all its points are within its tolerance, and fails only if one isn't.
+  claim every each in contacts {
+    if verdicts[each.site.region] is :passed { is_in_tolerance(each, drawing) }
+  }
+
+  claim every r, judged in verdicts {
+    if judged is :failed {
+      any each in contacts { each.site.region == r and not is_in_tolerance(each, drawing) }
+    }
+  }
+
+  // Rounding never lets through a point that's plainly out.
+  claim every each in contacts {
+    if verdicts[each.site.region] is :passed {
+      is_about_within(each.deviation(), drawing.regions[each.site.region].tolerance)
+    }
+  }
+
+  // A region is unmeasured just when it has too few points, and the part passes just when all do.
+  claim every r, judged in verdicts {
+    (judged is :unmeasured) == (count_on(r, contacts) < min_points)
+  }
+
+  claim (result.verdicts.whole_part is :passed)
+    == (verdicts.size > 0 and every each in verdicts { each is :passed })
+
+  // A region neither passes nor fails on a doubtful fit, or while a mounting surface is unmeasured.
+  claim if verdicts.has(:passed) or verdicts.has(:failed) {
+    result.alignment.doubt is none and every r, region in drawing.regions {
+      if region.is_mounting { count_on(r, contacts) >= min_points }
+    }
+  }
+
   alignment = align.align(drawing, points)
-  batches = measure(drawing, points, alignment.motion)
-  readings = joined(batches, drawing.regions.size)
-  verdicts = judge(drawing.regions, readings, alignment.doubt, min_points)
+  (measured, batches) = measure(drawing, points, alignment.motion)
+  readings = measured.tallies
+  judged = judge(drawing.regions, readings, alignment.doubt, min_points)
+  prove every r in 0..readings.size {
+    readings[r].measured == count_on(r, measured.contacts)
+      and readings[r].all.size == measured.contacts.count(each => each.site.region == r)
+  } by {
+    readings_are_counted(r, measured.contacts)
+  }
+
+  prove every each in measured.contacts {
+    if judged.regions[each.site.region] is :passed { is_in_tolerance(each, drawing) }
+  } by {
+    readings_are_the_contacts(each.site.region, measured.contacts)
+  }
+
+  prove every each in measured.contacts {
+    if judged.regions[each.site.region] is :passed {
+      is_about_within(each.deviation(), drawing.regions[each.site.region].tolerance)
+    }
+  } by {
+    rounding_hides_little(each.deviation(), drawing.regions[each.site.region].tolerance)
+  }
+
+  prove every r, verdict in judged.regions {
+    if verdict is :failed {
+      any each in measured.contacts { each.site.region == r and not is_in_tolerance(each, drawing) }
+    }
+  } by {
+    readings_are_the_contacts(r, measured.contacts)
+  }
+
   failed = List.filled_by(readings.size, r => {
-    if verdicts.regions[r] is :failed {
+    if judged.regions[r] is :failed {
       Flaws.new(drawing.regions[r], readings[r].size())
     } else {
       none
@@ -40,133 +114,26 @@ pub fn inspect<P: Point>(drawing: Drawing, points: [P], min_points: MinPoints) -
   Inspection {
     areas: find_areas(drawing, points, alignment.motion, batches, failed),
     alignment,
-    readings,
-    verdicts,
+    measured,
+    verdicts: judged,
   }
 }
 
-// Each core takes this many points at a time.
-const batch_size = 1 << 14
-
-// Returns each batch's readings, by region. Every point gives one, however far off it is.
-fn measure<P: Point>(drawing: Drawing, points: [P], motion: Motion) -> List<List<Tally>> {
-  parallel.map(points.chunks(batch_size).list(), batch => {
-    var tallies = List.filled(drawing.regions.size, Tally.new())
-    drawing.each_packet(batch, motion, contacts => add_readings(contacts, edit tallies))
-    tallies
-  })
+spec fn is_in_tolerance(contact: Contact, drawing: Drawing) -> Bool {
+  drawing.regions.get(contact.site.region) is some(region)
+    and -region.tolerance <= rounded(contact.deviation()) <= region.tolerance
 }
 
-fn joined(batches: [List<Tally>], region_count: Size) -> List<Tally> {
-  var by_region = List.filled(region_count, Tally.new())
-  for tallies in batches {
-    for r, later in tallies { by_region[r].append(later) }
-  }
-
-  by_region
-}
-
-fn add_readings(contacts: Contacts, edit tallies: [Tally]) {
-  claim tallies.size == old tallies.size
-  claim every r in 0..tallies.size {
-    identical(tallies[r].all, (old tallies)[r].all + readings_on(r, contacts.list()))
-  }
-
-  region = contacts.regions[0]
-  if are_ordinary(contacts, region, tallies[region]) {
-    prove every r in 0..tallies.size {
-      r == region or readings_on(r, contacts.list()).size == 0
-    } by {
-      readings_of_one_region(region, contacts.list(), r)
-    }
-
-    proof readings_of_one_region(region, contacts.list(), region)
-    tallies[region].add_ordinary(contacts.count, proof_only(readings_on(region, contacts.list())))
-    return
-  }
-
-  for k in 0..contacts.count {
-    invariant tallies.size == old tallies.size
-    invariant every r in 0..tallies.size {
-      identical(tallies[r].all, (old tallies)[r].all + readings_on(r, contacts.list()[..k]))
-    }
-
-    tallies[contacts.regions[k]].add(reading_of(contacts.get(k)))
-    prove every r in 0..tallies.size {
-      identical(tallies[r].all, (old tallies)[r].all + readings_on(r, contacts.list()[..k + 1]))
-    } by {
-      readings_of_one_more(r, contacts.list(), k)
-    }
-  }
-}
-
-// Most packets lie on one region, within its extremes so far, and only have to be counted.
-simd fn are_ordinary(contacts: Contacts, region: u32, so_far: Tally) -> Bool {
-  claim if result {
-    every each in contacts.list() {
-      each.site.region == region
-        and each.is_on_surface()
-        and so_far.extremes is some(ends)
-        and ends.spans(rounded(each.deviation()))
-    }
-  }
-
-  ends = so_far.extremes else return false
-  between = plainly_between(contacts, ends.lowest.deviation, ends.highest.deviation)
-  between & lanes.mask_of(k => contacts.regions[k] == region) == lanes.all
-}
-
-// The readings of those contacts that are on this region, in order.
-spec fn readings_on(region: Int, contacts: [Contact]) -> [Reading] {
-  last = contacts.last() else return []
-  earlier = readings_on(region, contacts[..contacts.size - 1])
-  if last.site.region == region { earlier + [plain_reading(last)] } else { earlier }
-}
-
-spec fn plain_reading(contact: Contact) -> Reading {
-  Reading {
-    at: contact.point,
-    deviation: rounded(contact.deviation()),
-    is_on_surface: contact.is_on_surface(),
-  }
-}
-
-// To the nearest tenth of a micrometer.
-spec fn rounded(length: F64) -> Length {
+// It's at most half a printed digit out, for any tolerance of up to a meter.
+spec fn is_about_within(deviation: F64, tolerance: Length) -> Bool {
   opaque
 
-  Length.units((length * 10.0).round().to_int() else 0)
+  tolerance > 1_000_000 or deviation.abs() <= F64(tolerance.units) / 10.0 + 0.0501
 }
 
-// Lanes that are on the surface, and whose readings are sure to be from `low` to `high`.
-inline fn plainly_between(contacts: Contacts, low: Length, high: Length) -> lanes.Mask {
-  claim every k in 0..lanes.width {
-    if lanes.has(result, k) and k < contacts.count {
-      contacts.get(k).is_on_surface() and low <= plain_reading(contacts.get(k)).deviation <= high
-    }
-  }
-
-  (least, most) = (least_rounded_to(low), most_rounded_to(high))
-  lanes.mask_of(k => (contacts.heights[k] >= least) & (contacts.heights[k] <= most))
-    & ~contacts.off_surface()
-}
-
-// A height that's 0.04 beyond a length is still rounded to it, if it's within a kilometer of 0.
-inline fn least_rounded_to(low: Length) -> F64 {
-  claim every height: F64 {
-    if result <= height <= 1e9 { -1e9 <= height and rounded(height) >= low }
-  }
-
-  lanes.greater(units.to_float(low) - 0.04, -1e9)
-}
-
-inline fn most_rounded_to(high: Length) -> F64 {
-  claim result <= 1e9
-  claim every height: F64 {
-    if -1e9 <= height <= result { rounded(height) <= high }
-  }
-
-  lanes.lesser(units.to_float(high) + 0.04, 1e9)
+// The points that help to measure a region.
+spec fn count_on(region: Int, contacts: [Contact]) -> Int {
+  contacts.count(each => each.site.region == region and each.is_on_surface())
 }
 
 // Measures the batches that have flaws again, which is quicker than keeping every flaw until its
@@ -175,13 +142,15 @@ fn find_areas<P: Point>(
   drawing: Drawing,
   points: [P],
   motion: Motion,
-  batches: [List<Tally>],
+  batches: [Measured],
   failed: [Flaws?],
 ) -> List<List<Area>> {
   flawed = List.filled_by(batches.size, n => n).filter(n => {
     List
       .filled_by(failed.size, r => r)
-      .any(r => failed[r] is not none and batches[n][r].has_flaws(drawing.regions[r].tolerance))
+      .any(
+        r => failed[r] is not none and batches[n].tallies[r].has_flaws(drawing.regions[r].tolerance)
+      )
   })
 
   found = parallel.map(flawed, n => {
@@ -215,17 +184,6 @@ simd fn add_flaws(drawing: Drawing, contacts: Contacts, edit by_region: [Flaws?]
   })
 }
 
-fn reading_of(contact: Contact) -> Reading {
-  claim identical(result, plain_reading(contact))
-
-  tenths = (contact.deviation() * 10.0).round().to_int() else panic("coordinates are limited")
-  Reading {
-    at: contact.point,
-    deviation: Length.units(tenths),
-    is_on_surface: contact.is_on_surface(),
-  }
-}
-
 fn judge(
   regions: [drawing.Region],
   readings: [Tally],
@@ -244,16 +202,23 @@ fn judge(
     }
   }
 
-  claim if result.whole_part is :passed {
-    every each in result.regions { each is :passed }
+  claim every r in 0..regions.size {
+    if result.regions[r] is :failed {
+      any each in readings[r].all {
+        not (-regions[r].tolerance <= each.deviation <= regions[r].tolerance)
+      }
+    }
   }
+
+  claim (result.whole_part is :passed)
+    == (regions.size > 0 and every each in result.regions { each is :passed })
 
   claim every r in 0..regions.size {
     (result.regions[r] is :unmeasured) == (readings[r].measured < min_points)
   }
 
-  // Nothing passes on a doubtful fit, or while a mounting surface is unmeasured.
-  claim if result.regions.has(:passed) {
+  // Nothing is judged on a doubtful fit, or while a mounting surface is unmeasured.
+  claim if result.regions.has(:passed) or result.regions.has(:failed) {
     fit_doubt is none and every r in 0..regions.size {
       if regions[r].is_mounting { readings[r].measured >= min_points }
     }

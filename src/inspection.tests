@@ -19,7 +19,7 @@ fn inspect_bracket(scan: [Vector]) -> Inspection {
 // The verdicts on the base, the wall, the side and the flange, and then on the part.
 fn verdicts(scan: [Vector]) -> List<Verdict> {
   inspection = inspect_bracket(scan)
-  expect inspection.readings.sum(readings => readings.size()) == scan.size
+  expect inspection.measured.tallies.sum(readings => readings.size()) == scan.size
   inspection.verdicts.regions + [inspection.verdicts.whole_part]
 }
 
@@ -37,7 +37,7 @@ test "a flange is measured from the mounting surfaces, against its own tolerance
   faces[3].corner.z += height
   inspection = inspect_bracket(on_table(faces))
   expect inspection.verdicts.regions[3] == expected
-  ends = inspection.readings[3].extremes else panic("the flange was scanned")
+  ends = inspection.measured.tallies[3].extremes else panic("the flange was scanned")
   expect [ends.lowest, ends.highest].all(reading => units.to_float(reading.deviation) == height)
 }
 
@@ -85,7 +85,7 @@ test "any points at all are each measured once" (drawn: Spots, scanned: Spots) {
   })
 
   inspection = inspect_any_order(drawing_of(rows, ["only"]), scanned.map(position), 1)
-  expect inspection.readings[0].size() == scanned.size
+  expect inspection.measured.tallies[0].size() == scanned.size
 }
 
 test "a few points that fit nowhere don't keep the search going" {
@@ -106,7 +106,8 @@ test "a few points that fit nowhere don't keep the search going" {
     (-24998024, -18451617, -24999999),
     (1000, 18413155, -1974654),
   ]
-  expect inspect_any_order(drawing_of(rows, ["only"]), scanned.map(position), 1).readings[0].size()
+  expect inspect_any_order(drawing_of(rows, ["only"]), scanned.map(position), 1).measured.tallies[0]
+      .size()
     == 4
 }
 
@@ -196,10 +197,10 @@ test "the tallies and the areas sum up a plain list of every reading" (seed: u32
     plain[contact.site.region].push(reading_of(contact))
   })
 
-  batches = measure(drawing, points, Motion.identity())
+  (whole, batches) = measure(drawing, points, Motion.identity())
   failed = List.filled_by(plain.size, r => some(Flaws.new(drawing.regions[r], plain[r].size)))
   found_areas = find_areas(drawing, points, Motion.identity(), batches, failed)
-  for r, found in joined(batches, plain.size) {
+  for r, found in whole.tallies {
     expect found.size() == plain[r].size
     expect found.measured == plain[r].count(each => each.is_on_surface)
     expect found.extremes?.lowest == plain[r].min_by(each => each.deviation)

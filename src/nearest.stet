@@ -185,6 +185,7 @@ pub simd fn Tree.nearest(self, query: Vector, guess: Id) -> Id {
 
 // `nearest_each` takes at most this many packets.
 pub const group_size = 16
+pub const group_points = group_size * width
 
 // Finds the nearest point to each query in the first `count` packets. `ids` starts with a guess
 // for each.

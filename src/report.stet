@@ -39,7 +39,7 @@ fn remarks(inspection: Inspection, min_points: MinPoints) -> Text {
     text.add("A region needs {min_points.with_noun("point", "points")} to be measured.\n")
   }
 
-  beyond = inspection.readings.sum(readings => readings.beyond)
+  beyond = inspection.measured.tallies.sum(readings => readings.beyond)
   if beyond > 0 {
     text.add(
       "The drawing has no surface under {beyond.with_noun("scanned point", "scanned points")}.\n"
@@ -54,7 +54,7 @@ fn region_table(drawing: Drawing, inspection: Inspection) -> Text {
     ["Region", "Verdict", "Points", "Tolerance", "Lowest", "At", "Highest", "At"],
   ]
   for r, region in drawing.regions {
-    rows.push(region_row(region, inspection.verdicts.regions[r], inspection.readings[r]))
+    rows.push(region_row(region, inspection.verdicts.regions[r], inspection.measured.tallies[r]))
   }
 
   unicode.format_table(rows, [:left, :left, :right, :right, :right, :left, :right, :left])
