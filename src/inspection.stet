@@ -22,7 +22,18 @@ pub data Inspection {
   verdicts: Verdicts,
 }
 
-pub data Verdicts { doubt: Doubt?, regions: List<Verdict>, whole_part: Verdict }
+pub type Verdicts {
+  pub readonly doubt: Doubt?,
+  pub readonly regions: List<Verdict>,
+  pub readonly whole_part: Verdict,
+}
+  // The part passes just when all its regions do.
+  claim (@whole_part is :passed)
+    == (@regions.size > 0 and every each in @regions { each is :passed })
+
+pub spec fn Inspection.has_passed_everywhere(self) -> Bool {
+  @verdicts.regions.size > 0 and every each in @verdicts.regions { each is :passed }
+}
 
 // The points should be in spatial order.
 pub fn inspect<P: Point>(drawing: Drawing, points: [P], min_points: MinPoints) -> Inspection {
@@ -55,13 +66,10 @@ pub fn inspect<P: Point>(drawing: Drawing, points: [P], min_points: MinPoints) -
     }
   }
 
-  // A region is unmeasured just when it has too few points, and the part passes just when all do.
+  // A region is unmeasured just when it has too few points.
   claim every r, judged in verdicts {
     (judged is :unmeasured) == (count_on(r, contacts) < min_points)
   }
-
-  claim (result.verdicts.whole_part is :passed)
-    == (verdicts.size > 0 and every each in verdicts { each is :passed })
 
   // A region neither passes nor fails on a doubtful fit, or while a mounting surface is unmeasured.
   claim if verdicts.has(:passed) or verdicts.has(:failed) {
@@ -192,7 +200,7 @@ fn judge(
 ) -> Verdicts {
   require readings.size == regions.size
 
-  // A region passes only by its own readings and tolerance, and the part only if all of them do.
+  // A region passes only by its own readings and tolerance.
   claim result.regions.size == regions.size
   claim every r in 0..regions.size {
     if result.regions[r] is :passed {
@@ -209,9 +217,6 @@ fn judge(
       }
     }
   }
-
-  claim (result.whole_part is :passed)
-    == (regions.size > 0 and every each in result.regions { each is :passed })
 
   claim every r in 0..regions.size {
     (result.regions[r] is :unmeasured) == (readings[r].measured < min_points)

@@ -7,7 +7,7 @@ import parallel
 import system
 import ./drawing { Drawing }
 import ./input
-import ./inspection
+import ./inspection { Inspection }
 import ./order
 import ./points { Points }
 import ./reference { Reference }
@@ -72,6 +72,8 @@ fn read_scan(file: cli.File) -> Points {
 
 // Each job starts with work for only one core, so they run side by side.
 fn prepare(take reference: Reference, take scan: Points, options: Options) -> (Drawing, Points) {
+  claim result.1.size() == (old scan).size()
+
   var rows = reference, points = scan
   spacing = options.spacing.map(given => F64(given))
   parallel.both_complete(
@@ -82,24 +84,58 @@ fn prepare(take reference: Reference, take scan: Points, options: Options) -> (D
   )
 }
 
+fn inspect_scan(drawn: Drawing, scan: Points, min_points: MinPoints) -> Inspection {
+  claim result.measured.contacts.size == scan.size()
+
+  match scan {
+    :packed(points) => inspection.inspect(drawn, points, min_points)
+    :wide(points) => inspection.inspect(drawn, points, min_points)
+  }
+}
+
+// Writes the report, and returns the exit code.
+fn conclude(drawn: Drawing, inspected: Inspection, min_points: MinPoints) -> u8 {
+  claim if io.write_stdout returned _ {
+    result == if inspected.has_passed_everywhere() { 0 } else { 1 }
+  } else {
+    result == 3
+  }
+
+  io.write_stdout(report.report(drawn, inspected, min_points)) catch e {
+    return io.report(3, "scanfit: the report is incomplete: {e}")
+  }
+
+  if inspected.verdicts.whole_part is :passed { 0 } else { 1 }
+}
+
 fn refuse(file: BadFile) -> u8 {
   io.report(2, "scanfit: {system.unquoted_line("{file.name}: {file.problem}")}")
 }
 
 fn main() -> u8 {
+  // Apart from `--help`, it exits with 0 only after it has written the report on a part that
+  // passed.
+  claim if result == 0 {
+    cli.report called or any conclude(_, inspected, _) returned code {
+      code == 0 and inspected.has_passed_everywhere()
+    }
+  }
+
+  // What's reported is an inspection of as many points as were read.
+  claim before conclude(drawn, inspected, min_points) {
+    any inspect_scan(drawing, _, least) returned found {
+      identical(drawing, drawn) and least == min_points and identical(found, inspected)
+    }
+  }
+
+  claim before inspect_scan(_, ordered, _) {
+    any read_scan(_) returned scan { ordered.size() == scan.size() }
+  }
+
   options = cli.read<Options>("scanfit") catch e { return cli.report(e) }
   reference = read_reference(options) catch e { return refuse(e) }
   scan = read_scan(options.scan_file) catch e { return refuse(e) }
 
   (drawn, ordered) = prepare(reference, scan, options)
-  inspected = match ordered {
-    :packed(points) => inspection.inspect(drawn, points, options.min_points)
-    :wide(points) => inspection.inspect(drawn, points, options.min_points)
-  }
-
-  io.write_stdout(report.report(drawn, inspected, options.min_points)) catch e {
-    return io.report(3, "scanfit: the report is incomplete: {e}")
-  }
-
-  if inspected.verdicts.whole_part is :passed { 0 } else { 1 }
+  conclude(drawn, inspect_scan(drawn, ordered, options.min_points), options.min_points)
 }

@@ -17,6 +17,8 @@ const scan_run = 32
 
 // The order that a scan is inspected in.
 pub fn arrange_scan(take scan: Points) -> Points {
+  claim result.size() == (old scan).size()
+
   match take scan {
     :packed(points) => :packed(packed_in_spatial_order(points))
     :wide(points) => :wide(in_spatial_order(points))

@@ -36,6 +36,13 @@ make_bracket 1000 700 good
 inspect 0
 expect_line '^Part: pass'
 
+# A part doesn't pass without its report.
+if [ -w /dev/full ]; then
+  code=0
+  "$PROGRAM" drawing.csv scan.csv --mount base --mount tab > /dev/full 2> report || code=$?
+  [ "$code" = 3 ] || fail "expected exit code 3 on a full disk, but got $code"
+fi
+
 make_bracket
 expect_flaws
 
