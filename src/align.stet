@@ -4,7 +4,7 @@
 import parallel
 import extra/space { Mat3, Quat }
 import ./drawing { Drawing }
-import ./fit { Fitter }
+import ./fit { Fit, Fitter }
 import ./motion { Motion }
 import ./nearest
 import ./place { Place }
@@ -26,13 +26,25 @@ pub table Doubt    | reason: Str {
   loose_mounts     | "too little of the mounting surfaces was scanned to hold the part"
 }
 
-// `held` is how many of the six rigid motions the mounting surfaces decided.
-pub data Alignment { motion: Motion, held: Size, doubt: Doubt? }
+// The last fit of the whole scan, and any reason not to trust it.
+pub type Alignment { pub readonly fit: Fit, pub readonly doubt: Doubt? }
+  claim if @doubt is none { @fit.is_settled }
+
+// `to_hold` is how many motions the mounting surfaces would hold if all of them were scanned.
+fn Alignment.of(fit: Fit, to_hold: Size) -> Alignment {
+  claim (result.doubt is none) == (fit.is_settled and fit.held >= to_hold)
+
+  if not fit.is_settled { return Alignment { fit, doubt: :unsettled } }
+  Alignment { fit, doubt: if fit.held < to_hold { :loose_mounts } else { none } }
+}
 
 // `scan` should be in spatial order, which makes it quicker and its samples even.
 pub fn align<P: Point>(drawing: Drawing, scan: [P]) -> Alignment {
   if scan.is_empty() {
-    return Alignment { motion: Motion.identity(), held: 0, doubt: :unmeasured_mount }
+    return Alignment {
+      fit: Fit { motion: Motion.identity(), is_settled: false, held: 0 },
+      doubt: :unmeasured_mount,
+    }
   }
 
   // Only one way around is right, and the others keep missing the drawing for all their rounds.
@@ -69,16 +81,7 @@ fn align_from<P: Point>(
     opening = fitter.open(scan, choose(drawing, again).motion)
   }
 
-  fit = fitter.finish(scan, opening)
-  doubt: Doubt? = if not fit.is_settled {
-    :unsettled
-  } else if fit.held < fitter.motions_to_hold() {
-    :loose_mounts
-  } else {
-    none
-  }
-
-  Alignment { motion: fit.motion, held: fit.held, doubt }
+  Alignment.of(fitter.finish(scan, opening), fitter.motions_to_hold())
 }
 
 // A fit for each way around that the part could lie.

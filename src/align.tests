@@ -21,8 +21,8 @@ fn any_placement(seed: Size) -> Motion {
 fn miss(drawn: [Face], scanned: [Face], placed: Motion) -> F64 {
   drawing = drawing_of(rows_of(drawn, 1000), all_mounts)
   alignment = align(drawing, order.in_spatial_order(scan_of(scanned, placed)))
-  expect alignment.doubt is none and alignment.held == 6
-  (alignment.motion.apply(placed.apply(mm(40, 30, 26))) - mm(40, 30, 26)).length()
+  expect alignment.doubt is none and alignment.fit.held == 6
+  (alignment.fit.motion.apply(placed.apply(mm(40, 30, 26))) - mm(40, 30, 26)).length()
 }
 
 test "a part is found however it lies" {
@@ -48,7 +48,7 @@ test "a scan that lacks a surface is found" {
 test "a symmetric part isn't turned around" {
   drawing = drawing_of(rows_of([base()], 1000), ["base"])
   scan = scan_of([base()], placement(vec3(0.0, 2.0, 3.0), mm(each(0.0, 500.0), 1, 1)))
-  expect align(drawing, scan).motion.angle().to_degrees() < 5.0
+  expect align(drawing, scan).fit.motion.angle().to_degrees() < 5.0
 }
 
 test "a small boss tells which way around a noisy plate goes" {
@@ -57,7 +57,7 @@ test "a small boss tells which way around a noisy plate goes" {
   var rng = random.new(1)
   scan = scan_of([base(), boss], placement(vec3(0.0, 0.0, 180.0), mm(0, 0, 0)))
     .map(point => point + vec3(0.0, 0.0, 80.0 * rng.float()))
-  expect align(drawing, scan).motion.angle().to_degrees() > 170.0
+  expect align(drawing, scan).fit.motion.angle().to_degrees() > 170.0
 }
 
 test "a mounting surface that was scanned along just one line isn't trusted" {
@@ -105,7 +105,7 @@ test "a bracket is aligned to the side that was scanned, whichever side has the 
   scan = scan_rows(scanned.flat_map(side => strip.rows(side, grid)), placed, edit rng)
 
   // Nothing fixes where it goes along its width.
-  found = placed.then(align(drawing_of(drawn, mounts), scan).motion)
+  found = placed.then(align(drawing_of(drawn, mounts), scan).fit.motion)
   for row in drawn { expect (found.apply(row.at) - row.at).xz().length() < 200.0 }
 }
 
@@ -118,7 +118,7 @@ test "a flange that's far out of place doesn't draw the base to the other side" 
     row => placed.apply(row.at + row.normal * if row.region == "flange" { height } else { 0.0 })
   )
   drawing = drawing_of(strip.rows(:top) + strip.rows(:under), ["base", "wall"])
-  expect placed.then(align(drawing, scan).motion).apply(mm(0, 0, 0)).xz().length() < 1.0
+  expect placed.then(align(drawing, scan).fit.motion).apply(mm(0, 0, 0)).xz().length() < 1.0
 }
 
 fn plate() -> Strip { Strip { legs: [10_000.0], bends: [], width: 6000.0 } }
@@ -129,7 +129,7 @@ test "a flat plate goes on the named side, turned as little as it can be" {
     each((vec3(0.0, 0.0, 80.0), 80.0), (vec3(0.0, 0.0, 150.0), 30.0), (vec3(170.0, 0.0, 0.0), 10.0))
   drawing = drawing_of(plate().rows(:top) + named_under(plate().rows(:under)), [mount])
   scan = plate().rows(:top).map(row => placement(degrees, mm(0, 0, -0.6)).apply(row.at))
-  found = align(drawing, scan).motion
+  found = align(drawing, scan).fit.motion
   expect found.angle().to_degrees().is_near(least, 5.0) and found.apply(scan[0]).z.is_near(z, 0.1)
 }
 
@@ -137,5 +137,5 @@ test "a flat plate isn't moved or turned over to put a speck on its far side" {
   drawing = drawing_of(plate().rows(:top) + plate().rows(:under), ["base"])
   var scan = plate().rows(:top).map(row => row.at)
   scan[38].z = each(700.0, 1000.0)
-  expect (align(drawing, scan).motion.apply(scan[38]) - scan[38]).z.abs() < 5.0
+  expect (align(drawing, scan).fit.motion.apply(scan[38]) - scan[38]).z.abs() < 5.0
 }

@@ -145,3 +145,14 @@ test "what the mounting surfaces and the others hold is the plain sum, to the la
 
   expect fitter.holds(points, Motion.identity()) == plain
 }
+
+test "a fit that says it has settled has arrived, whenever it's cut short" {
+  drawing = drawing_of(rows_of(bracket(), 2000), all_mounts)
+  fitter = Fitter.new(drawing)
+  fits =
+    List.filled_by(8, rounds => fitter.fit(scan_of(bracket(), askew()), Motion.identity(), rounds))
+  expect fits.any(fit => fit.is_settled) and not fits[0].is_settled
+  for fit in fits {
+    expect not fit.is_settled or fit.miss().length() < negligible
+  }
+}

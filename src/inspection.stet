@@ -41,7 +41,7 @@ pub fn inspect<P: Point>(drawing: Drawing, points: [P], min_points: MinPoints) -
   spec verdicts = result.verdicts.regions
 
   // Each point is measured once, and is counted in the region that it lies on.
-  claim are_contacts_of(contacts, drawing, points, result.alignment.motion)
+  claim are_contacts_of(contacts, drawing, points, result.alignment.fit.motion)
   claim verdicts.size == drawing.regions.size
     and result.measured.tallies.size == drawing.regions.size
   claim every r, tally in result.measured.tallies {
@@ -73,13 +73,15 @@ pub fn inspect<P: Point>(drawing: Drawing, points: [P], min_points: MinPoints) -
 
   // A region neither passes nor fails on a doubtful fit, or while a mounting surface is unmeasured.
   claim if verdicts.has(:passed) or verdicts.has(:failed) {
-    result.alignment.doubt is none and every r, region in drawing.regions {
-      if region.is_mounting { count_on(r, contacts) >= min_points }
-    }
+    result.alignment.fit.is_settled
+      and result.alignment.doubt is none
+      and every r, region in drawing.regions {
+        if region.is_mounting { count_on(r, contacts) >= min_points }
+      }
   }
 
   alignment = align.align(drawing, points)
-  (measured, batches) = measure(drawing, points, alignment.motion)
+  (measured, batches) = measure(drawing, points, alignment.fit.motion)
   readings = measured.tallies
   judged = judge(drawing.regions, readings, alignment.doubt, min_points)
   prove every r in 0..readings.size {
@@ -120,7 +122,7 @@ pub fn inspect<P: Point>(drawing: Drawing, points: [P], min_points: MinPoints) -
   })
 
   Inspection {
-    areas: find_areas(drawing, points, alignment.motion, batches, failed),
+    areas: find_areas(drawing, points, alignment.fit.motion, batches, failed),
     alignment,
     measured,
     verdicts: judged,

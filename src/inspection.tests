@@ -176,7 +176,7 @@ test "a disc is turned onto its holes by the least angle that fits" {
   scan = drawn.map(row => placement(vec3(0.0, 0.0, 165.0), mm(40, 0, 0)).apply(row.at))
   inspection = inspect_any_order(drawing_of(drawn, ["base"]), scan, 10)
   expect inspection.verdicts.whole_part == :passed
-  expect inspection.alignment.motion.angle().to_degrees().is_near(45.0, 5.0)
+  expect inspection.alignment.fit.motion.angle().to_degrees().is_near(45.0, 5.0)
 }
 
 test "the tallies and the areas sum up a plain list of every reading" (seed: u32) {

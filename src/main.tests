@@ -16,8 +16,10 @@ fn step() -> List<Face> {
   ]
 }
 
+const drawing_header = "x_um,y_um,z_um,nx,ny,nz,region,tolerance_um\n"
+
 fn drawing_csv() -> Text {
-  "x_um,y_um,z_um,nx,ny,nz,region,tolerance_um\n"
+  drawing_header
     + rows_of(step(), 1000)
       .map(row => {
         "{row.at.x},{row.at.y},{row.at.z},0,0,1,{row.region},{row.tolerance}\n"
@@ -80,6 +82,49 @@ test "a part that doesn't pass exits with 1, and the report says why" with scena
     ran = run_command("drawing.csv scan.csv -m base {options}")
     expect ran.exit_code == 1 and ran.stderr == ""
     for line in lines { expect ran.stdout.contains(line) }
+  })
+}
+
+// These few points never come to rest. Every reading is in tolerance, so a trusted fit would pass.
+test "a fit that doesn't settle gets no verdict, and the report says why" with scenarios {
+  sites = ["6000,0,8000,0,0,1", "1000,9000,1000,0,0,1", "5000,2000,6000,1,0,1"]
+  scan = """
+    x_um,y_um,z_um
+    7000,1000,8000
+    0,2000,9000
+    2000,3000,2000
+    8000,2000,4000
+    6000,4000,8000
+    0,4000,5000
+    8000,9000,3000
+    1000,0,4000
+    1000,6000,7000
+    """
+
+  with_scan(scan, () => {
+    write_file("few.csv", drawing_header + sites.map(site => "{site},base,5000\n").join(""))
+    expect run_command("few.csv scan.csv -m base --min-points 1") == CommandResult {
+      exit_code: 1,
+      stdout: """
+        Part: UNALIGNED
+        The scan isn't aligned, so don't rely on the figures below: the fit didn't settle.
+
+        Lengths are in µm. High is outside the drawing's surface, and low is inside it.
+        Region        Verdict    Points  Tolerance   Lowest  At                  Highest  At
+        base (mount)  UNALIGNED       9    ±5000.0  -4455.9  (3319, 1594, 1380)  +2033.5  (4104, 10903, 3034)
+
+        """,
+    }
+  })
+}
+
+test "a mounting surface that's scanned along one line gets no verdict, and the report says why"
+    with scenarios {
+  lines = scan_csv([]).lines()
+  with_scan((lines[..9] + lines[33..]).join("\n"), () => {
+    ran = run_command("drawing.csv scan.csv -m base --min-points 8")
+    expect ran.exit_code == 1 and ran.stdout.count("UNALIGNED") == 3
+    expect ran.stdout.contains("too little of the mounting surfaces was scanned to hold the part.")
   })
 }
 

@@ -25,11 +25,11 @@ fn remarks(inspection: Inspection, min_points: MinPoints) -> Text {
   if inspection.verdicts.doubt is some(doubt) {
     text.add("The scan isn't aligned, so don't rely on the figures below: {doubt.reason}.\n")
   } else {
-    degrees = inspection.alignment.motion.angle().to_degrees()
+    degrees = inspection.alignment.fit.motion.angle().to_degrees()
     text.add(
       "The scan was turned by {degrees.to_fixed(2)}° and shifted to fit the mounting surfaces.\n"
     )
-    held = inspection.alignment.held
+    held = inspection.alignment.fit.held
     if held < 6 {
       text.add("They hold {held} of its 6 motions. The best fit of the whole part set the rest.\n")
     }
