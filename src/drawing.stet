@@ -188,16 +188,28 @@ fn ids_by_region(count: Size, faces: [Face], face_ids: [u32]) -> List<List<Id>> 
   by_region
 }
 
-// Nearly the least depth of metal behind a site. Most have the sheet's, but a cut edge has more.
+// Its thickness is nearly the least depth of metal behind a site. Most have the sheet's, but a cut
+// edge has more.
 fn Drawing.measure_sheet(self) -> Sheet? {
-  ids = sampling.picks(@face_ids.size, 500).map(id => u32(id))
-  var depths = List<F64>(), reach = 0.0
-  for k, depth in parallel.map(ids, id => @depth_behind(id)) {
-    depths.push(depth else continue)
-    reach = max(reach, @regions[@face(ids[k]).region].reach)
-  }
+  all_over = @sheets_behind(sampling.picks(@face_ids.size, 500).map(id => u32(id)))
 
-  Sheet { thickness: try depths.sorted_by(depth => depth).get(depths.size / 10), reach }
+  // That sample can miss a small or coarse region, whose sites then wouldn't be looked for.
+  by_region = @sheets_behind(@regions.flat_map(region => sampling.sample(region.site_ids, 20)))
+  depths = (if all_over.is_empty() { by_region } else { all_over }).map(each => each.thickness)
+  Sheet {
+    thickness: try depths.sorted_by(depth => depth).get(depths.size / 10),
+    reach: try (all_over + by_region).map(each => each.reach).max(),
+  }
+}
+
+// The sheet at each of these sites that has a back.
+fn Drawing.sheets_behind(self, ids: [Id]) -> List<Sheet> {
+  parallel
+    .map(ids, id => {
+      @depth_behind(id)
+        .map(thickness => Sheet { thickness, reach: @regions[@face(id).region].reach })
+    })
+    .filter_map(found => found)
 }
 
 // Looks ever deeper behind the site, until it finds a surface that faces the other way.

@@ -240,3 +240,44 @@ test "the sites by sharp edges are those that a plain search finds" {
     expect drawing.is_by_edge(row.at) == (reaches[first] > 0.0)
   }
 }
+
+// A rectangle of a flat sheet's top, from `from` to `to` along x, and `across` along y. All are in
+// mm.
+fn top_rows(from: F64, to: F64, across: F64, step: F64) -> List<ReferenceRow> {
+  rows_of(
+    [
+      Face {
+        region: "top",
+        corner: mm(from, 0, 0),
+        across: mm(to - from, 0, 0),
+        up: mm(0, across, 0),
+      },
+    ],
+    step,
+  )
+}
+
+fn beneath(rows: [ReferenceRow], region: Text) -> List<ReferenceRow> {
+  rows.map(row => ReferenceRow { ..row, at: row.at - mm(0, 0, 1), normal: -row.normal, region })
+}
+
+test "a region with too few sites to be in the sheet's sample is still found from the far side" {
+  set_time_limit(120s)
+  (rows, point, region) = match each(0, 1) {
+    // The point is on the coarse end of an underside, and the top's sites are nearer.
+    0 => (
+      top_rows(0, 40, 20, 300)
+        + beneath(top_rows(0, 34, 20, 300), "fine")
+        + beneath(top_rows(34, 40, 20, 4000), "coarse"),
+      mm(37, 8, -1),
+      "coarse",
+    )
+    // The point is on top, over the only bit of underside that's drawn.
+    else =>
+      (top_rows(0, 300, 300, 2000) + beneath(top_rows(1, 3, 3, 1000), "pad"), mm(2, 2, 0), "top")
+  }
+
+  drawing = drawing_of(rows, [])
+  contact = drawing.contact(point)
+  expect drawing.regions[contact.site.region].name == region and contact.deviation() == 0.0
+}
