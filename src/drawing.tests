@@ -1,5 +1,6 @@
 import random
 import vectors { vec3 }
+import ./depths { Sampling, deep_scan }
 import ./reference { ReferenceRow }
 import ./shapes { Face, any_rows, any_vector, points_around, base, block, drawing_of, mm, rows_of }
 import ./sheets { Grid, Side, Strip, named_under }
@@ -177,6 +178,42 @@ test "a point less than half the sheet deep is measured against its own side" (
   }
 }
 
+test "a point less than half the sheet deep stays on its own side, by every search" {
+  set_time_limit(120s)
+  (sampling, side) = (each(Sampling.all), each(Side.all))
+  scan = deep_scan(sampling, side)
+  drawing = scan.drawing
+
+  // The test is no use unless some points are drawn to the far side, by the path that it's for.
+  misled = scan.points
+    .map(point => drawing.face(drawing.tree.nearest(point, 0)))
+    .filter(face => scan.far_regions.has(face.region))
+  expect misled.any(face => {
+    (face.edge_reach > 0.0) == (sampling is :cut_edge)
+      and (face.clearance > 0.0) == (sampling is :fine)
+  })
+
+  var found = List<Contact>()
+  for points in [scan.points, scan.shuffled().points] {
+    drawing.each_contact(points, Motion.identity(), contact => found.push(contact))
+  }
+
+  for point in scan.points { found.push(drawing.contact(point)) }
+  :packed(packed) = Points.of(scan.points.map(point => point - scan.points[0]))
+    else panic("they're whole and close")
+  drawing.each_contact(packed, Motion.shifting(scan.points[0]), contact => found.push(contact))
+
+  // The guesses start on the far side.
+  far_id = drawing.regions[scan.far_regions[0]].site_ids[0]
+  var guesses = List.filled(scan.points.size.ceil_div(width), [far_id; width])
+  drawing.each_packet_from(scan.points, Motion.identity(), edit guesses, contacts => {
+    for k in 0..contacts.count { found.push(contacts.get(k)) }
+  })
+
+  expect found.size == 5 * scan.points.size
+  for contact in found { expect not scan.far_regions.has(contact.site.region) }
+}
+
 test "a site that's barely around a bend, by less than the rounding, still leads on to the flat" {
   strip = Strip {
     legs: [4000.0, 4000.0, 4000.0],
@@ -280,4 +317,15 @@ test "a region with too few sites to be in the sheet's sample is still found fro
   drawing = drawing_of(rows, [])
   contact = drawing.contact(point)
   expect drawing.regions[contact.site.region].name == region and contact.deviation() == 0.0
+}
+
+// They're in one packet, which looks for backs from its first point.
+test "a point finds its back, though the one before it is far from any" {
+  drawing = drawing_of(top_rows(0, 20, 4, 500) + beneath(top_rows(16, 20, 4, 2000), "under"), [])
+  var heights = List<F64>()
+  drawing.each_contact([mm(1, 1, -0.4), mm(18, 2, -0.9)], Motion.identity(), contact => {
+    heights.push(contact.height)
+  })
+
+  expect heights == [-400.0, -100.0]
 }

@@ -1,9 +1,10 @@
 import random
+import ./depths { Sampling, deep_scan }
 import ./shapes {
   Face, any_rows, any_vector, points_around, base, bracket, drawing_of, mm, placement, rows_of,
   scan_of,
 }
-import ./sheets { Grid, Strip }
+import ./sheets { Grid, Side, Strip }
 
 const all_mounts: List<Text> = ["base", "wall", "side"]
 
@@ -155,4 +156,17 @@ test "a fit that says it has settled has arrived, whenever it's cut short" {
   for fit in fits {
     expect not fit.is_settled or fit.miss().length() < negligible
   }
+}
+
+test "no point pulls on the far side of the sheet, or is held by it" {
+  scan = deep_scan(each(Sampling.all), each(Side.all))
+  fitter = Fitter.new(scan.drawing)
+  var guesses = first_guesses(scan.points.size)
+  for _ in 0..2 {  // The second round starts from the first one's guesses.
+    pulls = fitter.match_points(scan.points, Motion.identity(), edit guesses)
+    expect pulls.rest.weight > 0.0 and pulls.mounts.all(mount => mount.weight == 0.0)
+  }
+
+  holds = fitter.holds(scan.points, Motion.identity())
+  expect holds[..scan.far_regions.size].all(mount => mount.weight == 0.0)
 }

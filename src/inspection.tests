@@ -1,11 +1,12 @@
 import random
 import vectors { vec3 }
+import ./depths { Sampling, deep_scan }
 import ./reference { ReferenceRow }
 import ./shapes {
   Face, any_rows, base, bracket, drawing_of, inspect_any_order, mm, placement, points_around,
   rows_of, scan_of,
 }
-import ./sheets { Grid, Strip }
+import ./sheets { Grid, Side, Strip }
 import ./units { Vector }
 
 fn on_table(faces: [Face]) -> List<Vector> {
@@ -211,5 +212,23 @@ test "the tallies and the areas sum up a plain list of every reading" (seed: u32
     }
 
     expect found_areas[r] == flaws.areas()
+  }
+}
+
+test "a dent that's nearly half the sheet deep is tallied and listed on its own side" {
+  scan = deep_scan(each(Sampling.all), each(Side.all))
+  (whole, batches) = measure(scan.drawing, scan.points, Motion.identity())
+  failed = scan.drawing.regions.map(region => some(Flaws.new(region, scan.points.size)))
+  found = find_areas(scan.drawing, scan.points, Motion.identity(), batches, failed)
+  expect scan.far_regions.all(r => whole.tallies[r].size() == 0 and found[r].is_empty())
+  expect found.flatten().sum(area => area.point_count) == scan.points.size
+  for r, region in scan.drawing.regions {
+    // On a bend, a point's height depends on how far around it is from its site.
+    is_flat = not region.name.starts_with("bends")
+    expect found[r].all(area => if is_flat {
+      area.peak.deviation == -490
+    } else {
+      area.peak.deviation < 0
+    })
   }
 }

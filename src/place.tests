@@ -1,5 +1,7 @@
 import random
+import ./depths { Sampling, deep_scan }
 import ./shapes { any_rows, drawing_of, points_around }
+import ./sheets { Side }
 import ./units { Vector }
 
 // Takes one contact at a time.
@@ -40,4 +42,10 @@ test "a place's figures are the plain ones, to the last bit" (seed: u32) {
   points = points_around(drawing.positions().list(), edit rng)
   expect Place.of(drawing, points, Motion.identity()).figures()
     == plain_place(drawing, points, Motion.identity()).figures()
+}
+
+test "a place counts no point on the far side of the sheet" {
+  scan = deep_scan(each(Sampling.all), each(Side.all))
+  counts = Place.of(scan.drawing, scan.points, Motion.identity()).counts
+  expect counts.sum() == scan.points.size and scan.far_regions.all(r => counts[r] == 0)
 }
