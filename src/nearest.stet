@@ -4,7 +4,7 @@
 // in a row of F32s, so one pass of vector instructions measures all of their points or boxes. Those
 // rough distances only rule out what's further than rounding could explain. Whatever is left is
 // measured again in F64s, and that alone decides.
-part cells, packets, waves
+part cells, margins, packets, waves, proofs/margins
 
 import masks
 import parallel
@@ -74,10 +74,9 @@ pub fn Tree.new(take points: Points, direction: pure fn(Id) -> Vector) -> Tree {
     })
   }
 
-  furthest = boxes[0].0.low.abs().max(boxes[0].0.high.abs()).to_f64().length()
   Tree {
     step: usual_step(ids, points),
-    blur: furthest * 1.3e-7 + 1e-15,
+    blur: blur_within(boxes[0].0.low.abs().max(boxes[0].0.high.abs()).max_abs_component()),
     points,
     leaves,
     level_starts,
@@ -285,13 +284,6 @@ inline fn Tree.squared_distance(self, id: Id, query: Vector) -> F64 {
   offset.x * offset.x + offset.y * offset.y + offset.z * offset.z
 }
 
-// No point that's within `squared_distance` has a rough squared distance above this. It's finite,
-// which keeps a search out of unused lanes.
-inline fn Tree.rough_limit(self, squared_distance: F64) -> F32 {
-  widened = squared_distance.sqrt() + @blur
-  F32(lesser(widened * widened * 1.000002, 1e38))
-}
-
 // `guess` must be accepted, and be just `squared_limit` away. `children` picks the children of a
 // node that are worth a visit.
 inline fn Tree.search(
@@ -303,7 +295,7 @@ inline fn Tree.search(
   accepts: fn(Id) -> Bool,
 ) -> Id? {
   rough = query.to_f32()
-  var best = squared_limit, best_id = guess, limit = @rough_limit(best)
+  var best = squared_limit, best_id = guess, limit = rough_limit(best, @blur)
 
   // For each level, the children that are still to be visited.
   var waiting = [Mask(0); max_depth], waiting_distances = [[F32(0); width]; max_depth]
@@ -332,7 +324,7 @@ inline fn Tree.search(
         distance = @squared_distance(id, query)
         wins_tie = if best_id is some(other) { id < other } else { true }
         if (distance < best or (distance == best and wins_tie)) and accepts(id) {
-          (best, best_id, limit) = (distance, id, @rough_limit(distance))
+          (best, best_id, limit) = (distance, id, rough_limit(distance, @blur))
           untried &= lanes.up_to(distances, limit)
         }
 
@@ -405,8 +397,6 @@ inline fn Boxes.may_be(self, facing: Facing) -> Mask {
   (low, high) = (F32(facing.low - 1e-5), F32(facing.high + 1e-5))
   lanes.up_to(least, high) & lanes.mask_of(k => most[k] >= low)
 }
-
-inline fn rough_square(x: F32, y: F32, z: F32) -> F32 { x.mul_add(x, y.mul_add(y, z * z)) }
 
 // The signed distance from `value` to the range from `low` to `high`.
 inline fn gap(low: F32, high: F32, value: F32) -> F32 { lesser(greater(low, value), high) - value }

@@ -47,8 +47,9 @@ fn Tree.search_together(self, queries: [Rough], edit ids: [Ids], edit unsure: [M
       widest = @hold_contests(queries[n], queries[last], box, nearby, reached, edit pair)
     }
 
-    (ids[n], unsure[n]) = (pair[0].ids, @unclear(pair[0], reached))
-    (ids[last], unsure[last]) = (pair[1].ids, @unclear(pair[1], reached))
+    limit = rough_limit(reached, @blur)
+    (ids[n], unsure[n]) = (pair[0].ids, @unclear(pair[0], limit))
+    (ids[last], unsure[last]) = (pair[1].ids, @unclear(pair[1], limit))
     expected = lesser(widest, reached)
   }
 }
@@ -64,7 +65,7 @@ simd fn Tree.find_nearby(self, box: Box, squared_reach: F64, edit nearby: Nearby
   if squared_reach > (max_reach_steps * @step).powi(2) { return false }
 
   // Go down a level at a time, from the root.
-  limit = @rough_limit(squared_reach)
+  limit = rough_limit(squared_reach, @blur)
   (nearby.squared_reach, nearby.nodes[0], nearby.count) = (squared_reach, 0, 1)
   for level in reverse 1..@level_starts.size {
     parents = nearby.nodes
@@ -92,7 +93,7 @@ simd fn Tree.hold_contests(
   squared_reach: F64,
   edit pair: [Contest; 2],
 ) -> F64 {
-  limit = @rough_limit(squared_reach)
+  limit = rough_limit(squared_reach, @blur)
   var a = Contest { ..pair[0], best: unused[0], second: unused[0] }
   var b = Contest { ..pair[1], best: unused[0], second: unused[0] }
   for node in nearby.nodes[..nearby.count] {
@@ -126,12 +127,11 @@ inline fn Contest.enter(edit self, queries: Rough, point: Vec3<F32>, id: Id) {
 }
 
 // The lanes whose winner may be out of reach, or may have won only by rounding.
-simd fn Tree.unclear(self, contest: Contest, squared_reach: F64) -> Mask {
-  // This is over twice what a rough squared distance that's within reach can be off by.
-  error = F32(4e-6 * squared_reach + 4.1 * (squared_reach.sqrt() + @blur) * @blur)
-  within = F32(squared_reach) - error
-  ~(lanes.up_to(contest.best, within)
-    & lanes.mask_of(k => contest.second[k] - contest.best[k] > error))
+simd fn Tree.unclear(self, contest: Contest, limit: F32) -> Mask {
+  ~lanes.mask_of(k => {
+    rivals = as_rough_as(contest.best[k], @blur)
+    (rivals <= limit) & (rivals < contest.second[k])
+  })
 }
 
 simd fn Box.around_all(queries: [Rough]) -> Box {

@@ -76,13 +76,7 @@ simd fn Tree.improve_guesses(self, edit wave: Wave) {
     wave.limits[q] = lesser(distances[k], guessed)
   }
 
-  for q in 0..wave_size { wave.limits[q] = @as_rough_as(wave.limits[q]) }
-}
-
-// No point that's truly as near as one with this rough squared distance has a rough one above this.
-inline fn Tree.as_rough_as(self, squared_distance: F32) -> F32 {
-  widened = squared_distance.sqrt() + F32(2.0 * @blur)
-  widened * widened * 1.000004
+  for q in 0..wave_size { wave.limits[q] = as_rough_as(wave.limits[q], @blur) }
 }
 
 // Lists the leaves that are within each query's limit, and returns which of `visits` has them.
@@ -150,7 +144,7 @@ simd fn Tree.try_leaves(self, edit wave: Wave, side: Size) {
     q = visit.query % wave_size
     leaf = @leaves[visit.place]
     distances = leaf.squared_distances(wave.rough[q])
-    limit = lesser(wave.limits[q], @as_rough_as(lanes.least(distances)))
+    limit = lesser(wave.limits[q], as_rough_as(lanes.least(distances), @blur))
     wave.near[n] = lanes.up_to(distances, limit) & lanes.mask_of(k => leaf.ids[k] != wave.ids[q])
   }
 
