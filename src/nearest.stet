@@ -4,7 +4,7 @@
 // in a row of F32s, so one pass of vector instructions measures all of their points or boxes. Those
 // rough distances only rule out what's further than rounding could explain. Whatever is left is
 // measured again in F64s, and that alone decides.
-part cells, margins, packets, waves, proofs/margins
+part cells, layout, margins, packets, waves, proofs/margins
 
 import masks
 import parallel
@@ -44,124 +44,19 @@ pub type Tree {
   cells: Cells? = none,
   step: F64,  // the usual distance from a point to the next
   blur: F64,  // the most that rounding two points to F32s can change their distance
+  order: ProofOnly<List<Id>>,  // of the points in the leaves
 }
-
-// `direction` gives the way that each point faces, with a length of at most 1.
-pub fn Tree.new(take points: Points, direction: pure fn(Id) -> Vector) -> Tree {
-  require points.size() > 0
-
-  ids = ids_in_order(points)
-  leaves =
-    parallel.filled_by(ids.size.ceil_div(width), n => Leaf.of(ids.chunk_up_to(n, width), points))
-  var boxes = parallel.filled_by(leaves.size, n => {
-    group = ids.chunk_up_to(n, width)
-    (
-      Box.around(group.size, k => leaves[n].get(k)),
-      Box.around(group.size, k => direction(group[k]).to_f32()),
-    )
-  })
-
-  var level_starts = List<Size>(), places = List<Boxes>(), directions = List<Boxes>()
-  while places.is_empty() or boxes.size > 1 {
-    level_starts.push(places.size)
-    boxes = boxes.chunks(width).map(children => {
-      places.push(Boxes.of(children, child => child.0))
-      directions.push(Boxes.of(children, child => child.1))
-      (
-        places[places.size - 1].whole(children.size),
-        directions[places.size - 1].whole(children.size),
-      )
-    })
+  claim if are_in_range(@points) {
+    is_sound(@points, @order, @leaves, @level_starts, @places, @blur)
   }
-
-  Tree {
-    step: usual_step(ids, points),
-    blur: blur_within(boxes[0].0.low.abs().max(boxes[0].0.high.abs()).max_abs_component()),
-    points,
-    leaves,
-    level_starts,
-    places,
-    directions,
-  }
-}
-
-fn ids_in_order(points: Points) -> List<Id> {
-  var entries = parallel.filled_by(points.size(), id => {
-    at = points.get(id).to_f32()
-    order.Entry { at: [at.x, at.y, at.z], id: u32(id) }
-  })
-
-  order.arrange_in_leaves(edit entries)
-  entries.map(entry => entry.id)
-}
-
-fn usual_step(ids: [Id], points: Points) -> F64 {
-  steps = sampling.picks(ids.size, 100).filter_map(at => {
-    ids.chunk_up_to(at / width, width)
-      .map(other => (points.get(other) - points.get(ids[at])).length())
-      .filter(step => step > 0.0)
-      .min()
-  })
-
-  steps.sorted_by(step => step).get(steps.size / 2) else 0.0
-}
-
-inline fn Box.around(count: Size, at: fn(Size) -> Vec3<F32>) -> Box {
-  var box = Box { low: at(0), high: at(0) }
-  for k in 1..count { box = box.joined(Box { low: at(k), high: at(k) }) }
-  box
-}
-
-inline fn Box.joined(self, other: Box) -> Box {
-  (low, high) = (other.low, other.high)
-  Box {
-    low: vec3(lesser(@low.x, low.x), lesser(@low.y, low.y), lesser(@low.z, low.z)),
-    high: vec3(greater(@high.x, high.x), greater(@high.y, high.y), greater(@high.z, high.z)),
-  }
-}
-
-const unused = [[F32.infinity(); width]; 3]
-
-fn Leaf.of(ids: [Id], points: Points) -> Leaf {
-  require ids.size <= width
-
-  var leaf = Leaf { at: unused, ids: [0; width] }
-  for k, id in ids {
-    at = points.get(id).to_f32()
-    (leaf.at[0][k], leaf.at[1][k], leaf.at[2][k], leaf.ids[k]) = (at.x, at.y, at.z, id)
-  }
-
-  leaf
-}
 
 inline fn Leaf.get(self, k: Lane) -> Vec3<F32> { vec3(@at[0][k], @at[1][k], @at[2][k]) }
-
-fn Boxes.of(children: [(Box, Box)], pick: fn((Box, Box)) -> Box) -> Boxes {
-  require children.size <= width
-
-  var boxes = Boxes { low: unused, high: unused }
-  for k, child in children {
-    for axis in 0..3 {
-      boxes.low[axis][k] = pick(child).low.component(axis)
-      boxes.high[axis][k] = pick(child).high.component(axis)
-    }
-  }
-
-  boxes
-}
 
 inline fn Boxes.box(self, k: lanes.Lane) -> Box {
   Box {
     low: vec3(@low[0][k], @low[1][k], @low[2][k]),
     high: vec3(@high[0][k], @high[1][k], @high[2][k]),
   }
-}
-
-// The box around the first `count` of them.
-fn Boxes.whole(self, count: Size) -> Box {
-  var whole = @box(0)
-  for k in 1..count { whole = whole.joined(@box(k)) }
-  whole
 }
 
 // A cluster is the points of one node's leaves, in their order.

@@ -77,7 +77,23 @@ pub inline fn Points.size(self) -> Size {
   }
 }
 
+// What `get` returns. It's 0 past the end.
+pub spec fn Points.at(self, index: Int) -> Vector {
+  opaque
+
+  match self {
+    :packed(points) => if points.get(index) is some(point) {
+      point.position()
+    } else {
+      Vector.zero()
+    }
+    :wide(points) => points.get(index) else Vector.zero()
+  }
+}
+
 pub inline fn Points.get(self, index: Size) -> Vector {
+  claim index < @size() and identical(result, @at(index))
+
   match self {
     :packed(points) => points[index].position()
     :wide(points) => points[index]
