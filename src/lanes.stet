@@ -19,7 +19,23 @@ pub inline fn first(count: Size) -> Mask {
 
 pub inline fn only(lane: Lane) -> Mask { u16(1) << lane }
 
-pub inline fn has(mask: Mask, lane: Lane) -> Bool { (mask >> lane) & 1 != 0 }
+pub inline fn has(mask: Mask, lane: Lane) -> Bool {
+  claim if result { mask != 0 }
+
+  (mask >> lane) & 1 != 0
+}
+
+pub inline fn both(a: Mask, b: Mask) -> Mask {
+  claim every k in 0..width { has(result, k) == (has(a, k) and has(b, k)) }
+
+  a & b
+}
+
+pub inline fn without(mask: Mask, lane: Lane) -> Mask {
+  claim every k in 0..width { has(result, k) == (has(mask, k) and k != lane) }
+
+  mask & ~only(lane)
+}
 
 pub inline fn mask_of(is_set: fn(Lane) -> Bool) -> Mask { masks.bitmask_x16(is_set) }
 
@@ -38,7 +54,11 @@ pub inline fn visit(mask: Mask, each: fn(Lane)) {
   }
 }
 
-pub inline fn up_to(row: Row, limit: F32) -> Mask { mask_of(k => row[k] <= limit) }
+pub inline fn up_to(row: Row, limit: F32) -> Mask {
+  claim every k in 0..width { has(result, k) == (row[k] <= limit) }
+
+  mask_of(k => row[k] <= limit)
+}
 
 // These two are one instruction each, where `min` and `max` also have to deal with NaN.
 pub inline fn lesser<T: Float + Ordered>(a: T, b: T) -> T {

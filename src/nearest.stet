@@ -4,7 +4,7 @@
 // in a row of F32s, so one pass of vector instructions measures all of their points or boxes. Those
 // rough distances only rule out what's further than rounding could explain. Whatever is left is
 // measured again in F64s, and that alone decides.
-part cells, layout, margins, packets, waves, proofs/margins
+part cells, layout, margins, packets, waves, proofs/margins, proofs/winner
 
 import masks
 import parallel
@@ -70,10 +70,36 @@ pub fn Tree.cluster(self, number: Size) -> List<Id> {
   ids
 }
 
+// The plain search. It looks at the first `count` points in turn, and keeps the first of the
+// nearest.
+spec fn first_nearest(points: Points, query: Vector, count: Int) -> Int {
+  claim 0 <= result < max(count, 1)
+
+  if count <= 1 { return 0 }
+  earlier = first_nearest(points, query, count - 1)
+  is_nearer = true_square(points.at(count - 1), query) < true_square(points.at(earlier), query)
+  if is_nearer { count - 1 } else { earlier }
+}
+
+pub spec fn Tree.winner(self, query: Vector) -> Int {
+  first_nearest(@points, query, @points.size())
+}
+
+// What the searches are proved for.
+pub spec fn Tree.can_search(self, query: Vector) -> Bool {
+  opaque
+
+  @points.size() > 0 and are_in_range(@points) and is_in_range(query)
+}
+
+spec fn Tree.true_to(self, id: Int, query: Vector) -> F64 { true_square(@points.at(id), query) }
+
 // Returns the id of the point that's nearest to `query`, or the lowest id if several are. `guess`
 // never changes the answer, but the search is quicker if that point is close by.
 pub simd fn Tree.nearest(self, query: Vector, guess: Id) -> Id {
-  @search(query, @squared_distance(guess, query), guess, _ => lanes.all, _ => true)
+  claim if @can_search(query) { result == @winner(query) }
+
+  @search(query, @squared_distance(guess, query), guess, false, _ => lanes.all, _ => true)
     else panic("the guess is within the limit")
 }
 
@@ -157,7 +183,7 @@ pub simd fn Tree.nearest_where(
   facing: Facing,
   accepts: fn(Id) -> Bool,
 ) -> Id? {
-  @search(query, squared_limit, none, node => @directions[node].may_be(facing), accepts)
+  @search(query, squared_limit, none, true, node => @directions[node].may_be(facing), accepts)
 }
 
 // False only if no point in `facing` has a squared distance of at most `squared_limit`.
@@ -175,69 +201,178 @@ pub fn Tree.each_within(self, query: Vector, squared_limit: F64, facing: Facing,
 }
 
 inline fn Tree.squared_distance(self, id: Id, query: Vector) -> F64 {
+  claim id < @points.size() and identical(result, @true_to(id, query))
+
   offset = @points.get(id) - query
   offset.x * offset.x + offset.y * offset.y + offset.z * offset.z
 }
 
-// `guess` must be accepted, and be just `squared_limit` away. `children` picks the children of a
-// node that are worth a visit.
+// The nearest point that a search has found, its squared distance, and that distance's rough limit.
+type Best { id: Id?, distance: F64, limit: F32 }
+
+// `guess` must be accepted, and be just `squared_limit` away. If the search `is_choosy`, `children`
+// picks the children of a node that are worth a visit, and `accepts` picks the points.
 inline fn Tree.search(
   self,
   query: Vector,
   squared_limit: F64,
   guess: Id?,
+  is_choosy: Bool,
   children: fn(Size) -> Mask,
   accepts: fn(Id) -> Bool,
 ) -> Id? {
+  spec is_plain =
+    not is_choosy and @can_search(query) and @is_distance_to(query, guess, squared_limit)
+  claim if is_plain { @has_won(query, result) }
+
   rough = query.to_f32()
-  var best = squared_limit, best_id = guess, limit = rough_limit(best, @blur)
+  var best = Best { id: guess, distance: squared_limit, limit: rough_limit(squared_limit, @blur) }
+  prove if is_plain {
+    @is_best_so_far(query, best)
+      and @level_starts.size > 0
+      and @home(query, @level_starts.size) == 0
+  } by {
+    @winner_beats(guess else 0, query)
+    @winner_is_in_its_leaf(query)
+  }
 
   // For each level, the children that are still to be visited.
   var waiting = [Mask(0); max_depth], waiting_distances = [[F32(0); width]; max_depth]
   top = @level_starts.size - 1
   var level = top, place: Size = 0
+  spec var fork = 0  // the level at which it last left the way to the winner
   loop {
+    invariant -1 <= level <= top
+    invariant if is_plain { @is_best_so_far(query, best) }
+    invariant if is_plain {
+      @has_won(query, best.id)
+        or place == @home(query, level + 1)
+        or @will_return(query, level, place, fork, waiting, waiting_distances)
+    }
+
     if level >= 0 {
       node = @level_starts[level] + place
       distances = @places[node].squared_distances(rough)
-      near = lanes.up_to(distances, limit) & children(node)
+      within = lanes.up_to(distances, best.limit)
+      near = if is_choosy { within & children(node) } else { within }
+      spec is_home = is_plain and place == @home(query, level + 1)
+      prove if is_home {
+        lanes.has(near, @home_lane(query, level))
+          and distances[@home_lane(query, level)] <= @bar(query)
+          and @home(query, level) == place * width + @home_lane(query, level)
+      } by {
+        @winner_is_in_its_box(query, level)
+      }
+
       if near != 0 {
         // Go straight on to the closest child, which makes the most of the others needless.
         k = closest(distances, near)
-        (waiting[level], waiting_distances[level]) = (near & ~lanes.only(k), distances)
+        (waiting[level], waiting_distances[level]) = (lanes.without(near, k), distances)
+        spec fork = if is_home { level } else { fork }
+        prove if fork >= level {
+          ancestor(place * width + k, fork - level + 1) == ancestor(place, fork - level)
+        } by {
+          ancestor_of_parent(place * width + k, fork - level)
+        }
+
         (level, place) = (level - 1, place * width + k)
         continue
       }
     } else {
-      leaf = @leaves[place]
-      distances = leaf.squared_distances(rough)
-      var untried = lanes.up_to(distances, limit)
-      var k = if untried == 0 { 0 } else { closest(distances, untried) }
-      while untried != 0 {
-        id = leaf.ids[k]
-        untried &= ~lanes.only(k)
-        distance = @squared_distance(id, query)
-        wins_tie = if best_id is some(other) { id < other } else { true }
-        if (distance < best or (distance == best and wins_tie)) and accepts(id) {
-          (best, best_id, limit) = (distance, id, rough_limit(distance, @blur))
-          untried &= lanes.up_to(distances, limit)
-        }
-
-        if untried != 0 { k = lanes.lowest(untried) }
-      }
+      @try_leaf(place, query, rough, is_choosy, accepts, edit best)
     }
 
     // Climb to the first level that has a child left within the limit.
     loop {
-      if level == top { return best_id }
+      invariant -1 <= level <= top
+      invariant if is_plain {
+        @has_won(query, best.id)
+          or @will_return(query, level, place, fork, waiting, waiting_distances)
+      }
+
+      if level == top { return best.id }
+      prove if fork > level {
+        ancestor(place, fork - level) == ancestor(place / width, fork - level - 1)
+      } by {
+        ancestor_of_parent(place, fork - level - 1)
+      }
+
       (level, place) = (level + 1, place / width)
-      near = waiting[level] & lanes.up_to(waiting_distances[level], limit)
+      near = lanes.both(waiting[level], lanes.up_to(waiting_distances[level], best.limit))
       if near == 0 { continue }
       k = closest(waiting_distances[level], near)
-      waiting[level] = near & ~lanes.only(k)
+      waiting[level] = lanes.without(near, k)
+      prove if fork >= level {
+        ancestor(place * width + k, fork - level + 1) == ancestor(place, fork - level)
+      } by {
+        ancestor_of_parent(place * width + k, fork - level)
+      }
+
+      prove @home(query, level) == @home(query, level + 1) * width + @home_lane(query, level)
       (level, place) = (level - 1, place * width + k)
       break
     }
+  }
+}
+
+inline fn Tree.try_leaf(
+  self,
+  place: Size,
+  query: Vector,
+  rough: Vec3<F32>,
+  is_choosy: Bool,
+  accepts: fn(Id) -> Bool,
+  edit best: Best,
+) {
+  spec is_plain = not is_choosy
+    and @can_search(query)
+    and identical(rough, query.to_f32())
+    and @is_best_so_far(query, old best)
+  claim if is_plain { @is_best_so_far(query, best) }
+  claim if is_plain and (@has_won(query, old best.id) or place == @home(query, 0)) {
+    @has_won(query, best.id)
+  }
+
+  leaf = @leaves[place]
+  distances = leaf.squared_distances(rough)
+  var untried = lanes.up_to(distances, best.limit)
+  spec is_home = is_plain and place == @home(query, 0)
+  prove if is_home {
+    leaf.ids[@winner_lane(query)] == @winner(query)
+      and distances[@winner_lane(query)] <= @bar(query)
+  } by {
+    @winner_is_in_its_leaf(query)
+    @winner_beats(0, query)
+  }
+
+  var k = if untried == 0 { 0 } else { closest(distances, untried) }
+  while untried != 0 {
+    invariant if is_plain { @is_best_so_far(query, best) }
+    invariant if is_plain and @has_won(query, old best.id) { @has_won(query, best.id) }
+    invariant if is_home {
+      @has_won(query, best.id) or lanes.has(untried, @winner_lane(query))
+    }
+
+    id = leaf.ids[k]
+    untried = lanes.without(untried, k)
+    distance = @squared_distance(id, query)
+    wins_tie = if best.id is some(other) { id < other } else { true }
+    prove if is_plain {
+      @bar(query) <= rough_limit(distance, @blur)
+        and @is_no_worse(query, id)
+        and @is_no_worse(query, best.id else 0)
+    } by {
+      @winner_beats(id, query)
+      @winner_beats(best.id else 0, query)
+    }
+
+    if (distance < best.distance or (distance == best.distance and wins_tie))
+        and (not is_choosy or accepts(id)) {
+      best = Best { id, distance, limit: rough_limit(distance, @blur) }
+      untried = lanes.both(untried, lanes.up_to(distances, best.limit))
+    }
+
+    if untried != 0 { k = lanes.lowest(untried) }
   }
 }
 
@@ -255,6 +390,8 @@ inline fn closest(distances: Row, among: Mask) -> lanes.Lane {
 }
 
 inline fn Leaf.squared_distances(self, query: Vec3<F32>) -> Row {
+  claim every k in 0..width { identical(result[k], rough_square_of(@get(k), query)) }
+
   var distances = [F32(0); width]
   for k in 0..width {
     distances[k] = rough_square(@at[0][k] - query.x, @at[1][k] - query.y, @at[2][k] - query.z)
@@ -263,7 +400,19 @@ inline fn Leaf.squared_distances(self, query: Vec3<F32>) -> Row {
   distances
 }
 
+spec fn Box.rough_gap(self, query: Vec3<F32>) -> F32 {
+  opaque
+
+  rough_square(
+    gap(@low.x, @high.x, query.x),
+    gap(@low.y, @high.y, query.y),
+    gap(@low.z, @high.z, query.z),
+  )
+}
+
 inline fn Boxes.squared_distances(self, query: Vec3<F32>) -> Row {
+  claim every k in 0..width { identical(result[k], @box(k).rough_gap(query)) }
+
   var distances = [F32(0); width]
   for k in 0..width {
     distances[k] = rough_square(
