@@ -37,6 +37,17 @@ pub inline fn without(mask: Mask, lane: Lane) -> Mask {
   mask & ~only(lane)
 }
 
+// It's 0 if the mask is.
+pub inline fn without_lowest(mask: Mask) -> Mask {
+  claim every k in 0..width {
+    has(result, k) == (has(mask, k) and k != mask.trailing_zeros())
+  }
+
+  claim if mask == 0 { result == 0 } else { result.count_ones() == mask.count_ones() - 1 }
+
+  mask & (mask -% 1)
+}
+
 pub inline fn mask_of(is_set: fn(Lane) -> Bool) -> Mask { masks.bitmask_x16(is_set) }
 
 pub inline fn lowest(mask: Mask) -> Lane {
@@ -69,7 +80,14 @@ pub inline fn greater<T: Float + Ordered>(a: T, b: T) -> T {
   if a > b { a } else { b }
 }
 
-pub inline fn least(row: Row) -> F32 { fold(row, (a, b) => lesser(a, b))[0] }
+pub inline fn least(row: Row) -> F32 {
+  claim any each in row { identical(result, each) }
+  claim if every each in row { not each.is_nan() } {
+    every each in row { result <= each }
+  }
+
+  fold(row, (a, b) => lesser(a, b))[0]
+}
 
 pub inline fn greatest(row: Row) -> F32 { fold(row, (a, b) => greater(a, b))[0] }
 

@@ -4,7 +4,7 @@
 // in a row of F32s, so one pass of vector instructions measures all of their points or boxes. Those
 // rough distances only rule out what's further than rounding could explain. Whatever is left is
 // measured again in F64s, and that alone decides.
-part cells, layout, margins, packets, waves, proofs/margins, proofs/winner
+part cells, layout, margins, packets, waves, proofs/margins, proofs/waves, proofs/winner
 
 import masks
 import parallel
