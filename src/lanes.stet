@@ -89,7 +89,14 @@ pub inline fn least(row: Row) -> F32 {
   fold(row, (a, b) => lesser(a, b))[0]
 }
 
-pub inline fn greatest(row: Row) -> F32 { fold(row, (a, b) => greater(a, b))[0] }
+pub inline fn greatest(row: Row) -> F32 {
+  claim any each in row { identical(result, each) }
+  claim if every each in row { not each.is_nan() } {
+    every each in row { result >= each }
+  }
+
+  fold(row, (a, b) => greater(a, b))[0]
+}
 
 // The first lane that has the least.
 pub inline fn find_least(row: Row) -> Lane {
@@ -97,9 +104,19 @@ pub inline fn find_least(row: Row) -> Lane {
   lowest(mask_of(k => row[k] <= everywhere[k]))
 }
 
-pub inline fn joined(a: Row, b: Row, join: fn(F32, F32) -> F32) -> Row {
+inline fn lesser_each(a: Row, b: Row) -> Row {
+  claim every k in 0..width { identical(result[k], lesser(a[k], b[k])) }
+
   var row = [F32(0); width]
-  for k in 0..width { row[k] = join(a[k], b[k]) }
+  for k in 0..width { row[k] = lesser(a[k], b[k]) }
+  row
+}
+
+pub inline fn greater_each(a: Row, b: Row) -> Row {
+  claim every k in 0..width { identical(result[k], greater(a[k], b[k])) }
+
+  var row = [F32(0); width]
+  for k in 0..width { row[k] = greater(a[k], b[k]) }
   row
 }
 
@@ -151,6 +168,10 @@ pub inline fn Rough.set(edit self, k: Lane, to: Vec3<F32>) {
 
 pub inline fn Rough.get(self, k: Lane) -> Vec3<F32> { vec3(@x[k], @y[k], @z[k]) }
 
-pub inline fn Rough.joined(self, other: Rough, join: fn(F32, F32) -> F32) -> Rough {
-  Rough { x: joined(@x, other.x, join), y: joined(@y, other.y, join), z: joined(@z, other.z, join) }
+pub inline fn Rough.least(self, other: Rough) -> Rough {
+  Rough { x: lesser_each(@x, other.x), y: lesser_each(@y, other.y), z: lesser_each(@z, other.z) }
+}
+
+pub inline fn Rough.greatest(self, other: Rough) -> Rough {
+  Rough { x: greater_each(@x, other.x), y: greater_each(@y, other.y), z: greater_each(@z, other.z) }
 }

@@ -4,7 +4,15 @@
 // in a row of F32s, so one pass of vector instructions measures all of their points or boxes. Those
 // rough distances only rule out what's further than rounding could explain. Whatever is left is
 // measured again in F64s, and that alone decides.
-part cells, layout, margins, packets, waves, proofs/margins, proofs/waves, proofs/winner
+part cells
+part layout
+part margins
+part packets
+part waves
+part proofs/margins
+part proofs/packets
+part proofs/waves
+part proofs/winner
 
 import masks
 import parallel
@@ -116,32 +124,51 @@ pub fn Tree.nearest_each(
   edit ids: [Ids; group_size],
   edit wave: Wave,
 ) {
+  spec is_plain = not @has_cells()
+    and every n in 0..min(count, group_size) { @can_search_each(queries[n]) }
+  claim if is_plain {
+    every n in 0..count { @are_winners(queries[n], ids[n]) }
+  }
+
   if ids[0][0] == no_guess { @make_guesses(queries, count, edit ids, edit wave) }
 
   var unsure = [lanes.all; group_size]
   if @cells is some(cells) {
     @walk(cells, queries[..count], edit wave.walkers, edit ids, edit unsure)
   } else {
-    @search_together(roughly(queries, count)[..count], edit ids, edit unsure)
-  }
-
-  var first = 0
-  for n in 0..count {
-    lanes.visit(unsure[n], k => wave.add(queries[n].get(k), ids[n][k]))
-    if wave.count == 0 or (wave.count + width <= wave_size and n + 1 < count) { continue }
-    @search_by_turns(edit wave)
-    var q = 0
-    for m in first..=n {
-      lanes.visit(unsure[m], k => {
-        ids[m][k] = wave.ids[q]
-        q += 1
-      })
+    rough = roughly(queries, count)
+    prove every n in 0..count {
+      if is_plain { is_real(rough[n]) }
+    } by {
+      prove every k in 0..width { Box.at(rough[n].get(k)).is_real() } by {
+        rough_point_is_real(queries[n].get(k))
+      }
     }
 
-    (wave.count, first) = (0, n + 1)
+    unsure = @search_together(rough[..count], edit ids)
+    prove every n in 0..count {
+      every k in 0..width {
+        if is_plain { @is_query(queries[n].get(k), rough[n], k) }
+      }
+    }
+
+    prove every n in 0..count {
+      if is_plain { @are_settled(rough[n], ids[n], unsure[n]) }
+    }
   }
 
+  @search_unsure(queries[..count], unsure, edit ids, edit wave)
   wave.last = ids[count - 1][width - 1]
+}
+
+pub spec fn Tree.has_cells(self) -> Bool { @cells is not none }
+
+pub spec fn Tree.can_search_each(self, queries: Packet) -> Bool {
+  every k in 0..width { @can_search(queries.get(k)) }
+}
+
+pub spec fn Tree.are_winners(self, queries: Packet, ids: Ids) -> Bool {
+  every k in 0..width { ids[k] == @winner(queries.get(k)) }
 }
 
 // A walk is short only if it starts close by, so the first query of each packet goes ahead.
@@ -163,6 +190,10 @@ fn Tree.make_guesses(
 }
 
 simd fn roughly(queries: [Packet; group_size], count: Size) -> [Rough; group_size] {
+  claim count <= group_size and every n in 0..count {
+    every k in 0..width { identical(result[n].get(k), queries[n].get(k).to_f32()) }
+  }
+
   var rough = [Rough {}; group_size]
   for n in 0..count {
     for k in 0..width { rough[n].set(k, queries[n].get(k).to_f32()) }

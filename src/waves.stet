@@ -23,7 +23,8 @@ pub type Wave {
   count: Size = 0,
   queries: [Vector; wave_size] = [Vector.zero(); wave_size],
   rough: [Vec3<F32>; wave_size] = [Vec3<F32>.zero(); wave_size],
-  ids: [Id; wave_size] = [0; wave_size],  // the best points so far
+  ids: [Id; wave_size] = [0; wave_size],      // the best points so far
+  origins: [u8; wave_size] = [0; wave_size],  // where each query is in its group
   limits: [F32; wave_size] = [0.0; wave_size],
   visits: [Visits; 2] = [Visits {}; 2],  // those of one level, and of the next
   near: [Mask; max_visits + width] = [0; max_visits + width],  // the children that each visit needs
@@ -35,9 +36,117 @@ pub type Wave {
 
 pub fn Wave.new() -> Wave { Wave {} }
 
-inline fn Wave.add(edit self, query: Vector, guess: Id) {
-  (@queries[@count], @rough[@count], @ids[@count]) = (query, query.to_f32(), guess)
-  @count += 1
+// Finds the nearest point to the queries in the `unsure` lanes.
+fn Tree.search_unsure(
+  self,
+  queries: [Packet],
+  unsure: [Mask; group_size],
+  edit ids: [Ids; group_size],
+  edit wave: Wave,
+) {
+  require queries.size <= group_size
+  spec is_plain = every n, packet in queries {
+    every k in 0..width {
+      @can_search(packet.get(k))
+        and (lanes.has(unsure[n], k) or (old ids)[n][k] == @winner(packet.get(k)))
+    }
+  }
+
+  claim if is_plain {
+    every n, packet in queries { @are_winners(packet, ids[n]) }
+  }
+
+  wave.count = 0
+  for n, packet in queries {
+    invariant wave.is_from(queries) and (n < queries.size or wave.count == 0)
+    invariant if is_plain {
+      every m, each in queries {
+        every k in 0..width {
+          ids[m][k] == @winner(each.get(k))
+            or (if m < n { wave.has(m, k) } else { lanes.has(unsure[m], k) })
+        }
+      }
+    }
+
+    wave.add(queries, n, unsure[n], ids[n])
+    if wave.count == 0 or (wave.count + width <= wave_size and n + 1 < queries.size) { continue }
+    @search_by_turns(edit wave)
+    @hand_back(wave, proof_only(queries), edit ids)
+    wave.count = 0
+  }
+}
+
+// Adds some lanes of packet `n`.
+inline fn Wave.add(edit self, queries: [Packet], n: Size, among: Mask, guesses: Ids) {
+  proved require @is_from(queries) and queries.size <= group_size
+  claim @is_from(queries)
+  claim every m in 0..group_size {
+    every k in 0..width {
+      if (old self).has(m, k) or (m == n and lanes.has(among, k)) { @has(m, k) }
+    }
+  }
+
+  var rest = among
+  while rest != 0 {
+    invariant @is_from(queries)
+    invariant every m in 0..group_size {
+      every k in 0..width {
+        if (old self).has(m, k) or (m == n and lanes.has(among, k) and not lanes.has(rest, k)) {
+          @has(m, k)
+        }
+      }
+    }
+
+    spec before = self
+    lane = lanes.lowest(rest)
+    query = queries[n].get(lane)
+    (@queries[@count], @rough[@count]) = (query, query.to_f32())
+    (@ids[@count], @origins[@count]) = (guesses[lane], u8(n * width + lane))
+    @count += 1
+    prove @has(n, lane) and every m in 0..group_size {
+      every k in 0..width {
+        if before.has(m, k) { @has(m, k) }
+      }
+    }
+
+    rest = lanes.without_lowest(rest)
+  }
+}
+
+// Puts each answer where its query came from.
+inline fn Tree.hand_back(
+  self,
+  wave: Wave,
+  queries: ProofOnly<List<Packet>>,
+  edit ids: [Ids; group_size],
+) {
+  spec are_right = queries.size <= group_size
+    and wave.is_from(queries)
+    and every q in 0..wave.count { wave.ids[q] == @winner(wave.queries[q]) }
+  claim if are_right {
+    every m, each in queries {
+      every k in 0..width {
+        if wave.has(m, k) or (old ids)[m][k] == @winner(each.get(k)) {
+          ids[m][k] == @winner(each.get(k))
+        }
+      }
+    }
+  }
+
+  for q in 0..wave.count {
+    invariant if are_right {
+      every m, each in queries {
+        every k in 0..width {
+          if is_origin(wave.origins, q, m, k) or (old ids)[m][k] == @winner(each.get(k)) {
+            ids[m][k] == @winner(each.get(k))
+          }
+        }
+      }
+    }
+
+    origin = wave.origins[q]
+    ids[origin / width][origin % width] = wave.ids[q]
+  }
 }
 
 // Leaves the nearest point to each query in `ids`.
@@ -66,7 +175,7 @@ fn Tree.search_by_turns(self, edit wave: Wave) {
 }
 
 spec fn Wave.has_queries_of(self, other: Wave) -> Bool {
-  @count == other.count and identical(@queries, other.queries)
+  @count == other.count and identical(@queries, other.queries) and @origins == other.origins
 }
 
 // Going down by the closest child usually ends at the nearest point, or one close to it.

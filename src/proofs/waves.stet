@@ -179,3 +179,18 @@ proof fn nowhere_is_far(query: Vec3<F32>) {
     and identical(far - query.z, far)
   prove square_of(far - query.x, far - query.y, far - query.z) == far
 }
+
+// Each query is the one at its origin.
+spec fn Wave.is_from(self, queries: [Packet]) -> Bool {
+  every q in 0..min(@count, wave_size) {
+    queries.get(@origins[q] / width) is some(packet)
+      and identical(@queries[q], packet.get(@origins[q] % width))
+  }
+}
+
+spec fn is_origin(origins: [u8], count: Int, n: Int, k: Int) -> Bool {
+  any q in 0..min(count, origins.size) { origins[q] == n * width + k }
+}
+
+// Whether it has the query in lane `k` of packet `n`.
+spec fn Wave.has(self, n: Int, k: Int) -> Bool { is_origin(@origins, @count, n, k) }
