@@ -124,6 +124,16 @@ pub type Matcher<P: Point> {
     has_moved(@packets, @points[@done - @done % group_points..], @motion)
   }
 
+  claim if @done < @points.size
+      and @done % group_points != 0
+      and @drawing.can_match(@points, @motion) {
+        every n in 0..group_size {
+          if @done - @done % group_points + n * width < @points.size {
+            @drawing.tree.are_winners(@packets[n], @ids[n])
+          }
+        }
+      }
+
 pub inline fn Matcher.new<P: Point>(drawing: Drawing, points: [P], motion: Motion) -> Matcher<P> {
   Matcher { drawing, points, motion, wave: nearest.Wave.new() }
 }
@@ -139,6 +149,10 @@ pub fn Matcher.next(edit self, edit guesses: [Ids]) -> Bool {
     every k, contact in @contacts.list() {
       @drawing.is_contact_of(contact, @motion.apply(@points[old @done + k].position()))
     }
+  }
+
+  claim if result and @drawing.can_match(@points, @motion) {
+    every contact in @contacts.list() { @drawing.starts_from_nearest(contact) }
   }
 
   if @done == @points.size { return false }
@@ -159,12 +173,16 @@ pub fn Matcher.next(edit self, edit guesses: [Ids]) -> Bool {
   true
 }
 
-// Whether the packets start with these points, or with as many as they have room for.
+// Whether the packets start with these points, or with as many as they have room for. The last
+// point fills up its packet.
 spec fn has_moved<P: Point>(packets: [Packet], points: [P], motion: Motion) -> Bool {
   every n in 0..packets.size {
     every k in 0..width {
-      if n * width + k < points.size {
-        identical(packets[n].get(k), motion.apply(points[n * width + k].position()))
+      if n * width < points.size {
+        identical(
+          packets[n].get(k),
+          motion.apply(points[min(n * width + k, points.size - 1)].position()),
+        )
       }
     }
   }
@@ -190,85 +208,146 @@ simd fn move_runs<P: Point>(points: [P], motion: Motion, edit packets: [Packet])
   }
 }
 
+// The point is measured against one of the drawing's sites, and is in that site's region.
 pub spec fn Drawing.is_contact_of(self, contact: Contact, point: Vector) -> Bool {
-  identical(contact.point, point)
+  opaque
+
+  claim if result { identical(contact.point, point) }
+
+  any id in 0..@face_ids.size { @is_contact_with(contact, id, point) }
+}
+
+spec fn Drawing.is_contact_with(self, contact: Contact, id: Int, point: Vector) -> Bool {
+  face = @face_at(id) else return false
+  site = Site { at: @tree.points.at(id), normal: face.normal, region: face.region }
+  identical(contact, Contact {
+    site,
+    point,
+    height: site.height_of(point),
+    overhang: overhang_of(site.offset_along(point).length_squared(), face.reach),
+  })
+}
+
+spec fn Drawing.face_at(self, id: Int) -> Face? { @faces.get(try @face_ids.get(id)) }
+
+// That site is the one that a plain search picks, unless there's a reason to look further.
+pub spec fn Drawing.starts_from_nearest(self, contact: Contact) -> Bool {
+  opaque
+
+  id = @tree.winner(contact.point)
+  @may_mislead(id, contact.point) or @is_contact_with(contact, id, contact.point)
+}
+
+// The site is by a sharp edge, or the point is a tenth of the sheet below it.
+spec fn Drawing.may_mislead(self, id: Int, point: Vector) -> Bool {
+  face = @face_at(id) else return false
+  height = (point - @tree.points.at(id)).dot(face.normal)
+  face.edge_reach != 0.0 or (@sheet is some(sheet) and height <= sheet.thickness / -10.0)
+}
+
+// What `starts_from_nearest` is proved for. Only an alignment uses a drawing that has cells.
+pub spec fn Drawing.can_match<P: Point>(self, points: [P], motion: Motion) -> Bool {
+  not @tree.has_cells()
+    and every point in points { @tree.can_search(motion.apply(point.position())) }
 }
 
 simd fn Drawing.measure(self, points: Packet, nearest_ids: Ids, edit contacts: Contacts) {
   claim contacts.count == old contacts.count
   claim every k in 0..width { @is_contact_of(contacts.get(k), points.get(k)) }
+  claim every k in 0..width {
+    if nearest_ids[k] == @tree.winner(points.get(k)) { @starts_from_nearest(contacts.get(k)) }
+  }
 
   contacts.points = points
   Unsure { by_edge, far } = @look_up(nearest_ids, edit contacts)
   var unsure = by_edge
   if @sheet is some(sheet) {
-    low = lanes.mask_of(k => contacts.heights[k] <= sheet.thickness / -10.0) & far & ~by_edge
-    if low != 0 { unsure |= @near_backs(contacts, low, sheet) }
+    low = lanes.both(
+      lanes.mask_of(k => contacts.heights[k] <= sheet.thickness / -10.0),
+      far & ~by_edge,
+    )
+    if low != 0 {
+      unsure = lanes.either(unsure, @near_backs(contacts, low, sheet))
+    }
+  }
+
+  prove every k in 0..width {
+    if lanes.has(unsure, k) { @may_mislead(nearest_ids[k], points.get(k)) }
   }
 
   if unsure != 0 { @look_further(nearest_ids, unsure, edit contacts) }
 }
 
 fn Drawing.look_further(self, nearest_ids: Ids, unsure: Mask, edit contacts: Contacts) {
-  var ids = nearest_ids
-  lanes.visit(unsure, k => { ids[k] = @site_under(ids[k], contacts.points.get(k)) })
+  proved require @has_looked_up(contacts, nearest_ids)
+  claim contacts.count == old contacts.count and identical(contacts.points, old contacts.points)
+  claim every k in 0..width { @is_contact_of(contacts.get(k), contacts.points.get(k)) }
+  claim every k in 0..width {
+    lanes.has(unsure, k)
+      or @is_contact_with(contacts.get(k), nearest_ids[k], contacts.points.get(k))
+  }
+
+  var ids = nearest_ids, rest = unsure
+  while rest != 0 {
+    invariant every j in 0..width {
+      lanes.has(unsure, j) or (ids[j] == nearest_ids[j] and not lanes.has(rest, j))
+    }
+
+    k = lanes.lowest(rest)
+    ids[k] = @site_under(ids[k], contacts.points.get(k))
+    rest = lanes.without_lowest(rest)
+  }
+
   if ids != nearest_ids { _ = @look_up(ids, edit contacts) }
+  prove @has_looked_up(contacts, ids)
+}
+
+spec fn Drawing.has_looked_up(self, contacts: Contacts, ids: Ids) -> Bool {
+  every k in 0..width {
+    ids[k] < @face_ids.size and @is_contact_with(contacts.get(k), ids[k], contacts.points.get(k))
+  }
 }
 
 // The lanes whose sites are by a sharp edge, and those that are beyond their sites' clearance.
 type Unsure { by_edge: Mask, far: Mask }
 
+spec fn Unsure.suits(self, k: Lane, face: Face, squared_distance: F64) -> Bool {
+  lanes.has(@by_edge, k) == (face.edge_reach != 0.0)
+    and lanes.has(@far, k) == (squared_distance >= face.clearance * face.clearance)
+}
+
 // Fills in the contacts of the points with these sites.
 simd fn Drawing.look_up(self, ids: Ids, edit contacts: Contacts) -> Unsure {
-  var face_ids = [u32(0); width], squares = [0.0; width], alongs = [0.0; width]
+  claim contacts.count == old contacts.count and identical(contacts.points, old contacts.points)
+  claim @has_looked_up(contacts, ids)
+
+  // No lane that needs a second look is left out.
+  claim every k in 0..width {
+    @face_at(ids[k]) is some(face)
+      and result.suits(k, face, (contacts.points.get(k) - @tree.points.at(ids[k])).length_squared())
+  }
+
+  var face_ids = [u32(0); width], squares = [0.0; width]
   match @tree.points {
     :packed(points) => @gather(points, ids, edit contacts.sites, edit face_ids)
     :wide(points) => @gather(points, ids, edit contacts.sites, edit face_ids)
   }
 
+  prove every k in 0..width {
+    identical(contacts.sites.get(k), @tree.points.at(ids[k]))
+      and @face_ids.get(ids[k]) == some(face_ids[k])
+  }
+
   for k in 0..width {
+    invariant every j in 0..k {
+      identical(squares[j], (contacts.points.get(j) - contacts.sites.get(j)).length_squared())
+    }
+
     squares[k] = (contacts.points.get(k) - contacts.sites.get(k)).length_squared()
   }
 
-  // The first face goes in every lane. There's seldom another.
-  first = @faces[face_ids[0]]
-  for k in 0..width {
-    contacts.normals.set(k, first.normal)
-    (contacts.reaches[k], contacts.tolerances[k]) = (first.reach, first.tolerance)
-  }
-
-  contacts.regions = [first.region; width]
-  var rest = lanes.mask_of(k => face_ids[k] != face_ids[0])
-  var unsure = first.unsure(~rest, squares)
-  while rest != 0 {
-    face_id = face_ids[lanes.lowest(rest)]
-    alike = lanes.mask_of(k => face_ids[k] == face_id)
-    face = @faces[face_id]
-    lanes.put(edit contacts.normals.x, alike, face.normal.x)
-    lanes.put(edit contacts.normals.y, alike, face.normal.y)
-    lanes.put(edit contacts.normals.z, alike, face.normal.z)
-    lanes.put(edit contacts.reaches, alike, face.reach)
-    lanes.put(edit contacts.tolerances, alike, face.tolerance)
-    lanes.put(edit contacts.regions, alike, face.region)
-    more = face.unsure(alike, squares)
-    unsure = Unsure { by_edge: unsure.by_edge | more.by_edge, far: unsure.far | more.far }
-    rest &= ~alike
-  }
-
-  for k in 0..width {
-    contacts.heights[k] = contacts.site(k).height_of(contacts.points.get(k))
-    alongs[k] = contacts.site(k).offset_along(contacts.points.get(k)).length_squared()
-  }
-
-  // Most points are well inside their disks, and need no square root.
-  if lanes.mask_of(k => alongs[k] >= 0.999 * contacts.reaches[k] * contacts.reaches[k]) == 0 {
-    contacts.overhangs = [0.0; width]
-  } else {
-    for k in 0..width {
-      contacts.overhangs[k] = greater(alongs[k].sqrt() - contacts.reaches[k], 0.0)
-    }
-  }
-
+  unsure = contacts.set_faces(@faces, face_ids, squares)
+  contacts.set_heights()
   unsure
 }
 
@@ -279,25 +358,195 @@ inline fn Drawing.gather<P: Point>(
   edit sites: Packet,
   edit face_ids: [u32; width],
 ) {
+  claim every k in 0..width {
+    ids[k] < points.size
+      and identical(sites.get(k), points[ids[k]].position())
+      and @face_ids.get(ids[k]) == some(face_ids[k])
+  }
+
   all_face_ids = @face_ids[..points.size]
   for k in 0..width {
+    invariant every j in 0..k {
+      ids[j] < points.size
+        and identical(sites.get(j), points[ids[j]].position())
+        and @face_ids.get(ids[j]) == some(face_ids[j])
+    }
+
     sites.set(k, points[ids[k]].position())
     face_ids[k] = all_face_ids[ids[k]]
   }
 }
 
-inline fn Face.unsure(self, alike: Mask, squared_distances: Floats) -> Unsure {
-  Unsure {
-    by_edge: if @edge_reach == 0.0 { 0 } else { alike },
-    far: alike & lanes.mask_of(k => squared_distances[k] >= @clearance * @clearance),
+// The first face goes in every lane. There's seldom another.
+inline fn Contacts.set_faces(
+  edit self,
+  faces: [Face],
+  face_ids: [u32; width],
+  squares: Floats,
+) -> Unsure {
+  claim @has_points_of(old self)
+  claim every k in 0..width {
+    faces.get(face_ids[k]) is some(face)
+      and @has_face(k, face)
+      and result.suits(k, face, squares[k])
   }
+
+  first = faces[face_ids[0]]
+  @normals = Packet {
+    x: [first.normal.x; width],
+    y: [first.normal.y; width],
+    z: [first.normal.z; width],
+  }
+
+  (@reaches, @tolerances, @regions) =
+    ([first.reach; width], [first.tolerance; width], [first.region; width])
+  var rest = lanes.mask_of(k => face_ids[k] != face_ids[0])
+  var unsure = Unsure { by_edge: 0, far: 0 }.with_face(first, lanes.all, squares)
+  while rest != 0 {
+    invariant @has_points_of(old self)
+    invariant every k in 0..width {
+      lanes.has(rest, k)
+        or (faces.get(face_ids[k]) is some(face)
+          and @has_face(k, face)
+          and unsure.suits(k, face, squares[k]))
+    }
+
+    face_id = face_ids[lanes.lowest(rest)]
+    alike = lanes.equal_to(face_ids, face_id)
+    @put_face(faces[face_id], alike)
+    unsure = unsure.with_face(faces[face_id], alike, squares)
+    rest = lanes.except(rest, alike)
+  }
+
+  unsure
+}
+
+spec fn Contacts.has_points_of(self, other: Contacts) -> Bool {
+  @count == other.count and identical(@points, other.points) and identical(@sites, other.sites)
+}
+
+spec fn Contacts.has_face(self, k: Lane, face: Face) -> Bool {
+  identical(@normals.get(k), face.normal)
+    and identical(@reaches[k], face.reach)
+    and @regions[k] == face.region
+}
+
+inline fn Contacts.put_face(edit self, face: Face, alike: Mask) {
+  claim @has_points_of(old self)
+  claim every k in 0..width {
+    if lanes.has(alike, k) {
+      @has_face(k, face)
+    } else {
+      identical(@normals.get(k), (old @normals).get(k))
+        and identical(@reaches[k], (old @reaches)[k])
+        and @regions[k] == (old @regions)[k]
+    }
+  }
+
+  lanes.put(edit @normals.x, alike, face.normal.x)
+  lanes.put(edit @normals.y, alike, face.normal.y)
+  lanes.put(edit @normals.z, alike, face.normal.z)
+  lanes.put(edit @reaches, alike, face.reach)
+  lanes.put(edit @tolerances, alike, face.tolerance)
+  lanes.put(edit @regions, alike, face.region)
+}
+
+inline fn Unsure.with_face(self, face: Face, alike: Mask, squared_distances: Floats) -> Unsure {
+  claim every k in 0..width {
+    if lanes.has(alike, k) {
+      result.suits(k, face, squared_distances[k])
+    } else {
+      lanes.has(result.by_edge, k) == lanes.has(@by_edge, k)
+        and lanes.has(result.far, k) == lanes.has(@far, k)
+    }
+  }
+
+  far = lanes.mask_of(k => squared_distances[k] >= face.clearance * face.clearance)
+  Unsure {
+    by_edge: if face.edge_reach == 0.0 {
+      lanes.except(@by_edge, alike)
+    } else {
+      lanes.either(@by_edge, alike)
+    },
+    far: lanes.either(lanes.except(@far, alike), lanes.both(far, alike)),
+  }
+}
+
+inline fn Contacts.set_heights(edit self) {
+  claim identical(self, Contacts { ..old self, heights: @heights, overhangs: @overhangs })
+  claim every k in 0..width {
+    identical(@heights[k], @site(k).height_of(@points.get(k)))
+      and (not (0.0 <= @reaches[k] <= max_reach)
+        or identical(
+          @overhangs[k],
+          overhang_of(@site(k).offset_along(@points.get(k)).length_squared(), @reaches[k]),
+        ))
+  }
+
+  var heights = [0.0; width], alongs = [0.0; width]
+  for k in 0..width {
+    invariant every j in 0..k {
+      identical(heights[j], @site(j).height_of(@points.get(j)))
+        and identical(alongs[j], @site(j).offset_along(@points.get(j)).length_squared())
+    }
+
+    heights[k] = @site(k).height_of(@points.get(k))
+    alongs[k] = @site(k).offset_along(@points.get(k)).length_squared()
+  }
+
+  (@heights, @overhangs) = (heights, overhangs_of(alongs, @reaches))
+}
+
+inline fn overhangs_of(squared_alongs: Floats, reaches: Floats) -> Floats {
+  claim every k in 0..width {
+    if 0.0 <= reaches[k] <= max_reach {
+      identical(result[k], overhang_of(squared_alongs[k], reaches[k]))
+    }
+  }
+
+  // Most points are well inside their disks, and need no square root.
+  var overhangs = [0.0; width]
+  if lanes.mask_of(k => is_near_rim(squared_alongs[k], reaches[k])) == 0 {
+    prove every k in 0..width {
+      if 0.0 <= reaches[k] <= max_reach {
+        identical(overhang_of(squared_alongs[k], reaches[k]), 0.0)
+      }
+    } by {
+      well_inside(squared_alongs[k], reaches[k])
+    }
+
+    return overhangs
+  }
+
+  for k in 0..width { overhangs[k] = overhang_of(squared_alongs[k], reaches[k]) }
+  overhangs
+}
+
+proof fn well_inside(squared_along: F64, reach: F64) {
+  require 0.0 <= reach <= max_reach, not is_near_rim(squared_along, reach)
+  claim identical(overhang_of(squared_along, reach), 0.0)
+
+  if squared_along >= 0.0 { prove squared_along.sqrt() <= reach }
+}
+
+// The margins are for rounding, and for a reach that's too small to square.
+inline fn is_near_rim(squared_along: F64, reach: F64) -> Bool {
+  squared_along + 1e-30 >= 0.999 * reach * reach
+}
+
+inline fn overhang_of(squared_along: F64, reach: F64) -> F64 {
+  greater(squared_along.sqrt() - reach, 0.0)
 }
 
 // Those of the `low` lanes that may have the back of the sheet within their limit. One search
 // clears all the lanes that face the same way.
 inline fn Drawing.near_backs(self, contacts: Contacts, low: Mask, sheet: Sheet) -> Mask {
+  claim result & ~low == 0
+
   var rest = low, near: Mask = 0
   while rest != 0 {
+    invariant (rest | near) & ~low == 0
+
     first = lanes.lowest(rest)
     (site, center) = (contacts.site(first), contacts.points.get(first))
     alike = rest & lanes.mask_of(k => contacts.normals.get(k) == site.normal)

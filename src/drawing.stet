@@ -49,12 +49,17 @@ inline fn Sheet.squared_limit(self, site: Site, point: Vector) -> F64 {
   (point - site.at).length_squared() + @reach * @reach
 }
 
+// No two sites are half this far apart.
+const max_reach = 8.0 * F64(units.max_coordinate)
+
+type Reach = F64 where 0.0 <= it <= max_reach
+
 // What many sites have in common.
 type Face {
   normal: Vector,
   region: u32,
-  tolerance: F64,    // the region's
-  reach: F64 = 0.0,  // the region's
+  tolerance: F64,      // the region's
+  reach: Reach = 0.0,  // the region's
 
   // Beside a sharp edge, how far to look for the face across it. That's the longer of the two
   // faces' reaches. Anywhere else it's 0.

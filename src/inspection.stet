@@ -48,6 +48,12 @@ pub fn inspect<P: Point>(drawing: Drawing, points: [P], min_points: MinPoints) -
     tally.measured + tally.beyond == contacts.count(each => each.site.region == r)
   }
 
+  // Unless it's by a sharp edge or well into the sheet, it's measured against a plain search's
+  // site.
+  claim if drawing.can_match(points, result.alignment.fit.motion) {
+    start_from_nearest(contacts, drawing)
+  }
+
   // A region passes only if all its points are within its tolerance, and fails only if one isn't.
   claim every each in contacts {
     if verdicts[each.site.region] is :passed { is_in_tolerance(each, drawing) }

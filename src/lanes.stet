@@ -31,6 +31,24 @@ pub inline fn both(a: Mask, b: Mask) -> Mask {
   a & b
 }
 
+pub inline fn either(a: Mask, b: Mask) -> Mask {
+  claim every k in 0..width { has(result, k) == (has(a, k) or has(b, k)) }
+
+  a | b
+}
+
+pub inline fn except(a: Mask, b: Mask) -> Mask {
+  claim every k in 0..width { has(result, k) == (has(a, k) and not has(b, k)) }
+
+  a & ~b
+}
+
+pub inline fn equal_to(row: [u32; width], value: u32) -> Mask {
+  claim every k in 0..width { has(result, k) == (row[k] == value) }
+
+  mask_of(k => row[k] == value)
+}
+
 pub inline fn without(mask: Mask, lane: Lane) -> Mask {
   claim every k in 0..width { has(result, k) == (has(mask, k) and k != lane) }
 
@@ -145,6 +163,10 @@ pub inline fn kept(row: Floats, mask: Mask) -> Floats {
 }
 
 pub inline fn put<T: Plain>(edit row: [T; width], mask: Mask, value: T) {
+  claim every k in 0..width {
+    identical(row[k], if has(mask, k) { value } else { (old row)[k] })
+  }
+
   for k in 0..width {
     row[k] = if has(mask, k) { value } else { row[k] }
   }

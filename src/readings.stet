@@ -26,6 +26,10 @@ spec fn are_contacts_of<P: Point>(
   }
 }
 
+spec fn start_from_nearest(contacts: [Contact], drawing: Drawing) -> Bool {
+  every contact in contacts { drawing.starts_from_nearest(contact) }
+}
+
 fn Measured.new(region_count: Size) -> Measured {
   claim result.tallies.size == region_count and result.contacts.is_empty()
 
@@ -76,6 +80,7 @@ inline fn Measured.add(edit self, contacts: Contacts) {
 fn measure_batch<P: Point>(drawing: Drawing, points: [P], motion: Motion) -> Measured {
   claim result.tallies.size == drawing.regions.size
   claim are_contacts_of(result.contacts, drawing, points, motion)
+  claim if drawing.can_match(points, motion) { start_from_nearest(result.contacts, drawing) }
 
   var measured = Measured.new(drawing.regions.size), matcher = Matcher.new(drawing, points, motion)
   var no_guesses = List<nearest.Ids>()
@@ -84,6 +89,10 @@ fn measure_batch<P: Point>(drawing: Drawing, points: [P], motion: Motion) -> Mea
       and identical(matcher.points, points)
       and identical(matcher.motion, motion)
     invariant measured.tallies.size == drawing.regions.size
+    invariant if drawing.can_match(points, motion) {
+      start_from_nearest(measured.contacts, drawing)
+    }
+
     invariant are_contacts_of(measured.contacts, drawing, points[..matcher.done], motion)
 
     measured.add(matcher.contacts)
@@ -96,6 +105,7 @@ fn measure_batch<P: Point>(drawing: Drawing, points: [P], motion: Motion) -> Mea
 fn measure<P: Point>(drawing: Drawing, points: [P], motion: Motion) -> (Measured, List<Measured>) {
   claim result.0.tallies.size == drawing.regions.size
   claim are_contacts_of(result.0.contacts, drawing, points, motion)
+  claim if drawing.can_match(points, motion) { start_from_nearest(result.0.contacts, drawing) }
 
   batches = parallel.filled_by(points.size.ceil_div(batch_size), n => {
     measure_batch(drawing, points.chunk_up_to(n, batch_size), motion)
@@ -104,6 +114,7 @@ fn measure<P: Point>(drawing: Drawing, points: [P], motion: Motion) -> (Measured
   var whole = Measured.new(drawing.regions.size)
   for n, batch in batches {
     invariant whole.tallies.size == drawing.regions.size
+    invariant if drawing.can_match(points, motion) { start_from_nearest(whole.contacts, drawing) }
     invariant are_contacts_of(
       whole.contacts,
       drawing,
