@@ -3,7 +3,7 @@
 // Each reference point, or site, stands for a small flat disk of the surface. So a point between
 // two sites of a flat face deviates only by its height, but one where the drawing has no surface at
 // all, as in a hole that wasn't punched, deviates by its whole distance.
-part contacts
+part contacts, look_up, matcher, proofs/contacts
 
 import parallel
 import ./lanes { Floats, Lane, Mask, Packet, greater, lesser, width }

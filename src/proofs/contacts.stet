@@ -1,0 +1,40 @@
+// What's true of some contacts while they're being worked out.
+part of drawing
+
+// Whether the packets start with these points, or with as many as they have room for. The last
+// point fills up its packet.
+spec fn has_moved<P: Point>(packets: [Packet], points: [P], motion: Motion) -> Bool {
+  every n in 0..packets.size {
+    every k in 0..width {
+      if n * width < points.size {
+        identical(
+          packets[n].get(k),
+          motion.apply(points[min(n * width + k, points.size - 1)].position()),
+        )
+      }
+    }
+  }
+}
+
+spec fn Drawing.has_looked_up(self, contacts: Contacts, ids: Ids) -> Bool {
+  every k in 0..width {
+    ids[k] < @face_ids.size and @is_contact_with(contacts.get(k), ids[k], contacts.points.get(k))
+  }
+}
+
+spec fn Contacts.has_points_of(self, other: Contacts) -> Bool {
+  @count == other.count and identical(@points, other.points) and identical(@sites, other.sites)
+}
+
+spec fn Contacts.has_face(self, k: Lane, face: Face) -> Bool {
+  identical(@normals.get(k), face.normal)
+    and identical(@reaches[k], face.reach)
+    and @regions[k] == face.region
+}
+
+proof fn well_inside(squared_along: F64, reach: F64) {
+  require 0.0 <= reach <= max_reach, not is_near_rim(squared_along, reach)
+  claim identical(overhang_of(squared_along, reach), 0.0)
+
+  if squared_along >= 0.0 { prove squared_along.sqrt() <= reach }
+}
