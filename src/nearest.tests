@@ -123,6 +123,13 @@ test "across the whole range, one square micrometer decides" {
   expect tree.nearest(query.vector(), 0) == 1
 }
 
+// The searches are proved to agree with a plain one in F64s, and this is why that's exact.
+test "a squared distance between whole points isn't rounded" (point: Whole, query: Whole) {
+  expect 3 * (2 * max_coordinate).pow(2) < 1 << 53
+  exact = (point.x - query.x).pow(2) + (point.y - query.y).pow(2) + (point.z - query.z).pow(2)
+  expect tree_of([point]).squared_distance(0, query.vector()).to_int() == exact
+}
+
 // An F32 can't tell these points apart.
 test "far from the origin, close points give a plain search's choices" (seed: u32, count: u8) {
   var rng = random.new(seed)
@@ -156,6 +163,15 @@ test "a search that passes over some directions gives a plain search's choices" 
   }
 }
 
+test "a point that's just at the limit of the directions isn't passed over" (seed: u32) {
+  var rng = random.new(seed)
+  (own, direction) =
+    (any_vector(edit rng).normalize_or_zero(), any_vector(edit rng).normalize_or_zero())
+  tree = Tree.new(Points.of([Vector.zero()]), _ => own)
+  facing = Facing { direction, low: direction.dot(own), high: direction.dot(own) }
+  expect tree.may_have(Vector.zero(), 1.0, facing)
+}
+
 fn Facing.has(self, other: Vector) -> Bool { @low <= @direction.dot(other) <= @high }
 
 // Many queries are just midway between points of the grid, or a micrometer from that.
@@ -181,6 +197,19 @@ test "dense queries on, over and beside a grid give a plain search's choices" (s
   expect_plain_choices(points, queries)
 }
 
+// A search that was unsure of every lane would meet its claims, and only be slow.
+test "a search of packets settles most dense queries by itself" {
+  tree = tree_of(List.filled_by(400, k => Whole { x: k % 20 * 100, y: k / 20 * 100, z: 0 }))
+  var rng = random.new(1), queries = [Rough {}; 4], ids = [[Id(0); width]; group_size]
+  for edit rough in queries {
+    for k in 0..width {
+      rough.set(k, (vec3(1000.0, 1000.0, 0.0) + any_vector(edit rng) * 40.0).to_f32())
+    }
+  }
+
+  expect tree.search_together(queries, edit ids)[..4].sum(unsure => unsure.count_ones()) < 8
+}
+
 // The center of a ball is about as near to every leaf as to any other.
 test "queries inside a ball give a plain search's choices" {
   var rng = random.new(1)
@@ -191,6 +220,17 @@ test "queries inside a ball give a plain search's choices" {
   expect_plain_choices(points, scattered(edit rng, 70, each(0, 5000, 30_000)))
 }
 
+// Halves the way between two queries until they're a micrometer apart, and have different points.
+fn across_a_wall(tree: Tree, from: Vector, to: Vector) -> (Vector, Vector) {
+  var a = from, b = to
+  while (a - b).length() > 1.0 {
+    middle = (a + b) / 2.0
+    if tree.nearest(middle, 0) == tree.nearest(a, 0) { a = middle } else { b = middle }
+  }
+
+  (a, b)
+}
+
 // Cells that are long and thin, and many points that are as far from one line, are the hard cases.
 test "a walk to near either side of a wall gives a plain search's choice" (seed: u32) {
   set_time_limit(120s)
@@ -199,20 +239,59 @@ test "a walk to near either side of a wall gives a plain search's choice" (seed:
   var tree = tree_of(points)
   tree.map_cells()
 
-  // Halve the way between two queries until they're a micrometer apart, and have different points.
   var queries = List<Whole>()
   for _ in 0..20 {
-    var a = any_vector(edit rng) * 5000.0, b = any_vector(edit rng) * 5000.0
-    while (a - b).length() > 1.0 {
-      middle = (a + b) / 2.0
-      if tree.nearest(middle, 0) == tree.nearest(a, 0) { a = middle } else { b = middle }
-    }
-
+    (a, b) = across_a_wall(tree, any_vector(edit rng) * 5000.0, any_vector(edit rng) * 5000.0)
     queries.extend([Whole.near(a), Whole.near(b)])
   }
 
   expect tree.nearest_in_packets(queries.map(query => query.vector()), 0).map(id => some(id))
     == queries.map(query => plain_nearest(points, query, 1 << 60, _ => true))
+}
+
+// The points are meters apart, so an F32 can't tell which side of a wall these queries are on.
+test "a walk to within rounding of a wall gives a plain search's choice" {
+  var rng = random.new(each(0..4))
+  points = scattered(edit rng, 30, 2_000_000)
+  tree = tree_of(points)
+  var queries = List<Whole>()
+  for _ in 0..30 {
+    // Some are outside the cube that the cells cover.
+    extent = [2e6, 6e6][rng.below(2)]
+    (a, _) = across_a_wall(tree, any_vector(edit rng) * extent, any_vector(edit rng) * extent)
+    if a.max_abs_component() > F64(max_coordinate - 2) { continue }
+    queries.append(scattered(edit rng, 8, 1).map(offset => Whole.near(a + offset.vector())))
+  }
+
+  expect_plain_choices(points, queries)
+}
+
+// Four cells nearly meet in each square of the grid, and two of them share a very narrow wall.
+test "a walk to a corner of a slightly uneven grid gives a plain search's choice" {
+  var rng = random.new(each(0..4))
+  step = 100_000
+  points = List.filled_by(25, k => Whole {
+    x: k % 5 * step + rng.below(21),
+    y: k / 5 * step + rng.below(21),
+    z: 0,
+  })
+
+  queries = List.filled_by(600, _ => Whole {
+    x: rng.below(4) * step + step / 2 + rng.below(21),
+    y: rng.below(4) * step + step / 2 + rng.below(21),
+    z: 0,
+  })
+
+  expect_plain_choices(points, queries)
+}
+
+// From far enough above, a point that's a little higher is nearer than any around it.
+test "queries beyond the cube that the cells cover give a plain search's choices" {
+  var rng = random.new(1)
+  points = List.filled_by(49, k => Whole { x: k % 7 * 1000, y: k / 7 * 1000, z: rng.below(60) })
+  queries =
+    List.filled_by(200, _ => Whole { x: rng.below(6000), y: rng.below(6000), z: rng.below(70_000) })
+  expect_plain_choices(points, queries)
 }
 
 test "every point of a bent sheet gets a cell" {
