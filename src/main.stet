@@ -101,6 +101,10 @@ fn conclude(drawn: Drawing, inspected: Inspection, min_points: MinPoints) -> u8 
     result == 3
   }
 
+  claim before io.write_stdout(text) {
+    text.starts_with("Part: pass") == inspected.has_passed_everywhere()
+  }
+
   io.write_stdout(report.report(drawn, inspected, min_points)) catch e {
     return io.report(3, "scanfit: the report is incomplete: {e}")
   }

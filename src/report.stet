@@ -10,6 +10,8 @@ import ./verdict { MinPoints, Verdict }
 const max_listed_areas = 10
 
 pub fn report(drawing: Drawing, inspection: Inspection, min_points: MinPoints) -> Text {
+  claim result.starts_with("Part: pass") == inspection.has_passed_everywhere()
+
   var text = "Part: {inspection.verdicts.whole_part.label}\n{remarks(inspection, min_points)}\n"
   text.add("Lengths are in µm. High is outside the drawing's surface, and low is inside it.\n")
   text.add(region_table(drawing, inspection))
@@ -61,6 +63,8 @@ fn region_table(drawing: Drawing, inspection: Inspection) -> Text {
 }
 
 fn region_row(region: Region, judged: Verdict, readings: Tally) -> List<Text> {
+  claim result.size >= 2 and (result[1] == "pass") == (judged is :passed)
+
   var row: List<Text> = [
     if region.is_mounting { "{region.name} (mount)" } else { region.name },
     judged.label,
