@@ -146,8 +146,7 @@ spec fn Drawing.may_mislead(self, id: Int, point: Vector) -> Bool {
 
 // What `starts_from_nearest` is proved for. Only an alignment uses a drawing that has cells.
 pub spec fn Drawing.can_match<P: Point>(self, points: [P], motion: Motion) -> Bool {
-  not @tree.has_cells()
-    and every point in points { @tree.can_search(motion.apply(point.position())) }
+  not @has_cells() and every point in points { @tree.can_search(motion.apply(point.position())) }
 }
 
 simd fn Drawing.measure(self, points: Packet, nearest_ids: Ids, edit contacts: Contacts) {

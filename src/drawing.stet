@@ -81,6 +81,8 @@ pub type Drawing {
 
 pub fn Drawing.positions(self) -> read Points { @tree.points }
 
+pub spec fn Drawing.has_cells(self) -> Bool { @tree.has_cells() }
+
 inline fn Drawing.face(self, id: Id) -> read Face { @faces[@face_ids[id]] }
 
 pub inline fn Drawing.site(self, id: Id) -> Site {
@@ -102,6 +104,10 @@ BadDrawing is Shown {
 
 // `mounts` names the mounting regions. A `spacing` sets the size of the disks in every region.
 pub fn Drawing.new(take reference: Reference, mounts: [Text], spacing: F64? = none) -> Drawing {
+  claim if succeeds {
+    not result.has_cells() and identical(result.positions(), old reference.points)
+  }
+
   var regions = regions_of(reference, mounts)
   Reference { points, face_ids, faces: listed } = take reference
   faces = listed.all.map(face => Face {

@@ -72,7 +72,7 @@ fn read_scan(file: cli.File) -> Points {
 
 // Each job starts with work for only one core, so they run side by side.
 fn prepare(take reference: Reference, take scan: Points, options: Options) -> (Drawing, Points) {
-  claim result.1.size() == (old scan).size()
+  claim not result.0.has_cells() and result.1.size() == (old scan).size()
 
   var rows = reference, points = scan
   spacing = options.spacing.map(given => F64(given))
@@ -135,6 +135,9 @@ fn main() -> u8 {
   claim before inspect_scan(_, ordered, _) {
     any read_scan(_) returned scan { ordered.size() == scan.size() }
   }
+
+  // The walk between cells is the one search that isn't proved, so no verdict is measured by it.
+  claim before inspect_scan(drawn, _, _) { not drawn.has_cells() }
 
   options = cli.read<Options>("scanfit") catch e { return cli.report(e) }
   reference = read_reference(options) catch e { return refuse(e) }
