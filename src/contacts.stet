@@ -141,7 +141,7 @@ pub spec fn Drawing.starts_from_nearest(self, contact: Contact) -> Bool {
 spec fn Drawing.may_mislead(self, id: Int, point: Vector) -> Bool {
   face = @face_at(id) else return false
   height = (point - @tree.points.at(id)).dot(face.normal)
-  face.edge_reach != 0.0 or (@sheet is some(sheet) and height <= sheet.thickness / -10.0)
+  face.edge_reach != 0.0 or (@sheet is some(sheet) and height <= sheet.thinnest / -10.0)
 }
 
 // What `starts_from_nearest` is proved for. Only an alignment uses a drawing that has cells.
@@ -160,10 +160,7 @@ simd fn Drawing.measure(self, points: Packet, nearest_ids: Ids, edit contacts: C
   Unsure { by_edge, far } = @look_up(nearest_ids, edit contacts)
   var unsure = by_edge
   if @sheet is some(sheet) {
-    low = lanes.both(
-      lanes.mask_of(k => contacts.heights[k] <= sheet.thickness / -10.0),
-      far & ~by_edge,
-    )
+    low = lanes.both(lanes.mask_of(k => sheet.is_low(contacts.heights[k])), far & ~by_edge)
     if low != 0 {
       unsure = lanes.either(unsure, @near_backs(contacts, low, sheet))
     }

@@ -42,7 +42,10 @@ inline fn Site.offset_along(self, point: Vector) -> Vector {
 inline fn Site.distance_along(self, point: Vector) -> F64 { @offset_along(point).length() }
 
 // What's known of a sheet that's drawn on both sides. `reach` is the widest on either side.
-pub data Sheet { thickness: F64, reach: F64 }
+pub data Sheet { thickness: F64, thinnest: F64, reach: F64 }
+
+// Only a low point can be closer to the back, though on a bend it may not seem half as deep.
+inline fn Sheet.is_low(self, height: F64) -> Bool { height <= @thinnest / -10.0 }
 
 // How far from a point to look for a site that may suit it better than this one.
 inline fn Sheet.squared_limit(self, site: Site, point: Vector) -> F64 {
@@ -204,11 +207,13 @@ fn ids_by_region(count: Size, faces: [Face], face_ids: [u32]) -> List<List<Id>> 
 fn Drawing.measure_sheet(self) -> Sheet? {
   all_over = @sheets_behind(sampling.picks(@face_ids.size, 500).map(id => u32(id)))
 
-  // That sample can miss a small or coarse region, whose sites then wouldn't be looked for.
+  // That sample can miss a small or coarse region, whose sites then wouldn't be looked for from the
+  // other side.
   by_region = @sheets_behind(@regions.flat_map(region => sampling.sample(region.site_ids, 20)))
   depths = (if all_over.is_empty() { by_region } else { all_over }).map(each => each.thickness)
   Sheet {
     thickness: try depths.sorted_by(depth => depth).get(depths.size / 10),
+    thinnest: try (all_over + by_region).map(each => each.thickness).min(),
     reach: try (all_over + by_region).map(each => each.reach).max(),
   }
 }
@@ -217,8 +222,11 @@ fn Drawing.measure_sheet(self) -> Sheet? {
 fn Drawing.sheets_behind(self, ids: [Id]) -> List<Sheet> {
   parallel
     .map(ids, id => {
-      @depth_behind(id)
-        .map(thickness => Sheet { thickness, reach: @regions[@face(id).region].reach })
+      @depth_behind(id).map(thickness => Sheet {
+        thickness,
+        thinnest: thickness,
+        reach: @regions[@face(id).region].reach,
+      })
     })
     .filter_map(found => found)
 }
@@ -368,8 +376,7 @@ fn Drawing.site_under(self, nearest_id: Id, point: Vector) -> Id {
   site = @site(front_id)
   sheet = @sheet else return front_id
 
-  // Only a low point can be closer to the back, though on a bend it may not seem half as deep.
-  if site.height_of(point) > -sheet.thickness / 10.0 { return front_id }
+  if not sheet.is_low(site.height_of(point)) { return front_id }
 
   limit = sheet.squared_limit(site, point)
   id = @tree.nearest_where(point, limit, site.back_ways(), other => is_back_of(@site(other), site))

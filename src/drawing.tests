@@ -329,3 +329,14 @@ test "a point finds its back, though the one before it is far from any" {
 
   expect heights == [-400.0, -100.0]
 }
+
+// The channel's walls face away from each other, so they seem to be the sides of a thick sheet.
+test "a point stays on its own side where the sheet is much thinner than it mostly seems" {
+  channel = Strip { legs: [20_000.0, 20_000.0, 20_000.0], bends: [90.0, 90.0], width: 20_000.0 }
+  drawing = drawing_of(
+    channel.rows(:top, Grid { step: 2000.0 }) + beneath(top_rows(2, 4, 2, 2000), "pad"),
+    [],
+  )
+  contact = drawing.contact(mm(3, 1, 0))
+  expect drawing.regions[contact.site.region].name == "base" and contact.deviation() == 0.0
+}
