@@ -194,7 +194,6 @@ fn Drawing.look_further(self, nearest_ids: Ids, unsure: Mask, edit contacts: Con
   }
 
   if ids != nearest_ids { _ = @look_up(ids, edit contacts) }
-  prove @has_looked_up(contacts, ids)
 }
 
 // Those of the `low` lanes that may have the back of the sheet within their limit. One search

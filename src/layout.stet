@@ -15,11 +15,6 @@ pub fn Tree.new(take points: Points, direction: pure fn(Id) -> Vector) -> Tree {
 
   places = place_leaves(leaves, ids.size, proof_only(ids), proof_only(points))
   blur = blur_within(places.whole.extent())
-  prove if are_in_range(points) {
-    is_sound(points, ids, leaves, places.starts, places.nodes, blur)
-  } by {
-    tree_is_sound(points, ids, leaves, places, blur)
-  }
 
   Tree {
     step: usual_step(ids, points),
@@ -31,22 +26,6 @@ pub fn Tree.new(take points: Points, direction: pure fn(Id) -> Vector) -> Tree {
     directions: Levels.of(facing).nodes,
     order: proof_only(ids),
   }
-}
-
-proof fn tree_is_sound(points: Points, ids: [Id], leaves: [Leaf], places: Levels, blur: F64) {
-  require are_in_range(points), has_every_id(ids, points.size()), are_leaves_of(leaves, ids, points)
-  require every slot, id in ids {
-    leads_to(places.starts, places.nodes, slot / width, Box.at(points.at(id).to_f32()))
-      and places.whole.encloses(Box.at(points.at(id).to_f32()))
-  }
-
-  require every point: Vector {
-    if is_in_range(point) and places.whole.encloses(Box.at(point.to_f32())) {
-      is_blur_for(blur, point)
-    }
-  }
-
-  claim is_sound(points, ids, leaves, places.starts, places.nodes, blur)
 }
 
 pub spec fn are_in_range(points: Points) -> Bool {
@@ -154,7 +133,6 @@ fn has_them_all(ids: [Id], count: Size) -> Bool {
 
   var seen = List.filled(count, false)
   for at, id in ids {
-    invariant seen.size == count and every earlier in ids[..at] { earlier < count }
     invariant every other in 0..count {
       if seen[other] {
         any earlier in ids[..at] { earlier == other }
@@ -192,12 +170,6 @@ fn Leaf.of(ids: [Id], first: Size, points: Points) -> Leaf {
 
   var leaf = Leaf { at: unused, ids: [0; width] }
   for k in 0..min(ids.size - first, width) {
-    invariant every j in 0..k {
-      leaf.ids[j] == ids[first + j] and identical(leaf.get(j), points.at(ids[first + j]).to_f32())
-    }
-
-    invariant every j in k..width { identical(leaf.get(j), nowhere) }
-
     id = ids[first + k]
     at = points.get(id).to_f32()
     (leaf.at[0][k], leaf.at[1][k], leaf.at[2][k], leaf.ids[k]) = (at.x, at.y, at.z, id)
@@ -243,27 +215,7 @@ fn place_leaves(
   }
 
   prove if are_in_range(points) {
-    every box in boxes { box.is_real() }
-  }
-
-  prove if are_in_range(points) {
     every slot, id in ids { boxes[slot / width].encloses(Box.at(points.at(id).to_f32())) }
-  }
-
-  prove every slot, id in ids {
-    if are_in_range(points) {
-      leads_to(levels.starts, levels.nodes, slot / width, Box.at(points.at(id).to_f32()))
-        and levels.whole.encloses(Box.at(points.at(id).to_f32()))
-    }
-  } by {
-    leads_inside(
-      levels.starts,
-      levels.nodes,
-      slot / width,
-      boxes[slot / width],
-      Box.at(points.at(id).to_f32()),
-    )
-    enclosing_is_transitive(levels.whole, boxes[slot / width], Box.at(points.at(id).to_f32()))
   }
 
   levels
@@ -274,21 +226,6 @@ proof fn rough_point_is_real(point: Vector) {
   claim Box.at(point.to_f32()).is_real()
 }
 
-proof fn enclosing_is_transitive(outer: Box, middle: Box, inner: Box) {
-  claim if outer.encloses(middle) and middle.encloses(inner) { outer.encloses(inner) }
-}
-
-proof fn leads_inside(starts: [Size], nodes: [Boxes], leaf: Int, box: Box, inner: Box) {
-  require leads_to(starts, nodes, leaf, box), box.encloses(inner)
-  claim leads_to(starts, nodes, leaf, inner)
-
-  prove every node: Boxes {
-    every child: Int {
-      if node.encloses(child, box) { node.encloses(child, inner) }
-    }
-  }
-}
-
 inline fn Leaf.box(self, count: Size) -> Box {
   require 0 < count <= width
   claim if every k in 0..count { Box.at(@get(k)).is_real() } {
@@ -296,14 +233,7 @@ inline fn Leaf.box(self, count: Size) -> Box {
   }
 
   var box = Box.at(@get(0))
-  for k in 1..count {
-    invariant if every j in 0..count { Box.at(@get(j)).is_real() } {
-      box.is_real() and every j in 0..k { box.encloses(Box.at(@get(j))) }
-    }
-
-    box = box.joined(Box.at(@get(k)))
-  }
-
+  for k in 1..count { box = box.joined(Box.at(@get(k))) }
   box
 }
 
@@ -360,12 +290,6 @@ fn Levels.of(leaves: [Box]) -> Levels {
     count = boxes.size.ceil_div(width)
     parents = List.filled_by(count, n => Boxes.of(boxes.chunk_up_to(n, width)))
     wholes = List.filled_by(count, n => Box.around_each(boxes.chunk_up_to(n, width)))
-    prove if every box in leaves { box.is_real() } {
-      are_stacked(leaves, starts + [nodes.size], nodes + parents, wholes)
-    } by {
-      one_more_level(leaves, starts, nodes, boxes, parents, wholes)
-    }
-
     starts.push(nodes.size)
     nodes.append(parents)
     boxes = wholes
@@ -383,43 +307,12 @@ spec fn are_stacked(leaves: [Box], starts: [Size], nodes: [Boxes], tops: [Box]) 
   }
 }
 
-proof fn one_more_level(
-  leaves: [Box],
-  starts: [Size],
-  nodes: [Boxes],
-  tops: [Box],
-  parents: [Boxes],
-  wholes: [Box],
-) {
-  require are_stacked(leaves, starts, nodes, tops), nodes.size <= 1 << 48
-  require parents.size == (tops.size + width - 1) / width, wholes.size == parents.size
-  require every whole in wholes { whole.is_real() }
-  require every k, top in tops {
-    identical(parents[k / width].box(k % width), top) and wholes[k / width].encloses(top)
-  }
-
-  claim are_stacked(leaves, starts + [nodes.size], nodes + parents, wholes)
-
-  prove every n, box in leaves {
-    is_enclosed(starts + [nodes.size], nodes + parents, n, box)
-      and wholes.get(ancestor(n, starts.size + 1)) is some(whole)
-      and whole.encloses(box)
-  } by {
-    k = ancestor(n, starts.size)
-    prove ancestor(n, starts.size + 1) == k / width
-    enclosing_is_transitive(wholes[k / width], tops[k], box)
-    prove parents[k / width].encloses(k, box)
-  }
-}
-
 fn Boxes.of(children: [Box]) -> Boxes {
   require children.size <= width
   claim every k, child in children { identical(result.box(k), child) }
 
   var boxes = Boxes { low: unused, high: unused }
   for k, Box { low, high } in children {
-    invariant every j in 0..k { identical(boxes.box(j), children[j]) }
-
     (boxes.low[0][k], boxes.low[1][k], boxes.low[2][k]) = (low.x, low.y, low.z)
     (boxes.high[0][k], boxes.high[1][k], boxes.high[2][k]) = (high.x, high.y, high.z)
   }
@@ -433,13 +326,6 @@ fn Box.around_each(boxes: [Box]) -> Box {
   }
 
   var whole = boxes[0]
-  for k in 1..boxes.size {
-    invariant if every box in boxes { box.is_real() } {
-      whole.is_real() and every j in 0..k { whole.encloses(boxes[j]) }
-    }
-
-    whole = whole.joined(boxes[k])
-  }
-
+  for k in 1..boxes.size { whole = whole.joined(boxes[k]) }
   whole
 }

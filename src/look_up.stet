@@ -32,10 +32,6 @@ simd fn Drawing.look_up(self, ids: Ids, edit contacts: Contacts) -> Unsure {
   }
 
   for k in 0..width {
-    invariant every j in 0..k {
-      identical(squares[j], (contacts.points.get(j) - contacts.sites.get(j)).length_squared())
-    }
-
     squares[k] = (contacts.points.get(k) - contacts.sites.get(k)).length_squared()
   }
 
@@ -59,12 +55,6 @@ inline fn Drawing.gather<P: Point>(
 
   all_face_ids = @face_ids[..points.size]
   for k in 0..width {
-    invariant every j in 0..k {
-      ids[j] < points.size
-        and identical(sites.get(j), points[ids[j]].position())
-        and @face_ids.get(ids[j]) == some(face_ids[j])
-    }
-
     sites.set(k, points[ids[k]].position())
     face_ids[k] = all_face_ids[ids[k]]
   }
@@ -89,7 +79,6 @@ inline fn Contacts.set_faces(
   var rest = lanes.mask_of(k => face_ids[k] != face_ids[0])
   var unsure = Unsure { by_edge: 0, far: 0 }.with_face(first, lanes.all, squares)
   while rest != 0 {
-    invariant @has_points_of(old self)
     invariant every k in 0..width {
       lanes.has(rest, k)
         or (faces.get(face_ids[k]) is some(face)
@@ -161,12 +150,6 @@ inline fn Contacts.set_heights(edit self) {
 
   var alongs = [0.0; width]
   for k in 0..width {
-    invariant identical(self, Contacts { ..old self, heights: @heights })
-    invariant every j in 0..k {
-      identical(@heights[j], @site(j).height_of(@points.get(j)))
-        and identical(alongs[j], @site(j).offset_along(@points.get(j)).length_squared())
-    }
-
     @heights[k] = @site(k).height_of(@points.get(k))
     alongs[k] = @site(k).offset_along(@points.get(k)).length_squared()
   }

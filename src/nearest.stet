@@ -146,15 +146,6 @@ pub fn Tree.nearest_each(
     }
 
     unsure = @search_together(rough[..count], edit ids)
-    prove every n in 0..count {
-      every k in 0..width {
-        if is_plain { @is_query(queries[n].get(k), rough[n], k) }
-      }
-    }
-
-    prove every n in 0..count {
-      if is_plain { @are_settled(rough[n], ids[n], unsure[n]) }
-    }
   }
 
   @search_unsure(queries[..count], unsure, edit ids, edit wave)
@@ -373,13 +364,11 @@ inline fn Tree.try_leaf(
       and distances[@winner_lane(query)] <= @bar(query)
   } by {
     @winner_is_in_its_leaf(query)
-    @winner_beats(0, query)
   }
 
   var k = if untried == 0 { 0 } else { closest(distances, untried) }
   while untried != 0 {
     invariant if is_plain { @is_best_so_far(query, best) }
-    invariant if is_plain and @has_won(query, old best.id) { @has_won(query, best.id) }
     invariant if is_home {
       @has_won(query, best.id) or lanes.has(untried, @winner_lane(query))
     }

@@ -106,7 +106,6 @@ simd fn Tree.find_nearby(self, box: Box, squared_reach: F64, edit nearby: Nearby
     }
   } by {
     @winner_is_in_its_leaf(query)
-    prove nearby.nodes[0] == 0
   }
 
   for level in reverse 1..@level_starts.size {
@@ -115,10 +114,6 @@ simd fn Tree.find_nearby(self, box: Box, squared_reach: F64, edit nearby: Nearby
     }
 
     if not @find_children(box, level, edit nearby) { return false }
-  }
-
-  prove every query: Vector {
-    if @is_wanted(query, box, nearby.limit) { nearby.has(@home(query, 1)) }
   }
 
   true
@@ -136,13 +131,8 @@ inline fn Tree.find_children(self, box: Box, level: Size, edit nearby: Nearby) -
   }
 
   (parents, count) = (nearby.nodes, replace(edit nearby.count, 0))
-  for n, parent in parents[..count] {
+  for parent in parents[..count] {
     invariant identical(nearby.limit, old nearby.limit)
-    invariant every query: Vector {
-      if @is_wanted(query, box, nearby.limit) and is_among(parents, n, @home(query, level + 1)) {
-        nearby.has(@home(query, level))
-      }
-    }
 
     near = @near_children(box, level, parent, nearby.limit)
     if nearby.count + near.count_ones() > max_nodes { return false }
@@ -164,23 +154,13 @@ inline fn Nearby.add(edit self, parent: u32, children: Mask) {
 
   var rest = children
   while rest != 0 {
-    invariant identical(@limit, old @limit)
-    invariant every place: Int {
-      if (old self).has(place) { @has(place) }
-    }
-
     invariant every k in 0..width {
       if lanes.has(children, k) { lanes.has(rest, k) or @has(parent * width + k) }
     }
 
-    spec before = self
     child = parent * width + u32(lanes.lowest(rest))
     @nodes[@count] = child
     @count += 1
-    prove @has(child) and every place: Int {
-      if before.has(place) { @has(place) }
-    }
-
     rest = lanes.without_lowest(rest)
   }
 }
@@ -284,7 +264,6 @@ inline fn Tree.enter_leaf(
     }
   } by {
     @winner_is_in_its_leaf(query)
-    @point_is_in_range(@winner(query), query)
     rough_point_is_real(@points.at(@winner(query)))
     boxes_are_no_further(
       box,
@@ -295,9 +274,6 @@ inline fn Tree.enter_leaf(
   }
 
   while near != 0 {
-    invariant @has_tried(a, old a, first, box, limit, 0, place, near)
-      and @has_tried(b, old b, second, box, limit, 0, place, near)
-
     spec (a_before, b_before, had) = (a, b, near)
     k = lanes.lowest(near)
     near = lanes.without_lowest(near)
@@ -316,12 +292,6 @@ inline fn Contest.enter(edit self, queries: Rough, point: Vec3<F32>, id: Id) {
   for k in 0..width {
     invariant every j in 0..k {
       @has_scored(old self, j, rough_square_of(point, queries.get(j)), id)
-    }
-
-    invariant every j in k..width {
-      @ids[j] == (old @ids)[j]
-        and identical(@best[j], (old @best)[j])
-        and identical(@second[j], (old @second)[j])
     }
 
     offset = point - queries.get(k)
@@ -379,13 +349,6 @@ simd fn Box.around_pair(first: Rough, second: Rough) -> Box {
   claim if is_real(first) and is_real(second) { result.holds(first) and result.holds(second) }
 
   (low, high) = (first.least(second), first.greatest(second))
-  prove if is_real(first) and is_real(second) {
-    is_real(low)
-      and is_real(high)
-      and is_between(low, first, high)
-      and is_between(low, second, high)
-  }
-
   Box.between(low, high)
 }
 

@@ -41,24 +41,7 @@ fn Measured.append(edit self, later: Measured) {
   claim @tallies.size == old @tallies.size
   claim identical(@contacts, old @contacts + later.contacts)
 
-  for r, tally in later.tallies {
-    invariant @tallies.size == old @tallies.size
-    invariant every s in 0..@tallies.size {
-      identical(
-        @tallies[s].all,
-        if s < r { (old @tallies)[s].all + later.tallies[s].all } else { (old @tallies)[s].all },
-      )
-    }
-
-    @tallies[r].append(tally)
-  }
-
-  prove every r in 0..@tallies.size {
-    identical(@tallies[r].all, readings_on(r, @contacts + later.contacts))
-  } by {
-    readings_of_both(r, @contacts, later.contacts)
-  }
-
+  for r, tally in later.tallies { @tallies[r].append(tally) }
   @contacts = proof_only(@contacts + later.contacts)
 }
 
@@ -85,14 +68,6 @@ fn measure_batch<P: Point>(drawing: Drawing, points: [P], motion: Motion) -> Mea
   var measured = Measured.new(drawing.regions.size), matcher = Matcher.new(drawing, points, motion)
   var no_guesses = List<nearest.Ids>()
   while matcher.next(edit no_guesses) {
-    invariant identical(matcher.drawing, drawing)
-      and identical(matcher.points, points)
-      and identical(matcher.motion, motion)
-    invariant measured.tallies.size == drawing.regions.size
-    invariant if drawing.can_match(points, motion) {
-      start_from_nearest(measured.contacts, drawing)
-    }
-
     invariant are_contacts_of(measured.contacts, drawing, points[..matcher.done], motion)
 
     measured.add(matcher.contacts)
@@ -113,8 +88,6 @@ fn measure<P: Point>(drawing: Drawing, points: [P], motion: Motion) -> (Measured
 
   var whole = Measured.new(drawing.regions.size)
   for n, batch in batches {
-    invariant whole.tallies.size == drawing.regions.size
-    invariant if drawing.can_match(points, motion) { start_from_nearest(whole.contacts, drawing) }
     invariant are_contacts_of(
       whole.contacts,
       drawing,
@@ -152,7 +125,6 @@ fn add_readings(contacts: Contacts, edit tallies: [Tally]) {
   }
 
   for k in 0..contacts.count {
-    invariant tallies.size == old tallies.size
     invariant every each in contacts.list()[..k] {
       each.site.region < tallies.size and can_round(each.deviation())
     }
@@ -162,11 +134,6 @@ fn add_readings(contacts: Contacts, edit tallies: [Tally]) {
     }
 
     tallies[contacts.regions[k]].add(reading_of(contacts.get(k)))
-    prove every r in 0..tallies.size {
-      identical(tallies[r].all, (old tallies)[r].all + readings_on(r, contacts.list()[..k + 1]))
-    } by {
-      readings_of_one_more(r, contacts.list(), k)
-    }
   }
 }
 

@@ -88,7 +88,6 @@ inline fn Wave.add(edit self, queries: [Packet], n: Size, among: Mask, guesses: 
 
   var rest = among
   while rest != 0 {
-    invariant @is_from(queries)
     invariant every m in 0..group_size {
       every k in 0..width {
         if (old self).has(m, k) or (m == n and lanes.has(among, k) and not lanes.has(rest, k)) {
@@ -161,7 +160,6 @@ fn Tree.search_by_turns(self, edit wave: Wave) {
   @try_leaves(edit wave, side)
   @try_rivals(edit wave, 1 - side)
   while wave.given_up != 0 {
-    invariant wave.has_queries_of(old wave)
     invariant every q in 0..wave.count {
       if @can_search(wave.queries[q]) {
         wave.ids[q] == @winner(wave.queries[q]) or has_bit(wave.given_up, q)
@@ -185,11 +183,6 @@ simd fn Tree.improve_guesses(self, edit wave: Wave) {
   places = @closest_leaves(wave)
   for q in 0..wave.count {
     invariant wave.has_queries_of(old wave)
-    invariant every p in 0..q {
-      if @can_search(wave.queries[p]) {
-        @bar(wave.queries[p]) <= as_rough_as(wave.limits[p], @blur)
-      }
-    }
 
     leaf = @leaves[places[q]]
     distances = leaf.squared_distances(wave.rough[q])
@@ -243,7 +236,6 @@ simd fn Tree.find_leaves(self, edit wave: Wave) -> Side {
   claim @is_on_track(wave, result, 0)
 
   for q in 0..wave.count {
-    invariant wave.has_queries_of(old wave) and identical(wave.limits, old wave.limits)
     invariant every p in 0..q {
       wave.visits[0].items[p].query == p and wave.visits[0].items[p].place == 0
     }
@@ -258,12 +250,11 @@ simd fn Tree.find_leaves(self, edit wave: Wave) -> Side {
     }
   } by {
     @winner_is_in_its_leaf(wave.queries[q])
-    prove wave.visits[0].items[q].query == q
   }
 
   var side: Side = 0
   for level in reverse 0..@level_starts.size {
-    invariant wave.has_queries_of(old wave) and identical(wave.limits, old wave.limits)
+    // The heart of the proof: no level rules out the box that a query's winner is in.
     invariant @is_on_track(wave, side, level)
 
     @try_nodes(edit wave, side, level)
@@ -281,8 +272,6 @@ inline fn Tree.try_nodes(self, edit wave: Wave, side: Side, level: Size) {
 
   start = @level_starts[level]
   for n in 0..wave.visits[side].count {
-    invariant identical(wave, Wave { ..old wave, near: wave.near })
-    invariant n <= max_visits + width
     invariant every m in 0..n {
       @keeps_home(wave.queries, wave.count, wave.visits[side].items[m], wave.near[m], level)
     }
@@ -302,18 +291,10 @@ inline fn Tree.try_nodes(self, edit wave: Wave, side: Side, level: Size) {
     wave.near[n] = near
   }
 
-  spec before = wave
   wave.go_down(side)
   prove every q in 0..wave.count {
     if @can_search(wave.queries[q]) {
       has_bit(wave.given_up, q) or wave.visits[1 - side].has(q, @home(wave.queries[q], level))
-    }
-  } by {
-    query = wave.queries[q]
-    prove @home(query, level) == @home(query, level + 1) * width + @home_lane(query, level)
-    if not has_bit(before.given_up, q) {
-      n = before.visits[side].find(q, @home(query, level + 1)) else 0
-      prove lanes.has(before.near[n], @home_lane(query, level))
     }
   }
 }
@@ -335,20 +316,7 @@ inline fn Wave.go_down(edit self, side: Side) {
 
   var count: Size = 0
   for n in 0..@visits[side].count {
-    invariant @has_queries_of(old self)
-      and identical(@rough, old @rough)
-      and identical(@limits, old @limits)
-      and @ids == old @ids
-      and @near == old @near
     invariant identical(@visits[side], from) and n <= max_visits + width
-    invariant every q in 0..wave_size {
-      if has_bit(old @given_up, q) { has_bit(@given_up, q) }
-    }
-
-    invariant every m in 0..n {
-      has_bit(@given_up, from.items[m].query % wave_size)
-        or has_children(@visits[1 - side].items, count, from.items[m], @near[m])
-    }
 
     (visit, near) = (@visits[side].items[n], @near[n])
     if near.count_ones() > max_children or count > max_visits {
@@ -385,7 +353,6 @@ inline fn add_children(
   }
 
   var rest = children, at = count
-  spec end = count + children.count_ones()
   loop {
     invariant is_adding(items, old items, count, at, parent, children, rest)
 
@@ -401,10 +368,7 @@ inline fn add_children(
       at += 1
     }
 
-    if rest == 0 {
-      proof earlier_children_stay(items, old items, count, end)
-      return count + children.count_ones()
-    }
+    if rest == 0 { return count + children.count_ones() }
   }
 }
 
@@ -425,7 +389,6 @@ simd fn Tree.try_leaves(self, edit wave: Wave, side: Side) {
   for visit in wave.visits[side].items[..count] { @leaves.prefetch(visit.place) }
 
   for n in 0..count {
-    invariant identical(wave, Wave { ..old wave, near: wave.near })
     invariant every m in 0..n {
       @keeps_winner(wave.queries, wave.ids, wave.count, wave.visits[side].items[m], wave.near[m])
     }
@@ -441,22 +404,7 @@ simd fn Tree.try_leaves(self, edit wave: Wave, side: Side) {
     )
   }
 
-  spec before = wave
   wave.go_down(side)
-  prove every q in 0..wave.count {
-    if @can_search(wave.queries[q]) {
-      wave.ids[q] == @winner(wave.queries[q])
-        or has_bit(wave.given_up, q)
-        or wave.visits[1 - side].has(q, @winner_slot(wave.queries[q]))
-    }
-  } by {
-    query = wave.queries[q]
-    prove @winner_slot(query) == @home(query, 0) * width + @winner_lane(query)
-    if not has_bit(before.given_up, q) and wave.ids[q] != @winner(query) {
-      n = before.visits[side].find(q, @home(query, 0)) else 0
-      prove lanes.has(before.near[n], @winner_lane(query))
-    }
-  }
 }
 
 // The points of a leaf that may beat the guess, and aren't plainly beaten in that leaf.
@@ -513,15 +461,11 @@ fn Tree.try_rivals(self, edit wave: Wave, side: Side) {
     }
   }
 
-  spec slots = wave.visits[side]
   count = wave.visits[side].count
   @look_up_ids(edit wave.visits[side].items[..count])
   for q in 0..wave.count { @points.prefetch(wave.ids[q]) }
   spec rivals = wave.visits[side].items
   for n in 0..count {
-    invariant wave.has_queries_of(old wave)
-      and wave.given_up == old wave.given_up
-      and identical(wave.visits[side].items, rivals)
     invariant every q in 0..wave.count {
       if @can_search(wave.queries[q])
           and ((old wave.ids)[q] == @winner(wave.queries[q])
@@ -532,16 +476,6 @@ fn Tree.try_rivals(self, edit wave: Wave, side: Side) {
 
     Visit { query: q, place: id } = wave.visits[side].items[n]
     wave.ids[q] = @nearer(id, wave.ids[q], wave.queries[q])
-  }
-
-  prove every q in 0..wave.count {
-    if @can_search(wave.queries[q]) and slots.has(q, @winner_slot(wave.queries[q])) {
-      is_listed(rivals, count, q, @winner(wave.queries[q]))
-    }
-  } by {
-    @winner_is_in_its_leaf(wave.queries[q])
-    n = slots.find(q, @winner_slot(wave.queries[q])) else 0
-    prove rivals[n].query == q and rivals[n].place == @winner(wave.queries[q])
   }
 }
 

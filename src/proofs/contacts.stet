@@ -35,6 +35,4 @@ spec fn Contacts.has_face(self, k: Lane, face: Face) -> Bool {
 proof fn well_inside(squared_along: F64, reach: F64) {
   require 0.0 <= reach <= max_reach, not is_near_rim(squared_along, reach)
   claim identical(overhang_of(squared_along, reach), 0.0)
-
-  if squared_along >= 0.0 { prove squared_along.sqrt() <= reach }
 }

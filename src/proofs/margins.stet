@@ -31,8 +31,6 @@ proof fn lengths_are_close(point: Vector, query: Vector, blur: F64) {
   (a, b, c) =
     (F32(point.x) - F32(query.x), F32(point.y) - F32(query.y), F32(point.z) - F32(query.z))
   (x, y, z) = (point.x - query.x, point.y - query.y, point.z - query.z)
-  prove identical(rough_square_of(point.to_f32(), query.to_f32()), rough_square(a, b, c))
-  prove identical(true_square(point, query), x * x + y * y + z * z)
   offsets_are_close(a, b, c, x, y, z, blur)
 }
 
@@ -77,15 +75,6 @@ proof fn length_ignores_signs(x: F64, y: F64, z: F64) {
   require x.abs() <= 3e9, y.abs() <= 3e9, z.abs() <= 3e9
   claim 0.0 <= x * x + y * y + z * z <= 1e20
   claim are_about_equal(length_of(x.abs(), y.abs(), z.abs()), (x * x + y * y + z * z).sqrt())
-
-  sizes = x.abs() * x.abs() + y.abs() * y.abs() + z.abs() * z.abs()
-  prove identical(length_of(x.abs(), y.abs(), z.abs()), sizes.sqrt())
-  square_ignores_sign(x)
-  square_ignores_sign(y)
-  square_ignores_sign(z)
-  sums_are_about_equal(x.abs() * x.abs(), y.abs() * y.abs(), z.abs() * z.abs(), x * x, y * y, z * z)
-  roots_are_in_order(sizes, x * x + y * y + z * z)
-  roots_are_in_order(x * x + y * y + z * z, sizes)
 }
 
 spec fn are_about_equal(a: F64, b: F64) -> Bool {
@@ -93,30 +82,6 @@ spec fn are_about_equal(a: F64, b: F64) -> Bool {
     and 0.0 <= b <= 1e10
     and a <= b * 1.000000001 + 1e-15
     and b <= a * 1.000000001 + 1e-15
-}
-
-proof fn square_ignores_sign(x: F64) {
-  require x.abs() <= 3e9
-  claim 0.0 <= x * x <= 1e19 and 0.0 <= x.abs() * x.abs() <= 1e19
-  claim x * x <= x.abs() * x.abs() * 1.00000000001 + 1e-50
-  claim x.abs() * x.abs() <= x * x * 1.00000000001 + 1e-50
-}
-
-proof fn sums_are_about_equal(a: F64, b: F64, c: F64, x: F64, y: F64, z: F64) {
-  require 0.0 <= a <= 1e19,
-    0.0 <= b <= 1e19,
-    0.0 <= c <= 1e19,
-    0.0 <= x <= 1e19,
-    0.0 <= y <= 1e19,
-    0.0 <= z <= 1e19
-  require a <= x * 1.00000000001 + 1e-50,
-    b <= y * 1.00000000001 + 1e-50,
-    c <= z * 1.00000000001 + 1e-50
-  require x <= a * 1.00000000001 + 1e-50,
-    y <= b * 1.00000000001 + 1e-50,
-    z <= c * 1.00000000001 + 1e-50
-  claim a + b + c <= (x + y + z) * 1.0000000001 + 1e-40
-  claim x + y + z <= (a + b + c) * 1.0000000001 + 1e-40
 }
 
 proof fn roots_are_in_order(a: F64, b: F64) {
@@ -161,8 +126,6 @@ proof fn axis_is_close(point: F64, query: F64, blur: F64) {
   claim are_close(F64(F32(point) - F32(query)).abs(), (point - query).abs(), blur)
 
   (p, q) = (F32(point), F32(query))
-  rounding_is_close(point)
-  rounding_is_close(query)
   difference_is_close(p, q)
   ends_are_moved(
     F64(p),
@@ -183,16 +146,10 @@ proof fn axis_is_close(point: F64, query: F64, blur: F64) {
   )
 }
 
-proof fn rounding_is_close(value: F64) {
-  require value.abs() <= 1e9
-  claim (F64(F32(value)) - value).abs() <= 6e-8 * value.abs() + 1e-30
-  claim F32(value).abs() <= 1.1e9
-}
-
 proof fn difference_is_close(a: F32, b: F32) {
   require a.abs() <= 1.1e9, b.abs() <= 1.1e9
-  claim F64(a - b).abs() <= (F64(a) - F64(b)).abs() * 1.000000061 + 1e-6 by { cases a - b >= 0.0 }
-  claim (F64(a) - F64(b)).abs() <= F64(a - b).abs() * 1.000000061 + 1e-6 by { cases a - b >= 0.0 }
+  claim F64(a - b).abs() <= (F64(a) - F64(b)).abs() * 1.000000061 + 1e-6
+  claim (F64(a) - F64(b)).abs() <= F64(a - b).abs() * 1.000000061 + 1e-6
 }
 
 proof fn ends_are_moved(a: F64, b: F64, p: F64, q: F64, a_error: F64, b_error: F64) {
@@ -250,13 +207,13 @@ proof fn sides_add_up(x: F64, y: F64, z: F64, r: F64) {
   product_is_at_most_squares(x, 0.577 * r)
   product_is_at_most_squares(y, 0.577 * r)
   product_is_at_most_squares(z, 0.577 * r)
-  prove (x + y + z) * r <= 1.74 * r * r
 }
 
 proof fn product_is_at_most_squares(x: F64, y: F64) {
   require 0.0 <= x <= 1e10, 0.0 <= y <= 1e10
   claim 2.0 * x * y <= (x * x + y * y) * 1.000001 + 1e-50
 
+  // Multiplied out, this is the claim.
   prove (x - y) * (x - y) >= 0.0
 }
 
@@ -297,8 +254,6 @@ proof fn root_of_grown(square: F64, r: F64, e: F64) {
   require 1e-10 <= r <= 1e10, 1e-5 <= e <= 200.0
   require 0.0 <= square <= (r * r + 3.51 * (r * e) + 3.01 * (e * e)) * 1.00000028
   claim square.sqrt() <= (r + 1.76 * e) * 1.00000015
-
-  prove square <= (r + 1.76 * e) * (r + 1.76 * e) * 1.00000029
 }
 
 // The steps from there to `rough_limit`.
@@ -308,15 +263,6 @@ proof fn limit_is_wide_enough(rough: F32, exact: F64, limit: F64, blur: F64) {
   claim rough <= F32((limit.sqrt() + blur) * (limit.sqrt() + blur) * 1.000002)
 
   roots_are_in_order(exact, limit)
-  prove F64(rough).sqrt() <= (limit.sqrt() + blur) * 1.00000041
-  square_is_within(rough, limit.sqrt() + blur)
-}
-
-proof fn square_is_within(rough: F32, widened: F64) {
-  require 0.0 <= rough <= 1e20, 1e-4 <= widened <= 2e18, F64(rough).sqrt() <= widened * 1.00000041
-  claim rough <= F32(widened * widened * 1.000002)
-
-  prove F64(rough) <= widened * widened * 1.000001
 }
 
 // And to `as_rough_as`.

@@ -183,7 +183,6 @@ proof fn Tree.one_more_entrant(
   } by {
     @lane_gives_a_limit(place, lane, query)
     @winner_is_in_its_leaf(query)
-    @winner_beats(0, query)
   }
 }
 
@@ -245,7 +244,4 @@ proof fn ranges_are_no_further(
   require -1.1e9 <= low <= query <= high <= 1.1e9,
     -1.1e9 <= other_low <= point <= other_high <= 1.1e9
   claim gap_between(low, high, other_low, other_high).abs() <= (point - query).abs() <= 3e9
-
-  prove other_low - high <= point - query
-  prove point - query <= other_high - low
 }

@@ -13,18 +13,6 @@ proof fn readings_of_one_region(region: Int, contacts: [Contact], r: Int) {
   }
 }
 
-proof fn readings_of_one_more(region: Int, contacts: [Contact], k: Int) {
-  require 0 <= k < contacts.size
-  claim identical(
-    readings_on(region, contacts[..k + 1]),
-    if contacts[k].site.region == region {
-      readings_on(region, contacts[..k]) + [plain_reading(contacts[k])]
-    } else {
-      readings_on(region, contacts[..k])
-    },
-  )
-}
-
 proof fn readings_of_both(region: Int, first: [Contact], second: [Contact]) {
   claim identical(
     readings_on(region, first + second),

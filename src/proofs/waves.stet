@@ -61,19 +61,6 @@ spec fn is_listed(items: [Visit], count: Int, q: Int, place: Int) -> Bool {
 
 spec fn Visits.has(self, q: Int, place: Int) -> Bool { is_listed(@items, @count, q, place) }
 
-spec fn Visits.find(self, q: Int, place: Int) -> Int? {
-  opaque
-
-  claim if @has(q, place) {
-    result is some(n)
-      and 0 <= n < min(@count, @items.size)
-      and @items[n].query == q
-      and @items[n].place == place
-  }
-
-  @items[..min(@count, @items.size)].find_where(visit => visit.query == q and visit.place == place)
-}
-
 spec fn has_children(items: [Visit], count: Int, parent: Visit, children: Mask) -> Bool {
   every k in 0..width {
     if lanes.has(children, k) {
@@ -130,17 +117,6 @@ proof fn one_more_child(
   claim is_adding(items, first, count, at + 1, parent, children, rest)
 }
 
-proof fn earlier_children_stay(items: [Visit], first: [Visit], count: Int, end: Int) {
-  require items.size == first.size,
-    count <= end,
-    every n in 0..min(count, items.size) { items[n] == first[n] }
-  claim every earlier: Visit {
-    every mask: Mask {
-      if has_children(first, count, earlier, mask) { has_children(items, end, earlier, mask) }
-    }
-  }
-}
-
 // Any lane of any leaf is either unused, or gives a limit that the winner is within.
 proof fn Tree.lane_gives_a_limit(self, place: Int, k: Lane, query: Vector) {
   require @can_search(query), 0 <= place < @leaves.size
@@ -152,12 +128,10 @@ proof fn Tree.lane_gives_a_limit(self, place: Int, k: Lane, query: Vector) {
   claim rough == F32.infinity()
     or (0.0 <= rough <= 1e20 and @bar(query) <= as_rough_as(rough, @blur))
 
-  prove is_sound(@points, @order, @leaves, @level_starts, @places, @blur)
   prove is_leaf_of(@leaves[place], @order, place * width, @points)
   if @order.get(place * width + k) is some(id) {
     @winner_beats(id, query)
   } else {
-    rough_point_is_real(query)
     nowhere_is_far(query.to_f32())
   }
 }
@@ -174,10 +148,6 @@ proof fn nowhere_is_far(query: Vec3<F32>) {
 
   far = F32.infinity()
   prove square_of(far, far, far) == far
-  prove identical(far - query.x, far)
-    and identical(far - query.y, far)
-    and identical(far - query.z, far)
-  prove square_of(far - query.x, far - query.y, far - query.z) == far
 }
 
 // Each query is the one at its origin.

@@ -32,10 +32,6 @@ proof fn Tree.point_is_in_range(self, id: Int, query: Vector) {
   claim is_blur_for(@blur, @points.at(id))
   claim 0.0 <= @true_to(id, query) <= 1e20 and 0.0 <= @rough_to(id, query) <= 1e20
 
-  prove is_sound(@points, @order, @leaves, @level_starts, @places, @blur)
-  prove any other in @order { other == id }
-  prove is_blur_for(@blur, @points.at(id))
-
   lengths_are_close(@points.at(id), query, @blur)
 }
 
@@ -84,13 +80,6 @@ proof fn Tree.winner_is_in_its_leaf(self, query: Vector) {
     Box.at(@points.at(@winner(query)).to_f32()),
   )
   claim @level_starts.size > 0 and @home(query, @level_starts.size) == 0
-
-  prove is_sound(@points, @order, @leaves, @level_starts, @places, @blur)
-  prove any other in @order { other == @winner(query) }
-
-  slot = @winner_slot(query)
-  prove slot < @order.size and @order[slot] == @winner(query)
-  prove is_leaf_of(@leaves[slot / width], @order, slot / width * width, @points)
 }
 
 proof fn Tree.winner_is_in_its_box(self, query: Vector, level: Int) {
@@ -102,10 +91,8 @@ proof fn Tree.winner_is_in_its_box(self, query: Vector, level: Int) {
 
   @winner_is_in_its_leaf(query)
   point = @points.at(@winner(query)).to_f32()
-  prove is_enclosed(@level_starts, @places, @home(query, 0), Box.at(point))
   node = @places[@level_starts[level] + @home(query, level + 1)]
   prove node.encloses(@home(query, level), Box.at(point))
-  rough_point_is_real(query)
   box_is_no_further(node.box(@home_lane(query, level)), point, query.to_f32())
 }
 
