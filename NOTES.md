@@ -28,7 +28,11 @@ None.
   0.1 µm, and judged as it's printed. A deviation equal to the tolerance passes.
 - Where two faces meet at 30 to 150 degrees, a point is measured against the face that it lies on,
   even if a reference point of the other face is nearer.
-- The sheet's thickness is measured from the drawing, and is taken to be about the same all over.
+- The sheet's thickness is measured from the drawing, at a sample of each region's points. The far
+  side is looked for behind any point that's a tenth as deep as the thinnest of those places. In
+  telling which side was scanned, the sheet is taken to be about as thick all over.
+- A region's spacing is the widest step from one of its reference points to the next, leaving out
+  the widest 1%.
 - The surface reaches sideways from each reference point by twice its region's spacing. A point
   beyond that deviates by its distance from there, and doesn't count toward `--min-points`. So extra
   metal at an outline, or in a hole, shows only when it's wider than that reach.
