@@ -91,14 +91,17 @@ the answers are those of the plain methods to the last bit.
 
 | File in src/ | Its job |
 |-|-|
-| nearest.stet | Keeps the reference points in a tree, and searches for one query. |
+| nearest.stet, layout.stet | Keep the reference points in a tree, and search for one query. |
+| margins.stet | Says how far an F32 distance can be from the true one. |
 | packets.stet | Searches for a dense run of queries together. |
 | waves.stet | Searches for scattered queries by turns. |
 | cells.stet | Walks from a guess, when a small drawing has to be tried many ways around. |
-| contacts.stet, sums.stet | Measure the points, and add up the fit's equations. |
+| matcher.stet, look_up.stet, contacts.stet | Move the points, and measure each against its reference point. |
+| sums.stet | Adds up the fit's equations. |
 | quick_input.stet | Reads an ordinary file on every core. A pipe or a quoted cell goes to the slower input.stet. |
 | points.stet | Keeps a point in 8 bytes if all are whole micrometers within a meter of 0, and otherwise in 24. |
-| tally.stet | Keeps only the count and the extremes of a region's readings. |
+| readings.stet, tally.stet | Keep only the count and the extremes of a region's readings. |
+| proofs/ | Has the longer proofs. None of it is in the built program. |
 
 These are for four cores with AVX-512. test/reports.sh has the commands.
 
@@ -111,24 +114,57 @@ These are for four cores with AVX-512. test/reports.sh has the commands.
 A point by a sharp edge is measured on its own, so a drawing that's mostly sharp edges is slower.
 
 ## What's proved
-- A region passes only if its tally counts enough points, and its lowest and highest readings are
-  within its own tolerance. It's unmeasured exactly when the tally counts too few. The part passes
-  only if every region does.
-- A reading that's added to a tally is counted if it's on the surface, and stays between the lowest
-  and the highest, also when tallies are joined. Most readings are only counted, as they're plainly
-  between those two already. That shortcut is only tested.
-- No region passes while a mounting surface is unmeasured, or if the fit reported a doubt.
+The numbers are those of the rules in NOTES.md. The claims to start from are on `main`, `inspect`
+and `Tree.nearest_each`.
+
+**Verdicts (1, 2, 6)**
+- As many points are measured as were read. Each is measured once, against one of the drawing's
+  reference points, and is counted in that point's region.
+- A region passes only if all its points are within its own tolerance, and fails only if one isn't.
+  For a tolerance of up to a meter, rounding lets through no more than 0.0501 µm.
+- It's unmeasured exactly when too few of its points are on the surface.
+- No region passes or fails if the fit says that it didn't settle, if the alignment is in doubt, or
+  while a mounting surface is unmeasured.
+- The report starts with `Part: pass` exactly when every region passes. Apart from `--help`, the
+  exit code is 0 only if they all pass and the report was written.
+
+These start from the points, regions and tolerances as they're held in memory, and from the
+alignment that was found. They don't say that any of those is right, or that a good part passes.
+
+**The motion (3)**
 - The matrix that turns the scan keeps lengths, right angles and handedness to 1 part in 10^12, so
-  it never stretches or mirrors. That the quaternion it's made from has a length of 1 is checked on
-  every call.
+  it never stretches or mirrors. Every point that's measured is moved by that matrix and a shift.
+
+**The nearest point (4)**
+- The searches for one query, for a packet and by turns all pick the point that a plain search in
+  F64s picks, ties included, whatever their guesses. The F32s never rule it out. This is proved for
+  coordinates within a kilometer of 0.
+- Each point's reading starts from those searches, and never from the walk between cells. It's
+  taken against the nearest reference point, unless that one is marked as by a sharp edge, or the
+  point is below it by at least a tenth of the sheet's least thickness.
+
+The proof stops at those two exceptions, where it says only that some reference point is used.
+
+## What's checked on every run
+The program stops if either of these is false, and the proofs above rely on that.
+- The quaternion that a turn is made from has a length of 1.
+- Sorting the reference points into the tree loses none.
 
 ## What's only tested
-- Nearest-point choices, ties included, match a plain search in integers, by each of the searches.
-- The quick reader, the contacts, the sums, the sharp edges, the tallies and the areas match plain
-  versions that are kept in the tests. The three samples' reports match those from before tuning.
-- The fit finds the part and the side that was scanned, follows the mounting surfaces, and knows
-  when to doubt itself.
-- A part that's free to slide or turn is placed on its holes and outline.
-- Each point gives one reading, of the right size, in the right region and on the right side of the
-  sheet.
-- Reading the files, the high and low areas, the report and the exit codes.
+- **Rule 4:** that an F64 distance between whole points isn't rounded, so the plain search in F64s
+  is the one in integers. Also the walk between cells, which an alignment uses, and the searches
+  that take only points that face a certain way.
+- **Rules 5 and 7:** the fit finds the part and the side that was scanned, and follows the mounting
+  surfaces. A part that's free to slide or turn is placed on its holes and outline.
+- **Rule 6:** a fit that says it has settled has arrived, and mounting surfaces that are scanned too
+  thinly are doubted.
+- **Rule 8:** a point stays on its own side of the sheet, in the fit, in choosing a place, in the
+  tallies and in the areas.
+- Measuring the sheet's thickness and each region's spacing, finding the sharp edges, and choosing
+  the face that a point by one is on.
+- A deviation has the right size and sign, also beyond the surface's edge.
+- Reading the files and options, giving each row its region and tolerance, and that sorting the scan
+  keeps the same points.
+- The high and low areas, the rest of the report, and exit code 2.
+- The quick reader, the contacts, the sums, the sharp edges and the areas match plain versions that
+  are kept in the tests. The three samples' reports match those from before tuning.
