@@ -232,3 +232,28 @@ test "a dent that's nearly half the sheet deep is tallied and listed on its own 
     })
   }
 }
+
+// What a scanner sees of a strip from above and from the sides.
+fn top_and_cut_edges(strip: Strip) -> List<ReferenceRow> {
+  grid = Grid { phase: 0.5 }
+  strip.rows(:top, grid) + strip.cut_edges([500.0], grid)
+}
+
+test "a good part passes though its cut edge is scanned and its other end is hidden" {
+  set_time_limit(480s)
+  strip = Strip { legs: [8000.0, 4000.0], bends: [90.0], width: 12_000.0 }
+  scan = top_and_cut_edges(strip).filter(row => row.at.y < 5000.0).map(row => row.at + mm(0, 2, 0))
+  drawing = drawing_of(strip.solid(), ["base"])
+  expect inspect_any_order(drawing, scan, 10).verdicts.whole_part == :passed
+}
+
+test "a part isn't turned around for its cut edge, so that a dent goes on a looser region" {
+  set_time_limit(480s)
+  strip = Strip { legs: [6000.0, 4000.0, 6000.0], bends: [90.0, -90.0], width: 12_000.0 }
+  var scan =
+    top_and_cut_edges(strip).filter(row => row.at.y < 10_000.0).map(row => row.at + mm(0, 2, 0))
+  scan[22].z -= 150.0
+  drawing = drawing_of(strip.solid(), ["base"])
+  expect inspect_any_order(drawing, scan, 10).verdicts.regions
+    == [:failed, :passed, :passed, :passed, :passed]
+}

@@ -89,3 +89,35 @@ pub fn named_under(rows: [ReferenceRow]) -> List<ReferenceRow> {
 pub fn both_sides(top: [ReferenceRow], under: [ReferenceRow]) -> List<ReferenceRow> {
   List.filled_by(top.size * 2, k => if k % 2 == 0 { top[k / 2] } else { under[k / 2] })
 }
+
+// The cut edges all around the strip. Their points are in lines that are `depths` below the top.
+pub fn Strip.cut_edges(self, depths: [F64], grid: Grid = Grid {}) -> List<ReferenceRow> {
+  top = @rows(:top, grid)
+  corners = @rows(:top)
+  var rows = List<ReferenceRow>()
+  for depth in depths {
+    for row in top.filter(each => each.at.y == top[0].at.y) {
+      rows.push(edge_below(row, depth, 0.0, vec3(0.0, -1.0, 0.0)))
+      rows.push(edge_below(row, depth, @width, vec3(0.0, 1.0, 0.0)))
+    }
+
+    for y in grid.along(@width) {
+      rows.push(edge_below(corners[0], depth, y, vec3(-1.0, 0.0, 0.0)))
+      rows.push(edge_below(corners[corners.size - 1], depth, y, top_normal(@bends.sum() + 90.0)))
+    }
+  }
+
+  rows
+}
+
+fn edge_below(top: ReferenceRow, depth: F64, y: F64, normal: Vector) -> ReferenceRow {
+  at = (vec3(top.at.x, y, top.at.z) - top.normal * depth).map(part => part.round())
+  ReferenceRow { at, normal, region: "edge", tolerance: 200 }
+}
+
+// Both sides and the cut edges, as a solid model gives them.
+pub fn Strip.solid(self, grid: Grid = Grid {}) -> List<ReferenceRow> {
+  @rows(:top, grid)
+    + @rows(:under, grid)
+    + @cut_edges([thickness / 2.0], Grid { ..grid, phase: 0.5 })
+}
