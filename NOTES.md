@@ -23,6 +23,8 @@ None.
 - If they leave the part free to slide or turn, the best fit of the whole part settles those motions
   alone, and the report says so. It puts the part where its holes and outline agree with the
   drawing's, if there's such a place. If not, the part stays where the fit left it.
+- Low points at the end of a scan are taken for a cut edge if a free motion can lay more than five
+  of them on one.
 - The search for that place gives up after 10 million matches, or 3,000 for each scanned point.
 - A point's deviation is its height along its nearest reference point's direction. It's rounded to
   0.1 µm, and judged as it's printed. A deviation equal to the tolerance passes.

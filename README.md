@@ -81,6 +81,7 @@ NOTES.md has the finer rules.
 src/align.stet tries 26 starting positions on a sample, so the part can lie any way around.
 src/sides.stet moves each result through the sheet to find the side that was scanned, and
 src/slide.stet searches the free motions for a place where the holes and outline agree.
+src/seat.stet pushes a scanned cut edge along those motions until it's on the drawing's.
 src/place.stet has the rules for choosing among the results. Each fit, in src/fit.stet, repeats two
 steps until the scan stops moving: match each point to its nearest reference, and turn and shift the
 scan toward those references' planes.

@@ -1,6 +1,6 @@
 // Aligns a scan however the part lay on the table. A fit only finds the best position near its
-// start, so this tries several starts on a sample, puts each on the right side of the sheet, and
-// slides it clear of the holes. Then it fits the whole scan from the best.
+// start, so this tries several starts on a sample, puts each on the right side of the sheet,
+// slides it clear of the holes, and seats its cut edges. Then it fits the whole scan from the best.
 import parallel
 import extra/space { Mat3, Quat }
 import ./drawing { Drawing }
@@ -10,6 +10,7 @@ import ./nearest
 import ./place { Place }
 import ./points { Point }
 import ./sampling
+import ./seat
 import ./sides
 import ./slide
 import ./spread { Spread }
@@ -112,7 +113,10 @@ fn best_places<P: Point>(
   faultless_angles =
     fitted.filter(each => each.is_faultless(drawing)).map(each => each.motion.angle())
   max_angle = (faultless_angles.min() else F64.infinity()) - motion.same_way_angle
-  places = parallel.map(fitted, each => slid_clear(drawing, fitter, points, each, max_angle))
+  places = parallel.map(fitted, each => {
+    seated(drawing, fitter, points, slid_clear(drawing, fitter, points, each, max_angle))
+  })
+
   if places.size == 1 { return places }
 
   // A place that misses the mounting surfaces is free to even out a flaw. So the others also stay
@@ -146,6 +150,12 @@ fn slid_clear<P: Point>(
   clear = slide.clear_place(drawing, freedom, points, start.motion, max_angle) else return start
   both = [start, fitted_place(drawing, fitter, points, clear)]
   place.clearest(drawing, place.closest_fits(both))[0]
+}
+
+fn seated<P: Point>(drawing: Drawing, fitter: Fitter, points: [P], start: Place) -> Place {
+  sample = sampling.sample(points, fine_sample_size)
+  motion = seat.on_cut_edges(drawing, fitter, sample, start.motion) else return start
+  Place.of(drawing, points, motion)
 }
 
 fn choose(drawing: Drawing, places: [Place]) -> Place {

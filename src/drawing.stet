@@ -32,7 +32,7 @@ fn Region.max_edge_reach(self) -> F64 { 8.0 * @spacing }
 
 pub data Site { at: Vector, normal: Vector, region: Size }
 
-inline fn Site.height_of(self, point: Vector) -> F64 { (point - @at).dot(@normal) }
+pub inline fn Site.height_of(self, point: Vector) -> F64 { (point - @at).dot(@normal) }
 
 // The way to the point if its height is ignored.
 inline fn Site.offset_along(self, point: Vector) -> Vector {
@@ -75,11 +75,12 @@ type Face {
 // Regions and sites are in the file's order. The tree has the sites' positions.
 pub type Drawing {
   pub readonly regions: List<Region>,
-  pub readonly sheet: Sheet? = none,  // This is none unless both sides are drawn.
+  pub readonly sheet: Sheet? = none,     // This is none unless both sides are drawn.
+  pub readonly edge_ids: List<Id> = [],  // the sites that have an edge reach
   tree: nearest.Tree,
   faces: List<Face>,
   face_ids: List<u32>,
-  edge_spots: Set<[u32; 3]> = Set(),  // of the sites that have an edge reach
+  edge_spots: Set<[u32; 3]> = Set(),  // of the sites in `edge_ids`
 }
 
 pub fn Drawing.positions(self) -> read Points { @tree.points }
@@ -135,6 +136,7 @@ pub fn Drawing.new(take reference: Reference, mounts: [Text], spacing: F64? = no
   for edit face in drawing.faces { face.reach = drawing.regions[face.region].reach }
   drawing.sheet = drawing.measure_sheet()
   for id, edge_reach in drawing.find_edges() {
+    drawing.edge_ids.push(id)
     drawing.edge_spots.add(spot_of(drawing.site(id).at))
     drawing.faces.push(Face { ..drawing.face(id), edge_reach })
     drawing.face_ids[id] = u32(drawing.faces.size - 1)

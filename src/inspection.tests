@@ -257,3 +257,12 @@ test "a part isn't turned around for its cut edge, so that a dent goes on a loos
   expect inspect_any_order(drawing, scan, 10).verdicts.regions
     == [:failed, :passed, :passed, :passed, :passed]
 }
+
+test "a part isn't slid to make a cut edge of a nick at the end of the scan" {
+  set_time_limit(480s)
+  strip = Strip { legs: [8000.0, 4000.0], bends: [90.0], width: 5000.0 }
+  var scan = strip.rows(:top, Grid { phase: 0.4 }).map(row => row.at)
+  scan[15].z -= 200.0
+  drawing = drawing_of(strip.solid(), ["base"])
+  expect inspect_any_order(drawing, scan, 10).verdicts.regions[0] == :failed
+}
