@@ -340,3 +340,10 @@ test "a point stays on its own side where the sheet is much thinner than it most
   contact = drawing.contact(mm(3, 1, 0))
   expect drawing.regions[contact.site.region].name == "base" and contact.deviation() == 0.0
 }
+
+test "a point between the lines of sites on a tight bend is on the surface" {
+  strip = Strip { legs: [6000.0, 6000.0], bends: [90.0], width: 8000.0 }
+  drawing = drawing_of(strip.rows(:under, Grid { step: 2000.0, bend_steps: 8 }), [])
+  contact = drawing.contact(vec3(6707.0, 3000.0, -1293.0))
+  expect contact.deviation().abs() < 1.0 and contact.is_on_surface()
+}
