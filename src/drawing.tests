@@ -347,3 +347,31 @@ test "a point between the lines of sites on a tight bend is on the surface" {
   contact = drawing.contact(vec3(6707.0, 3000.0, -1293.0))
   expect contact.deviation().abs() < 1.0 and contact.is_on_surface()
 }
+
+type BendSteps = Int where 4 <= it <= 30
+
+test "all of a perfect strip is on the surface, however finely its bend is drawn" (
+  degrees: BendDegrees,
+  radius: BendRadius,
+  step: Step,
+  phase: Tenths,
+  bend_steps: BendSteps,
+  side: Side,
+) {
+  strip = Strip {
+    legs: [4000.0, 4000.0],
+    bends: [F64(degrees)],
+    radius: F64(radius),
+    width: 6000.0,
+  }
+
+  grid = Grid { step: F64(step), phase: F64(phase) / 20.0, bend_steps }
+  points = strip.rows(side, Grid { step: 700.0, bend_steps: 13 }).map(row => row.at)
+  drawing_of(strip.rows(side, grid), [])
+    .each_contact(points, Motion.identity(), contact => { expect contact.is_on_surface() })
+}
+
+test "the cut edges of a channel aren't taken for the lines of one surface" {
+  strip = Strip { legs: [9000.0, 9000.0, 9000.0], bends: [90.0, each(90.0, -90.0)], width: 6000.0 }
+  expect drawing_of(strip.solid(), []).regions.all(region => region.spacing <= 1001.0)
+}
