@@ -42,7 +42,7 @@ Coordinates are in micrometers, may have fractions, and must be within 25 m of 0
 |-|-|
 | `--mount REGION` | A mounting surface to align on. Give at least one. |
 | `--min-points N` | A region with fewer scanned points is unmeasured. It's 10 by default. |
-| `--spacing UM` | The widest step between reference points. It's measured if you leave it out, so give it only if the drawing is sampled in widely spaced lines, or very unevenly. |
+| `--spacing UM` | The widest step between reference points. It's measured if you leave it out, so give it only if the drawing is sampled very unevenly. |
 
 ## Verdicts
 | Verdict | Meaning |

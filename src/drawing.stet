@@ -3,7 +3,7 @@
 // Each reference point, or site, stands for a small flat disk of the surface. So a point between
 // two sites of a flat face deviates only by its height, but one where the drawing has no surface at
 // all, as in a hole that wasn't punched, deviates by its whole distance.
-part contacts, look_up, matcher, proofs/contacts
+part contacts, look_up, matcher, spacing, proofs/contacts
 
 import parallel
 import ./lanes { Floats, Lane, Mask, Packet, greater, lesser, width }
@@ -314,24 +314,6 @@ fn Drawing.may_be_by_edge(self, ids: [Id]) -> Bool {
   @tree.nearest_where(first.at, limit, facing, other => {
     @face(other).normal.dot(first.normal).abs() < sharp
   }) is not none
-}
-
-// Nearly the widest distance from one of these sites to its neighbor, so that it suits their sparse
-// parts, but a few lone sites don't count. It's 0 if no site has a neighbor.
-fn Drawing.measure_spacing(self, region: Region) -> F64 {
-  gaps = sampling.sample(region.site_ids, 2000).filter_map(id => {
-    site = @site(id)
-
-    // A repeat of the site isn't its neighbor, and nor is the far side of the sheet.
-    facing = Facing { direction: site.normal, low: 0.5 }
-    neighbor = try @tree.nearest_where(site.at, F64.max_value(), facing, other => {
-      @site(other).at != site.at and @site(other).normal.dot(site.normal) > 0.5
-    })
-
-    (@site(neighbor).at - site.at).length()
-  })
-
-  if gaps.is_empty() { 0.0 } else { gaps.sorted_by(gap => gap)[(gaps.size - 1) * 99 / 100] }
 }
 
 // Where a point lies against a site's disk: `height` above its plane, and `overhang` beyond its

@@ -375,3 +375,11 @@ test "the cut edges of a channel aren't taken for the lines of one surface" {
   strip = Strip { legs: [9000.0, 9000.0, 9000.0], bends: [90.0, each(90.0, -90.0)], width: 6000.0 }
   expect drawing_of(strip.solid(), []).regions.all(region => region.spacing <= 1001.0)
 }
+
+test "lines that are 30 degrees apart around a wide bend are one surface" {
+  strip = Strip { legs: [4000.0, 4000.0], bends: [120.0], radius: 2480.0, width: 6000.0 }
+  drawing = drawing_of(strip.rows(:top, Grid { step: 500.0, phase: 0.05 }), [])
+  for row in strip.rows(:top, Grid { step: 700.0, bend_steps: 13 }) {
+    expect drawing.contact(row.at).is_on_surface()
+  }
+}
