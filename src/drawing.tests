@@ -383,3 +383,21 @@ test "lines that are 30 degrees apart around a wide bend are one surface" {
     expect drawing.contact(row.at).is_on_surface()
   }
 }
+
+test "a point beside a cut edge isn't measured against a site that doesn't reach it" {
+  strip = Strip { legs: [9000.0, 7000.0], bends: [90.0], radius: 2991.0, width: 7000.0 }
+  grid = Grid { step: 2000.0 }
+  rows = strip.rows(:top, grid)
+    + strip.rows(:under, Grid { ..grid, phase: 0.3 })
+    + strip.cut_edges([250.0, 750.0], Grid { ..grid, phase: 0.5 })
+  expect drawing_of(rows, []).contact(vec3(8991.0, 6991.0, -1001.0)).deviation().abs() < 50.0
+}
+
+test "a point near a corner finds the top, though its nearest site is underneath" {
+  plate = Strip { legs: [9000.0], bends: [], width: 8400.0 }
+  grid = Grid { step: 3000.0, phase: 0.5 }
+  rows = plate.rows(:top, grid)
+    + plate.rows(:under, Grid { ..grid, phase: 0.25 })
+    + plate.cut_edges([250.0], grid)
+  expect drawing_of(rows, []).contact(vec3(620.0, 600.0, 0.0)).deviation() == 0.0
+}
