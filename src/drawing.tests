@@ -401,3 +401,34 @@ test "a point near a corner finds the top, though its nearest site is underneath
     + plate.cut_edges([250.0], grid)
   expect drawing_of(rows, []).contact(vec3(620.0, 600.0, 0.0)).deviation() == 0.0
 }
+
+test "every point of a perfect solid is measured against a face that it lies on" (seed: u32) {
+  set_time_limit(120s)
+  var rng = random.new(seed)
+  strip = Strip {
+    legs: [6000.0 + 3000.0 * rng.float(), 6000.0],
+    bends: [[45.0, 90.0, -90.0][rng.below(3)]],
+    radius: 1000.0 + 2000.0 * rng.float(),
+    width: 6000.0 + 3000.0 * rng.float(),
+  }
+
+  grid = Grid { step: 1000.0 + 2000.0 * rng.float(), bend_steps: 6 }
+  sides = Side.all.map(side => strip.rows(side, Grid { ..grid, phase: rng.float() / 2.0 }))
+  edges = strip.cut_edges([250.0, 750.0][..1 + rng.below(2)], Grid { ..grid, phase: 0.5 })
+  drawing = drawing_of(sides.flatten() + edges, [])
+
+  // By the bend, a point is as much as `height` off the plane of the nearest site on its own side.
+  fine = Grid { step: 700.0, phase: rng.float() }
+  var scanned = strip.cut_edges([1000.0 * rng.float()], fine), height = 0.0
+  for side in Side.all {
+    for row in strip.rows(side, fine) {
+      own = sides[Int(side)].min_by(site => (site.at - row.at).length()) else panic("it has sites")
+      height = max(height, (row.at - own.at).dot(own.normal).abs())
+      scanned.push(row)
+    }
+  }
+
+  for row in scanned {
+    expect drawing.contact(row.at).deviation().abs() <= height + 2.0 * rounding
+  }
+}
