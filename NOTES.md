@@ -34,8 +34,8 @@ None.
   side is looked for behind any point that's a tenth as deep as the thinnest of those places. In
   telling which side was scanned, the sheet is taken to be about as thick all over.
 - A region's spacing is the widest step from one of its reference points to its nearest neighbor,
-  leaving out the widest 1%. If most of its points are in three or more evenly spaced lines, it's at
-  least 0.6 of the distance between those.
+  leaving out the widest 1%. If over a quarter of its points are in three or more evenly spaced
+  lines, it's at least 0.6 of the distance between those.
 - The surface reaches sideways from each reference point by twice its region's spacing. A point
   beyond that deviates by its distance from there, and doesn't count toward `--min-points`. So extra
   metal at an outline, or in a hole, shows only when it's wider than that reach.

@@ -411,21 +411,43 @@ fn curves_toward(site: Site, next: Site, point: Vector) -> Bool {
     and (point - site.at).dot(way) * (next.at - site.at).dot(way) > 0.0
 }
 
+// Only three faces meet at a corner, but the way there may lead by the far side of the sheet, and
+// by a site that's further around a bend.
+const max_crossings = 4
+
 // Goes from a site to the face that the point is on, by way of the sites that `accepts` allows.
 fn Drawing.site_across_edges(self, start: Id, point: Vector, accepts: fn(Site) -> Bool) -> Id {
   var id = start
-  for _ in 0..2 {  // Three faces meet at a corner.
+  for _ in 0..max_crossings {
     site = @site(id)
     reach = @face(id).edge_reach
     if reach == 0.0 { break }
     id = @tree.nearest_where(point, reach * reach, site.sharp_ways(), other => {
       accepts(@site(other))
         and @is_truer(@site(other), site, point)
+        and @site(other).distance_along(point) <= @face(other).reach
         and not @bends_away(@site(other), site, point)
     }) else break
   }
 
-  id
+  if id == start { id } else { @nearest_around_bend(id, point, accepts) }
+}
+
+// A crossing may land on the right face, but some way around a bend from the point.
+fn Drawing.nearest_around_bend(self, start: Id, point: Vector, accepts: fn(Site) -> Bool) -> Id {
+  var id = start
+  loop {
+    site = @site(id)
+    limit = (point - site.at).length_squared()
+    facing = Facing { direction: site.normal, low: 0.866, high: 0.9999 }
+    id = @tree.nearest_where(point, limit, facing, other => {
+      next = @site(other)
+      (point - next.at).length_squared() < limit
+        and accepts(next)
+        and not is_sharp(site, next)
+        and curves_toward(site, next, point)
+    }) else return id
+  }
 }
 
 // Whether two sites' faces meet at between 30 and 150 degrees.

@@ -7,13 +7,13 @@ const pitch_share = 0.6
 // Nearly the widest distance from one of these sites to its neighbor, so that it suits their sparse
 // parts, but a few lone sites don't count. It's 0 if no site has a neighbor.
 //
-// If most are in lines, as around a tight bend, it also suits the step from line to line.
+// If many are in lines, as around a tight bend, it also suits the step from line to line.
 fn Drawing.measure_spacing(self, region: Region) -> F64 {
   gaps = sampling.sample(region.site_ids, 2000).filter_map(id => @step_from(@site(id))?.length())
   if gaps.is_empty() { return 0.0 }
 
   pitches = sampling.sample(region.site_ids, 200).map(id => @line_pitch(@site(id)) else 0.0)
-  max(percentile(gaps, 99), percentile(pitches, 50) * pitch_share)
+  max(percentile(gaps, 99), percentile(pitches, 75) * pitch_share)
 }
 
 fn percentile(lengths: [F64], percent: Int) -> F64 {
@@ -38,7 +38,7 @@ fn Drawing.line_pitch(self, site: Site) -> F64? {
   pitch = (next.at - site.at).length()
   has_third = [(site, next), (next, site)].any(((middle, end)) => {
     other_end = end.at - middle.offset_along(end.at) * 2.0
-    @nearest_alike(middle, other_end, (pitch / 2.0).powi(2), _ => true) is not none
+    @nearest_alike(middle, other_end, (pitch / 4.0).powi(2), _ => true) is not none
   })
 
   if has_third { pitch } else { none }
