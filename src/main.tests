@@ -154,8 +154,7 @@ test "a wider spacing lets the surface reach further" with scenarios {
 }
 
 // The first of the coarse sites is further from the border than the fine ones reach.
-test "a good part with a fine region beside a coarse one passes if it's given the wider spacing"
-    with scenarios {
+test "a good part with a fine region beside a coarse one passes" with scenarios {
   fine = Face { region: "fine", corner: mm(0, 0, 0), across: mm(2, 0, 0), up: mm(0, 4, 0) }
   coarse = Face { ..fine, region: "coarse", corner: mm(2, 0, 0), across: mm(8, 0, 0) }
   drawn = (rows_of([fine], 100) + rows_of([coarse], 2000)).map(row => {
@@ -165,7 +164,7 @@ test "a good part with a fine region beside a coarse one passes if it's given th
   scanned = rows_of([fine, coarse], 250).map(row => "{row.at.x},{row.at.y},0\n")
   with_scan("x_um,y_um,z_um\n" + scanned.join(""), () => {
     write_file("drawing.csv", drawing_header + drawn.join(""))
-    expect run_command("drawing.csv scan.csv -m fine --spacing 2000").exit_code == 0
+    expect run_command("drawing.csv scan.csv -m fine {each("", "--spacing 2000")}").exit_code == 0
   })
 }
 
