@@ -432,3 +432,29 @@ test "every point of a perfect solid is measured against a face that it lies on"
     expect drawing.contact(row.at).deviation().abs() <= height + 2.0 * rounding
   }
 }
+
+type Fineness = Int where 2 <= it <= 10
+
+test "a fine ring joins the coarse plate around it, and keeps its hole" (
+  fineness: Fineness,
+  offset: (Tenths, Tenths),
+) {
+  set_time_limit(120s)
+  center = mm(7.0 + F64(offset.0) / 5.0, 7.0 + F64(offset.1) / 5.0, 0)
+  step = 2000.0 / F64(fineness)
+  square = Face {
+    region: "ring",
+    corner: center - mm(4, 4, 0),
+    across: mm(8, 0, 0),
+    up: mm(0, 8, 0),
+  }
+
+  ring = rows_of([square], step).filter(row => 2.5 * step < (row.at - center).length() < 4000.0)
+  plate = top_rows(0, 16, 16, 2000).filter(row => (row.at - center).length() >= 4000.0)
+  drawing = drawing_of(ring + plate, [])
+
+  expect not drawing.contact(center).is_on_surface()
+  metal =
+    top_rows(0, 16, 16, 400).map(row => row.at).filter(at => (at - center).length() > 2.5 * step)
+  drawing.each_contact(metal, Motion.identity(), contact => { expect contact.is_on_surface() })
+}
