@@ -39,6 +39,7 @@ None.
 - The surface reaches sideways from each reference point by twice its region's spacing. A point
   beyond that deviates by its distance from there, and doesn't count toward `--min-points`. So extra
   metal at an outline, or in a hole, shows only when it's wider than that reach.
+- A fine region's points that border a coarser region reach as far as that region's spacing.
 - The fit is least squares. Each mounting surface counts the same, whatever its size. A point that's
   out of tolerance pulls no harder than one at the limit.
 - A fit has settled when a round moves the part by less than 0.01 µm. It gets 100 rounds.

@@ -67,10 +67,9 @@ NOTES.md has the finer rules.
   the slide.
 - The surface reaches two reference steps beyond its outline and into its holes. In a direction
   that's free, extra metal can use that at both ends, so up to four steps of it can pass.
-- Where the drawing's steps change by about eight times or more, a good part may not pass, because
-  the fine reference points don't reach half way to the coarse ones. The same goes for a coarse
-  patch that has under 1% of its region's reference points, where a point may also be measured
-  against the far side. Give `--spacing` the widest step.
+- A good part may not pass if a coarse patch has under 1% of its region's reference points, and a
+  point there may be measured against the far side. Make the patch a region of its own, or give
+  `--spacing` the widest step.
 - If the drawing has both sides of the sheet, a point is measured against the side that it's closer
   to. So **a point deeper than half the sheet may be taken for the far side:** a dent of 700 in a
   sheet of 1000 reads as -300 there. On a bend, half way is judged from an arc through the reference

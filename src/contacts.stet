@@ -23,7 +23,13 @@ pub inline fn Contacts.site(self, k: Lane) -> Site {
 }
 
 pub inline fn Contacts.get(self, k: Lane) -> Contact {
-  Contact { site: @site(k), point: @points.get(k), height: @heights[k], overhang: @overhangs[k] }
+  Contact {
+    site: @site(k),
+    point: @points.get(k),
+    height: @heights[k],
+    overhang: @overhangs[k],
+    reach: @reaches[k],
+  }
 }
 
 pub spec fn Contacts.list(self) -> [Contact] {
@@ -124,6 +130,7 @@ spec fn Drawing.is_contact_with(self, contact: Contact, id: Int, point: Vector) 
     point,
     height: site.height_of(point),
     overhang: overhang_of(site.offset_along(point).length_squared(), face.reach),
+    reach: face.reach,
   })
 }
 

@@ -62,7 +62,7 @@ type Face {
   normal: Vector,
   region: u32,
   tolerance: F64,      // the region's
-  reach: Reach = 0.0,  // the region's
+  reach: Reach = 0.0,  // the region's, or more beside a coarser one
 
   // Beside a sharp edge, how far to look for the face across it. That's the longer of the two
   // faces' reaches. Anywhere else it's 0.
@@ -134,15 +134,21 @@ pub fn Drawing.new(take reference: Reference, mounts: [Text], spacing: F64? = no
   }
 
   for edit face in drawing.faces { face.reach = drawing.regions[face.region].reach }
+  for id, reach in drawing.find_seams() { drawing.set_face(id, Face { ..drawing.face(id), reach }) }
   drawing.sheet = drawing.measure_sheet()
   for id, edge_reach in drawing.find_edges() {
     drawing.edge_ids.push(id)
     drawing.edge_spots.add(spot_of(drawing.site(id).at))
-    drawing.faces.push(Face { ..drawing.face(id), edge_reach })
-    drawing.face_ids[id] = u32(drawing.faces.size - 1)
+    drawing.set_face(id, Face { ..drawing.face(id), edge_reach })
   }
 
   drawing
+}
+
+// Gives one site a face of its own.
+fn Drawing.set_face(edit self, id: Id, face: Face) {
+  @faces.push(face)
+  @face_ids[id] = u32(@faces.size - 1)
 }
 
 // The same drawing, made quicker to match with points that are far from it.
@@ -265,6 +271,10 @@ fn Drawing.find_edges(self) -> Map<Id, F64> {
     found
   })
 
+  longest_reaches(pairs)
+}
+
+fn longest_reaches(pairs: [List<(Id, F64)>]) -> Map<Id, F64> {
   var reaches = Map<Id, F64>()
   for found in pairs {
     for (id, reach) in found {
@@ -317,8 +327,8 @@ fn Drawing.may_be_by_edge(self, ids: [Id]) -> Bool {
 }
 
 // Where a point lies against a site's disk: `height` above its plane, and `overhang` beyond its
-// rim.
-pub data Contact { site: Site, point: Vector, height: F64, overhang: F64 }
+// rim, which is `reach` from the site.
+pub data Contact { site: Site, point: Vector, height: F64, overhang: F64, reach: F64 }
 
 pub fn Contact.is_on_surface(self) -> Bool { @overhang <= negligible }
 

@@ -15,9 +15,10 @@ fn Drawing.contact(self, point: Vector) -> Contact {
 fn Drawing.plain_contact(self, point: Vector) -> Contact {
   nearest_id =
     @positions().list().find_min_by(at => (at - point).length_squared()) else panic("no sites")
-  site = @site(@site_under(u32(nearest_id), point))
-  overhang = max(site.distance_along(point) - @regions[site.region].reach, 0.0)
-  Contact { site, point, height: site.height_of(point), overhang }
+  id = @site_under(u32(nearest_id), point)
+  (site, reach) = (@site(id), @face(id).reach)
+  overhang = max(site.distance_along(point) - reach, 0.0)
+  Contact { site, point, height: site.height_of(point), overhang, reach }
 }
 
 test "contacts that are worked out together are the plain ones" (seed: u32) {

@@ -18,8 +18,7 @@ fn plain_place(drawing: Drawing, points: [Vector], motion: Motion) -> Place {
       distance = min(distance, (contact.deviation() - sheet.thickness).abs())
     }
 
-    reaches =
-      contact.distance_along() / max(drawing.regions[contact.site.region].reach, usual_reach)
+    reaches = contact.distance_along() / max(contact.reach, usual_reach)
     place.misfit += max(distance - tightest, 0.0) * share
     place.outline_misfit += (reaches - grid_gap).clamp(0.0, 1.0) * share
     place.worst_distance = max(place.worst_distance, distance)

@@ -186,7 +186,7 @@ fn Search.worst_of(self, points: [Vector], slide: Motion) -> (Vector, Contact) {
 // a point in the hole is high on that wall, and has only the wall's tolerance.
 fn Search.gap(self, contact: Contact, play: F64) -> F64 {
   tolerance = @drawing.tolerance_at(contact)
-  limit = @drawing.regions[contact.site.region].reach + tolerance
+  limit = contact.reach + tolerance
   gap = ((contact.point - contact.site.at).length() - play) / limit
   if @freedom.keeps_height(contact.point, contact.site.normal) { return gap }
   max(gap, (contact.height - play) / tolerance)

@@ -52,10 +52,56 @@ fn Drawing.nearest_alike(
   squared_limit: F64,
   accepts: fn(Id) -> Bool,
 ) -> Site? {
-  facing = Facing { direction: site.normal, low: 0.5 }
-  found = try @tree.nearest_where(spot, squared_limit, facing, id => {
-    @face(id).normal.dot(site.normal) > 0.5 and accepts(id)
+  found = try @tree.nearest_where(spot, squared_limit, site.alike_ways(), id => {
+    is_alike(@site(id), site) and accepts(id)
   })
 
   @site(found)
+}
+
+fn is_alike(a: Site, b: Site) -> Bool { a.normal.dot(b.normal) > 0.5 }
+
+fn Site.alike_ways(self) -> Facing { Facing { direction: @normal, low: 0.5 } }
+
+// A fine site that borders a coarse region is the nearest for half the way across, which may be
+// further than its region reaches. This returns each such site, and the coarse step as its reach.
+fn Drawing.find_seams(self) -> Map<Id, F64> {
+  finest = @regions.map(region => region.reach).min() else panic("there are regions")
+  coarse_ids = @regions.flat_map(region => {
+    if region.reach / 2.0 > finest { copy region.site_ids } else { [] }
+  })
+
+  longest_reaches(parallel.map(coarse_ids, id => @seam_beside(id)))
+}
+
+// The fine sites that have only a gap between them and this one.
+fn Drawing.seam_beside(self, id: Id) -> List<(Id, F64)> {
+  (site, reach) = (@site(id), @face(id).reach)
+  step = reach / 2.0
+  var fine_ids = List<Id>(), own_count = 0
+  @tree.each_within(site.at, reach * reach, site.alike_ways(), other => {
+    if not is_beside(@site(other), site) { return }
+    if @face(other).region == site.region { own_count += 1 }
+    if @face(other).reach < step { fine_ids.push(other) }
+  })
+
+  // The step of a site or two that stand alone is only how far they are from the rest.
+  if own_count < 2 { return [] }
+
+  fine_ids
+    .filter(fine_id => {
+      way = @site(fine_id).at - site.at
+      limit = (way * (seam_share / 2.0)).length_squared()
+      @nearest_alike(site, site.at + way / 2.0, limit, other => @face(other).reach < step) is none
+    })
+    .map(fine_id => (fine_id, step))
+}
+
+// This much of the way across a seam has no fine sites near it. So a hole that has fine sites all
+// around it isn't taken for one.
+const seam_share = 0.7
+
+// Whether `other` is another place on the same surface, which may curve a little.
+fn is_beside(other: Site, site: Site) -> Bool {
+  is_alike(other, site) and site.height_of(other.at).abs() < site.distance_along(other.at) / 4.0
 }
