@@ -34,6 +34,13 @@ test "a drawing's directions are scaled to a length of 1" {
   ]
 }
 
+test "any kind of space around a region's name is left out" {
+  space = each(" ", "\t", "\u{a0}", "\u{3000}")
+  rows = rows_in(read_drawing(drawing_header + "0,0,0,0,0,1,{space}取付面{space},50\n"))
+  expect rows[0].region == "取付面"
+  expect drawing_problem("0,0,0,0,0,1,{space},50") == "2: the region has no name"
+}
+
 test scan_problem {
   ""                            => "1: the header needs one column named x_um (of x_um,y_um,z_um)"
   "x,y,z\n1,2,3"                => "1: the header needs one column named x_um (of x_um,y_um,z_um)"
