@@ -9,6 +9,7 @@ import csv
 import io
 import masks
 import parallel
+import unicode
 import vectors { vec3 }
 import csv/split
 import ./reference { Reference, ReferenceRow }
@@ -70,8 +71,9 @@ fn reference_row(cell: fn(Size) -> Str) -> ReferenceRow {
 }
 
 fn region(cell: Str) -> Text {
-  if cell.trim().is_empty() { fail BadRow { problem: "the region has no name" } }
-  cell.trim()
+  name = unicode.trim(cell)
+  if name.is_empty() { fail BadRow { problem: "the region has no name" } }
+  name
 }
 
 fn tolerance(cell: Str) -> Tolerance {
