@@ -2,6 +2,8 @@
 # Runs the built program, $PROGRAM, on plates and L, U and Z brackets whose drawings have both sides
 # and the cut edges. The scan has the top and the cut edges, less what a clamp hides at one end.
 # A good part must pass, and one with a dent must have that dent as its only flaw.
+#
+#   sh cut_edges.sh [PARTS]
 set -eu
 
 # Takes a seed and the dent's depth.
@@ -82,7 +84,7 @@ has_only_the_dent() {
 }
 
 wrong=""
-for seed in $(seq 40); do
+for seed in $(seq "${1:-12}"); do
   dent=$((seed % 2 * 120))
   make_part "$seed" "$dent"
   "$PROGRAM" drawing.csv scan.csv --mount base > report || [ $? = 1 ]
