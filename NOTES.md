@@ -1,7 +1,28 @@
 # Notes
 
 ## Open questions
-None.
+In the first five, a bad part passes today. README.md lists them all as limits.
+1. **May a face be a whole sheet out of place?** With both sides of a 1000 µm sheet in one region, a
+   flange that's 900 low reads about -100 from the far side, and passes at ±200. The scan would need
+   its own directions, or an option that names the scanned side.
+2. **Which should win, where a flaw looks just like a cut edge?** On a solid drawing, a 300 µm burr
+   along a flat plate's edge passes as the cut edge seen from the other side. So do more than five
+   low points in the last line of a scan that's free to slide. A good part with only a few points
+   on its cut edge can fail. Rules 5 and 7 can't both hold here without the scan's directions.
+3. **How small a hole has to be checked?** With steps of 1 mm, an unpunched hole of 3.4 mm passes. A
+   region of one lone point takes its distance from the rest as its step. A shorter reach would
+   catch more, but fail good parts on uneven drawings.
+4. **May a part be slid until its hole is in what wasn't scanned?** An unpunched hole of 8 mm passed
+   with 40% of the width hidden. The part could be called unaligned in that case.
+5. **Should a point between two regions get the tighter tolerance?** It gets its nearest reference
+   point's, so a flaw within half a step of the border can be judged by the looser region.
+6. **Should a bend be measured from its curve?** It's measured from a reference point's plane, so
+   with steps of 2 mm, a good part can read 80 µm off by a bend, and fail at ±50. Using the curve
+   would change the figures in the reports that were given as examples.
+7. **Is a coarse patch with under 1% of its region's points surface, or lone points?** It's taken
+   for lone points, which breaks rules 7 and 8 there. Taking it for surface could hide a hole.
+8. **Should the alignment leave out stray points?** One stray can stop the search for the holes, so
+   the report also lists metal over a good hole. The part fails for the stray in any case.
 
 ## Rules that must always hold
 1. A region never passes if any point measured on it is out of that region's own tolerance.

@@ -72,8 +72,16 @@ NOTES.md has the finer rules.
   `--spacing` the widest step.
 - If the drawing has both sides of the sheet, a point is measured against the side that it's closer
   to. So **a point deeper than half the sheet may be taken for the far side:** a dent of 700 in a
-  sheet of 1000 reads as -300 there. On a bend, half way is judged from an arc through the reference
-  points. That can be off by about 5% of the sheet if they're over 30° apart around the bend.
+  sheet of 1000 reads as -300 there, and **a face that's a whole sheet out of place can pass.** To
+  rule that out, draw only the side that you scan. On a bend, half way is judged from an arc through
+  the reference points. That can be off by about 5% of the sheet if they're over 30° apart.
+- If the drawing has its cut edges, **a flaw that looks just like one can pass:** a burr along the
+  edge of a flat plate, or low points in only the last line of a scan that's free to slide. And a
+  cut edge that has only a few scanned points may be reported as a flaw.
+- A bend is measured from the planes of its reference points, so a perfect one can read off by about
+  step² / (2 × radius). Draw it finely enough for the tolerances on it and beside it.
+- A point belongs to its reference point's region, so a border is only as exact as half a step.
+- A stray point that's far from the part can upset the alignment, and add flaws that aren't there.
 - Reference points are numbered in 32 bits, so a drawing can have about four billion.
 
 ## How it works
@@ -129,7 +137,8 @@ and `Tree.nearest_each`.
   exit code is 0 only if they all pass and the report was written.
 
 These start from the points, regions and tolerances as they're held in memory, and from the
-alignment that was found. They don't say that any of those is right, or that a good part passes.
+alignment that was found. They don't say that any of those is right. So they don't say that a good
+part passes, or that a bad one fails: see Limits.
 
 **The motion (3)**
 - The matrix that turns the scan keeps lengths, right angles and handedness to 1 part in 10^12, so
@@ -155,13 +164,13 @@ The program stops if either of these is false, and the proofs above rely on that
   is the one in integers. Also the walk between cells, which an alignment uses, and the searches
   that take only points that face a certain way.
 - **Rules 5 and 7:** the fit finds the part and the side that was scanned, and follows the mounting
-  surfaces. A part that's free to slide or turn is placed on its holes and outline.
+  surfaces. A part that's free to slide or turn is placed on its holes, outline and cut edges.
 - **Rule 6:** a fit that says it has settled has arrived, and mounting surfaces that are scanned too
   thinly are doubted.
 - **Rule 8:** a point stays on its own side of the sheet, in the fit, in choosing a place, in the
   tallies and in the areas.
-- Measuring the sheet's thickness and each region's spacing, finding the sharp edges, and choosing
-  the face that a point by one is on.
+- Measuring the sheet's thickness and each region's spacing, joining fine regions to coarse ones,
+  finding the sharp edges, and choosing the face that a point by one is on.
 - A deviation has the right size and sign, also beyond the surface's edge.
 - Reading the files and options, giving each row its region and tolerance, and that sorting the scan
   keeps the same points.
