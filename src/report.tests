@@ -4,6 +4,7 @@ import ./reference { ReferenceRow }
 import ./motion { Motion }
 import ./shapes { drawing_of, inspect_any_order, mm, placement }
 import ./sheets { Grid, Side, Strip, both_sides, named_under }
+import ./units { Vector }
 
 fn l_bracket() -> Strip {
   Strip { legs: [10_000.0, 6000.0], bends: [90.0], width: 4000.0 }
@@ -62,7 +63,7 @@ fn report_on(
   }
 
   drawing = drawing_of(drawn, ["base", "wall", "tab"])
-  scan = points.map(point => placed.apply(point).map(part => part.round()))
+  scan = points.map(point => placed.apply(point).map(part => (part * 1e3).round() / 1e3))
   report(drawing, inspect_any_order(drawing, scan, 10), 10)
 }
 
@@ -190,4 +191,114 @@ test "a dent doesn't outweigh the outline that tells which side of the tab was s
   dent =
     each(Nudge { at: (13, 1, -3), by: (-400, 0, 0) }, Nudge { at: (4, -3, -4), by: (0, 250, 0) })
   expect report_on(drawn, top, [dent], quarter_turn()).contains("tab_under     UNMEASURED       0")
+}
+
+// A line across one of the bends of `coarse_bracket`, which have a radius of 6000.
+fn wide_bend(is_upper: Bool, degrees: F64) -> List<ReferenceRow> {
+  normal = vec3(-degrees.to_radians().sin(), 0.0, degrees.to_radians().cos())
+  at = if is_upper { mm(32, 0, 18) + normal * 6000.0 } else { mm(20, 0, 6) - normal * 6000.0 }
+  line_from(at, normal, "bends")
+}
+
+fn line_from(start: Vector, normal: Vector, region: Text) -> List<ReferenceRow> {
+  List.filled_by(5, k => {
+    ReferenceRow { at: start + mm(0, F64(2 * k), 0), normal, region, tolerance: 50 }
+  })
+}
+
+// One side of a Z bracket with a tab. Its steps are 2000 on the flats, and 18 degrees on the bends.
+fn coarse_bracket() -> List<ReferenceRow> {
+  var rows = List<ReferenceRow>()
+  for x in 0..=20 by 2 {
+    rows.append(line_from(mm(F64(x), 0, 0), vec3(0.0, 0.0, 1.0), "base"))
+  }
+
+  for k in 1..5 { rows.append(wide_bend(false, F64(18 * k))) }
+  for z in 6..=18 by 2 {
+    rows.append(line_from(mm(26, 0, F64(z)), vec3(-1.0, 0.0, 0.0), "wall"))
+  }
+
+  for k in reverse 1..5 { rows.append(wide_bend(true, F64(18 * k))) }
+  for x in 32..=40 by 2 {
+    rows.append(line_from(mm(F64(x), 0, 24), vec3(0.0, 0.0, 1.0), "flange"))
+  }
+
+  for k in 0..18 {
+    at = mm(F64(4 + k / 3 * 2), -8, F64(6 + k % 3 * 2))
+    rows.push(ReferenceRow { at, normal: vec3(0.0, 1.0, 0.0), region: "tab", tolerance: 50 })
+  }
+
+  rows.map(row => ReferenceRow { ..row, at: row.at.map(part => part.round()) })
+}
+
+// The scan has the drawing's own points, with a little noise, and then `more`.
+fn coarse_report(drawn: [ReferenceRow], more: [ReferenceRow], placed: Motion) -> Text {
+  nudges = [
+    Nudge { at: (8, 4, 0), by: (0, 0, -20) },
+    Nudge { at: (10, 4, 0), by: (0, 0, 30) },
+    Nudge { at: (14, 4, 0), by: (0, 0, -10) },
+    Nudge { at: (21.9, 2, 0.3), by: (0, 0, 45) },
+    Nudge { at: (21.9, 6, 0.3), by: (0, 0, -45) },
+    Nudge { at: (26, 0, 12), by: (20, 0, 0) },
+    Nudge { at: (26, 2, 12), by: (-30, 0, 0) },
+    Nudge { at: (26, 6, 12), by: (10, 0, 0) },
+    Nudge { at: (36, 2, 24), by: (0, 0, 35) },
+    Nudge { at: (38, 6, 24), by: (0, 0, -25) },
+    Nudge { at: (6, -8, 8), by: (0, -20, 0) },
+    Nudge { at: (8, -8, 8), by: (0, 30, 0) },
+    Nudge { at: (12, -8, 8), by: (0, -10, 0) },
+  ]
+
+  report_on(drawn, copy drawn + copy more, nudges, placed)
+}
+
+fn between_lines() -> List<ReferenceRow> {
+  [26.5, 44.5, 62.5].flat_map(degrees => wide_bend(false, degrees) + wide_bend(true, degrees))
+}
+
+test "perfect points between a bend's lines pass" {
+  set_time_limit(480s)
+  expect coarse_report(coarse_bracket(), between_lines(), quarter_turn()) == """
+    Part: pass
+    The scan was turned by 90.00° and shifted to fit the mounting surfaces.
+
+    Lengths are in µm. High is outside the drawing's surface, and low is inside it.
+    Region        Verdict  Points  Tolerance  Lowest  At                    Highest  At
+    base (mount)  pass         55      ±50.0   -20.0  (8000, 4000, -20)       +30.0  (10000, 4000, 30)
+    bends         pass         70      ±50.0   -42.8  (21854, 6000, 249)      +42.8  (21854, 2000, 339)
+    wall (mount)  pass         35      ±50.0   -20.0  (26020, 0, 12000)       +30.0  (25970, 2000, 12000)
+    flange        pass         25      ±50.0   -25.0  (38000, 6000, 23975)    +35.0  (36000, 2000, 24035)
+    tab (mount)   pass         18      ±50.0   -20.0  (6000, -8020, 8000)     +30.0  (8000, -7970, 8000)
+
+    """
+}
+
+test "perfect points at the end of a bend pass as the flange's" {
+  set_time_limit(480s)
+  drawn = coarse_bracket().map(row => {
+    ReferenceRow { ..row, tolerance: if row.region == "bends" { 300 } else { 50 } }
+  })
+
+  half_turn = placement(vec3(0.0, 0.0, 180.0), mm(5, -3, 2))
+  expect coarse_report(drawn, wide_bend(true, 8.5), half_turn) == """
+    Part: pass
+    The scan was turned by 180.00° and shifted to fit the mounting surfaces.
+
+    Lengths are in µm. High is outside the drawing's surface, and low is inside it.
+    Region        Verdict  Points  Tolerance  Lowest  At                    Highest  At
+    base (mount)  pass         55      ±50.0   -20.0  (8000, 4000, -20)       +30.0  (10000, 4000, 30)
+    bends         pass         40     ±300.0   -42.8  (21854, 6000, 249)      +42.8  (21854, 2000, 339)
+    wall (mount)  pass         35      ±50.0   -20.0  (26020, 0, 12000)       +30.0  (25970, 2000, 12000)
+    flange        pass         30      ±50.0   -25.0  (38000, 6000, 23975)    +35.0  (36000, 2000, 24035)
+    tab (mount)   pass         18      ±50.0   -20.0  (6000, -8020, 8000)     +30.0  (8000, -7970, 8000)
+
+    """
+}
+
+test "a dent between a bend's lines fails, and has its own depth" {
+  set_time_limit(480s)
+  var dent = wide_bend(false, 44.5)[2]
+  dent.at -= dent.normal * 110.0
+  text = coarse_report(coarse_bracket(), [dent], quarter_turn())
+  expect text.starts_with("Part: FAIL") and text.contains("bends   low        1       0  -110.")
 }
