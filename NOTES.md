@@ -1,27 +1,7 @@
 # Notes
 
 ## Open questions
-In the first five, a bad part passes today. README.md lists them all as limits.
-1. **May a face be a whole sheet out of place?** With both sides of a 1000 µm sheet in one region, a
-   flange that's 900 low reads about -100 from the far side, and passes at ±200. The scan would need
-   its own directions, or an option that names the scanned side.
-2. **Which should win, where a flaw looks just like a cut edge?** On a solid drawing, a 300 µm burr
-   along a flat plate's edge passes as the cut edge seen from the other side. So do more than five
-   low points in the last line of a scan that's free to slide. A good part with only a few points
-   on its cut edge can fail. Rules 5 and 7 can't both hold here without the scan's directions.
-3. **How small a hole has to be checked?** With steps of 1 mm, an unpunched hole of 3.4 mm passes. A
-   region of one lone point takes its distance from the rest as its step. A shorter reach would
-   catch more, but fail good parts on uneven drawings.
-4. **May a part be slid until its hole is in what wasn't scanned?** An unpunched hole of 8 mm passed
-   with 40% of the width hidden. The part could be called unaligned in that case.
-5. **Should a point between two regions get the tighter tolerance?** It gets its nearest reference
-   point's, so a flaw within half a step of the border can be judged by the looser region.
-6. **Should a bend be measured from its curve?** It's measured from a reference point's plane, so
-   with steps of 2 mm, a good part can read 80 µm off by a bend, and fail at ±50. Using the curve
-   would change the figures in the reports that were given as examples.
-7. **Is a coarse patch with under 1% of its region's points surface, or lone points?** It's taken
-   for lone points, which breaks rules 7 and 8 there. Taking it for surface could hide a hole.
-8. **Should the alignment leave out stray points?** One stray can stop the search for the holes, so
+1. **Should the alignment leave out stray points?** One stray can stop the search for the holes, so
    the report also lists metal over a good hole. The part fails for the stray in any case.
 
 ## Rules that must always hold
@@ -35,6 +15,8 @@ In the first five, a bad part passes today. README.md lists them all as limits.
 6. Nothing passes on an alignment that didn't settle, or whose mounting surfaces weren't measured.
 7. A good part passes, however it lay, and whether one side of the sheet was scanned or both.
 8. A point less than half the sheet deep is never measured against the far side.
+9. A good bend passes and a bad one fails, wherever the scanned points fall among the reference
+   points.
 
 ## Other rules
 - Only the number of a region's points counts toward `--min-points`, and not how they're spread.
@@ -47,10 +29,16 @@ In the first five, a bad part passes today. README.md lists them all as limits.
 - Low points at the end of a scan are taken for a cut edge if a free motion can lay more than five
   of them on one.
 - The search for that place gives up after 10 million matches, or 3,000 for each scanned point.
-- A point's deviation is its height along its nearest reference point's direction. It's rounded to
-  0.1 µm, and judged as it's printed. A deviation equal to the tolerance passes.
+- A point's deviation is its height above the surface at its nearest reference point. It's rounded
+  to 0.1 µm, and judged as it's printed. A deviation equal to the tolerance passes.
+- On a flat, that surface is the reference point's plane. On a bend, it's the round surface through
+  the reference points, which meets the flats smoothly, even between two points. A point is measured
+  from it whether its nearest reference point is the bend's or the flat's.
+- Two flats with no reference point between them meet sharply, however slight the angle. A single
+  line of points between them is taken for a bend if it's under 30 degrees from each.
 - Where two faces meet at 30 to 150 degrees, a point is measured against the face that it lies on,
-  even if a reference point of the other face is nearer.
+  even if a reference point of the other face is nearer. At a bend's cut edge, and between its two
+  sides, the round surface says which face that is.
 - The sheet's thickness is measured from the drawing, at a sample of each region's points. The far
   side is looked for behind any point that's a tenth as deep as the thinnest of those places. In
   telling which side was scanned, the sheet is taken to be about as thick all over.

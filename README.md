@@ -78,11 +78,23 @@ NOTES.md has the finer rules.
 - If the drawing has its cut edges, **a flaw that looks just like one can pass:** a burr along the
   edge of a flat plate, or low points in only the last line of a scan that's free to slide. And a
   cut edge that has only a few scanned points may be reported as a flaw.
-- A bend is measured from the planes of its reference points, so a perfect one can read off by about
-  step² / (2 × radius). Draw it finely enough for the tolerances on it and beside it.
+- A bend is measured from the round surface that its reference points describe. The table below says
+  how far off a reading can be. Draw a shape finely enough for the tolerances on it and beside it.
 - A point belongs to its reference point's region, so a border is only as exact as half a step.
 - A stray point that's far from the part can upset the alignment, and add flaws that aren't there.
 - Reference points are numbered in 32 bits, so a drawing can have about four billion.
+
+| Shape | Steps around it | Reference points in rows | Scattered |
+|-|-|-|-|
+| A bend | up to 20° | 1% of a step | 3% of a step |
+| A bend | 20° to 30° | 1% | 3%, but as below at any gap of over 30° |
+| A bend | over 30° | It's taken for flats that meet sharply, and reads up to step² / (8 × radius) off, which is 10% at 45°. Beside a flat, it can be four times that. | The same, by the width of each gap |
+| A cone | up to 20° | 2% | 6%, and more at a wide gap |
+| A dome, a saddle or a corner where two bends touch, which all curve both ways | up to 20° | 5%, or 12% if the rows are staggered | About 15%, and over 30% on a saddle or at a wide gap |
+
+Only one curve is followed where there are two, so the error there is about gap² / (2 × radius),
+where the gap is how far a point is from a reference point. No reading is truer than the drawing's
+own coordinates. A flat between two bends that's narrower than a step can add a little to the 1%.
 
 ## How it works
 src/align.stet tries 26 starting positions on a sample, so the part can lie any way around.
@@ -105,6 +117,8 @@ the answers are those of the plain methods to the last bit.
 | waves.stet | Searches for scattered queries by turns. |
 | cells.stet | Walks from a guess, when a small drawing has to be tried many ways around. |
 | matcher.stet, look_up.stet, contacts.stet | Move the points, and measure each against its reference point. |
+| forms.stet, survey.stet | Find the reference points that are on bends, and join each to the next by arcs. |
+| bends.stet | Measures a point from those arcs. |
 | sums.stet | Adds up the fit's equations. |
 | quick_input.stet | Reads an ordinary file on every core. A pipe or a quoted cell goes to the slower input.stet. |
 | points.stet | Keeps a point in 8 bytes if all are whole micrometers within a meter of 0, and otherwise in 24. |
@@ -171,9 +185,11 @@ The program stops if either of these is false, and the proofs above rely on that
   tallies and in the areas.
 - Measuring the sheet's thickness and each region's spacing, joining fine regions to coarse ones,
   finding the sharp edges, and choosing the face that a point by one is on.
+- **Rule 9:** finding the bends, and how true a reading on one is. The figures for cones, for
+  bends over 30° and for scattered or staggered domes were only measured once.
 - A deviation has the right size and sign, also beyond the surface's edge.
 - Reading the files and options, giving each row its region and tolerance, and that sorting the scan
   keeps the same points.
 - The high and low areas, the rest of the report, and exit code 2.
 - The quick reader, the contacts, the sums, the sharp edges and the areas match plain versions that
-  are kept in the tests. The three samples' reports match those from before tuning.
+  are kept in the tests. The three samples' reports match saved ones.

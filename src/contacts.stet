@@ -123,6 +123,13 @@ pub spec fn Drawing.is_contact_of(self, contact: Contact, point: Vector) -> Bool
 }
 
 spec fn Drawing.is_contact_with(self, contact: Contact, id: Int, point: Vector) -> Bool {
+  @is_plane_contact(Contact { ..contact, height: contact.site.height_of(point) }, id, point)
+    and Id.of(id) is some(site_id)
+    and if @height_by(site_id, point) returns height { identical(contact.height, height) }
+}
+
+// The same, but with its height taken from the site's plane, even on a bend.
+spec fn Drawing.is_plane_contact(self, contact: Contact, id: Int, point: Vector) -> Bool {
   face = @face_at(id) else return false
   site = Site { at: @tree.points.at(id), normal: face.normal, region: face.region }
   identical(contact, Contact {
@@ -177,17 +184,15 @@ simd fn Drawing.measure(self, points: Packet, nearest_ids: Ids, edit contacts: C
     if lanes.has(unsure, k) { @may_mislead(nearest_ids[k], points.get(k)) }
   }
 
-  if unsure != 0 { @look_further(nearest_ids, unsure, edit contacts) }
+  ids = if unsure == 0 { nearest_ids } else { @look_further(nearest_ids, unsure, edit contacts) }
+  @follow_bends(ids, edit contacts)
 }
 
-fn Drawing.look_further(self, nearest_ids: Ids, unsure: Mask, edit contacts: Contacts) {
+fn Drawing.look_further(self, nearest_ids: Ids, unsure: Mask, edit contacts: Contacts) -> Ids {
   proved require @has_looked_up(contacts, nearest_ids)
   claim contacts.count == old contacts.count and identical(contacts.points, old contacts.points)
-  claim every k in 0..width { @is_contact_of(contacts.get(k), contacts.points.get(k)) }
-  claim every k in 0..width {
-    lanes.has(unsure, k)
-      or @is_contact_with(contacts.get(k), nearest_ids[k], contacts.points.get(k))
-  }
+  claim @has_looked_up(contacts, result)
+  claim every k in 0..width { lanes.has(unsure, k) or result[k] == nearest_ids[k] }
 
   var ids = nearest_ids, rest = unsure
   while rest != 0 {
@@ -201,6 +206,22 @@ fn Drawing.look_further(self, nearest_ids: Ids, unsure: Mask, edit contacts: Con
   }
 
   if ids != nearest_ids { _ = @look_up(ids, edit contacts) }
+  ids
+}
+
+// Until now, each height has been taken from its site's plane.
+inline fn Drawing.follow_bends(self, ids: Ids, edit contacts: Contacts) {
+  proved require @has_looked_up(contacts, ids)
+  claim contacts.count == old contacts.count and identical(contacts.points, old contacts.points)
+  claim every k in 0..width {
+    @is_contact_with(contacts.get(k), ids[k], contacts.points.get(k))
+  }
+
+  for k in 0..width {
+    if not @joins.at(ids[k]).is_empty() {
+      contacts.heights[k] = @height_by(ids[k], contacts.points.get(k))
+    }
+  }
 }
 
 // Those of the `low` lanes that may have the back of the sheet within their limit. One search

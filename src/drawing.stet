@@ -1,9 +1,10 @@
 // The reference shape, and where a point lies against it.
 //
-// Each reference point, or site, stands for a small flat disk of the surface. So a point between
+// Each reference point, or site, stands for a small disk of the surface. So a point between
 // two sites of a flat face deviates only by its height, but one where the drawing has no surface at
-// all, as in a hole that wasn't punched, deviates by its whole distance.
-part contacts, look_up, matcher, spacing, proofs/contacts
+// all, as in a hole that wasn't punched, deviates by its whole distance. On a bend, the disk curves
+// with the surface.
+part bends, contacts, forms, look_up, matcher, spacing, survey, proofs/contacts
 
 import parallel
 import ./lanes { Floats, Lane, Mask, Packet, greater, lesser, width }
@@ -81,6 +82,7 @@ pub type Drawing {
   faces: List<Face>,
   face_ids: List<u32>,
   edge_spots: Set<[u32; 3]> = Set(),  // of the sites in `edge_ids`
+  joins: Joins = Joins {},
 }
 
 pub fn Drawing.positions(self) -> read Points { @tree.points }
@@ -135,6 +137,7 @@ pub fn Drawing.new(take reference: Reference, mounts: [Text], spacing: F64? = no
 
   for edit face in drawing.faces { face.reach = drawing.regions[face.region].reach }
   for id, reach in drawing.find_seams() { drawing.set_face(id, Face { ..drawing.face(id), reach }) }
+  drawing.joins = drawing.find_joins()
   drawing.sheet = drawing.measure_sheet()
   for id, edge_reach in drawing.find_edges() {
     drawing.edge_ids.push(id)
@@ -326,7 +329,7 @@ fn Drawing.may_be_by_edge(self, ids: [Id]) -> Bool {
   }) is not none
 }
 
-// Where a point lies against a site's disk: `height` above its plane, and `overhang` beyond its
+// Where a point lies against a site's disk: `height` above it, and `overhang` beyond its
 // rim, which is `reach` from the site.
 pub data Contact { site: Site, point: Vector, height: F64, overhang: F64, reach: F64 }
 
@@ -376,7 +379,7 @@ fn Drawing.site_under(self, nearest_id: Id, point: Vector) -> Id {
   id = @tree.nearest_where(point, limit, site.back_ways(), other => is_back_of(@site(other), site))
     else return front_id
   back_id = @site_across_edges(id, point, other => other.normal.dot(site.normal) < 0.0)
-  is_closer = @curved_height(@site(back_id), point, limit) > @curved_height(site, point, limit)
+  is_closer = @curved_height(back_id, point, limit) > @curved_height(front_id, point, limit)
   if is_closer { back_id } else { front_id }
 }
 
@@ -387,10 +390,13 @@ fn is_back_of(other: Site, site: Site) -> Bool {
 
 fn Site.back_ways(self) -> Facing { Facing { direction: @normal, high: -0.5 } }
 
-// A bend falls away from a site's plane. This is the height above an arc that joins that plane to
-// the next one around the bend, which is sought within a squared distance of `limit`.
-fn Drawing.curved_height(self, site: Site, point: Vector, limit: F64) -> F64 {
-  height = site.height_of(point)
+// The height that tells which side a point is on. Where a bend is too coarse to have a join, it's
+// taken from an arc to the next site's plane, which is sought within a squared distance of `limit`.
+fn Drawing.curved_height(self, site_id: Id, point: Vector, limit: F64) -> F64 {
+  site = @site(site_id)
+  height = @height_by(site_id, point)
+  if height != site.height_of(point) { return height }
+
   facing = Facing { direction: site.normal, low: 0.49, high: 0.9999 }
   id = @tree.nearest_where(point, limit, facing, other => curves_toward(site, @site(other), point))
     else return height
@@ -402,13 +408,7 @@ fn Drawing.curved_height(self, site: Site, point: Vector, limit: F64) -> F64 {
   (rise, next_rise) = (site.height_of(next.at), next.height_of(site.at))
   radius =
     max(min(rise.abs(), next_rise.abs()), rounding).copysign(rise + next_rise) / (cosine - 1.0)
-
-  // From the arc's center to the point, along each site's direction and then across the first.
-  (out, next_out) = (height + radius, next.height_of(point) + radius)
-  across = (next_out - out * cosine) / (1.0 - cosine * cosine).sqrt()
-  if across * radius <= 0.0 { return height }
-  if (out - next_out * cosine) * radius <= 0.0 { return next.height_of(point) }
-  out.hypot(across).copysign(radius) - radius
+  height_over_arc(site, next, radius, point)
 }
 
 // Whether `next` is up to 60 degrees around a bend from `site`, on the same hand as the point.
@@ -434,7 +434,7 @@ fn Drawing.site_across_edges(self, start: Id, point: Vector, accepts: fn(Site) -
     if reach == 0.0 { break }
     id = @tree.nearest_where(point, reach * reach, site.sharp_ways(), other => {
       accepts(@site(other))
-        and @is_truer(@site(other), site, point)
+        and @is_truer(other, id, point)
         and @site(other).distance_along(point) <= @face(other).reach
         and not @bends_away(@site(other), site, point)
     }) else break
@@ -474,12 +474,13 @@ fn could_meet(a: Site, b: Site, inward: F64) -> Bool {
 // Whether `other` is on a face that meets `site`'s, and that face is the better measure of the
 // point. At an outside edge that's the one it's higher above, and at an inside edge the one it's
 // lower on.
-fn Drawing.is_truer(self, other: Site, site: Site, point: Vector) -> Bool {
-  rise = site.height_of(other.at)
-  if not is_sharp(site, other) or rise.abs() <= negligible { return false }
+fn Drawing.is_truer(self, other_id: Id, id: Id, point: Vector) -> Bool {
+  (other, site) = (@site(other_id), @site(id))
+  if not is_sharp(site, other) { return false }
+  EdgeHeights { rise, height, other_height } = @edge_heights(other_id, id, point)
+  if rise.abs() <= negligible { return false }
 
   inward = rise.sign()  // 1 at an inside edge, and -1 at an outside one
-  (height, other_height) = (site.height_of(point), other.height_of(point))
   if (height - other_height) * inward <= 0.0 { return false }
   if other_height.abs() < height.abs() { return true }
 
@@ -487,6 +488,36 @@ fn Drawing.is_truer(self, other: Site, site: Site, point: Vector) -> Bool {
   // that the faces do meet here, and that `other` isn't around a bend on the far side of the sheet.
   other.height_of(site.at) * inward >= -negligible
     and other.distance_along(point) <= @regions[other.region].spacing
+}
+
+// How far the other site is above this one's face, and how far a point is above each face.
+type EdgeHeights { rise: F64, height: F64, other_height: F64 }
+
+// The sites' planes will do, except where a bend has a cut edge. There a plane would put a good
+// point on the wrong face, unless it's so near both that either is true to half a percent of a
+// step.
+fn Drawing.edge_heights(self, other_id: Id, id: Id, point: Vector) -> EdgeHeights {
+  (other, site) = (@site(other_id), @site(id))
+  if @is_rim(other, id) or @is_rim(site, other_id) {
+    (height, other_height) = (@height_by(id, point), @height_by(other_id, point))
+    step = min(@regions[site.region].spacing, @regions[other.region].spacing)
+    if (height - other_height).abs() > step / 200.0 {
+      // Either site may be right on the edge, and then only the other tells which way it turns.
+      rise = @height_by(id, other.at) + @height_by(other_id, site.at)
+      return EdgeHeights { rise, height, other_height }
+    }
+  }
+
+  EdgeHeights {
+    rise: site.height_of(other.at),
+    height: site.height_of(point),
+    other_height: other.height_of(point),
+  }
+}
+
+// Whether `edge` faces along the axis of a bend by this site, and so isn't just further around it.
+fn Drawing.is_rim(self, edge: Site, id: Id) -> Bool {
+  @joins.at(id).any(join => join.way.cross(@face(id).normal).dot(edge.normal).abs() > 0.866)
 }
 
 // The plane of a site inside a bend runs on through the metal and out of the other side, as if the
@@ -510,6 +541,7 @@ fn Drawing.bends_away(self, other: Site, site: Site, point: Vector) -> Bool {
     Facing { direction: other.normal },
     id => {
       could_meet(other, @site(id), -inward)
+        and other.height_of(@site(id).at).abs() > 2.0 * rounding
         and (@site(id).height_of(point) - to_beat) * inward >= 0.0
     },
   )

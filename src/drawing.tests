@@ -18,7 +18,7 @@ fn Drawing.plain_contact(self, point: Vector) -> Contact {
   id = @site_under(u32(nearest_id), point)
   (site, reach) = (@site(id), @face(id).reach)
   overhang = max(site.distance_along(point) - reach, 0.0)
-  Contact { site, point, height: site.height_of(point), overhang, reach }
+  Contact { site, point, height: @height_by(id, point), overhang, reach }
 }
 
 test "contacts that are worked out together are the plain ones" (seed: u32) {

@@ -252,17 +252,18 @@ pub fn Fitter.finish<P: Point>(
   max_rounds: Size = usual_rounds,
 ) -> Fit {
   var motion = opening.start, pulls = take opening.pulls, guesses = take opening.guesses
-  var last_step = [0.0; 6], gain = 1.0
+  var last_step = [0.0; 6], gain = 1.0, max_gain = 1.0
   for round in 0..max_rounds {
     if round > 0 { pulls = @match_points(points, motion, edit guesses) }
     mounts = balanced(pulls.mounts)
     step = solver.solve(mounts, firmness, pulls.rest)
 
     // A point that's midway between two sites can send the fit back and forth forever.
-    gain = if turns_back(step, last_step) {
-      gain / braking(step, last_step)
+    if turns_back(step, last_step) {
+      if is_circling(round, step) { max_gain = gain / 2.0 }
+      gain /= braking(step, last_step)
     } else {
-      min(gain * 1.2, 1.0)
+      gain = min(gain * 1.2, max_gain)
     }
 
     last_step = step
@@ -286,6 +287,10 @@ pub fn Fitter.finish<P: Point>(
 fn turns_back(step: Six, last: Six) -> Bool {
   solver.dot(step, last) < 0.0 and solver.dot(step, step) > 0.5 * solver.dot(last, last)
 }
+
+// Points that keep changing sites can lead a fit around a small circle, on which the gain has time
+// to recover. That's assumed once it has had many rounds, and has only a few micrometers to go.
+fn is_circling(round: Size, step: Six) -> Bool { round >= 30 and solver.dot(step, step) < 25.0 }
 
 // A long step back after many short ones forward is cut down to half of the last of them, or the
 // gain would recover before the next one.

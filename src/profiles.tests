@@ -5,7 +5,7 @@ import vectors { vec3 }
 import ./motion { Motion }
 import ./reference { ReferenceRow }
 import ./shapes { any_vector, drawing_of, placement }
-import ./sheets { Side, thickness }
+import ./sheets { Grid, Side, Strip, thickness }
 
 // A flat or a bend. It turns down by `degrees` in `length`, which is 0 at a sharp fold.
 data Piece { length: F64, degrees: F64 = 0.0 }
@@ -66,21 +66,34 @@ fn Profile.sites(
   lines = (@length() / step).ceil().to_int_clamped()
   columns = (@width / side_step).ceil().to_int_clamped()
   phase = rng.float()
-  List.filled_by(lines * columns, k => {
+  places = List.filled_by(lines * columns, k => {
     (line, column) = (F64(k / columns), F64(k % columns))
-    (along, across) = match layout {
+    match layout {
       :rows => (line + phase, column + 0.5)
       :staggered => (line + phase, column + 0.25 + F64(k / columns % 2) / 2.0)
       :jittered => (line + rng.float(), column + rng.float())
       :scattered => (F64(lines) * rng.float(), F64(columns) * rng.float())
     }
+  })
 
+  // A gap across the whole width would be a coarser step than was asked for.
+  alongs = places.map(place => place.0).sorted_by(along => along)
+  if List.filled_by(alongs.size - 1, k => alongs[k + 1] - alongs[k]).any(gap => gap > 1.25) {
+    return @sites(layout, step, side_step, edit rng)
+  }
+
+  places.map(((along, across)) => {
     @row(@length() * along / F64(lines), @width * across / F64(columns))
   })
 }
 
 fn Profile.any_spots(self, edit rng: random.Rng) -> List<ReferenceRow> {
   List.filled_by(300, _ => @row(@length() * rng.float(), @width * rng.float()))
+}
+
+// Scattered sites can leave a gap that's as wide as a hole, and the drawing has no surface there.
+fn is_drawn(spot: ReferenceRow, sites: [ReferenceRow], step: F64) -> Bool {
+  sites.any(site => (site.at - spot.at).length() <= 2.0 * step)
 }
 
 fn between(low: F64, high: F64, edit rng: random.Rng) -> F64 { low + (high - low) * rng.float() }
@@ -119,6 +132,14 @@ test "a reading is true anywhere on a bend, inside or outside, and on either sid
   has_underside: Bool,
 ) {
   set_time_limit(120s)
+  expect_true_readings(seed, layout, has_underside)
+}
+
+test "a dent isn't given to the far side by the plane of a site that's well around the bend" {
+  expect_true_readings(74, :scattered, true)
+}
+
+fn expect_true_readings(seed: u32, layout: Layout, has_underside: Bool) {
   var rng = random.new(seed)
   radius = between(2000, 8000, edit rng)
   step = (radius - thickness) * [20.0, between(3, 20, edit rng)][rng.below(2)].to_radians()
@@ -130,7 +151,153 @@ test "a reading is true anywhere on a bend, inside or outside, and on either sid
   side_step = step * if layout is :rows | :staggered { between(0.5, 3, edit rng) } else { 1.0 }
   top = Profile { pieces: [flat, first, flat, second, flat], width: 8.0 * side_step }
   sides = [top, top.underside()][..1 + Int(has_underside)]
-  sites = sides.flat_map(side => side.sites(layout, step, side_step, edit rng))
-  spots = sides.flat_map(side => side.any_spots(edit rng))
-  expect worst_error(sites, spots, 300, edit rng) <= layout.accuracy * step
+  var sites = List<ReferenceRow>(), spots = List<ReferenceRow>()
+  for side in sides {
+    own = side.sites(layout, step, side_step, edit rng)
+    spots.append(side.any_spots(edit rng).filter(spot => is_drawn(spot, own, max(step, side_step))))
+    sites.append(own)
+  }
+
+  // However fine the step, the sites themselves are only true to a micrometer.
+  expect worst_error(sites, spots, 300, edit rng) <= max(layout.accuracy * step, 1.0)
+}
+
+// Each is what comes after a first flat.
+type Hard =
+  | short_bend   // It may have only one row of sites.
+  | reversed     // One bend runs straight into an opposite one.
+  | narrow_wall  // The flat between two opposite bends may have no sites.
+  | two_radii
+  | curled_end  // The sheet ends on its bend.
+
+test "a reading is true where bends are short, or close together" (
+  seed: u32,
+  layout: Layout,
+  hard: Hard,
+) {
+  set_time_limit(120s)
+  var rng = random.new(seed)
+  radius = between(2000, 8000, edit rng)
+  step = radius * between(10, 20, edit rng).to_radians()
+  flat = Piece { length: between(3, 6, edit rng) * step }
+  first = bend(radius, between(45, 90, edit rng) * any_sign(edit rng))
+  back = bend(radius + thickness, -first.degrees)
+  pieces: List<Piece> = match hard {
+    :short_bend => [flat, bend(radius, 25.0 * first.degrees.sign()), flat]
+    :reversed => [flat, first, back, flat]
+    :narrow_wall => [flat, first, Piece { length: between(0.1, 2, edit rng) * step }, back, flat]
+    :two_radii => [flat, first, bend(3.0 * radius, first.degrees), flat]
+    :curled_end => [flat, first]
+  }
+
+  profile = Profile { pieces, width: 12.0 * step }
+  sites = profile.sites(layout, step, step, edit rng)
+  expect worst_error(sites, profile.any_spots(edit rng), 200, edit rng) <= layout.accuracy * step
+}
+
+test "a bend in rows that are up to 30 degrees apart meets its coarse flats smoothly" (seed: u32) {
+  set_time_limit(120s)
+  var rng = random.new(seed)
+  strip = Strip { legs: [9000.0, 9000.0], bends: [90.0], radius: 3000.0, width: 9000.0 }
+  grid = Grid {
+    step: between(500, 3000, edit rng),
+    phase: rng.float(),
+    bend_steps: 3 + rng.below(9),
+  }
+
+  side = Side.all[rng.below(2)]
+  spots = strip.rows(side, Grid { step: 700.0, bend_steps: 13 })
+  expect worst_error(strip.rows(side, grid), spots, 200, edit rng) <= 4.0
+}
+
+test "a reading is true where a bend meets its cut edge" (seed: u32) {
+  set_time_limit(120s)
+  expect_true_at_cut_edge(seed)
+}
+
+test "a cut edge doesn't seem to turn off where the bend's sites are rounded past it" {
+  expect_true_at_cut_edge(2345)
+}
+
+fn expect_true_at_cut_edge(seed: u32) {
+  var rng = random.new(seed)
+  strip = Strip { legs: [6000.0, 6000.0], bends: [90.0], radius: 6000.0, width: 8000.0 }
+  sites = strip.solid(Grid { step: 2000.0, phase: rng.float() / 2.0, bend_steps: 5 })
+  fine = Grid { bend_steps: 23 }
+  inset = between(20, 100, edit rng)
+  by_edge = Side.all
+    .flat_map(side => strip.rows(side, fine).filter(row => row.at.y == 0.0))
+    .map(row => ReferenceRow { ..row, at: row.at + vec3(0.0, inset, 0.0) })
+  spots = by_edge + strip.cut_edges([inset, thickness - inset], fine)
+  expect worst_error(sites, spots, 0, edit rng) <= 18.0
+}
+
+test "the corner of a flat leads into both of its bends" (seed: u32) {
+  set_time_limit(120s)
+  expect corner_error(seed) <= 10.0
+}
+
+test "a site that's barely around one bend isn't taken for the start of another" {
+  expect corner_error(1756352272) <= 10.0
+}
+
+fn corner_error(seed: u32) -> F64 {
+  var rng = random.new(seed)
+  flat = Piece { length: 4000.0 }
+  profile = Profile { pieces: [flat, bend(3000, 90.0 * any_sign(edit rng)), flat], width: 4000.0 }
+  sites = with_mirrored_wall(profile.sites(:rows, 1000, 1000, edit rng))
+  worst_error(sites, with_mirrored_wall(profile.any_spots(edit rng)), 20, edit rng)
+}
+
+// What comes after the first flat, which is square, is also on that flat's next edge.
+fn with_mirrored_wall(rows: [ReferenceRow]) -> List<ReferenceRow> {
+  copy rows + rows.filter(row => row.region != "top0").map(row => ReferenceRow {
+    ..row,
+    at: vec3(row.at.y, row.at.x, row.at.z),
+    normal: vec3(row.normal.y, row.normal.x, row.normal.z),
+  })
+}
+
+test "two flats with no site between them meet sharply, at any angle" (seed: u32, layout: Layout) {
+  set_time_limit(120s)
+  var rng = random.new(seed)
+  flat = Piece { length: between(3000, 5000, edit rng) }
+  fold = Piece { length: 0.0, degrees: between(2, 60, edit rng) * any_sign(edit rng) }
+  profile = Profile { pieces: [flat, fold, flat, bend(3000, 60), flat], width: 8000.0 }
+  drawing = drawing_of(profile.sites(layout, 1000, 1000, edit rng), [])
+  spots = Profile { ..profile, pieces: [flat, fold, flat] }.any_spots(edit rng)
+  drawing.each_contact(spots.map(spot => spot.at), Motion.identity(), contact => {
+    if drawing.regions[contact.site.region].name == "top3" { return }
+    expect contact.height.is_near(contact.site.height_of(contact.point), 0.01)
+  })
+}
+
+test "a dome or a saddle in rows reads true to 5% of a step" (seed: u32) {
+  set_time_limit(120s)
+  var rng = random.new(seed)
+  step = 3000.0 * between(10, 20, edit rng).to_radians()
+  sweep = between(6000, 15_000, edit rng) * any_sign(edit rng)
+  phase = rng.float()
+  sites = List.filled_by(81, k => {
+    on_ring(sweep, (F64(k / 9 - 4) + phase) * step, F64(k % 9) * step)
+  })
+
+  spots = List.filled_by(300, _ => {
+    on_ring(sweep, between(-3, 4, edit rng) * step, between(0, 8, edit rng) * step)
+  })
+
+  expect worst_error(sites, spots, 100, edit rng) <= 0.05 * step
+}
+
+// A bend with a radius of 3000, whose crest goes around a circle with a radius of `sweep`.
+fn on_ring(sweep: F64, around: F64, along: F64) -> ReferenceRow {
+  (tilt, turn) = (around / 3000.0, along / sweep)
+  out = vec3(turn.cos(), turn.sin(), 0.0)
+  normal = out * tilt.cos() + vec3(0.0, 0.0, tilt.sin())
+  ReferenceRow {
+    at: out * (sweep - 3000.0) + normal * 3000.0,
+    normal,
+    region: "ring",
+    tolerance: 50,
+  }
 }

@@ -300,5 +300,5 @@ test "a dent between a bend's lines fails, and has its own depth" {
   var dent = wide_bend(false, 44.5)[2]
   dent.at -= dent.normal * 110.0
   text = coarse_report(coarse_bracket(), [dent], quarter_turn())
-  expect text.starts_with("Part: FAIL") and text.contains("bends   low        1       0  -110.")
+  expect text.starts_with("Part: FAIL") and text.contains("bends   low        1       0  -109.9")
 }

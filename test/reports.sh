@@ -1,6 +1,6 @@
 #!/bin/sh
 # Runs the built program, $PROGRAM, on the three large samples. Each report must be the one in
-# reports/, to the last digit. Those were written by the program before it was tuned.
+# reports/, to the last digit.
 set -eu
 
 here=$(dirname "$0")

@@ -18,7 +18,7 @@ spec fn has_moved<P: Point>(packets: [Packet], points: [P], motion: Motion) -> B
 
 spec fn Drawing.has_looked_up(self, contacts: Contacts, ids: Ids) -> Bool {
   every k in 0..width {
-    ids[k] < @face_ids.size and @is_contact_with(contacts.get(k), ids[k], contacts.points.get(k))
+    ids[k] < @face_ids.size and @is_plane_contact(contacts.get(k), ids[k], contacts.points.get(k))
   }
 }
 
