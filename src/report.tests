@@ -302,3 +302,25 @@ test "a dent between a bend's lines fails, and has its own depth" {
   text = coarse_report(coarse_bracket(), [dent], quarter_turn())
   expect text.starts_with("Part: FAIL") and text.contains("bends   low        1       0  -109.9")
 }
+
+test "a stray is measured, fails its region and is listed" {
+  set_time_limit(480s)
+  stray = line_from(mm(38, 0, 36), vec3(0.0, 0.0, 1.0), "flange")[2]
+  expect coarse_report(coarse_bracket(), between_lines() + [stray], quarter_turn()) == """
+    Part: FAIL
+    The scan was turned by 90.00° and shifted to fit the mounting surfaces.
+
+    Lengths are in µm. High is outside the drawing's surface, and low is inside it.
+    Region        Verdict  Points  Tolerance  Lowest  At                     Highest  At
+    base (mount)  pass         55      ±50.0   -20.0  (8000, 4000, -20)        +30.0  (10000, 4000, 30)
+    bends         pass         70      ±50.0   -42.8  (21854, 6000, 249)       +42.8  (21854, 2000, 339)
+    wall (mount)  pass         35      ±50.0   -20.0  (26020, 0, 12000)        +30.0  (25970, 2000, 12000)
+    flange        FAIL         26      ±50.0   -25.0  (38000, 6000, 23975)  +12000.0  (38000, 4000, 36000)
+    tab (mount)   pass         18      ±50.0   -20.0  (6000, -8020, 8000)      +30.0  (8000, -7970, 8000)
+
+    Areas out of tolerance:
+    Region  Area  Points  Across      Peak  At
+    flange  high       1       0  +12000.0  (38000, 4000, 36000)
+
+    """
+}
