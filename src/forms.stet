@@ -10,6 +10,9 @@ const parallel_cosine = 0.999_999_5
 // It takes 0.8 degrees to tell which way a surface turns.
 const turned_cosine = 0.9999
 
+// The ways around one straight bend are within about 6 degrees, however they're rounded.
+const straight_cosine = 0.995
+
 // How the surface curves at a site. A dome or a saddle curves both ways.
 type Form = flat | one_way | both_ways
 
@@ -60,7 +63,10 @@ fn Drawing.turning_at(self, id: Id) -> Turning? {
   own = if @curves(id, first.way, run) {
     first
   } else {
-    @nearest_turn(id, turn => @curves(id, turn.way, run))
+    @nearest_turn(
+      id,
+      turn => turn.way.dot(first.way) < straight_cosine and @curves(id, turn.way, run),
+    )
   }
 
   main = own else {

@@ -301,3 +301,33 @@ fn on_ring(sweep: F64, around: F64, along: F64) -> ReferenceRow {
     tolerance: 50,
   }
 }
+
+test "a finely drawn wavy sheet reads true, even if its directions are a little off" (seed: u32) {
+  set_time_limit(120s)
+  expect_true_on_wave(seed)
+}
+
+test "a direction that's off to one side doesn't make a tight bend" { expect_true_on_wave(864) }
+
+fn expect_true_on_wave(seed: u32) {
+  var rng = random.new(seed)
+  (x, y) = (between(0, 30_000, edit rng), between(0, 40_000, edit rng))
+  wobble = [0.0, 0.01][rng.below(2)]
+  sites = List.filled_by(400, k => {
+    row = on_wave(x + 200.0 * F64(k / 20), y + 200.0 * F64(k % 20))
+    ReferenceRow { ..row, normal: row.normal + any_vector(edit rng) * wobble }
+  })
+
+  spots = List.filled_by(300, _ => {
+    on_wave(x + between(0, 3800, edit rng), y + between(0, 3800, edit rng))
+  })
+
+  // It's 5% of a step, and as much again as a very wrong direction makes over a step.
+  expect worst_error(sites, spots, 0, edit rng) <= 200.0 * (0.05 + 5.0 * wobble)
+}
+
+fn on_wave(x: F64, y: F64) -> ReferenceRow {
+  (u, v) = (x / 5000.0, y / 7500.0)
+  normal = vec3(-0.3 * u.cos() * v.sin(), -0.2 * u.sin() * v.cos(), 1.0).normalize_or_zero()
+  ReferenceRow { at: vec3(x, y, 1500.0 * u.sin() * v.sin()), normal, region: "wave", tolerance: 50 }
+}

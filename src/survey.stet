@@ -79,6 +79,7 @@ fn Survey.join(self, id: Id, heading: Vector) -> Join? {
 fn Survey.next(self, id: Id, way: Vector) -> Id? {
   site = @drawing.site(id)
   var next_id = try @nearest_ahead(id, way, other => not @are_on_one_flat(id, other))
+  if @passes_over_others(id, way, next_id) { return none }
   if @forms[id] is :both_ways { return next_id }
 
   // At a corner, the nearest may be on another bend.
@@ -88,19 +89,35 @@ fn Survey.next(self, id: Id, way: Vector) -> Id? {
 
   while not @are_on_one_arc(id, next_id) {
     next = @drawing.site(next_id)
-    next_id = @nearest_ahead(id, way, other => {
+    between_id = @nearest_ahead(id, way, other => {
       @forms[other] is :one_way
         and is_straight_on(site, way, @drawing.site(other))
         and is_ahead(@drawing.site(other), way, next)
     }) else break
+
+    if @passes_over_others(id, way, between_id) { break }
+    next_id = between_id
   }
 
   next_id
 }
 
-// Whether the way around to `other` is within about 6 degrees of this one.
+// Whether a site that's straight ahead and much nearer was turned down. The surface then twists,
+// and the further one says little about it here.
+fn Survey.passes_over_others(self, id: Id, way: Vector, next_id: Id) -> Bool {
+  site = @drawing.site(id)
+  limit = (@drawing.site(next_id).at - site.at).length() * 0.7
+  if limit < @drawing.regions[site.region].spacing { return false }
+  @drawing.nearest_facing(site.at, limit, site.gentle_ways(), other_id => {
+    other = @drawing.site(other_id)
+    (other.at - site.at).dot(way) > same_way_cosine * (other.at - site.at).length()
+      and leads_to(site, way, other)
+      and other.normal.dot(site.normal.cross(way)).abs() >= 2.0 * direction_rounding
+  }) is not none
+}
+
 fn is_straight_on(site: Site, way: Vector, other: Site) -> Bool {
-  (way_around(site, other) else way).dot(way) > 0.995
+  (way_around(site, other) else way).dot(way) > straight_cosine
 }
 
 // A bend's last site looks far enough to find a flat that's this many times as coarse.
@@ -140,11 +157,20 @@ fn Survey.are_on_one_arc(self, id: Id, other_id: Id) -> Bool {
 // The radius of the bend that comes this way to the site, if the site before is on it too.
 fn Survey.radius_behind(self, id: Id, way: Vector) -> F64? {
   if @forms[id] is :flat { return none }
-  last_id = try @next(id, -way)
-  (site, last) = (@drawing.site(id), @drawing.site(last_id))
-  if are_parallel(site, last) or not @are_on_one_arc(id, last_id) { return none }
-  turn = last.normal - site.normal
-  (last.at - site.at).dot(turn) / turn.length_squared()
+  site = @drawing.site(id)
+
+  // A site that's nearly alongside may only be turned by an error in its direction.
+  last_id = try @nearest_ahead(id, -way, other_id => {
+    other = @drawing.site(other_id)
+    (other.at - site.at).dot(way_around(site, other) else -way)
+      > (other.at - site.at).length() / 3.0
+  })
+
+  last = @drawing.site(last_id)
+  back = way_around(site, last) else -way
+  turn = last.normal.dot(back)
+  if turn.abs() < direction_rounding or not @are_on_one_arc(id, last_id) { return none }
+  (last.at - site.at).dot(back) / turn
 }
 
 // A narrow flat can look like a bend. So there's an arc only if the surface goes on turning after
