@@ -1,8 +1,10 @@
 # Notes
 
 ## Open questions
-1. **Should the alignment leave out stray points?** One stray can stop the search for the holes, so
-   the report also lists metal over a good hole. The part fails for the stray in any case.
+1. **Is a lone point a stray, if the part can be placed to take it in?** Say that a clamp hides one
+   end of a part that's free to slide, and a stray is in line with the surface beyond that end. The
+   scan is then just like a good one with one point of that end showing. Rules 7 and 11 can't both
+   hold there. The point is taken for the part's, so it may pass. README.md lists this as a limit.
 
 ## Rules that must always hold
 1. A region never passes if any point measured on it is out of that region's own tolerance.
@@ -17,11 +19,19 @@
 8. A point less than half the sheet deep is never measured against the far side.
 9. A good bend passes and a bad one fails, wherever the scanned points fall among the reference
    points.
+10. A few stray points never add a flaw elsewhere on the part, and never hide one.
+11. No scanned point goes unjudged. A stray is measured, fails its region and is listed.
+12. A thinly scanned mounting surface still decides how the part sits.
 
 ## Other rules
 - Only the number of a region's points counts toward `--min-points`, and not how they're spread.
-- No stray point is ignored. One point out of tolerance fails its region, since a burr or an
-  unpunched hole looks just like a stray.
+- One point out of tolerance fails its region, since a burr or an unpunched hole can be that small.
+- The alignment leaves out up to five strays, and is then just what it would be without them. A
+  stray is out of tolerance, is over two steps from its reference point, and has at most four other
+  scanned points within three steps. It isn't one of many that are about as far off, as on a bent
+  flange. If there are more than five, the furthest are left out.
+- A lone point is kept in if the part can be placed to take it in, unless that puts flaws elsewhere
+  or pulls the part off its holes and outline.
 - The mounting surfaces are fitted together, and aren't ranked as primary and secondary datums are.
 - If they leave the part free to slide or turn, the best fit of the whole part settles those motions
   alone, and the report says so. It puts the part where its holes and outline agree with the
@@ -64,3 +74,4 @@
   that order.
 - Points out of tolerance on the same side make one area if they're within a few steps of the scan,
   or of the drawing if that's coarser. A region's ten worst are listed, and the rest are counted.
+  Strays make areas only with each other.

@@ -81,7 +81,14 @@ NOTES.md has the finer rules.
 - A bend is measured from the round surface that its reference points describe. The table below says
   how far off a reading can be. Draw a shape finely enough for the tolerances on it and beside it.
 - A point belongs to its reference point's region, so a border is only as exact as half a step.
-- A stray point that's far from the part can upset the alignment, and add flaws that aren't there.
+- Up to five stray points, each at least five reference steps clear of the part, are left out of the
+  alignment. They still fail their regions, and are listed. **Any more than five stay in, and so may
+  a nearer one:** one within two steps always does, and one beyond three seldom does. Those pull no
+  harder than a point at the tolerance, but can still upset the alignment, and add flaws that aren't
+  there. The part can't pass with them, so crop them out and run it again.
+- If an end is hidden, or the scan is very sparse, the part may be able to slide or turn until a
+  stray is on its surface. That looks just like a thin scan of a good part, so **such a stray can
+  pass.** And a mounting surface with no more points than there are strays may be taken for them.
 - Reference points are numbered in 32 bits, so a drawing can have about four billion.
 
 | Shape | Steps around it | Reference points in rows | Scattered |
@@ -94,7 +101,7 @@ NOTES.md has the finer rules.
 
 Only one curve is followed where there are two, so the error there is about gap² / (2 × radius),
 where the gap is how far a point is from a reference point. No reading is truer than the drawing's
-own coordinates. A flat between two bends that's narrower than a step can add a little to the 1%.
+own coordinates and directions. Where two bends are under a step apart, the 1% can be 1.1%.
 
 ## How it works
 src/align.stet tries 26 starting positions on a sample, so the part can lie any way around.
@@ -103,7 +110,8 @@ src/slide.stet searches the free motions for a place where the holes and outline
 src/seat.stet pushes a scanned cut edge along those motions until it's on the drawing's.
 src/place.stet has the rules for choosing among the results. Each fit, in src/fit.stet, repeats two
 steps until the scan stops moving: match each point to its nearest reference, and turn and shift the
-scan toward those references' planes.
+scan toward the surface there. If that alignment shows signs of strays, src/strays.stet makes it
+again without them.
 
 Most of the time goes on those two steps, so they take 16 points at a time with SIMD. F32s only rule
 out points that are plainly further. Close calls are settled in F64s, and sums keep their order, so
@@ -119,6 +127,7 @@ the answers are those of the plain methods to the last bit.
 | matcher.stet, look_up.stet, contacts.stet | Move the points, and measure each against its reference point. |
 | forms.stet, survey.stet | Find the reference points that are on bends, and join each to the next by arcs. |
 | bends.stet | Measures a point from those arcs. |
+| suspects.stet, crowd.stet | Find the scanned points that are far from the drawing and from each other. |
 | sums.stet | Adds up the fit's equations. |
 | quick_input.stet | Reads an ordinary file on every core. A pipe or a quoted cell goes to the slower input.stet. |
 | points.stet | Keeps a point in 8 bytes if all are whole micrometers within a meter of 0, and otherwise in 24. |
@@ -129,11 +138,13 @@ These are for four cores with AVX-512. test/reports.sh has the commands.
 
 | Sample | Scanned points | Reference points | Time | Memory |
 |-|-|-|-|-|
-| Bracket, drawn on both sides | 4,400,000 | 1,000,000 | 0.6 s | 95 MB |
-| Flat plate with two holes, drawn on both sides | 1,000,000 | 200,000 | 0.3 s | 25 MB |
-| Hat channel, mounted on one flat | 42,000 | 4,600 | 1.1 s | 14 MB |
+| Bracket, drawn on both sides | 4,400,000 | 1,000,000 | 0.6 s | 155 MB |
+| Flat plate with two holes, drawn on both sides | 1,000,000 | 200,000 | 0.2 s | 35 MB |
+| Hat channel, mounted on one flat | 42,000 | 4,600 | 0.8 s | 16 MB |
 
-A point by a sharp edge is measured on its own, so a drawing that's mostly sharp edges is slower.
+A point by a sharp edge is measured on its own, so a drawing that's mostly sharp edges is slower. So
+is one that's curved all over: a million such reference points take 3 s and 400 MB.
+A scan with strays takes two or three times as long, or up to ten if it's also thinly scanned.
 
 ## What's proved
 The numbers are those of the rules in NOTES.md. The claims to start from are on `main`, `inspect`
@@ -183,10 +194,12 @@ The program stops if either of these is false, and the proofs above rely on that
   thinly are doubted.
 - **Rule 8:** a point stays on its own side of the sheet, in the fit, in choosing a place, in the
   tallies and in the areas.
-- Measuring the sheet's thickness and each region's spacing, joining fine regions to coarse ones,
-  finding the sharp edges, and choosing the face that a point by one is on.
 - **Rule 9:** finding the bends, and how true a reading on one is. The figures for cones, for
   bends over 30° and for scattered or staggered domes were only measured once.
+- **Rules 10 to 12:** finding the strays, telling them from a thinly scanned surface, and listing
+  them. That they're measured and judged is proved.
+- Measuring the sheet's thickness and each region's spacing, joining fine regions to coarse ones,
+  finding the sharp edges, and choosing the face that a point by one is on.
 - A deviation has the right size and sign, also beyond the surface's edge.
 - Reading the files and options, giving each row its region and tolerance, and that sorting the scan
   keeps the same points.

@@ -2,6 +2,7 @@
 import extra/space { Bounds }
 import ./drawing { Region }
 import ./tally { Reading }
+import ./units { Vector }
 
 // `peak` is the area's furthest point from the drawing.
 pub data Area { peak: Reading, point_count: Size, bounds: Bounds<F64> }
@@ -16,16 +17,22 @@ fn Area.absorb(edit self, other: Area) {
   @bounds = @bounds.union(other.bounds)
 }
 
-// The high or the low points in one cube of a grid. An area is made of cubes that touch.
-type Cell { x: Int, y: Int, z: Int, is_high: Bool }
+// The high or the low points in one cube of a grid. An area is made of cubes that touch. Strays
+// have cubes of their own, or one would take the place of a nearby flaw's peak.
+type Cell { x: Int, y: Int, z: Int, is_high: Bool, is_stray: Bool }
 
 // Some of a region's flaws, by their cells. A flaw is usually in the same cell as the one before,
 // so that cell is kept out of the Map until one isn't.
-pub type Flaws { side: F64, cells: Map<Cell, Area> = Map(), last: (Cell, Area)? = none }
+pub type Flaws {
+  side: F64,
+  strays: List<Vector>,
+  cells: Map<Cell, Area> = Map(),
+  last: (Cell, Area)? = none,
+}
 
 // `point_count` is how many readings the region has in all.
-pub fn Flaws.new(region: Region, point_count: Size) -> Flaws {
-  Flaws { side: cell_side(region, point_count) }
+pub fn Flaws.new(region: Region, point_count: Size, strays: [Vector] = []) -> Flaws {
+  Flaws { side: cell_side(region, point_count), strays }
 }
 
 pub fn Flaws.add(edit self, reading: Reading) {
@@ -34,6 +41,7 @@ pub fn Flaws.add(edit self, reading: Reading) {
     y: cell_number(reading.at.y, @side),
     z: cell_number(reading.at.z, @side),
     is_high: reading.deviation > 0,
+    is_stray: @strays.has(reading.at),
   }
 
   @add_to(cell, Area.of(reading))

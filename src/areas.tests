@@ -37,3 +37,11 @@ test "each point that's out of tolerance is in one area" (micrometers: [i8]) {
   expect areas.sum(area => if area.peak.deviation < 0 { area.point_count } else { 0 })
     == micrometers.count(each => each < -50)
 }
+
+test "a stray beside a flaw doesn't take the place of its peak" {
+  region = Region { name: "strip", tolerance: 50, is_mounting: false, reach: 6000.0 }
+  var flaws = Flaws.new(region, 2, [mm(0, 0, 5)])
+  flaws.add(Reading { at: mm(0, 0, 0.09), deviation: 90, is_on_surface: true })
+  flaws.add(Reading { at: mm(0, 0, 5), deviation: 5000, is_on_surface: true })
+  expect flaws.areas().map(area => area.peak.deviation) == [5000, 90]
+}

@@ -1,6 +1,6 @@
 // Fits a scan to the drawing from a nearby start. Each round matches every point to its nearest
-// site, and then makes the small turn and shift that bring the points closest to those sites'
-// planes.
+// site, and then makes the small turn and shift that bring the points closest to the surface
+// there.
 import parallel
 import vectors { vec3 }
 import extra/space { Quat }
@@ -160,7 +160,7 @@ fn Fitter.match_points<P: Point>(
   total
 }
 
-// Every point is pulled toward its site's plane, and one that's off the surface is also pulled
+// Every point is pulled along its site's direction, and one that's off the surface is also pulled
 // sideways. The two sets of rows are only scratch space.
 simd fn Fitter.add_contacts(
   self,

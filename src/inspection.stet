@@ -8,7 +8,8 @@ import ./drawing { Contact, Contacts, Drawing, Matcher }
 import ./lanes
 import ./motion { Motion }
 import ./nearest
-import ./points { Point }
+import ./points { Point, Points }
+import ./strays
 import ./tally { Reading, Tally }
 import ./units { Length }
 import ./verdict { MinPoints, Verdict }
@@ -35,8 +36,13 @@ pub spec fn Inspection.has_passed_everywhere(self) -> Bool {
   @verdicts.regions.size > 0 and every each in @verdicts.regions { each is :passed }
 }
 
-// The points should be in spatial order.
-pub fn inspect<P: Point>(drawing: Drawing, points: [P], min_points: MinPoints) -> Inspection {
+// `points` should be those of `as_read`, in spatial order.
+pub fn inspect<P: Point>(
+  drawing: Drawing,
+  points: [P],
+  as_read: Points,
+  min_points: MinPoints,
+) -> Inspection {
   spec contacts = result.measured.contacts
   spec verdicts = result.verdicts.regions
 
@@ -86,7 +92,7 @@ pub fn inspect<P: Point>(drawing: Drawing, points: [P], min_points: MinPoints) -
       }
   }
 
-  alignment = align.align(drawing, points)
+  (alignment, left_out) = strays.align_without_strays(drawing, points, as_read)
   (measured, batches) = measure(drawing, points, alignment.fit.motion)
   readings = measured.tallies
   judged = judge(drawing.regions, readings, alignment.doubt, min_points)
@@ -121,7 +127,7 @@ pub fn inspect<P: Point>(drawing: Drawing, points: [P], min_points: MinPoints) -
 
   failed = List.filled_by(readings.size, r => {
     if judged.regions[r] is :failed {
-      Flaws.new(drawing.regions[r], readings[r].size())
+      Flaws.new(drawing.regions[r], readings[r].size(), left_out)
     } else {
       none
     }

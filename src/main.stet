@@ -84,12 +84,17 @@ fn prepare(take reference: Reference, take scan: Points, options: Options) -> (D
   )
 }
 
-fn inspect_scan(drawn: Drawing, scan: Points, min_points: MinPoints) -> Inspection {
+fn inspect_scan(
+  drawn: Drawing,
+  scan: Points,
+  as_read: Points,
+  min_points: MinPoints,
+) -> Inspection {
   claim result.measured.contacts.size == scan.size()
 
   match scan {
-    :packed(points) => inspection.inspect(drawn, points, min_points)
-    :wide(points) => inspection.inspect(drawn, points, min_points)
+    :packed(points) => inspection.inspect(drawn, points, as_read, min_points)
+    :wide(points) => inspection.inspect(drawn, points, as_read, min_points)
   }
 }
 
@@ -127,22 +132,22 @@ fn main() -> u8 {
 
   // What's reported is an inspection of as many points as were read.
   claim before conclude(drawn, inspected, min_points) {
-    any inspect_scan(drawing, _, least) returned found {
+    any inspect_scan(drawing, _, _, least) returned found {
       identical(drawing, drawn) and least == min_points and identical(found, inspected)
     }
   }
 
-  claim before inspect_scan(_, ordered, _) {
+  claim before inspect_scan(_, ordered, _, _) {
     any read_scan(_) returned scan { ordered.size() == scan.size() }
   }
 
   // The walk between cells is the one search that isn't proved, so no verdict is measured by it.
-  claim before inspect_scan(drawn, _, _) { not drawn.has_cells() }
+  claim before inspect_scan(drawn, _, _, _) { not drawn.has_cells() }
 
   options = cli.read<Options>("scanfit") catch e { return cli.report(e) }
   reference = read_reference(options) catch e { return refuse(e) }
   scan = read_scan(options.scan_file) catch e { return refuse(e) }
 
   (drawn, ordered) = prepare(reference, scan, options)
-  conclude(drawn, inspect_scan(drawn, ordered, options.min_points), options.min_points)
+  conclude(drawn, inspect_scan(drawn, ordered, scan, options.min_points), options.min_points)
 }

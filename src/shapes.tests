@@ -6,6 +6,7 @@ import ./drawing { Drawing }
 import ./inspection { Inspection }
 import ./motion { Motion }
 import ./order
+import ./points { Points }
 import ./reference { Reference, ReferenceRow }
 import ./sheets { Grid, Strip }
 import ./tally { Reading, Tally }
@@ -63,7 +64,7 @@ pub fn drawing_of(rows: [ReferenceRow], mounts: [Text], spacing: F64? = none) ->
 }
 
 pub fn inspect_any_order(drawing: Drawing, scan: [Vector], min_points: Int) -> Inspection {
-  inspection.inspect(drawing, order.in_spatial_order(copy scan), min_points)
+  inspection.inspect(drawing, order.in_spatial_order(copy scan), Points.of(scan), min_points)
 }
 
 pub fn mm(x: F64, y: F64, z: F64) -> Vector { vec3(x, y, z) * 1000.0 }

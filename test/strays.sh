@@ -2,8 +2,8 @@
 # Runs the built program, $PROGRAM, on plates and brackets with a hole, first as they were scanned
 # and then with up to five strays. The strays must be listed, and must change nothing else.
 #
-# A part may have a dent or an unpunched hole, a hidden end, or a mounting tab with only a few
-# points. Its scan may be much sparser than its drawing. A stray may be just five steps clear or
+# A part may have a dent or an unpunched hole, a hidden end, or a mounting surface with only a
+# few points. Its scan may be much sparser than its drawing. A stray may be just five steps clear or
 # meters away, in the base's plane, or in a clump.
 #
 #   sh strays.sh [PARTS]
@@ -33,6 +33,7 @@ make_part() {
       if (has_underside)
         printf line, x - 1000 * nx, y - 1000 * ny, z - 1000 * nz, -nx, -ny, -nz, region, tolerance > "drawing.csv"
     } else if (y < seen_to && (!is_in_hole || flaw == "unpunched")) {
+      if (is_thin && region == "base" && x < 32000 && base_points++ % 53) return
       height = between(-10, 10)
       if (flaw == "dent" && region == "base" && x > 22000 && y > 6000 && !dents++) height = -150
       line = placed(x + nx * height, y + ny * height, z + nz * height)
@@ -98,6 +99,7 @@ make_part() {
     scan_step = uniform() < 0.8 ? between(600, 1300) : between(2000, 3000)
     flaw = uniform() < 0.7 ? "" : uniform() < 0.5 && scan_step < 2000 ? "unpunched" : "dent"
     seen_to = flaw != "unpunched" && uniform() < 0.25 ? width * between(0.7, 0.9) : width
+    is_thin = leg_count > 1 && flaw == "" && scan_step < 2000 && uniform() < 0.4
     for (k = 1; k <= 3; k++) turns[k] = between(0, 6.283)
 
     print "x_um,y_um,z_um,nx,ny,nz,region,tolerance_um" > "drawing.csv"
@@ -124,7 +126,7 @@ has_only_strays_added() {
 }
 
 wrong=""
-for seed in $(seq "${FIRST:-1}" "${1:-24}"); do
+for seed in $(seq "${1:-24}"); do
   set -- $(make_part "$seed")
   count=$1 expected=$2 code=0
   shift 2
