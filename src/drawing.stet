@@ -540,6 +540,7 @@ fn Drawing.bends_away(self, other: Site, site: Site, point: Vector) -> Bool {
     sheet.squared_limit(other, point),
     Facing { direction: other.normal },
     id => {
+      // A site that's right on `other`'s edge may have been rounded past it.
       could_meet(other, @site(id), -inward)
         and other.height_of(@site(id).at).abs() > 2.0 * rounding
         and (@site(id).height_of(point) - to_beat) * inward >= 0.0

@@ -1,5 +1,4 @@
 // Sheets whose true surface is known everywhere, and tests that a reading is the height above it.
-import arrays
 import random
 import vectors { vec3 }
 import ./motion { Motion }
@@ -144,10 +143,8 @@ fn expect_true_readings(seed: u32, layout: Layout, has_underside: Bool) {
   radius = between(2000, 8000, edit rng)
   step = (radius - thickness) * [20.0, between(3, 20, edit rng)][rng.below(2)].to_radians()
   flat = Piece { length: between(3, 6, edit rng) * step }
-  [first, second] = arrays.map([0; 2], _ => {
-    bend(radius, between(30, 100, edit rng) * any_sign(edit rng))
-  })
-
+  first = bend(radius, between(30, 100, edit rng) * any_sign(edit rng))
+  second = bend(radius, between(30, 100, edit rng) * any_sign(edit rng))
   side_step = step * if layout is :rows | :staggered { between(0.5, 3, edit rng) } else { 1.0 }
   top = Profile { pieces: [flat, first, flat, second, flat], width: 8.0 * side_step }
   sides = [top, top.underside()][..1 + Int(has_underside)]
