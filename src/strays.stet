@@ -74,7 +74,10 @@ fn Search.best(self) -> Try {
   fewest = copy (kept.map(each => each.faults()).min() else panic("the whole scan has been tried"))
   kept.retain(each => each.faults() == fewest)
   kept = place.keep_close(kept, 2.0, 0.0, each => F64(each.shown.counts.in_company))
-  kept = place.keep_close(kept, 1.5, pulled_aside, each => each.place.outline_misfit)
+
+  // In a small scan, two or three points by the outline don't show that it was pulled aside.
+  margin = max(pulled_aside, 2.0 / F64(@scan.size + 1))
+  kept = place.keep_close(kept, 1.5, margin, each => each.place.outline_misfit)
   kept = place.keep_close(kept, 1.5, 0.0, each => F64(each.shown.counts.lone))
   kept.min_by(each => each.left_out.size) else panic("each rule keeps a try")
 }
