@@ -1,10 +1,14 @@
 # Notes
 
 ## Open questions
-1. **Is a lone point a stray, if the part can be placed to take it in?** Say that a clamp hides one
-   end of a part that's free to slide, and a stray is in line with the surface beyond that end. The
-   scan is then just like a good one with one point of that end showing. Rules 7 and 11 can't both
-   hold there. The point is taken for the part's, so it may pass. README.md lists this as a limit.
+1. **Does a sixth stray mark the surface?** The ticket has every point mark it but the strays that
+   the alignment left out, which are five at most. It also says that a stray never hides missing
+   metal. Rule 15 is kept, so no stray marks anything, however many there are.
+2. **How deep is a mark on a cut edge?** It's taken to be as deep as the sheet is thick there, like
+   any other. It never runs on to the opposite edge, even across a tab that's under 10000 wide.
+3. **What does a good bend need if only its inside is scanned?** Marks spread apart on their way to
+   the outside, so a limit that just covers the scan's gaps may not cover theirs. Rule 13 is kept,
+   and README.md says how much to allow.
 
 ## Rules that must always hold
 1. A region never passes if any point measured on it is out of that region's own tolerance.
@@ -15,13 +19,20 @@
 5. The mounting surfaces decide how the part sits, so a bent flange can't hide by tilting the fit.
    No real flaw is hidden by moving the scan, beyond the limits that README.md gives.
 6. Nothing passes on an alignment that didn't settle, or whose mounting surfaces weren't measured.
-7. A good part passes, however it lay, and whether one side of the sheet was scanned or both.
+7. A good part passes, however it lay, and whether one side of the sheet was scanned or both. If
+   gaps are checked, it has to be scanned all over, and its limit has to cover the gaps between its
+   scanned points. Where it's free to slide or turn, it may need two reference steps more.
 8. A point less than half the sheet deep is never measured against the far side.
 9. A good bend passes and a bad one fails, wherever the scanned points fall among the reference
    points.
 10. A few stray points never add a flaw elsewhere on the part, and never hide one.
 11. No scanned point goes unjudged. A stray is measured, fails its region and is listed.
 12. A thinly scanned mounting surface still decides how the part sits.
+13. A checked region never passes while one of its reference points is further than its limit from
+    every mark.
+14. Checking gaps never changes the alignment, a reading or a listed flaw, and never lets a part
+    pass that otherwise wouldn't.
+15. A stray never hides missing metal.
 
 ## Other rules
 - Only the number of a region's points counts toward `--min-points`, and not how they're spread.
@@ -30,8 +41,8 @@
   stray is out of tolerance, is over two steps from its reference point, and has at most four other
   scanned points within three steps. It isn't one of many that are about as far off, as on a bent
   flange. If there are more than five, the furthest are left out.
-- A lone point is kept in if the part can be placed to take it in, unless that puts flaws elsewhere
-  or pulls the part off its holes and outline.
+- A lone point is the part's, and no stray, if the part can be placed to take it in, unless that
+  puts flaws elsewhere or pulls the part off its holes and outline.
 - The mounting surfaces are fitted together, and aren't ranked as primary and secondary datums are.
 - If they leave the part free to slide or turn, the best fit of the whole part settles those motions
   alone, and the report says so. It puts the part where its holes and outline agree with the
@@ -70,8 +81,19 @@
   counted beyond the drawing's tightest tolerance, so a part isn't turned around to put a flaw on a
   looser region.
 - A region with too few points is unmeasured even if some are out of tolerance.
-- The part's verdict is FAIL if any region fails, and otherwise UNALIGNED, UNMEASURED or pass, in
-  that order.
+- The part's verdict is FAIL if any region fails, and otherwise UNALIGNED, UNMEASURED, INCOMPLETE or
+  pass, in that order.
 - Points out of tolerance on the same side make one area if they're within a few steps of the scan,
   or of the drawing if that's coarser. A region's ten worst are listed, and the rest are counted.
   Strays make areas only with each other.
+- Each scanned point marks the spot under it, even if it's out of tolerance, unless it's a stray or
+  has no surface under it. On a bend, the spot is on the round surface.
+- A mark runs straight into the metal, as deep as the sheet is thick at its reference point. It has
+  no depth where the drawing has no far side within 10000.
+- A reference point's gap is its distance from the nearest mark of any region, rounded to a whole
+  µm. It's bare if that's over its region's limit. Of equal gaps, the first in the drawing comes
+  first.
+- A region that would pass but has a bare point is INCOMPLETE. If it's a mounting surface, it still
+  aligns the part.
+- A region's bare points make one area if they're within a few steps of the drawing, or are on the
+  two sides of one patch. The ten with the widest gaps are listed, and the rest are counted.
