@@ -16,6 +16,7 @@ pub data Contacts {
   reaches: Floats = [0.0; width],
   tolerances: Floats = [0.0; width],
   regions: [u32; width] = [0; width],
+  site_ids: Ids = [0; width],
 }
 
 pub inline fn Contacts.site(self, k: Lane) -> Site {
@@ -186,6 +187,7 @@ simd fn Drawing.measure(self, points: Packet, nearest_ids: Ids, edit contacts: C
 
   ids = if unsure == 0 { nearest_ids } else { @look_further(nearest_ids, unsure, edit contacts) }
   @follow_bends(ids, edit contacts)
+  contacts.site_ids = ids
 }
 
 fn Drawing.look_further(self, nearest_ids: Ids, unsure: Mask, edit contacts: Contacts) -> Ids {

@@ -7,6 +7,7 @@
 part bends, contacts, forms, look_up, matcher, spacing, survey, proofs/contacts
 
 import parallel
+import vectors { vec3 }
 import ./lanes { Floats, Lane, Mask, Packet, greater, lesser, width }
 import ./motion { Motion }
 import ./nearest { Facing, Id, Ids, group_points, group_size }

@@ -159,6 +159,29 @@ fn expect_true_readings(seed: u32, layout: Layout, has_underside: Bool) {
   expect worst_error(sites, spots, 300, edit rng) <= max(layout.accuracy * step, 1.0)
 }
 
+test "the spot under a point is on the true surface, and faces as that does" (
+  seed: u32,
+  layout: Layout,
+) {
+  set_time_limit(120s)
+  var rng = random.new(seed)
+  flat = Piece { length: 4000.0 }
+  profile = Profile { pieces: [flat, bend(3000, 90.0 * any_sign(edit rng)), flat], width: 8000.0 }
+  sites = profile.sites(layout, 1000, 1000, edit rng)
+  spots = profile.any_spots(edit rng).filter(spot => is_drawn(spot, sites, 1000))
+  points = spots.map(spot => spot.at + spot.normal * between(-900, 900, edit rng))
+  drawing = drawing_of(sites, [])
+  var done = 0
+  drawing.each_packet(points, Motion.identity(), contacts => {
+    for k in 0..contacts.count {
+      found = drawing.spot_under(contacts.site_ids[k], contacts.get(k))
+      expect (found.at - spots[done].at).length() <= 1000.0 * layout.accuracy
+      expect (found.normal - spots[done].normal).length() <= layout.accuracy
+      done += 1
+    }
+  })
+}
+
 // Each is what comes after a first flat.
 type Hard =
   | short_bend   // It may have only one row of sites.
