@@ -4,7 +4,7 @@
 // two sites of a flat face deviates only by its height, but one where the drawing has no surface at
 // all, as in a hole that wasn't punched, deviates by its whole distance. On a bend, the disk curves
 // with the surface.
-part bends, contacts, forms, look_up, matcher, spacing, survey, proofs/contacts
+part bends, contacts, forms, look_up, matcher, spacing, survey, thickness, proofs/contacts
 
 import parallel
 import vectors { vec3 }

@@ -1,0 +1,118 @@
+// Measures how thick the sheet is at every site. `Drawing.sheet` won't do for that: it's one figure
+// for the whole part, and may be the width of a channel.
+part of drawing
+
+// Faces that are further apart than this aren't the sides of a sheet.
+const max_thickness = 10_000.0
+
+// Thicknesses that differ by less than this factor are taken for one sheet's.
+const same_sheet = 1.25
+
+// Any spot on a square grid is within this share of a reach from a site.
+const square_share = 0.375
+
+// A site that's `depth` behind another, and faces the other way.
+type FarSide { id: Id, depth: F64, is_squarely_behind: Bool }
+
+// It's 0 where the drawing has no far side.
+pub fn Drawing.thicknesses(self) -> List<F64> {
+  widest_reach = @regions.map(region => region.reach).max() else panic("there are regions")
+  depths = @far_side_depths(widest_reach)
+  ids = List.filled_by(depths.size, id => u32(id)).filter(id => depths[id] > 0.0)
+  if ids.is_empty() { return depths }
+
+  usual = percentile(sampling.sample(ids, 2000).map(id => depths[id]), 10)
+  if depths.all(depth => is_usual(depth, usual)) { return depths }
+
+  points = Points.of(ids.map(id => @site(id).at))
+  tree = nearest.Tree.new(points, k => @face(ids[k]).normal)
+  sides = Sides { drawing: self, depths, usual, widest_reach, ids, tree }
+  parallel.filled_by(depths.size, id => sides.thickness_at(u32(id)))
+}
+
+// How far each site is from its far side, or 0 if it has none.
+fn Drawing.far_side_depths(self, widest_reach: F64) -> List<F64> {
+  firsts = parallel.filled_by(@face_ids.size, id => @far_side(u32(id), 1.0, widest_reach))
+
+  // Beside a step in the thickness, the thinner part's far side is within reach too.
+  chosen = parallel.filled_by(firsts.size, id => {
+    first = try firsts[id]
+    if not first.is_squarely_behind
+        and @far_side(u32(id), square_share, widest_reach) is some(deeper)
+        and deeper.is_clear(firsts) {
+      some(deeper)
+    } else {
+      some(first)
+    }
+  })
+
+  chosen.map(each => if each is some(found) and found.is_clear(chosen) { found.depth } else { 0.0 })
+}
+
+// If it has a nearer far side of its own, it belongs to another sheet that's across a space.
+fn FarSide.is_clear(self, all: [FarSide?]) -> Bool {
+  not (all[@id] is some(own) and own.depth * same_sheet < @depth)
+}
+
+// The first far side that's within this share of its reach from the line into the metal. The probe
+// goes down that line, each time as far as it can without passing one.
+fn Drawing.far_side(self, id: Id, share: F64, widest_reach: F64) -> FarSide? {
+  site = @site(id)
+  opposite = Facing { direction: site.normal, high: -0.866 }
+  var probed = 0.0
+  while probed <= max_thickness {
+    probe = site.at - site.normal * probed
+    back_id = try @nearest_facing(probe, max_thickness - probed + widest_reach, opposite, _ => true)
+    (back, reach) = (@site(back_id), @face(back_id).reach)
+    aside = site.distance_along(back.at)
+    if is_back_of(back, site) and aside <= share * reach + rounding {
+      depth = depth_between(site, back)
+      if depth.round() > max_thickness { return none }
+      return FarSide { id: back_id, depth, is_squarely_behind: aside <= square_share * reach }
+    }
+
+    probed += max((back.at - probe).length(), rounding)
+  }
+
+  none
+}
+
+// This is exact on a flat, and on a bend however far around it one site is from the other. It's a
+// little off if one is on each. `height_by` is no help, as a site may be beyond a bend's center.
+fn depth_between(site: Site, back: Site) -> F64 {
+  (site.height_of(back.at) + back.height_of(site.at)) / (site.normal.dot(back.normal) - 1.0)
+}
+
+// The sites that have a far side are `ids`, and `tree` has their positions.
+type Sides {
+  drawing: read Drawing,
+  depths: [F64],
+  usual: F64,
+  widest_reach: F64,
+  ids: List<Id>,
+  tree: nearest.Tree,
+}
+
+fn is_usual(depth: F64, usual: F64) -> Bool { 0.0 < depth <= usual * same_sheet }
+
+// From a cut edge, or the outside of a sharp fold, the line into the metal runs along the sheet and
+// not across it. So a site that's between the sides of a thinner sheet has that one's thickness.
+fn Sides.thickness_at(self, id: Id) -> F64 {
+  (site, own) = (@drawing.site(id), @depths[id])
+  if is_usual(own, @usual) { return own }
+
+  thinner = if own > 0.0 { own / same_sheet } else { max_thickness + rounding }
+  limit = (1.5 * thinner + @widest_reach).powi(2)
+  found = @tree.nearest_where(site.at, limit, site.sharp_ways(), k => {
+    other = @drawing.site(@ids[k])
+    @depths[@ids[k]] < thinner and is_sharp(site, other) and other.height_of(site.at) <= rounding
+  }) else return own
+
+  side_id = @ids[found]
+  (side, depth) = (@drawing.site(side_id), @depths[side_id])
+  is_between = -side.height_of(site.at) <= depth * same_sheet
+    and side.distance_along(site.at) <= depth + @drawing.face(side_id).reach
+
+  // That side may be a narrow tab's cut edge itself.
+  if is_between { @thickness_at(side_id) } else { own }
+}
