@@ -1,25 +1,30 @@
 // Aligns a scan, measures every point of it, and judges what was measured.
-part readings, proofs/readings
+part coverage, readings, proofs/readings
 
 import parallel
 import ./align { Alignment, Doubt }
 import ./areas { Area, Flaws }
 import ./drawing { Contact, Contacts, Drawing, Matcher }
+import ./gaps { Gaps, Limit }
 import ./lanes
+import ./marks { Marks }
 import ./motion { Motion }
 import ./nearest
 import ./points { Point, Points }
-import ./strays
+import ./strays { Aligned }
 import ./tally { Reading, Tally }
-import ./units { Length }
+import ./units { Length, Vector }
 import ./verdict { MinPoints, Verdict }
 
 // `measured.tallies`, `areas` and `verdicts.regions` have an item for each of the drawing's
-// regions, in its order. Only a region that failed has areas.
+// regions, in its order. Only a region that failed has areas. `gaps` has one too, if any region's
+// have been checked.
 pub data Inspection {
   alignment: Alignment,
+  strays: List<Vector>,  // where they are once the scan is aligned
   measured: Measured,
   areas: List<List<Area>>,
+  gaps: List<Gaps?> = [],
   verdicts: Verdicts,
 }
 
@@ -92,7 +97,8 @@ pub fn inspect<P: Point>(
       }
   }
 
-  (alignment, left_out) = strays.align_without_strays(drawing, points, as_read)
+  Aligned { alignment, left_out, strays: all_strays } =
+    take strays.align_without_strays(drawing, points, as_read)
   (measured, batches) = measure(drawing, points, alignment.fit.motion)
   readings = measured.tallies
   judged = judge(drawing.regions, readings, alignment.doubt, min_points)
@@ -136,6 +142,7 @@ pub fn inspect<P: Point>(
   Inspection {
     areas: find_areas(drawing, points, alignment.fit.motion, batches, failed),
     alignment,
+    strays: all_strays,
     measured,
     verdicts: judged,
   }

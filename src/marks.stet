@@ -6,7 +6,7 @@
 import parallel
 import ./drawing { Drawing }
 import ./motion { Motion }
-import ./points { Point }
+import ./points { Point, bits_of }
 import ./units { Vector }
 
 // A leaf of the tree has the marks of this many scanned points.
@@ -45,6 +45,7 @@ pub fn Marks.of_scan<P: Point>(
   motion: Motion,
   strays: [Vector],
 ) -> Marks {
+  skipped = Set.of(strays.map(bits_of))
   batches = parallel.filled_by(points.size.ceil_div(batch_size), n => {
     var leaves = List<List<Mark>>(), done = 0
     drawing.each_packet(points.chunk_up_to(n, batch_size), motion, contacts => {
@@ -54,7 +55,7 @@ pub fn Marks.of_scan<P: Point>(
       done += contacts.count
       for k in 0..contacts.count {
         (contact, id) = (contacts.get(k), contacts.site_ids[k])
-        if not contact.is_on_surface() or strays.has(contact.point) { continue }
+        if not contact.is_on_surface() or skipped.has(bits_of(contact.point)) { continue }
         spot = drawing.spot_under(id, contact)
         leaf.push(Mark { spot: spot.at, inward: spot.normal * -thicknesses[id] })
       }

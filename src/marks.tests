@@ -1,5 +1,4 @@
 import random
-import vectors { vec3 }
 import ./order
 import ./shapes { any_rows, any_vector, base, drawing_of, mm, points_around, rows_of }
 import ./sheets { Grid, Side, Strip }

@@ -9,6 +9,9 @@ pub Vec3<T: Float> is Point {
   inline fn position(self) -> Vector { @to_f64() }
 }
 
+// A key by which a Set can hold a position.
+pub fn bits_of(at: Vector) -> [u64; 3] { [at.x.bits(), at.y.bits(), at.z.bits()] }
+
 // Three coordinates in one number. Each has `bias` added, so that it isn't negative.
 pub type Packed { bits: u64 }
 

@@ -11,7 +11,7 @@ import ./drawing { Drawing }
 import ./motion { Motion }
 import ./order
 import ./place { Place }
-import ./points { Point, Points }
+import ./points { Point, Points, bits_of }
 import ./sampling
 import ./suspects { Findings, max_strays }
 import ./units { Vector }
@@ -27,19 +27,25 @@ const pulled_aside = 0.005
 
 const sample_size = 1000
 
-// `scan` has the points of `as_read`, in spatial order. This also returns where the alignment puts
-// the points that it left out.
-pub fn align_without_strays<P: Point>(
-  drawing: Drawing,
-  scan: [P],
-  as_read: Points,
-) -> (Alignment, List<Vector>) {
+// Both lists say where the alignment puts some points. `strays` has those that it left out, and
+// also any that were too many to leave out.
+pub data Aligned { alignment: Alignment, left_out: List<Vector>, strays: List<Vector> }
+
+// `scan` has the points of `as_read`, in spatial order.
+pub fn align_without_strays<P: Point>(drawing: Drawing, scan: [P], as_read: Points) -> Aligned {
   var search = Search { drawing, scan, as_read, crowd: Crowd.of(scan) }
   whole = search.try_without([]) else panic("nothing has been tried yet")
   if whole.may_be_upset() { search.try_guesses(whole.shown) }
 
   best = search.best()
-  (best.alignment, best.left_out.map(index => best.place.motion.apply(scan[index].position())))
+  motion = best.place.motion
+  left_out = best.left_out.map(index => motion.apply(scan[index].position()))
+  kept_in = best.shown.lone_far.filter(index => not best.left_out.has(index))
+  Aligned {
+    alignment: best.alignment,
+    strays: left_out + kept_in.map(index => motion.apply(scan[index].position())),
+    left_out,
+  }
 }
 
 type Search<P: Point> {
@@ -148,8 +154,6 @@ fn Search.align_without(self, left_out: [Size]) -> Alignment {
     :wide(points) => align.align(@drawing, points)
   }
 }
-
-fn bits_of(at: Vector) -> [u64; 3] { [at.x.bits(), at.y.bits(), at.z.bits()] }
 
 fn Search.sample_without(self, left_out: [Size]) -> List<P> {
   skipped = Set.of(left_out)

@@ -10,6 +10,7 @@ pub table Verdict | label: Str {
   failed          | "FAIL"
   unmeasured      | "UNMEASURED"
   unaligned       | "UNALIGNED"
+  incomplete      | "INCOMPLETE"
 }
 
 pub fn judge_region(
@@ -36,6 +37,11 @@ pub fn judge_region(
   if readings.has_flaws(tolerance) { :failed } else { :passed }
 }
 
+pub table judge_gaps(judged: Verdict, has_bare: Bool) -> Verdict {
+  :passed | true => :incomplete
+  _       | _    => judged
+}
+
 // One failed region condemns the part, even if others couldn't be judged.
 pub fn judge_part(regions: [Verdict]) -> Verdict {
   claim (result is :passed) == (regions.size > 0 and every each in regions { each is :passed })
@@ -43,5 +49,6 @@ pub fn judge_part(regions: [Verdict]) -> Verdict {
 
   if regions.has(:failed) { return :failed }
   if regions.has(:unaligned) { return :unaligned }
-  if regions.is_empty() or regions.has(:unmeasured) { :unmeasured } else { :passed }
+  if regions.is_empty() or regions.has(:unmeasured) { return :unmeasured }
+  if regions.has(:incomplete) { :incomplete } else { :passed }
 }

@@ -32,9 +32,12 @@ test "without an alignment, a region neither passes nor fails" {
 }
 
 test judge_part {
-  [:passed, :passed]        => :passed
-  [:passed, :unmeasured]    => :unmeasured
-  [:unmeasured, :failed]    => :failed
-  [:unmeasured, :unaligned] => :unaligned
-  []                        => :unmeasured
+  [:passed, :passed]         => :passed
+  [:passed, :unmeasured]     => :unmeasured
+  [:unmeasured, :failed]     => :failed
+  [:unmeasured, :unaligned]  => :unaligned
+  [:passed, :incomplete]     => :incomplete
+  [:incomplete, :unmeasured] => :unmeasured
+  [:incomplete, :failed]     => :failed
+  []                         => :unmeasured
 }
