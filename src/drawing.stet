@@ -97,14 +97,14 @@ pub inline fn Drawing.site(self, id: Id) -> Site {
   Site { at: @tree.points.get(id), normal: face.normal, region: face.region }
 }
 
-pub type BadDrawing = empty | two_tolerances(region: Text) | unknown_mount(name: Text)
+pub type BadDrawing = empty | two_tolerances(region: Text) | unknown_region(name: Text)
 
 BadDrawing is Shown {
   fn text(self) -> Text {
     match self {
       :empty => "it has no points"
       :two_tolerances(region) => "region {region} has more than one tolerance"
-      :unknown_mount(name) => "it has no region named {name}"
+      :unknown_region(name) => "it has no region named {name}"
     }
   }
 }
@@ -182,8 +182,8 @@ fn Drawing.clearance_of(self, id: Id, sheet: Sheet) -> F64 {
   max(0.499 * (@site(back).at - site.at).length() - 0.501 * sheet.reach, 0.0)
 }
 
-// Fails just as `Drawing.new` would, and takes no time.
-pub fn check(reference: Reference, mounts: [Text]) { _ = regions_of(reference, mounts) }
+// Fails just as `Drawing.new` would with these regions as its mounts, and takes no time.
+pub fn check(reference: Reference, names: [Text]) { _ = regions_of(reference, names) }
 
 // A region has one tolerance, and so one label.
 fn regions_of(reference: Reference, mounts: [Text]) -> List<Region> {
@@ -196,7 +196,7 @@ fn regions_of(reference: Reference, mounts: [Text]) -> List<Region> {
   }
 
   for name in mounts {
-    if not names.has(name) { fail BadDrawing.unknown_mount(name) }
+    if not names.has(name) { fail BadDrawing.unknown_region(name) }
   }
 
   labels.map(label => Region {

@@ -92,7 +92,7 @@ test "a drawing of one point measures the distance to it" {
 
 test "a drawing that contradicts itself or the command is refused" {
   expect drawing_of([], []) fails :empty
-  expect drawing_of(rows_of([base()], 9000), ["bass"]) fails :unknown_mount("bass")
+  expect drawing_of(rows_of([base()], 9000), ["bass"]) fails :unknown_region("bass")
   expect drawing_of(
     rows_of([base(), Face { ..base(), tolerance: 51 }], 9000),
     [],

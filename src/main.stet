@@ -8,8 +8,9 @@ import system
 import ./drawing { Drawing }
 import ./input
 import ./inspection { Inspection }
+import ./limits { MaxGap }
 import ./order
-import ./points { Points }
+import ./points { Point, Points }
 import ./reference { Reference }
 import ./report
 import ./units
@@ -23,6 +24,8 @@ data Options {
   mounts: Mounts,  // a mounting surface to align on
   min_points: MinPoints = 10,  // a region with fewer scanned points is unmeasured
   spacing: Spacing?,  // the widest step between reference points; measured if it's left out
+  // how far a reference point may be from scanned metal, in one region or all
+  max_gaps: List<Text>,
 }
 
 type Mounts = List<Text> where it.size > 0, "name at least one mounting surface"
@@ -33,10 +36,19 @@ Options is cli.Cli {
   scan_file as "SCAN",
   mounts as "-m --mount REGION",
   min_points as "--min-points N",
-  spacing as "--spacing UM"
+  spacing as "--spacing UM",
+  max_gaps as "--max-gap [REGION=]UM"
 }
 
-type BadFile { name: Text, problem: Text }
+// `name` is a file's, or an option with its value.
+type BadInput { name: Text, problem: Text }
+
+fn read_max_gap(value: Str) -> MaxGap {
+  MaxGap.read(value) else fail BadInput {
+    name: "--max-gap {value}",
+    problem: "the limit must be a whole number from 0 to {units.max_coordinate}",
+  }
+}
 
 fn read_file<T: Owned>(file: cli.File, parse: fn(Str) -> T fails input.BadLine) -> T {
   text = io.read_text(file.path()) catch e {
@@ -46,21 +58,20 @@ fn read_file<T: Owned>(file: cli.File, parse: fn(Str) -> T fails input.BadLine) 
       "{e.reason}"
     }
 
-    fail BadFile { name: file.text(), problem }
+    fail BadInput { name: file.text(), problem }
   }
 
   parse(text) catch e {
-    fail BadFile { name: file.text(), problem: "line {e.line}: {e.problem}" }
+    fail BadInput { name: file.text(), problem: "line {e.line}: {e.problem}" }
   }
 }
 
-fn read_reference(options: Options) -> Reference {
+fn read_reference(options: Options, max_gaps: [MaxGap]) -> Reference {
   file = options.drawing_file
   reference =
     input.read_drawing_quickly(file.path()) else read_file(file, text => input.read_drawing(text))
-  drawing.check(reference, options.mounts) catch e {
-    fail BadFile { name: file.text(), problem: "{e}" }
-  }
+  named = copy options.mounts + max_gaps.filter_map(each => each.region)
+  drawing.check(reference, named) catch e { fail BadInput { name: file.text(), problem: "{e}" } }
 
   reference
 }
@@ -89,13 +100,32 @@ fn inspect_scan(
   scan: Points,
   as_read: Points,
   min_points: MinPoints,
+  max_gaps: [MaxGap],
 ) -> Inspection {
   claim result.measured.contacts.size == scan.size()
 
   match scan {
-    :packed(points) => inspection.inspect(drawn, points, as_read, min_points)
-    :wide(points) => inspection.inspect(drawn, points, as_read, min_points)
+    :packed(points) => inspect_points(drawn, points, as_read, min_points, max_gaps)
+    :wide(points) => inspect_points(drawn, points, as_read, min_points, max_gaps)
   }
+}
+
+fn inspect_points<P: Point>(
+  drawn: Drawing,
+  points: [P],
+  as_read: Points,
+  min_points: MinPoints,
+  max_gaps: [MaxGap],
+) -> Inspection {
+  claim result.measured.contacts.size == points.size
+
+  var inspected = inspection.inspect(drawn, points, as_read, min_points)
+  inspected.check_gaps(
+    drawn,
+    points,
+    drawn.regions.map(region => limits.limit_for(region.name, max_gaps)),
+  )
+  inspected
 }
 
 // Writes the report, and returns the exit code.
@@ -117,8 +147,8 @@ fn conclude(drawn: Drawing, inspected: Inspection, min_points: MinPoints) -> u8 
   if inspected.verdicts.whole_part is :passed { 0 } else { 1 }
 }
 
-fn refuse(file: BadFile) -> u8 {
-  io.report(2, "scanfit: {system.unquoted_line("{file.name}: {file.problem}")}")
+fn refuse(bad: BadInput) -> u8 {
+  io.report(2, "scanfit: {system.unquoted_line("{bad.name}: {bad.problem}")}")
 }
 
 fn main() -> u8 {
@@ -132,22 +162,24 @@ fn main() -> u8 {
 
   // What's reported is an inspection of as many points as were read.
   claim before conclude(drawn, inspected, min_points) {
-    any inspect_scan(drawing, _, _, least) returned found {
+    any inspect_scan(drawing, _, _, least, _) returned found {
       identical(drawing, drawn) and least == min_points and identical(found, inspected)
     }
   }
 
-  claim before inspect_scan(_, ordered, _, _) {
+  claim before inspect_scan(_, ordered, _, _, _) {
     any read_scan(_) returned scan { ordered.size() == scan.size() }
   }
 
   // The walk between cells is the one search that isn't proved, so no verdict is measured by it.
-  claim before inspect_scan(drawn, _, _, _) { not drawn.has_cells() }
+  claim before inspect_scan(drawn, _, _, _, _) { not drawn.has_cells() }
 
   options = cli.read<Options>("scanfit") catch e { return cli.report(e) }
-  reference = read_reference(options) catch e { return refuse(e) }
+  max_gaps = options.max_gaps.map(value => read_max_gap(value)) catch e { return refuse(e) }
+  reference = read_reference(options, max_gaps) catch e { return refuse(e) }
   scan = read_scan(options.scan_file) catch e { return refuse(e) }
 
   (drawn, ordered) = prepare(reference, scan, options)
-  conclude(drawn, inspect_scan(drawn, ordered, scan, options.min_points), options.min_points)
+  inspected = inspect_scan(drawn, ordered, scan, options.min_points, max_gaps)
+  conclude(drawn, inspected, options.min_points)
 }

@@ -153,6 +153,54 @@ test "a wider spacing lets the surface reach further" with scenarios {
   })
 }
 
+// Leaves out these lines of the scan, whose points are numbered from 0.
+fn scan_without(numbers: [Int]) -> Text {
+  var text = ""
+  for k, line in scan_csv([]).lines() {
+    if not numbers.has(k - 1) { text.add("{line}\n") }
+  }
+
+  text
+}
+
+test "a region's own limit wins, and only checked regions' gaps are reported" with scenarios {
+  (options, exit_code, verdict) = each(
+    ("--max-gap 上面=1000", 0, "pass"),
+    ("--max-gap 上面=999", 1, "INCOMPLETE"),
+    ("--max-gap 上面=1000 --max-gap 0", 0, "pass"),
+    ("--max-gap 1000 --max-gap 上面=999", 1, "INCOMPLETE"),
+  )
+
+  with_scan(scan_without([37, 38]), () => {
+    ran = run_command("drawing.csv scan.csv -m base {options}")
+    expect ran.exit_code == exit_code and ran.stdout.starts_with("Part: {verdict}\n")
+    table = ran.stdout.cut_text("\nGaps in the scan:\n").1 else panic("it has the table")
+    expect table.contains("1000  (11500, 1500, 5000)\n")
+    expect table.contains("base") == (options.count("--max-gap") == 2)
+  })
+}
+
+test "gaps aren't reported if the scan isn't aligned" with scenarios {
+  with_scan(scan_without([37, 38]), () => {
+    command = "drawing.csv scan.csv -m base --min-points 33"
+    expect run_command("{command} --max-gap 0") == run_command(command)
+  })
+}
+
+test "a limit that can't be used is refused by name, even if a later one would win" with scenarios {
+  bad_limit = "the limit must be a whole number from 0 to 25000000"
+  (value, message) = each(
+    ("-1", "--max-gap -1: {bad_limit}"),
+    ("base=1.5", "--max-gap base=1.5: {bad_limit}"),
+    ("lip=500", "drawing.csv: it has no region named lip"),
+  )
+
+  with_scan(scan_csv([]), () => {
+    expect run_command("drawing.csv scan.csv -m base --max-gap {value} --max-gap 9")
+      == CommandResult { exit_code: 2, stderr: "scanfit: {message}\n" }
+  })
+}
+
 // The first of the coarse sites is further from the border than the fine ones reach.
 test "a good part with a fine region beside a coarse one passes" with scenarios {
   fine = Face { region: "fine", corner: mm(0, 0, 0), across: mm(2, 0, 0), up: mm(0, 4, 0) }

@@ -1,6 +1,7 @@
 // Words an inspection for the inspector.
 import unicode
 import ./drawing { Drawing, Region }
+import ./gaps { Gap }
 import ./inspection { Inspection }
 import ./tally { Tally }
 import ./units { Length, Vector }
@@ -17,6 +18,10 @@ pub fn report(drawing: Drawing, inspection: Inspection, min_points: MinPoints) -
   text.add(region_table(drawing, inspection))
   if inspection.verdicts.regions.has(:failed) {
     text.add("\nAreas out of tolerance:\n{area_table(drawing, inspection)}")
+  }
+
+  if not inspection.gaps.is_empty() {
+    text.add("\nGaps in the scan:\n{gap_table(drawing, inspection)}")
   }
 
   text
@@ -102,6 +107,20 @@ fn area_table(drawing: Drawing, inspection: Inspection) -> Text {
   }
 
   unicode.format_table(rows, [:left, :left, :right, :right, :right, :left])
+}
+
+fn gap_table(drawing: Drawing, inspection: Inspection) -> Text {
+  var rows: List<List<Text>> = [["Region", "Limit", "Widest", "At"]]
+  for r, region in drawing.regions {
+    gaps = inspection.gaps[r] else continue
+    rows.push([region.name, "{gaps.limit}", width_of(gaps.widest), position(gaps.widest.at)])
+  }
+
+  unicode.format_table(rows, [:left, :right, :right, :left])
+}
+
+fn width_of(gap: Gap) -> Text {
+  if gap.width.is_finite() { "{whole(gap.width)}" } else { "∞" }
 }
 
 fn signed(length: Length) -> Text {
