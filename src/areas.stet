@@ -17,9 +17,23 @@ fn Area.absorb(edit self, other: Area) {
   @bounds = @bounds.union(other.bounds)
 }
 
+// A cube of a grid, by how many sides it is from 0.
+pub data Cube { x: Int, y: Int, z: Int }
+
+pub inline fn Cube.around(at: Vector, side: F64) -> Cube {
+  Cube { x: cube_number(at.x, side), y: cube_number(at.y, side), z: cube_number(at.z, side) }
+}
+
+// It touches itself too.
+pub inline fn Cube.each_touching(self, visit: fn(Cube)) {
+  for k in 0..27 {
+    visit(Cube { x: @x + k % 3 - 1, y: @y + k / 3 % 3 - 1, z: @z + k / 9 - 1 })
+  }
+}
+
 // The high or the low points in one cube of a grid. An area is made of cubes that touch. Strays
 // have cubes of their own, or one would take the place of a nearby flaw's peak.
-type Cell { x: Int, y: Int, z: Int, is_high: Bool, is_stray: Bool }
+type Cell { cube: Cube, is_high: Bool, is_stray: Bool }
 
 // Some of a region's flaws, by their cells. A flaw is usually in the same cell as the one before,
 // so that cell is kept out of the Map until one isn't.
@@ -32,14 +46,12 @@ pub type Flaws {
 
 // `point_count` is how many readings the region has in all.
 pub fn Flaws.new(region: Region, point_count: Size, strays: [Vector] = []) -> Flaws {
-  Flaws { side: cell_side(region, point_count), strays }
+  Flaws { side: cube_side(region, point_count), strays }
 }
 
 pub fn Flaws.add(edit self, reading: Reading) {
   cell = Cell {
-    x: cell_number(reading.at.x, @side),
-    y: cell_number(reading.at.y, @side),
-    z: cell_number(reading.at.z, @side),
+    cube: Cube.around(reading.at, @side),
     is_high: reading.deviation > 0,
     is_stray: @strays.has(reading.at),
   }
@@ -76,12 +88,12 @@ pub fn Flaws.areas(take self) -> List<Area> {
 }
 
 // Twice the step between scanned points, or between sites if that's wider.
-fn cell_side(region: Region, point_count: Size) -> F64 {
+pub fn cube_side(region: Region, point_count: Size) -> F64 {
   sites_per_point = F64(region.site_ids.size) / F64(max(point_count, 1))
   max(region.reach * max(sites_per_point.sqrt(), 1.0), 1.0)
 }
 
-fn cell_number(coordinate: F64, side: F64) -> Int {
+fn cube_number(coordinate: F64, side: F64) -> Int {
   (coordinate / side).floor().to_int() else panic("coordinates are limited")
 }
 
@@ -89,19 +101,13 @@ fn cell_number(coordinate: F64, side: F64) -> Int {
 fn take_area(edit cells: Map<Cell, Area>, first: Cell) -> Area? {
   var area = try cells.swap_remove(first), waiting: List<Cell> = [first]
   while waiting.pop() is some(cell) {
-    for k in 0..27 {
-      next = Cell {
-        ..cell,
-        x: cell.x + k % 3 - 1,
-        y: cell.y + k / 3 % 3 - 1,
-        z: cell.z + k / 9 - 1,
-      }
-
+    cell.cube.each_touching(cube => {
+      next = Cell { ..cell, cube }
       if cells.swap_remove(next) is some(more) {
         area.absorb(more)
         waiting.push(next)
       }
-    }
+    })
   }
 
   area

@@ -24,7 +24,7 @@ pub fn Inspection.check_gaps<P: Point>(edit self, drawing: Drawing, points: [P],
   thicknesses = drawing.thicknesses()
   marks = Marks.of_scan(drawing, thicknesses, points, @alignment.fit.motion, @strays)
   @gaps = List.filled_by(limits.size, r => {
-    some(Gaps.of(drawing, drawing.regions[r], marks, try limits[r]))
+    some(Gaps.of(drawing, thicknesses, drawing.regions[r], marks, try limits[r]))
   })
 
   @verdicts = @verdicts.with_gaps(@gaps)

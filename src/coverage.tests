@@ -71,5 +71,11 @@ test "gaps aren't checked unless the scan is aligned" {
 test "with no marks at all, every site is bare" {
   drawing = drawing_of(rows_of(small_bracket(), 1000), [])
   no_marks = Marks.of_scan(drawing, [], List<Vector>(), Motion.identity(), [])
-  expect Gaps.of(drawing, drawing.regions[0], no_marks, units.max_coordinate).has_bare
+  expect Gaps.of(
+    drawing,
+    drawing.thicknesses(),
+    drawing.regions[0],
+    no_marks,
+    units.max_coordinate,
+  ).has_bare
 }

@@ -3,6 +3,7 @@ import parallel
 import ./drawing { Drawing, Region }
 import ./marks { Mark, Marks }
 import ./nearest { Id }
+import ./patches { Patch }
 import ./units { Vector }
 
 // The widest gap that a region may have.
@@ -17,7 +18,7 @@ pub fn Gap.is_bare(self, limit: Limit) -> Bool { not (@width <= F64(limit)) }
 pub fn Gap.rank(self) -> (F64, Id) { (-@width, @site_id) }
 
 // Those of one region.
-pub data Gaps { limit: Limit, widest: Gap, has_bare: Bool }
+pub data Gaps { limit: Limit, widest: Gap, has_bare: Bool, patches: List<Patch> }
 
 // Whether each of the region's sites has a mark within the limit.
 pub spec fn is_covered(drawing: Drawing, region: Region, marks: Marks, limit: Int) -> Bool {
@@ -28,13 +29,25 @@ spec fn has_mark_near(marks: Marks, at: Vector, limit: Int) -> Bool {
   any mark: Mark { marks.has(mark) and mark.distance(at).round() <= F64(limit) }
 }
 
-pub fn Gaps.of(drawing: Drawing, region: Region, marks: Marks, limit: Limit) -> Gaps {
+pub fn Gaps.of(
+  drawing: Drawing,
+  thicknesses: [F64],
+  region: Region,
+  marks: Marks,
+  limit: Limit,
+) -> Gaps {
   claim result.limit == limit
   claim result.has_bare or is_covered(drawing, region, marks, limit)
 
   all = parallel.map(region.site_ids, id => Gap.of(drawing, id, marks))
   widest = all.min_by(gap => gap.rank()) else panic("a region has sites")
-  Gaps { limit, widest, has_bare: all.any(gap => gap.is_bare(limit)) }
+  bare = all.filter(gap => gap.is_bare(limit))
+  Gaps {
+    limit,
+    widest,
+    has_bare: not bare.is_empty(),
+    patches: patches.group(drawing, thicknesses, region, bare),
+  }
 }
 
 fn Gap.of(drawing: Drawing, site_id: Id, marks: Marks) -> Gap {

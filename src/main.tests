@@ -180,6 +180,15 @@ test "a region's own limit wins, and only checked regions' gaps are reported" wi
   })
 }
 
+test "bare areas are listed last, and those past the first ten are counted" with scenarios {
+  with_scan(scan_without(List.filled_by(16, k => 32 + k)), () => {
+    command = "drawing.csv scan.csv -m base --max-gap 500"
+    expect run_command("{command} --spacing 1000").stdout.contains("上面    bare      16    4243")
+    ran = run_command("{command} --spacing 100")
+    expect ran.stdout.count("bare") == 10 and ran.stdout.ends_with("上面    6 more       6\n")
+  })
+}
+
 test "gaps aren't reported if the scan isn't aligned" with scenarios {
   with_scan(scan_without([37, 38]), () => {
     command = "drawing.csv scan.csv -m base --min-points 33"

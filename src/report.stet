@@ -24,6 +24,12 @@ pub fn report(drawing: Drawing, inspection: Inspection, min_points: MinPoints) -
     text.add("\nGaps in the scan:\n{gap_table(drawing, inspection)}")
   }
 
+  if inspection.gaps.any(each => each is some(gaps) and gaps.has_bare) {
+    text.add(
+      "\nAreas where metal is missing or wasn't scanned:\n{patch_table(drawing, inspection)}"
+    )
+  }
+
   text
 }
 
@@ -102,11 +108,15 @@ fn area_table(drawing: Drawing, inspection: Inspection) -> Text {
 
     rest = found[listed.size..]
     if not rest.is_empty() {
-      rows.push([region.name, "{rest.size} more", "{rest.sum(area => area.point_count)}"])
+      rows.push(rest_row(region, rest.map(area => area.point_count)))
     }
   }
 
   unicode.format_table(rows, [:left, :left, :right, :right, :right, :left])
+}
+
+fn rest_row(region: Region, point_counts: [Size]) -> List<Text> {
+  [region.name, "{point_counts.size} more", "{point_counts.sum()}"]
 }
 
 fn gap_table(drawing: Drawing, inspection: Inspection) -> Text {
@@ -117,6 +127,31 @@ fn gap_table(drawing: Drawing, inspection: Inspection) -> Text {
   }
 
   unicode.format_table(rows, [:left, :right, :right, :left])
+}
+
+fn patch_table(drawing: Drawing, inspection: Inspection) -> Text {
+  var rows: List<List<Text>> = [["Region", "Area", "Points", "Across", "Widest", "At"]]
+  for r, region in drawing.regions {
+    gaps = inspection.gaps[r] else continue
+    listed = gaps.patches.first_items(max_listed_areas)
+    for patch in listed {
+      rows.push([
+        region.name,
+        "bare",
+        "{patch.point_count}",
+        "{whole(patch.bounds.size().length())}",
+        width_of(patch.widest),
+        position(patch.widest.at),
+      ])
+    }
+
+    rest = gaps.patches[listed.size..]
+    if not rest.is_empty() {
+      rows.push(rest_row(region, rest.map(patch => patch.point_count)))
+    }
+  }
+
+  unicode.format_table(rows, [:left, :left, :right, :right, :right, :left])
 }
 
 fn width_of(gap: Gap) -> Text {
