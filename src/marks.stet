@@ -69,15 +69,15 @@ pub fn Marks.of_scan<P: Point>(
   Marks.of(leaves)
 }
 
+// Each rod is fitted to the leaves under it. One that was fitted to its two halves would be looser.
 fn Marks.of(take leaves: List<List<Mark>>) -> Marks {
-  var levels = List<List<Rod?>>()
-  var rods = parallel.map(leaves, leaf => Rod.around(leaf.map(axis => Rod { axis, radius: 0.0 })))
-  while rods.size > 1 {
-    parents = rods.chunks(2).map(pair => Rod.around(pair.filter_map(rod => rod)))
-    levels.push(replace(edit rods, parents))
-  }
+  rods = parallel.map(leaves, leaf => Rod.around(leaf.map(axis => Rod { axis, radius: 0.0 })))
+  levels = List.filled_by(max(rods.size - 1, 0).bit_width() + 1, level => {
+    parallel.filled_by(rods.size.ceil_div(1 << level), n => {
+      Rod.around(rods.chunk_up_to(n, 1 << level).filter_map(rod => rod))
+    })
+  })
 
-  levels.push(rods)
   Marks { leaves, levels }
 }
 
