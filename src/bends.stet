@@ -35,25 +35,25 @@ inline fn Drawing.height_by(self, id: Id, point: Vector) -> F64 {
   if @joins.at(id).is_empty() or is_far { site.height_of(point) } else { @round_height(id, point) }
 }
 
-// The spot on the surface that's straight under a point, and the way that the surface faces there.
-// `id` is the contact's site.
-pub inline fn Drawing.spot_under(self, id: Id, contact: Contact) -> Site {
-  normal = if @joins.at(id).is_empty() { contact.site.normal } else { @round_normal(id, contact) }
-  Site { ..contact.site, at: contact.point - normal * contact.height, normal }
+// The spot that's straight under a point on the surface by this site, and the way that it faces.
+pub inline fn Drawing.spot_under(self, id: Id, point: Vector) -> Site {
+  (site, height) = (@site(id), @height_by(id, point))
+  normal = if @joins.at(id).is_empty() { site.normal } else { @round_normal(id, point, height) }
+  Site { ..site, at: point - normal * height, normal }
 }
 
 // The way in which the height rises. There's no such way on a seam between two curves, as a saddle
 // has, so the site's own stands in for it.
-fn Drawing.round_normal(self, id: Id, contact: Contact) -> Vector {
-  (point, step) = (contact.point, negligible)
+fn Drawing.round_normal(self, id: Id, point: Vector, height: F64) -> Vector {
+  step = negligible
   heights = vec3(
     @height_by(id, point + vec3(step, 0.0, 0.0)),
     @height_by(id, point + vec3(0.0, step, 0.0)),
     @height_by(id, point + vec3(0.0, 0.0, step)),
   )
 
-  slope = heights.map(height => (height - contact.height) / step)
-  if slope.length().is_near(1.0, 0.01) { slope.normalize_or_zero() } else { contact.site.normal }
+  slope = heights.map(stepped => (stepped - height) / step)
+  if slope.length().is_near(1.0, 0.01) { slope.normalize_or_zero() } else { @site(id).normal }
 }
 
 fn Drawing.round_height(self, start: Id, point: Vector) -> F64 {

@@ -1,6 +1,6 @@
 // Finds the reference points that no mark is near, where metal is missing or wasn't scanned.
 import parallel
-import ./drawing { Drawing, Region }
+import ./drawing { Drawing, Region, Thickness }
 import ./marks { Mark, Marks }
 import ./nearest { Id }
 import ./patches { Patch }
@@ -31,7 +31,7 @@ spec fn has_mark_near(marks: Marks, at: Vector, limit: Int) -> Bool {
 
 pub fn Gaps.of(
   drawing: Drawing,
-  thicknesses: [F64],
+  thicknesses: [Thickness],
   region: Region,
   marks: Marks,
   limit: Limit,

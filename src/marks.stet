@@ -4,7 +4,7 @@
 // close together are nearly parallel, so a rod around them fits tightly, where a box would have to
 // be as wide as a slanting mark is long.
 import parallel
-import ./drawing { Drawing }
+import ./drawing { Drawing, Thickness }
 import ./motion { Motion }
 import ./points { Point, bits_of }
 import ./units { Vector }
@@ -40,7 +40,7 @@ pub spec fn Marks.has(self, mark: Mark) -> Bool {
 // `points` should be in spatial order. `strays` are where `motion` puts those that mark nothing.
 pub fn Marks.of_scan<P: Point>(
   drawing: Drawing,
-  thicknesses: [F64],
+  thicknesses: [Thickness],
   points: [P],
   motion: Motion,
   strays: [Vector],
@@ -54,10 +54,11 @@ pub fn Marks.of_scan<P: Point>(
       leaf.reserve(contacts.count)
       done += contacts.count
       for k in 0..contacts.count {
-        (contact, id) = (contacts.get(k), contacts.site_ids[k])
+        contact = contacts.get(k)
         if not contact.is_on_surface() or skipped.has(bits_of(contact.point)) { continue }
-        spot = drawing.spot_under(id, contact)
-        leaf.push(Mark { spot: spot.at, inward: spot.normal * -thicknesses[id] })
+        id = drawing.site_to_mark(thicknesses, contacts.site_ids[k], contact.point)
+        spot = drawing.spot_under(id, contact.point)
+        leaf.push(Mark { spot: spot.at, inward: spot.normal * -thicknesses[id].depth })
       }
     })
 

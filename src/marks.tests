@@ -57,3 +57,22 @@ test "the nearest mark is as near as a plain search's" (seed: u32) {
     expect marks.nearest(point) is some(mark) and mark.distance(point).is_near(plain, 1e-6)
   }
 }
+
+fn solid_plate() -> Drawing {
+  drawing_of(Strip { legs: [6000.0], bends: [], width: 4000.0 }.solid(Grid { phase: 0.5 }), [])
+}
+
+test "a mark on a cut edge is as deep as the sheet is thick, and doesn't cross a narrow part" {
+  expect marks_of(solid_plate(), [mm(2, 0, -0.4)]).list()
+    == [Mark { spot: mm(2, 0, -0.4), inward: mm(0, 1, 0) }]
+}
+
+test "a good point at the very edge of the top marks across the sheet" {
+  expect marks_of(solid_plate(), [mm(2, 0, each(-0.05, 0.0, 0.05))]).list()
+    == [Mark { spot: mm(2, 0, 0), inward: mm(0, 0, -1) }]
+}
+
+test "a point of a sprung face marks across the sheet, though it's closer to the cut edge" {
+  expect marks_of(solid_plate(), [mm(2, 0.3, -0.4)]).list()
+    == [Mark { spot: mm(2, 0.3, 0), inward: mm(0, 0, -1) }]
+}

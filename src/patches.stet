@@ -2,7 +2,7 @@
 import graph { UnionFind }
 import extra/space { Bounds }
 import ./areas { Cube }
-import ./drawing { Drawing, Region }
+import ./drawing { Drawing, Region, Thickness }
 import ./gaps { Gap }
 
 pub data Patch { widest: Gap, point_count: Size, bounds: Bounds<F64> }
@@ -19,7 +19,12 @@ fn Patch.absorb(edit self, other: Patch) {
 
 // As with flaws, a patch is made of cubes that touch. But a site also touches the cubes by its far
 // side, so a patch's two sides are joined however thick the sheet is. The widest comes first.
-pub fn group(drawing: Drawing, thicknesses: [F64], region: Region, bare: [Gap]) -> List<Patch> {
+pub fn group(
+  drawing: Drawing,
+  thicknesses: [Thickness],
+  region: Region,
+  bare: [Gap],
+) -> List<Patch> {
   side = areas.cube_side(region, region.site_ids.size)
   var numbers = Map<Cube, Size>(), in_cubes = List<Patch>(), ends = Set<(Size, Cube)>()
   for gap in bare {
@@ -32,7 +37,7 @@ pub fn group(drawing: Drawing, thicknesses: [F64], region: Region, bare: [Gap]) 
       ends.add((n, cube))
     }
 
-    far_end = gap.at - drawing.site(gap.site_id).normal * thicknesses[gap.site_id]
+    far_end = gap.at - drawing.site(gap.site_id).normal * thicknesses[gap.site_id].depth
     ends.add((n, Cube.around(far_end, side)))
   }
 

@@ -174,7 +174,7 @@ test "the spot under a point is on the true surface, and faces as that does" (
   var done = 0
   drawing.each_packet(points, Motion.identity(), contacts => {
     for k in 0..contacts.count {
-      found = drawing.spot_under(contacts.site_ids[k], contacts.get(k))
+      found = drawing.spot_under(contacts.site_ids[k], contacts.points.get(k))
       expect (found.at - spots[done].at).length() <= 1000.0 * layout.accuracy
       expect (found.normal - spots[done].normal).length() <= layout.accuracy
       done += 1

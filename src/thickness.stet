@@ -14,20 +14,36 @@ const square_share = 0.375
 // A site that's `depth` behind another, and faces the other way.
 type FarSide { id: Id, depth: F64, is_squarely_behind: Bool }
 
-// It's 0 where the drawing has no far side.
-pub fn Drawing.thicknesses(self) -> List<F64> {
+// `depth` is 0 where the drawing has no far side. A cut edge has the depth of the sides beside it.
+pub data Thickness { depth: F64, is_cut_edge: Bool = false }
+
+pub fn Drawing.thicknesses(self) -> List<Thickness> {
   widest_reach = @regions.map(region => region.reach).max() else panic("there are regions")
   depths = @far_side_depths(widest_reach)
   ids = List.filled_by(depths.size, id => u32(id)).filter(id => depths[id] > 0.0)
-  if ids.is_empty() { return depths }
+  if ids.is_empty() { return depths.map(depth => Thickness { depth }) }
 
   usual = percentile(sampling.sample(ids, 2000).map(id => depths[id]), 10)
-  if depths.all(depth => is_usual(depth, usual)) { return depths }
+  if depths.all(depth => is_usual(depth, usual)) { return depths.map(depth => Thickness { depth }) }
 
   points = Points.of(ids.map(id => @site(id).at))
   tree = nearest.Tree.new(points, k => @face(ids[k]).normal)
   sides = Sides { drawing: self, depths, usual, widest_reach, ids, tree }
   parallel.filled_by(depths.size, id => sides.thickness_at(u32(id)))
+}
+
+// A point of a side is measured against a cut edge if it's closer to that, as a good one at the
+// very edge may be, or one on a sprung flange. This returns the side's site for those, and
+// otherwise `id`.
+pub inline fn Drawing.site_to_mark(self, thicknesses: [Thickness], id: Id, point: Vector) -> Id {
+  if not thicknesses[id].is_cut_edge { return id }
+  side = @nearest_facing(point, max_reach, @site(id).sharp_ways(), other => {
+    thicknesses[other].depth > 0.0 and not thicknesses[other].is_cut_edge
+  }) else return id
+
+  may_be_on_side = @height_by(side, point).abs() <= @face(side).tolerance
+    or @height_by(id, point) < -@face(id).tolerance
+  if may_be_on_side and @site(side).distance_along(point) <= @face(side).reach { side } else { id }
 }
 
 // How far each site is from its far side, or 0 if it has none.
@@ -97,22 +113,24 @@ fn is_usual(depth: F64, usual: F64) -> Bool { 0.0 < depth <= usual * same_sheet 
 
 // From a cut edge, or the outside of a sharp fold, the line into the metal runs along the sheet and
 // not across it. So a site that's between the sides of a thinner sheet has that one's thickness.
-fn Sides.thickness_at(self, id: Id) -> F64 {
+fn Sides.thickness_at(self, id: Id) -> Thickness {
   (site, own) = (@drawing.site(id), @depths[id])
-  if is_usual(own, @usual) { return own }
+  if is_usual(own, @usual) { return Thickness { depth: own } }
 
   thinner = if own > 0.0 { own / same_sheet } else { max_thickness + rounding }
   limit = (1.5 * thinner + @widest_reach).powi(2)
   found = @tree.nearest_where(site.at, limit, site.sharp_ways(), k => {
     other = @drawing.site(@ids[k])
     @depths[@ids[k]] < thinner and is_sharp(site, other) and other.height_of(site.at) <= rounding
-  }) else return own
+  }) else return Thickness { depth: own }
 
   side_id = @ids[found]
   (side, depth) = (@drawing.site(side_id), @depths[side_id])
   is_between = -side.height_of(site.at) <= depth * same_sheet
     and side.distance_along(site.at) <= depth + @drawing.face(side_id).reach
 
+  if not is_between { return Thickness { depth: own } }
+
   // That side may be a narrow tab's cut edge itself.
-  if is_between { @thickness_at(side_id) } else { own }
+  Thickness { depth: @thickness_at(side_id).depth, is_cut_edge: true }
 }

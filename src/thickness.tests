@@ -20,7 +20,7 @@ fn under(left: F64, right: F64, height: F64) -> Face {
 
 // The different thicknesses on each face, to the nearest micrometer.
 fn thicknesses_of(faces: [Face]) -> List<List<Int>> {
-  var rest = drawing_of(rows_of(faces, 1000), []).thicknesses()
+  var rest = drawing_of(rows_of(faces, 1000), []).thicknesses().map(each => each.depth)
   faces.map(face => {
     later = rest.split_off(face.points(1000).size)
     Set.of(replace(edit rest, later).map(depth => depth.round().to_int_clamped())).keys()
@@ -80,7 +80,7 @@ test "a solid strip is as thick on its bends and cut edges, however narrow it is
   })
 
   // It's only approximate where one side's flat is opposite the other's bend.
-  depths = drawing_of(turned, []).thicknesses()
+  depths = drawing_of(turned, []).thicknesses().map(each => each.depth)
   expect depths.all(depth => depth.is_near(sheets.thickness, 100.0))
   expect depths.count(depth => depth.is_near(sheets.thickness, 2.0)) > depths.size * 3 / 4
 }
