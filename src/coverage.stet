@@ -8,15 +8,22 @@ pub fn Inspection.check_gaps<P: Point>(edit self, drawing: Drawing, points: [P],
   claim identical(self, Inspection { ..old self, gaps: @gaps, verdicts: @verdicts })
   claim @verdicts.is_no_kinder_than(old @verdicts)
 
-  // A checked region passes only if each of its sites has a mark within its limit.
+  // A checked region passes only if each of its sites has one of this scan's marks within its
+  // limit.
   claim every r, limit in limits {
-    if limit is some(widest)
-        and @verdicts.doubt is none
-        and @verdicts.regions.get(r) == some(:passed) {
-      any Marks.of_scan(_, _, _, _, _) returned marks {
-        gaps.is_covered(drawing, drawing.regions[r], marks, widest)
+    if limit is some(widest) and @verdicts.regions.get(r) == some(:passed) {
+      any Marks.of_scan(drawn, _, _, motion, skipped) returned marks {
+        identical(drawn, drawing)
+          and identical(motion, @alignment.fit.motion)
+          and identical(skipped, @strays)
+          and gaps.is_covered(drawing, drawing.regions[r], marks, widest)
       }
     }
+  }
+
+  // A region that isn't checked keeps its verdict.
+  claim every r, limit in limits {
+    limit is not none or @verdicts.regions.get(r) == (old @verdicts).regions.get(r)
   }
 
   if @verdicts.doubt is not none or limits.all(limit => limit is none) { return }

@@ -37,6 +37,9 @@ pub type Verdicts {
   claim (@whole_part is :passed)
     == (@regions.size > 0 and every each in @regions { each is :passed })
 
+  // No region passes unless the scan is aligned.
+  claim @doubt is none or not @regions.has(:passed)
+
 pub spec fn Inspection.has_passed_everywhere(self) -> Bool {
   @verdicts.regions.size > 0 and every each in @verdicts.regions { each is :passed }
 }

@@ -119,6 +119,13 @@ fn inspect_points<P: Point>(
 ) -> Inspection {
   claim result.measured.contacts.size == points.size
 
+  // Each region's gaps are checked against the limit that the options give it.
+  claim any Inspection.check_gaps(_, _, _, by_region) returned _ {
+    by_region.size == drawn.regions.size and every r, region in drawn.regions {
+      by_region[r] == limits.limit_for(region.name, max_gaps)
+    }
+  }
+
   var inspected = inspection.inspect(drawn, points, as_read, min_points)
   inspected.check_gaps(
     drawn,
