@@ -90,8 +90,8 @@
   has no surface under it. On a bend, the spot is on the round surface.
 - A mark runs straight into the metal, as deep as the sheet is thick at its reference point. It has
   no depth where the drawing has no far side within 10000.
-- A point that's measured against a cut edge marks from the nearer side of the sheet instead, if it's
-  within that side's tolerance, or is out of tolerance and inside the edge.
+- A point that's measured against a cut edge marks from the nearer side of the sheet instead, if
+  it's within that side's tolerance, or is out of tolerance and inside the edge.
 - A reference point's gap is its distance from the nearest mark of any region, rounded to a whole
   µm. It's bare if that's over its region's limit. Of equal gaps, the first in the drawing comes
   first.
