@@ -1,6 +1,9 @@
+import random
 import vectors { vec3 }
 import ./order
-import ./shapes { Face, bracket, drawing_of, inspect_any_order, mm, placement, rows_of }
+import ./shapes {
+  Face, any_rows, drawing_of, inspect_any_order, mm, placement, points_around, rows_of,
+}
 
 // The base is 10 by 8 mm. The wall and the side hold the part still, and the flange is 6 by 8 mm.
 fn small_bracket() -> List<Face> {
@@ -78,4 +81,31 @@ test "with no marks at all, every site is bare" {
     no_marks,
     units.max_coordinate,
   ).has_bare
+}
+
+test "each region's widest gap and bare sites are those of a plain search" (seed: u32) {
+  set_time_limit(120s)
+  var rng = random.new(seed)
+  rows = any_rows(edit rng)
+  drawing = drawing_of(rows, [])
+  scan = points_around(rows.map(row => row.at), edit rng) + [rows[0].at]
+  thicknesses = drawing.thicknesses()
+  marks = Marks.of_scan(drawing, thicknesses, scan, Motion.identity(), [])
+  each_mark = scan.filter_map(point => {
+    Marks.of_scan(drawing, thicknesses, [point], Motion.identity(), []).nearest(point)
+  })
+
+  widths = rows.map(row => {
+    (each_mark.map(mark => mark.distance(row.at)).min() else F64.infinity()).round()
+  })
+
+  limit = rng.below(4000)
+  for region in drawing.regions {
+    found = Gaps.of(drawing, thicknesses, region, marks, limit)
+    bare_count = region.site_ids.count(id => widths[id] > F64(limit))
+    expect found.widest.site_id == region.site_ids.max_by(id => (widths[id], -Int(id)))
+    expect found.widest.width == widths[found.widest.site_id]
+    expect found.has_bare == (bare_count > 0)
+    expect found.patches.sum(patch => patch.point_count) == bare_count
+  }
 }

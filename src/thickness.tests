@@ -84,3 +84,20 @@ test "a solid strip is as thick on its bends and cut edges, however narrow it is
   expect depths.all(depth => depth.is_near(sheets.thickness, 100.0))
   expect depths.count(depth => depth.is_near(sheets.thickness, 2.0)) > depths.size * 3 / 4
 }
+
+test "a channel whose walls are just over 10000 apart has no thickness, even by its bends" (
+  seed: u32,
+) {
+  set_time_limit(120s)
+  var rng = random.new(seed)
+  radius = 500.0 + 3500.0 * rng.float()
+  web = 10_010.0 - 2.0 * (radius + sheets.thickness)
+  channel = Strip { legs: [5000.0, web, 5000.0], bends: [90.0, 90.0], radius, width: 4000.0 }
+  grid = Grid {
+    step: 700.0 + 1500.0 * rng.float(),
+    phase: rng.float(),
+    bend_steps: 2 + rng.below(9),
+  }
+
+  expect drawing_of(channel.rows(:top, grid), []).thicknesses().all(each => each.depth == 0.0)
+}
