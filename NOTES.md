@@ -89,12 +89,12 @@
 - Each scanned point marks the spot under it, even if it's out of tolerance, unless it's a stray or
   has no surface under it. On a bend, the spot is on the round surface.
 - A mark runs straight into the metal, as deep as the sheet is thick at its reference point. It has
-  no depth where the drawing has no far side within 10000.
+  no depth where the drawing has no far side within 10000, or where that's another sheet's.
 - A point that's measured against a cut edge marks from the nearer side of the sheet instead, if
   it's within that side's tolerance, or is out of tolerance and inside the edge.
 - A reference point's gap is its distance from the nearest mark of any region, rounded to a whole
   µm. It's bare if that's over its region's limit. Of equal gaps, the first in the drawing comes
-  first.
+  first. If there's no mark at all, every gap is shown as ∞.
 - A region that would pass but has a bare point is INCOMPLETE. If it's a mounting surface, it still
   aligns the part.
 - A region's bare points make one area if they're within a few steps of the drawing, or are on the

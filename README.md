@@ -43,20 +43,79 @@ Coordinates are in micrometers, may have fractions, and must be within 25 m of 0
 | `--mount REGION` | A mounting surface to align on. Give at least one. |
 | `--min-points N` | A region with fewer scanned points is unmeasured. It's 10 by default. |
 | `--spacing UM` | The widest step between reference points. It's measured if you leave it out, so give it only if the drawing is sampled very unevenly. |
+| `--max-gap UM` | Looks for missing metal in every region. No reference point may be further than this from metal that was scanned. It's a whole number from 0 to 25000000. |
+| `--max-gap REGION=UM` | Gives one region its own limit, as where a clamp hides part of it. That wins in either order. Of repeats, the last wins. A region with no limit isn't checked. |
 
 ## Verdicts
 | Verdict | Meaning |
 |-|-|
-| pass | The region has enough points, and all are within its tolerance. |
+| pass | The region has enough points, all are within its tolerance, and no gap is over its limit. |
 | FAIL | It has enough points, and at least one is out of tolerance. |
 | UNMEASURED | It has too few points. |
 | UNALIGNED | It has enough points, but the alignment can't be trusted. The report says why. |
+| INCOMPLETE | It would pass, but has a gap that's over its limit. Metal is missing or wasn't scanned. |
 
 NOTES.md has the finer rules.
 
+## Missing metal
+**Without `--max-gap`, missing metal passes,** since only scanned points are judged. With it, each
+scanned point *marks* the spot under it on the drawing, even if it's out of tolerance, and the mark
+runs on through the sheet to serve the underside and the cut edges. A stray marks nothing. A
+reference point's *gap* is its distance from the nearest mark, and it's *bare* if that's over its
+region's limit. If the scan is aligned, the report then ends like this:
+
+```text
+Gaps in the scan:
+Region  Limit  Widest  At
+base     1200    3000  (8000, 6000, 0)
+bends    1200       0  (19236, 0, 196)
+wall     1200       0  (22000, 0, 4000)
+flange   1200    4000  (34000, 0, 14000)
+tab      1200       0  (2000, -4000, 4000)
+
+Areas where metal is missing or wasn't scanned:
+Region  Area  Points  Across  Widest  At
+base    bare      36    8485    3000  (8000, 6000, 0)
+flange  bare      39   12166    4000  (34000, 0, 14000)
+```
+
+### Choosing a limit
+1. Start with the widest step between neighboring scanned points, where the scanner sees the part
+   worst. Take half as much again, since a scan stops short of outlines and holes.
+2. If only the inside of a bend is scanned, its marks spread apart toward the outside. Multiply that
+   region's limit by the outer radius over the inner. At a sharp fold, or on a bend that's drawn in
+   steps of over 30°, add the sheet's thickness instead.
+3. If the report says that the mounting surfaces hold fewer than 6 motions, add two reference steps.
+   The part can be that far to one side. A thin sheet that's scanned on one side can also be laid on
+   the wrong side of a flat tab, which adds its thickness.
+4. Where a clamp hides part of a region, give that region a limit of its own, which reaches from the
+   scanned metal to the furthest hidden point. Draw that area as a small region, so that the rest
+   keeps a tight limit.
+
+To check a limit, inspect a few good parts with `--max-gap 25000000`, and read their widest gaps.
+
+### How much can still pass
+A step here is the drawing's, as only reference points are checked. So a tight limit needs a fine
+drawing as well as a fine scan.
+
+| Missing metal | Can pass up to about | With a limit and a step of 1000 |
+|-|-|-|
+| A short flange, or a notch's depth | the limit and a step | 2000 |
+| The same, in a direction that's free to slide | twice that, shared between the two ends | 4000 |
+| An oversize hole | the limit and a step, all around | 4000 on its diameter |
+| An extra hole | twice the limit and 1.5 steps across | 3500 |
+| A tear or a slot, of any length | twice the limit and a step wide | 3000 |
+
+- A region with a wide limit for a clamp lets that much go missing anywhere in it. If the part is
+  free to slide, its shortness may also be put at that end.
+- A scanned cut edge marks as far in as the sheet is thick, so that much more can pass beside it.
+- **Faces that are back to back and up to 10000 apart are taken for a sheet.** So if only the
+  outside of a narrow channel is drawn, one wall's marks serve the other, and can hide a hole in it.
+  Draw both sides of such a part.
+- Where the drawing has no far side, a mark has no depth, so cut edges there have to be scanned.
+
 ## Limits
-- Only scanned points are judged, so metal that's missing looks the same as metal that wasn't
-  scanned.
+- Metal that's missing looks the same as metal that wasn't scanned.
 - **Some scans fit two places equally well,** as a flat plate fits both its sides, and a symmetric
   part fits either way around. Then the scan goes in a place that puts it on the named mounting
   surfaces, and of those in the one that turns it least. So name the side of a flat plate that you
@@ -128,6 +187,9 @@ the answers are those of the plain methods to the last bit.
 | forms.stet, survey.stet | Find the reference points that are on bends, and join each to the next by arcs. |
 | bends.stet | Measures a point from those arcs. |
 | suspects.stet, crowd.stet | Find the scanned points that are far from the drawing and from each other. |
+| thickness.stet | Measures the sheet at each reference point, for the marks. |
+| marks.stet | Makes the marks, and finds the nearest to a point. |
+| gaps.stet, patches.stet, coverage.stet | Find the bare points, group them, and judge their regions, after all else is done. |
 | sums.stet | Adds up the fit's equations. |
 | quick_input.stet | Reads an ordinary file on every core. A pipe or a quoted cell goes to the slower input.stet. |
 | points.stet | Keeps a point in 8 bytes if all are whole micrometers within a meter of 0, and otherwise in 24. |
@@ -145,10 +207,12 @@ These are for four cores with AVX-512. test/reports.sh has the commands.
 A point by a sharp edge is measured on its own, so a drawing that's mostly sharp edges is slower. So
 is one that's curved all over: a million such reference points take 3 s and 400 MB.
 A scan with strays takes two or three times as long, or up to ten if it's also thinly scanned.
+With `--max-gap`, the bracket takes three or four times as long and up to 450 MB, the plate up to
+twice as long, and the hat no longer. That's whatever the limit, and with half the scan missing too.
 
 ## What's proved
-The numbers are those of the rules in NOTES.md. The claims to start from are on `main`, `inspect`
-and `Tree.nearest_each`.
+The numbers are those of the rules in NOTES.md. The claims to start from are on `main`, `inspect`,
+`Inspection.check_gaps` and `Tree.nearest_each`.
 
 **Verdicts (1, 2, 6)**
 - As many points are measured as were read. Each is measured once, against one of the drawing's
@@ -164,6 +228,14 @@ and `Tree.nearest_each`.
 These start from the points, regions and tolerances as they're held in memory, and from the
 alignment that was found. They don't say that any of those is right. So they don't say that a good
 part passes, or that a bad one fails: see Limits.
+
+**Gaps (13, 14)**
+- A checked region passes only if each of its reference points has a mark within its limit, once
+  the distance is rounded. That the marks are in the right places is only tested.
+- Checking gaps changes no alignment, reading or listed flaw. The only verdict of a region that it
+  changes is a pass, to INCOMPLETE, and only in a region with a limit. It never makes a part pass.
+
+These too start from the regions as they're held in memory, and from the limits once they're read.
 
 **The motion (3)**
 - The matrix that turns the scan keeps lengths, right angles and handedness to 1 part in 10^12, so
@@ -198,11 +270,15 @@ The program stops if either of these is false, and the proofs above rely on that
   bends over 30° and for scattered or staggered domes were only measured once.
 - **Rules 10 to 12:** finding the strays, telling them from a thinly scanned surface, and listing
   them. That they're measured and judged is proved.
+- **Rules 7, 13 and 15, for gaps:** where a mark is and how deep it runs, that a stray makes none,
+  and how a distance from one is measured. Also that the mark that's found is the nearest, so that a
+  good part isn't INCOMPLETE, and the bare areas. The amounts that can still pass are worked out
+  from the rules, and aren't tested.
 - Measuring the sheet's thickness and each region's spacing, joining fine regions to coarse ones,
   finding the sharp edges, and choosing the face that a point by one is on.
 - A deviation has the right size and sign, also beyond the surface's edge.
 - Reading the files and options, giving each row its region and tolerance, and that sorting the scan
   keeps the same points.
 - The high and low areas, the rest of the report, and exit code 2.
-- The quick reader, the contacts, the sums, the sharp edges and the areas match plain versions that
-  are kept in the tests. The three samples' reports match saved ones.
+- The quick reader, the contacts, the sums, the sharp edges, the areas and the gaps match plain
+  versions that are kept in the tests. The three samples' reports match saved ones.
