@@ -1,14 +1,11 @@
 # Notes
 
 ## Open questions
-1. **Does a sixth stray mark the surface?** The ticket has every point mark it but the strays that
-   the alignment left out, which are five at most. It also says that a stray never hides missing
-   metal. Rule 15 is kept, so no stray marks anything, however many there are.
-2. **How deep is a mark on a cut edge?** It's taken to be as deep as the sheet is thick there, like
-   any other. It never runs on to the opposite edge, even across a tab that's under 10000 wide.
-3. **What does a good bend need if only its inside is scanned?** Marks spread apart on their way to
-   the outside, so a limit that just covers the scan's gaps may not cover theirs. Rule 13 is kept,
-   and README.md says how much to allow.
+1. **Should `--min-area-points` count strays as small?** The ticket counts every area with fewer
+   than N points, and a stray's is usually one point. But rule 11 says that a stray is listed, and
+   the ticket doesn't name strays. Rule 11 is kept, so an area with a stray in it is never small.
+2. **Should a stray be listed even if it isn't among its region's ten worst areas?** Rule 11 reads
+   that way, but such a stray has always gone in the "more" row, and still does.
 
 ## Rules that must always hold
 1. A region never passes if any point measured on it is out of that region's own tolerance.
@@ -33,6 +30,10 @@
 14. Checking gaps never changes the alignment, a reading or a listed flaw, and never lets a part
     pass that otherwise wouldn't.
 15. A stray never hides missing metal.
+16. `--min-area-points` never changes the alignment, a verdict, a region's lowest or highest
+    reading, or the exit code.
+17. A failed region's rows add up to the same number of areas, and of points, whatever
+    `--min-area-points` is.
 
 ## Other rules
 - Only the number of a region's points counts toward `--min-points`, and not how they're spread.
@@ -84,12 +85,17 @@
 - The part's verdict is FAIL if any region fails, and otherwise UNALIGNED, UNMEASURED, INCOMPLETE or
   pass, in that order.
 - Points out of tolerance on the same side make one area if they're within a few steps of the scan,
-  or of the drawing if that's coarser. A region's ten worst are listed, and the rest are counted.
-  Strays make areas only with each other.
+  or of the drawing if that's coarser. Of a region's areas that aren't small, the ten worst are
+  listed, and the rest are counted. The strays that the alignment left out make areas only with each
+  other.
+- Any stray keeps its area from being small, even one beyond the five that the alignment left out.
 - Each scanned point marks the spot under it, even if it's out of tolerance, unless it's a stray or
-  has no surface under it. On a bend, the spot is on the round surface.
+  has no surface under it. No stray marks anything, however many there are. On a bend, the spot is
+  on the round surface.
 - A mark runs straight into the metal, as deep as the sheet is thick at its reference point. It has
   no depth where the drawing has no far side within 10000, or where that's another sheet's.
+- A mark on a cut edge is as deep as the sheet is thick there. It never runs on to the opposite
+  edge, even across a tab that's under 10000 wide.
 - A point that's measured against a cut edge marks from the nearer side of the sheet instead, if
   it's within that side's tolerance, or is out of tolerance and inside the edge.
 - A reference point's gap is its distance from the nearest mark of any region, rounded to a whole
