@@ -1,20 +1,23 @@
 // Gathers a region's points that are out of tolerance into high and low areas.
 import extra/space { Bounds }
 import ./drawing { Region }
+import ./points { bits_of }
 import ./tally { Reading }
 import ./units { Vector }
 
 // `peak` is the area's furthest point from the drawing.
-pub data Area { peak: Reading, point_count: Size, bounds: Bounds<F64> }
+pub data Area { peak: Reading, point_count: Size, bounds: Bounds<F64>, has_stray: Bool }
 
-fn Area.of(reading: Reading) -> Area {
-  Area { peak: reading, point_count: 1, bounds: Bounds { low: reading.at, high: reading.at } }
+fn Area.of(reading: Reading, is_stray: Bool) -> Area {
+  bounds = Bounds { low: reading.at, high: reading.at }
+  Area { peak: reading, point_count: 1, bounds, has_stray: is_stray }
 }
 
 fn Area.absorb(edit self, other: Area) {
   if other.peak.deviation.abs() > @peak.deviation.abs() { @peak = other.peak }
   @point_count += other.point_count
   @bounds = @bounds.union(other.bounds)
+  @has_stray = @has_stray or other.has_stray
 }
 
 // A cube of a grid, by how many sides it is from 0.
@@ -32,20 +35,28 @@ pub inline fn Cube.each_touching(self, visit: fn(Cube)) {
 }
 
 // The high or the low points in one cube of a grid. An area is made of cubes that touch. Strays
-// have cubes of their own, or one would take the place of a nearby flaw's peak.
-type Cell { cube: Cube, is_high: Bool, is_stray: Bool }
+// that were left out have cubes of their own, or one would take the place of a nearby flaw's peak.
+type Cell { cube: Cube, is_high: Bool, is_left_out: Bool }
+
+// Where the strays are once the scan is aligned. The alignment left out a few at most, but `all`
+// can be large, so its copies share it.
+pub type Strays { left_out: List<Vector>, all: Frozen<Set<[u64; 3]>> }
+
+pub fn Strays.new(left_out: [Vector] = [], all: [Vector] = []) -> Strays {
+  Strays { left_out, all: Frozen.of(Set.of(all.map(bits_of))) }
+}
 
 // Some of a region's flaws, by their cells. A flaw is usually in the same cell as the one before,
 // so that cell is kept out of the Map until one isn't.
 pub type Flaws {
   side: F64,
-  strays: List<Vector>,
+  strays: Strays,
   cells: Map<Cell, Area> = Map(),
   last: (Cell, Area)? = none,
 }
 
 // `point_count` is how many readings the region has in all.
-pub fn Flaws.new(region: Region, point_count: Size, strays: [Vector] = []) -> Flaws {
+pub fn Flaws.new(region: Region, point_count: Size, strays: Strays = Strays.new()) -> Flaws {
   Flaws { side: cube_side(region, point_count), strays }
 }
 
@@ -53,10 +64,10 @@ pub fn Flaws.add(edit self, reading: Reading) {
   cell = Cell {
     cube: Cube.around(reading.at, @side),
     is_high: reading.deviation > 0,
-    is_stray: @strays.has(reading.at),
+    is_left_out: @strays.left_out.has(reading.at),
   }
 
-  @add_to(cell, Area.of(reading))
+  @add_to(cell, Area.of(reading, @strays.all.has(bits_of(reading.at))))
 }
 
 // Adds the flaws that came after these.

@@ -40,8 +40,18 @@ test "each point that's out of tolerance is in one area" (micrometers: [i8]) {
 
 test "a stray beside a flaw doesn't take the place of its peak" {
   region = Region { name: "strip", tolerance: 50, is_mounting: false, reach: 6000.0 }
-  var flaws = Flaws.new(region, 2, [mm(0, 0, 5)])
+  var flaws = Flaws.new(region, 2, Strays.new(left_out: [mm(0, 0, 5)], all: [mm(0, 0, 5)]))
   flaws.add(Reading { at: mm(0, 0, 0.09), deviation: 90, is_on_surface: true })
   flaws.add(Reading { at: mm(0, 0, 5), deviation: 5000, is_on_surface: true })
   expect flaws.areas().map(area => area.peak.deviation) == [5000, 90]
+}
+
+test "an area has a stray if any of its points is one, even if that isn't its peak" {
+  region = Region { name: "strip", tolerance: 50, is_mounting: false, reach: 2000.0 }
+  var flaws = Flaws.new(region, 4, Strays.new(all: [mm(each(0.0, 1.0, 2.0), 0, 0)]))
+  for x in [0.0, 1.0, 2.0, 9.0] {
+    flaws.add(Reading { at: mm(x, 0, 0), deviation: 90, is_on_surface: true })
+  }
+
+  expect flaws.areas().map(area => (area.point_count, area.has_stray)) == [(3, true), (1, false)]
 }

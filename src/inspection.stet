@@ -3,7 +3,7 @@ part coverage, readings, proofs/readings
 
 import parallel
 import ./align { Alignment, Doubt }
-import ./areas { Area, Flaws }
+import ./areas { Area, Flaws, Strays }
 import ./drawing { Contact, Contacts, Drawing, Matcher }
 import ./gaps { Gaps, Limit }
 import ./lanes
@@ -134,9 +134,10 @@ pub fn inspect<P: Point>(
     readings_are_the_contacts(r, measured.contacts)
   }
 
+  known_strays = Strays.new(left_out, all_strays)
   failed = List.filled_by(readings.size, r => {
     if judged.regions[r] is :failed {
-      Flaws.new(drawing.regions[r], readings[r].size(), left_out)
+      Flaws.new(drawing.regions[r], readings[r].size(), known_strays)
     } else {
       none
     }
