@@ -42,6 +42,7 @@ Coordinates are in micrometers, may have fractions, and must be within 25 m of 0
 |-|-|
 | `--mount REGION` | A mounting surface to align on. Give at least one. |
 | `--min-points N` | A region with fewer scanned points is unmeasured. It's 10 by default. |
+| `--min-area-points N` | An area out of tolerance with fewer points is counted instead of listed, unless it has a stray. It's a whole number, at least 1, and is 1 by default. |
 | `--spacing UM` | The widest step between reference points. It's measured if you leave it out, so give it only if the drawing is sampled very unevenly. |
 | `--max-gap UM` | Looks for missing metal in every region. No reference point may be further than this from metal that was scanned. It's a whole number from 0 to 25000000. |
 | `--max-gap REGION=UM` | Gives one region its own limit, as where a clamp hides part of it. That wins in either order. Of repeats, the last wins. A region with no limit isn't checked. |
@@ -56,6 +57,26 @@ Coordinates are in micrometers, may have fractions, and must be within 25 m of 0
 | INCOMPLETE | It would pass, but has a gap that's over its limit. Metal is missing or wasn't scanned. |
 
 NOTES.md has the finer rules.
+
+## Small areas
+Where a surface crosses its tolerance, a scanner's noise leaves a fringe of specks. With
+`--min-area-points N`, an area with fewer than N points is *small*. A region's small areas, high and
+low together, make its last row, which gives their number and their total of points. Of its other
+areas, the ten worst are listed, and the rest go in a "more" row. Here N is 3:
+
+```text
+Areas out of tolerance:
+Region  Area     Points  Across    Peak  At
+flange  low           4    3000  -300.0  (28000, 1000, 13700)
+flange  high          3    2000  +260.0  (35000, 1000, 14260)
+flange  3 small       4
+```
+
+- A small area still fails its region. It can be a burr or a deep dent as well as noise, so read the
+  region's lowest and highest too.
+- An area with a stray in it is never small, so that you can find the stray and crop it out. A stray
+  is a lone point that's far from the part, such as dust.
+- The areas where metal is missing or wasn't scanned are never small.
 
 ## Missing metal
 **Without `--max-gap`, missing metal passes,** since only scanned points are judged. With it, each

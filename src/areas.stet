@@ -20,6 +20,27 @@ fn Area.absorb(edit self, other: Area) {
   @has_stray = @has_stray or other.has_stray
 }
 
+pub type MinAreaPoints = Int where it >= 1
+
+// A stray has to be listed, so that the inspector can find it and crop it out.
+fn Area.is_small(self, min_points: MinAreaPoints) -> Bool {
+  @point_count < min_points and not @has_stray
+}
+
+// A region's areas, by how they're reported. Those in `more` and `small` are only counted.
+pub data Listing { listed: List<Area>, more: List<Area>, small: List<Area> }
+
+// `areas` should have the worst first.
+pub fn Listing.of(areas: [Area], min_points: MinAreaPoints, max_listed: Size) -> Listing {
+  others = areas.filter(area => not area.is_small(min_points))
+  listed = others.first_items(max_listed)
+  Listing {
+    listed,
+    more: others[listed.size..],
+    small: areas.filter(area => area.is_small(min_points)),
+  }
+}
+
 // A cube of a grid, by how many sides it is from 0.
 pub data Cube { x: Int, y: Int, z: Int }
 

@@ -55,3 +55,23 @@ test "an area has a stray if any of its points is one, even if that isn't its pe
 
   expect flaws.areas().map(area => (area.point_count, area.has_stray)) == [(3, true), (1, false)]
 }
+
+type Few = Int where 1 <= it <= 5
+
+test "areas are listed as they would be one by one" (drawn: [(Few, Bool)], least: Few, room: Few) {
+  areas = List.filled_by(drawn.size, k => {
+    peak = Reading { at: mm(F64(k), 0, 0), deviation: 90, is_on_surface: true }
+    Area { ..Area.of(peak, drawn[k].1), point_count: drawn[k].0 }
+  })
+
+  var plain = Listing { listed: [], more: [], small: [] }
+  for area in areas {
+    if area.point_count >= least or area.has_stray {
+      if plain.listed.size < room { plain.listed.push(area) } else { plain.more.push(area) }
+    } else {
+      plain.small.push(area)
+    }
+  }
+
+  expect Listing.of(areas, least, room) == plain
+}

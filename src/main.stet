@@ -5,6 +5,7 @@ import cli
 import io
 import parallel
 import system
+import ./areas { MinAreaPoints }
 import ./drawing { Drawing }
 import ./input
 import ./inspection { Inspection }
@@ -19,10 +20,12 @@ import ./verdict { MinPoints }
 // Aligns a scanned part with its drawing, and judges each region against its tolerance.
 // Exits with 0 if the part passes, 1 if it doesn't, and 2 if the input can't be used.
 data Options {
-  drawing_file: cli.File,  // CSV with columns x_um,y_um,z_um,nx,ny,nz,region,tolerance_um
-  scan_file: cli.File,  // CSV with columns x_um,y_um,z_um
-  mounts: Mounts,  // a mounting surface to align on
+  drawing_file: cli.File,      // CSV with columns x_um,y_um,z_um,nx,ny,nz,region,tolerance_um
+  scan_file: cli.File,         // CSV with columns x_um,y_um,z_um
+  mounts: Mounts,              // a mounting surface to align on
   min_points: MinPoints = 10,  // a region with fewer scanned points is unmeasured
+  // an area out of tolerance with fewer points is counted instead of listed, unless it has a stray
+  min_area_points: MinAreaPoints = 1,
   spacing: Spacing?,  // the widest step between reference points; measured if it's left out
   // how far a reference point may be from scanned metal, in one region or all
   max_gaps: List<Text>,
@@ -36,6 +39,7 @@ Options is cli.Cli {
   scan_file as "SCAN",
   mounts as "-m --mount REGION",
   min_points as "--min-points N",
+  min_area_points as "--min-area-points N",
   spacing as "--spacing UM",
   max_gaps as "--max-gap [REGION=]UM"
 }
@@ -136,7 +140,12 @@ fn inspect_points<P: Point>(
 }
 
 // Writes the report, and returns the exit code.
-fn conclude(drawn: Drawing, inspected: Inspection, min_points: MinPoints) -> u8 {
+fn conclude(
+  drawn: Drawing,
+  inspected: Inspection,
+  min_points: MinPoints,
+  min_area_points: MinAreaPoints,
+) -> u8 {
   claim if io.write_stdout returned _ {
     result == if inspected.has_passed_everywhere() { 0 } else { 1 }
   } else {
@@ -147,7 +156,7 @@ fn conclude(drawn: Drawing, inspected: Inspection, min_points: MinPoints) -> u8 
     text.starts_with("Part: pass") == inspected.has_passed_everywhere()
   }
 
-  io.write_stdout(report.report(drawn, inspected, min_points)) catch e {
+  io.write_stdout(report.report(drawn, inspected, min_points, min_area_points)) catch e {
     return io.report(3, "scanfit: the report is incomplete: {e}")
   }
 
@@ -162,13 +171,13 @@ fn main() -> u8 {
   // Apart from `--help`, it exits with 0 only after it has written the report on a part that
   // passed.
   claim if result == 0 {
-    cli.report called or any conclude(_, inspected, _) returned code {
+    cli.report called or any conclude(_, inspected, _, _) returned code {
       code == 0 and inspected.has_passed_everywhere()
     }
   }
 
   // What's reported is an inspection of as many points as were read.
-  claim before conclude(drawn, inspected, min_points) {
+  claim before conclude(drawn, inspected, min_points, _) {
     any inspect_scan(drawing, _, _, least, _) returned found {
       identical(drawing, drawn) and least == min_points and identical(found, inspected)
     }
@@ -188,5 +197,5 @@ fn main() -> u8 {
 
   (drawn, ordered) = prepare(reference, scan, options)
   inspected = inspect_scan(drawn, ordered, scan, options.min_points, max_gaps)
-  conclude(drawn, inspected, options.min_points)
+  conclude(drawn, inspected, options.min_points, options.min_area_points)
 }

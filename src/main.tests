@@ -147,6 +147,47 @@ test "areas past the first ten are counted" with scenarios {
   })
 }
 
+fn area_rows(ran: CommandResult) -> List<Text> {
+  table = ran.stdout.cut_text("Areas out of tolerance:\n").1 else panic("it has the table")
+  table.lines()[1..].map(line => line.words().list().join(" "))
+}
+
+test "areas with too few points are counted in one last row, however bad they are" with scenarios {
+  (low, high) =
+    ("上面 low 1 0 -240.0 (13500, 3500, 4760)", "上面 high 2 1000 +170.0 (11500, 500, 5170)")
+  (least, rows) = each((1, "{low}; {high}"), (2, "{high}; 上面 1 small 1"), (3, "上面 2 small 3"))
+  with_scan(scan_csv([(32, 150.0), (33, 170.0), (47, -240.0)]), () => {
+    ran = run_command("drawing.csv scan.csv -m base --min-area-points {least}")
+    expect ran.exit_code == 1 and area_rows(ran).join("; ") == rows
+
+    usual = run_command("drawing.csv scan.csv -m base")
+    expect ran.stdout.cut_text("Areas").0 == usual.stdout.cut_text("Areas").0
+  })
+}
+
+test "strays aren't small, even if there are too many to leave out" with scenarios {
+  count = each(1, 5, 7)
+  lifted = List.filled_by(count, k => (Size(32 + k), 9000.0 * F64(k + 1)))
+  with_scan(scan_csv(lifted + [(47, -240.0)]), () => {
+    usual = area_rows(run_command("drawing.csv scan.csv -m base"))
+    expect usual.size == count + 1
+    expect area_rows(run_command("drawing.csv scan.csv -m base --min-area-points 99"))
+      == usual[..count] + ["上面 1 small 1"]
+  })
+}
+
+test "--min-area-points is read and refused as --min-points is" with scenarios {
+  value = each("0", "-1", "1.5", "few", "", "+2", "2 OPTION 3", "0 OPTION 3", "9".repeat(20))
+  with_scan(scan_csv([]), () => {
+    command = "drawing.csv scan.csv -m base OPTION {value}"
+    usual = run_command(command.replace("OPTION", "--min-points"))
+    expect run_command(command.replace("OPTION", "--min-area-points")) == CommandResult {
+      ..usual,
+      stderr: usual.stderr.replace("--min-points", "--min-area-points"),
+    }
+  })
+}
+
 test "a wider spacing lets the surface reach further" with scenarios {
   with_scan(scan_csv([]) + strays, () => {
     expect run_command("drawing.csv scan.csv -m base --spacing 4000").exit_code == 0

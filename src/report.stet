@@ -1,5 +1,6 @@
 // Words an inspection for the inspector.
 import unicode
+import ./areas { Listing, MinAreaPoints }
 import ./drawing { Drawing, Region }
 import ./gaps { Gap }
 import ./inspection { Inspection }
@@ -10,14 +11,19 @@ import ./verdict { MinPoints, Verdict }
 // A noisy scan can have thousands of areas, so a region's milder ones are only counted.
 const max_listed_areas = 10
 
-pub fn report(drawing: Drawing, inspection: Inspection, min_points: MinPoints) -> Text {
+pub fn report(
+  drawing: Drawing,
+  inspection: Inspection,
+  min_points: MinPoints,
+  min_area_points: MinAreaPoints,
+) -> Text {
   claim result.starts_with("Part: pass") == inspection.has_passed_everywhere()
 
   var text = "Part: {inspection.verdicts.whole_part.label}\n{remarks(inspection, min_points)}\n"
   text.add("Lengths are in µm. High is outside the drawing's surface, and low is inside it.\n")
   text.add(region_table(drawing, inspection))
   if inspection.verdicts.regions.has(:failed) {
-    text.add("\nAreas out of tolerance:\n{area_table(drawing, inspection)}")
+    text.add("\nAreas out of tolerance:\n{area_table(drawing, inspection, min_area_points)}")
   }
 
   if not inspection.gaps.is_empty() {
@@ -90,11 +96,11 @@ fn region_row(region: Region, judged: Verdict, readings: Tally) -> List<Text> {
   row
 }
 
-fn area_table(drawing: Drawing, inspection: Inspection) -> Text {
+fn area_table(drawing: Drawing, inspection: Inspection, min_area_points: MinAreaPoints) -> Text {
   var rows: List<List<Text>> = [["Region", "Area", "Points", "Across", "Peak", "At"]]
   for r, region in drawing.regions {
-    found = inspection.areas[r]
-    listed = found.first_items(max_listed_areas)
+    Listing { listed, more, small } =
+      Listing.of(inspection.areas[r], min_area_points, max_listed_areas)
     for area in listed {
       rows.push([
         region.name,
@@ -106,17 +112,20 @@ fn area_table(drawing: Drawing, inspection: Inspection) -> Text {
       ])
     }
 
-    rest = found[listed.size..]
-    if not rest.is_empty() {
-      rows.push(rest_row(region, rest.map(area => area.point_count)))
+    if not more.is_empty() {
+      rows.push(count_row(region, "more", more.map(area => area.point_count)))
+    }
+
+    if not small.is_empty() {
+      rows.push(count_row(region, "small", small.map(area => area.point_count)))
     }
   }
 
   unicode.format_table(rows, [:left, :left, :right, :right, :right, :left])
 }
 
-fn rest_row(region: Region, point_counts: [Size]) -> List<Text> {
-  [region.name, "{point_counts.size} more", "{point_counts.sum()}"]
+fn count_row(region: Region, kind: Str, point_counts: [Size]) -> List<Text> {
+  [region.name, "{point_counts.size} {kind}", "{point_counts.sum()}"]
 }
 
 fn gap_table(drawing: Drawing, inspection: Inspection) -> Text {
@@ -147,7 +156,7 @@ fn patch_table(drawing: Drawing, inspection: Inspection) -> Text {
 
     rest = gaps.patches[listed.size..]
     if not rest.is_empty() {
-      rows.push(rest_row(region, rest.map(patch => patch.point_count)))
+      rows.push(count_row(region, "more", rest.map(patch => patch.point_count)))
     }
   }
 

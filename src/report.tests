@@ -64,7 +64,7 @@ fn report_on(
 
   drawing = drawing_of(drawn, ["base", "wall", "tab"])
   scan = points.map(point => placed.apply(point).map(part => (part * 1e3).round() / 1e3))
-  report(drawing, inspect_any_order(drawing, scan, 10), 10)
+  report(drawing, inspect_any_order(drawing, scan, 10), 10, 1)
 }
 
 test "a good point beside a bend isn't measured against the far side" {
