@@ -22,5 +22,10 @@ expect_report() {
 }
 
 expect_report bracket "117 40 bad solid" "--mount base --mount tab" 300
+
+# The flange's three specks are counted, and the rest of the report stays.
+"$PROGRAM" drawing.csv scan.csv --mount base --mount tab --min-area-points 5 > counted || [ $? = 1 ]
+{ sed 16q report; echo "flange 3 small 4"; } | diff -b - counted
+
 expect_report plate "210 66" "--mount face" 500
 expect_report hat "1500 500" "--mount flat1" 3500

@@ -1,6 +1,7 @@
 #!/bin/sh
 # Runs the built program, $PROGRAM, on plates and brackets with a hole, first as they were scanned
-# and then with up to five strays. The strays must be listed, and must change nothing else.
+# and then with up to five strays. The strays must be listed, and must change nothing else. They
+# must still be listed when --min-area-points makes every other area small.
 #
 # A part may have a dent or an unpunched hole, a hidden end, or a mounting surface with only a
 # few points. Its scan may be much sparser than its drawing. A stray may be just five steps clear or
@@ -125,6 +126,19 @@ has_only_strays_added() {
     [ $((($4 - $7) * ($4 - $7))) -le 25 ]
 }
 
+# Prints a report down to its table of areas, and then each region's totals of areas and of points.
+totals() {
+  sed '/^Areas out/q' "$1"
+  awk 'is_area { is_count = $2 ~ /^[0-9]/; areas[$1] += is_count ? $2 : 1; points[$1] += $(3 + is_count) }
+    $2 == "Area" { is_area = 1 }
+    END { for (region in areas) print region, areas[region], points[region] }' "$1" | sort
+}
+
+lists_only_strays() {
+  [ "$(totals counted)" = "$(totals dusty)" ] &&
+    [ "$(awk '$2 == "high" || $2 == "low" { points += $3 } END { print points }' counted)" = "$1" ]
+}
+
 wrong=""
 for seed in $(seq "${1:-24}"); do
   set -- $(make_part "$seed")
@@ -132,7 +146,9 @@ for seed in $(seq "${1:-24}"); do
   shift 2
   "$PROGRAM" drawing.csv clean.csv "$@" > clean || code=$?
   "$PROGRAM" drawing.csv dusty.csv "$@" > dusty || [ $? = 1 ]
-  [ "$code" = "$expected" ] && has_only_strays_added "$count" || wrong="$wrong $seed"
+  "$PROGRAM" drawing.csv dusty.csv "$@" --min-area-points 1000000 > counted || [ $? = 1 ]
+  [ "$code" = "$expected" ] && has_only_strays_added "$count" && lists_only_strays "$count" ||
+    wrong="$wrong $seed"
 done
 
 [ -z "$wrong" ] || { echo "wrong reports for seeds$wrong"; exit 1; }
