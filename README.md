@@ -233,7 +233,7 @@ twice as long, and the hat no longer. That's whatever the limit, and with half t
 
 ## What's proved
 The numbers are those of the rules in NOTES.md. The claims to start from are on `main`, `inspect`,
-`Inspection.check_gaps` and `Tree.nearest_each`.
+`Inspection.check_gaps`, `Listing.of` and `Tree.nearest_each`.
 
 **Verdicts (1, 2, 6)**
 - As many points are measured as were read. Each is measured once, against one of the drawing's
@@ -257,6 +257,14 @@ part passes, or that a bad one fails: see Limits.
   changes is a pass, to INCOMPLETE, and only in a region with a limit. It never makes a part pass.
 
 These too start from the regions as they're held in memory, and from the limits once they're read.
+
+**Small areas (11, 17)**
+- An area is small exactly when it has fewer than N points and isn't marked as having a stray.
+- Whatever N is, a region's listed, "more" and small areas add up to all its areas, and to all their
+  points.
+
+These start from the areas that were found. Marking those that have strays, and printing the rows,
+are only tested.
 
 **The motion (3)**
 - The matrix that turns the scan keeps lengths, right angles and handedness to 1 part in 10^12, so
@@ -295,6 +303,7 @@ The program stops if either of these is false, and the proofs above rely on that
   and how a distance from one is measured. Also that the mark that's found is the nearest, so that a
   good part isn't INCOMPLETE, and the bare areas. The amounts that can still pass are worked out
   from the rules, and aren't tested.
+- **Rule 16:** `--min-area-points` changes only the table of areas out of tolerance.
 - Measuring the sheet's thickness and each region's spacing, joining fine regions to coarse ones,
   finding the sharp edges, and choosing the face that a point by one is on.
 - A deviation has the right size and sign, also beyond the surface's edge.

@@ -32,6 +32,21 @@ pub data Listing { listed: List<Area>, more: List<Area>, small: List<Area> }
 
 // `areas` should have the worst first.
 pub fn Listing.of(areas: [Area], min_points: MinAreaPoints, max_listed: Size) -> Listing {
+  spec specks = areas.filter(area => area.point_count < min_points and not area.has_stray)
+  spec rest = areas.filter(area => area.point_count >= min_points or area.has_stray)
+
+  // Just the specks are small, and as many of the rest are listed as there's room for.
+  claim identical(result.small, specks) and identical(result.listed + result.more, rest)
+  claim result.listed.size == min(rest.size, max_listed)
+
+  // No area or point is lost or counted twice.
+  claim result.listed.size + result.more.size + result.small.size == areas.size
+  claim points_in(result.listed) + points_in(result.more) + points_in(result.small)
+    == points_in(areas)
+
+  // No stray is hidden among the specks.
+  claim every area in result.small { not area.has_stray }
+
   others = areas.filter(area => not area.is_small(min_points))
   listed = others.first_items(max_listed)
   Listing {
@@ -40,6 +55,8 @@ pub fn Listing.of(areas: [Area], min_points: MinAreaPoints, max_listed: Size) ->
     small: areas.filter(area => area.is_small(min_points)),
   }
 }
+
+spec fn points_in(areas: [Area]) -> Int { areas.sum(area => area.point_count) }
 
 // A cube of a grid, by how many sides it is from 0.
 pub data Cube { x: Int, y: Int, z: Int }
