@@ -235,50 +235,48 @@ twice as long, and the hat no longer. That's whatever the limit, and with half t
 The numbers are those of the rules in NOTES.md. The claims to start from are on `main`, `inspect`,
 `Inspection.check_gaps`, `Listing.of` and `Tree.nearest_each`.
 
+**It isn't proved that a good part passes, or that a bad one fails.** The proofs take the alignment
+as it was found, and each point's *reading*, its deviation from the drawing, as it was worked out.
+That those are right is only tested. So is reading the files and options, and handing them to the
+proved code. Limits, above, and REVIEWS.md have bad parts that pass.
+
 **Verdicts (1, 2, 6)**
-- As many points are measured as were read. Each is measured once, against one of the drawing's
-  reference points, and is counted in that point's region.
-- A region passes only if all its points are within its own tolerance, and fails only if one isn't.
-  For a tolerance of up to a meter, rounding lets through no more than 0.0501 µm.
-- It's unmeasured exactly when too few of its points are on the surface.
-- No region passes or fails if the fit says that it didn't settle, if the alignment is in doubt, or
-  while a mounting surface is unmeasured.
+- Each scanned point gets one reading, against one of the drawing's reference points, and is counted
+  in that point's region.
+- A region passes only if all its readings are within its own tolerance, and fails only if one
+  isn't. For a tolerance of up to a meter, rounding lets through no more than 0.0501 µm.
+- It's unmeasured exactly when too few of its points have the drawing's surface under them. A point
+  that's repeated in the scan counts each time.
+- No region passes or fails if the fit says that it didn't settle, if the alignment is flagged as
+  doubtful, or while a mounting surface is unmeasured. A wrong alignment isn't always flagged.
 - The report starts with `Part: pass` exactly when every region passes. Apart from `--help`, the
   exit code is 0 only if they all pass and the report was written.
 
-These start from the points, regions and tolerances as they're held in memory, and from the
-alignment that was found. They don't say that any of those is right. So they don't say that a good
-part passes, or that a bad one fails: see Limits.
-
 **Gaps (13, 14)**
-- A checked region passes only if each of its reference points has a mark within its limit, once
-  the distance is rounded. That the marks are in the right places is only tested.
-- Checking gaps changes no alignment, reading or listed flaw. The only verdict of a region that it
-  changes is a pass, to INCOMPLETE, and only in a region with a limit. It never makes a part pass.
+- A region with a `--max-gap` limit passes only if each of its reference points has a mark within
+  that limit, to the nearest µm. Placing the marks, and measuring to them, are only tested.
+- Checking gaps changes no alignment, reading or listed flaw, and never makes a part pass. It can
+  only turn a region's pass into INCOMPLETE, and only if that region has a limit.
 
-These too start from the regions as they're held in memory, and from the limits once they're read.
+**Small areas (17, and part of 11)**
+- An area is small exactly when it has fewer than `--min-area-points` points, and no stray was found
+  in it. That keeps a stray out of the "small" row, but not out of the "more" row.
+- Whatever that option is, a region's listed, "more" and small areas add up to all its areas, and to
+  all their points.
 
-**Small areas (11, 17)**
-- An area is small exactly when it has fewer than N points and isn't marked as having a stray.
-- Whatever N is, a region's listed, "more" and small areas add up to all its areas, and to all their
-  points.
-
-These start from the areas that were found. Marking those that have strays, and printing the rows,
-are only tested.
+Finding the areas and their strays, putting the worst first, and printing the rows are only tested.
 
 **The motion (3)**
-- The matrix that turns the scan keeps lengths, right angles and handedness to 1 part in 10^12, so
-  it never stretches or mirrors. Every point that's measured is moved by that matrix and a shift.
+- Every point is measured after the same turn and shift. The turn keeps lengths and right angles to
+  1 part in 10^12, and never mirrors.
 
 **The nearest point (4)**
-- The searches for one query, for a packet and by turns all pick the point that a plain search in
-  F64s picks, ties included, whatever their guesses. The F32s never rule it out. This is proved for
-  coordinates within a kilometer of 0.
-- Each point's reading starts from those searches, and never from the walk between cells. It's
-  taken against the nearest reference point, unless that one is marked as by a sharp edge, or the
-  point is below it by at least a tenth of the sheet's least thickness.
-
-The proof stops at those two exceptions, where it says only that some reference point is used.
+- For each reading, the fast search finds the same nearest reference point as a plain search in
+  64-bit floats, ties included. This is proved for coordinates within a kilometer of 0.
+- The reading is taken against that reference point, with two exceptions: the reference point is by
+  a sharp edge, or the scanned point is below it by at least a tenth of the sheet's least thickness.
+  There, the choice of face is only tested.
+- While aligning, the program may use another search, the walk between cells, which is only tested.
 
 ## What's checked on every run
 The program stops if either of these is false, and the proofs above rely on that.
@@ -291,6 +289,8 @@ The program stops if either of these is false, and the proofs above rely on that
   that take only points that face a certain way.
 - **Rules 5 and 7:** the fit finds the part and the side that was scanned, and follows the mounting
   surfaces. A part that's free to slide or turn is placed on its holes, outline and cut edges.
+  **Rule 5 is known to fail** if both sides of the sheet are drawn: a flange that's sprung by 2° or
+  more can tilt the fit, and pass. See bug 1 in REVIEWS.md.
 - **Rule 6:** a fit that says it has settled has arrived, and mounting surfaces that are scanned too
   thinly are doubted.
 - **Rule 8:** a point stays on its own side of the sheet, in the fit, in choosing a place, in the
@@ -298,7 +298,7 @@ The program stops if either of these is false, and the proofs above rely on that
 - **Rule 9:** finding the bends, and how true a reading on one is. The figures for cones, for
   bends over 30° and for scattered or staggered domes were only measured once.
 - **Rules 10 to 12:** finding the strays, telling them from a thinly scanned surface, and listing
-  them. That they're measured and judged is proved.
+  them. That each gets a reading, which counts toward its region's verdict, is proved.
 - **Rules 7, 13 and 15, for gaps:** where a mark is and how deep it runs, that a stray makes none,
   and how a distance from one is measured. Also that the mark that's found is the nearest, so that a
   good part isn't INCOMPLETE, and the bare areas. The amounts that can still pass are worked out
