@@ -83,3 +83,83 @@ Reports that mislead:
 9. A sprung flange slides a part that's free to slide, so a perfect mounting surface fails:
    `L.py 30000 40000 1200 90 -3 100 1` lists flaws of up to +443.9 on the base. With
    `30000 40000 1200 90 -5 100 2`, "the fit didn't settle", and no region is judged.
+
+## 2027-01-08, a second look, of 6e40e1e
+I tried other shapes and mounts: hems, joggles, crowned bases, discs and cups with bolt holes, three
+small pads, and a bend or the walls of holes as the mount. I also tried drawings that are scattered,
+in lines, doubled, noisy in direction, in a car's coordinates or split into over 1,000 regions, and
+line scans. Those were all handled properly. The bugs came from about 900 generated brackets, which
+went wrong mostly at bends of 45° or less, and from the wrong scan file.
+
+Bugs 1 to 3 use `L.py`, above, whose scan has no noise and already lies where it belongs. The base
+is fully scanned in each.
+
+### Bug 1: at a shallow bend, the scan is put on the wrong side of the sheet, and a bump passes
+This is 800 µm sheet with a 20° bend, drawn on both sides, with ±200 everywhere. Its top is scanned,
+and is perfect but for a bump in the base that's 700 high and 3 mm across.
+
+    python3 L.py 40000 20000 800 20 0 200 2
+    awk -F, -v OFS=, 'NR > 1 && ($1-20000)^2 + ($2-15000)^2 < 1500^2 { $3 += 700 } 1' s.csv > bump.csv
+    scanfit d.csv bump.csv --mount base
+
+- **Right:** the base fails with a high area of about +700, by rule 5. It does, at +698.8, with a
+  30° bend, with one side drawn, or with the base's underside in another region.
+- **Got:** `Part: pass`, and exit 0, also with `--max-gap 1600`. The base is reported at z = -399,
+  which is the underside, and the bump reads -99.4. With -300 in place of 700, the dent is listed as
+  `high`, at +298.8.
+
+README.md warns of this only where a scan fits two places equally well, as a flat plate's does.
+This part is bent, and its bend reads +10.6 on the wrong side, against -0.5 on the right one. I saw
+the wrong side chosen at 10° to 20°, in sheets of 800 to 6000, though not every time. In sheets of
+3200 and over, it also made some good parts fail at ±50.
+
+### Bug 2: good parts with a shallow bend don't pass
+Rule 7 says that each of these passes. The first has a 30° bend, and is bowed by ±150 across its
+width, where ±500 is allowed. That's well under half its 800 µm sheet.
+
+    python3 L.py 20000 100000 800 30 0 500 2
+    awk -F, -v OFS=, 'NR > 1 { h = 150 * cos($2 / 4775); $1 += h * $4; $3 += h * $6 } 1' s.csv > bowed.csv
+    scanfit d.csv bowed.csv --mount base
+
+- **Right:** pass, with readings of about ±150, as it gets with one side drawn.
+- **Got:** `Part: FAIL`, with no doubt about the alignment. The flange reads +672.1, and 150 points
+  have "no surface under" them. At 45°, `10000 60000 1200 45 0 500 2` with a bow of 200 gets dents
+  of -598.4 that aren't there.
+
+The second is a perfect part with a 5° bend, and goes wrong with one side drawn or both.
+
+    python3 L.py 10000 120000 1200 5 0 200 1
+    scanfit d.csv s.csv --mount base
+
+- **Right:** pass. Every reading in the report is within ±1.0.
+- **Got:** `Part: UNALIGNED`, as "the fit didn't settle", and exit 1.
+
+### Bug 3: a sprung flange at a shallow bend swings the part around on its base
+Only one side is drawn here, so this isn't the first review's bug 1. It's akin to that review's
+item 9, but the part is turned, and is moved far off its outline. The base is perfect, and the
+flange is bent to 17° instead of 20°.
+
+    python3 L.py 10000 60000 1200 20 -3 200 1
+    scanfit d.csv s.csv --mount base
+
+- **Right:** the scan isn't turned, the base passes, and the flange is low by about 3100 at its tip.
+  NOTES.md says that a free part is put "where its holes and outline agree with the drawing's".
+- **Got:** the scan "was turned by 39.01°", with no doubt about the alignment. The base fails at
+  +20329.7, and the flange reads -14844.5 to +19964.8. The part rightly fails, but the report doesn't
+  show what's wrong with it. `20000 40000 1200 15 -3 500 1` is turned by 4.34°, and its base fails
+  at +6106.1.
+
+### Bug 4: the wrong part's scan takes a minute and a half
+    sh samples/hat.sh 1500 50 && mv scan.csv hat.csv
+    sh samples/bracket.sh 117 40 good solid
+    scanfit drawing.csv hat.csv --mount base --mount tab
+
+- **Right:** UNALIGNED in a few seconds. The bracket's own scan is as large, and takes 1 s.
+- **Got:** UNALIGNED after 87 s on four cores. The bracket's own scan takes 47 s if a million rows
+  of `0,0,0` are added, as some scanners write where they saw nothing.
+
+### For the owner to decide
+README.md says that more than five strays can upset the alignment. With 5,000 rows of `0,0,0` added
+to the scan from `sh samples/bracket.sh 1000 700 good`, the part slides 8.6 mm, and its good base,
+wall and tab all fail. The report doesn't doubt the alignment. With 100 such rows, only the region
+that they fall in fails.
