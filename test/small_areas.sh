@@ -46,3 +46,21 @@ expect_report only_small 1 "--max-gap flange=500 --min-area-points 5"
 
 make_part long "$(flaw 30000 5000 200 1)"
 expect_report good 0 "--min-area-points 3"
+
+# Twelve strays above the flange are all further off than its dent.
+make_part long "$(flaw 33000 7000 -600 4)"
+for k in $(seq 0 11); do
+  echo "$((20000 - k % 3 * 6000)),$((40000 + k / 3 * 6000)),$((25000 + k * 500))"
+done >> scan.csv
+expect_report twelve_strays 1 ""
+
+# Eleven clumps, each too large to be strays, are further off than one stray and nearer than another.
+make_part long "$(flaw 42000 5000 215 2)" half
+for n in $(seq 0 10); do
+  for k in $(seq 0 5); do
+    x=$((-22000 - n % 3 * 8000 - k / 2 * 1000)) y=$((-3000 - n / 3 % 2 * 9000 - k % 2 * 1000))
+    echo "$x,$y,$((29000 + n / 6 * 7000 + n * 10 + k))"
+  done
+done >> scan.csv
+printf '%s\n' -46000,-9000,22000 -46000,-9000,46000 >> scan.csv
+expect_report mild_stray 1 "--min-area-points 3"
