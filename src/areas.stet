@@ -33,19 +33,26 @@ pub data Listing { listed: List<Area>, more: List<Area>, small: List<Area> }
 // `areas` should have the worst first.
 pub fn Listing.of(areas: [Area], min_points: MinAreaPoints, max_listed: Size) -> Listing {
   spec specks = areas.filter(area => area.point_count < min_points and not area.has_stray)
-  spec rest = areas.filter(area => area.point_count >= min_points or area.has_stray)
+  spec rest = areas.filter(area => area.point_count >= min_points and not area.has_stray)
 
-  // Just the specks are small, and as many of the rest are listed as there's room for.
-  claim identical(result.small, specks) and identical(result.listed + result.more, rest)
-  claim result.listed.size == min(rest.size, max_listed)
+  // Just the specks are small. Every stray is listed, and so are the worst of the rest, as many as
+  // there would be room for with no strays.
+  claim identical(result.small, specks)
+  claim identical(
+    result.listed.filter(area => area.has_stray),
+    areas.filter(area => area.has_stray),
+  )
+  claim identical(result.listed.filter(area => not area.has_stray) + result.more, rest)
+  claim result.more.size == max(rest.size - max_listed, 0)
 
   // No area or point is lost or counted twice.
   claim result.listed.size + result.more.size + result.small.size == areas.size
   claim points_in(result.listed) + points_in(result.more) + points_in(result.small)
     == points_in(areas)
 
-  // No stray is hidden among the specks.
+  // No stray is hidden in a row that only counts.
   claim every area in result.small { not area.has_stray }
+  claim every area in result.more { not area.has_stray }
 
   others = areas.filter(area => not area.is_small(min_points))
   listed = others.first_items(max_listed)

@@ -65,9 +65,12 @@ test "areas are listed as they would be one by one" (drawn: [(Few, Bool)], least
   })
 
   var plain = Listing { listed: [], more: [], small: [] }
-  for area in areas {
-    if area.point_count >= least or area.has_stray {
-      if plain.listed.size < room { plain.listed.push(area) } else { plain.more.push(area) }
+  for k, area in areas {
+    worse = areas[..k].count(other => other.point_count >= least and not other.has_stray)
+    if area.has_stray or (area.point_count >= least and worse < room) {
+      plain.listed.push(area)
+    } else if area.point_count >= least {
+      plain.more.push(area)
     } else {
       plain.small.push(area)
     }
