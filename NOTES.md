@@ -1,11 +1,7 @@
 # Notes
 
 ## Open questions
-1. **Should `--min-area-points` count strays as small?** The ticket counts every area with fewer
-   than N points, and a stray's is usually one point. But rule 11 says that a stray is listed, and
-   the ticket doesn't name strays. Rule 11 is kept, so an area with a stray in it is never small.
-2. **Should a stray be listed even if it isn't among its region's ten worst areas?** Rule 11 reads
-   that way, but such a stray has always gone in the "more" row, and still does.
+None.
 
 ## Rules that must always hold
 1. A region never passes if any point measured on it is out of that region's own tolerance.
@@ -23,7 +19,8 @@
 9. A good bend passes and a bad one fails, wherever the scanned points fall among the reference
    points.
 10. A few stray points never add a flaw elsewhere on the part, and never hide one.
-11. No scanned point goes unjudged. A stray is measured, fails its region and is listed.
+11. No scanned point goes unjudged. A stray is measured, fails its region and is listed, however
+    many there are. None ever pushes another area off the list.
 12. A thinly scanned mounting surface still decides how the part sits.
 13. A checked region never passes while one of its reference points is further than its limit from
     every mark.
@@ -85,9 +82,8 @@
 - The part's verdict is FAIL if any region fails, and otherwise UNALIGNED, UNMEASURED, INCOMPLETE or
   pass, in that order.
 - Points out of tolerance on the same side make one area if they're within a few steps of the scan,
-  or of the drawing if that's coarser. Of a region's areas that aren't small, the ten worst are
-  listed, and the rest are counted. The strays that the alignment left out make areas only with each
-  other.
+  or of the drawing if that's coarser. The strays that the alignment left out make areas only with
+  each other.
 - Any stray keeps its area from being small, even one beyond the five that the alignment left out.
 - Each scanned point marks the spot under it, even if it's out of tolerance, unless it's a stray or
   has no surface under it. No stray marks anything, however many there are. On a bend, the spot is

@@ -61,8 +61,9 @@ NOTES.md has the finer rules.
 ## Small areas
 Where a surface crosses its tolerance, a scanner's noise leaves a fringe of specks. With
 `--min-area-points N`, an area with fewer than N points is *small*. A region's small areas, high and
-low together, make its last row, which gives their number and their total of points. Of its other
-areas, the ten worst are listed, and the rest go in a "more" row. Here N is 3:
+low together, make its last row, which gives their number and their total of points. Every area
+with a stray in it is listed. So are the ten worst of the others, and the rest go in a "more" row.
+The listed areas come in one order, worst first. Here N is 3:
 
 ```text
 Areas out of tolerance:
@@ -260,7 +261,9 @@ proved code. Limits, above, and REVIEWS.md have bad parts that pass.
 
 **Small areas (17, and part of 11)**
 - An area is small exactly when it has fewer than `--min-area-points` points, and no stray was found
-  in it. That keeps a stray out of the "small" row, but not out of the "more" row.
+  in it.
+- Every area in which a stray was found is listed. The other areas get just the rows that they would
+  have had without those.
 - Whatever that option is, a region's listed, "more" and small areas add up to all its areas, and to
   all their points.
 

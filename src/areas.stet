@@ -22,15 +22,11 @@ fn Area.absorb(edit self, other: Area) {
 
 pub type MinAreaPoints = Int where it >= 1
 
-// A stray has to be listed, so that the inspector can find it and crop it out.
-fn Area.is_small(self, min_points: MinAreaPoints) -> Bool {
-  @point_count < min_points and not @has_stray
-}
-
 // A region's areas, by how they're reported. Those in `more` and `small` are only counted.
 pub data Listing { listed: List<Area>, more: List<Area>, small: List<Area> }
 
-// `areas` should have the worst first.
+// `areas` should have the worst first. An area with a stray is always listed, so that the inspector
+// can find it and crop it out, and it doesn't count toward `max_listed`.
 pub fn Listing.of(areas: [Area], min_points: MinAreaPoints, max_listed: Size) -> Listing {
   spec specks = areas.filter(area => area.point_count < min_points and not area.has_stray)
   spec rest = areas.filter(area => area.point_count >= min_points and not area.has_stray)
@@ -54,13 +50,28 @@ pub fn Listing.of(areas: [Area], min_points: MinAreaPoints, max_listed: Size) ->
   claim every area in result.small { not area.has_stray }
   claim every area in result.more { not area.has_stray }
 
-  others = areas.filter(area => not area.is_small(min_points))
-  listed = others.first_items(max_listed)
-  Listing {
-    listed,
-    more: others[listed.size..],
-    small: areas.filter(area => area.is_small(min_points)),
+  var listed = List<Area>(), more = List<Area>(), small = List<Area>(), room = max_listed
+  for k, area in areas {
+    invariant identical(
+      listed.filter(each => not each.has_stray) + more,
+      areas[..k].filter(each => each.point_count >= min_points and not each.has_stray),
+    )
+    invariant listed.filter(each => not each.has_stray).size + room == max_listed
+    invariant room == 0 or more.is_empty()
+
+    if area.has_stray {
+      listed.push(area)
+    } else if area.point_count < min_points {
+      small.push(area)
+    } else if room > 0 {
+      listed.push(area)
+      room -= 1
+    } else {
+      more.push(area)
+    }
   }
+
+  Listing { listed, more, small }
 }
 
 spec fn points_in(areas: [Area]) -> Int { areas.sum(area => area.point_count) }
