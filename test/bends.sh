@@ -1,0 +1,20 @@
+#!/bin/sh
+# Runs the built program, $PROGRAM, on L brackets that an inspector sent in. Each scan already lies
+# where it belongs.
+set -eu
+
+. "$(dirname "$0")/bent_brackets.sh"
+
+# Takes a region, and what its lowest and highest readings should be, to within 30.
+reads() {
+  sed 's/([^)]*)//g' report | awk -v region="$1" -v low="$2" -v high="$3" '
+    $1 == region && !seen++ { is_near = ($5 - low) ^ 2 <= 30 ^ 2 && ($6 - high) ^ 2 <= 30 ^ 2 }
+    END { exit !is_near }'
+}
+
+passes_at() { inspect 0 && reads base "-$1" "$1" && reads flange "-$1" "$1"; }
+
+expect "base = 10000; flange = 80000; width = 8000; bend = 5; sides = 1
+  step = 500; scan_step = 400" passes_at 0
+
+finish
