@@ -79,6 +79,18 @@ test "a fit that's thrown back every few rounds still settles" {
   expect Fitter.new(drawing).fit(scan, Motion.identity()).is_settled
 }
 
+test "a good part's fit settles, however shallow its bend" {
+  set_time_limit(480s)
+  var rng = random.new(each(0..300))
+  strip = Strip { legs: [8000.0, 20_000.0], bends: [0.5 + 5.0 * rng.float()], width: 4000.0 }
+
+  // Some or all of the scanned points are midway between two sites, and so keep changing sites.
+  grid = Grid { step: [800.0, 1000.0][rng.below(2)], bend_steps: 1 }
+  scan = strip.rows(:top, grid).map(row => row.at)
+  drawing = drawing_of(strip.rows(:top, Grid { phase: 0.5, bend_steps: 1 }), ["base"])
+  expect Fitter.new(drawing).fit(scan, Motion.identity()).is_settled
+}
+
 fn Fitter.row(self, at: Vector, direction: Vector) -> Six {
   turned = @leverage(at, direction)
   [turned.x, turned.y, turned.z, direction.x, direction.y, direction.z]
