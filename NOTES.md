@@ -12,9 +12,10 @@ None.
 5. The mounting surfaces decide how the part sits, so a bent flange can't hide by tilting the fit.
    No real flaw is hidden by moving the scan, beyond the limits that README.md gives.
 6. Nothing passes on an alignment that didn't settle, or whose mounting surfaces weren't measured.
-7. A good part passes, however it lay, and whether one side of the sheet was scanned or both. If
-   gaps are checked, it has to be scanned all over, and its limit has to cover the gaps between its
-   scanned points. Where it's free to slide or turn, it may need two reference steps more.
+7. A good part passes, however it lay, however shallow its bends, and whether one side of the sheet
+   was scanned or both. If gaps are checked, it has to be scanned all over, and its limit has to
+   cover the gaps between its scanned points. Where it's free to slide or turn, it may need two
+   reference steps more.
 8. A point less than half the sheet deep is never measured against the far side.
 9. A good bend passes and a bad one fails, wherever the scanned points fall among the reference
    points.
@@ -70,7 +71,8 @@ None.
 - A fine region's points that border a coarser region reach as far as that region's spacing.
 - The fit is least squares. Each mounting surface counts the same, whatever its size. A point that's
   out of tolerance pulls no harder than one at the limit.
-- A fit has settled when a round moves the part by less than 0.01 µm. It gets 100 rounds.
+- A fit has settled when a round moves the part by less than 0.01 µm. It gets 100 rounds. After 50,
+  the free motions stop once a round changes the other surfaces' readings by under 1 µm on average.
 - The alignment isn't trusted if the scanned parts of the mounting surfaces hold fewer motions than
   the whole surfaces would, as when a face is scanned along one line.
 - The side that was scanned is told by the shape of the bends, and then by the outline. If places

@@ -252,11 +252,12 @@ pub fn Fitter.finish<P: Point>(
   max_rounds: Size = usual_rounds,
 ) -> Fit {
   var motion = opening.start, pulls = take opening.pulls, guesses = take opening.guesses
-  var last_step = [0.0; 6], gain = 1.0, max_gain = 1.0
+  var last_step = [0.0; 6], gain = 1.0, max_gain = 1.0, is_sliding = true
   for round in 0..max_rounds {
     if round > 0 { pulls = @match_points(points, motion, edit guesses) }
     mounts = balanced(pulls.mounts)
-    step = solver.solve(mounts, firmness, pulls.rest)
+    step = solver.solve(mounts, firmness, if is_sliding { pulls.rest } else { Equations.new() })
+    if is_wandering(round, pulls.rest.change_by(step)) { is_sliding = false }
 
     // A point that's midway between two sites can send the fit back and forth forever.
     if turns_back(step, last_step) {
@@ -291,6 +292,10 @@ fn turns_back(step: Six, last: Six) -> Bool {
 // Points that keep changing sites can lead a fit around a small circle, on which the gain has time
 // to recover. That's assumed once it has had many rounds, and has only a few micrometers to go.
 fn is_circling(round: Size, step: Six) -> Bool { round >= 30 and solver.dot(step, step) < 25.0 }
+
+// A shallow bend hardly holds the free motions, so the rounding of the coordinates can keep the
+// part sliding to and fro. Once that changes the readings by under a micrometer, it's stopped.
+fn is_wandering(round: Size, change: F64) -> Bool { round >= 50 and change < 1.0 }
 
 // A long step back after many short ones forward is cut down to half of the last of them, or the
 // gain would recover before the next one.

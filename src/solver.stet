@@ -93,6 +93,12 @@ pub fn Equations.rank(self, firmness: F64) -> Size {
   modes_of(@matrix).count(mode => mode.value > firmness * @weight)
 }
 
+// By how much a step changes an equation's error, as a root mean square. It's 0 if there are none.
+pub fn Equations.change_by(self, step: Six) -> F64 {
+  if @weight == 0.0 { return 0.0 }
+  (dot(six_by(k => dot(@matrix[k], step)), step).abs() / @weight).sqrt()
+}
+
 // The directions that they don't decide.
 pub fn Equations.undecided(self, firmness: F64) -> List<Six> {
   modes_of(@matrix).filter(mode => mode.value <= firmness * @weight).map(mode => mode.vector)
