@@ -16,5 +16,11 @@ passes_at() { inspect 0 && reads base "-$1" "$1" && reads flange "-$1" "$1"; }
 
 expect "base = 10000; flange = 80000; width = 8000; bend = 5; sides = 1
   step = 500; scan_step = 400" passes_at 0
+expect "base = 10000; flange = 60000; width = 16000; bend = 45; tolerance = 500; bow = 150" \
+  passes_at 150
+
+shows_bump() { inspect 1 && grep -q '^base (mount) *FAIL' report && reads base 0 700; }
+
+expect "base = 40000; flange = 20000; sheet = 800; bend = 20; bump = 700" shows_bump
 
 finish
