@@ -77,6 +77,7 @@ None.
   the whole surfaces would, as when a face is scanned along one line.
 - The side that was scanned is told by the shape of the bends, and then by the outline. If places
   tie on those, on the mounting surfaces and on the turn, the one that moves the scan least is used.
+  A bump counts the same from either side, unless it's just as high as the sheet is thick.
 - Places fit equally well if neither's misfit is over half as much again as the other's. Misfit is
   counted beyond the drawing's tightest tolerance, so a part isn't turned around to put a flaw on a
   looser region.

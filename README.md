@@ -142,6 +142,11 @@ drawing as well as a fine scan.
   part fits either way around. Then the scan goes in a place that puts it on the named mounting
   surfaces, and of those in the one that turns it least. So name the side of a flat plate that you
   scanned, or its dents will be reported as bumps.
+- **A shallow bend can fit both sides equally well too, and a bump may then pass.** At 20° or less,
+  or more in a noisy scan, the two sides have nearly the same shape. The scan then goes on the side
+  that moves it least, and on the wrong side of a sheet of 800, a bump of 700 reads as -100. To rule
+  that out, draw only the side that you scan, or give each side its own regions and mount on the
+  scanned side's.
 - A hole in the scan looks like unscanned metal too. So if the mounting surfaces leave the part free
   to slide, and so much is hidden that the drawing's hole could be in the hidden part, an unpunched
   hole or a burr at the scanned end can pass. Scan both ends, or name a mounting surface that stops

@@ -37,7 +37,11 @@ pub type Fitter {
   pivot: Vector,
   turns: [Vector; 3],
   radius: F64,  // from the pivot to the furthest site
+  strictness: Strictness? = none,
 }
+
+// A tighter tolerance than the regions' own, and a share of the sites' reach.
+pub data Strictness { tolerance: F64, reach: F64 }
 
 pub fn Fitter.new(drawing: Drawing) -> Fitter {
   var mounts = List<Size>(), samples = List<List<Vector>>()
@@ -68,9 +72,22 @@ pub fn Fitter.new(drawing: Drawing) -> Fitter {
 // A fitter that treats all surfaces alike. It's steadier while most matches are still wrong.
 pub fn Fitter.without_mounts(self) -> Fitter { Fitter { ..self, mounts: [] } }
 
+// Like `without_mounts`, but a flaw hardly pulls on it, and it keeps the scan well inside the
+// outline.
+pub fn Fitter.strict(self, strictness: Strictness) -> Fitter {
+  Fitter { ..self, mounts: [], strictness }
+}
+
 // The same fitter, for another copy of its drawing.
 pub fn Fitter.with_drawing(self, drawing: Drawing) -> Fitter {
-  Fitter { drawing, mounts: @mounts, pivot: @pivot, turns: @turns, radius: @radius }
+  Fitter {
+    drawing,
+    mounts: @mounts,
+    pivot: @pivot,
+    turns: @turns,
+    radius: @radius,
+    strictness: @strictness,
+  }
 }
 
 // How far each turn moves the point `at` along `direction`.
@@ -145,7 +162,11 @@ fn Fitter.match_points<P: Point>(
       motion,
       edit guesses[n],
       contacts => {
-        @add_contacts(edit batch, contacts, edit upright, edit sideways)
+        if @strictness is some(strictness) {
+          @add_contacts(edit batch, strictness.applied_to(contacts), edit upright, edit sideways)
+        } else {
+          @add_contacts(edit batch, contacts, edit upright, edit sideways)
+        }
       },
     )
   })
@@ -158,6 +179,17 @@ fn Fitter.match_points<P: Point>(
   }
 
   total
+}
+
+simd fn Strictness.applied_to(self, contacts: Contacts) -> Contacts {
+  var strict = contacts
+  for k in 0..width {
+    strict.tolerances[k] = lanes.lesser(contacts.tolerances[k], @tolerance)
+    strict.overhangs[k] =
+      lanes.greater(contacts.get(k).distance_along() - @reach * contacts.reaches[k], 0.0)
+  }
+
+  strict
 }
 
 // Every point is pulled along its site's direction, and one that's off the surface is also pulled

@@ -11,7 +11,7 @@ const misfit_margin = 0.1
 pub const outline_margin = 0.001
 
 // The furthest that a point can be from the sites of an even grid, in reaches.
-const grid_gap = 0.36
+pub const grid_gap = 0.36
 
 pub data Place {
   motion: Motion,
@@ -83,7 +83,8 @@ simd fn Place.add(edit self, contacts: Contacts, scale: Scale) {
   })
 }
 
-fn tolerance_range(drawing: Drawing) -> (F64, F64) {
+// The tightest and the loosest.
+pub fn tolerance_range(drawing: Drawing) -> (F64, F64) {
   sorted = drawing.regions.map(region => region.tolerance).sorted()
   (units.to_float(sorted[0]), units.to_float(sorted[sorted.size - 1]))
 }

@@ -3,8 +3,8 @@
 // bends and outlines.
 import parallel
 import vectors { vec3 }
-import ./drawing { Drawing }
-import ./fit { Fitter }
+import ./drawing { Contact, Drawing }
+import ./fit { Fitter, Strictness }
 import ./motion { Motion }
 import ./place { Place }
 import ./solver { Equations }
@@ -17,9 +17,19 @@ const rounds = 15
 const parallel_cosine = 0.9986
 
 // The points that lie on parallel faces, of either side.
-type Facing { direction: Vector, count: Size = 0, total_distance: F64 = 0.0 }
+type Facing { direction: Vector, contacts: List<Contact> = [] }
 
-type Try { place: Place, facings: List<Facing> }
+type Try { start: Motion, place: Place, facings: List<Facing> }
+
+type Search {
+  drawing: read Drawing,
+  fitter: read Fitter,
+  sample: [Vector],
+  center: Vector,  // of the sample
+  thickness: F64,
+  fit_error: F64,  // A distance this small may be only the fit's own error.
+  is_flat: Bool,
+}
 
 // For each way around, the fit that has the sample on the side that suits it best.
 pub fn on_scanned_side(
@@ -28,74 +38,176 @@ pub fn on_scanned_side(
   sample: [Vector],
   ways: [Motion],
 ) -> List<Motion> {
-  sheet = drawing.sheet else return copy ways
-  starts = ways.flat_map(way => {
-    directions = main_directions(facings(drawing, sample, way, sheet.thickness))
-    shifts(directions, sheet.thickness).map(shift => way.then(Motion.shifting(shift)))
-  })
+  thickness = drawing.sheet?.thickness else return copy ways
+  spread = Spread.of([copy sample])
+  search = Search {
+    drawing,
+    fitter,
+    sample,
+    center: spread.center,
+    thickness,
+    fit_error: min(thickness / 50.0, 0.4 * place.tolerance_range(drawing).0),
 
-  tries = parallel.map(starts, start => {
-    motion = fitter.fit(sample, start, rounds).motion
-    Try {
-      place: Place.of(drawing, sample, motion),
-      facings: facings(drawing, sample, motion, sheet.thickness),
-    }
-  })
-
-  place
-    .by_way_around(tries, each => each.place)
-    .map(alike => best_side(drawing, sample, alike, sheet.thickness))
-}
-
-fn best_side(drawing: Drawing, sample: [Vector], tries: [Try], thickness: F64) -> Motion {
-  // A flat plate that's scanned on both sides spreads by half its thickness.
-  is_flat = Spread.of([copy sample]).variances[0].sqrt() < 0.6 * thickness
-
-  // The margin is five points' worth, so that a speck can't choose the side that would hide it.
-  margin = 5.0 * counted_distance(thickness, thickness) / F64(sample.size)
-  var places = place
-    .keep_close(tries, 1.1, margin, each => each.shape_misfit(sample.size, is_flat))
-    .map(each => each.place)
-
-  // A flat plate has one outline, however its two sides were sampled.
-  if is_flat {
-    places = place.on_most_mounts(drawing, places)
-  } else {
-    places = place.on_most_mounts(drawing, place.closest_outlines(places))
-    places = place.keep_close(places, 1.0, 0.0, each => each.outline_misfit)
+    // A flat plate that's scanned on both sides spreads by half its thickness.
+    is_flat: spread.variances[0].sqrt() < 0.6 * thickness,
   }
 
-  best = places.min_by(each => each.motion.travel(sample)) else panic("each rule keeps a place")
-  best.motion
+  starts = ways.flat_map(way => {
+    directions = main_directions(search.facings(way))
+    shifts(directions, thickness).map(shift => way.then(Motion.shifting(shift)))
+  })
+
+  // Two ways may have become one by the time that their sides are chosen.
+  var tries = parallel.map(starts, start => search.try_from(start, fitter))
+  for _ in 0..2 {
+    tries = parallel.map(place.by_way_around(tries, each => each.place), alike => {
+      best = search.best_side(search.closest_shapes(alike))
+      Try { start: best.motion, facings: search.facings(best.motion), place: best }
+    })
+  }
+
+  tries.map(each => each.place.motion)
 }
 
-// A small distance is only the fit's own error. A large one is capped, as a flaw would otherwise
-// seem smaller from the wrong side, where it's cut off at half the sheet.
-fn counted_distance(distance: F64, thickness: F64) -> F64 {
-  max(min(distance, thickness / 4.0) - thickness / 50.0, 0.0)
+fn Search.try_from(self, start: Motion, fitter: Fitter) -> Try {
+  motion = fitter.fit(@sample, start, rounds).motion
+  Try { start, place: Place.of(@drawing, @sample, motion), facings: @facings(motion) }
+}
+
+// A fit to the mounting surfaces isn't fair to both sides. A bump tilts it only on the side that
+// shows the bump, and a side with no mounting surface is free to even out a flange. At a shallow
+// bend, that outweighs the bend. So the tries that are within two faces of the best are made again
+// with a fair fit, and the closest of those stay in too.
+fn Search.closest_shapes(self, tries: [Try]) -> List<Try> {
+  slack = @slack(tries)
+  near =
+    place.keep_close(tries, 1.0, 2.0 * @counted(@thickness, slack), each => @misfit(each, slack))
+
+  // A start that lifts a face off the sheet only comes back to where another one is.
+  rivals = place.keep_close(near, 1.5, 0.05, each => @lifted_share(each.start))
+  if rivals.size == 1 { return @closest(tries, slack) }
+
+  fair = @fitter.strict(Strictness { tolerance: @fit_error, reach: place.grid_gap })
+  again = parallel
+    .map(rivals, rival => @try_from(rival.start, fair))
+    .filter(each => each.place.motion.is_same_way(tries[0].place.motion))
+
+  // A try with one face on each side can seem close, as few points cross the sheet between them.
+  uncrossed = place.keep_close(again, 1.5, @thickness / 10.0, each => @deepest(each))
+  @closest(tries, slack) + @closest(again, slack) + @closest(uncrossed, slack)
+}
+
+// The margin is five points' worth, so that a speck can't choose the side that would hide it. It's
+// wider for a rough scan.
+fn Search.closest(self, tries: [Try], slack: F64) -> List<Try> {
+  margin = 5.0 * @counted(@thickness, slack) / F64(@sample.size) + (slack - @fit_error) / 10.0
+  place.keep_close(tries, 1.1, margin, each => @misfit(each, slack))
+}
+
+fn Search.best_side(self, tries: [Try]) -> Place {
+  var places = tries.map(each => each.place)
+
+  // A flat plate has one outline, however its two sides were sampled.
+  if @is_flat {
+    places = place.on_most_mounts(@drawing, places)
+  } else {
+    places = place.on_most_mounts(@drawing, place.closest_outlines(places))
+    snuggest = place.keep_close(places, 1.0, 0.0, each => each.outline_misfit)
+    directions = main_directions(@larger_than(0.01, tries[0].facings))
+    places.retain(
+      each => snuggest.any(snug => @share_outline(each.motion, snug.motion, directions))
+    )
+  }
+
+  places.min_by(each => each.motion.travel(@sample)) else panic("each rule keeps a place")
+}
+
+// Whether the way through the sheet from one place to the other hardly slides the main faces, as at
+// a shallow bend. Then it's chance which has the snugger outline.
+fn Search.share_outline(self, a: Motion, b: Motion, directions: [Vector]) -> Bool {
+  through = shift_by(directions, k => {
+    distance = (a.apply(@center) - b.apply(@center)).dot(directions[k])
+    if @folded(distance) < @thickness / 4.0 { distance } else { 0.0 }
+  })
+
+  directions.first_items(2).all(direction => through.cross(direction).length() <= @thickness / 2.0)
+}
+
+// The distance that says nothing about the side. No face is smoother than the scan's noise, or than
+// a bow that's in the whole part.
+fn Search.slack(self, tries: [Try]) -> F64 {
+  var roughness = @thickness / 5.0
+  for facing in tries.flat_map(each => @larger_than(0.05, each.facings)) {
+    heights = facing.contacts.map(contact => contact.height.abs())
+    roughness = min(roughness, heights.sorted_by(height => height)[heights.size * 9 / 10])
+  }
+
+  max(roughness, @fit_error)
 }
 
 // Each direction counts the same unless it has hardly any points, so that a narrow bend, which
 // tells the sides apart, outweighs a wide flange that's out of place. The cut edges of a flat plate
 // don't count, as they belong to both sides.
-fn Try.shape_misfit(self, sample_size: Size, is_flat: Bool) -> F64 {
-  @facings
-    .filter(each => not is_flat or each.direction.dot(@facings[0].direction).abs() > 0.3)
-    .sum(each => each.total_distance / max(F64(each.count), F64(sample_size) / 50.0))
+fn Search.misfit(self, tried: Try, slack: F64) -> F64 {
+  tried.facings
+    .filter(each => not @is_flat or each.direction.dot(tried.facings[0].direction).abs() > 0.3)
+    .sum(each => {
+      each.contacts.sum(contact => @counted(@distance_of(contact), slack))
+        / max(F64(each.contacts.size), F64(@sample.size) / 50.0)
+    })
+}
+
+// A large distance is capped, so that a flaw can't outweigh a bend.
+fn Search.counted(self, distance: F64, slack: F64) -> F64 {
+  max(min(distance, @thickness / 4.0) - slack, 0.0)
+}
+
+// A bump counts as little as it would from the side that hides it. But points that are just a sheet
+// high count in full, as they're the other side of a scan that has both.
+fn Search.distance_of(self, contact: Contact) -> F64 {
+  folded = @folded(contact.height)
+  if contact.is_on_surface() and folded > @fit_error { folded } else { contact.deviation().abs() }
+}
+
+// How far a height is from a whole number of sheets. That's the same from either side.
+fn Search.folded(self, height: F64) -> F64 {
+  (height - (height / @thickness).round() * @thickness).abs()
+}
+
+fn Search.deepest(self, tried: Try) -> F64 {
+  var deepest = 0.0
+  for facing in tried.facings {
+    for contact in facing.contacts { deepest = max(deepest, @folded(contact.height)) }
+  }
+
+  deepest
+}
+
+fn Search.lifted_share(self, motion: Motion) -> F64 {
+  var lifted = 0.0
+  @drawing.each_contact(@sample, motion, contact => {
+    if contact.height > @thickness / 2.0 { lifted += 1.0 }
+  })
+
+  lifted / F64(@sample.size)
 }
 
 // Those with the most points come first.
-fn facings(drawing: Drawing, sample: [Vector], motion: Motion, thickness: F64) -> List<Facing> {
+fn Search.facings(self, motion: Motion) -> List<Facing> {
   var all = List<Facing>()
-  drawing.each_contact(sample, motion, contact => {
+  @drawing.each_contact(@sample, motion, contact => {
     direction = contact.site.normal
     k = all.find_where(each => each.direction.dot(direction).abs() > parallel_cosine) else all.size
     if k == all.size { all.push(Facing { direction }) }
-    all[k].count += 1
-    all[k].total_distance += counted_distance(contact.deviation().abs(), thickness)
+    all[k].contacts.push(contact)
   })
 
-  all.sorted_by(each => -each.count)
+  all.sorted_by(each => -each.contacts.size)
+}
+
+// The facings that have more than this share of the sample.
+fn Search.larger_than(self, share: F64, facings: [Facing]) -> List<Facing> {
+  facings.filter(each => F64(each.contacts.size) > share * F64(@sample.size))
 }
 
 // Up to three directions that most points face, none of them in a line or a plane with the others.
@@ -115,13 +227,17 @@ fn main_directions(all: [Facing]) -> List<Vector> {
 // Each way to move those faces in or out by the sheet's thickness, or to leave them.
 fn shifts(directions: [Vector], thickness: F64) -> List<Vector> {
   List.filled_by(Int(3).pow(directions.size), choice => {
-    var equations = Equations.new()
-    for k, direction in directions {
-      sheets = [0.0, 1.0, -1.0][choice / Int(3).pow(k) % 3]
-      equations.add([0.0, 0.0, 0.0, direction.x, direction.y, direction.z], sheets * thickness, 1.0)
-    }
-
-    answer = solver.solve(equations, 1e-6, Equations.new())
-    vec3(answer[3], answer[4], answer[5])
+    shift_by(directions, k => [0.0, 1.0, -1.0][choice / Int(3).pow(k) % 3] * thickness)
   })
+}
+
+// The shortest shift that goes the given distance along each direction.
+fn shift_by(directions: [Vector], distance: fn(Size) -> F64) -> Vector {
+  var equations = Equations.new()
+  for k, direction in directions {
+    equations.add([0.0, 0.0, 0.0, direction.x, direction.y, direction.z], distance(k), 1.0)
+  }
+
+  answer = solver.solve(equations, 1e-6, Equations.new())
+  vec3(answer[3], answer[4], answer[5])
 }
