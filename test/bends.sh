@@ -23,4 +23,14 @@ shows_bump() { inspect 1 && grep -q '^base (mount) *FAIL' report && reads base 0
 
 expect "base = 40000; flange = 20000; sheet = 800; bend = 20; bump = 700" shows_bump
 
+flange_fails_at() {
+  inspect 1 && is_in_place && grep -q '^base (mount) *pass' report && reads base 0 0 &&
+    grep -q '^flange *FAIL' report && reads flange "$1" "$2"
+}
+
+# Beyond half the sheet, this flange is measured against its other side.
+expect "sheet = 800; sprung = -3; clamp_from = 5000; clamp_to = 14000" flange_fails_at -400 1300
+expect "base = 10000; flange = 60000; bend = 20; sides = 1; sprung = -3" flange_fails_at -3120 -40
+expect "base = 30000; sides = 1; sprung = -3" flange_fails_at -2070 -20
+
 finish
