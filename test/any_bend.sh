@@ -32,10 +32,25 @@ lists_flaw() {
     END { exit !(count == 1 && (peak - bump) ^ 2 < 30 ^ 2) }' report
 }
 
+# A sprung flange fails, and leaves the base as it is.
+sprung='bend = one_of("5 10 15 20 30 45 60 90 90 120"); sprung = one_of("-4 -3 3 4")
+  is_back_named = uniform() < 0.3'
+
+fails_on_flange() {
+  inspect 1 && is_in_place && grep -q '^base (mount) *pass' report &&
+    grep -q '^flange[_a-z]* *FAIL' report
+}
+
+# A flange that's within its tolerance doesn't spoil a base that has a tighter one.
+leaning='bend = one_of("2 3 5 10 20"); tolerance = 500; base_tolerance = 50
+  sprung = one_of("-280 450") / (flange + lip) / degree'
+
 for seed in $(seq "${1:-24}"); do
   expect "seed = $seed; $any_bracket; $perfect" inspect 0
   expect "seed = $seed; $any_bracket; $bowed" inspect 0
   expect "seed = $seed; $any_bracket; $flawed" lists_flaw
+  expect "seed = $seed; $any_bracket; $sprung" fails_on_flange
+  expect "seed = $seed; $any_bracket; $leaning" inspect 0
 done
 
 finish
