@@ -17,6 +17,15 @@ type FarSide { id: Id, depth: F64, is_squarely_behind: Bool }
 // `depth` is 0 where the drawing has no far side. A cut edge has the depth of the sides beside it.
 pub data Thickness { depth: F64, is_cut_edge: Bool = false }
 
+// How deep the middle of the sheet usually is. It's 0 unless both sides are drawn.
+pub fn Drawing.half_thickness(self) -> F64 {
+  if @sheet is some(sheet) and 0.0 < sheet.thickness <= max_thickness {
+    sheet.thickness / 2.0
+  } else {
+    0.0
+  }
+}
+
 pub fn Drawing.thicknesses(self) -> List<Thickness> {
   widest_reach = @regions.map(region => region.reach).max() else panic("there are regions")
   depths = @far_side_depths(widest_reach)
