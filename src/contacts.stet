@@ -90,7 +90,13 @@ pub inline fn Drawing.each_contact<P: Point>(
   })
 }
 
-// The same, for 16 points at a time.
+pub fn Drawing.contacts(self, points: [Vector], motion: Motion) -> List<Contact> {
+  var all = List<Contact>()
+  @each_contact(points, motion, contact => all.push(contact))
+  all
+}
+
+// As `each_contact`, for 16 points at a time.
 pub inline fn Drawing.each_packet<P: Point>(
   self,
   points: [P],
