@@ -32,6 +32,8 @@ None.
     reading, or the exit code.
 17. A failed region's rows add up to the same number of areas, and of points, whatever
     `--min-area-points` is.
+18. A sprung flange never tilts the part off a good mounting surface, or makes that surface fail,
+    whether one side is drawn or both.
 
 ## Other rules
 - Only the number of a region's points counts toward `--min-points`, and not how they're spread.
@@ -46,7 +48,14 @@ None.
 - If they leave the part free to slide or turn, the best fit of the whole part settles those motions
   alone, and the report says so. It puts the part where its holes and outline agree with the
   drawing's, if there's such a place. If not, the part stays where the fit left it.
-- Low points at the end of a scan are taken for a cut edge if a free motion can lay more than five
+- If a flange is sprung, the part goes where it would if the flange were bent back at its root, and
+  is then measured as it was scanned. A flange is any flat beyond a bend that isn't a mounting
+  surface. It's sprung if its tip is out by over twice its tolerance, or if it's out of tolerance by
+  an angle of over 1°.
+- The best fit may even out a slighter spring, unless that spoils a mounting surface or an outline.
+- A flange isn't taken to be sprung past flat. Of places that fit equally well once it's bent back,
+  one that needs plainly less spring comes first.
+ of a scan are taken for a cut edge if a free motion can lay more than five
   of them on one.
 - The search for that place gives up after 10 million matches, or 3,000 for each scanned point.
 - A point's deviation is its height above the surface at its nearest reference point. It's rounded

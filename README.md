@@ -147,6 +147,12 @@ drawing as well as a fine scan.
   that moves it least, and on the wrong side of a sheet of 800, a bump of 700 reads as -100. To rule
   that out, draw only the side that you scan, or give each side its own regions and mount on the
   scanned side's.
+- A flange is bent back for the alignment only if it's flat, has 2% of the reference points, and is
+  sprung by at most 11°. Any other flaw in a flange, such as a curl, a twist or a step at its root,
+  can still slide or turn a part that's free to move, and so fail a good mounting surface. At a bend
+  of 3° or less, so can a step that's within tolerance. Name mounting surfaces that stop the slide.
+- A nearly flat part is held little better than a plate is, so a narrow one with a noisy scan may be
+  turned by a degree or two within its outline.
 - A hole in the scan looks like unscanned metal too. So if the mounting surfaces leave the part free
   to slide, and so much is hidden that the drawing's hole could be in the hidden part, an unpunched
   hole or a burr at the scanned end can pass. Scan both ends, or name a mounting surface that stops
@@ -199,6 +205,10 @@ steps until the scan stops moving: match each point to its nearest reference, an
 scan toward the surface there. If that alignment shows signs of strays, src/strays.stet makes it
 again without them.
 
+If a flange is sprung, src/sprung.stet aligns a copy of the scan that has it bent back, and that
+motion is used for the scan itself. src/reseat.stet puts back a part that a slighter spring has
+drawn off its mounting surfaces or over its outline.
+
 Most of the time goes on those two steps, so they take 16 points at a time with SIMD. F32s only rule
 out points that are plainly further. Close calls are settled in F64s, and sums keep their order, so
 the answers are those of the plain methods to the last bit.
@@ -213,6 +223,8 @@ the answers are those of the plain methods to the last bit.
 | matcher.stet, look_up.stet, contacts.stet | Move the points, and measure each against its reference point. |
 | forms.stet, survey.stet | Find the reference points that are on bends, and join each to the next by arcs. |
 | bends.stet | Measures a point from those arcs. |
+| flats.stet | Finds the drawing's flats, and the hinges between them. |
+| hinges.stet, squares.stet | Fit a scan as if the flats could swing, to measure their springs. |
 | suspects.stet, crowd.stet | Find the scanned points that are far from the drawing and from each other. |
 | thickness.stet | Measures the sheet at each reference point, for the marks. |
 | marks.stet | Makes the marks, and finds the nearest to a point. |
@@ -234,6 +246,7 @@ These are for four cores with AVX-512. test/reports.sh has the commands.
 A point by a sharp edge is measured on its own, so a drawing that's mostly sharp edges is slower. So
 is one that's curved all over: a million such reference points take 3 s and 400 MB.
 A scan with strays takes two or three times as long, or up to ten if it's also thinly scanned.
+A sprung flange takes about 8 s and 220 MB at the size of the bracket.
 With `--max-gap`, the bracket takes three or four times as long and up to 450 MB, the plate up to
 twice as long, and the hat no longer. That's whatever the limit, and with half the scan missing too.
 
@@ -297,8 +310,7 @@ The program stops if either of these is false, and the proofs above rely on that
   that take only points that face a certain way.
 - **Rules 5 and 7:** the fit finds the part and the side that was scanned, and follows the mounting
   surfaces. A part that's free to slide or turn is placed on its holes, outline and cut edges.
-  **Rule 5 is known to fail** if both sides of the sheet are drawn: a flange that's sprung by 2° or
-  more can tilt the fit, and pass. See bug 1 in REVIEWS.md.
+- **Rule 18:** a sprung flange is found and fails, and leaves the mounting surfaces in place.
 - **Rule 6:** a fit that says it has settled has arrived, and mounting surfaces that are scanned too
   thinly are doubted.
 - **Rule 8:** a point stays on its own side of the sheet, in the fit, in choosing a place, in the

@@ -1,10 +1,15 @@
 // Aligns a scan however the part lay on the table. A fit only finds the best position near its
 // start, so this tries several starts on a sample, puts each on the right side of the sheet,
 // slides it clear of the holes, and seats its cut edges. Then it fits the whole scan from the best.
+// Last, it allows for any flange that's sprung.
+part reseat, sprung
+
 import parallel
 import extra/space { Mat3, Quat }
-import ./drawing { Drawing }
+import ./drawing { Contact, Drawing }
 import ./fit { Fit, Fitter }
+import ./flats { Flats }
+import ./hinges { HingedFit, Pose }
 import ./motion { Motion }
 import ./nearest
 import ./place { Place }
@@ -55,13 +60,13 @@ pub fn align<P: Point>(drawing: Drawing, scan: [P]) -> Alignment {
   misses = (ways.size - 1) * rough_rounds * min(scan.size, fine_sample_size)
   if misses > nearest.searches_per_cell * drawing.positions().size() {
     mapped = drawing.with_cells()
-    align_from(mapped, fitter.with_drawing(mapped), scan, sample, ways)
+    align_ways(mapped, fitter.with_drawing(mapped), scan, sample, ways)
   } else {
-    align_from(drawing, fitter, scan, sample, ways)
+    align_ways(drawing, fitter, scan, sample, ways)
   }
 }
 
-fn align_from<P: Point>(
+fn align_ways<P: Point>(
   drawing: Drawing,
   fitter: Fitter,
   scan: [P],
@@ -72,6 +77,12 @@ fn align_from<P: Point>(
   var ways = rough_ways
   for _ in 0..2 { ways = sides.on_scanned_side(drawing, fitter, sample, ways) }
 
+  rigid = align_from(drawing, fitter, scan, ways)
+  allow_for_springs(drawing, fitter, scan, sample, rigid)
+}
+
+// Each of `ways` should have the scan on the right side of the sheet.
+fn align_from<P: Point>(drawing: Drawing, fitter: Fitter, scan: [P], ways: [Motion]) -> Alignment {
   places = best_places(drawing, fitter, sampling.sample(scan, fine_sample_size), ways)
   best = choose(drawing, places)
   var opening = fitter.open(scan, best.motion)

@@ -38,6 +38,7 @@ pub type Fitter {
   turns: [Vector; 3],
   radius: F64,  // from the pivot to the furthest site
   strictness: Strictness? = none,
+  may_slide: Bool = true,  // whether it makes the motions that the mounting surfaces leave free
 }
 
 // A tighter tolerance than the regions' own, and a share of the sites' reach.
@@ -78,6 +79,9 @@ pub fn Fitter.strict(self, strictness: Strictness) -> Fitter {
   Fitter { ..self, mounts: [], strictness }
 }
 
+// A fitter that makes only the motions that the mounting surfaces hold.
+pub fn Fitter.without_sliding(self) -> Fitter { Fitter { ..self, may_slide: false } }
+
 // The same fitter, for another copy of its drawing.
 pub fn Fitter.with_drawing(self, drawing: Drawing) -> Fitter {
   Fitter {
@@ -87,6 +91,7 @@ pub fn Fitter.with_drawing(self, drawing: Drawing) -> Fitter {
     turns: @turns,
     radius: @radius,
     strictness: @strictness,
+    may_slide: @may_slide,
   }
 }
 
@@ -284,7 +289,7 @@ pub fn Fitter.finish<P: Point>(
   max_rounds: Size = usual_rounds,
 ) -> Fit {
   var motion = opening.start, pulls = take opening.pulls, guesses = take opening.guesses
-  var last_step = [0.0; 6], gain = 1.0, max_gain = 1.0, is_sliding = true
+  var last_step = [0.0; 6], gain = 1.0, max_gain = 1.0, is_sliding = @may_slide
   for round in 0..max_rounds {
     if round > 0 { pulls = @match_points(points, motion, edit guesses) }
     mounts = balanced(pulls.mounts)

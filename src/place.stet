@@ -7,7 +7,7 @@ import ./points { Point }
 import ./units { negligible }
 
 // Misfits that are this close are as good as equal.
-const misfit_margin = 0.1
+pub const misfit_margin = 0.1
 pub const outline_margin = 0.001
 
 // The furthest that a point can be from the sites of an even grid, in reaches.
