@@ -80,7 +80,8 @@ flange  3 small       4
 - The areas where metal is missing or wasn't scanned are never small.
 
 ## Missing metal
-**Without `--max-gap`, missing metal passes,** since only scanned points are judged. With it, each
+**Without `--max-gap`, missing metal passes,** since only scanned points are judged, and the report
+doesn't say that none was looked for. With it, each
 scanned point *marks* the spot under it on the drawing, even if it's out of tolerance, and the mark
 runs on through the sheet to serve the underside and the cut edges. A stray marks nothing. A
 reference point's *gap* is its distance from the nearest mark, and it's *bare* if that's over its
@@ -158,7 +159,10 @@ drawing as well as a fine scan.
   hole or a burr at the scanned end can pass. Scan both ends, or name a mounting surface that stops
   the slide.
 - The surface reaches two reference steps beyond its outline and into its holes. In a direction
-  that's free, extra metal can use that at both ends, so up to four steps of it can pass.
+  that's free, extra metal can use that at both ends, so up to four steps of it can pass. So can an
+  unpunched hole that's up to four steps across.
+- A point that's repeated in the scan counts each time, so one spot can be enough to measure a
+  region.
 - A good part may not pass if a coarse patch has under 1% of its region's reference points, and a
   point there may be measured against the far side. Make the patch a region of its own, or give
   `--spacing` the widest step.
@@ -167,6 +171,12 @@ drawing as well as a fine scan.
   sheet of 1000 reads as -300 there, and **a face that's a whole sheet out of place can pass.** To
   rule that out, draw only the side that you scan. On a bend, half way is judged from an arc through
   the reference points. That can be off by about 5% of the sheet if they're over 30° apart.
+- With both sides drawn and a tolerance of half the sheet or more, no point inside the sheet can
+  fail.
+- Against a drawing that's sampled wholly at random, a good point by a sharp corner can be read
+  against the other face, and fail.
+- Cut edges that are in a mounting surface's region, and weren't scanned, can leave a good part
+  UNALIGNED. Give them a region of their own.
 - If the drawing has its cut edges, **a flaw that looks just like one can pass:** a burr along the
   edge of a flat plate, or low points in only the last line of a scan that's free to slide. And a
   cut edge that has only a few scanned points may be reported as a flaw.
@@ -178,6 +188,11 @@ drawing as well as a fine scan.
   a nearer one:** one within two steps always does, and one beyond three seldom does. Those pull no
   harder than a point at the tolerance, but can still upset the alignment, and add flaws that aren't
   there. The part can't pass with them, so crop them out and run it again.
+- Some scanners write rows of `0,0,0` where they saw nothing. A few thousand can slide a good part
+  by several millimeters and fail its good regions, with no doubt in the report. Remove them first.
+- **Some inputs take a hundred times as long.** The large bracket below takes about a second. With
+  `--spacing 5000` it takes about a minute and a half, and so does the wrong part's scan. With a
+  million rows of `0,0,0`, it takes about a minute.
 - If an end is hidden, or the scan is very sparse, the part may be able to slide or turn until a
   stray is on its surface. That looks just like a thin scan of a good part, so **such a stray can
   pass.** And a mounting surface with no more points than there are strays may be taken for them.
@@ -257,7 +272,7 @@ The numbers are those of the rules in NOTES.md. The claims to start from are on 
 **It isn't proved that a good part passes, or that a bad one fails.** The proofs take the alignment
 as it was found, and each point's *reading*, its deviation from the drawing, as it was worked out.
 That those are right is only tested. So is reading the files and options, and handing them to the
-proved code. Limits, above, and REVIEWS.md have bad parts that pass.
+proved code. Limits, above, has bad parts that pass.
 
 **Verdicts (1, 2, 6)**
 - Each scanned point gets one reading, against one of the drawing's reference points, and is counted
