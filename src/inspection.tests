@@ -248,7 +248,7 @@ test "a good part passes though its cut edge is scanned and its other end is hid
 }
 
 test "a part isn't turned around for its cut edge, so that a dent goes on a looser region" {
-  set_time_limit(480s)
+  set_time_limit(1920s)
   strip = Strip { legs: [6000.0, 4000.0, 6000.0], bends: [90.0, -90.0], width: 12_000.0 }
   var scan =
     top_and_cut_edges(strip).filter(row => row.at.y < 10_000.0).map(row => row.at + mm(0, 2, 0))

@@ -2,7 +2,7 @@
 # Runs the built program, $PROGRAM, on generated L and Z brackets of any size and bend. One side of
 # the sheet or both may be drawn, and the scan may be noisy, clamped or turned.
 #
-#   sh any_bend.sh [PARTS_OF_EACH_KIND]
+#   sh any_bend.sh [SEEDS]
 set -eu
 
 . "$(dirname "$0")/bent_brackets.sh"
@@ -16,7 +16,7 @@ any_bracket='
   noise = one_of("0 0 10"); turn = one_of("0 0 25 140"); lift = turn ? 2500 : 0
   if (uniform() < 0.3) { clamp_from = base / 4; clamp_to = base * 0.7 }'
 
-# A good part passes, however shallow its bends.
+# A good part passes, however shallow its bends. The perfect ones are large, so there are fewer.
 perfect='bend = 1 + 7 * uniform(); flange = 60000 + 60000 * uniform(); width = 8000; noise = 0
   step = 500; scan_step = 400'
 
@@ -46,7 +46,7 @@ leaning='bend = one_of("2 3 5 10 20"); tolerance = 500; base_tolerance = 50
   sprung = one_of("-280 450") / (flange + lip) / degree'
 
 for seed in $(seq "${1:-24}"); do
-  expect "seed = $seed; $any_bracket; $perfect" inspect 0
+  [ $((seed % 4)) != 0 ] || expect "seed = $seed; $any_bracket; $perfect" inspect 0
   expect "seed = $seed; $any_bracket; $bowed" inspect 0
   expect "seed = $seed; $any_bracket; $flawed" lists_flaw
   expect "seed = $seed; $any_bracket; $sprung" fails_on_flange

@@ -54,7 +54,7 @@ for k in $(seq 0 11); do
 done >> scan.csv
 expect_report twelve_strays 1 ""
 
-# Eleven clumps, each too large to be strays, are further off than one stray and nearer than another.
+# Eleven clumps, each too large to be strays, rank between two strays.
 make_part long "$(flaw 42000 5000 215 2)" half
 for n in $(seq 0 10); do
   for k in $(seq 0 5); do
