@@ -148,7 +148,8 @@ drawing as well as a fine scan.
   that moves it least, and on the wrong side of a sheet of 800, a bump of 700 reads as -100. To rule
   that out, draw only the side that you scan, or give each side its own regions and mount on the
   scanned side's.
-- A flange is bent back for the alignment only if it's flat, has 2% of the reference points, and is
+- A flange is any flat beyond a bend that isn't a mounting surface.
+  It's bent back for the alignment only if it's flat, has 2% of the reference points, and is
   sprung by at most 11°. Any other flaw in a flange, such as a curl, a twist or a step at its root,
   can still slide or turn a part that's free to move, and so fail a good mounting surface. At a bend
   of 3° or less, so can a step that's within tolerance. Name mounting surfaces that stop the slide.
@@ -286,13 +287,13 @@ proved code. Limits, above, has bad parts that pass.
 - The report starts with `Part: pass` exactly when every region passes. Apart from `--help`, the
   exit code is 0 only if they all pass and the report was written.
 
-**Gaps (13, 14)**
+**Gaps (12, 13)**
 - A region with a `--max-gap` limit passes only if each of its reference points has a mark within
   that limit, to the nearest µm. Placing the marks, and measuring to them, are only tested.
 - Checking gaps changes no alignment, reading or listed flaw, and never makes a part pass. It can
   only turn a region's pass into INCOMPLETE, and only if that region has a limit.
 
-**Small areas (17, and part of 11)**
+**Small areas (15, and part of 11)**
 - An area is small exactly when it has fewer than `--min-area-points` points, and no stray was found
   in it.
 - Every area in which a stray was found is listed. The other areas get just the rows that they would
@@ -325,20 +326,20 @@ The program stops if either of these is false, and the proofs above rely on that
   that take only points that face a certain way.
 - **Rules 5 and 7:** the fit finds the part and the side that was scanned, and follows the mounting
   surfaces. A part that's free to slide or turn is placed on its holes, outline and cut edges.
-- **Rule 18:** a sprung flange is found and fails, and leaves the mounting surfaces in place.
+- **Rule 16:** a sprung flange is found and fails, and leaves the mounting surfaces in place.
 - **Rule 6:** a fit that says it has settled has arrived, and mounting surfaces that are scanned too
   thinly are doubted.
 - **Rule 8:** a point stays on its own side of the sheet, in the fit, in choosing a place, in the
   tallies and in the areas.
 - **Rule 9:** finding the bends, and how true a reading on one is. The figures for cones, for
   bends over 30° and for scattered or staggered domes were only measured once.
-- **Rules 10 to 12:** finding the strays, telling them from a thinly scanned surface, and listing
+- **Rules 5, 10 and 11:** finding the strays, telling them from a thinly scanned surface, and listing
   them. That each gets a reading, which counts toward its region's verdict, is proved.
-- **Rules 7, 13 and 15, for gaps:** where a mark is and how deep it runs, that a stray makes none,
+- **Rules 7, 10 and 12, for gaps:** where a mark is and how deep it runs, that a stray makes none,
   and how a distance from one is measured. Also that the mark that's found is the nearest, so that a
   good part isn't INCOMPLETE, and the bare areas. The amounts that can still pass are worked out
   from the rules, and aren't tested.
-- **Rule 16:** `--min-area-points` changes only the table of areas out of tolerance.
+- **Rule 14:** `--min-area-points` changes only the table of areas out of tolerance.
 - Measuring the sheet's thickness and each region's spacing, joining fine regions to coarse ones,
   finding the sharp edges, and choosing the face that a point by one is on.
 - A deviation has the right size and sign, also beyond the surface's edge.
