@@ -9,9 +9,7 @@ reports=$here/reports/gaps
 
 make_part z 'if (region == "flange") { x += 300; y += 400; z += 150 }'
 expect_report shifted_flange 0 "--max-gap 500"
-inspect 2 "--max-gap 500 --max-gap lip=500"
-[ ! -s report ]
-grep -q lip error
+expect_refusal lip "--max-gap 500 --max-gap lip=500"
 
 make_part z 'gone = x > 30000 || (x - 10000) ^ 2 + (y - 6000) ^ 2 + z ^ 2 < 4500 ^ 2' half
 expect_report short_flange_and_wide_hole 1 "--max-gap 1200"

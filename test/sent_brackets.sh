@@ -64,11 +64,12 @@ make_part() {
   }'
 }
 
+mounts="--mount base --mount wall --mount tab"
+
 # Takes the exit code and the options.
 inspect() {
   code=0
-  "$PROGRAM" drawing.csv scan.csv --mount base --mount wall --mount tab $2 > report 2> error ||
-    code=$?
+  "$PROGRAM" drawing.csv scan.csv $mounts $2 > report 2> error || code=$?
   [ "$code" = "$1" ] || { echo "expected exit code $1, but got $code"; cat report error; exit 1; }
 }
 
@@ -76,4 +77,11 @@ inspect() {
 expect_report() {
   inspect "$2" "$3"
   diff "$reports/$1.txt" report
+}
+
+# Takes a word that the message must have, and the options.
+expect_refusal() {
+  inspect 2 "$2"
+  [ ! -s report ]
+  grep -q -e "$1" error
 }

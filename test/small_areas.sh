@@ -21,9 +21,7 @@ five_flaws=$(
 
 make_part long "$five_flaws"
 expect_report three_small 1 "--min-area-points 3"
-inspect 2 "--min-area-points 0"
-[ ! -s report ]
-grep -q -e --min-area-points error
+expect_refusal --min-area-points "--min-area-points 0"
 
 make_part long "$five_flaws" half
 expect_report none_small 1 "--min-area-points 1"
