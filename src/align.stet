@@ -16,6 +16,7 @@ import ./place { Place }
 import ./points { Point }
 import ./sampling
 import ./seat
+import ./shortlist { Tie, keep_close, usual_ratio }
 import ./sides
 import ./slide
 import ./spread { Spread }
@@ -84,13 +85,13 @@ fn align_ways<P: Point>(
 // Each of `ways` should have the scan on the right side of the sheet.
 fn align_from<P: Point>(drawing: Drawing, fitter: Fitter, scan: [P], ways: [Motion]) -> Alignment {
   places = best_places(drawing, fitter, sampling.sample(scan, fine_sample_size), ways)
-  best = choose(drawing, places)
+  best = place.choose(drawing, places)
   var opening = fitter.open(scan, best.motion)
 
   // A small hole can fall between the sample's points.
   if scan.size > fine_sample_size and not best.has_strays and opening.has_strays() {
     again = best_places(drawing, fitter, scan, places.map(each => each.motion))
-    opening = fitter.open(scan, choose(drawing, again).motion)
+    opening = fitter.open(scan, place.choose(drawing, again).motion)
   }
 
   Alignment.of(fitter.finish(scan, opening), fitter.motions_to_hold())
@@ -129,18 +130,26 @@ fn best_places<P: Point>(
   })
 
   if places.size == 1 { return places }
+  place.closest_fits(places) + closest_once_evened(drawing, fitter, points, places)
+}
 
-  // A place that misses the mounting surfaces is free to even out a flaw. So the others also stay
-  // in if they're as good once they've done the same.
+// A place that misses the mounting surfaces is free to even out a flaw, and so seems to fit better.
+// This compares the places by how well they'd fit if each had done the same.
+fn closest_once_evened<P: Point>(
+  drawing: Drawing,
+  fitter: Fitter,
+  points: [P],
+  places: [Place],
+) -> List<Place> {
   sample = sampling.sample(points, rough_sample_size)
-  evened = parallel.map(places, each => {
-    if each.is_faultless(drawing) { return each }
-    motion = fitter.without_mounts().fit(sample, each.motion, rough_rounds).motion
-    if not motion.is_same_way(each.motion) { return each }
-    Place { ..each, misfit: Place.of(drawing, points, motion).misfit }
+  scored = parallel.map(places, each => {
+    if each.is_faultless(drawing) { return (each, each.misfit) }
+    evened = fitter.without_mounts().fit(sample, each.motion, rough_rounds).motion
+    if not evened.is_same_way(each.motion) { return (each, each.misfit) }
+    (each, Place.of(drawing, points, evened).misfit)
   })
 
-  place.closest_fits(places) + place.closest_fits(evened)
+  keep_close(scored, place.misfit_tie, ((_, misfit)) => misfit).map(((each, _)) => each)
 }
 
 fn fitted_place<P: Point>(drawing: Drawing, fitter: Fitter, points: [P], start: Motion) -> Place {
@@ -167,10 +176,6 @@ fn seated<P: Point>(drawing: Drawing, fitter: Fitter, points: [P], start: Place)
   sample = sampling.sample(points, fine_sample_size)
   motion = seat.on_cut_edges(drawing, fitter, sample, start.motion) else return start
   Place.of(drawing, points, motion)
-}
-
-fn choose(drawing: Drawing, places: [Place]) -> Place {
-  place.least_turned(place.on_most_mounts(drawing, place.clearest(drawing, places)))
 }
 
 // The scan as it lies, the scan centered on the drawing, and the 24 ways to line up their axes. Any

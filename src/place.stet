@@ -4,11 +4,12 @@ import ./drawing { Contacts, Drawing }
 import ./lanes { greater, lesser, width }
 import ./motion { Motion }
 import ./points { Point }
+import ./shortlist { Tie, keep_close, keep_least, prefer, usual_ratio }
 import ./units { negligible }
 
 // Misfits that are this close are as good as equal.
-pub const misfit_margin = 0.1
-pub const outline_margin = 0.001
+pub const misfit_tie = Tie { ratio: usual_ratio, margin: 0.1 }  // a report's last digit
+const outline_tie = Tie { ratio: usual_ratio, margin: 0.001 }
 
 // The furthest that a point can be from the sites of an even grid, in reaches.
 pub const grid_gap = 0.36
@@ -30,7 +31,7 @@ pub data Place {
 }
 
 pub fn Place.of<P: Point>(drawing: Drawing, points: [P], motion: Motion) -> Place {
-  (tightest, loosest) = tolerance_range(drawing)
+  Tolerances { tightest, loosest } = tolerances(drawing)
   largest = drawing.regions.max_by(region => region.site_ids.size) else panic("there are regions")
   scale = Scale {
     tightest,
@@ -83,10 +84,14 @@ simd fn Place.add(edit self, contacts: Contacts, scale: Scale) {
   })
 }
 
-// The tightest and the loosest.
-pub fn tolerance_range(drawing: Drawing) -> (F64, F64) {
+pub data Tolerances { tightest: F64, loosest: F64 }
+
+pub fn tolerances(drawing: Drawing) -> Tolerances {
   sorted = drawing.regions.map(region => region.tolerance).sorted()
-  (units.to_float(sorted[0]), units.to_float(sorted[sorted.size - 1]))
+  Tolerances {
+    tightest: units.to_float(sorted[0]),
+    loosest: units.to_float(sorted[sorted.size - 1]),
+  }
 }
 
 // Whether only a place that's turned less could beat this one.
@@ -95,51 +100,57 @@ pub fn Place.is_faultless(self, drawing: Drawing) -> Bool {
     if region.is_mounting and @counts[r] == 0 { return false }
   }
 
-  @misfit <= misfit_margin
-    and @outline_misfit <= outline_margin
-    and @worst_distance <= tolerance_range(drawing).1
+  @misfit <= misfit_tie.margin
+    and @outline_misfit <= outline_tie.margin
+    and @worst_distance <= tolerances(drawing).loosest
     and not @has_strays
 }
 
-// The items whose score is at most `ratio` times the least, plus `margin`.
-pub fn keep_close<T: Copy + Owned>(
-  items: [T],
-  ratio: F64,
-  margin: F64,
-  score: fn(T) -> F64,
-) -> List<T> {
-  least = items.map(item => score(item)).min() else return []
-  items.filter(item => score(item) <= least * ratio + margin)
+// The best of some places that fit about equally well. Their holes and outlines come first, as
+// those can show a place to be wrong. The mounting surfaces and the turn only settle a tie.
+pub fn choose(drawing: Drawing, places: [Place], outline_allowance: F64 = 0.0) -> Place {
+  least_turned(on_most_mounts(drawing, clearest(drawing, places, outline_allowance)))
 }
 
-// A place that's on the wrong side of the sheet, or has metal over a hole, may yet be mended.
+// Drops only the places that have far more of their points off the sheet. One that's on the wrong
+// side of it, or has metal over a hole, may yet be mended.
 pub fn promising(places: [Place]) -> List<Place> {
-  keep_close(places, 1.5, 0.25, place => place.lost_share)
+  keep_close(places, Tie { ratio: usual_ratio, margin: 0.25 }, place => place.lost_share)
 }
 
 pub fn closest_fits(places: [Place]) -> List<Place> {
-  keep_close(places, 1.5, misfit_margin, place => place.misfit)
+  keep_close(places, misfit_tie, place => place.misfit)
 }
 
-pub fn closest_outlines(places: [Place]) -> List<Place> {
-  keep_close(places, 1.5, outline_margin, place => place.outline_misfit)
+// The first `allowance` of an outline's misfit isn't held against it.
+pub fn closest_outlines(places: [Place], allowance: F64 = 0.0) -> List<Place> {
+  keep_close(places, outline_tie, place => max(place.outline_misfit - allowance, 0.0))
 }
 
 // The places whose holes and outline agree best with the drawing's. A few points over a hole hardly
 // change a mean, so this looks at single points first.
-pub fn clearest(drawing: Drawing, places: [Place]) -> List<Place> {
-  clear = keep_close(places, 1.0, 0.0, place => if place.has_strays { 1.0 } else { 0.0 })
+pub fn clearest(drawing: Drawing, places: [Place], outline_allowance: F64 = 0.0) -> List<Place> {
+  clear = without_extra_metal(places, place => place)
+  closest_outlines(closest_at_worst(drawing, clear), outline_allowance)
+}
 
-  // Where the wall of a hole is drawn, a point in the hole is high on that wall, and isn't a stray.
-  closest_outlines(
-    keep_close(clear, 1.5, tolerance_range(drawing).1, place => place.worst_distance)
-  )
+// If some place has no metal over a hole or beyond the outline, those that do are misplaced. If all
+// have some, it's a flaw of the part.
+pub fn without_extra_metal<T: Copy + Owned>(items: [T], place_of: fn(T) -> Place) -> List<T> {
+  prefer(items, item => not place_of(item).has_strays)
+}
+
+// Where the wall of a hole is drawn, a point in the hole isn't beyond any surface. It shows only as
+// being high on that wall. A distance that some region would allow doesn't tell places apart.
+fn closest_at_worst(drawing: Drawing, places: [Place]) -> List<Place> {
+  tie = Tie { ratio: usual_ratio, margin: tolerances(drawing).loosest }
+  keep_close(places, tie, place => place.worst_distance)
 }
 
 // The places that leave the fewest mounting surfaces bare. One is bare if it gets less than a tenth
 // of the points that another place gives it.
 pub fn on_most_mounts(drawing: Drawing, places: [Place]) -> List<Place> {
-  keep_close(places, 1.0, 0.0, place => {
+  keep_least(places, place => {
     var bare = 0.0
     for r, region in drawing.regions {
       if region.is_mounting and places.any(other => other.counts[r] > 10 * place.counts[r]) {

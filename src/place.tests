@@ -6,7 +6,7 @@ import ./units { Vector }
 
 // Takes one contact at a time.
 fn plain_place(drawing: Drawing, points: [Vector], motion: Motion) -> Place {
-  (tightest, loosest) = tolerance_range(drawing)
+  Tolerances { tightest, loosest } = tolerances(drawing)
   lost_distance = loosest + (drawing.sheet?.thickness else 0.0) / 2.0
   largest = drawing.regions.max_by(region => region.site_ids.size) else panic("there are regions")
   usual_reach = max(largest.reach, negligible)

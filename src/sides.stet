@@ -7,6 +7,7 @@ import ./drawing { Contact, Drawing }
 import ./fit { Fitter, Strictness }
 import ./motion { Motion }
 import ./place { Place }
+import ./shortlist { Tie, keep_close, keep_least, usual_ratio }
 import ./solver { Equations }
 import ./spread { Spread }
 import ./units { Vector }
@@ -46,7 +47,7 @@ pub fn on_scanned_side(
     sample,
     center: spread.center,
     thickness,
-    fit_error: min(thickness / 50.0, 0.4 * place.tolerance_range(drawing).0),
+    fit_error: min(thickness / 50.0, 0.4 * place.tolerances(drawing).tightest),
 
     // A flat plate that's scanned on both sides spreads by half its thickness.
     is_flat: spread.variances[0].sqrt() < 0.6 * thickness,
@@ -80,11 +81,7 @@ fn Search.try_from(self, start: Motion, fitter: Fitter) -> Try {
 // with a fair fit, and the closest of those stay in too.
 fn Search.closest_shapes(self, tries: [Try]) -> List<Try> {
   slack = @slack(tries)
-  near =
-    place.keep_close(tries, 1.0, 2.0 * @counted(@thickness, slack), each => @misfit(each, slack))
-
-  // A start that lifts a face off the sheet only comes back to where another one is.
-  rivals = place.keep_close(near, 1.5, 0.05, each => @lifted_share(each.start))
+  rivals = @least_lifted(@within_two_faces(tries, slack))
   if rivals.size == 1 { return @closest(tries, slack) }
 
   fair = @fitter.strict(Strictness { tolerance: @fit_error, reach: place.grid_gap })
@@ -92,18 +89,37 @@ fn Search.closest_shapes(self, tries: [Try]) -> List<Try> {
     .map(rivals, rival => @try_from(rival.start, fair))
     .filter(each => each.place.motion.is_same_way(tries[0].place.motion))
 
-  // A try with one face on each side can seem close, as few points cross the sheet between them.
-  uncrossed = place.keep_close(again, 1.5, @thickness / 10.0, each => @deepest(each))
-  @closest(tries, slack) + @closest(again, slack) + @closest(uncrossed, slack)
+  @closest(tries, slack) + @closest(again, slack) + @closest(@uncrossed(again), slack)
 }
 
-// The margin is five points' worth, so that a speck can't choose the side that would hide it. It's
-// wider for a rough scan.
+// The tries that a flaw on two of their faces could have kept from being the closest.
+fn Search.within_two_faces(self, tries: [Try], slack: F64) -> List<Try> {
+  keep_close(tries, Tie { margin: 2.0 * @most_counted(slack) }, each => @misfit(each, slack))
+}
+
+// A start that lifts a face off the sheet only comes back to where another one is, so it isn't
+// worth fitting again. A twentieth of the points isn't taken for a face.
+fn Search.least_lifted(self, tries: [Try]) -> List<Try> {
+  keep_close(tries, Tie { ratio: usual_ratio, margin: 0.05 }, each => @lifted_share(each.start))
+}
+
+// A try with one face on each side can seem close, as few points cross the sheet between them. Its
+// deepest point gives it away, by being well into the sheet.
+fn Search.uncrossed(self, tries: [Try]) -> List<Try> {
+  keep_close(tries, Tie { ratio: usual_ratio, margin: @thickness / 10.0 }, each => @deepest(each))
+}
+
+// The ratio is narrow, since a flaw adds as much to either side's misfit, and only the bends
+// differ. The margin is five points' worth, so that a speck can't choose the side that would hide
+// it, and is wider for a rough scan.
 fn Search.closest(self, tries: [Try], slack: F64) -> List<Try> {
-  margin = 5.0 * @counted(@thickness, slack) / F64(@sample.size) + (slack - @fit_error) / 10.0
-  place.keep_close(tries, 1.1, margin, each => @misfit(each, slack))
+  speck = 5.0 * @most_counted(slack) / F64(@sample.size)
+  roughness = (slack - @fit_error) / 10.0
+  keep_close(tries, Tie { ratio: 1.1, margin: speck + roughness }, each => @misfit(each, slack))
 }
 
+// Chooses among tries whose bends fit equally well. It goes by the outline and the mounting
+// surfaces, and if those tie too, the scan stays as near as it can to where it lay.
 fn Search.best_side(self, tries: [Try]) -> Place {
   var places = tries.map(each => each.place)
 
@@ -112,14 +128,17 @@ fn Search.best_side(self, tries: [Try]) -> Place {
     places = place.on_most_mounts(@drawing, places)
   } else {
     places = place.on_most_mounts(@drawing, place.closest_outlines(places))
-    snuggest = place.keep_close(places, 1.0, 0.0, each => each.outline_misfit)
-    directions = main_directions(@larger_than(0.01, tries[0].facings))
-    places.retain(
-      each => snuggest.any(snug => @share_outline(each.motion, snug.motion, directions))
-    )
+    places = @snuggest(places, main_directions(@larger_than(0.01, tries[0].facings)))
   }
 
   places.min_by(each => each.motion.travel(@sample)) else panic("each rule keeps a place")
+}
+
+// Going through the sheet slides a bent part's faces along themselves, so even a slightly snugger
+// outline tells the side. Any place that shares that outline stays in too.
+fn Search.snuggest(self, places: [Place], directions: [Vector]) -> List<Place> {
+  best = keep_least(places, each => each.outline_misfit)
+  places.filter(each => best.any(snug => @share_outline(each.motion, snug.motion, directions)))
 }
 
 // Whether the way through the sheet from one place to the other hardly slides the main faces, as at
@@ -161,6 +180,9 @@ fn Search.misfit(self, tried: Try, slack: F64) -> F64 {
 fn Search.counted(self, distance: F64, slack: F64) -> F64 {
   max(min(distance, @thickness / 4.0) - slack, 0.0)
 }
+
+// The most that a point can count, and so the most that one direction can add to a misfit.
+fn Search.most_counted(self, slack: F64) -> F64 { @counted(@thickness, slack) }
 
 // A bump counts as little as it would from the side that hides it. But points that are just a sheet
 // high count in full, as they're the other side of a scan that has both.

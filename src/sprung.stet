@@ -10,6 +10,10 @@ const slight_spring = 0.017
 // The springs that the whole scan is bent back by are measured on this many points.
 const spring_sample_size = 5000
 
+// A hinged fit can leave a line of points a little over the outline, which makes up to this much
+// outline misfit.
+const hinged_outline_allowance = 0.005
+
 // `sample` and `points` are the rough and the fine sample of the scan.
 type Springs {
   drawing: read Drawing,
@@ -61,7 +65,7 @@ fn allow_for_springs<P: Point>(
 fn Springs.may_be_dragged(self, rigid: Alignment, distance: F64) -> Bool {
   if rigid.doubt is not none { return true }
 
-  close = place.tolerance_range(@drawing).0 / 2.0
+  close = place.tolerances(@drawing).tightest / 2.0
 
   // A shallow bend comes close even if it's the wrong way around.
   if @flats.has_shallow_bend() and distance > close / 5.0 { return true }
@@ -85,33 +89,52 @@ fn Springs.is_plainly_sprung(self, pose: Pose) -> Bool {
 // A rigid fit may have missed the right way around, so this starts afresh. It's none if the part
 // fits nowhere, however it's bent.
 fn Springs.best_way(self, rigid: Motion) -> Unsprung? {
-  var tries = parallel.map(@ways(rigid), way => @unsprung(way))
-
-  // The part isn't turned around for a flaw that's only a little like a spring.
-  to_beat = Place.of(@drawing, @points, rigid).misfit / 4.0 + place.misfit_margin
-  tries.retain(each => each.place.motion.is_same_way(rigid) or each.place.misfit <= to_beat)
+  var tries = @rivals_of(rigid, parallel.map(@ways(rigid), way => @unsprung(way)))
   if tries.is_empty() { return none }
 
-  tries = place.keep_close(tries, 1.0, 0.0, each => if each.place.has_strays { 1.0 } else { 0.0 })
-  margin = place.tolerance_range(@drawing).0 / 20.0
-  tries = place.keep_close(tries, 4.0, margin, each => each.distance)
-
-  // A way that needs no spring comes first. Of ways that are about as close, so does one that needs
-  // plainly less.
-  fitting = place.keep_close(tries, 1.5, place.misfit_margin, each => each.place.misfit)
-  straight = fitting.filter(each => not @is_plainly_sprung(each.pose))
-  if not straight.is_empty() { tries = straight }
-  tries = place.keep_close(tries, 1.5, margin, each => each.distance)
-  tries = place.keep_close(tries, 1.3, 0.001, each => each.pose.springs.sum(angle => angle.abs()))
-
-  // A hinged fit can leave a line of points a little over the outline.
-  places = tries.map(each => Place {
-    ..each.place,
-    outline_misfit: max(each.place.outline_misfit - 0.005, 0.0),
-  })
-
-  chosen = choose(@drawing, places)
+  tries = place.without_extra_metal(tries, each => each.place)
+  tries = @fairly_close(tries)
+  tries = @without_needless_springs(tries)
+  tries = @closest(tries)
+  tries = least_sprung(tries)
+  chosen = place.choose(@drawing, tries.map(each => each.place), hinged_outline_allowance)
   tries.first_where(each => each.place.motion.is_same_way(chosen.motion))
+}
+
+// The part isn't turned around for a flaw that's only a little like a spring. So another way around
+// has to do away with three quarters of the rigid fit's misfit.
+fn Springs.rivals_of(self, rigid: Motion, tries: [Unsprung]) -> List<Unsprung> {
+  to_beat = Place.of(@drawing, @points, rigid).misfit / 4.0 + place.misfit_tie.margin
+  tries.filter(each => each.place.motion.is_same_way(rigid) or each.place.misfit <= to_beat)
+}
+
+// Springs can bring a wrong way around closer than the right one. So until they've been compared,
+// only a way that's several times as far off is dropped.
+fn Springs.fairly_close(self, tries: [Unsprung]) -> List<Unsprung> {
+  keep_close(tries, Tie { ratio: 4.0, margin: @slight_distance() }, each => each.distance)
+}
+
+// If the part fits as well some way around with no plain spring, it isn't taken to have one.
+fn Springs.without_needless_springs(self, tries: [Unsprung]) -> List<Unsprung> {
+  fitting = keep_close(tries, place.misfit_tie, each => each.place.misfit)
+  straight = fitting.filter(each => not @is_plainly_sprung(each.pose))
+  if straight.is_empty() { copy tries } else { straight }
+}
+
+// This goes by the whole distance, since a shallow bend can be within tolerance, and so have no
+// misfit, even the wrong way around.
+fn Springs.closest(self, tries: [Unsprung]) -> List<Unsprung> {
+  keep_close(tries, Tie { ratio: usual_ratio, margin: @slight_distance() }, each => each.distance)
+}
+
+// A mean distance that's too far inside every tolerance to tell two ways apart.
+fn Springs.slight_distance(self) -> F64 { place.tolerances(@drawing).tightest / 20.0 }
+
+// Of ways that are about as close, the likeliest is the one that needs plainly less spring. The
+// scores are in radians, and the margin is about a twentieth of a degree.
+fn least_sprung(tries: [Unsprung]) -> List<Unsprung> {
+  tie = Tie { ratio: 1.3, margin: 0.001 }
+  keep_close(tries, tie, each => each.pose.springs.sum(angle => angle.abs()))
 }
 
 // A hinged fit for each way around that puts most of the points near the drawing.
@@ -120,7 +143,10 @@ fn Springs.ways(self, rigid: Motion) -> List<Pose> {
   fits = parallel
     .map(starts(@drawing, @sample) + [rigid], start => @rough_fit(start))
     .filter(each => not each.pose.is_past_flat(@flats))
-  close = place.keep_close(fits, 1.5, place.tolerance_range(@drawing).1, each => each.misfit)
+
+  // These fits are rough, so a distance that some region would allow doesn't tell them apart.
+  tie = Tie { ratio: usual_ratio, margin: place.tolerances(@drawing).loosest }
+  close = keep_close(fits, tie, each => each.misfit)
   var ways = List<Pose>()
   for each in close.sorted_by(each => each.misfit) {
     if not ways.any(way => way.motion.is_same_way(each.pose.motion)) { ways.push(each.pose) }
@@ -146,7 +172,7 @@ fn Springs.unsprung(self, rough: Pose) -> Unsprung {
   var found = Place.of(@drawing, points, pose.motion)
   if not found.is_faultless(@drawing) {
     places = best_places(@drawing, @fitter, points, [pose.motion]) + [found]
-    found = choose(@drawing, place.closest_fits(places))
+    found = place.choose(@drawing, place.closest_fits(places))
   }
 
   Unsprung { distance: @distance(pose, found.motion), pose, place: found }

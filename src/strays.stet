@@ -13,6 +13,7 @@ import ./order
 import ./place { Place }
 import ./points { Point, Points, bits_of }
 import ./sampling
+import ./shortlist { Tie, keep_close, usual_ratio }
 import ./suspects { Findings, max_strays }
 import ./units { Vector }
 
@@ -68,24 +69,45 @@ fn Try.may_be_upset(self) -> Bool {
     or @place.outline_misfit > pulled_aside
 }
 
-// Less is better. Leaving out a thinly scanned mounting surface raises a doubt.
+// A point is kept in unless that puts flaws elsewhere, or pulls the part off its holes and outline.
+fn Search.best(self) -> Try {
+  var kept = @tries.filter(each => each.left_out.size <= max_strays)
+  kept = soundest(kept)
+  kept = with_fewest_spread_flaws(kept)
+  kept = @least_pulled_aside(kept)
+  kept = with_fewest_lone_flaws(kept)
+  kept.min_by(each => each.left_out.size) else panic("each rule keeps a try")
+}
+
+fn soundest(tries: [Try]) -> List<Try> {
+  fewest = copy (tries.map(each => each.faults()).min() else panic("the whole scan has been tried"))
+  tries.filter(each => each.faults() == fewest)
+}
+
+// The gravest comes first. A try should leave out just the strays that it shows. It should raise no
+// doubt, as leaving out a thinly scanned mounting surface does. And few others should be far off.
 fn Try.faults(self) -> (Bool, Bool, Int) {
   strays = @shown.strays()
   (@left_out != strays, @alignment.doubt is not none, @shown.counts.far - strays.size)
 }
 
-// A point is kept in unless that puts flaws elsewhere, or pulls the part off its holes and outline.
-fn Search.best(self) -> Try {
-  var kept = @tries.filter(each => each.left_out.size <= max_strays)
-  fewest = copy (kept.map(each => each.faults()).min() else panic("the whole scan has been tried"))
-  kept.retain(each => each.faults() == fewest)
-  kept = place.keep_close(kept, 2.0, 0.0, each => F64(each.shown.counts.in_company))
+// A stray that tilts the part puts whole areas out of tolerance. The edge of a real flaw also moves
+// with the alignment, so it takes over twice as many points to show that.
+fn with_fewest_spread_flaws(tries: [Try]) -> List<Try> {
+  keep_close(tries, Tie { ratio: 2.0 }, each => F64(each.shown.counts.in_company))
+}
 
-  // In a small scan, two or three points by the outline don't show that it was pulled aside.
+// A stray that slides the part draws it over its outline. In a small scan, two or three points by
+// the outline don't show that.
+fn Search.least_pulled_aside(self, tries: [Try]) -> List<Try> {
   margin = max(pulled_aside, 2.0 / F64(@scan.size + 1))
-  kept = place.keep_close(kept, 1.5, margin, each => each.place.outline_misfit)
-  kept = place.keep_close(kept, 1.5, 0.0, each => F64(each.shown.counts.lone))
-  kept.min_by(each => each.left_out.size) else panic("each rule keeps a try")
+  keep_close(tries, Tie { ratio: usual_ratio, margin }, each => each.place.outline_misfit)
+}
+
+// A lone point is the part's if some alignment has it within tolerance. This comes after the other
+// rules, or the part would be tilted or slid to take in a stray.
+fn with_fewest_lone_flaws(tries: [Try]) -> List<Try> {
+  keep_close(tries, Tie { ratio: usual_ratio }, each => F64(each.shown.counts.lone))
 }
 
 fn Search.try_guesses(edit self, whole: Findings) {
