@@ -3,11 +3,12 @@
 // there.
 import parallel
 import vectors { vec3 }
-import extra/space { Quat }
 import ./drawing { Contacts, Drawing }
 import ./lanes { Floats, Lane, Packet, width }
 import ./motion { Motion }
 import ./nearest { Ids }
+import ./nudge { Nudge }
+import ./pace { Pace }
 import ./points { Point }
 import ./sampling
 import ./solver { Equations, Rows, Six, Sums }
@@ -22,9 +23,6 @@ const batch_size = 2048
 const firmness = 1e-3
 
 const usual_rounds = 100
-
-// A turn is worked out as if it were small, so a round makes at most this many radians of one.
-const max_turn = 0.3
 
 // `held` is how many of the six rigid motions the scanned mounting surfaces decided.
 pub data Fit { motion: Motion, is_settled: Bool, held: Size }
@@ -147,6 +145,14 @@ fn balanced(surfaces: [Equations]) -> Equations {
 
 // What a round's matches ask for: of each mounting surface, and of everything else.
 type Pulls { mounts: List<Equations>, rest: Equations, has_strays: Bool = false }
+
+// The mounting surfaces decide the motions that they hold. The rest decide the others, if the part
+// is sliding.
+fn Pulls.step(self, is_sliding: Bool) -> Six {
+  solver.solve(balanced(@mounts), firmness, if is_sliding { @rest } else { Equations.new() })
+}
+
+fn Pulls.held(self) -> Size { balanced(@mounts).rank(firmness) }
 
 // The pulls of one batch. `sums` has those on each mounting surface, and then the rest.
 type Batch { sums: List<Sums>, has_strays: Bool = false }
@@ -289,55 +295,28 @@ pub fn Fitter.finish<P: Point>(
   max_rounds: Size = usual_rounds,
 ) -> Fit {
   var motion = opening.start, pulls = take opening.pulls, guesses = take opening.guesses
-  var last_step = [0.0; 6], gain = 1.0, max_gain = 1.0, is_sliding = @may_slide
+  var pace = Pace.new(@may_slide)
   for round in 0..max_rounds {
     if round > 0 { pulls = @match_points(points, motion, edit guesses) }
-    mounts = balanced(pulls.mounts)
-    step = solver.solve(mounts, firmness, if is_sliding { pulls.rest } else { Equations.new() })
-    if is_wandering(round, pulls.rest.change_by(step)) { is_sliding = false }
+    step = pulls.step(pace.is_sliding)
+    pace.adjust(round, step, pulls.rest.change_by(step))
 
-    // A point that's midway between two sites can send the fit back and forth forever.
-    if turns_back(step, last_step) {
-      if is_circling(round, step) { max_gain = gain / 2.0 }
-      gain /= braking(step, last_step)
-    } else {
-      gain = min(gain * 1.2, max_gain)
-    }
-
-    last_step = step
-
-    turn = (@turns[0] * step[0] + @turns[1] * step[1] + @turns[2] * step[2]) * gain
-    shift = vec3(step[3], step[4], step[5]) * gain
-    scale = min(1.0, min(max_turn / turn.length(), @radius / shift.length()))
-    motion = motion.then(
-      Motion.carrying(Quat.from_rotation_vector(turn * scale), @pivot, @pivot + shift * scale)
-    )
-
-    if turn.length() * @radius + shift.length() < negligible {
-      return Fit { motion, is_settled: true, held: mounts.rank(firmness) }
-    }
+    nudge = @nudge(step, pace.gain)
+    motion = motion.then(nudge.allowed_motion())
+    if nudge.travel() < negligible { return Fit { motion, is_settled: true, held: pulls.held() } }
   }
 
-  Fit { motion, is_settled: false, held: balanced(pulls.mounts).rank(firmness) }
+  Fit { motion, is_settled: false, held: pulls.held() }
 }
 
-// Whether a step goes against the last one, and isn't much shorter.
-fn turns_back(step: Six, last: Six) -> Bool {
-  solver.dot(step, last) < 0.0 and solver.dot(step, step) > 0.5 * solver.dot(last, last)
-}
-
-// Points that keep changing sites can lead a fit around a small circle, on which the gain has time
-// to recover. That's assumed once it has had many rounds, and has only a few micrometers to go.
-fn is_circling(round: Size, step: Six) -> Bool { round >= 30 and solver.dot(step, step) < 25.0 }
-
-// A shallow bend hardly holds the free motions, so the rounding of the coordinates can keep the
-// part sliding to and fro. Once that changes the readings by under a micrometer, it's stopped.
-fn is_wandering(round: Size, change: F64) -> Bool { round >= 50 and change < 1.0 }
-
-// A long step back after many short ones forward is cut down to half of the last of them, or the
-// gain would recover before the next one.
-fn braking(step: Six, last: Six) -> F64 {
-  2.0 * (solver.dot(step, step) / solver.dot(last, last)).sqrt().clamp(1.0, 32.0)
+// The turn and shift that are `gain` times these six unknowns.
+fn Fitter.nudge(self, step: Six, gain: F64 = 1.0) -> Nudge {
+  Nudge {
+    pivot: @pivot,
+    radius: @radius,
+    turn: (@turns[0] * step[0] + @turns[1] * step[1] + @turns[2] * step[2]) * gain,
+    shift: vec3(step[3], step[4], step[5]) * gain,
+  }
 }
 
 // The motions that slide the scanned surfaces along themselves. An amount of 1 of any of them moves
@@ -354,11 +333,9 @@ pub type Freedom {
 pub fn Fitter.freedom<P: Point>(self, points: [P], motion: Motion) -> Freedom {
   var freedom = Freedom { pivot: @pivot, turns: [], shifts: [], range: 4.0 * @radius }
   for step in balanced(@holds(points, motion)).undecided(firmness) {
-    turn = @turns[0] * step[0] + @turns[1] * step[1] + @turns[2] * step[2]
-    shift = vec3(step[3], step[4], step[5])
-    speed = turn.length() * @radius + shift.length()
-    freedom.turns.push(turn / speed)
-    freedom.shifts.push(shift / speed)
+    nudge = @nudge(step)
+    freedom.turns.push(nudge.turn / nudge.travel())
+    freedom.shifts.push(nudge.shift / nudge.travel())
   }
 
   freedom

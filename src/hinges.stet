@@ -5,6 +5,7 @@ import extra/space { Quat }
 import ./drawing { Contact, Drawing }
 import ./flats { Flats }
 import ./motion { Motion }
+import ./nudge { Nudge }
 import ./points { Point }
 import ./squares { Squares }
 import ./units { Vector }
@@ -13,9 +14,6 @@ const rounds = 25
 
 // In radians. With no limit, a part that's the wrong way around could be folded to fit.
 const max_spring = 0.2
-
-// A turn is worked out as if it were small, so a round makes at most this many radians of one.
-const max_turn = 0.3
 
 // In reaches. A point that's further sideways than this from its site is pulled toward it, since
 // little else places a part whose bends are shallow.
@@ -108,14 +106,12 @@ pub fn fit(
     misfit = round.total_distance / F64(sample.size)
     step = round.squares.solve()
     turn = vec3(step[0], step[1], step[2]) / radius
-    shift = vec3(step[3], step[4], step[5])
-    scale = min(1.0, min(max_turn / turn.length(), radius / shift.length()))
-    pose.motion = pose.motion.then(
-      Motion.carrying(Quat.from_rotation_vector(turn * scale), pivot, pivot + shift * scale)
-    )
-    lift += step[lift_column] * scale
+    nudge = Nudge { pivot, radius, turn, shift: vec3(step[3], step[4], step[5]) }
+    share = nudge.allowed_share()
+    pose.motion = pose.motion.then(nudge.allowed_motion())
+    lift += step[lift_column] * share
     for k, edit spring in pose.springs {
-      spring = (spring + step[first_spring + k] * scale / radius).clamp(-max_spring, max_spring)
+      spring = (spring + step[first_spring + k] * share / radius).clamp(-max_spring, max_spring)
     }
 
     if step.all(amount => amount.abs() < 1.0) { break }
