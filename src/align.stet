@@ -1,7 +1,7 @@
 // Aligns a scan however the part lay on the table. A fit only finds the best position near its
 // start, so this tries several starts on a sample, puts each on the right side of the sheet,
 // slides it clear of the holes, and seats its cut edges. Then it fits the whole scan from the best.
-// Last, it allows for any flange that's sprung.
+// Last, it allows for any flange that's sprung, and reseats a part that one has drawn out of place.
 part reseat, sprung
 
 import parallel
@@ -67,6 +67,7 @@ pub fn align<P: Point>(drawing: Drawing, scan: [P]) -> Alignment {
   }
 }
 
+// The stages of an alignment, from the rough fits on.
 fn align_ways<P: Point>(
   drawing: Drawing,
   fitter: Fitter,
@@ -79,7 +80,9 @@ fn align_ways<P: Point>(
   for _ in 0..2 { ways = sides.on_scanned_side(drawing, fitter, sample, ways) }
 
   rigid = align_from(drawing, fitter, scan, ways)
-  allow_for_springs(drawing, fitter, scan, sample, rigid)
+  search = SpringSearch.of(drawing, fitter, scan, sample) else return rigid
+  proposal = search.allow_for_springs(scan, rigid)
+  search.reseated(scan, proposal) else proposal.alignment
 }
 
 // Each of `ways` should have the scan on the right side of the sheet.

@@ -14,55 +14,67 @@ const spring_sample_size = 5000
 // outline misfit.
 const hinged_outline_allowance = 0.005
 
-// `sample` and `points` are the rough and the fine sample of the scan.
-type Springs {
+// Looks for the springs in one scan. `sample` and `points` are its rough and its fine sample.
+type SpringSearch {
   drawing: read Drawing,
   fitter: read Fitter,
-  flats: read Flats,
+  flats: Flats,
   sample: [Vector],
   points: List<Vector>,
+}
+
+// It's none if the drawing has no flange that could be sprung.
+fn SpringSearch.of<P: Point>(
+  drawing: Drawing,
+  fitter: Fitter,
+  scan: [P],
+  sample: [Vector],
+) -> SpringSearch? {
+  flats = try Flats.of(drawing)
+  points = sampling.sample(scan, fine_sample_size).map(point => point.position())
+  SpringSearch { drawing, fitter, flats, sample, points }
 }
 
 // `place` and `distance` are those of the points once they're bent back.
 type Unsprung { pose: Pose, place: Place, distance: F64 }
 
-// `rigid` is the alignment of the scan as it is. It stands unless there's a reason to replace it.
-fn allow_for_springs<P: Point>(
-  drawing: Drawing,
-  fitter: Fitter,
-  scan: [P],
-  sample: [Vector],
-  rigid: Alignment,
-) -> Alignment {
-  flats = Flats.of(drawing) else return rigid
-  points = sampling.sample(scan, fine_sample_size).map(point => point.position())
-  springs = Springs { drawing, fitter, flats, sample, points }
-  as_scanned = Pose.rigid(flats, rigid.fit.motion)
-  distance = springs.distance(as_scanned, rigid.fit.motion)
-  found = if springs.may_be_dragged(rigid, distance) {
-    springs.best_way(rigid.fit.motion)
-  } else {
-    none
-  }
+// An alignment of the scan once it's bent back by `pose`, which may have no springs. If it seems to
+// have missed the part's place altogether, `rival` is the hinged fit that found a likelier one.
+type Proposal { alignment: Alignment, pose: Pose, rival: Pose? = none }
 
-  best = found else return springs.reseated(scan, rigid, as_scanned, as_scanned)
+// `rigid` is the alignment of the scan as it is. It stands unless bending a flange back does
+// better.
+fn SpringSearch.allow_for_springs<P: Point>(self, scan: [P], rigid: Alignment) -> Proposal {
+  as_scanned = Proposal { alignment: rigid, pose: Pose.rigid(@flats, rigid.fit.motion) }
+  distance = @distance(as_scanned.pose, rigid.fit.motion)
+  if not @may_be_dragged(rigid, distance) { return as_scanned }
 
-  if springs.is_plainly_sprung(best.pose) and best.distance < distance {
-    many = sampling.sample(springs.points, spring_sample_size)
-    pose = hinges.fit(drawing, flats, many, best.pose, :nearest).pose
-    unsprung = align_from(drawing, fitter, pose.bent_back(flats, scan), [best.place.motion])
-    if springs.distance(pose, unsprung.fit.motion) < distance {
-      return springs.reseated(scan, unsprung, pose, pose)
-    }
-  }
+  best = @best_way(rigid.fit.motion) else return as_scanned
+  if @align_bent_back(scan, best, distance) is some(bent_back) { return bent_back }
 
   is_lost = rigid.doubt is not none or distance > 2.0 * best.distance
-  springs.reseated(scan, rigid, as_scanned, if is_lost { best.pose } else { as_scanned })
+  if is_lost { Proposal { ..as_scanned, rival: best.pose } } else { as_scanned }
+}
+
+// It's none unless a flange is plainly sprung, and bending it back brings the scan's distance from
+// the drawing under `to_beat`.
+fn SpringSearch.align_bent_back<P: Point>(
+  self,
+  scan: [P],
+  way: Unsprung,
+  to_beat: F64,
+) -> Proposal? {
+  if not (@is_plainly_sprung(way.pose) and way.distance < to_beat) { return none }
+
+  many = sampling.sample(@points, spring_sample_size)
+  pose = hinges.fit(@drawing, @flats, many, way.pose, :nearest).pose
+  alignment = align_from(@drawing, @fitter, pose.bent_back(@flats, scan), [way.place.motion])
+  if @distance(pose, alignment.fit.motion) < to_beat { Proposal { alignment, pose } } else { none }
 }
 
 // Whether a flange may have drawn the part out of its place. It hasn't if it only has to be bent
 // back to fit there, unless it reaches far enough to have chosen the other side of the sheet.
-fn Springs.may_be_dragged(self, rigid: Alignment, distance: F64) -> Bool {
+fn SpringSearch.may_be_dragged(self, rigid: Alignment, distance: F64) -> Bool {
   if rigid.doubt is not none { return true }
 
   close = place.tolerances(@drawing).tightest / 2.0
@@ -77,7 +89,7 @@ fn Springs.may_be_dragged(self, rigid: Alignment, distance: F64) -> Bool {
 }
 
 // Whether a flat is out of tolerance at its tip, and by more than a best fit may even out.
-fn Springs.is_plainly_sprung(self, pose: Pose) -> Bool {
+fn SpringSearch.is_plainly_sprung(self, pose: Pose) -> Bool {
   for k, tip in pose.tips(@flats) {
     tolerances = if pose.springs[k].abs() > slight_spring { 1.0 } else { 2.0 }
     if tip > tolerances * @flats.all[k].tolerance { return true }
@@ -88,7 +100,7 @@ fn Springs.is_plainly_sprung(self, pose: Pose) -> Bool {
 
 // A rigid fit may have missed the right way around, so this starts afresh. It's none if the part
 // fits nowhere, however it's bent.
-fn Springs.best_way(self, rigid: Motion) -> Unsprung? {
+fn SpringSearch.best_way(self, rigid: Motion) -> Unsprung? {
   var tries = @rivals_of(rigid, parallel.map(@ways(rigid), way => @unsprung(way)))
   if tries.is_empty() { return none }
 
@@ -103,19 +115,19 @@ fn Springs.best_way(self, rigid: Motion) -> Unsprung? {
 
 // The part isn't turned around for a flaw that's only a little like a spring. So another way around
 // has to do away with three quarters of the rigid fit's misfit.
-fn Springs.rivals_of(self, rigid: Motion, tries: [Unsprung]) -> List<Unsprung> {
+fn SpringSearch.rivals_of(self, rigid: Motion, tries: [Unsprung]) -> List<Unsprung> {
   to_beat = Place.of(@drawing, @points, rigid).misfit / 4.0 + place.misfit_tie.margin
   tries.filter(each => each.place.motion.is_same_way(rigid) or each.place.misfit <= to_beat)
 }
 
 // Springs can bring a wrong way around closer than the right one. So until they've been compared,
 // only a way that's several times as far off is dropped.
-fn Springs.fairly_close(self, tries: [Unsprung]) -> List<Unsprung> {
+fn SpringSearch.fairly_close(self, tries: [Unsprung]) -> List<Unsprung> {
   keep_close(tries, Tie { ratio: 4.0, margin: @slight_distance() }, each => each.distance)
 }
 
 // If the part fits as well some way around with no plain spring, it isn't taken to have one.
-fn Springs.without_needless_springs(self, tries: [Unsprung]) -> List<Unsprung> {
+fn SpringSearch.without_needless_springs(self, tries: [Unsprung]) -> List<Unsprung> {
   fitting = keep_close(tries, place.misfit_tie, each => each.place.misfit)
   straight = fitting.filter(each => not @is_plainly_sprung(each.pose))
   if straight.is_empty() { copy tries } else { straight }
@@ -123,12 +135,12 @@ fn Springs.without_needless_springs(self, tries: [Unsprung]) -> List<Unsprung> {
 
 // This goes by the whole distance, since a shallow bend can be within tolerance, and so have no
 // misfit, even the wrong way around.
-fn Springs.closest(self, tries: [Unsprung]) -> List<Unsprung> {
+fn SpringSearch.closest(self, tries: [Unsprung]) -> List<Unsprung> {
   keep_close(tries, Tie { ratio: usual_ratio, margin: @slight_distance() }, each => each.distance)
 }
 
 // A mean distance that's too far inside every tolerance to tell two ways apart.
-fn Springs.slight_distance(self) -> F64 { place.tolerances(@drawing).tightest / 20.0 }
+fn SpringSearch.slight_distance(self) -> F64 { place.tolerances(@drawing).tightest / 20.0 }
 
 // Of ways that are about as close, the likeliest is the one that needs plainly less spring. The
 // scores are in radians, and the margin is about a twentieth of a degree.
@@ -138,7 +150,7 @@ fn least_sprung(tries: [Unsprung]) -> List<Unsprung> {
 }
 
 // A hinged fit for each way around that puts most of the points near the drawing.
-fn Springs.ways(self, rigid: Motion) -> List<Pose> {
+fn SpringSearch.ways(self, rigid: Motion) -> List<Pose> {
   // A shallow bend would also fit upside down, if it could be sprung past flat.
   fits = parallel
     .map(starts(@drawing, @sample) + [rigid], start => @rough_fit(start))
@@ -159,7 +171,7 @@ fn Springs.ways(self, rigid: Motion) -> List<Pose> {
 
 // Puts the part on the side that was scanned, and clear of its holes. The side is easier to tell
 // once the springs are known, and the springs once the side is.
-fn Springs.unsprung(self, rough: Pose) -> Unsprung {
+fn SpringSearch.unsprung(self, rough: Pose) -> Unsprung {
   var pose = rough
   for _ in 0..4 {
     back = pose.motion.inverse()
@@ -178,17 +190,17 @@ fn Springs.unsprung(self, rough: Pose) -> Unsprung {
   Unsprung { distance: @distance(pose, found.motion), pose, place: found }
 }
 
-fn Springs.rough_fit(self, start: Motion) -> HingedFit {
+fn SpringSearch.rough_fit(self, start: Motion) -> HingedFit {
   hinges.fit(@drawing, @flats, @sample, Pose.rigid(@flats, start), :unknown)
 }
 
-fn Springs.fine_fit(self, start: Pose) -> Pose {
+fn SpringSearch.fine_fit(self, start: Pose) -> Pose {
   hinges.fit(@drawing, @flats, @sample, start, :nearest).pose
 }
 
 // The sample's mean distance from the drawing, once it's bent back by `pose` and moved by `motion`.
 // As in a place's misfit, a bump counts as little as it would from the side that hides it.
-fn Springs.distance(self, pose: Pose, motion: Motion) -> F64 {
+fn SpringSearch.distance(self, pose: Pose, motion: Motion) -> F64 {
   @drawing.contacts(pose.bent_back(@flats, @sample), motion).sum(contact => {
     min(contact.height.abs(), (contact.height - 2.0 * @flats.depth).abs()) + contact.overhang
   }) / F64(@sample.size)
