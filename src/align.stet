@@ -92,7 +92,7 @@ fn align_from<P: Point>(drawing: Drawing, fitter: Fitter, scan: [P], ways: [Moti
   var opening = fitter.open(scan, best.motion)
 
   // A small hole can fall between the sample's points.
-  if scan.size > fine_sample_size and not best.has_strays and opening.has_strays() {
+  if scan.size > fine_sample_size and not best.has_extra_metal and opening.has_extra_metal() {
     again = best_places(drawing, fitter, scan, places.map(each => each.motion))
     opening = fitter.open(scan, place.choose(drawing, again).motion)
   }

@@ -49,7 +49,7 @@ pub inline fn Contacts.off_surface(self) -> Mask {
 }
 
 // Whether a point is metal where the drawing has none, and fails its region for that.
-pub inline fn Contacts.has_strays(self) -> Bool {
+pub inline fn Contacts.has_extra_metal(self) -> Bool {
   lanes.mask_of(k => @overhangs[k] > @tolerances[k]) != 0
 }
 

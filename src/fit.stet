@@ -144,7 +144,7 @@ fn balanced(surfaces: [Equations]) -> Equations {
 }
 
 // What a round's matches ask for: of each mounting surface, and of everything else.
-type Pulls { mounts: List<Equations>, rest: Equations, has_strays: Bool = false }
+type Pulls { mounts: List<Equations>, rest: Equations, has_extra_metal: Bool = false }
 
 // The mounting surfaces decide the motions that they hold. The rest decide the others, if the part
 // is sliding.
@@ -155,7 +155,7 @@ fn Pulls.step(self, is_sliding: Bool) -> Six {
 fn Pulls.held(self) -> Size { balanced(@mounts).rank(firmness) }
 
 // The pulls of one batch. `sums` has those on each mounting surface, and then the rest.
-type Batch { sums: List<Sums>, has_strays: Bool = false }
+type Batch { sums: List<Sums>, has_extra_metal: Bool = false }
 
 // `guesses` has a list for each batch, as `each_packet_from` takes them.
 fn Fitter.match_points<P: Point>(
@@ -186,7 +186,7 @@ fn Fitter.match_points<P: Point>(
   for batch in batches {
     for k, edit mount in total.mounts { mount.merge(batch.sums[k].equations()) }
     total.rest.merge(batch.sums[@mounts.size].equations())
-    if batch.has_strays { total.has_strays = true }
+    if batch.has_extra_metal { total.has_extra_metal = true }
   }
 
   total
@@ -216,7 +216,7 @@ simd fn Fitter.add_contacts(
 
   off = contacts.off_surface()
   if off != 0 {
-    if contacts.has_strays() { batch.has_strays = true }
+    if contacts.has_extra_metal() { batch.has_extra_metal = true }
     for k in 0..width {
       outward = contacts.get(k).outward()
       sideways.set(k, @leverage(contacts.points.get(k), outward), outward, -contacts.overhangs[k])
@@ -268,10 +268,10 @@ fn first_guesses(point_count: Size) -> List<List<Ids>> {
   )
 }
 
-// A fit's first matches, which are enough to tell whether any point is astray at its start.
+// A fit's first matches, which are enough to tell whether there is extra metal at its start.
 pub type Opening { start: Motion, pulls: Pulls, guesses: List<List<Ids>> }
 
-pub fn Opening.has_strays(self) -> Bool { @pulls.has_strays }
+pub fn Opening.has_extra_metal(self) -> Bool { @pulls.has_extra_metal }
 
 pub fn Fitter.open<P: Point>(self, points: [P], start: Motion) -> Opening {
   var guesses = first_guesses(points.size)

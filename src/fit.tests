@@ -104,7 +104,7 @@ fn Fitter.plain_pulls(self, points: [Vector], motion: Motion) -> Pulls {
     weight = tolerance / max(contact.deviation().abs(), tolerance)
     row = @row(contact.site.at, contact.site.normal)
     if not contact.is_on_surface() {
-      if contact.overhang > tolerance { pulls.has_strays = true }
+      if contact.overhang > tolerance { pulls.has_extra_metal = true }
       along = contact.point - contact.site.at - contact.site.normal * contact.height
       pulls.rest.add(row, -contact.height, weight)
       pulls.rest.add(@row(contact.point, along.normalize_or_zero()), -contact.overhang, weight)

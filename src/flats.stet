@@ -49,11 +49,11 @@ pub fn Flats.of(drawing: Drawing) -> Flats? {
   var waiting = level_patches(drawing)
     .filter(sites => is_flat(drawing, sites))
     .map(sites => Flat.of(drawing, sites))
-  var gaps = waiting.map(flat => all.map(parent => flat.gap_to(parent)))
-  while gaps.find_min_by(each => each.min() else 0.0) is some(k) {
-    parent = try gaps.remove(k).find_min_by(gap => gap)
+  var separations = waiting.map(flat => all.map(parent => flat.separation_from(parent)))
+  while separations.find_min_by(each => each.min() else 0.0) is some(k) {
+    parent = try separations.remove(k).find_min_by(each => each)
     flat = waiting.remove(k).joined_to(all[parent])
-    for j, other in waiting { gaps[j].push(other.gap_to(flat)) }
+    for j, other in waiting { separations[j].push(other.separation_from(flat)) }
     all.push(Flat { ..flat, parent })
   }
 
@@ -138,11 +138,11 @@ fn is_flat(drawing: Drawing, sites: [Site]) -> Bool {
 }
 
 // How near the nearest tenth of it is, so that a flat isn't joined to one that's only by a corner.
-fn Flat.gap_to(self, other: Flat) -> F64 {
+fn Flat.separation_from(self, other: Flat) -> F64 {
   tree = nearest.Tree.new(Points.of(sampling.sample(other.middles, 400)), _ => Vector.zero())
-  gaps =
+  separations =
     sampling.sample(@middles, 100).map(at => (tree.points.get(tree.nearest(at, 0)) - at).length())
-  gaps.sorted_by(gap => gap)[gaps.size / 10]
+  separations.sorted_by(each => each)[separations.size / 10]
 }
 
 fn Flat.joined_to(self, parent: Flat) -> Flat {

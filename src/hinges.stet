@@ -17,7 +17,7 @@ const max_spring = 0.2
 
 // In reaches. A point that's further sideways than this from its site is pulled toward it, since
 // little else places a part whose bends are shallow.
-const snug_gap = 0.5
+const free_offset = 0.5
 
 // `motion` places the mounting surfaces. Each flat is then bent back about its hinge by its angle
 // in `springs`, and takes along those that hang from it.
@@ -69,7 +69,7 @@ pub fn Pose.bent_back<P: Point>(self, flats: Flats, points: [P]) -> List<Vector>
 
 // Until a point's side of the sheet is known, its height is taken from the middle. Otherwise a face
 // that slants through the sheet would stay there, with one end on each side.
-pub type Sides = unknown | nearest
+pub type HeightsFrom = middle | nearest_side
 
 // `misfit` is the points' mean distance from where they were being pulled.
 pub data HingedFit { pose: Pose, misfit: F64 }
@@ -83,7 +83,7 @@ pub fn fit(
   flats: Flats,
   sample: [Vector],
   start: Pose,
-  sides: Sides,
+  heights_from: HeightsFrom,
 ) -> HingedFit {
   pivot = flats.all[0].center
   radius = flats.all.map(flat => (flat.center - pivot).length() + flat.spacing + 1.0).max()
@@ -93,7 +93,7 @@ pub fn fit(
     var round = Round {
       drawing,
       flats,
-      sides,
+      heights_from,
       pivot,
       radius,
       lift,
@@ -124,7 +124,7 @@ pub fn fit(
 type Round {
   drawing: read Drawing,
   flats: read Flats,
-  sides: Sides,
+  heights_from: HeightsFrom,
   pivot: Vector,
   radius: F64,
   lift: F64,  // how far the scanned side is from the middle of the sheet, along the flats' normals
@@ -151,23 +151,23 @@ fn Round.add_points(edit self, sample: [Vector], pose: Pose) {
 
 fn Round.add_contact(edit self, contact: Contact, owner: Size) {
   normal = contact.site.normal
-  facing = normal.dot(@flats.all[owner].normal)
+  cosine = normal.dot(@flats.all[owner].normal)
   tolerance = @drawing.tolerance_at(contact)
-  if @sides is :nearest {
+  if @heights_from is :nearest_side {
     @add_pull(owner, contact.point, normal, contact.height, tolerance)
-  } else if facing.abs() > 0.95 {
-    height = contact.height + @flats.depth - @lift * facing.sign()
-    side = if @flats.depth > 0.0 { facing.sign() } else { 0.0 }
+  } else if cosine.abs() > 0.95 {
+    height = contact.height + @flats.depth - @lift * cosine.sign()
+    side = if @flats.depth > 0.0 { cosine.sign() } else { 0.0 }
     @add_pull(owner, contact.point, normal, height, tolerance + 2.0 * @flats.depth, side)
-  } else if facing.abs() < 0.1 and contact.height > 0.0 {
+  } else if cosine.abs() < 0.1 and contact.height > 0.0 {
     // A point that's inside a cut edge may only be between the two sides. A bend has another shape
     // on each side, so it doesn't pull at all.
     @add_pull(owner, contact.point, normal, contact.height, tolerance)
   }
 
-  excess = contact.distance_along() - snug_gap * contact.reach
+  excess = contact.distance_along() - free_offset * contact.reach
   if excess <= 0.0 { return }
-  limit = if @sides is :nearest { tolerance } else { contact.reach }
+  limit = if @heights_from is :nearest_side { tolerance } else { contact.reach }
   @add_pull(owner, contact.point, contact.outward(), excess, limit)
 
   // Otherwise a slight slant in that pull could send the part far along its edge.

@@ -11,8 +11,8 @@ test "each spring is measured from a start that slants through the sheet, and ca
   scan = sprung.rows(each(Side.all), Grid { phase: 0.4 }).map(row => row.at)
 
   slanting = Pose.rigid(flats, placement(vec3(1.0, 4.0, -2.0), mm(0.5, 0.3, 0)))
-  rough = fit(drawing, flats, scan, slanting, :unknown).pose
-  fine = fit(drawing, flats, scan, Pose { ..rough, motion: Motion.identity() }, :nearest).pose
+  rough = fit(drawing, flats, scan, slanting, :middle).pose
+  fine = fit(drawing, flats, scan, Pose { ..rough, motion: Motion.identity() }, :nearest_side).pose
   for pose in [rough, fine] {
     expect pose.motion.angle().to_degrees() < 0.5
     for k, degrees in [0.0, 3.0, 2.0] {

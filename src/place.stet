@@ -12,7 +12,7 @@ pub const misfit_tie = Tie { ratio: usual_ratio, margin: 0.1 }  // a report's la
 const outline_tie = Tie { ratio: usual_ratio, margin: 0.001 }
 
 // The furthest that a point can be from the sites of an even grid, in reaches.
-pub const grid_gap = 0.36
+pub const grid_offset = 0.36
 
 pub data Place {
   motion: Motion,
@@ -21,13 +21,13 @@ pub data Place {
   // part's noise counts for nothing, and one small feature can tell which way around it goes.
   misfit: F64 = 0.0,
 
-  // The mean distance sideways from a site beyond `grid_gap`, in reaches. It shows an outline
+  // The mean distance sideways from a site beyond `grid_offset`, in reaches. It shows an outline
   // that's one step out, which `misfit` doesn't.
   outline_misfit: F64 = 0.0,
   worst_distance: F64 = 0.0,
-  lost_share: F64 = 0.0,  // of the points, those that are on neither side of the sheet
-  has_strays: Bool = false,
-  counts: List<Size>,  // of the points on each region
+  lost_share: F64 = 0.0,          // of the points, those that are on neither side of the sheet
+  has_extra_metal: Bool = false,  // whether any point is over a hole or beyond the outline
+  counts: List<Size>,             // of the points on each region
 }
 
 pub fn Place.of<P: Point>(drawing: Drawing, points: [P], motion: Motion) -> Place {
@@ -66,7 +66,7 @@ simd fn Place.add(edit self, contacts: Contacts, scale: Scale) {
     distances[k] = if contacts.overhangs[k] > negligible { distances[k] } else { either_way }
     misfits[k] = greater(distances[k] - scale.tightest, 0.0) * scale.share
     reaches = contacts.get(k).distance_along() / greater(contacts.reaches[k], scale.usual_reach)
-    outlines[k] = lesser(greater(reaches - grid_gap, 0.0), 1.0) * scale.share
+    outlines[k] = lesser(greater(reaches - grid_offset, 0.0), 1.0) * scale.share
   }
 
   var misfit = @misfit, outline = @outline_misfit, worst = @worst_distance, lost = @lost_share
@@ -78,7 +78,7 @@ simd fn Place.add(edit self, contacts: Contacts, scale: Scale) {
   }
 
   (@misfit, @outline_misfit, @worst_distance, @lost_share) = (misfit, outline, worst, lost)
-  if contacts.has_strays() { @has_strays = true }
+  if contacts.has_extra_metal() { @has_extra_metal = true }
   contacts.by_region(contacts.used() & ~contacts.off_surface(), (region, alike) => {
     @counts[region] += alike.count_ones()
   })
@@ -103,7 +103,7 @@ pub fn Place.is_faultless(self, drawing: Drawing) -> Bool {
   @misfit <= misfit_tie.margin
     and @outline_misfit <= outline_tie.margin
     and @worst_distance <= tolerances(drawing).loosest
-    and not @has_strays
+    and not @has_extra_metal
 }
 
 // The best of some places that fit about equally well. Their holes and outlines come first, as
@@ -137,7 +137,7 @@ pub fn clearest(drawing: Drawing, places: [Place], outline_allowance: F64 = 0.0)
 // If some place has no metal over a hole or beyond the outline, those that do are misplaced. If all
 // have some, it's a flaw of the part.
 pub fn without_extra_metal<T: Copy + Owned>(items: [T], place_of: fn(T) -> Place) -> List<T> {
-  prefer(items, item => not place_of(item).has_strays)
+  prefer(items, item => not place_of(item).has_extra_metal)
 }
 
 // Where the wall of a hole is drawn, a point in the hole isn't beyond any surface. It shows only as

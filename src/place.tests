@@ -20,10 +20,10 @@ fn plain_place(drawing: Drawing, points: [Vector], motion: Motion) -> Place {
 
     reaches = contact.distance_along() / max(contact.reach, usual_reach)
     place.misfit += max(distance - tightest, 0.0) * share
-    place.outline_misfit += (reaches - grid_gap).clamp(0.0, 1.0) * share
+    place.outline_misfit += (reaches - grid_offset).clamp(0.0, 1.0) * share
     place.worst_distance = max(place.worst_distance, distance)
     if distance > lost_distance { place.lost_share += share }
-    if contact.overhang > drawing.tolerance_at(contact) { place.has_strays = true }
+    if contact.overhang > drawing.tolerance_at(contact) { place.has_extra_metal = true }
     if contact.is_on_surface() { place.counts[contact.site.region] += 1 }
   })
 
@@ -31,7 +31,7 @@ fn plain_place(drawing: Drawing, points: [Vector], motion: Motion) -> Place {
 }
 
 fn Place.figures(self) -> (F64, F64, F64, F64, Bool, List<Size>) {
-  (@misfit, @outline_misfit, @worst_distance, @lost_share, @has_strays, @counts)
+  (@misfit, @outline_misfit, @worst_distance, @lost_share, @has_extra_metal, @counts)
 }
 
 test "a place's figures are the plain ones, to the last bit" (seed: u32) {

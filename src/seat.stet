@@ -63,7 +63,7 @@ fn Try.beats(self, other: Try) -> Bool {
   @low_count + nick_points < other.low_count
     and @place.misfit < 0.999 * other.place.misfit
     and @place.motion.is_same_way(other.place.motion)
-    and (other.place.has_strays or not @place.has_strays)
+    and (other.place.has_extra_metal or not @place.has_extra_metal)
 }
 
 // The outermost site for each way that edges face, of those edges that the part can slide toward.

@@ -18,9 +18,9 @@ const rounds = 15
 const parallel_cosine = 0.9986
 
 // The points that lie on parallel faces, of either side.
-type Facing { direction: Vector, contacts: List<Contact> = [] }
+type FaceGroup { direction: Vector, contacts: List<Contact> = [] }
 
-type Try { start: Motion, place: Place, facings: List<Facing> }
+type Try { start: Motion, place: Place, groups: List<FaceGroup> }
 
 type Search {
   drawing: read Drawing,
@@ -54,7 +54,7 @@ pub fn on_scanned_side(
   }
 
   starts = ways.flat_map(way => {
-    directions = main_directions(search.facings(way))
+    directions = main_directions(search.face_groups(way))
     shifts(directions, thickness).map(shift => way.then(Motion.shifting(shift)))
   })
 
@@ -63,7 +63,7 @@ pub fn on_scanned_side(
   for _ in 0..2 {
     tries = parallel.map(place.by_way_around(tries, each => each.place), alike => {
       best = search.best_side(search.closest_shapes(alike))
-      Try { start: best.motion, facings: search.facings(best.motion), place: best }
+      Try { start: best.motion, groups: search.face_groups(best.motion), place: best }
     })
   }
 
@@ -72,7 +72,7 @@ pub fn on_scanned_side(
 
 fn Search.try_from(self, start: Motion, fitter: Fitter) -> Try {
   motion = fitter.fit(@sample, start, rounds).motion
-  Try { start, place: Place.of(@drawing, @sample, motion), facings: @facings(motion) }
+  Try { start, place: Place.of(@drawing, @sample, motion), groups: @face_groups(motion) }
 }
 
 // A fit to the mounting surfaces isn't fair to both sides. A bump tilts it only on the side that
@@ -84,7 +84,7 @@ fn Search.closest_shapes(self, tries: [Try]) -> List<Try> {
   rivals = @least_lifted(@within_two_faces(tries, slack))
   if rivals.size == 1 { return @closest(tries, slack) }
 
-  fair = @fitter.strict(Strictness { tolerance: @fit_error, reach: place.grid_gap })
+  fair = @fitter.strict(Strictness { tolerance: @fit_error, reach: place.grid_offset })
   again = parallel
     .map(rivals, rival => @try_from(rival.start, fair))
     .filter(each => each.place.motion.is_same_way(tries[0].place.motion))
@@ -128,7 +128,7 @@ fn Search.best_side(self, tries: [Try]) -> Place {
     places = place.on_most_mounts(@drawing, places)
   } else {
     places = place.on_most_mounts(@drawing, place.closest_outlines(places))
-    places = @snuggest(places, main_directions(@larger_than(0.01, tries[0].facings)))
+    places = @snuggest(places, main_directions(@larger_than(0.01, tries[0].groups)))
   }
 
   places.min_by(each => each.motion.travel(@sample)) else panic("each rule keeps a place")
@@ -156,8 +156,8 @@ fn Search.share_outline(self, a: Motion, b: Motion, directions: [Vector]) -> Boo
 // a bow that's in the whole part.
 fn Search.slack(self, tries: [Try]) -> F64 {
   var roughness = @thickness / 5.0
-  for facing in tries.flat_map(each => @larger_than(0.05, each.facings)) {
-    heights = facing.contacts.map(contact => contact.height.abs())
+  for group in tries.flat_map(each => @larger_than(0.05, each.groups)) {
+    heights = group.contacts.map(contact => contact.height.abs())
     roughness = min(roughness, heights.sorted_by(height => height)[heights.size * 9 / 10])
   }
 
@@ -168,8 +168,8 @@ fn Search.slack(self, tries: [Try]) -> F64 {
 // tells the sides apart, outweighs a wide flange that's out of place. The cut edges of a flat plate
 // don't count, as they belong to both sides.
 fn Search.misfit(self, tried: Try, slack: F64) -> F64 {
-  tried.facings
-    .filter(each => not @is_flat or each.direction.dot(tried.facings[0].direction).abs() > 0.3)
+  tried.groups
+    .filter(each => not @is_flat or each.direction.dot(tried.groups[0].direction).abs() > 0.3)
     .sum(each => {
       each.contacts.sum(contact => @counted(@distance_of(contact), slack))
         / max(F64(each.contacts.size), F64(@sample.size) / 50.0)
@@ -198,8 +198,8 @@ fn Search.folded(self, height: F64) -> F64 {
 
 fn Search.deepest(self, tried: Try) -> F64 {
   var deepest = 0.0
-  for facing in tried.facings {
-    for contact in facing.contacts { deepest = max(deepest, @folded(contact.height)) }
+  for group in tried.groups {
+    for contact in group.contacts { deepest = max(deepest, @folded(contact.height)) }
   }
 
   deepest
@@ -215,31 +215,31 @@ fn Search.lifted_share(self, motion: Motion) -> F64 {
 }
 
 // Those with the most points come first.
-fn Search.facings(self, motion: Motion) -> List<Facing> {
-  var all = List<Facing>()
+fn Search.face_groups(self, motion: Motion) -> List<FaceGroup> {
+  var all = List<FaceGroup>()
   @drawing.each_contact(@sample, motion, contact => {
     direction = contact.site.normal
     k = all.find_where(each => each.direction.dot(direction).abs() > parallel_cosine) else all.size
-    if k == all.size { all.push(Facing { direction }) }
+    if k == all.size { all.push(FaceGroup { direction }) }
     all[k].contacts.push(contact)
   })
 
   all.sorted_by(each => -each.contacts.size)
 }
 
-// The facings that have more than this share of the sample.
-fn Search.larger_than(self, share: F64, facings: [Facing]) -> List<Facing> {
-  facings.filter(each => F64(each.contacts.size) > share * F64(@sample.size))
+// The groups that have more than this share of the sample.
+fn Search.larger_than(self, share: F64, groups: [FaceGroup]) -> List<FaceGroup> {
+  groups.filter(each => F64(each.contacts.size) > share * F64(@sample.size))
 }
 
 // Up to three directions that most points face, none of them in a line or a plane with the others.
-fn main_directions(all: [Facing]) -> List<Vector> {
+fn main_directions(all: [FaceGroup]) -> List<Vector> {
   var directions = List<Vector>(), axes = List<Vector>()
-  for facing in all {
-    var rest = facing.direction
+  for group in all {
+    var rest = group.direction
     for axis in axes { rest -= axis * rest.dot(axis) }
     if rest.length() < 0.2 { continue }
-    directions.push(facing.direction)
+    directions.push(group.direction)
     axes.push(rest.normalize_or_zero())
   }
 

@@ -4,19 +4,20 @@
 //
 // The motions are split into ever smaller boxes. A box is dropped once some point is further from
 // the drawing than any motion in the box could bring it back.
+//
+// A point's *miss* is its distance from the drawing's sites, as a share of the most that would
+// pass. An even grid leaves misses of up to about `grid_offset`, so that's as good as a place can
+// be.
 import ./drawing { Contact, Drawing }
 import ./fit { Freedom }
 import ./motion { Motion }
 import ./nearest
+import ./place { grid_offset }
 import ./points { Point, Points }
 import ./sampling
 import ./units { Vector }
 
-// A gap is a point's distance from the drawing's sites, as a share of the most that would pass. An
-// even grid leaves gaps of up to about this, so it's as good as a place can be.
-const snug_gap = 0.36
-
-// A box is dropped unless it could narrow the widest gap by this much.
+// A box is dropped unless it could narrow the widest miss by this much.
 const least_gain = 0.05
 
 // In radians. The alignment has a start for each quarter turn, so a little over half of one will
@@ -30,11 +31,11 @@ const max_matches_per_point = 3000
 // Once it has found a place, it goes on for this long to get the part further from the limit.
 const centering_boxes = 5000
 
-// The amounts of each free motion that are within `half` of `center`. Some point has a gap of `gap`
-// at the center.
-type Box { center: [F64; 3], half: [F64; 3], gap: F64 }
+// The amounts of each free motion that are within `half` of `center`. Some point has a miss of
+// `miss` at the center.
+type Box { center: [F64; 3], half: [F64; 3], miss: F64 }
 
-type Found { motion: Motion, gap: F64 }
+type Found { motion: Motion, miss: F64 }
 
 // The points as they lie at the start. Most searches are over before they need more than samples.
 type Search<P: Point> {
@@ -71,8 +72,8 @@ pub fn clear_place<P: Point>(
 
   var best = try search.run(max_angle, 1.0)
   loop {
-    max_gap = max(best.gap, snug_gap) + least_gain
-    best = search.run(best.motion.angle() - motion.same_way_angle, max_gap) else return best.motion
+    max_miss = max(best.miss, grid_offset) + least_gain
+    best = search.run(best.motion.angle() - motion.same_way_angle, max_miss) else return best.motion
   }
 }
 
@@ -88,16 +89,16 @@ fn Search.pressed(self, points: [P]) -> List<Vector> {
   pressed
 }
 
-// Finds the place with the narrowest gaps, of those that are within both limits.
-fn Search.run(edit self, max_angle: F64, max_gap: F64) -> Found? {
+// Finds the place with the narrowest misses, of those that are within both limits.
+fn Search.run(edit self, max_angle: F64, max_miss: F64) -> Found? {
   var half = [0.0; 3]
   for k in 0..@freedom.count() { half[k] = @freedom.range }
 
-  var waiting = Heap.of([Box { center: [0.0; 3], half, gap: 0.0 }], is_snugger)
-  var best: Found? = none, best_gap = max_gap, boxes_since = 0
+  var waiting = Heap.of([Box { center: [0.0; 3], half, miss: 0.0 }], is_snugger)
+  var best: Found? = none, best_miss = max_miss, boxes_since = 0
   while waiting.pop(is_snugger) is some(parent) {
     if @matches > min(max_matches, max_matches_per_point * @scan.size) { break }
-    if best_gap <= snug_gap or boxes_since > centering_boxes { break }
+    if best_miss <= grid_offset or boxes_since > centering_boxes { break }
     for box in parent.thirds() {
       if best is not none { boxes_since += 1 }
       slide = @freedom.motion(box.center)
@@ -105,19 +106,19 @@ fn Search.run(edit self, max_angle: F64, max_gap: F64) -> Found? {
       turn = @freedom.widest_turn(box.half)
       if slide.angle() - turn > max_turn or max(moved.angle() - turn, 0.0) > max_angle { continue }
 
-      gap = @gap_in(box, best_gap) else continue
-      if gap < best_gap and moved.angle() <= max_angle {
-        (best, best_gap) = (Found { motion: moved, gap }, gap)
+      miss = @miss_in(box, best_miss) else continue
+      if miss < best_miss and moved.angle() <= max_angle {
+        (best, best_miss) = (Found { motion: moved, miss }, miss)
       }
 
-      waiting.push(Box { ..box, gap }, is_snugger)
+      waiting.push(Box { ..box, miss }, is_snugger)
     }
   }
 
   best
 }
 
-fn is_snugger(a: Box, b: Box) -> Bool { a.gap < b.gap }
+fn is_snugger(a: Box, b: Box) -> Bool { a.miss < b.miss }
 
 // Splits the longest side. The middle third keeps the center, so the start itself is tried first.
 fn Box.thirds(self) -> List<Box> {
@@ -136,9 +137,9 @@ fn Box.corners(self) -> List<List<F64>> {
   })
 }
 
-// A gap at the box's center: the widest, or else one that's no better than `best`. It's none if the
-// whole box can be dropped.
-fn Search.gap_in(edit self, box: Box, best: F64) -> F64? {
+// A miss at the box's center: the widest, or else one that's no better than `best`. It's none if
+// the whole box can be dropped.
+fn Search.miss_in(edit self, box: Box, best: F64) -> F64? {
   slide = @freedom.motion(box.center)
   back = slide.inverse()
   var suspects = List<Vector>()
@@ -150,7 +151,7 @@ fn Search.gap_in(edit self, box: Box, best: F64) -> F64? {
   var worst = @worst_of(suspects, slide)
   @matches += suspects.size
   for is_all in [false, true] {
-    if @gap(worst.1, 0.0) >= best { break }
+    if @miss(worst.1, 0.0) >= best { break }
     if @tree is none {
       @all = @pressed(@scan)
       @tree = nearest.Tree.new(Points.wide(@all), _ => Vector.zero())
@@ -158,7 +159,7 @@ fn Search.gap_in(edit self, box: Box, best: F64) -> F64? {
 
     worst = @worst_of(if is_all { @all } else { @many }, slide)
     @matches += if is_all { @all.size } else { @many.size }
-    if @gap(worst.1, 0.0) >= best { @voids.push(worst.1.point) }
+    if @miss(worst.1, 0.0) >= best { @voids.push(worst.1.point) }
   }
 
   (point, contact) = worst
@@ -167,27 +168,27 @@ fn Search.gap_in(edit self, box: Box, best: F64) -> F64? {
     play = max(play, (@freedom.motion(corner).apply(point) - contact.point).length())
   }
 
-  if @gap(contact, play) > best - least_gain { none } else { @gap(contact, 0.0) }
+  if @miss(contact, play) > best - least_gain { none } else { @miss(contact, 0.0) }
 }
 
-// The point with the widest gap, and its contact.
+// The point with the widest miss, and its contact.
 fn Search.worst_of(self, points: [Vector], slide: Motion) -> (Vector, Contact) {
   var worst: (Vector, Contact)? = none, widest = -1.0, k = 0
   @drawing.each_contact(points, slide, contact => {
-    gap = @gap(contact, 0.0)
-    if gap > widest { (worst, widest) = ((points[k], contact), gap) }
+    miss = @miss(contact, 0.0)
+    if miss > widest { (worst, widest) = ((points[k], contact), miss) }
     k += 1
   })
 
   worst else panic("a scan has points")
 }
 
-// The least that a point's gap could be after a move of `play`. Where the wall of a hole is drawn,
+// The least that a point's miss could be after a move of `play`. Where the wall of a hole is drawn,
 // a point in the hole is high on that wall, and has only the wall's tolerance.
-fn Search.gap(self, contact: Contact, play: F64) -> F64 {
+fn Search.miss(self, contact: Contact, play: F64) -> F64 {
   tolerance = @drawing.tolerance_at(contact)
   limit = contact.reach + tolerance
-  gap = ((contact.point - contact.site.at).length() - play) / limit
-  if @freedom.keeps_height(contact.point, contact.site.normal) { return gap }
-  max(gap, (contact.height - play) / tolerance)
+  miss = ((contact.point - contact.site.at).length() - play) / limit
+  if @freedom.keeps_height(contact.point, contact.site.normal) { return miss }
+  max(miss, (contact.height - play) / tolerance)
 }

@@ -9,11 +9,11 @@ const pitch_share = 0.6
 //
 // If many are in lines, as around a tight bend, it also suits the step from line to line.
 fn Drawing.measure_spacing(self, region: Region) -> F64 {
-  gaps = sampling.sample(region.site_ids, 2000).filter_map(id => @step_from(@site(id))?.length())
-  if gaps.is_empty() { return 0.0 }
+  steps = sampling.sample(region.site_ids, 2000).filter_map(id => @step_from(@site(id))?.length())
+  if steps.is_empty() { return 0.0 }
 
   pitches = sampling.sample(region.site_ids, 200).map(id => @line_pitch(@site(id)) else 0.0)
-  max(percentile(gaps, 99), percentile(pitches, 75) * pitch_share)
+  max(percentile(steps, 99), percentile(pitches, 75) * pitch_share)
 }
 
 fn percentile(lengths: [F64], percent: Int) -> F64 {

@@ -67,7 +67,7 @@ fn SpringSearch.align_bent_back<P: Point>(
   if not (@is_plainly_sprung(way.pose) and way.distance < to_beat) { return none }
 
   many = sampling.sample(@points, spring_sample_size)
-  pose = hinges.fit(@drawing, @flats, many, way.pose, :nearest).pose
+  pose = hinges.fit(@drawing, @flats, many, way.pose, :nearest_side).pose
   alignment = align_from(@drawing, @fitter, pose.bent_back(@flats, scan), [way.place.motion])
   if @distance(pose, alignment.fit.motion) < to_beat { Proposal { alignment, pose } } else { none }
 }
@@ -191,11 +191,11 @@ fn SpringSearch.unsprung(self, rough: Pose) -> Unsprung {
 }
 
 fn SpringSearch.rough_fit(self, start: Motion) -> HingedFit {
-  hinges.fit(@drawing, @flats, @sample, Pose.rigid(@flats, start), :unknown)
+  hinges.fit(@drawing, @flats, @sample, Pose.rigid(@flats, start), :middle)
 }
 
 fn SpringSearch.fine_fit(self, start: Pose) -> Pose {
-  hinges.fit(@drawing, @flats, @sample, start, :nearest).pose
+  hinges.fit(@drawing, @flats, @sample, start, :nearest_side).pose
 }
 
 // The sample's mean distance from the drawing, once it's bent back by `pose` and moved by `motion`.

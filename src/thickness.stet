@@ -37,8 +37,8 @@ pub fn Drawing.thicknesses(self) -> List<Thickness> {
 
   points = Points.of(ids.map(id => @site(id).at))
   tree = nearest.Tree.new(points, k => @face(ids[k]).normal)
-  sides = Sides { drawing: self, depths, usual, widest_reach, ids, tree }
-  parallel.filled_by(depths.size, id => sides.thickness_at(u32(id)))
+  backed = BackedSites { drawing: self, depths, usual, widest_reach, ids, tree }
+  parallel.filled_by(depths.size, id => backed.thickness_at(u32(id)))
 }
 
 // A point of a side is measured against a cut edge if it's closer to that, as a good one at the
@@ -109,7 +109,7 @@ fn depth_between(site: Site, back: Site) -> F64 {
 }
 
 // The sites that have a far side are `ids`, and `tree` has their positions.
-type Sides {
+type BackedSites {
   drawing: read Drawing,
   depths: [F64],
   usual: F64,
@@ -122,7 +122,7 @@ fn is_usual(depth: F64, usual: F64) -> Bool { 0.0 < depth <= usual * same_sheet 
 
 // From a cut edge, or the outside of a sharp fold, the line into the metal runs along the sheet and
 // not across it. So a site that's between the sides of a thinner sheet has that one's thickness.
-fn Sides.thickness_at(self, id: Id) -> Thickness {
+fn BackedSites.thickness_at(self, id: Id) -> Thickness {
   (site, own) = (@drawing.site(id), @depths[id])
   if is_usual(own, @usual) { return Thickness { depth: own } }
 
