@@ -2,7 +2,7 @@ import random
 import vectors { vec3 }
 import ./reference { ReferenceRow }
 import ./order
-import ./shapes { Face, base, bracket, drawing_of, mm, placement, rows_of, scan_of }
+import ./shapes { Rectangle, base, bracket, drawing_of, mm, placement, rows_of, scan_of }
 import ./sheets { Grid, Side, Strip, named_under }
 
 const all_mounts: List<Text> = ["base", "wall", "side"]
@@ -18,7 +18,7 @@ fn any_placement(seed: Size) -> Motion {
 }
 
 // How far from its true place the alignment leaves a corner of the part.
-fn miss(drawn: [Face], scanned: [Face], placed: Motion) -> F64 {
+fn miss(drawn: [Rectangle], scanned: [Rectangle], placed: Motion) -> F64 {
   drawing = drawing_of(rows_of(drawn, 1000), all_mounts)
   alignment = align(drawing, order.in_spatial_order(scan_of(scanned, placed)))
   expect alignment.doubt is none and alignment.fit.held == 6
@@ -31,7 +31,7 @@ test "a part is found however it lies" {
 
 test "thin sheet that's scanned on both sides isn't matched to the wrong side" {
   set_time_limit(480s)
-  backs = bracket().map(face => Face {
+  backs = bracket().map(face => Rectangle {
     region: "back",
     corner: face.corner - face.normal() * 1200.0,
     across: face.up,
@@ -52,7 +52,7 @@ test "a symmetric part isn't turned around" {
 }
 
 test "a small boss tells which way around a noisy plate goes" {
-  boss = Face { region: "boss", corner: mm(5, 5, 0.4), across: mm(3, 0, 0), up: mm(0, 3, 0) }
+  boss = Rectangle { region: "boss", corner: mm(5, 5, 0.4), across: mm(3, 0, 0), up: mm(0, 3, 0) }
   drawing = drawing_of(rows_of([base(), boss], 1000), ["base"])
   var rng = random.new(1)
   scan = scan_of([base(), boss], placement(vec3(0.0, 0.0, 180.0), mm(0, 0, 0)))
@@ -61,7 +61,7 @@ test "a small boss tells which way around a noisy plate goes" {
 }
 
 test "a mounting surface that was scanned along just one line isn't trusted" {
-  line = Face { ..base(), corner: mm(0, 15, 0), up: mm(0, 0.1, 0) }
+  line = Rectangle { ..base(), corner: mm(0, 15, 0), up: mm(0, 0.1, 0) }
   drawing = drawing_of(rows_of(bracket(), 1000), ["base"])
   expect align(drawing, scan_of([line] + bracket()[1..], Motion.identity())).doubt == :loose_mounts
 }

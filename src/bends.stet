@@ -31,7 +31,7 @@ const max_joins_followed = 32
 // under it, and is measured from its plane.
 inline fn Drawing.height_by(self, id: Id, point: Vector) -> F64 {
   site = @site(id)
-  is_far = site.offset_along(point).length_squared() > (2.0 * @face(id).reach).powi(2)
+  is_far = site.offset_along(point).length_squared() > (2.0 * @kind(id).reach).powi(2)
   if @joins.at(id).is_empty() or is_far { site.height_of(point) } else { @round_height(id, point) }
 }
 

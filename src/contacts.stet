@@ -126,7 +126,7 @@ pub spec fn Drawing.is_contact_of(self, contact: Contact, point: Vector) -> Bool
 
   claim if result { identical(contact.point, point) }
 
-  any id in 0..@face_ids.size { @is_contact_with(contact, id, point) }
+  any id in 0..@kind_ids.size { @is_contact_with(contact, id, point) }
 }
 
 spec fn Drawing.is_contact_with(self, contact: Contact, id: Int, point: Vector) -> Bool {
@@ -137,18 +137,18 @@ spec fn Drawing.is_contact_with(self, contact: Contact, id: Int, point: Vector) 
 
 // The same, but with its height taken from the site's plane, even on a bend.
 spec fn Drawing.is_plane_contact(self, contact: Contact, id: Int, point: Vector) -> Bool {
-  face = @face_at(id) else return false
-  site = Site { at: @tree.points.at(id), normal: face.normal, region: face.region }
+  kind = @kind_at(id) else return false
+  site = Site { at: @tree.points.at(id), normal: kind.normal, region: kind.region }
   identical(contact, Contact {
     site,
     point,
     height: site.height_of(point),
-    overhang: overhang_of(site.offset_along(point).length_squared(), face.reach),
-    reach: face.reach,
+    overhang: overhang_of(site.offset_along(point).length_squared(), kind.reach),
+    reach: kind.reach,
   })
 }
 
-spec fn Drawing.face_at(self, id: Int) -> Face? { @faces.get(try @face_ids.get(id)) }
+spec fn Drawing.kind_at(self, id: Int) -> SiteKind? { @kinds.get(try @kind_ids.get(id)) }
 
 // That site is the one that a plain search picks, unless there's a reason to look further.
 pub spec fn Drawing.starts_from_nearest(self, contact: Contact) -> Bool {
@@ -160,9 +160,9 @@ pub spec fn Drawing.starts_from_nearest(self, contact: Contact) -> Bool {
 
 // The site is by a sharp edge, or the point is a tenth of the sheet below it.
 spec fn Drawing.may_mislead(self, id: Int, point: Vector) -> Bool {
-  face = @face_at(id) else return false
-  height = (point - @tree.points.at(id)).dot(face.normal)
-  face.edge_reach != 0.0 or (@sheet is some(sheet) and height <= sheet.thinnest / -10.0)
+  kind = @kind_at(id) else return false
+  height = (point - @tree.points.at(id)).dot(kind.normal)
+  kind.edge_reach != 0.0 or (@sheet is some(sheet) and height <= sheet.thinnest / -10.0)
 }
 
 // What `starts_from_nearest` is proved for. Only an alignment uses a drawing that has cells.

@@ -2,16 +2,16 @@ import random
 import vectors { vec3 }
 import ./order
 import ./shapes {
-  Face, any_rows, drawing_of, inspect_any_order, mm, placement, points_around, rows_of,
+  Rectangle, any_rows, drawing_of, inspect_any_order, mm, placement, points_around, rows_of,
 }
 
 // The base is 10 by 8 mm. The wall and the side hold the part still, and the flange is 6 by 8 mm.
-fn small_bracket() -> List<Face> {
+fn small_bracket() -> List<Rectangle> {
   [
-    Face { region: "base", corner: mm(0, 0, 0), across: mm(10, 0, 0), up: mm(0, 8, 0) },
-    Face { region: "wall", corner: mm(-3, 0, 3), across: mm(0, 8, 0), up: mm(0, 0, 4) },
-    Face { region: "side", corner: mm(0, -3, 3), across: mm(0, 0, 3), up: mm(6, 0, 0) },
-    Face { region: "flange", corner: mm(-12, 0, 10), across: mm(6, 0, 0), up: mm(0, 8, 0) },
+    Rectangle { region: "base", corner: mm(0, 0, 0), across: mm(10, 0, 0), up: mm(0, 8, 0) },
+    Rectangle { region: "wall", corner: mm(-3, 0, 3), across: mm(0, 8, 0), up: mm(0, 0, 4) },
+    Rectangle { region: "side", corner: mm(0, -3, 3), across: mm(0, 0, 3), up: mm(6, 0, 0) },
+    Rectangle { region: "flange", corner: mm(-12, 0, 10), across: mm(6, 0, 0), up: mm(0, 8, 0) },
   ]
 }
 

@@ -14,7 +14,7 @@ pub data DeepScan { drawing: Drawing, points: List<Vector>, far_regions: List<Si
 // Each takes points to the back of the sheet by another path.
 pub type Sampling =
   | coarse    // They're low, and one search finds a back near their whole packet.
-  | fine      // The drawing has cells, and they're beyond their faces' clearance.
+  | fine      // The drawing has cells, and they're beyond their sites' clearance.
   | cut_edge  // Their sites are by a sharp edge, so they're taken one at a time.
   | unpacked  // The sites are too far from 0 to be packed.
 

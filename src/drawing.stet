@@ -60,7 +60,7 @@ const max_reach = 8.0 * F64(units.max_coordinate)
 type Reach = F64 where 0.0 <= it <= max_reach
 
 // What many sites have in common.
-type Face {
+type SiteKind {
   normal: Vector,
   region: u32,
   tolerance: F64,      // the region's
@@ -80,8 +80,8 @@ pub type Drawing {
   pub readonly sheet: Sheet? = none,     // This is none unless both sides are drawn.
   pub readonly edge_ids: List<Id> = [],  // the sites that have an edge reach
   tree: nearest.Tree,
-  faces: List<Face>,
-  face_ids: List<u32>,
+  kinds: List<SiteKind>,
+  kind_ids: List<u32>,
   edge_spots: Set<[u32; 3]> = Set(),  // of the sites in `edge_ids`
   joins: Joins = Joins {},
 }
@@ -90,11 +90,11 @@ pub fn Drawing.positions(self) -> read Points { @tree.points }
 
 pub spec fn Drawing.has_cells(self) -> Bool { @tree.has_cells() }
 
-inline fn Drawing.face(self, id: Id) -> read Face { @faces[@face_ids[id]] }
+inline fn Drawing.kind(self, id: Id) -> read SiteKind { @kinds[@kind_ids[id]] }
 
 pub inline fn Drawing.site(self, id: Id) -> Site {
-  face = @face(id)
-  Site { at: @tree.points.get(id), normal: face.normal, region: face.region }
+  kind = @kind(id)
+  Site { at: @tree.points.get(id), normal: kind.normal, region: kind.region }
 }
 
 pub type BadDrawing = empty | two_tolerances(region: Text) | unknown_region(name: Text)
@@ -116,43 +116,46 @@ pub fn Drawing.new(take reference: Reference, mounts: [Text], spacing: F64? = no
   }
 
   var regions = regions_of(reference, mounts)
-  Reference { points, face_ids, faces: listed } = take reference
-  faces = listed.all.map(face => Face {
-    normal: face.normal,
-    region: face.label,
-    tolerance: units.to_float(regions[face.label].tolerance),
+  Reference { points, kind_ids, kinds: listed } = take reference
+  kinds = listed.all.map(kind => SiteKind {
+    normal: kind.normal,
+    region: kind.label,
+    tolerance: units.to_float(regions[kind.label].tolerance),
   })
 
   (site_ids, tree) = parallel.both_complete(
-    () => ids_by_region(regions.size, faces, face_ids),
-    () => nearest.Tree.new(points, id => faces[face_ids[id]].normal),
+    () => ids_by_region(regions.size, kinds, kind_ids),
+    () => nearest.Tree.new(points, id => kinds[kind_ids[id]].normal),
   )
 
   for r, ids in take site_ids { regions[r].site_ids = ids }
-  var drawing = Drawing { regions, tree, faces, face_ids }
+  var drawing = Drawing { regions, tree, kinds, kind_ids }
 
   for r, measured in parallel.map(drawing.regions, region => drawing.measure_spacing(region)) {
     drawing.regions[r].spacing = measured
     drawing.regions[r].reach = 2.0 * (spacing else measured)
   }
 
-  for edit face in drawing.faces { face.reach = drawing.regions[face.region].reach }
-  for id, reach in drawing.find_seams() { drawing.set_face(id, Face { ..drawing.face(id), reach }) }
+  for edit kind in drawing.kinds { kind.reach = drawing.regions[kind.region].reach }
+  for id, reach in drawing.find_seams() {
+    drawing.set_kind(id, SiteKind { ..drawing.kind(id), reach })
+  }
+
   drawing.joins = drawing.find_joins()
   drawing.sheet = drawing.measure_sheet()
   for id, edge_reach in drawing.find_edges() {
     drawing.edge_ids.push(id)
     drawing.edge_spots.add(spot_of(drawing.site(id).at))
-    drawing.set_face(id, Face { ..drawing.face(id), edge_reach })
+    drawing.set_kind(id, SiteKind { ..drawing.kind(id), edge_reach })
   }
 
   drawing
 }
 
-// Gives one site a face of its own.
-fn Drawing.set_face(edit self, id: Id, face: Face) {
-  @faces.push(face)
-  @face_ids[id] = u32(@faces.size - 1)
+// Gives one site a kind of its own.
+fn Drawing.set_kind(edit self, id: Id, kind: SiteKind) {
+  @kinds.push(kind)
+  @kind_ids[id] = u32(@kinds.size - 1)
 }
 
 // The same drawing, made quicker to match with points that are far from it.
@@ -160,10 +163,10 @@ pub fn Drawing.with_cells(self) -> Drawing {
   var mapped = copy self
   mapped.tree.map_cells()
   sheet = @sheet else return mapped
-  for edit face in mapped.faces { face.clearance = F64.infinity() }
-  for id, clearance in parallel.filled_by(@face_ids.size, id => @clearance_of(u32(id), sheet)) {
-    edit face = mapped.faces[@face_ids[id]]
-    face.clearance = min(face.clearance, clearance)
+  for edit kind in mapped.kinds { kind.clearance = F64.infinity() }
+  for id, clearance in parallel.filled_by(@kind_ids.size, id => @clearance_of(u32(id), sheet)) {
+    edit kind = mapped.kinds[@kind_ids[id]]
+    kind.clearance = min(kind.clearance, clearance)
   }
 
   mapped
@@ -187,9 +190,9 @@ pub fn check(reference: Reference, names: [Text]) { _ = regions_of(reference, na
 
 // A region has one tolerance, and so one label.
 fn regions_of(reference: Reference, mounts: [Text]) -> List<Region> {
-  if reference.face_ids.is_empty() { fail BadDrawing.empty }
+  if reference.kind_ids.is_empty() { fail BadDrawing.empty }
 
-  labels = reference.faces.labels
+  labels = reference.kinds.labels
   var names = Set<Text>()
   for label in labels {
     if not names.add(label.region) { fail BadDrawing.two_tolerances(label.region) }
@@ -206,18 +209,18 @@ fn regions_of(reference: Reference, mounts: [Text]) -> List<Region> {
   })
 }
 
-fn ids_by_region(count: Size, faces: [Face], face_ids: [u32]) -> List<List<Id>> {
+fn ids_by_region(count: Size, kinds: [SiteKind], kind_ids: [u32]) -> List<List<Id>> {
   var sizes = List.filled(count, 0), by_region = List.filled(count, List<Id>())
-  for face_id in face_ids { sizes[faces[face_id].region] += 1 }
+  for kind_id in kind_ids { sizes[kinds[kind_id].region] += 1 }
   for r, size in sizes { by_region[r].reserve_exact(size) }
-  for id, face_id in face_ids { by_region[faces[face_id].region].push(u32(id)) }
+  for id, kind_id in kind_ids { by_region[kinds[kind_id].region].push(u32(id)) }
   by_region
 }
 
 // Its thickness is nearly the least depth of metal behind a site. Most have the sheet's, but a cut
 // edge has more.
 fn Drawing.measure_sheet(self) -> Sheet? {
-  all_over = @sheets_behind(sampling.picks(@face_ids.size, 500).map(id => u32(id)))
+  all_over = @sheets_behind(sampling.picks(@kind_ids.size, 500).map(id => u32(id)))
 
   // That sample can miss a small or coarse region, whose sites then wouldn't be looked for from the
   // other side.
@@ -237,7 +240,7 @@ fn Drawing.sheets_behind(self, ids: [Id]) -> List<Sheet> {
       @depth_behind(id).map(thickness => Sheet {
         thickness,
         thinnest: thickness,
-        reach: @regions[@face(id).region].reach,
+        reach: @regions[@kind(id).region].reach,
       })
     })
     .filter_map(found => found)
@@ -262,7 +265,7 @@ fn Drawing.depth_behind(self, id: Id) -> F64? {
 // The `edge_reach` of each site that's by a sharp edge.
 fn Drawing.find_edges(self) -> Map<Id, F64> {
   // A direction such as (1e-161, 0, 0) is too small to be scaled to a length of just 1.
-  has_odd_normals = @faces.any(face => not face.normal.length_squared().is_near(1.0, 1e-7))
+  has_odd_normals = @kinds.any(kind => not kind.normal.length_squared().is_near(1.0, 1e-7))
   pairs = parallel.filled_by(@tree.cluster_count(), n => {
     cluster = @tree.cluster(n)
     var found = List<(Id, F64)>()
@@ -302,7 +305,7 @@ fn Drawing.add_edges(self, id: Id, edit found: List<(Id, F64)>) {
   @tree.each_within(site.at, reach * reach, site.sharp_ways(), other => {
     if not is_sharp(site, @site(other)) { return }
     is_by_edge = true
-    across = @regions[@face(other).region]
+    across = @regions[@kind(other).region]
     if reach > across.own_edge_reach() { found.push((other, min(reach, across.max_edge_reach()))) }
   })
 
@@ -326,7 +329,7 @@ fn Drawing.may_be_by_edge(self, ids: [Id]) -> Bool {
   limit = (squared_radius.sqrt() + reach + negligible).powi(2)
   facing = Facing { direction: first.normal, low: -sharp, high: sharp }
   @tree.nearest_where(first.at, limit, facing, other => {
-    @face(other).normal.dot(first.normal).abs() < sharp
+    @kind(other).normal.dot(first.normal).abs() < sharp
   }) is not none
 }
 
@@ -359,7 +362,7 @@ pub fn Drawing.tolerance_at(self, contact: Contact) -> F64 {
 // Whether the first site at this spot is within reach of a sharp edge, as all those on a cut edge
 // are.
 pub fn Drawing.is_by_edge(self, at: Vector) -> Bool {
-  @edge_spots.has(spot_of(at)) and @face(@tree.nearest(at, 0)).edge_reach > 0.0
+  @edge_spots.has(spot_of(at)) and @kind(@tree.nearest(at, 0)).edge_reach > 0.0
 }
 
 // Sites that are in the same place have the same spot. Adding 0 turns -0 into 0.
@@ -431,12 +434,12 @@ fn Drawing.site_across_edges(self, start: Id, point: Vector, accepts: fn(Site) -
   var id = start
   for _ in 0..max_crossings {
     site = @site(id)
-    reach = @face(id).edge_reach
+    reach = @kind(id).edge_reach
     if reach == 0.0 { break }
     id = @tree.nearest_where(point, reach * reach, site.sharp_ways(), other => {
       accepts(@site(other))
         and @is_truer(other, id, point)
-        and @site(other).distance_along(point) <= @face(other).reach
+        and @site(other).distance_along(point) <= @kind(other).reach
         and not @bends_away(@site(other), site, point)
     }) else break
   }
@@ -518,7 +521,7 @@ fn Drawing.edge_heights(self, other_id: Id, id: Id, point: Vector) -> EdgeHeight
 
 // Whether `edge` faces along the axis of a bend by this site, and so isn't just further around it.
 fn Drawing.is_rim(self, edge: Site, id: Id) -> Bool {
-  @joins.at(id).any(join => join.way.cross(@face(id).normal).dot(edge.normal).abs() > 0.866)
+  @joins.at(id).any(join => join.way.cross(@kind(id).normal).dot(edge.normal).abs() > 0.866)
 }
 
 // The plane of a site inside a bend runs on through the metal and out of the other side, as if the

@@ -2,7 +2,9 @@ import random
 import vectors { vec3 }
 import ./depths { Sampling, deep_scan }
 import ./reference { ReferenceRow }
-import ./shapes { Face, any_rows, any_vector, points_around, base, block, drawing_of, mm, rows_of }
+import ./shapes {
+  Rectangle, any_rows, any_vector, points_around, base, block, drawing_of, mm, rows_of,
+}
 import ./sheets { Grid, Side, Strip, named_under }
 
 fn Drawing.contact(self, point: Vector) -> Contact {
@@ -16,7 +18,7 @@ fn Drawing.plain_contact(self, point: Vector) -> Contact {
   nearest_id =
     @positions().list().find_min_by(at => (at - point).length_squared()) else panic("no sites")
   id = @site_under(u32(nearest_id), point)
-  (site, reach) = (@site(id), @face(id).reach)
+  (site, reach) = (@site(id), @kind(id).reach)
   overhang = max(site.distance_along(point) - reach, 0.0)
   Contact { site, point, height: @height_by(id, point), overhang, reach }
 }
@@ -38,7 +40,7 @@ test "contacts near the middle of the sheet are the plain ones" {
   strip = Strip { legs: [2000.0, 1000.0], bends: [90.0], width: 1000.0 }
   top = strip.rows(:top, Grid { step: 250.0 })
   drawing = drawing_of(top + strip.rows(:under, Grid { step: 250.0, phase: 0.5 }), []).with_cells()
-  expect drawing.faces.any(face => face.clearance > 0.0)
+  expect drawing.kinds.any(kind => kind.clearance > 0.0)
   points = top.map(row => row.at - row.normal * 500.0 + any_vector(edit rng) * 30.0)
   var found = List<Contact>()
   drawing.each_contact(points, Motion.identity(), contact => found.push(contact))
@@ -60,7 +62,7 @@ test "a point beyond the edge deviates by its distance from the last disk" {
 }
 
 test "each region has its own spacing, whatever lies behind it or is repeated" {
-  underside = Face {
+  underside = Rectangle {
     region: "under",
     corner: mm(0, 0, -0.5),
     across: mm(0, 30, 0),
@@ -94,7 +96,7 @@ test "a drawing that contradicts itself or the command is refused" {
   expect drawing_of([], []) fails :empty
   expect drawing_of(rows_of([base()], 9000), ["bass"]) fails :unknown_region("bass")
   expect drawing_of(
-    rows_of([base(), Face { ..base(), tolerance: 51 }], 9000),
+    rows_of([base(), Rectangle { ..base(), tolerance: 51 }], 9000),
     [],
   ) fails :two_tolerances("base")
 }
@@ -120,12 +122,12 @@ test "a burr or a dent beside a sharp edge isn't excused" {
   expect contact.site.region == 0 and contact.deviation().is_near(height, 1e-6)
 }
 
-fn sharp_fold() -> List<Face> {
+fn sharp_fold() -> List<Rectangle> {
   [
-    Face { region: "outer", corner: mm(0, 0, 0), across: mm(0, 8, 0), up: mm(9, 0, 0) },
-    Face { region: "outer", corner: mm(0, 0, 0), across: mm(0, 0, 9), up: mm(0, 8, 0) },
-    Face { region: "inner", corner: mm(1.2, 0, 1.2), across: mm(7.8, 0, 0), up: mm(0, 8, 0) },
-    Face { region: "inner", corner: mm(1.2, 0, 1.2), across: mm(0, 8, 0), up: mm(0, 0, 7.8) },
+    Rectangle { region: "outer", corner: mm(0, 0, 0), across: mm(0, 8, 0), up: mm(9, 0, 0) },
+    Rectangle { region: "outer", corner: mm(0, 0, 0), across: mm(0, 0, 9), up: mm(0, 8, 0) },
+    Rectangle { region: "inner", corner: mm(1.2, 0, 1.2), across: mm(7.8, 0, 0), up: mm(0, 8, 0) },
+    Rectangle { region: "inner", corner: mm(1.2, 0, 1.2), across: mm(0, 8, 0), up: mm(0, 0, 7.8) },
   ]
 }
 
@@ -187,11 +189,11 @@ test "a point less than half the sheet deep stays on its own side, by every sear
 
   // The test is no use unless some points are drawn to the far side, by the path that it's for.
   misled = scan.points
-    .map(point => drawing.face(drawing.tree.nearest(point, 0)))
-    .filter(face => scan.far_regions.has(face.region))
-  expect misled.any(face => {
-    (face.edge_reach > 0.0) == (sampling is :cut_edge)
-      and (face.clearance > 0.0) == (sampling is :fine)
+    .map(point => drawing.kind(drawing.tree.nearest(point, 0)))
+    .filter(kind => scan.far_regions.has(kind.region))
+  expect misled.any(kind => {
+    (kind.edge_reach > 0.0) == (sampling is :cut_edge)
+      and (kind.clearance > 0.0) == (sampling is :fine)
   })
 
   var found = List<Contact>()
@@ -243,7 +245,7 @@ test "a point deeper than half the sheet is taken for the far side" {
 
 // Compares every site with every other.
 fn Drawing.plain_edge_reaches(self) -> List<F64> {
-  sites = List.filled_by(@face_ids.size, id => @site(u32(id)))
+  sites = List.filled_by(@kind_ids.size, id => @site(u32(id)))
   var reaches = List.filled(sites.size, 0.0)
   for id, site in sites {
     reach = min(@regions[site.region].reach, @regions[site.region].max_edge_reach())
@@ -272,7 +274,7 @@ test "the sites by sharp edges are those that a plain search finds" {
 
   drawing = drawing_of(rows, [], each<F64?>(none, 0.0, 3000.0))
   reaches = drawing.plain_edge_reaches()
-  expect List.filled_by(rows.size, id => drawing.face(u32(id)).edge_reach) == reaches
+  expect List.filled_by(rows.size, id => drawing.kind(u32(id)).edge_reach) == reaches
   for id, row in rows {
     first = rows.find_where(other => other.at == row.at) else id
     expect drawing.is_by_edge(row.at) == (reaches[first] > 0.0)
@@ -284,7 +286,7 @@ test "the sites by sharp edges are those that a plain search finds" {
 fn top_rows(from: F64, to: F64, across: F64, step: F64) -> List<ReferenceRow> {
   rows_of(
     [
-      Face {
+      Rectangle {
         region: "top",
         corner: mm(from, 0, 0),
         across: mm(to - from, 0, 0),
@@ -443,7 +445,7 @@ test "a fine ring joins the coarse plate around it, and keeps its hole" (
   set_time_limit(120s)
   center = mm(7.0 + F64(offset.0) / 5.0, 7.0 + F64(offset.1) / 5.0, 0)
   step = 2000.0 / F64(fineness)
-  square = Face {
+  square = Rectangle {
     region: "ring",
     corner: center - mm(4, 4, 0),
     across: mm(8, 0, 0),

@@ -1,7 +1,7 @@
 import random
 import ./depths { Sampling, deep_scan }
 import ./shapes {
-  Face, any_rows, any_vector, points_around, base, bracket, drawing_of, mm, placement, rows_of,
+  Rectangle, any_rows, any_vector, points_around, base, bracket, drawing_of, mm, placement, rows_of,
   scan_of,
 }
 import ./sheets { Grid, Side, Strip }
@@ -10,7 +10,7 @@ const all_mounts: List<Text> = ["base", "wall", "side"]
 
 fn askew() -> Motion { placement(vec3(1.0, -1.5, 2.0), mm(0.7, -0.4, 0.9)) }
 
-fn fit_of(scanned: [Face], mounts: [Text]) -> Fit {
+fn fit_of(scanned: [Rectangle], mounts: [Text]) -> Fit {
   drawing = drawing_of(rows_of(bracket(), 1000), mounts)
   Fitter.new(drawing).fit(scan_of(scanned, askew()), Motion.identity())
 }
@@ -21,7 +21,7 @@ fn Fit.miss(self) -> Vector {
   @motion.apply(askew().apply(corner)) - corner
 }
 
-fn with_bent_flange() -> List<Face> {
+fn with_bent_flange() -> List<Rectangle> {
   var faces = bracket()
   faces[3].corner.z += 900.0
   faces[3].across.z -= 900.0
@@ -47,7 +47,7 @@ test "if the bent flange is the mounting surface, the rest of the part tilts" {
 }
 
 test "a speck on a mounting surface hardly moves the fit" {
-  speck = Face { ..base(), corner: mm(30, 20, 2), across: mm(1, 0, 0), up: mm(0, 1, 0) }
+  speck = Rectangle { ..base(), corner: mm(30, 20, 2), across: mm(1, 0, 0), up: mm(0, 1, 0) }
   expect fit_of(bracket() + [speck], all_mounts).miss().length() < 1.0
 }
 
@@ -60,7 +60,7 @@ test "a flat plate is slid onto its outline" {
 }
 
 test "one line of points across a mounting surface doesn't hold its tilt" {
-  line = Face { ..base(), corner: mm(0, 15, 0), up: mm(0, 0.1, 0) }
+  line = Rectangle { ..base(), corner: mm(0, 15, 0), up: mm(0, 0.1, 0) }
   expect fit_of([line] + bracket()[1..], ["base"]).held == 2
 }
 

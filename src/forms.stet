@@ -27,7 +27,7 @@ fn Drawing.may_turn(self, ids: [Id]) -> Bool {
   first = @site(ids[0])
   var limit = 0.0
   for id in ids {
-    if @face(id).normal != first.normal and @face(id).normal != -first.normal { return true }
+    if @kind(id).normal != first.normal and @kind(id).normal != -first.normal { return true }
     limit = greater(limit, (@site(id).at - first.at).length() + join_reaches * @survey_reach(id))
   }
 
@@ -45,13 +45,13 @@ fn Drawing.nearest_facing(
   accepts: fn(Id) -> Bool,
 ) -> Id? {
   @tree.nearest_where(spot, limit * limit, facing, id => {
-    facing.low <= @face(id).normal.dot(facing.direction) <= facing.high and accepts(id)
+    facing.low <= @kind(id).normal.dot(facing.direction) <= facing.high and accepts(id)
   })
 }
 
 // How far around a site to look for its form. It's further beside a coarser region.
 fn Drawing.survey_reach(self, id: Id) -> F64 {
-  (reach, region) = (@face(id).reach, @regions[@face(id).region])
+  (reach, region) = (@kind(id).reach, @regions[@kind(id).region])
   2.0 * if reach > region.reach { reach } else { region.own_edge_reach() }
 }
 
@@ -120,7 +120,7 @@ fn Drawing.has_straight_axis(self, id: Id, turn: Turn) -> Bool {
     other != turn.to and offset.dot(axis).abs() > offset.length() / 3.0
   }) else return false
 
-  @face(third).normal.dot(axis).abs() < direction_rounding
+  @kind(third).normal.dot(axis).abs() < direction_rounding
 }
 
 fn Site.gentle_ways(self) -> Facing { Facing { direction: @normal, low: 0.866 } }

@@ -3,13 +3,13 @@ import vectors { vec3 }
 import ./depths { Sampling, deep_scan }
 import ./reference { ReferenceRow }
 import ./shapes {
-  Face, any_rows, base, bracket, drawing_of, inspect_any_order, mm, placement, points_around,
+  Rectangle, any_rows, base, bracket, drawing_of, inspect_any_order, mm, placement, points_around,
   rows_of, scan_of,
 }
 import ./sheets { Grid, Side, Strip }
 import ./units { Vector }
 
-fn on_table(faces: [Face]) -> List<Vector> {
+fn on_table(faces: [Rectangle]) -> List<Vector> {
   scan_of(faces, placement(vec3(1.0, 2.0, -7.0), mm(4, -3, 2)))
 }
 
@@ -170,7 +170,7 @@ test "a disc is turned onto its holes by the least angle that fits" {
   holes = [0.0, 120.0, 240.0].map(
     degrees => placement(vec3(0.0, 0.0, degrees), mm(0, 0, 0)).apply(mm(9, 0, 0))
   )
-  square = Face { ..base(), corner: mm(-15, -15, 0), across: mm(30, 0, 0) }
+  square = Rectangle { ..base(), corner: mm(-15, -15, 0), across: mm(30, 0, 0) }
   drawn = rows_of([square], 1000).filter(
     row => row.at.length() < 15_000.0 and holes.all(hole => (row.at - hole).length() > 3500.0)
   )

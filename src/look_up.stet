@@ -4,9 +4,9 @@ part of drawing
 // The lanes whose sites are by a sharp edge, and those that are beyond their sites' clearance.
 type Unsure { by_edge: Mask, far: Mask }
 
-spec fn Unsure.suits(self, k: Lane, face: Face, squared_distance: F64) -> Bool {
-  lanes.has(@by_edge, k) == (face.edge_reach != 0.0)
-    and lanes.has(@far, k) == (squared_distance >= face.clearance * face.clearance)
+spec fn Unsure.suits(self, k: Lane, kind: SiteKind, squared_distance: F64) -> Bool {
+  lanes.has(@by_edge, k) == (kind.edge_reach != 0.0)
+    and lanes.has(@far, k) == (squared_distance >= kind.clearance * kind.clearance)
 }
 
 // Fills in the contacts of the points with these sites.
@@ -16,26 +16,26 @@ simd fn Drawing.look_up(self, ids: Ids, edit contacts: Contacts) -> Unsure {
 
   // No lane that needs a second look is left out.
   claim every k in 0..width {
-    @face_at(ids[k]) is some(face)
-      and result.suits(k, face, (contacts.points.get(k) - @tree.points.at(ids[k])).length_squared())
+    @kind_at(ids[k]) is some(kind)
+      and result.suits(k, kind, (contacts.points.get(k) - @tree.points.at(ids[k])).length_squared())
   }
 
-  var face_ids = [u32(0); width], squares = [0.0; width]
+  var kind_ids = [u32(0); width], squares = [0.0; width]
   match @tree.points {
-    :packed(points) => @gather(points, ids, edit contacts.sites, edit face_ids)
-    :wide(points) => @gather(points, ids, edit contacts.sites, edit face_ids)
+    :packed(points) => @gather(points, ids, edit contacts.sites, edit kind_ids)
+    :wide(points) => @gather(points, ids, edit contacts.sites, edit kind_ids)
   }
 
   prove every k in 0..width {
     identical(contacts.sites.get(k), @tree.points.at(ids[k]))
-      and @face_ids.get(ids[k]) == some(face_ids[k])
+      and @kind_ids.get(ids[k]) == some(kind_ids[k])
   }
 
   for k in 0..width {
     squares[k] = (contacts.points.get(k) - contacts.sites.get(k)).length_squared()
   }
 
-  unsure = contacts.set_faces(@faces, face_ids, squares)
+  unsure = contacts.set_kinds(@kinds, kind_ids, squares)
   contacts.set_heights()
   unsure
 }
@@ -45,62 +45,62 @@ inline fn Drawing.gather<P: Point>(
   points: [P],
   ids: Ids,
   edit sites: Packet,
-  edit face_ids: [u32; width],
+  edit kind_ids: [u32; width],
 ) {
   claim every k in 0..width {
     ids[k] < points.size
       and identical(sites.get(k), points[ids[k]].position())
-      and @face_ids.get(ids[k]) == some(face_ids[k])
+      and @kind_ids.get(ids[k]) == some(kind_ids[k])
   }
 
-  all_face_ids = @face_ids[..points.size]
+  all_kind_ids = @kind_ids[..points.size]
   for k in 0..width {
     sites.set(k, points[ids[k]].position())
-    face_ids[k] = all_face_ids[ids[k]]
+    kind_ids[k] = all_kind_ids[ids[k]]
   }
 }
 
-// The first face goes in every lane. There's seldom another.
-inline fn Contacts.set_faces(
+// The first site's kind goes in every lane. There's seldom another.
+inline fn Contacts.set_kinds(
   edit self,
-  faces: [Face],
-  face_ids: [u32; width],
+  kinds: [SiteKind],
+  kind_ids: [u32; width],
   squares: Floats,
 ) -> Unsure {
   claim @has_points_of(old self)
   claim every k in 0..width {
-    faces.get(face_ids[k]) is some(face)
-      and @has_face(k, face)
-      and result.suits(k, face, squares[k])
+    kinds.get(kind_ids[k]) is some(kind)
+      and @has_kind(k, kind)
+      and result.suits(k, kind, squares[k])
   }
 
-  first = faces[face_ids[0]]
-  @put_face(first, lanes.all)
-  var rest = lanes.mask_of(k => face_ids[k] != face_ids[0])
-  var unsure = Unsure { by_edge: 0, far: 0 }.with_face(first, lanes.all, squares)
+  first = kinds[kind_ids[0]]
+  @put_kind(first, lanes.all)
+  var rest = lanes.mask_of(k => kind_ids[k] != kind_ids[0])
+  var unsure = Unsure { by_edge: 0, far: 0 }.with_kind(first, lanes.all, squares)
   while rest != 0 {
     invariant every k in 0..width {
       lanes.has(rest, k)
-        or (faces.get(face_ids[k]) is some(face)
-          and @has_face(k, face)
-          and unsure.suits(k, face, squares[k]))
+        or (kinds.get(kind_ids[k]) is some(kind)
+          and @has_kind(k, kind)
+          and unsure.suits(k, kind, squares[k]))
     }
 
-    face_id = face_ids[lanes.lowest(rest)]
-    alike = lanes.equal_to(face_ids, face_id)
-    @put_face(faces[face_id], alike)
-    unsure = unsure.with_face(faces[face_id], alike, squares)
+    kind_id = kind_ids[lanes.lowest(rest)]
+    alike = lanes.equal_to(kind_ids, kind_id)
+    @put_kind(kinds[kind_id], alike)
+    unsure = unsure.with_kind(kinds[kind_id], alike, squares)
     rest = lanes.except(rest, alike)
   }
 
   unsure
 }
 
-inline fn Contacts.put_face(edit self, face: Face, alike: Mask) {
+inline fn Contacts.put_kind(edit self, kind: SiteKind, alike: Mask) {
   claim @has_points_of(old self)
   claim every k in 0..width {
     if lanes.has(alike, k) {
-      @has_face(k, face)
+      @has_kind(k, kind)
     } else {
       identical(@normals.get(k), (old @normals).get(k))
         and identical(@reaches[k], (old @reaches)[k])
@@ -108,27 +108,27 @@ inline fn Contacts.put_face(edit self, face: Face, alike: Mask) {
     }
   }
 
-  lanes.put(edit @normals.x, alike, face.normal.x)
-  lanes.put(edit @normals.y, alike, face.normal.y)
-  lanes.put(edit @normals.z, alike, face.normal.z)
-  lanes.put(edit @reaches, alike, face.reach)
-  lanes.put(edit @tolerances, alike, face.tolerance)
-  lanes.put(edit @regions, alike, face.region)
+  lanes.put(edit @normals.x, alike, kind.normal.x)
+  lanes.put(edit @normals.y, alike, kind.normal.y)
+  lanes.put(edit @normals.z, alike, kind.normal.z)
+  lanes.put(edit @reaches, alike, kind.reach)
+  lanes.put(edit @tolerances, alike, kind.tolerance)
+  lanes.put(edit @regions, alike, kind.region)
 }
 
-inline fn Unsure.with_face(self, face: Face, alike: Mask, squared_distances: Floats) -> Unsure {
+inline fn Unsure.with_kind(self, kind: SiteKind, alike: Mask, squared_distances: Floats) -> Unsure {
   claim every k in 0..width {
     if lanes.has(alike, k) {
-      result.suits(k, face, squared_distances[k])
+      result.suits(k, kind, squared_distances[k])
     } else {
       lanes.has(result.by_edge, k) == lanes.has(@by_edge, k)
         and lanes.has(result.far, k) == lanes.has(@far, k)
     }
   }
 
-  far = lanes.mask_of(k => squared_distances[k] >= face.clearance * face.clearance)
+  far = lanes.mask_of(k => squared_distances[k] >= kind.clearance * kind.clearance)
   Unsure {
-    by_edge: if face.edge_reach == 0.0 {
+    by_edge: if kind.edge_reach == 0.0 {
       lanes.except(@by_edge, alike)
     } else {
       lanes.either(@by_edge, alike)

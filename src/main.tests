@@ -1,18 +1,18 @@
 // These tests run the real main on a simulated machine.
 import server/scenarios { CommandResult, run_command, write_file }
-import ./shapes { Face, mm, placement, rows_of, scan_of }
+import ./shapes { Rectangle, mm, placement, rows_of, scan_of }
 
 // A step of two small plates. The upper one is named in Japanese.
-fn step() -> List<Face> {
+fn step() -> List<Rectangle> {
   [
-    Face {
+    Rectangle {
       region: "base",
       corner: mm(0, 0, 0),
       across: mm(8, 0, 0),
       up: mm(0, 4, 0),
       tolerance: 50,
     },
-    Face { region: "上面", corner: mm(10, 0, 5), across: mm(4, 0, 0), up: mm(0, 4, 0) },
+    Rectangle { region: "上面", corner: mm(10, 0, 5), across: mm(4, 0, 0), up: mm(0, 4, 0) },
   ]
 }
 
@@ -253,8 +253,8 @@ test "a limit that can't be used is refused by name, even if a later one would w
 
 // The first of the coarse sites is further from the border than the fine ones reach.
 test "a good part with a fine region beside a coarse one passes" with scenarios {
-  fine = Face { region: "fine", corner: mm(0, 0, 0), across: mm(2, 0, 0), up: mm(0, 4, 0) }
-  coarse = Face { ..fine, region: "coarse", corner: mm(2, 0, 0), across: mm(8, 0, 0) }
+  fine = Rectangle { region: "fine", corner: mm(0, 0, 0), across: mm(2, 0, 0), up: mm(0, 4, 0) }
+  coarse = Rectangle { ..fine, region: "coarse", corner: mm(2, 0, 0), across: mm(8, 0, 0) }
   drawn = (rows_of([fine], 100) + rows_of([coarse], 2000)).map(row => {
     "{row.at.x},{row.at.y},0,0,0,1,{row.region},50\n"
   })

@@ -1,10 +1,10 @@
 import random
 import ./reference { ReferenceRow }
-import ./shapes { Face, any_vector, drawing_of, mm, placement, rows_of }
+import ./shapes { Rectangle, any_vector, drawing_of, mm, placement, rows_of }
 
 // A strip of 20 by 2 sites, and then its underside.
 fn strip(thickness: F64) -> List<ReferenceRow> {
-  top = Face { region: "strip", corner: mm(0, 0, 0), across: mm(20, 0, 0), up: mm(0, 2, 0) }
+  top = Rectangle { region: "strip", corner: mm(0, 0, 0), across: mm(20, 0, 0), up: mm(0, 2, 0) }
   rows = rows_of([top], 1000)
   copy rows
     + rows.map(row => ReferenceRow { ..row, at: row.at - mm(0, 0, thickness), normal: -row.normal })

@@ -183,15 +183,15 @@ simd fn scan_piece(lines: Lines) -> Points {
   points
 }
 
-// The text of an earlier row from the first of its face's cells to the last, and that face.
-type Seen { start: u32 = 0, end: u32 = 0, face_id: u32 = 0 }
+// The text of an earlier row from the first of its kind's cells to the last, and that kind.
+type Seen { start: u32 = 0, end: u32 = 0, kind_id: u32 = 0 }
 
 const seen_bits = 11
 
 simd fn drawing_piece(lines: Lines) -> Reference {
   var piece = Reference {}, seen = List.filled(1 << seen_bits, Seen {})
-  face_places = lines.header.places[3..].sorted()
-  (first, last) = (face_places[0], face_places[4])
+  kind_places = lines.header.places[3..].sorted()
+  (first, last) = (kind_places[0], kind_places[4])
   lines.each_row(bounds => {
     (start, end) = (bounds[first] + 1, bounds[last + 1])
     var hash: u64 = 0
@@ -203,13 +203,13 @@ simd fn drawing_piece(lines: Lines) -> Reference {
     edit known = seen[Int(hash >> (64 - seen_bits))]
     if lines.bytes[known.start..known.end] == lines.bytes[start..end] {
       lines.add_position(bounds, edit piece.points)
-      piece.face_ids.push(known.face_id)
+      piece.kind_ids.push(known.kind_id)
     } else {
       piece.add(reference_row(column => lines.cell(bounds, column)))
       known = Seen {
         start: u32(start),
         end: u32(end),
-        face_id: piece.face_ids[piece.face_ids.size - 1],
+        kind_id: piece.kind_ids[piece.kind_ids.size - 1],
       }
     }
   })

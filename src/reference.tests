@@ -16,7 +16,7 @@ test "rows come back as they went in" (first: [(u8, i8, Bool)], more: [(u8, i8, 
   expect rows_in(reference) == first.map(row) + more.map(row)
 }
 
-test "faces that share a hash aren't mixed up" {
+test "kinds of row that share a hash aren't mixed up" {
   rows = List.filled_by(10_000, k => ReferenceRow {
     ..row((0, 0, true)),
     normal: vec3(F64(k % 5000), 0.0, 1.0),
@@ -26,5 +26,5 @@ test "faces that share a hash aren't mixed up" {
 }
 
 test "a flat face is stored once" {
-  expect reference_of(List.filled(100, row((0, 0, true)))).faces.all.size == 1
+  expect reference_of(List.filled(100, row((0, 0, true)))).kinds.all.size == 1
 }

@@ -12,8 +12,8 @@ import ./sheets { Grid, Strip }
 import ./tally { Reading, Tally }
 import ./units { Tolerance, Vector }
 
-// A rectangle that faces along `across.cross(up)`.
-pub data Face {
+// It faces along `across.cross(up)`.
+pub data Rectangle {
   region: Text,
   corner: Vector,
   across: Vector,
@@ -21,10 +21,10 @@ pub data Face {
   tolerance: Tolerance = 100,
 }
 
-pub fn Face.normal(self) -> Vector { @across.cross(@up).normalize_or_zero() }
+pub fn Rectangle.normal(self) -> Vector { @across.cross(@up).normalize_or_zero() }
 
 // One point in the middle of each cell of a grid.
-pub fn Face.points(self, step: F64) -> List<Vector> {
+pub fn Rectangle.points(self, step: F64) -> List<Vector> {
   columns = (@across.length() / step).ceil().to_int_clamped()
   rows = (@up.length() / step).ceil().to_int_clamped()
   List.filled_by(columns * rows, i => {
@@ -34,7 +34,7 @@ pub fn Face.points(self, step: F64) -> List<Vector> {
   })
 }
 
-pub fn rows_of(faces: [Face], step: F64) -> List<ReferenceRow> {
+pub fn rows_of(faces: [Rectangle], step: F64) -> List<ReferenceRow> {
   faces.flat_map(face => face.points(step).map(at => {
     ReferenceRow { at, normal: face.normal(), region: face.region, tolerance: face.tolerance }
   }))
@@ -48,11 +48,11 @@ pub fn reference_of(rows: [ReferenceRow]) -> Reference {
 
 pub fn rows_in(reference: Reference) -> List<ReferenceRow> {
   List.filled_by(reference.points.size(), id => {
-    face = reference.faces.all[reference.face_ids[id]]
-    label = reference.faces.labels[face.label]
+    kind = reference.kinds.all[reference.kind_ids[id]]
+    label = reference.kinds.labels[kind.label]
     ReferenceRow {
       at: reference.points.get(id),
-      normal: face.normal,
+      normal: kind.normal,
       region: label.region,
       tolerance: label.tolerance,
     }
@@ -70,8 +70,8 @@ pub fn inspect_any_order(drawing: Drawing, scan: [Vector], min_points: Int) -> I
 pub fn mm(x: F64, y: F64, z: F64) -> Vector { vec3(x, y, z) * 1000.0 }
 
 // 40 by 30 mm, and facing up.
-pub fn base() -> Face {
-  Face {
+pub fn base() -> Rectangle {
+  Rectangle {
     region: "base",
     corner: mm(0, 0, 0),
     across: mm(40, 0, 0),
@@ -81,12 +81,12 @@ pub fn base() -> Face {
 }
 
 // A base with two walls and a flange. There are gaps between the faces, where the bends would be.
-pub fn bracket() -> List<Face> {
+pub fn bracket() -> List<Rectangle> {
   [
     base(),
-    Face { region: "wall", corner: mm(-3, 0, 3), across: mm(0, 30, 0), up: mm(0, 0, 20) },
-    Face { region: "side", corner: mm(0, -3, 3), across: mm(0, 0, 10), up: mm(25, 0, 0) },
-    Face {
+    Rectangle { region: "wall", corner: mm(-3, 0, 3), across: mm(0, 30, 0), up: mm(0, 0, 20) },
+    Rectangle { region: "side", corner: mm(0, -3, 3), across: mm(0, 0, 10), up: mm(25, 0, 0) },
+    Rectangle {
       region: "flange",
       corner: mm(-22, 0, 26),
       across: mm(16, 0, 0),
@@ -106,17 +106,17 @@ pub fn placement(degrees: Vector, shift: Vector) -> Motion {
 }
 
 // The points don't line up with those of a drawing whose step is 1000.
-pub fn scan_of(faces: [Face], placed: Motion) -> List<Vector> {
+pub fn scan_of(faces: [Rectangle], placed: Motion) -> List<Vector> {
   faces.flat_map(face => face.points(1370).map(point => placed.apply(point)))
 }
 
 // A block on a ledge, with sharp edges both inside and outside.
-pub fn block() -> List<Face> {
+pub fn block() -> List<Rectangle> {
   [
-    Face { region: "top", corner: mm(0, 0, 5), across: mm(7.1, 0, 0), up: mm(0, 8, 0) },
-    Face { region: "left", corner: mm(0, 0, 0), across: mm(0, 0, 5), up: mm(0, 8, 0) },
-    Face { region: "front", corner: mm(0, 0, 0), across: mm(7.1, 0, 0), up: mm(0, 0, 5) },
-    Face { region: "ledge", corner: mm(-4.2, 0, 0), across: mm(4.2, 0, 0), up: mm(0, 8, 0) },
+    Rectangle { region: "top", corner: mm(0, 0, 5), across: mm(7.1, 0, 0), up: mm(0, 8, 0) },
+    Rectangle { region: "left", corner: mm(0, 0, 0), across: mm(0, 0, 5), up: mm(0, 8, 0) },
+    Rectangle { region: "front", corner: mm(0, 0, 0), across: mm(7.1, 0, 0), up: mm(0, 0, 5) },
+    Rectangle { region: "ledge", corner: mm(-4.2, 0, 0), across: mm(4.2, 0, 0), up: mm(0, 8, 0) },
   ]
 }
 

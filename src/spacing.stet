@@ -76,13 +76,13 @@ fn Drawing.find_seams(self) -> Map<Id, F64> {
 
 // The fine sites that have only a gap between them and this one.
 fn Drawing.seam_beside(self, id: Id) -> List<(Id, F64)> {
-  (site, reach) = (@site(id), @face(id).reach)
+  (site, reach) = (@site(id), @kind(id).reach)
   step = reach / 2.0
   var fine_ids = List<Id>(), own_count = 0
   @tree.each_within(site.at, reach * reach, site.alike_ways(), other => {
     if not is_beside(@site(other), site) { return }
-    if @face(other).region == site.region { own_count += 1 }
-    if @face(other).reach < step { fine_ids.push(other) }
+    if @kind(other).region == site.region { own_count += 1 }
+    if @kind(other).reach < step { fine_ids.push(other) }
   })
 
   // The step of a site or two that stand alone is only how far they are from the rest.
@@ -92,7 +92,7 @@ fn Drawing.seam_beside(self, id: Id) -> List<(Id, F64)> {
     .filter(fine_id => {
       way = @site(fine_id).at - site.at
       limit = (way * (seam_share / 2.0)).length_squared()
-      @nearest_alike(site, site.at + way / 2.0, limit, other => @face(other).reach < step) is none
+      @nearest_alike(site, site.at + way / 2.0, limit, other => @kind(other).reach < step) is none
     })
     .map(fine_id => (fine_id, step))
 }

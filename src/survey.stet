@@ -17,7 +17,7 @@ fn Drawing.find_joins(self) -> Joins {
   widest = @regions.map(region => region.reach).max() else panic("there are regions")
   var survey = Survey {
     drawing: self,
-    forms: List.filled(@face_ids.size, Form.flat),
+    forms: List.filled(@kind_ids.size, Form.flat),
     longest_reach: 2.0 * widest,
   }
 
@@ -32,7 +32,7 @@ fn Drawing.find_joins(self) -> Joins {
     joins.all.extend(found)
   }
 
-  joins.starts.grow_to(@face_ids.size + 1, u32(joins.all.size))
+  joins.starts.grow_to(@kind_ids.size + 1, u32(joins.all.size))
   joins
 }
 

@@ -36,7 +36,7 @@ pub fn Drawing.thicknesses(self) -> List<Thickness> {
   if depths.all(depth => is_usual(depth, usual)) { return depths.map(depth => Thickness { depth }) }
 
   points = Points.of(ids.map(id => @site(id).at))
-  tree = nearest.Tree.new(points, k => @face(ids[k]).normal)
+  tree = nearest.Tree.new(points, k => @kind(ids[k]).normal)
   backed = BackedSites { drawing: self, depths, usual, widest_reach, ids, tree }
   parallel.filled_by(depths.size, id => backed.thickness_at(u32(id)))
 }
@@ -50,14 +50,14 @@ pub inline fn Drawing.site_to_mark(self, thicknesses: [Thickness], id: Id, point
     thicknesses[other].depth > 0.0 and not thicknesses[other].is_cut_edge
   }) else return id
 
-  may_be_on_side = @height_by(side, point).abs() <= @face(side).tolerance
-    or @height_by(id, point) < -@face(id).tolerance
-  if may_be_on_side and @site(side).distance_along(point) <= @face(side).reach { side } else { id }
+  may_be_on_side = @height_by(side, point).abs() <= @kind(side).tolerance
+    or @height_by(id, point) < -@kind(id).tolerance
+  if may_be_on_side and @site(side).distance_along(point) <= @kind(side).reach { side } else { id }
 }
 
 // How far each site is from its far side, or 0 if it has none.
 fn Drawing.far_side_depths(self, widest_reach: F64) -> List<F64> {
-  firsts = parallel.filled_by(@face_ids.size, id => @far_side(u32(id), 1.0, widest_reach))
+  firsts = parallel.filled_by(@kind_ids.size, id => @far_side(u32(id), 1.0, widest_reach))
 
   // Beside a step in the thickness, the thinner part's far side is within reach too.
   chosen = parallel.filled_by(firsts.size, id => {
@@ -88,7 +88,7 @@ fn Drawing.far_side(self, id: Id, share: F64, widest_reach: F64) -> FarSide? {
   while probed <= max_thickness {
     probe = site.at - site.normal * probed
     back_id = try @nearest_facing(probe, max_thickness - probed + widest_reach, opposite, _ => true)
-    (back, reach) = (@site(back_id), @face(back_id).reach)
+    (back, reach) = (@site(back_id), @kind(back_id).reach)
     aside = site.distance_along(back.at)
     if is_back_of(back, site) and aside <= share * reach + rounding {
       depth = depth_between(site, back)
@@ -136,7 +136,7 @@ fn BackedSites.thickness_at(self, id: Id) -> Thickness {
   side_id = @ids[found]
   (side, depth) = (@drawing.site(side_id), @depths[side_id])
   is_between = -side.height_of(site.at) <= depth * same_sheet
-    and side.distance_along(site.at) <= depth + @drawing.face(side_id).reach
+    and side.distance_along(site.at) <= depth + @drawing.kind(side_id).reach
 
   if not is_between { return Thickness { depth: own } }
 

@@ -1,11 +1,11 @@
 import random
 import ./reference { ReferenceRow }
-import ./shapes { Face, any_vector, drawing_of, mm, placement, rows_of }
+import ./shapes { Rectangle, any_vector, drawing_of, mm, placement, rows_of }
 import ./sheets { Grid, Strip }
 
 // A level plate from `left` to `right`, whose top is at `height`. All are in mm.
-fn top(left: F64, right: F64, height: F64) -> Face {
-  Face {
+fn top(left: F64, right: F64, height: F64) -> Rectangle {
+  Rectangle {
     region: "top",
     corner: mm(left, 0, height),
     across: mm(right - left, 0, 0),
@@ -13,13 +13,13 @@ fn top(left: F64, right: F64, height: F64) -> Face {
   }
 }
 
-fn under(left: F64, right: F64, height: F64) -> Face {
+fn under(left: F64, right: F64, height: F64) -> Rectangle {
   face = top(left, right, height)
-  Face { ..face, region: "under", across: face.up, up: face.across }
+  Rectangle { ..face, region: "under", across: face.up, up: face.across }
 }
 
 // The different thicknesses on each face, to the nearest micrometer.
-fn thicknesses_of(faces: [Face]) -> List<List<Int>> {
+fn thicknesses_of(faces: [Rectangle]) -> List<List<Int>> {
   var rest = drawing_of(rows_of(faces, 1000), []).thicknesses().map(each => each.depth)
   faces.map(face => {
     later = rest.split_off(face.points(1000).size)
@@ -52,8 +52,8 @@ test "each side of a step in the thickness has its own, right up to the step" {
 }
 
 test "the outside of a sharp fold is as thick as the sheet" {
-  outside = Face { region: "wall", corner: mm(8, 0, -9), across: mm(0, 4, 0), up: mm(0, 0, 9) }
-  inside = Face { region: "wall", corner: mm(4, 0, -9), across: mm(0, 0, 5), up: mm(0, 4, 0) }
+  outside = Rectangle { region: "wall", corner: mm(8, 0, -9), across: mm(0, 4, 0), up: mm(0, 0, 9) }
+  inside = Rectangle { region: "wall", corner: mm(4, 0, -9), across: mm(0, 0, 5), up: mm(0, 4, 0) }
   expect thicknesses_of([top(-8, 8, 0), under(-8, 4, -4), outside, inside])
     == [[4000], [4000], [4000], [4000]]
 }

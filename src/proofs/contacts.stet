@@ -18,7 +18,7 @@ spec fn has_moved<P: Point>(packets: [Packet], points: [P], motion: Motion) -> B
 
 spec fn Drawing.has_looked_up(self, contacts: Contacts, ids: Ids) -> Bool {
   every k in 0..width {
-    ids[k] < @face_ids.size and @is_plane_contact(contacts.get(k), ids[k], contacts.points.get(k))
+    ids[k] < @kind_ids.size and @is_plane_contact(contacts.get(k), ids[k], contacts.points.get(k))
   }
 }
 
@@ -26,10 +26,10 @@ spec fn Contacts.has_points_of(self, other: Contacts) -> Bool {
   @count == other.count and identical(@points, other.points) and identical(@sites, other.sites)
 }
 
-spec fn Contacts.has_face(self, k: Lane, face: Face) -> Bool {
-  identical(@normals.get(k), face.normal)
-    and identical(@reaches[k], face.reach)
-    and @regions[k] == face.region
+spec fn Contacts.has_kind(self, k: Lane, kind: SiteKind) -> Bool {
+  identical(@normals.get(k), kind.normal)
+    and identical(@reaches[k], kind.reach)
+    and @regions[k] == kind.region
 }
 
 proof fn well_inside(squared_along: F64, reach: F64) {
