@@ -1,7 +1,33 @@
-// Works out contacts 16 at a time. Each lane does just what `plain_contact` does in the tests, so
-// the answers are the same to the last bit. The few points that may belong to another face go to
-// `site_under`.
+// Works out where points lie against the drawing, 16 at a time. Each lane does just what
+// `plain_contact` does in the tests, so the answers are the same to the last bit. The few points
+// that may belong to another face go to `site_under`.
 part of drawing
+
+// Where a point lies against a site's disk: `height` above it, and `overhang` beyond its
+// rim, which is `reach` from the site.
+pub data Contact { site: Site, point: Vector, height: F64, overhang: F64, reach: F64 }
+
+pub fn Contact.is_on_surface(self) -> Bool { @overhang <= negligible }
+
+// The signed distance from the disk. A point beside the surface is extra metal, so it's high unless
+// it's mostly below the disk.
+pub fn Contact.deviation(self) -> F64 {
+  if @is_on_surface() { return @height }
+  distance = @height.hypot(@overhang)
+  if @height < -@overhang { -distance } else { distance }
+}
+
+pub inline fn Contact.distance_along(self) -> F64 { @site.distance_along(@point) }
+
+// The direction from the site to the point, along the surface, for a point that's off the surface.
+pub inline fn Contact.outward(self) -> Vector {
+  along = @point - @site.at - @site.normal * @height
+  along * (1.0 / greater(along.length(), negligible))
+}
+
+pub fn Drawing.tolerance_at(self, contact: Contact) -> F64 {
+  units.to_float(@regions[contact.site.region].tolerance)
+}
 
 pub type Count = Int where 0 <= it <= width
 

@@ -1,9 +1,67 @@
-// Measures how thick the sheet is at every site. `Drawing.sheet` won't do for that: it's one figure
-// for the whole part, and may be the width of a channel.
+// Measures how thick the sheet is, in two ways. A `Sheet` is one quick figure for the whole part,
+// which is enough to tell its sides apart. That may be the width of a channel, so the marks need a
+// `Thickness` for every site.
 part of drawing
 
 // Faces that are further apart than this aren't the sides of a sheet.
 const max_thickness = 10_000.0
+
+// What's known of a sheet that's drawn on both sides. `reach` is the widest on either side.
+pub data Sheet { thickness: F64, thinnest: F64, reach: F64 }
+
+// Its thickness is nearly the least depth of metal behind a site. Most have the sheet's, but a cut
+// edge has more.
+fn Drawing.measure_sheet(self) -> Sheet? {
+  all_over = @sheets_behind(sampling.picks(@kind_ids.size, 500).map(id => u32(id)))
+
+  // That sample can miss a small or coarse region, whose sites then wouldn't be looked for from the
+  // other side.
+  by_region = @sheets_behind(@regions.flat_map(region => sampling.sample(region.site_ids, 20)))
+  depths = (if all_over.is_empty() { by_region } else { all_over }).map(each => each.thickness)
+  Sheet {
+    thickness: try depths.sorted_by(depth => depth).get(depths.size / 10),
+    thinnest: try (all_over + by_region).map(each => each.thickness).min(),
+    reach: try (all_over + by_region).map(each => each.reach).max(),
+  }
+}
+
+// The sheet at each of these sites that has a back.
+fn Drawing.sheets_behind(self, ids: [Id]) -> List<Sheet> {
+  parallel
+    .map(ids, id => {
+      @depth_behind(id).map(thickness => Sheet {
+        thickness,
+        thinnest: thickness,
+        reach: @regions[@kind(id).region].reach,
+      })
+    })
+    .filter_map(found => found)
+}
+
+// Looks ever deeper behind the site, until it finds a surface that faces the other way.
+fn Drawing.depth_behind(self, id: Id) -> F64? {
+  site = @site(id)
+  for doublings in 0..12 {
+    probe = site.at - site.normal * (@regions[site.region].spacing / 2.0 * F64(1 << doublings))
+    back = @site(@tree.nearest(probe, id))
+    if is_back_of(back, site)
+        and not is_sharp(back, site)
+        and back.distance_along(site.at) <= @regions[back.region].reach {
+      return -site.height_of(back.at)
+    }
+  }
+
+  none
+}
+
+// How deep the middle of the sheet usually is. It's 0 unless both sides are drawn.
+pub fn Drawing.half_thickness(self) -> F64 {
+  if @sheet is some(sheet) and 0.0 < sheet.thickness <= max_thickness {
+    sheet.thickness / 2.0
+  } else {
+    0.0
+  }
+}
 
 // Thicknesses that differ by less than this factor are taken for one sheet's.
 const same_sheet = 1.25
@@ -16,15 +74,6 @@ type FarSide { id: Id, depth: F64, is_squarely_behind: Bool }
 
 // `depth` is 0 where the drawing has no far side. A cut edge has the depth of the sides beside it.
 pub data Thickness { depth: F64, is_cut_edge: Bool = false }
-
-// How deep the middle of the sheet usually is. It's 0 unless both sides are drawn.
-pub fn Drawing.half_thickness(self) -> F64 {
-  if @sheet is some(sheet) and 0.0 < sheet.thickness <= max_thickness {
-    sheet.thickness / 2.0
-  } else {
-    0.0
-  }
-}
 
 pub fn Drawing.thicknesses(self) -> List<Thickness> {
   widest_reach = @regions.map(region => region.reach).max() else panic("there are regions")
