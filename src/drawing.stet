@@ -29,6 +29,10 @@ import ./units { Tolerance, Vector, negligible }
 // Coordinates are often whole micrometers, so the sites of one flat face can differ by this much.
 const rounding = 1.0
 
+// Faces meet at a sharp edge if they're over 30 degrees from parallel. Any less may be a step
+// around a bend.
+const sharp_cosine = 0.866
+
 pub data Region {
   name: Text,
   tolerance: Tolerance,
@@ -50,9 +54,11 @@ inline fn Site.offset_along(self, point: Vector) -> Vector {
 inline fn Site.distance_along(self, point: Vector) -> F64 { @offset_along(point).length() }
 
 // Whether two sites' faces meet at between 30 and 150 degrees.
-fn is_sharp(a: Site, b: Site) -> Bool { a.normal.dot(b.normal).abs() < 0.866 }
+fn is_sharp(a: Site, b: Site) -> Bool { a.normal.dot(b.normal).abs() < sharp_cosine }
 
-fn Site.sharp_ways(self) -> Facing { Facing { direction: @normal, low: -0.866, high: 0.866 } }
+fn Site.sharp_ways(self) -> Facing {
+  Facing { direction: @normal, low: -sharp_cosine, high: sharp_cosine }
+}
 
 // Whether `other` is behind `site`, and faces away from it.
 fn is_back_of(other: Site, site: Site) -> Bool {

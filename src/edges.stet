@@ -54,14 +54,23 @@ fn Drawing.may_be_by_edge(self, ids: [Id]) -> Bool {
     reach = greater(reach, @regions[site.region].reach)
   }
 
-  // What's 30 degrees from any of them is 30 degrees from the first, less the angle between the
-  // two.
-  sharp = if cosine < 0.866 { 2.0 } else { 0.867 * cosine + 0.501 * (1.0 - cosine * cosine).sqrt() }
+  sharp = sharp_cosine_for_group(cosine)
   limit = (squared_radius.sqrt() + reach + negligible).powi(2)
   facing = Facing { direction: first.normal, low: -sharp, high: sharp }
   @tree.nearest_where(first.at, limit, facing, other => {
     @kind(other).normal.dot(first.normal).abs() < sharp
   }) is not none
+}
+
+// `cosine` is that of the widest angle, a, between a group's first site and another. What's 30
+// degrees from any of them is at least 30 - a from the first, and this is the cosine of that.
+fn sharp_cosine_for_group(cosine: F64) -> F64 {
+  // A group that's this wide rules out no direction, so the limit is beyond any cosine.
+  if cosine < sharp_cosine { return 2.0 }
+
+  // These are rounded up, so that no error in the floats can hide an edge.
+  (cos_30, sin_30) = (0.867, 0.501)
+  cos_30 * cosine + sin_30 * (1.0 - cosine * cosine).sqrt()
 }
 
 // Whether the first site at this spot is within reach of a sharp edge, as all those on a cut edge

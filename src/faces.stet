@@ -26,8 +26,9 @@ inline fn Sheet.squared_limit(self, site: Site, point: Vector) -> F64 {
   (point - site.at).length_squared() + @reach * @reach
 }
 
-// A back that's within a point's limit is at most twice as far from the site, and the sheet's
-// reach.
+// A point that's d from this site looks for a back no further than d and the sheet's reach. That's
+// at most 2d and the reach from the site. So it can't find one while d is under half the distance
+// to the nearest back, less half the reach.
 fn Drawing.clearance_of(self, id: Id, sheet: Sheet) -> F64 {
   site = @site(id)
   back = @tree.nearest_where(
@@ -36,7 +37,10 @@ fn Drawing.clearance_of(self, id: Id, sheet: Sheet) -> F64 {
     site.back_ways(),
     other => is_back_of(@site(other), site),
   ) else return F64.infinity()
-  max(0.499 * (@site(back).at - site.at).length() - 0.501 * sheet.reach, 0.0)
+
+  // The halves lean toward a smaller clearance, so that no error in the floats can hide a back.
+  (under_half, over_half) = (0.499, 0.501)
+  max(under_half * (@site(back).at - site.at).length() - over_half * sheet.reach, 0.0)
 }
 
 // The height that tells which side a point is on. Where a bend is too coarse to have a join, it's
@@ -46,7 +50,7 @@ fn Drawing.curved_height(self, site_id: Id, point: Vector, limit: F64) -> F64 {
   height = @height_by(site_id, point)
   if height != site.height_of(point) { return height }
 
-  facing = Facing { direction: site.normal, low: 0.49, high: 0.9999 }
+  facing = Facing { direction: site.normal, low: 0.49, high: turned_cosine }
   id = @tree.nearest_where(point, limit, facing, other => curves_toward(site, @site(other), point))
     else return height
   next = @site(id)
@@ -65,7 +69,7 @@ fn curves_toward(site: Site, next: Site, point: Vector) -> Bool {
   cosine = next.normal.dot(site.normal)
   way = next.normal - site.normal * cosine
   (rise, next_rise) = (site.height_of(next.at), next.height_of(site.at))
-  0.49 < cosine < 0.9999
+  0.49 < cosine < turned_cosine
     and (rise * next_rise > 0.0 or min(rise.abs(), next_rise.abs()) <= rounding)
     and (point - site.at).dot(way) * (next.at - site.at).dot(way) > 0.0
 }
@@ -98,7 +102,7 @@ fn Drawing.nearest_around_bend(self, start: Id, point: Vector, accepts: fn(Site)
   loop {
     site = @site(id)
     limit = (point - site.at).length_squared()
-    facing = Facing { direction: site.normal, low: 0.866, high: 0.9999 }
+    facing = Facing { direction: site.normal, low: sharp_cosine, high: turned_cosine }
     id = @tree.nearest_where(point, limit, facing, other => {
       next = @site(other)
       (point - next.at).length_squared() < limit
@@ -155,7 +159,7 @@ fn Drawing.edge_heights(self, other_id: Id, id: Id, point: Vector) -> EdgeHeight
 
 // Whether `edge` faces along the axis of a bend by this site, and so isn't just further around it.
 fn Drawing.is_rim(self, edge: Site, id: Id) -> Bool {
-  @joins.at(id).any(join => join.way.cross(@kind(id).normal).dot(edge.normal).abs() > 0.866)
+  @joins.at(id).any(join => join.way.cross(@kind(id).normal).dot(edge.normal).abs() > sharp_cosine)
 }
 
 // The plane of a site inside a bend runs on through the metal and out of the other side, as if the

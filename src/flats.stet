@@ -30,18 +30,17 @@ pub data Flat {
   hinge: Hinge? = none,
 }
 
-// `depth` is half the sheet's thickness, or 0 if only one side is drawn. The tree has all the
+// `half_thickness` is the sheet's, and is 0 if only one side is drawn. The tree has all the
 // flats' middles, and `owners` says whose each is.
 pub type Flats {
   pub readonly all: List<Flat>,
-  pub readonly depth: F64,
+  pub readonly half_thickness: F64,
   tree: nearest.Tree,
   owners: List<Size>,
 }
 
 // It's none if no flat has a hinge.
 pub fn Flats.of(drawing: Drawing) -> Flats? {
-  depth = drawing.half_thickness()
   var all = drawing.regions.filter(region => region.is_mounting).map(region => {
     Flat.of(drawing, sampling.sample(region.site_ids, sample_size).map(id => drawing.site(id)))
   })
@@ -61,7 +60,7 @@ pub fn Flats.of(drawing: Drawing) -> Flats? {
   var owners = List<Size>()
   for k, flat in all { owners.grow_by(flat.middles.size, k) }
   tree = nearest.Tree.new(Points.of(all.flat_map(flat => flat.middles)), _ => Vector.zero())
-  Flats { all, depth, tree, owners }
+  Flats { all, half_thickness: drawing.half_thickness(), tree, owners }
 }
 
 // Whether any bend is under 25 degrees.

@@ -32,7 +32,7 @@ fn Drawing.may_turn(self, ids: [Id]) -> Bool {
   }
 
   [first.normal, -first.normal].any(direction => {
-    facing = Facing { direction, low: 0.866, high: turned_cosine }
+    facing = Facing { direction, low: sharp_cosine, high: turned_cosine }
     @nearest_facing(first.at, limit, facing, _ => true) is not none
   })
 }
@@ -90,7 +90,7 @@ fn Turn.crosses(self, other: Turn) -> Bool { @way.dot(other.way).abs() < same_wa
 
 fn Drawing.nearest_turn(self, id: Id, accepts: fn(Turn) -> Bool) -> Turn? {
   site = @site(id)
-  turned_ways = Facing { direction: site.normal, low: 0.866, high: turned_cosine }
+  turned_ways = Facing { direction: site.normal, low: sharp_cosine, high: turned_cosine }
   to = try @nearest_facing(site.at, join_reaches * @survey_reach(id), turned_ways, other => {
     way_around(site, @site(other)) is some(way)
       and leads_to(site, way, @site(other))
@@ -123,7 +123,7 @@ fn Drawing.has_straight_axis(self, id: Id, turn: Turn) -> Bool {
   @kind(third).normal.dot(axis).abs() < direction_rounding
 }
 
-fn Site.gentle_ways(self) -> Facing { Facing { direction: @normal, low: 0.866 } }
+fn Site.gentle_ways(self) -> Facing { Facing { direction: @normal, low: sharp_cosine } }
 
 fn Site.parallel_ways(self) -> Facing { Facing { direction: @normal, low: parallel_cosine } }
 

@@ -156,9 +156,9 @@ fn Round.add_contact(edit self, contact: Contact, owner: Size) {
   if @heights_from is :nearest_side {
     @add_pull(owner, contact.point, normal, contact.height, tolerance)
   } else if cosine.abs() > 0.95 {
-    height = contact.height + @flats.depth - @lift * cosine.sign()
-    side = if @flats.depth > 0.0 { cosine.sign() } else { 0.0 }
-    @add_pull(owner, contact.point, normal, height, tolerance + 2.0 * @flats.depth, side)
+    height = contact.height + @flats.half_thickness - @lift * cosine.sign()
+    side = if @flats.half_thickness > 0.0 { cosine.sign() } else { 0.0 }
+    @add_pull(owner, contact.point, normal, height, tolerance + 2.0 * @flats.half_thickness, side)
   } else if cosine.abs() < 0.1 and contact.height > 0.0 {
     // A point that's inside a cut edge may only be between the two sides. A bend has another shape
     // on each side, so it doesn't pull at all.

@@ -85,7 +85,8 @@ fn SpringSearch.may_be_dragged(self, rigid: Alignment, distance: F64) -> Bool {
   pose = @rough_fit(rigid.fit.motion).pose
   bent_back = @distance(pose, rigid.fit.motion)
   if not @is_plainly_sprung(pose) { return min(distance, bent_back) > close }
-  bent_back > min(distance / 2.0, close) or pose.tips(@flats).any(tip => 0.0 < @flats.depth < tip)
+  bent_back > min(distance / 2.0, close)
+    or pose.tips(@flats).any(tip => 0.0 < @flats.half_thickness < tip)
 }
 
 // Whether a flat is out of tolerance at its tip, and by more than a best fit may even out.
@@ -177,7 +178,9 @@ fn SpringSearch.unsprung(self, rough: Pose) -> Unsprung {
     back = pose.motion.inverse()
     sided = sides.on_scanned_side(@drawing, @fitter, pose.bent_back(@flats, @sample), [pose.motion])
     pose = @fine_fit(Pose { ..pose, motion: sided[0] })
-    if pose.motion.then(back).travel(@sample) <= @flats.depth / 4.0 * F64(@sample.size) { break }
+    if pose.motion.then(back).travel(@sample) <= @flats.half_thickness / 4.0 * F64(@sample.size) {
+      break
+    }
   }
 
   points = pose.bent_back(@flats, @points)
@@ -202,6 +205,7 @@ fn SpringSearch.fine_fit(self, start: Pose) -> Pose {
 // As in a place's misfit, a bump counts as little as it would from the side that hides it.
 fn SpringSearch.distance(self, pose: Pose, motion: Motion) -> F64 {
   @drawing.contacts(pose.bent_back(@flats, @sample), motion).sum(contact => {
-    min(contact.height.abs(), (contact.height - 2.0 * @flats.depth).abs()) + contact.overhang
+    min(contact.height.abs(), (contact.height - 2.0 * @flats.half_thickness).abs())
+      + contact.overhang
   }) / F64(@sample.size)
 }

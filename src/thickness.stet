@@ -132,7 +132,7 @@ fn FarSide.is_clear(self, all: [FarSide?]) -> Bool {
 // goes down that line, each time as far as it can without passing one.
 fn Drawing.far_side(self, id: Id, share: F64, widest_reach: F64) -> FarSide? {
   site = @site(id)
-  opposite = Facing { direction: site.normal, high: -0.866 }
+  opposite = Facing { direction: site.normal, high: -sharp_cosine }
   var probed = 0.0
   while probed <= max_thickness {
     probe = site.at - site.normal * probed
