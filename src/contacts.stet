@@ -116,7 +116,7 @@ pub inline fn Drawing.each_contact<P: Point>(
   })
 }
 
-pub fn Drawing.contacts(self, points: [Vector], motion: Motion) -> List<Contact> {
+pub fn Drawing.contacts<P: Point>(self, points: [P], motion: Motion) -> List<Contact> {
   var all = List<Contact>()
   @each_contact(points, motion, contact => all.push(contact))
   all

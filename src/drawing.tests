@@ -7,11 +7,7 @@ import ./shapes {
 }
 import ./sheets { Grid, Side, Strip, named_under }
 
-fn Drawing.contact(self, point: Vector) -> Contact {
-  var found: Contact? = none
-  @each_contact([point], Motion.identity(), contact => { found = contact })
-  found else panic("each point has a contact")
-}
+fn Drawing.contact(self, point: Vector) -> Contact { @contacts([point], Motion.identity())[0] }
 
 // Looks at every site for the nearest, and takes each point through all the rules by itself.
 fn Drawing.plain_contact(self, point: Vector) -> Contact {
@@ -29,8 +25,7 @@ test "contacts that are worked out together are the plain ones" (seed: u32) {
   plain = drawing_of(any_rows(edit rng), [])
   drawing = if rng.chance(0.5) { plain.with_cells() } else { plain }
   points = points_around(drawing.positions().list(), edit rng)
-  var found = List<Contact>()
-  drawing.each_contact(points, Motion.identity(), contact => found.push(contact))
+  found = drawing.contacts(points, Motion.identity())
   expect found == points.map(point => drawing.plain_contact(point))
 }
 
@@ -42,8 +37,7 @@ test "contacts near the middle of the sheet are the plain ones" {
   drawing = drawing_of(top + strip.rows(:under, Grid { step: 250.0, phase: 0.5 }), []).with_cells()
   expect drawing.kinds.any(kind => kind.clearance > 0.0)
   points = top.map(row => row.at - row.normal * 500.0 + any_vector(edit rng) * 30.0)
-  var found = List<Contact>()
-  drawing.each_contact(points, Motion.identity(), contact => found.push(contact))
+  found = drawing.contacts(points, Motion.identity())
   expect found == points.map(point => drawing.plain_contact(point))
 }
 
@@ -198,13 +192,13 @@ test "a point less than half the sheet deep stays on its own side, by every sear
 
   var found = List<Contact>()
   for points in [scan.points, scan.shuffled().points] {
-    drawing.each_contact(points, Motion.identity(), contact => found.push(contact))
+    found.append(drawing.contacts(points, Motion.identity()))
   }
 
   for point in scan.points { found.push(drawing.contact(point)) }
   :packed(packed) = Points.of(scan.points.map(point => point - scan.points[0]))
     else panic("they're whole and close")
-  drawing.each_contact(packed, Motion.shifting(scan.points[0]), contact => found.push(contact))
+  found.append(drawing.contacts(packed, Motion.shifting(scan.points[0])))
 
   // The guesses start on the far side.
   far_id = drawing.regions[scan.far_regions[0]].site_ids[0]
@@ -325,12 +319,8 @@ test "a region with too few sites to be in the sheet's sample is still found fro
 // They're in one packet, which looks for backs from its first point.
 test "a point finds its back, though the one before it is far from any" {
   drawing = drawing_of(top_rows(0, 20, 4, 500) + beneath(top_rows(16, 20, 4, 2000), "under"), [])
-  var heights = List<F64>()
-  drawing.each_contact([mm(1, 1, -0.4), mm(18, 2, -0.9)], Motion.identity(), contact => {
-    heights.push(contact.height)
-  })
-
-  expect heights == [-400.0, -100.0]
+  contacts = drawing.contacts([mm(1, 1, -0.4), mm(18, 2, -0.9)], Motion.identity())
+  expect contacts.map(contact => contact.height) == [-400.0, -100.0]
 }
 
 // The channel's walls face away from each other, so they seem to be the sides of a thick sheet.
