@@ -182,8 +182,6 @@ simd fn Tree.improve_guesses(self, edit wave: Wave) {
 
   places = @closest_leaves(wave)
   for q in 0..wave.count {
-    invariant wave.has_queries_of(old wave)
-
     leaf = @leaves[places[q]]
     distances = leaf.squared_distances(wave.rough[q])
     k = lanes.find_least(distances)
@@ -359,12 +357,9 @@ inline fn add_children(
     for _ in 0..3 {
       invariant is_adding(items, old items, count, at, parent, children, rest)
 
-      spec before = items
-      spec had = rest
       items[at] = Visit { ..parent, place: parent.place * width +% u32(rest.trailing_zeros()) }
 
       rest = lanes.without_lowest(rest)
-      proof one_more_child(items, before, old items, count, at, parent, children, had, rest)
       at += 1
     }
 

@@ -95,28 +95,6 @@ spec fn is_adding(
     }
 }
 
-proof fn one_more_child(
-  items: [Visit],
-  before: [Visit],
-  first: [Visit],
-  count: Int,
-  at: Int,
-  parent: Visit,
-  children: Mask,
-  had: Mask,
-  rest: Mask,
-) {
-  require is_adding(before, first, count, at, parent, children, had)
-  require at < items.size
-    and items.size == before.size
-    and every n in 0..at { items[n] == before[n] }
-  require rest == lanes.without_lowest(had)
-  require had == 0
-    or (items[at].query == parent.query
-      and items[at].place == parent.place * width + had.trailing_zeros())
-  claim is_adding(items, first, count, at + 1, parent, children, rest)
-}
-
 // Any lane of any leaf is either unused, or gives a limit that the winner is within.
 proof fn Tree.lane_gives_a_limit(self, place: Int, k: Lane, query: Vector) {
   require @can_search(query), 0 <= place < @leaves.size
@@ -128,7 +106,6 @@ proof fn Tree.lane_gives_a_limit(self, place: Int, k: Lane, query: Vector) {
   claim rough == F32.infinity()
     or (0.0 <= rough <= 1e20 and @bar(query) <= as_rough_as(rough, @blur))
 
-  prove is_leaf_of(@leaves[place], @order, place * width, @points)
   if @order.get(place * width + k) is some(id) {
     @winner_beats(id, query)
   } else {

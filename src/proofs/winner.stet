@@ -92,7 +92,6 @@ proof fn Tree.winner_is_in_its_box(self, query: Vector, level: Int) {
   @winner_is_in_its_leaf(query)
   point = @points.at(@winner(query)).to_f32()
   node = @places[@level_starts[level] + @home(query, level + 1)]
-  prove node.encloses(@home(query, level), Box.at(point))
   box_is_no_further(node.box(@home_lane(query, level)), point, query.to_f32())
 }
 
