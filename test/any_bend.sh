@@ -5,7 +5,8 @@
 #   sh any_bend.sh [SEEDS]
 set -eu
 
-. "$(dirname "$0")/bent_brackets.sh"
+here=$(dirname "$0")
+. "$here/helpers/bent_bracket.sh"
 
 any_bracket='
   uniform(); uniform()  # A small seed starts with small numbers.
@@ -28,8 +29,7 @@ flawed='bend = one_of("5 8 10 15 20 30 45"); sides = 2; turn = lift = clamp_to =
   base = 35000; tolerance = 200; bump = uniform() < 0.3 ? -250 : sheet - 100'
 
 lists_flaw() {
-  inspect 1 && awk -v bump="$bump" '$1 == "base" && $2 ~ /high|low/ { count++; peak = $5 }
-    END { exit !(count == 1 && (peak - bump) ^ 2 < 30 ^ 2) }' report
+  inspect 1 && areas | grep -E '^base +(high|low) ' | is_one_area "(\$5 - ($bump)) ^ 2 < 30 ^ 2"
 }
 
 # A sprung flange fails, and leaves the base as it is.

@@ -2,24 +2,20 @@
 # Runs the built program, $PROGRAM, on the sample bracket, whose flaws are known.
 set -eu
 
-make_bracket() { sh "$(dirname "$0")/../samples/bracket.sh" "$@"; }
+here=$(dirname "$0")
+. "$here/helpers/common.sh"
 
-fail() { echo "$1"; cat report; exit 1; }
+mounts="--mount base --mount tab"
 
-# Writes the report, and checks the exit code.
-inspect() {
-  code=0
-  "$PROGRAM" drawing.csv scan.csv --mount base --mount tab > report || code=$?
-  [ "$code" = "$1" ] || fail "expected exit code $1, but got $code"
-}
+make_bracket() { sh "$here/../samples/bracket.sh" "$@"; }
 
 expect_line() { grep -Eq -- "$1" report || fail "no line matches $1"; }
 
 # Checks that the worst high or low area of a region peaks within the scan's noise of its flaw.
 expect_peak() {
-  awk -v region="$1" -v kind="$2" -v flaw="$3" '
+  areas | awk -v region="$1" -v kind="$2" -v flaw="$3" '
     $1 == region && $2 == kind { found = ($5 - flaw) ^ 2 <= 20 ^ 2; exit }
-    END { exit !found }' report || fail "$1 has no $2 area of about $3"
+    END { exit !found }' || fail "$1 has no $2 area of about $3"
 }
 
 expect_flaws() {
@@ -39,7 +35,7 @@ expect_line '^Part: pass'
 # A part doesn't pass without its report.
 if [ -w /dev/full ]; then
   code=0
-  "$PROGRAM" drawing.csv scan.csv --mount base --mount tab > /dev/full 2> report || code=$?
+  "$PROGRAM" drawing.csv scan.csv $mounts > /dev/full 2> report || code=$?
   [ "$code" = 3 ] || fail "expected exit code 3 on a full disk, but got $code"
 fi
 
@@ -47,7 +43,7 @@ make_bracket
 expect_flaws
 
 # A pipe, which only the plain reader takes.
-cat scan.csv | "$PROGRAM" drawing.csv /dev/stdin --mount base --mount tab | cmp report -
+cat scan.csv | "$PROGRAM" drawing.csv /dev/stdin $mounts | cmp report -
 
 # A scan of one side, against a drawing of both that's coarse or has a million points.
 for step in 1000 117; do

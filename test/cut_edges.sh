@@ -6,6 +6,9 @@
 #   sh cut_edges.sh [PARTS]
 set -eu
 
+here=$(dirname "$0")
+. "$here/helpers/common.sh"
+
 # Takes a seed and the dent's depth.
 make_part() {
   awk -v seed="$1" -v dent="$2" '
@@ -77,19 +80,14 @@ make_part() {
   }'
 }
 
-has_only_the_dent() {
-  awk 'is_area { count++; is_dent = $1 == "base" && ($5 + 120) ^ 2 <= 20 ^ 2 }
-    $2 == "Area" { is_area = 1 }
-    END { exit !(count == 1 && is_dent) }' report
-}
+passes() { inspect 0 && grep -q '^Part: pass' report; }
 
-wrong=""
+has_only_the_dent() { inspect 1 && areas | is_one_area '$1 == "base" && ($5 + 120) ^ 2 <= 20 ^ 2'; }
+
 for seed in $(seq "${1:-12}"); do
   dent=$((seed % 2 * 120))
   make_part "$seed" "$dent"
-  "$PROGRAM" drawing.csv scan.csv --mount base > report || [ $? = 1 ]
-  if [ "$dent" = 0 ]; then grep -q '^Part: pass' report; else has_only_the_dent; fi ||
-    wrong="$wrong $seed"
+  if [ "$dent" = 0 ]; then passes; else has_only_the_dent; fi || note_wrong "seed $seed"
 done
 
-[ -z "$wrong" ] || { echo "wrong reports for seeds$wrong"; exit 1; }
+finish

@@ -5,7 +5,7 @@ set -eu
 
 here=$(dirname "$0")
 reports=$here/reports/everyday
-. "$here/sent_brackets.sh"
+. "$here/helpers/tabbed_bracket.sh"
 
 dent='if (x == 33000 && (y == 7000 || y == 8000)) height = y == 7000 ? -350 : -340'
 

@@ -1,11 +1,11 @@
 #!/bin/sh
-# Runs the built program, $PROGRAM, on brackets with metal missing, which an inspector sent in.
+# Runs the built program, $PROGRAM, on generated brackets with metal missing.
 # Each report must be the one in reports/, to the last digit.
 set -eu
 
 here=$(dirname "$0")
 reports=$here/reports/gaps
-. "$here/sent_brackets.sh"
+. "$here/helpers/tabbed_bracket.sh"
 
 make_part z 'if (region == "flange") { x += 300; y += 400; z += 150 }'
 expect_report shifted_flange 0 "--max-gap 500"

@@ -6,6 +6,9 @@
 #   sh missing_metal.sh [PARTS]
 set -eu
 
+here=$(dirname "$0")
+. "$here/helpers/common.sh"
+
 # Takes a seed and the flaw. Prints the options, with the limit that README.md says to choose.
 make_part() {
   awk -v seed="$1" -v flaw="$2" '
@@ -90,18 +93,18 @@ make_part() {
     is_scan = 1; first_side = seen == 1 ? -1 : 1; last_side = seen == 0 ? 1 : -1
     step = 400 + 700 * uniform(); phase = uniform() < 0.3 ? 0 : uniform()
     part()
-    printf "--mount base --mount wall %s --max-gap %d\n", has_tab ? "--mount tab" : "",
+    printf "%s --max-gap %d\n", has_tab ? "--mount tab" : "",
       1.5 * step + (has_tab ? 0 : 2000)
   }'
 }
 
 # Takes the region that must have just one bare area.
 is_incomplete() {
-  [ "$code" = 1 ] && grep -q '^Part: INCOMPLETE' report &&
+  inspect 1 "$options" && grep -q '^Part: INCOMPLETE' report &&
     [ "$(grep -Ec "^$1 +bare" report)" = 1 ]
 }
 
-wrong=""
+mounts="--mount base --mount wall"
 for seed in $(seq "${1:-16}"); do
   case $((seed % 8)) in
     1) flaw=short_flange region=flange ;;
@@ -112,10 +115,8 @@ for seed in $(seq "${1:-16}"); do
   esac
 
   options=$(make_part "$seed" "$flaw")
-  code=0
-  "$PROGRAM" drawing.csv scan.csv $options > report || code=$?
-  if [ "$flaw" = none ]; then [ "$code" = 0 ]; else is_incomplete "$region"; fi ||
-    wrong="$wrong $seed"
+  if [ "$flaw" = none ]; then inspect 0 "$options"; else is_incomplete "$region"; fi ||
+    note_wrong "seed $seed"
 done
 
-[ -z "$wrong" ] || { echo "wrong reports for seeds$wrong"; exit 1; }
+finish

@@ -1,11 +1,11 @@
 #!/bin/sh
-# Runs the built program, $PROGRAM, on brackets with specks, which an inspector sent in.
+# Runs the built program, $PROGRAM, on generated brackets with specks.
 # Each report must be the one in reports/, to the last digit.
 set -eu
 
 here=$(dirname "$0")
 reports=$here/reports/small_areas
-. "$here/sent_brackets.sh"
+. "$here/helpers/tabbed_bracket.sh"
 
 # Takes the x and y of a flaw's peak, its height and its number of points. Prints a statement for
 # make_part. The flaw runs along y, and each point is 1 nearer the drawing than the one before.

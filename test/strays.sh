@@ -10,6 +10,9 @@
 #   sh strays.sh [PARTS]
 set -eu
 
+here=$(dirname "$0")
+. "$here/helpers/common.sh"
+
 # Takes a seed, and prints how many strays there are, the exit code without them, and the options.
 make_part() {
   awk -v seed="$1" '
@@ -108,16 +111,15 @@ make_part() {
     print "x_um,y_um,z_um" > "clean.csv"; print "x_um,y_um,z_um" > "dusty.csv"
     is_scan = 1; step = scan_step; part()
     count = int(between(1, 6)); add_strays(count)
-    print count, flaw != "", "--min-points 5 --mount base" (has_tab ? " --mount tab" : "")
+    print count, flaw != "", "--min-points 5" (has_tab ? " --mount tab" : "")
   }'
 }
 
 # Prints how many points are out of tolerance, how many of them are the dent, and the turn.
 summary() {
-  awk '/^The scan was turned/ { turn = $6 + 0 }
-    is_area { points += $3; if ($1 == "base" && ($5 + 150) ^ 2 < 20 ^ 2) dents += $3 }
-    $2 == "Area" { is_area = 1 }
-    END { print points + 0, dents + 0, int(turn) }' "$1"
+  areas "$1" | awk '{ points += $3; if ($1 == "base" && ($5 + 150) ^ 2 < 20 ^ 2) dents += $3 }
+    END { print points + 0, dents + 0 }'
+  awk '/^The scan was turned/ { turn = $6 + 0 } END { print int(turn) }' "$1"
 }
 
 has_only_strays_added() {
@@ -129,26 +131,27 @@ has_only_strays_added() {
 # Prints a report down to its table of areas, and then each region's totals of areas and of points.
 totals() {
   sed '/^Areas out/q' "$1"
-  awk 'is_area { is_count = $2 ~ /^[0-9]/; areas[$1] += is_count ? $2 : 1; points[$1] += $(3 + is_count) }
-    $2 == "Area" { is_area = 1 }
-    END { for (region in areas) print region, areas[region], points[region] }' "$1" | sort
+  areas "$1" | awk '
+    { is_count = $2 ~ /^[0-9]/; areas[$1] += is_count ? $2 : 1; points[$1] += $(3 + is_count) }
+    END { for (region in areas) print region, areas[region], points[region] }' | sort
 }
 
 lists_only_strays() {
   [ "$(totals counted)" = "$(totals dusty)" ] &&
-    [ "$(awk '$2 == "high" || $2 == "low" { points += $3 } END { print points }' counted)" = "$1" ]
+    [ "$(areas counted | awk '$2 ~ /^(high|low)$/ { points += $3 } END { print points }')" = "$1" ]
 }
 
-wrong=""
+# Takes the scan, a name for the report, the exit code and the options.
+save_report() { scan=$1; inspect "$3" "$4" && cp report "$2"; }
+
 for seed in $(seq "${1:-24}"); do
   set -- $(make_part "$seed")
-  count=$1 expected=$2 code=0
+  count=$1 clean_code=$2
   shift 2
-  "$PROGRAM" drawing.csv clean.csv "$@" > clean || code=$?
-  "$PROGRAM" drawing.csv dusty.csv "$@" > dusty || [ $? = 1 ]
-  "$PROGRAM" drawing.csv dusty.csv "$@" --min-area-points 1000000 > counted || [ $? = 1 ]
-  [ "$code" = "$expected" ] && has_only_strays_added "$count" && lists_only_strays "$count" ||
-    wrong="$wrong $seed"
+  save_report clean.csv clean "$clean_code" "$*" &&
+    save_report dusty.csv dusty 1 "$*" && has_only_strays_added "$count" &&
+    save_report dusty.csv counted 1 "$* --min-area-points 1000000" && lists_only_strays "$count" ||
+    note_wrong "seed $seed"
 done
 
-[ -z "$wrong" ] || { echo "wrong reports for seeds$wrong"; exit 1; }
+finish

@@ -1,5 +1,8 @@
-# Helpers for the scripts that check an inspector's brackets against saved reports. Set $reports to
-# the folder of those.
+# Helpers for the scripts that check a generated bracket with a tab against saved reports. Set
+# $reports to the folder of those.
+. "$here/helpers/common.sh"
+
+mounts="--mount base --mount wall --mount tab"
 
 # Takes the shape, which is "z", "long", "solid" or "channel", and an awk statement that's run for
 # each scanned point. That can change x, y, z or height, or set `gone`. A third argument turns the
@@ -62,15 +65,6 @@ make_part() {
     for (n = 0; shape == "solid" && n < 38; n++)
       site(1000 * int(n / 2), 12500, -1000 - 1000 * (n % 2), 0, 1, 0, "base", 50)
   }'
-}
-
-mounts="--mount base --mount wall --mount tab"
-
-# Takes the exit code and the options.
-inspect() {
-  code=0
-  "$PROGRAM" drawing.csv scan.csv $mounts $2 > report 2> error || code=$?
-  [ "$code" = "$1" ] || { echo "expected exit code $1, but got $code"; cat report error; exit 1; }
 }
 
 # Takes the report's name, the exit code and the options.

@@ -1,4 +1,5 @@
 # Helpers for the scripts that inspect brackets with any bend, which are mounted on their base.
+. "$here/helpers/common.sh"
 
 # Takes awk statements that change the settings in BEGIN. Lengths are in µm, and angles in degrees.
 # Writes drawing.csv and scan.csv, and sets $turn and $bump to what the report should say.
@@ -84,13 +85,6 @@ make_bracket() {
   turn=$1 bump=$2
 }
 
-# Takes the exit code.
-inspect() {
-  code=0
-  "$PROGRAM" drawing.csv scan.csv --mount base > report || code=$?
-  [ "$code" = "$1" ]
-}
-
 is_in_place() {
   awk -v turn="$turn" '/^The scan was turned/ { is_near = ($6 - turn) ^ 2 < 1 }
     END { exit !is_near }' report
@@ -101,8 +95,5 @@ expect() {
   settings=$1
   shift
   make_bracket "$settings"
-  "$@" || { echo "$* is false for $settings"; cat report; wrong=$((wrong + 1)); }
+  "$@" || note_wrong "$settings, where $* is false"
 }
-
-wrong=0
-finish() { [ "$wrong" = 0 ] || { echo "$wrong wrong reports"; exit 1; }; }

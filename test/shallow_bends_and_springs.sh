@@ -1,9 +1,10 @@
 #!/bin/sh
-# Runs the built program, $PROGRAM, on L brackets that an inspector sent in. Each scan already lies
-# where it belongs.
+# Runs the built program, $PROGRAM, on generated L brackets with a shallow bend or a sprung flange,
+# and checks their readings. Each scan already lies where it belongs.
 set -eu
 
-. "$(dirname "$0")/bent_brackets.sh"
+here=$(dirname "$0")
+. "$here/helpers/bent_bracket.sh"
 
 # Takes a region, and what its lowest and highest readings should be, to within 30.
 reads() {
