@@ -9,7 +9,7 @@ here=$(dirname "$0")
 . "$here/helpers/bent_bracket.sh"
 
 any_bracket='
-  uniform(); uniform()  # A small seed starts with small numbers.
+  warm_up()
   base = one_of("12000 16000 20000 35000"); flange = one_of("24000 30000 40000 60000 80000")
   lip = one_of("0 0 0 7000"); width = one_of("8000 16000 20000")
   sheet = one_of("600 800 1200 2000 3200"); tolerance = one_of("100 200 300")

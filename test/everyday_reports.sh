@@ -45,5 +45,6 @@ mounts="--mount base --mount wall"
 make_part long "$dent"
 expect_report unmeasured_region 1 "--min-points 16"
 
-make_part long 'if (x > 26000) height = 45 * (x - 26000) / 1000 + 5 * (x == 52000 && y == 4000)' half
+spring='if (x > 26000) height = 45 * (x - 26000) / 1000 + 5 * (x == 52000 && y == 4000)'
+make_part long "$spring" half
 expect_report sprung_flange 1 ""

@@ -1,6 +1,6 @@
 #!/bin/sh
-# Runs the built program, $PROGRAM, on two saved scans of a good plate with a hole. The last point of
-# each is a stray, 3000 above the plate's plane, and must be its only flaw.
+# Runs the built program, $PROGRAM, on two saved scans of a good plate with a hole. The last point
+# of each is a stray, 3000 above the plate's plane, and must be its only flaw.
 set -eu
 
 here=$(dirname "$0")

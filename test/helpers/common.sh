@@ -1,8 +1,16 @@
-# What every script uses to run the built program, $PROGRAM, and to read its report. Set $here to the
-# test folder first.
+# What every script uses to run the built program, $PROGRAM, and to read its report. Set $here to
+# the test folder first.
 
 # A script may change these.
 drawing=drawing.csv scan=scan.csv mounts="--mount base"
+
+# Takes the name of a generator in this folder, any more awk that it needs, and options for awk.
+generate() {
+  generator="$(cat "$here/helpers/random.awk" "$here/helpers/strip.awk" "$here/helpers/$1.awk")
+$2"
+  shift 2
+  awk "$@" "$generator"
+}
 
 fail() { echo "$1"; cat report; exit 1; }
 
