@@ -42,6 +42,9 @@ fi
 make_bracket
 expect_flaws
 
+# That's the example in README.md, whose report is its first fenced block.
+awk '/^```/ { fences++; next } fences == 1' "$here/../README.md" | diff - report
+
 # A pipe, which only the plain reader takes.
 cat scan.csv | "$PROGRAM" drawing.csv /dev/stdin $mounts | cmp report -
 
